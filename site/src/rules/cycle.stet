@@ -1,0 +1,111 @@
+// Turns the times at each station into the cycle that repeats once the cell has settled down.
+// Times are whole tenths of a second, so the figures that are shown add up with no rounding.
+
+pub type Tenths = Int where it >= 0
+
+// The operator works at a station for `hand`, and then takes `walk` to reach the next one. The
+// machine runs by itself for `run`, from when the operator lets go.
+pub data Stop { hand: Tenths, run: Tenths, walk: Tenths }
+
+// The operator waits from `arrives` until `starts`, works until `leaves`, and walks until `ends`.
+pub data Visit { arrives: Int, starts: Int, leaves: Int, ends: Int }
+
+// A machine is given by its place in the order. With `both`, it stops just as the operator returns.
+pub type Pace = operator | machine(Size) | both(Size)
+
+pub data Cycle { time: Int, work: Int, walking: Int, waiting: Int, pace: Pace, visits: List<Visit> }
+
+// The least time between two parts from this station.
+pub fn Stop.turnaround(self) -> Int { @hand + @run }
+
+pub spec fn outlasts_every_machine(cycle: Cycle, stops: [Stop]) -> Bool {
+  every stop in stops { cycle.time >= stop.hand + stop.run }
+}
+
+pub spec fn adds_up(cycle: Cycle, stops: [Stop]) -> Bool {
+  cycle.work == stops.sum(stop => stop.hand)
+    and cycle.walking == stops.sum(stop => stop.walk)
+    and cycle.waiting >= 0
+    and cycle.work + cycle.walking + cycle.waiting == cycle.time
+}
+
+// The visits follow each other in order with no gap, and each takes as long as its stop says.
+spec fn are_in_order(visits: [Visit], stops: [Stop]) -> Bool {
+  visits.size == stops.size and every i in 0..visits.size {
+    visits[i].arrives == (if i == 0 { 0 } else { visits[i - 1].ends })
+      and visits[i].starts >= visits[i].arrives
+      and visits[i].leaves == visits[i].starts + stops[i].hand
+      and visits[i].ends == visits[i].leaves + stops[i].walk
+  }
+}
+
+pub fn Cycle.of(stops: [Stop]) -> Cycle {
+  require not stops.is_empty()
+  claim outlasts_every_machine(result, stops)
+  claim adds_up(result, stops)
+  claim are_in_order(result.visits, stops)
+  claim result.visits[stops.size - 1].ends == result.time
+
+  // The cycle is never padded, and nobody is blamed for a pace that they don't set.
+  claim match result.pace {
+    :operator => result.waiting == 0 and every stop in stops { stop.hand + stop.run < result.time }
+    :machine(i) =>
+      result.waiting > 0 and i < stops.size and stops[i].hand + stops[i].run == result.time
+    :both(i) =>
+      result.waiting == 0 and i < stops.size and stops[i].hand + stops[i].run == result.time
+  }
+
+  work = stops.sum(stop => stop.hand)
+  walking = stops.sum(stop => stop.walk)
+  slowest = slowest_of(stops)
+  lag = stops[slowest].turnaround() - (work + walking)
+  waiting = max(lag, 0)
+  pace: Pace = if lag < 0 {
+    :operator
+  } else if lag > 0 {
+    :machine(slowest)
+  } else {
+    :both(slowest)
+  }
+
+  visits = timetable(stops, slowest, waiting)
+  Cycle { time: work + walking + waiting, work, walking, waiting, pace, visits }
+}
+
+// Of machines that tie, the first is the one that keeps the operator waiting.
+fn slowest_of(stops: [Stop]) -> Size {
+  require not stops.is_empty()
+  claim result < stops.size
+  claim every stop in stops { stop.turnaround() <= stops[result].turnaround() }
+
+  var slowest: Size = 0
+  for i, stop in stops {
+    if stop.turnaround() > stops[slowest].turnaround() { slowest = i }
+  }
+
+  slowest
+}
+
+// Every other machine has stopped by the time it's reached, so all the waiting is at the slowest.
+fn timetable(stops: [Stop], slowest: Size, waiting: Tenths) -> List<Visit> {
+  require slowest < stops.size
+  claim are_in_order(result, stops)
+  claim result[stops.size - 1].ends
+    == stops.sum(stop => stop.hand) + stops.sum(stop => stop.walk) + waiting
+
+  var visits = List<Visit>(), now = 0
+  for i, stop in stops {
+    invariant now
+      == stops[..i].sum(it => it.hand)
+        + stops[..i].sum(it => it.walk)
+        + (if i > slowest { waiting } else { 0 })
+    invariant visits.size == i and (i == 0 or visits[i - 1].ends == now)
+
+    starts = if i == slowest { now + waiting } else { now }
+    leaves = starts + stop.hand
+    visits.push(Visit { arrives: now, starts, leaves, ends: leaves + stop.walk })
+    now = leaves + stop.walk
+  }
+
+  visits
+}
