@@ -1,0 +1,95 @@
+// A floor and what stands on it. The operator tends the stations in the order of `pieces`.
+import json { Json }
+import ./geometry { Point, Rect }
+import ./piece { Piece, clearance, max_length }
+import ./route { Space }
+
+// With many more, routing would no longer keep up with a drag.
+pub const max_pieces = 40
+
+pub type FloorLength = Int where 200 <= it <= max_length
+
+pub type Refusal =
+  | off_the_floor(name: Text)
+  | overlaps(name: Text, other: Text)
+  | too_many
+  | no_room
+
+pub type Layout {
+  pub readonly width: FloorLength,
+  pub readonly depth: FloorLength,
+  pub readonly pieces: List<Piece>,
+}
+  claim @pieces.size <= max_pieces
+  claim every it in @pieces { it.x + it.width <= @width and it.y + it.depth <= @depth }
+  claim every i in 0..@pieces.size {
+    every j in 0..@pieces.size { i == j or are_separate(@pieces[i], @pieces[j]) }
+  }
+
+pub Layout is Json
+
+fn are_separate(a: Piece, b: Piece) -> Bool {
+  a.id != b.id
+    and (a.x + a.width <= b.x
+      or b.x + b.width <= a.x
+      or a.y + a.depth <= b.y
+      or b.y + b.depth <= a.y)
+}
+
+pub fn Layout.new(width: FloorLength, depth: FloorLength) -> Layout {
+  Layout { width, depth, pieces: [] }
+}
+
+pub fn Layout.find(self, id: Int) -> Piece? { @pieces.first_where(it => it.id == id) }
+
+pub fn Layout.space(self) -> Space {
+  floor = Rect { left: 0, top: 0, right: @width, bottom: @depth }
+  Space {
+    bounds: floor.grown(-clearance),
+    blocks: @pieces.map(it => it.footprint().grown(clearance)),
+  }
+}
+
+// Replaces the piece that has this one's id, or else adds it at the end of the order.
+pub fn Layout.put(edit self, new: Piece) fails Refusal {
+  claim if fails { identical(self, old self) } else { @pieces.has(new) }
+  claim every i, other in old @pieces { @pieces[i] == other or other.id == new.id }
+
+  if new.x + new.width > @width or new.y + new.depth > @depth {
+    fail Refusal.off_the_floor(new.name)
+  }
+
+  in_the_way =
+    @pieces.first_where(it => it.id != new.id and not it.footprint().is_apart_from(new.footprint()))
+  if in_the_way is some(other) { fail Refusal.overlaps(new.name, other.name) }
+  if @pieces.find_where(it => it.id == new.id) is some(at) {
+    @pieces[at] = new
+  } else {
+    if @pieces.size == max_pieces { fail Refusal.too_many }
+    @pieces.push(new)
+  }
+}
+
+pub fn Layout.remove(edit self, id: Int) {
+  if @pieces.find_where(it => it.id == id) is some(at) { _ = @pieces.remove(at) }
+}
+
+// Moves a piece to just before another in the order, or to the end.
+pub fn Layout.reorder(edit self, id: Int, before: Int?) {
+  from = @pieces.find_where(it => it.id == id) else return
+  moved = @pieces.remove(from)
+  @pieces.insert(@pieces.find_where(it => it.id == before) else @pieces.size, moved)
+}
+
+pub fn Layout.resize(edit self, width: FloorLength, depth: FloorLength) fails Refusal {
+  outside = @pieces.first_where(it => it.x + it.width > width or it.y + it.depth > depth)
+  if outside is some(it) { fail Refusal.off_the_floor(it.name) }
+  (@width, @depth) = (width, depth)
+}
+
+// The piece with its north west corner as near to `corner` as the floor allows.
+pub fn Layout.moved(self, moving: Piece, corner: Point) -> Piece {
+  x = max(0, min(corner.x, @width - moving.width))
+  y = max(0, min(corner.y, @depth - moving.depth))
+  Piece { ..moving, x, y }
+}

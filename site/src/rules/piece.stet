@@ -1,0 +1,112 @@
+// One thing on the floor: a station that the operator tends, or an obstacle to walk round.
+import json { Json }
+import ./geometry { Point, Rect }
+
+// The middle of the operator's body keeps this far from everything, so an aisle needs twice as
+// much.
+pub const clearance = 30
+pub const grid = 10
+pub const max_length = 3000
+pub const max_name_length = 40
+
+// Lengths are in centimetres, and times in tenths of a second.
+pub type Offset = Int where 0 <= it <= max_length
+pub type Length = Int where grid <= it <= max_length
+pub type HandTime = Int where 1 <= it <= 36_000
+pub type RunTime = Int where 0 <= it <= 36_000
+
+pub type Name = Text
+  where not it.is_blank() and it.char_count() <= max_name_length, "Enter 1 to 40 characters."
+
+pub type Side = north | east | south | west
+
+// The operator stands beside this side, and `along` it from its west or north end.
+pub data Stand { side: Side, along: Offset }
+pub data Job { stand: Stand, hand: HandTime, run: RunTime }
+
+// The columns are what a new piece starts with. One with no hand time is an obstacle.
+pub table Kind | label: Str | width: Length | depth: Length | hand: HandTime? | run: RunTime {
+  grinder      | "Grinder"  | 160           | 120           | 60              | 300
+  washer       | "Washer"   | 140           | 100           | 40              | 200
+  gauge        | "Gauge"    | 100           | 80            | 60              | 50
+  rack         | "Rack"     | 100           | 60            | 20              | 0
+  obstacle     | "Obstacle" | 100           | 60            | none            | 0
+}
+
+// `x` and `y` are the north west corner. A piece that has a job is a station.
+pub data Piece {
+  key id: Int,
+  kind: Kind,
+  name: Name,
+  x: Offset,
+  y: Offset,
+  width: Length,
+  depth: Length,
+  job: Job? = none,
+}
+
+pub Side is Json
+pub Stand is Json
+pub Job is Json
+pub Kind is Json
+pub Piece is Json
+
+// Rounds to the nearest line of the grid.
+pub fn snap(length: Int) -> Int { (length + grid / 2).floor_div(grid) * grid }
+
+pub fn Piece.new(id: Int, kind: Kind, name: Name) -> Piece {
+  stand = Stand { side: :south, along: snap(kind.width / 2) }
+  job = kind.hand.map(hand => Job { stand, hand, run: kind.run })
+  Piece { id, kind, name, x: 0, y: 0, width: kind.width, depth: kind.depth, job }
+}
+
+pub fn Piece.footprint(self) -> Rect {
+  Rect { left: @x, top: @y, right: @x + @width, bottom: @y + @depth }
+}
+
+pub fn Piece.center(self) -> Point { Point { x: @x + @width / 2, y: @y + @depth / 2 } }
+
+pub fn Piece.side_length(self, side: Side) -> Length {
+  if side is :north | :south { @width } else { @depth }
+}
+
+// A stand that's past the end of its side, as after the piece has shrunk, is at the end.
+pub fn Piece.spot(self, stand: Stand) -> Point {
+  along = min(stand.along, @side_length(stand.side))
+  match stand.side {
+    :north => Point { x: @x + along, y: @y - clearance }
+    :south => Point { x: @x + along, y: @y + @depth + clearance }
+    :west => Point { x: @x - clearance, y: @y + along }
+    :east => Point { x: @x + @width + clearance, y: @y + along }
+  }
+}
+
+pub fn Piece.stand_nearest(self, point: Point) -> Stand {
+  stands = Side.all.map(side => {
+    along = if side is :north | :south { point.x - @x } else { point.y - @y }
+    Stand { side, along: snap(along).clamp(0, @side_length(side)) }
+  })
+
+  stands.min_by(stand => @spot(stand).distance_to(point)) else panic("there are four sides")
+}
+
+pub fn Piece.with_stand(self, stand: Stand) -> Piece {
+  Piece { ..self, job: @job.map(job => Job { ..job, stand }) }
+}
+
+// A quarter turn clockwise, which takes the stand with it. The north west corner stays put, so that
+// the piece stays on the grid and four turns bring it back.
+pub fn Piece.turned(self) -> Piece {
+  job = @job.map(job => Job { ..job, stand: @turned_stand(job.stand) })
+  Piece { ..self, width: @depth, depth: @width, job }
+}
+
+fn Piece.turned_stand(self, stand: Stand) -> Stand {
+  along = min(stand.along, @side_length(stand.side))
+  match stand.side {
+    :north => Stand { side: :east, along }
+    :east => Stand { side: :south, along: @depth - along }
+    :south => Stand { side: :west, along }
+    :west => Stand { side: :north, along: @depth - along }
+  }
+}
