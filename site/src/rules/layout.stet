@@ -22,6 +22,7 @@ pub type Layout {
 }
   claim @pieces.size <= max_pieces
   claim every it in @pieces { it.x + it.width <= @width and it.y + it.depth <= @depth }
+  // allow(slow-guard): The first claim keeps the list short.
   claim every i in 0..@pieces.size {
     every j in 0..@pieces.size { i == j or are_separate(@pieces[i], @pieces[j]) }
   }

@@ -1,0 +1,22 @@
+// Layouts whose figures are easy to work out by hand.
+import ./layout { Layout }
+import ./piece { HandTime, Job, Kind, Piece, RunTime, Side, Stand }
+
+fn station(id: Int, kind: Kind, x: Int, y: Int, side: Side, hand: HandTime, run: RunTime) -> Piece {
+  job = Job { stand: Stand { side, along: 50 }, hand, run }
+  Piece { id, kind, name: kind.label, x, y, width: 100, depth: 100, job }
+}
+
+// The operator stands at (2 m, 2 m), (6 m, 2 m) and (6 m, 5 m), so the walks are 4, 3 and 5 m. With
+// 15 s of work the cycle is 27 s, and the grinder, which is slowest, needs 25 s.
+pub fn triangle() -> Layout {
+  var floor = Layout(1000, 700)
+  floor.put(station(1, :grinder, 150, 70, :south, 50, 200))
+  floor.put(station(2, :washer, 550, 70, :south, 40, 100))
+  floor.put(station(3, :gauge, 550, 530, :north, 60, 30))
+  floor
+}
+
+pub fn wall(x: Int, y: Int, width: Int, depth: Int) -> Piece {
+  Piece { id: 9, kind: :obstacle, name: "Wall", x, y, width, depth }
+}

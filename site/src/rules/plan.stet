@@ -1,0 +1,143 @@
+// Works out a layout's walking loop and its cycle. The brief's rules are claimed here, on the plan
+// that every figure and drawing comes from.
+import json { Json }
+import ./cycle { Cycle, Stop, Tenths }
+import ./geometry { Point, Rect }
+import ./layout { Layout }
+import ./piece { Job, Piece }
+import ./route { Space, is_route }
+
+// In centimetres a second, and centimetres.
+pub type Speed = Int where 10 <= it <= 300
+pub type StepLength = Int where 20 <= it <= 150
+
+pub data Gait { speed: Speed = 100, step_length: StepLength = 70 }
+pub Gait is Json
+
+pub data Station { piece: Piece, job: Job }
+
+// A station, and the walk from it to the next. `length` is in centimetres.
+pub data Leg { station: Station, route: List<Point>, length: Size }
+
+// `legs` and `cycle.visits` are in the same order. `distance` is in centimetres.
+pub data Plan { legs: List<Leg>, cycle: Cycle, distance: Int, steps: Int }
+
+pub type Problem = no_stations | cramped(Station) | no_way(from: Station, to: Station)
+
+pub fn Station.spot(self) -> Point { @piece.spot(@job.stand) }
+
+pub fn stations_of(layout: Layout) -> List<Station> {
+  claim result.map(it => it.piece) == layout.pieces.filter(it => it.job is not none)
+  claim every station in result { station.piece.job == station.job }
+
+  var stations = List<Station>()
+  for it in layout.pieces {
+    if it.job is some(job) { stations.push(Station { piece: it, job }) }
+  }
+
+  stations
+}
+
+// Each leg goes from its own station's spot to the next one's, and the last goes back to the first.
+spec fn is_loop(space: Space, legs: [Leg], stations: [Station]) -> Bool {
+  legs.size == stations.size and every i, leg in legs {
+    leg.station == stations[i]
+      and is_route(space, leg.route, stations[i].spot(), stations[after(i, stations.size)].spot())
+  }
+}
+
+fn after(index: Size, count: Size) -> Int {
+  if index + 1 == count { 0 } else { index + 1 }
+}
+
+pub fn Plan.of(layout: Layout, gait: Gait) -> Plan fails Problem {
+  // Every station is visited in the stated order, by a route that keeps clear of every piece.
+  claim if succeeds { is_loop(layout.space(), result.legs, stations_of(layout)) }
+
+  // The cycle is never shorter than any machine's hand time plus its running time.
+  claim if succeeds {
+    every it in stations_of(layout) { result.cycle.time >= it.job.hand + it.job.run }
+  }
+
+  // Work, walking and waiting add up exactly to the cycle.
+  claim if succeeds {
+    result.cycle.work + result.cycle.walking + result.cycle.waiting == result.cycle.time
+  }
+
+  claim if succeeds {
+    result.cycle.work == result.legs.sum(leg => leg.station.job.hand) and result.cycle.waiting >= 0
+  }
+
+  stations = stations_of(layout)
+  if stations.is_empty() { fail Problem.no_stations }
+  legs = walk_round(layout.space(), stations)
+  stops = legs.map(leg => Stop {
+    hand: leg.station.job.hand,
+    run: leg.station.job.run,
+    walk: gait.time_for(leg.length),
+  })
+
+  distance = legs.sum(leg => leg.length)
+  Plan { legs, cycle: Cycle.of(stops), distance, steps: gait.steps_in(distance) }
+}
+
+fn walk_round(space: Space, stations: [Station]) -> List<Leg> fails Problem {
+  claim if succeeds { is_loop(space, result, stations) }
+
+  if stations.first_where(it => not space.can_stand_at(it.spot())) is some(station) {
+    fail Problem.cramped(station)
+  }
+
+  var legs = List<Leg>()
+  for i, station in stations {
+    next = stations[after(i, stations.size)]
+    found =
+      space.shortest_route(station.spot(), next.spot()) else fail Problem.no_way(station, next)
+    length = found.length.round().to_int() else panic("a route's length is finite")
+    legs.push(Leg { station, route: found.points, length })
+  }
+
+  legs
+}
+
+// No route crosses a machine: no point along a stretch that can be walked is within 30 cm of a
+// piece.
+pub proof fn walks_keep_clear(
+  layout: Layout,
+  index: Size,
+  a: Point,
+  b: Point,
+  part: Int,
+  whole: Int,
+) {
+  require layout.space().can_walk(a, b) and index < layout.pieces.size
+  require 0 <= part <= whole and whole > 0
+
+  spec it = layout.pieces[index]
+  spec surroundings = Rect {
+    left: it.x - 30,
+    top: it.y - 30,
+    right: it.x + it.width + 30,
+    bottom: it.y + it.depth + 30,
+  }
+
+  claim not geometry.enters(surroundings, a, b, part, whole)
+
+  geometry.a_miss_never_enters(layout.space().blocks[index], a, b, part, whole)
+}
+
+// Each walk is rounded here, once, so that everything after it is exact.
+fn Gait.time_for(self, length: Size) -> Tenths { (length * 10 + @speed / 2) / @speed }
+
+pub fn Gait.steps_in(self, length: Int) -> Int { (length + @step_length / 2) / @step_length }
+
+// A plan or the reason that there's none, as a value that a page can keep.
+pub type Outcome = planned(Plan) | stuck(Problem)
+
+pub fn Outcome.of(layout: Layout, gait: Gait) -> Outcome {
+  :planned(Plan.of(layout, gait) catch problem { return :stuck(problem) })
+}
+
+pub fn Outcome.plan(self) -> Plan? {
+  if self is :planned(found) { found } else { none }
+}

@@ -1,0 +1,44 @@
+import ./fixtures { triangle, wall }
+
+test "the loop goes round the stations and back to the first" {
+  plan = Plan.of(triangle(), Gait {})
+  expect plan.legs.map(leg => leg.length) == [400, 300, 500]
+  expect (plan.distance, plan.steps, plan.cycle.time) == (1200, 17, 270)
+}
+
+test "a brisker operator ends up waiting for the grinder" {
+  plan = Plan.of(triangle(), Gait { speed: 150, step_length: 80 })
+  expect (plan.cycle.walking, plan.cycle.waiting, plan.steps) == (27 + 20 + 33, 20, 15)
+  expect plan.cycle.pace == :machine(0)
+}
+
+test "an obstacle lengthens only the walk that it's across" {
+  var floor = triangle()
+  floor.put(wall(390, 0, 20, 220))
+
+  // The first walk is now 80 cm along the wall's end, and twice the diagonal of 160 by 50.
+  expect Plan.of(floor, Gait {}).legs.map(leg => leg.length) == [415, 300, 500]
+}
+
+test "an aisle of 60 cm can be walked, and one of 50 can't" {
+  var floor = triangle()
+  floor.put(wall(390, 0, 20, 640))
+  expect Plan.of(floor, Gait {}).legs.size == 3
+  floor.put(wall(390, 0, 20, 650))
+  expect Plan.of(floor, Gait {}) fails Problem.no_way(_, _)
+}
+
+test "there's no plan without stations, or without room to stand" {
+  expect Plan.of(Layout(500, 500), Gait {}) fails Problem.no_stations
+  var floor = triangle()
+  floor.put(wall(150, 220, 100, 20))
+  expect Plan.of(floor, Gait {}) fails Problem.cramped(_)
+}
+
+test "with one station, the operator stands and waits" {
+  var floor = triangle()
+  floor.remove(2)
+  floor.remove(3)
+  plan = Plan.of(floor, Gait {})
+  expect (plan.steps, plan.cycle.waiting, plan.cycle.time) == (0, 200, 250)
+}
