@@ -1,0 +1,53 @@
+.grid rect { fill: var(--floor) }
+.grid line { stroke: var(--floor-line); vector-effect: non-scaling-stroke }
+.grid text { fill: var(--muted-foreground); font-size: 12px }
+
+.body {
+  fill: color-mix(in oklab, var(--kind) 20%, var(--card));
+  stroke: var(--outline, var(--kind));
+  stroke-width: var(--outline-width, 2);
+}
+
+.kind-obstacle .body { stroke: var(--outline, none); rx: 2px }
+
+.nameplate {
+  height: 100%;
+  padding: 2px 4px;
+  display: flex;
+  flex-direction: column;
+  align-items: center;
+  justify-content: safe center;
+  gap: 0.25em;
+  overflow: hidden;
+  overflow-wrap: anywhere;
+  font-size: 18px;
+  font-weight: 600;
+  line-height: 1.1;
+  text-align: center;
+}
+
+.nameplate.tight { font-size: 15px }
+.nameplate :global(svg) { flex: none; width: 2em; height: 2em; color: var(--kind); stroke-width: 1.5 }
+.kind-obstacle .nameplate { font-weight: 400 }
+
+.spot circle { fill: var(--spot, var(--work)); stroke: var(--floor); stroke-width: 3 }
+.spot .reach { fill-opacity: 0.12; stroke: var(--outline, none) }
+
+.spot text {
+  fill: var(--card);
+  font-size: 18px;
+  font-weight: 700;
+  text-anchor: middle;
+  dominant-baseline: central;
+}
+
+.walking-loop { pointer-events: none }
+.footprint { fill: var(--walk) }
+
+polyline {
+  fill: none;
+  stroke: var(--walk);
+  stroke-width: 2;
+  stroke-linejoin: round;
+  opacity: 0.6;
+}

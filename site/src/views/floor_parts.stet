@@ -1,0 +1,75 @@
+// The parts of a floor plan, which is drawn in centimetres.
+import icons { Icon }
+import ../rules/geometry { Point }
+import ../rules/layout { Layout }
+import ../rules/motion
+import ../rules/piece { Kind, Piece }
+import ../rules/plan { Plan, Station }
+
+// Any more would be a smear, and slow to draw.
+const max_footprints = 300
+
+pub view Grid(layout: Layout) {
+  <g class="grid" aria-hidden="true">
+    <rect width={layout.width} height={layout.depth}/>
+    for x in 100..layout.width by 100 {
+      <line x1={x} x2={x} y2={layout.depth}/>
+      <text x={x + 4} y="15">"{x / 100} m"</text>
+    }
+    for y in 100..layout.depth by 100 {
+      <line y1={y} y2={y} x2={layout.width}/>
+      <text x="4" y={y - 4}>"{y / 100}"</text>
+    }
+  </g>
+}
+
+pub view KindIcon(kind: Kind) {
+  match kind {
+    :grinder => <Icon name={icons.disc_3}/>
+    :washer => <Icon name={icons.droplets}/>
+    :gauge => <Icon name={icons.gauge}/>
+    :rack => <Icon name={icons.boxes}/>
+    :obstacle => <Icon name={icons.brick_wall}/>
+  }
+}
+
+pub view PieceShape(shown: Piece, ...g) {
+  <g class="piece kind-{shown.kind.name}" transform="translate({shown.x} {shown.y})" ...>
+    <rect class="body" width={shown.width} height={shown.depth} rx="7"/>
+    <foreignObject width={shown.width} height={shown.depth}>
+      <div class="nameplate" class.tight={min(shown.width, shown.depth) < 100}>
+        if shown.kind != :obstacle and shown.depth >= 70 { <KindIcon kind={shown.kind}/> }
+        if shown.width >= 50 and shown.depth >= 20 { <span>{shown.name}</span> }
+      </div>
+    </foreignObject>
+  </g>
+}
+
+// Where the operator stands, with the station's place in the order.
+pub view Spot(station: Station, number: Int, ...g) {
+  at = station.spot()
+
+  <g class="spot" transform="translate({at.x} {at.y})" ...>
+    <circle class="reach" r="28"/>
+    <circle r="17"/>
+    <text>{number}</text>
+  </g>
+}
+
+pub view WalkingLoop(plan: Plan) {
+  <g class="walking-loop" aria-hidden="true">
+    for i, leg in plan.legs key i { <polyline points={points_text(leg.route)}/> }
+    if plan.steps <= max_footprints {
+      for i, pose in motion.footprints(plan) key i {
+        side = if i % 2 == 0 { 1 } else { -1 }
+        <path
+          class="footprint"
+          transform="translate({pose.x} {pose.y}) rotate({pose.heading}) scale(1 {side})"
+          d="M-4 5C2 2 13 1 13 7S2 14-4 12ZM-7 5H-10C-15 5-15 12-10 12H-7Z"
+        />
+      }
+    }
+  </g>
+}
+
+fn points_text(points: [Point]) -> Text { points.map(it => "{it.x},{it.y}").join(" ") }
