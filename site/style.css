@@ -5,6 +5,7 @@
 :root {
   --font-size: 14px;
   --spacing: 3.5px;
+  --gutter: 0.75rem;
 
   /* Each use of time has one color, wherever it's drawn. */
   --work: light-dark(#27488a, #93b2f2);
@@ -21,3 +22,25 @@
 .kind-gauge { --kind: light-dark(#7d58ad, #b99be6) }
 .kind-rack { --kind: light-dark(#94703f, #cfab78) }
 .kind-obstacle { --kind: light-dark(#6f6b64, #a9a49b) }
+
+.work { --tone: var(--work) }
+.walk { --tone: var(--walk) }
+.wait { --tone: var(--wait) }
+
+.better { color: var(--gain); font-weight: 600 }
+.worse { color: var(--wait); font-weight: 600 }
+
+.panel {
+  min-width: 0;
+  padding: 0.9rem;
+  border: 1px solid var(--border);
+  border-radius: var(--radius);
+  background: var(--card);
+}
+
+.panel h2 { font-size: 0.95rem }
+
+/* A key to a drawing's colors. */
+.key { display: flex; flex-wrap: wrap; gap: 0.1rem 0.8rem; padding: 0; list-style: none; font-size: 0.78rem }
+.key li { display: flex; align-items: center; gap: 0.3rem; margin: 0 }
+.key li::before { content: ""; width: 0.6rem; height: 0.6rem; border-radius: 2px; background: var(--tone) }

@@ -1,18 +1,31 @@
-import ./rules/example
-import ./rules/plan { Outcome, stations_of }
-import ./views/floor_parts { Grid, PieceShape, Spot, WalkingLoop }
+import icons { Icon }
+import widgets/tabs
+import ./rules/study { Version }
+import ./state/workspace
+import ./views/floor { Floor }
+import ./views/results { Results }
 
 view Page() {
-  study = example.begun()
-  layout = study.before
+  <div class="app">
+    <header class="top-bar">
+      <h1><Icon name={icons.footprints}/>"Work Cell Walking Loop"</h1>
+      <tabs.Tabs
+        id="screens"
+        aria-label="Screens"
+        items={Version.all}
+        selected={workspace.version}
+        on.select={workspace.show(value)}
+      >
+        view label(version) { {version.label} }
+      </tabs.Tabs>
+    </header>
+    <main><tabs.Panel id="screens"><Editor/></tabs.Panel></main>
+  </div>
+}
 
-  <main class="flow">
-    <h1>"Work Cell Walking Loop"</h1>
-    <svg viewBox="0 0 {layout.width} {layout.depth}" role="img" aria-label="Floor plan">
-      <Grid layout={layout}/>
-      for it in layout.pieces { <PieceShape shown={it}/> }
-      if Outcome.of(layout, study.gait) is :planned(found) { <WalkingLoop plan={found}/> }
-      for i, station in stations_of(layout) key i { <Spot station={station} number={i + 1}/> }
-    </svg>
-  </main>
+view Editor() {
+  <div class="editor">
+    <section class="panel drawing" aria-label="Layout"><Floor/></section>
+    <Results/>
+  </div>
 }

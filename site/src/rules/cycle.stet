@@ -10,19 +10,29 @@ pub data Stop { hand: Tenths, run: Tenths, walk: Tenths }
 // The operator waits from `arrives` until `starts`, works until `leaves`, and walks until `ends`.
 pub data Visit { arrives: Int, starts: Int, leaves: Int, ends: Int }
 
-// A machine is given by its place in the order. With `both`, it stops just as the operator returns.
-pub type Pace = operator | machine(Size) | both(Size)
+// With `both`, the slowest machine stops just as the operator returns.
+pub type Pace = operator | machine | both
 
-pub data Cycle { time: Int, work: Int, walking: Int, waiting: Int, pace: Pace, visits: List<Visit> }
+// `slowest` is the place in the order of the machine that needs longest, which is `machine_limit`.
+pub data Cycle {
+  time: Int,
+  work: Int,
+  walking: Int,
+  waiting: Int,
+  pace: Pace,
+  slowest: Size,
+  machine_limit: Int,
+  visits: List<Visit>,
+}
 
 // The least time between two parts from this station.
-pub fn Stop.turnaround(self) -> Int { @hand + @run }
+fn Stop.turnaround(self) -> Int { @hand + @run }
 
-pub spec fn outlasts_every_machine(cycle: Cycle, stops: [Stop]) -> Bool {
+spec fn outlasts_every_machine(cycle: Cycle, stops: [Stop]) -> Bool {
   every stop in stops { cycle.time >= stop.hand + stop.run }
 }
 
-pub spec fn adds_up(cycle: Cycle, stops: [Stop]) -> Bool {
+spec fn adds_up(cycle: Cycle, stops: [Stop]) -> Bool {
   cycle.work == stops.sum(stop => stop.hand)
     and cycle.walking == stops.sum(stop => stop.walk)
     and cycle.waiting >= 0
@@ -47,30 +57,33 @@ pub fn Cycle.of(stops: [Stop]) -> Cycle {
   claim result.visits[stops.size - 1].ends == result.time
 
   // The cycle is never padded, and nobody is blamed for a pace that they don't set.
+  claim result.slowest < stops.size
+  claim result.machine_limit == stops[result.slowest].hand + stops[result.slowest].run
   claim match result.pace {
     :operator => result.waiting == 0 and every stop in stops { stop.hand + stop.run < result.time }
-    :machine(i) =>
-      result.waiting > 0 and i < stops.size and stops[i].hand + stops[i].run == result.time
-    :both(i) =>
-      result.waiting == 0 and i < stops.size and stops[i].hand + stops[i].run == result.time
+    :machine => result.waiting > 0 and result.time == result.machine_limit
+    :both => result.waiting == 0 and result.time == result.machine_limit
   }
+
+  claim result.time == result.time_with(result.walking)
 
   work = stops.sum(stop => stop.hand)
   walking = stops.sum(stop => stop.walk)
   slowest = slowest_of(stops)
-  lag = stops[slowest].turnaround() - (work + walking)
+  machine_limit = stops[slowest].turnaround()
+  lag = machine_limit - (work + walking)
   waiting = max(lag, 0)
-  pace: Pace = if lag < 0 {
-    :operator
-  } else if lag > 0 {
-    :machine(slowest)
-  } else {
-    :both(slowest)
-  }
-
+  pace: Pace = if lag < 0 { :operator } else if lag > 0 { :machine } else { :both }
   visits = timetable(stops, slowest, waiting)
-  Cycle { time: work + walking + waiting, work, walking, waiting, pace, visits }
+  time = work + walking + waiting
+  Cycle { time, work, walking, waiting, pace, slowest, machine_limit, visits }
 }
+
+// What the cycle would be if the same machines were laid out with this much walking.
+pub fn Cycle.time_with(self, walking: Int) -> Int { max(@work + walking, @machine_limit) }
+
+// How much walking can be cut before cutting more stops shortening the cycle.
+pub fn Cycle.headroom(self) -> Int { @time - @time_with(0) }
 
 // Of machines that tie, the first is the one that keeps the operator waiting.
 fn slowest_of(stops: [Stop]) -> Size {

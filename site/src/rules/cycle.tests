@@ -5,18 +5,18 @@ fn two_machines(run: Tenths) -> List<Stop> {
 test "the operator sets the pace when every machine stops in time" {
   cycle = Cycle.of(two_machines(119))
   expect (cycle.time, cycle.work, cycle.walking, cycle.waiting) == (190, 120, 70, 0)
-  expect cycle.pace == :operator
+  expect cycle.pace == :operator and cycle.headroom() == 1
 }
 
 test "a slow machine sets the pace, and the operator waits there" {
   cycle = Cycle.of(two_machines(200))
   expect (cycle.time, cycle.waiting) == (270, 80)
-  expect cycle.pace == :machine(1)
+  expect cycle.pace == :machine and cycle.slowest == 1 and cycle.headroom() == 0
   expect cycle.visits[1] == Visit { arrives: 80, starts: 160, leaves: 230, ends: 270 }
 }
 
 test "a machine that stops just as the operator returns shares the pace" {
-  expect Cycle.of(two_machines(120)).pace == :both(1)
+  expect Cycle.of(two_machines(120)).pace == :both
 }
 
 // Acts out many laps from a cold start, with no formula, and returns the last of them. It takes

@@ -81,6 +81,11 @@ pub fn Plan.of(layout: Layout, gait: Gait) -> Plan fails Problem {
   Plan { legs, cycle: Cycle.of(stops), distance, steps: gait.steps_in(distance) }
 }
 
+pub fn Plan.slowest(self) -> Piece { @legs[@cycle.slowest].station.piece }
+
+// In tenths of a part. Each cycle finishes one part.
+pub fn hourly_output(cycle_time: Int) -> Int { (360_000 + cycle_time / 2) / cycle_time }
+
 fn walk_round(space: Space, stations: [Station]) -> List<Leg> fails Problem {
   claim if succeeds { is_loop(space, result, stations) }
 

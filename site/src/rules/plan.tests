@@ -9,7 +9,7 @@ test "the loop goes round the stations and back to the first" {
 test "a brisker operator ends up waiting for the grinder" {
   plan = Plan.of(triangle(), Gait { speed: 150, step_length: 80 })
   expect (plan.cycle.walking, plan.cycle.waiting, plan.steps) == (27 + 20 + 33, 20, 15)
-  expect plan.cycle.pace == :machine(0)
+  expect plan.cycle.pace == :machine and plan.cycle.slowest == 0
 }
 
 test "an obstacle lengthens only the walk that it's across" {

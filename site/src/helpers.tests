@@ -1,0 +1,27 @@
+import json
+import test_tabs { BrowserTab, css, open_tab }
+import ./rules/fixtures { triangle }
+import ./rules/study { Study }
+
+pub fn triangle_study() -> Study { Study { title: "Triangle", before: triangle() } }
+
+pub fn open_with(study: Study) -> BrowserTab {
+  tab = open_tab("/")
+  tab.store(:local, "study", json.encode(study))
+  tab.reload()
+  tab
+}
+
+pub fn open_triangle() -> BrowserTab { open_with(triangle_study()) }
+
+// The cycle, the parts an hour and the steps.
+pub fn figures(tab: BrowserTab) -> List<Text> { tab.texts(css(".figures .amount")) }
+
+pub fn verdict(tab: BrowserTab) -> List<Text> { tab.texts(css(".verdict > *")) }
+
+// An attribute of each of a run of siblings.
+pub fn attributes(tab: BrowserTab, selector: Str, name: Str) -> List<Text> {
+  List.filled_by(tab.count(css(selector)), i => {
+    tab.attribute(css("{selector}:nth-of-type({i + 1})"), name) else ""
+  })
+}

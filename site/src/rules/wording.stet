@@ -1,0 +1,55 @@
+// How figures and findings are put into words.
+import ./plan { Plan, Problem }
+import ./study { Takt }
+
+pub type OnePlace = Decimal(1)
+
+pub fn whole(count: Int) -> Text { count.with_commas() }
+
+pub fn tenths(count: Int) -> Text { OnePlace.units(count).text() }
+
+pub fn seconds(time: Int) -> Text { "{tenths(time)} s" }
+
+// `size` is the size of the change, already in words.
+pub fn signed(change: Int, size: Str) -> Text {
+  if change == 0 { "no change" } else if change > 0 { "+{size}" } else { "−{size}" }
+}
+
+pub fn pace_headline(plan: Plan) -> Text {
+  match plan.cycle.pace {
+    :operator => "The operator sets the pace"
+    :machine => "{plan.slowest().name} sets the pace"
+    :both => "The operator and {plan.slowest().name} both set the pace"
+  }
+}
+
+pub fn pace_advice(plan: Plan) -> Text {
+  cycle = plan.cycle
+  name = plan.slowest().name
+  match cycle.pace {
+    :machine => "The operator waits there for {seconds(cycle.waiting)}. Less walking won't raise output until its hand or running time is cut."
+    :both => "It stops just as the operator returns. Any less walking would turn into waiting."
+    :operator if cycle.walking == 0 =>
+      "There's no walking left to cut. Only less hand work will raise output."
+    :operator if cycle.headroom() == cycle.walking =>
+      "Every step saved raises output, since no machine needs longer than the hand work takes."
+    :operator => "Cutting up to {seconds(cycle.headroom())} of walking raises output. After that, {name} sets the pace."
+  }
+}
+
+pub fn takt_verdict(cycle_time: Int, takt: Takt) -> Text {
+  if cycle_time > takt {
+    return "Misses the takt time of {seconds(takt)} by {seconds(cycle_time - takt)}"
+  }
+
+  "Meets the takt time of {seconds(takt)}"
+}
+
+pub fn problem_text(problem: Problem) -> Text {
+  match problem {
+    :no_stations => "Add a grinder, a washer or a gauge to start the loop."
+    :cramped(station) => "There's no room to stand at {station.piece.name}. Its numbered spot needs 30 cm clear all round."
+    :no_way(from, to) =>
+      "There's no way from {from.piece.name} to {to.piece.name}. An aisle needs to be 60 cm wide."
+  }
+}

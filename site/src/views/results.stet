@@ -1,0 +1,85 @@
+// What the layout on the floor comes to, beside what it was before.
+import icons { Icon }
+import ../rules/plan { Plan, hourly_output }
+import ../rules/wording { seconds, signed, tenths }
+import ../state/workspace
+import ./time_bar { TimeBar }
+
+pub view Results() {
+  <aside class="results" aria-label="Results">
+    match workspace.outcome {
+      :planned(found) => {
+        baseline = if workspace.version == :after { workspace.before.plan() } else { none }
+        <Verdict plan={found}/>
+        <Figures plan={found} baseline={baseline}/>
+      }
+      :stuck(problem) => {
+        <section class="verdict wait" role="status">
+          <h2><Icon name={icons.route_off}/>"There's no loop yet"</h2>
+          <p>{wording.problem_text(problem)}</p>
+        </section>
+      }
+    }
+  </aside>
+}
+
+view Verdict(plan: Plan) {
+  is_operator = plan.cycle.pace == :operator
+
+  <section class="verdict" class.work={is_operator} class.wait={not is_operator}>
+    <h2 aria-live="polite">
+      <Icon name={if is_operator { icons.footprints } else { icons.hourglass }}/>
+      {wording.pace_headline(plan)}
+    </h2>
+    <p>{wording.pace_advice(plan)}</p>
+  </section>
+}
+
+view Figures(plan: Plan, baseline: Plan?) {
+  time = plan.cycle.time
+  old_time = baseline.map(it => it.cycle.time)
+  scale = max(time, old_time else 0)
+
+  <section class="panel stack">
+    <dl class="figures">
+      <Figure label="Cycle" now={time} was={old_time} format={seconds}/>
+      <Figure
+        label="Parts an hour"
+        now={hourly_output(time)}
+        was={old_time.map(hourly_output)}
+        format={tenths}
+        is_more_better
+      />
+      <Figure label="Steps a cycle" now={plan.steps} was={baseline?.steps} format={wording.whole}/>
+    </dl>
+    if baseline is some(before) {
+      <TimeBar label="Before" cycle={before.cycle} scale={scale}/>
+    }
+    <TimeBar label={workspace.version.label} cycle={plan.cycle} scale={scale}/>
+    if workspace.study.takt is some(takt) {
+      <p class="status takt" class.success={time <= takt} class.warning={time > takt}>
+        {wording.takt_verdict(time, takt)}
+      </p>
+    }
+  </section>
+}
+
+view Figure(
+  label: Str,
+  now: Int,
+  was: Int?,
+  format: fn(Int) -> Text,
+  is_more_better: Bool = false,
+) {
+  <div>
+    <dt>{label}</dt>
+    <dd class="amount">{format(now)}</dd>
+    if was is some(earlier) {
+      change = now - earlier
+      gain = if is_more_better { change } else { -change }
+      <dd class="change" class.better={gain > 0} class.worse={gain < 0}>
+        {signed(change, format(change.abs()))}
+      </dd>
+    }
+  </div>
+}

@@ -1,0 +1,54 @@
+import test_tabs { css }
+import ../helpers { attributes, figures, open_triangle, open_with, triangle_study, verdict }
+import ../rules/fixtures { triangle, wall }
+import ../rules/plan { Gait }
+import ../rules/study { Study }
+
+with test_tabs
+
+test "the figures, the bar and the loop are those worked out by hand" {
+  tab = open_triangle()
+  tab.click("Before")
+  expect figures(tab) == ["27.0 s", "133.3", "17"]
+  expect tab.texts(css(".time-bar li")) == ["Work 15.0 s", "Walk 12.0 s", "Wait 0.0 s"]
+  expect attributes(tab, ".walking-loop polyline", "points")
+    == ["200,200 600,200", "600,200 600,500", "600,500 200,200"]
+  expect tab.count(css(".footprint")) == 17
+  expect verdict(tab) == [
+    "The operator sets the pace",
+    "Cutting up to 2.0 s of walking raises output. After that, Grinder sets the pace.",
+  ]
+}
+
+test "a machine that sets the pace is named, with the wait that it causes" {
+  tab = open_with(Study { ..triangle_study(), gait: Gait { speed: 200 }, takt: 250 })
+  tab.click("Before")
+  expect verdict(tab)[0] == "Grinder sets the pace"
+  expect tab.texts(css(".time-bar li")) == ["Work 15.0 s", "Walk 6.0 s", "Wait 4.0 s"]
+  expect attributes(tab, ".bar i", "style") == ["width: 60%;", "width: 24%;", "width: 16%;"]
+  expect tab.is_visible("Meets the takt time of 25.0 s")
+}
+
+test "a dead heat is reported as one" {
+  tab = open_with(Study { ..triangle_study(), gait: Gait { speed: 120 }, takt: 249 })
+  expect verdict(tab)[0] == "The operator and Grinder both set the pace"
+  expect tab.is_visible("Misses the takt time of 24.9 s by 0.1 s")
+}
+
+test "After is compared with Before, even when it's worse" {
+  var after = triangle()
+  after.put(wall(390, 0, 20, 220))
+  tab = open_with(Study { ..triangle_study(), after })
+  expect tab.texts(css(".figures .change")) == ["+0.2 s", "−0.9", "no change"]
+  expect tab.count(css(".figures .worse")) == 2
+  expect tab.texts(css(".time-bar .total b")) == ["27.0 s", "27.2 s"]
+}
+
+test "a loop that's cut shows the reason in place of any figures" {
+  var after = triangle()
+  after.put(wall(390, 0, 20, 700))
+  tab = open_with(Study { ..triangle_study(), after })
+  expect verdict(tab)[1]
+    == "There's no way from Grinder to Washer. An aisle needs to be 60 cm wide."
+  expect figures(tab).is_empty() and tab.count(css(".walking-loop")) == 0
+}

@@ -1,0 +1,4 @@
+.time-bar { display: grid; gap: 0.3rem }
+.total { display: flex; justify-content: space-between }
+.bar { display: flex; height: 1.1rem; border-radius: 4px; overflow: hidden; background: var(--muted) }
+.bar i { background: var(--tone) }
