@@ -22,3 +22,4 @@ main :global([role="tabpanel"]) { margin: 0; padding: 0 }
 }
 
 .drawing { grid-area: drawing; display: grid; gap: 0.6rem }
+.tools { margin-inline-start: auto; gap: 0.25rem }

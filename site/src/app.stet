@@ -1,26 +1,61 @@
 import icons { Icon }
+import widgets/shortcuts
 import widgets/tabs
+import widgets/toasts
+import widgets/tooltips
 import ./rules/study { Version }
+import ./state/commands
 import ./state/workspace
 import ./views/floor { Floor }
 import ./views/results { Results }
 
 view Page() {
-  <div class="app">
-    <header class="top-bar">
-      <h1><Icon name={icons.footprints}/>"Work Cell Walking Loop"</h1>
-      <tabs.Tabs
-        id="screens"
-        aria-label="Screens"
-        items={Version.all}
-        selected={workspace.version}
-        on.select={workspace.show(value)}
-      >
-        view label(version) { {version.label} }
-      </tabs.Tabs>
-    </header>
+  var listener = shortcuts.Listener()
+
+  <div
+    class="app"
+    on.keydown={if @listener.press(event, commands.anywhere) is some(id) { commands.run(id) }}
+  >
+    <TopBar/>
     <main><tabs.Panel id="screens"><Editor/></tabs.Panel></main>
+    <toasts.ToastList/>
+    <tooltips.Tooltips/>
   </div>
+}
+
+view TopBar() {
+  <header class="top-bar">
+    <h1><Icon name={icons.footprints}/>"Work Cell Walking Loop"</h1>
+    <tabs.Tabs
+      id="screens"
+      aria-label="Screens"
+      items={Version.all}
+      selected={workspace.version}
+      on.select={workspace.show(value)}
+    >
+      view label(version) { {version.label} }
+    </tabs.Tabs>
+    <div class="row tools">
+      <button
+        class="ghost icon"
+        aria-label="Undo"
+        data-tip="Undo"
+        disabled={not workspace.can_undo}
+        on.click={workspace.undo()}
+      >
+        <Icon name={icons.undo_2}/>
+      </button>
+      <button
+        class="ghost icon"
+        aria-label="Redo"
+        data-tip="Redo"
+        disabled={not workspace.can_redo}
+        on.click={workspace.redo()}
+      >
+        <Icon name={icons.redo_2}/>
+      </button>
+    </div>
+  </header>
 }
 
 view Editor() {

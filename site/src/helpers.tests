@@ -25,3 +25,6 @@ pub fn attributes(tab: BrowserTab, selector: Str, name: Str) -> List<Text> {
     tab.attribute(css("{selector}:nth-of-type({i + 1})"), name) else ""
   })
 }
+
+// Where a piece is drawn.
+pub fn place_of(tab: BrowserTab, name: Str) -> Text? { tab.attribute("Move {name}", "transform") }

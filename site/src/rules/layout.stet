@@ -94,3 +94,8 @@ pub fn Layout.moved(self, moving: Piece, corner: Point) -> Piece {
   y = max(0, min(corner.y, @depth - moving.depth))
   Piece { ..moving, x, y }
 }
+
+// Slides a piece that has been turned or enlarged back from the floor's edge.
+pub fn Layout.kept_on_floor(self, grown: Piece) -> Piece {
+  @moved(grown, Point { x: grown.x, y: grown.y })
+}

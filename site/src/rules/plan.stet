@@ -24,6 +24,14 @@ pub data Plan { legs: List<Leg>, cycle: Cycle, distance: Int, steps: Int }
 
 pub type Problem = no_stations | cramped(Station) | no_way(from: Station, to: Station)
 
+pub fn Problem.is_about(self, station: Station) -> Bool {
+  match self {
+    :no_stations => false
+    :cramped(at) => station == at
+    :no_way(from, to) => station == from or station == to
+  }
+}
+
 pub fn Station.spot(self) -> Point { @piece.spot(@job.stand) }
 
 pub fn stations_of(layout: Layout) -> List<Station> {

@@ -1,4 +1,5 @@
 // How figures and findings are put into words.
+import ./layout { Refusal, max_pieces }
 import ./plan { Plan, Problem }
 import ./study { Takt }
 
@@ -51,5 +52,14 @@ pub fn problem_text(problem: Problem) -> Text {
     :cramped(station) => "There's no room to stand at {station.piece.name}. Its numbered spot needs 30 cm clear all round."
     :no_way(from, to) =>
       "There's no way from {from.piece.name} to {to.piece.name}. An aisle needs to be 60 cm wide."
+  }
+}
+
+pub fn refusal_text(refusal: Refusal) -> Text {
+  match refusal {
+    :off_the_floor(name) => "{name} would be off the floor."
+    :overlaps(name, other) => "{name} would overlap {other}."
+    :too_many => "A floor can have up to {max_pieces} things on it."
+    :no_room => "There's no room for that. Move something, or make the floor larger."
   }
 }

@@ -1,17 +1,86 @@
-// The study that's open, and which of its layouts is being worked on.
+// The study that's open, and which of its layouts is being worked on. Every change goes through
+// `set_study`, which saves it and makes it one step to undo.
 import storage
+import extra/undo as undoing
+import widgets/toasts
 import ../rules/example
+import ../rules/layout as layouts { Layout, Refusal }
+import ../rules/piece { Piece }
 import ../rules/plan { Outcome }
-import ../rules/study as studies { Version }
+import ../rules/study as studies { Study, Version }
+import ../rules/wording
 
-live saved = storage.slot("study", example.begun())
+live saved = storage.slot("study", example.begun(), on.outside_change: forget_history())
+
+var history = undoing.History<Study>.new()
+var selected_id: Int? = none
 
 pub var version = Version.after
 
-pub live study = @saved.value
+// The layout in the middle of a drag, which is shown but not saved. Any other change drops it.
+pub var draft: Layout? = none
+
+pub live study = with_draft(@saved.value, @version, @draft)
 pub live layout = @study.layout(@version)
 pub live before = Outcome.of(@study.before, @study.gait)
 pub live after = Outcome.of(@study.layout(:after), @study.gait)
 pub live outcome = if @version == :before { @before } else { @after }
+pub live selected: Piece? = if @selected_id is some(id) { @layout.find(id) } else { none }
+pub live can_undo = @history.can_undo()
+pub live can_redo = @history.can_redo()
 
-pub fn show(chosen: Version) { @version = chosen }
+fn with_draft(take base: Study, target: Version, new: Layout?) -> Study {
+  if new is some(it) { base.set_layout(target, it) }
+  base
+}
+
+pub fn show(chosen: Version) {
+  @draft = none
+  @version = chosen
+}
+
+pub fn select(id: Int?) { @selected_id = id }
+
+pub fn set_draft(new: Layout?) { @draft = new }
+
+pub fn set_study(new: Study) {
+  @draft = none
+  if new == @saved.value { return }
+  @history.record(@saved.value)
+  @saved.set(new)
+}
+
+pub fn change(make_change: fn(edit Study)) {
+  var new = copy @saved.value
+  make_change(edit new)
+  set_study(new)
+}
+
+// If the layout refuses the change, the person is told why.
+pub fn change_layout(make_change: fn(edit Layout) fails Refusal) {
+  var new = @saved.value.layout(@version)
+  make_change(edit new) catch refusal { return toasts.show(wording.refusal_text(refusal)) }
+  set_study(with_draft(@saved.value, @version, new))
+}
+
+pub fn change_piece(id: Int, changed: fn(Piece) -> Piece) {
+  change_layout(it => if it.find(id) is some(found) { it.put(changed(found)) })
+}
+
+pub fn undo() {
+  @draft = none
+  var value = copy @saved.value
+  if @history.undo(edit value) { @saved.set(value) }
+}
+
+pub fn redo() {
+  @draft = none
+  var value = copy @saved.value
+  if @history.redo(edit value) { @saved.set(value) }
+}
+
+// Another tab has saved the study, and an undo or a drop here would erase its work.
+fn forget_history() {
+  @draft = none
+  @history.clear()
+}

@@ -1,15 +1,81 @@
 // The floor that's being worked on.
+import widgets/shortcuts
+import ../rules/geometry { Rect }
 import ../rules/plan { stations_of }
+import ../state/commands
+import ../state/dragging
 import ../state/workspace
-import ./floor_parts { Grid, PieceShape, Spot, WalkingLoop }
+import ./floor_parts { Grid, OldPlaces, PieceShape, Spot, WalkingLoop }
 
 pub view Floor() {
+  var listener = shortcuts.Listener()
   layout = workspace.layout
 
-  <svg id="floor" viewBox="0 0 {layout.width} {layout.depth}" role="img" aria-label="Floor plan">
-    <Grid layout={layout}/>
-    for it in layout.pieces { <PieceShape shown={it}/> }
+  <svg
+    id="floor"
+    viewBox="0 0 {layout.width} {layout.depth}"
+    style.--shape={F64(layout.width) / F64(layout.depth)}
+    role="group"
+    aria-label="Floor plan"
+    on.keydown={if @listener.press(event, commands.on_the_floor) is some(id) { commands.run(id) }}
+    on.pointermove={dragging.follow(event)}
+    on.pointerup={dragging.drop(event)}
+    on.pointercancel={dragging.cancel()}
+    on.touchmove={if dragging.is_active { event.prevent_default() }}
+  >
+    <g on.pointerdown={if not dragging.is_active { workspace.select(none) }}>
+      <Grid layout={layout}/>
+    </g>
+    <OldPlaces before={workspace.study.before} now={layout}/>
+    <Pieces/>
     if workspace.outcome is :planned(found) { <WalkingLoop plan={found}/> }
-    for i, station in stations_of(layout) key i { <Spot station={station} number={i + 1}/> }
+    <Spots/>
+    if dragging.refused is some(area) { <Refused area={area}/> }
   </svg>
+}
+
+// The empty move handlers here and below make a piece keep the pointer outside its own edges.
+view Pieces() {
+  <g class="pieces">
+    for it in workspace.layout.pieces {
+      <PieceShape
+        shown={it}
+        class="movable"
+        role="button"
+        tabindex="0"
+        aria-label="Move {it.name}"
+        aria-pressed={it.id == workspace.selected?.id}
+        on.focus={workspace.select(it.id)}
+        on.pointerdown={dragging.begin(it.id, :body, event)}
+        on.pointermove={}
+      />
+    }
+  </g>
+}
+
+view Spots() {
+  <g class="spots">
+    for i, station in stations_of(workspace.layout) key station.piece.id {
+      <Spot
+        station={station}
+        number={i + 1}
+        class="movable"
+        class.blocked={workspace.outcome is :stuck(problem) and problem.is_about(station)}
+        tabindex="-1"
+        on.pointerdown={dragging.begin(station.piece.id, :spot, event)}
+        on.pointermove={}
+      />
+    }
+  </g>
+}
+
+view Refused(area: Rect) {
+  <rect
+    class="refused"
+    x={area.left}
+    y={area.top}
+    width={area.right - area.left}
+    height={area.bottom - area.top}
+    rx="7"
+  />
 }

@@ -51,3 +51,6 @@ polyline {
   stroke-linejoin: round;
   opacity: 0.6;
 }
+
+.old-place { fill: none; stroke: var(--kind); stroke-width: 1.5; stroke-dasharray: 6 6; opacity: 0.6; pointer-events: none }
+.old-place line { stroke-dasharray: 1 7; stroke-linecap: round; stroke-width: 2 }

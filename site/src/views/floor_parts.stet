@@ -45,6 +45,20 @@ pub view PieceShape(shown: Piece, ...g) {
   </g>
 }
 
+// The outline of each piece that's no longer where it was, with a line to where it went.
+pub view OldPlaces(before: Layout, now: Layout) {
+  for was in before.pieces {
+    current = now.find(was.id)
+    if current?.footprint() == was.footprint() { continue }
+    <g class="old-place kind-{was.kind.name}" aria-hidden="true">
+      <rect x={was.x} y={was.y} width={was.width} height={was.depth} rx="7"/>
+      if current?.center() is some(to) {
+        <line x1={was.center().x} y1={was.center().y} x2={to.x} y2={to.y}/>
+      }
+    </g>
+  }
+}
+
 // Where the operator stands, with the station's place in the order.
 pub view Spot(station: Station, number: Int, ...g) {
   at = station.spot()

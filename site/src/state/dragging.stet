@@ -1,0 +1,70 @@
+// Dragging a piece, or the spot where the operator stands at it.
+import page
+import ../rules/geometry { Point, Rect }
+import ../rules/piece { Piece, snap }
+import ./workspace
+
+pub type Grip = body | spot
+
+// `held` is the piece as it was when the drag began, and `from` is where the pointer was.
+data Drag { held: Piece, grip: Grip, pointer: Int, from: Point, refused: Rect? = none }
+
+var latest: Drag? = none
+
+// The drag is over as soon as the workspace drops its draft, as it does at an undo.
+live drag = if workspace.draft is none { none } else { @latest }
+
+pub live is_active = @drag is not none
+
+// Where the pointer is asking for the piece to be, if something else is there.
+pub live refused = @drag?.refused
+
+fn floor_point(event: PointerEvent) -> Point? {
+  box = try page.rect("#floor")
+  scale = F64(workspace.layout.width) / box.width
+  x = try ((event.client_x - box.x) * scale).round().to_int()
+  y = try ((event.client_y - box.y) * scale).round().to_int()
+  Point { x, y }
+}
+
+pub fn begin(id: Int, grip: Grip, event: PointerEvent) {
+  if event.button != 0 or @is_active { return }
+  held = workspace.layout.find(id) else return
+  from = floor_point(event) else return
+  @latest = Drag { held, grip, pointer: event.id, from }
+  workspace.select(id)
+  workspace.set_draft(workspace.layout)
+}
+
+// A piece that's dragged onto another waits at the last place where it fitted.
+pub fn follow(event: PointerEvent) {
+  current = @drag else return
+  if event.id != current.pointer { return }
+  to = floor_point(event) else return
+  var floor = workspace.layout
+  wanted =
+    shifted(current.held, current.grip, snap(to.x - current.from.x), snap(to.y - current.from.y))
+  floor.put(wanted) catch _ {
+    @latest = Drag { ..current, refused: wanted.footprint() }
+    return
+  }
+
+  @latest = Drag { ..current, refused: none }
+  workspace.set_draft(floor)
+}
+
+pub fn drop(event: PointerEvent) {
+  if @drag?.pointer == event.id { workspace.set_study(workspace.study) }
+}
+
+pub fn cancel() { workspace.set_draft(none) }
+
+pub fn shifted(held: Piece, grip: Grip, dx: Int, dy: Int) -> Piece {
+  if dx == 0 and dy == 0 { return held }
+  if grip == :spot and held.job is some(job) {
+    spot = held.spot(job.stand)
+    return held.with_stand(held.stand_nearest(Point { x: spot.x + dx, y: spot.y + dy }))
+  }
+
+  workspace.layout.moved(held, Point { x: held.x + dx, y: held.y + dy })
+}

@@ -1,0 +1,25 @@
+/* The drawing has to fill this element exactly, since a pointer's place is worked out from its width. */
+svg {
+  display: block;
+  width: min(100%, max(56vh, 24rem) * var(--shape));
+  margin-inline: auto;
+  outline: 2px solid var(--floor-line);
+  border-radius: 2px;
+  user-select: none;
+  overflow: visible;
+}
+
+.movable { cursor: grab; outline: none }
+.movable:active { cursor: grabbing }
+.movable:hover { --outline-width: 3.5 }
+.movable[aria-pressed="true"], .movable:focus-visible { --outline: var(--foreground); --outline-width: 4 }
+.blocked { --spot: var(--wait); --outline: var(--wait) }
+
+.refused {
+  fill: var(--wait);
+  fill-opacity: 0.15;
+  stroke: var(--wait);
+  stroke-width: 3;
+  stroke-dasharray: 8 6;
+  pointer-events: none;
+}

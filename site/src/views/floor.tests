@@ -1,0 +1,96 @@
+import json
+import test_tabs { BrowserTab, css, open_blank_tab, open_tab }
+import ../helpers { attributes, figures, open_triangle, place_of, triangle_study, verdict }
+
+with test_tabs
+
+const floor = "#floor"
+
+// Leaves the gauge held 2 m up from where it was, so that the walks are 4, 1 and 4.12 m.
+fn hold_gauge(tab: BrowserTab) {
+  tab.point_at(css(floor), 600.0, 590.0)
+  tab.pointer_down()
+  tab.point_at(css(floor), 620.0, 500.0)
+  tab.point_at(css(floor), 600.0, 390.0)
+}
+
+test "the figures follow a drag, which is saved and undone as one step" {
+  tab = open_triangle()
+  hold_gauge(tab)
+  expect figures(tab) == ["25.0 s", "144.0", "13"]
+  tab.pointer_up()
+  expect tab.texts(css(".figures .change")) == ["−2.0 s", "+10.7", "−4"]
+  expect verdict(tab)[0] == "Grinder sets the pace"
+  expect tab.attribute(css(".old-place rect"), "y") == "530"
+  tab.click("Undo")
+  expect figures(tab)[0] == "27.0 s" and tab.is_disabled("Undo")
+  tab.click("Redo")
+  tab.reload()
+  expect place_of(tab, "Gauge") == "translate(550 330)"
+  tab.click("Before")
+  expect place_of(tab, "Gauge") == "translate(550 530)"
+}
+
+test "a drag that's interrupted changes nothing" {
+  tab = open_triangle()
+  hold_gauge(tab)
+  tab.press(each("escape", "ctrl+z"))
+  tab.point_at(css(floor), 700.0, 400.0)
+  tab.pointer_up()
+  expect place_of(tab, "Gauge") == "translate(550 530)" and tab.is_disabled("Undo")
+}
+
+test "a piece that's removed in the middle of a drag stays removed" {
+  tab = open_triangle()
+  hold_gauge(tab)
+  tab.press("delete")
+  tab.point_at(css(floor), 700.0, 400.0)
+  tab.pointer_up()
+  expect tab.count(css(".piece")) == 2
+}
+
+test "a machine can't be dropped on another" {
+  tab = open_triangle()
+  hold_gauge(tab)
+  tab.point_at(css(floor), 600.0, 150.0)
+  expect tab.count(css(".refused")) == 1
+  tab.pointer_up()
+  expect place_of(tab, "Gauge") == "translate(550 330)" and tab.count(css(".refused")) == 0
+}
+
+test "dragging a spot to the back of its machine sends the loop round it" {
+  tab = open_triangle()
+  tab.point_at(css(floor), 200.0, 200.0)
+  tab.pointer_down()
+  tab.point_at(css(floor), 220.0, 20.0)
+  tab.pointer_up()
+  expect attributes(tab, ".walking-loop polyline", "points")[0] == "220,40 280,40 520,200 600,200"
+}
+
+test "a click selects without moving, and the keys then move the machine" {
+  tab = open_triangle()
+  tab.click("Move Gauge")
+  expect tab.is_disabled("Undo")
+  for key in ["left", "left", "up"] { tab.press(key) }
+  expect place_of(tab, "Gauge") == "translate(530 520)"
+}
+
+test "a finger drags a machine, unless the touch is canceled" {
+  tab = open_blank_tab()
+  tab.add_touch_screen()
+  tab.visit("/")
+  tab.store(:local, "study", json.encode(triangle_study()))
+  for is_canceled in [true, false] {
+    tab.finger_down(css(floor), 600.0, 590.0)
+    tab.finger_move(css(floor), 600.0, 390.0)
+    if is_canceled { tab.cancel_touch() } else { tab.finger_up() }
+    expect place_of(tab, "Gauge") == "translate(550 {if is_canceled { 530 } else { 330 }})"
+  }
+}
+
+test "undo can't erase what another tab has saved" {
+  tab = open_triangle()
+  tab.press_in("Move Gauge", "left")
+  open_tab("/").press_in("Move Washer", "left")
+  expect place_of(tab, "Washer") == "translate(540 70)" and tab.is_disabled("Undo")
+}
