@@ -8,6 +8,7 @@ import ./state/commands
 import ./state/workspace
 import ./views/floor { Floor }
 import ./views/results { Results }
+import ./views/stations { Stations }
 
 view Page() {
   var listener = shortcuts.Listener()
@@ -62,5 +63,6 @@ view Editor() {
   <div class="editor">
     <section class="panel drawing" aria-label="Layout"><Floor/></section>
     <Results/>
+    <div class="inputs"><Stations/></div>
   </div>
 }

@@ -27,4 +27,11 @@ pub fn attributes(tab: BrowserTab, selector: Str, name: Str) -> List<Text> {
 }
 
 // Where a piece is drawn.
-pub fn place_of(tab: BrowserTab, name: Str) -> Text? { tab.attribute("Move {name}", "transform") }
+pub fn place_of(tab: BrowserTab, name: Str) -> Text? {
+  tab.attribute("{name} on the floor", "transform")
+}
+
+pub fn enter(tab: BrowserTab, field: Str, text: Str) {
+  tab.type(field, text)
+  tab.press("enter")
+}

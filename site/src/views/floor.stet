@@ -43,7 +43,7 @@ view Pieces() {
         class="movable"
         role="button"
         tabindex="0"
-        aria-label="Move {it.name}"
+        aria-label="{it.name} on the floor"
         aria-pressed={it.id == workspace.selected?.id}
         on.focus={workspace.select(it.id)}
         on.pointerdown={dragging.begin(it.id, :body, event)}

@@ -69,7 +69,7 @@ test "dragging a spot to the back of its machine sends the loop round it" {
 
 test "a click selects without moving, and the keys then move the machine" {
   tab = open_triangle()
-  tab.click("Move Gauge")
+  tab.click("Gauge on the floor")
   expect tab.is_disabled("Undo")
   for key in ["left", "left", "up"] { tab.press(key) }
   expect place_of(tab, "Gauge") == "translate(530 520)"
@@ -90,7 +90,7 @@ test "a finger drags a machine, unless the touch is canceled" {
 
 test "undo can't erase what another tab has saved" {
   tab = open_triangle()
-  tab.press_in("Move Gauge", "left")
-  open_tab("/").press_in("Move Washer", "left")
+  tab.press_in("Gauge on the floor", "left")
+  open_tab("/").press_in("Washer on the floor", "left")
   expect place_of(tab, "Washer") == "translate(540 70)" and tab.is_disabled("Undo")
 }

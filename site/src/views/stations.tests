@@ -1,0 +1,41 @@
+import test_tabs { css }
+import ../helpers { attributes, enter, figures, open_triangle, verdict }
+
+with test_tabs
+
+test "hand and running times set the cycle" {
+  tab = open_triangle()
+  enter(tab, "Hand time at Washer", "5.5")
+  expect figures(tab)[0] == "28.5 s"
+  enter(tab, "Running time at Washer", "30")
+  expect figures(tab)[0] == "35.5 s"
+  expect verdict(tab)[0] == "Washer sets the pace"
+  expect verdict(tab)[1].starts_with("The operator waits there for 7.0 s.")
+}
+
+test "a time that makes no sense isn't kept" {
+  tab = open_triangle()
+  enter(tab, "Hand time at Washer", each("", "0", "-3", "soon", "3600.1", "1.25"))
+  tab.click("Select Gauge")
+  expect figures(tab)[0] == "27.0 s" and tab.value("Hand time at Washer") == "4.0"
+}
+
+test "a time that's left half entered goes to the layout that it was typed in" {
+  tab = open_triangle()
+  tab.type("Hand time at Washer", "9")
+  tab.click("Before")
+  expect tab.value("Hand time at Washer") == "4.0"
+  tab.click("After")
+  expect tab.value("Hand time at Washer") == "9.0"
+}
+
+test "the loop follows the order of the list" {
+  tab = open_triangle()
+  tab.press_in(css(".stations li:first-child > button"), "space")
+  tab.press("down")
+  tab.press("space")
+  expect tab.texts(css(".station .name")) == ["1 Washer", "2 Grinder", "3 Gauge"]
+  expect attributes(tab, ".walking-loop polyline", "points")
+    == ["600,200 200,200", "200,200 600,500", "600,500 600,200"]
+  expect tab.attribute(css(".spot", text: "1"), "transform") == "translate(600 200)"
+}
