@@ -23,6 +23,8 @@
 .kind-rack { --kind: light-dark(#94703f, #cfab78) }
 .kind-obstacle { --kind: light-dark(#6f6b64, #a9a49b) }
 
+h1, h2, h3, p, ul, dl, figure { margin: 0 }
+
 .work { --tone: var(--work) }
 .walk { --tone: var(--walk) }
 .wait { --tone: var(--wait) }
@@ -44,3 +46,8 @@
 .key { display: flex; flex-wrap: wrap; gap: 0.1rem 0.8rem; padding: 0; list-style: none; font-size: 0.78rem }
 .key li { display: flex; align-items: center; gap: 0.3rem; margin: 0 }
 .key li::before { content: ""; width: 0.6rem; height: 0.6rem; border-radius: 2px; background: var(--tone) }
+
+.fields { display: grid; grid-template-columns: repeat(2, minmax(0, 1fr)); gap: 0.6rem }
+.fields .whole { grid-column: 1 / -1 }
+.fields label { gap: 0.15rem; color: var(--muted-foreground); font-size: 0.8rem }
+.fields :is(input, select) { width: 100%; min-width: 0; color: var(--foreground) }

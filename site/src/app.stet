@@ -7,8 +7,11 @@ import ./rules/study { Version }
 import ./state/commands
 import ./state/workspace
 import ./views/floor { Floor }
+import ./views/inspector { Inspector }
 import ./views/results { Results }
+import ./views/settings { Settings }
 import ./views/stations { Stations }
+import ./views/toolbar { Toolbar }
 
 view Page() {
   var listener = shortcuts.Listener()
@@ -61,8 +64,15 @@ view TopBar() {
 
 view Editor() {
   <div class="editor">
-    <section class="panel drawing" aria-label="Layout"><Floor/></section>
+    <section class="panel drawing" aria-label="Layout">
+      <Toolbar/>
+      <Floor/>
+    </section>
     <Results/>
-    <div class="inputs"><Stations/></div>
+    <div class="inputs" tabindex="-1">
+      <Stations/>
+      if workspace.selected is some(selected) { <Inspector key={selected.id} shown={selected}/> }
+      <Settings/>
+    </div>
   </div>
 }

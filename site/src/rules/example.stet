@@ -26,13 +26,13 @@ const today: List<Placing> = [
   (:bore, 420, 40, :south),
   (:washer, 850, 360, :west),
   (:gauge, 560, 530, :north),
-  (:finished, 300, 530, :north),
+  (:finished, 300, 540, :north),
   (:pillar, 640, 290, :south),
   (:tank, 110, 380, :south),
   (:cabinet, 310, 120, :south),
 ]
 
-const first_idea: List<Placing> = [(:washer, 360, 320, :north)]
+const first_idea: List<Placing> = [(:washer, 400, 300, :east)]
 
 const u_shape: List<Placing> = [
   (:cabinet, 900, 40, :south),

@@ -32,8 +32,18 @@ pub fn begin(id: Int, grip: Grip, event: PointerEvent) {
   held = workspace.layout.find(id) else return
   from = floor_point(event) else return
   @latest = Drag { held, grip, pointer: event.id, from }
-  workspace.select(id)
   workspace.set_draft(workspace.layout)
+  select(id)
+}
+
+// A finger's press doesn't take the focus from a field, so what's been typed there would be lost
+// when the selection changed. Moving the focus first saves it.
+action select(id: Int) {
+  restart if running
+
+  Window.focus("floor")
+  await next_draw()
+  workspace.select(id)
 }
 
 // A piece that's dragged onto another waits at the last place where it fitted.

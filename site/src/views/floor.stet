@@ -16,6 +16,7 @@ pub view Floor() {
     viewBox="0 0 {layout.width} {layout.depth}"
     style.--shape={F64(layout.width) / F64(layout.depth)}
     role="group"
+    tabindex="-1"
     aria-label="Floor plan"
     on.keydown={if @listener.press(event, commands.on_the_floor) is some(id) { commands.run(id) }}
     on.pointermove={dragging.follow(event)}
@@ -23,7 +24,7 @@ pub view Floor() {
     on.pointercancel={dragging.cancel()}
     on.touchmove={if dragging.is_active { event.prevent_default() }}
   >
-    <g on.pointerdown={if not dragging.is_active { workspace.select(none) }}>
+    <g on.click={workspace.select(none)}>
       <Grid layout={layout}/>
     </g>
     <OldPlaces before={workspace.study.before} now={layout}/>
@@ -61,7 +62,6 @@ view Spots() {
         number={i + 1}
         class="movable"
         class.blocked={workspace.outcome is :stuck(problem) and problem.is_about(station)}
-        tabindex="-1"
         on.pointerdown={dragging.begin(station.piece.id, :spot, event)}
         on.pointermove={}
       />

@@ -12,7 +12,7 @@ header small { text-align: end; color: var(--muted-foreground) }
 .stations :global(li) { gap: 0; min-height: 0; padding: 0; border: none; box-shadow: none }
 .station { flex: 1; min-width: 0 }
 
-.name { display: flex; align-items: center; gap: 0.35rem; padding: 0.2rem; line-height: 1.1; text-align: start; overflow-wrap: anywhere }
+.name { display: flex; justify-content: start; align-items: center; gap: 0.35rem; padding: 0.2rem; line-height: 1.1; text-align: start; overflow-wrap: anywhere }
 .name[aria-pressed="true"] { background: var(--accent); border-radius: var(--radius) }
 
 .name b {

@@ -1,0 +1,70 @@
+// The selected piece's name, size and standing spot.
+import icons { Icon }
+import ../rules/piece { Piece, Side, Stand }
+import ../state/commands
+import ../state/workspace
+
+type SizeMetres = Decimal(2) where 0.1 <= it <= 30.0, "Enter from 0.1 to 30 metres."
+type OffsetMetres = Decimal(2) where 0.0 <= it <= 30.0, "Enter from 0 to 30 metres."
+
+table side_label(side: Side) -> Str {
+  :north => "Above"
+  :east  => "To the right"
+  :south => "Below"
+  :west  => "To the left"
+}
+
+pub view Inspector(shown: Piece) {
+  <section class="panel fields" aria-label="Selected">
+    <label class="whole">
+      "Name"
+      <input value={shown.name} on.change={change(shown.id, it => Piece { ..it, name: value })}/>
+    </label>
+    <label>
+      "Width, m"
+      <input
+        inputmode="decimal"
+        value={SizeMetres.units(shown.width)}
+        on.change={change(shown.id, it => Piece { ..it, width: value.units })}
+      />
+    </label>
+    <label>
+      "Depth, m"
+      <input
+        inputmode="decimal"
+        value={SizeMetres.units(shown.depth)}
+        on.change={change(shown.id, it => Piece { ..it, depth: value.units })}
+      />
+    </label>
+    if shown.job is some(job) { <StandFields shown={shown} stand={job.stand}/> }
+    <button on.click={commands.run(:turn)}><Icon name={icons.rotate_cw}/>"Turn"</button>
+    <button on.click={commands.run(:remove)}><Icon name={icons.trash_2}/>"Remove"</button>
+  </section>
+}
+
+view StandFields(shown: Piece, stand: Stand) {
+  <label>
+    "Operator stands"
+    <select
+      value={stand.side}
+      on.change={change(shown.id, it => it.with_stand(Stand {
+        side: value,
+        along: it.side_length(value) / 2,
+      }))}
+    >
+      for side in Side.all { <option value={side.name}>{side_label(side)}</option> }
+    </select>
+  </label>
+  <label>
+    if stand.side is :north | :south { "From its left, m" } else { "From its top, m" }
+    <input
+      inputmode="decimal"
+      value={OffsetMetres.units(min(stand.along, shown.side_length(stand.side)))}
+      on.change={change(shown.id, it => it.with_stand(Stand { ..stand, along: value.units }))}
+    />
+  </label>
+}
+
+fn change(id: Int, changed: fn(Piece) -> Piece) {
+  workspace.change_piece(id, it => workspace.layout.kept_on_floor(changed(it)))
+}

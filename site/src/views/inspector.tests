@@ -1,0 +1,76 @@
+import test_tabs { css, role }
+import ../helpers { enter, figures, open_triangle, open_with, place_of, verdict }
+import ../rules/study { Study }
+
+with test_tabs
+
+test "a cell is built up from an empty floor" {
+  tab = open_with(Study.empty())
+  tab.click("Before")
+  expect verdict(tab)[1] == "Add a grinder, a washer or a gauge to start the loop."
+  for kind in ["Grinder", "Grinder", "Obstacle", "Washer"] {
+    tab.click("Add")
+    tab.click(role(:menuitem, kind))
+  }
+
+  enter(tab, "Name", "洗浄機")
+  expect tab.texts(css(".station .name")) == ["1 Grinder", "2 Grinder 2", "3 洗浄機"]
+  expect tab.texts(css(".time-bar li"))[0] == "Work 16.0 s"
+  tab.click("Remove")
+  tab.click("After")
+  expect tab.count(css(".piece")) == 3
+}
+
+test "a standing spot is set by its side and distance, and turns with its machine" {
+  tab = open_triangle()
+  spot = css(".spot", text: "3")
+  tab.click("Select Gauge")
+  tab.type("Operator stands", "To the left")
+  enter(tab, "From its top, m", "0.2")
+  expect tab.attribute(spot, "transform") == "translate(520 550)"
+  tab.click("Turn")
+  expect tab.attribute(spot, "transform") == "translate(630 500)"
+}
+
+test "a machine that grows is kept on the floor, and off its neighbors" {
+  tab = open_triangle()
+  tab.click("Select Gauge")
+  enter(tab, "Depth, m", "2")
+  expect place_of(tab, "Gauge") == "translate(550 500)"
+  tab.click("Select Grinder")
+  enter(tab, "Width, m", "5")
+  expect tab.is_visible("Grinder would overlap Washer.") and tab.value("Width, m") == "1.00"
+  tab.click("Reset to Before")
+  expect place_of(tab, "Gauge") == "translate(550 530)"
+}
+
+test "a spot with no room to stand is marked" {
+  tab = open_triangle()
+  enter(tab, "Floor depth, m", "6.8")
+  tab.click("Select Gauge")
+  tab.type("Operator stands", "Below")
+  expect verdict(tab)[1].starts_with("There's no room to stand at Gauge.")
+  expect tab.texts(css(".spot.blocked")) == ["3"]
+}
+
+test "a half typed name goes to its own machine when another is pressed, and a blank one is refused" {
+  tab = open_triangle()
+  tab.click("Select Gauge")
+  tab.type("Name", "Air gauge")
+  if each(true, false) { tab.tap("Washer on the floor") } else { tab.click("Washer on the floor") }
+  enter(tab, "Name", "  ")
+  expect tab.texts(css(".station .name")) == ["1 Grinder", "2 Washer", "3 Air gauge"]
+}
+
+test "the cell's settings change the figures" {
+  tab = open_triangle()
+  enter(tab, "Walking speed, m/s", "0.5")
+  enter(tab, "Step length, m", "0.6")
+  expect figures(tab) == ["39.0 s", "92.3", "20"]
+  enter(tab, "Takt time, s", "30")
+  expect tab.texts(css("p.takt")) == ["Misses the takt time of 30.0 s by 9.0 s"]
+  enter(tab, "Takt time, s", "")
+  expect tab.count(css("p.takt")) == 0
+  enter(tab, "Floor width, m", "6")
+  expect tab.is_visible("Washer would be off the floor.")
+}
