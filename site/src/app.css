@@ -18,9 +18,14 @@ main :global([role="tabpanel"]) { margin: 0; padding: 0 }
   display: grid;
   gap: var(--gutter);
   align-items: start;
-  grid-template: "inputs drawing results" / 19.5rem minmax(0, 1fr) 19.5rem;
+  grid-template:
+    "inputs drawing results" auto
+    "inputs chart results" 1fr
+    / 19.5rem minmax(0, 1fr) 19.5rem;
 }
 
 .drawing { grid-area: drawing; display: grid; gap: 0.6rem }
+.chart { grid-area: chart; display: grid; gap: 0.4rem }
+.chart header { justify-content: space-between }
 .inputs { grid-area: inputs; display: grid; gap: var(--gutter) }
 .tools { margin-inline-start: auto; gap: 0.25rem }

@@ -6,6 +6,7 @@ import widgets/tooltips
 import ./rules/study { Version }
 import ./state/commands
 import ./state/workspace
+import ./views/combination { CombinationChart, CombinationKey }
 import ./views/floor { Floor }
 import ./views/inspector { Inspector }
 import ./views/results { Results }
@@ -74,5 +75,17 @@ view Editor() {
       if workspace.selected is some(selected) { <Inspector key={selected.id} shown={selected}/> }
       <Settings/>
     </div>
+    <Chart/>
   </div>
+}
+
+view Chart() {
+  <section class="panel chart">
+    <header class="row"><h2>"One cycle, station by station"</h2><CombinationKey/></header>
+    if workspace.outcome is :planned(found) {
+      <CombinationChart plan={found} span={workspace.time_span} takt={workspace.study.takt}/>
+    } else {
+      <p class="muted">"The chart is drawn once the operator can walk the whole loop."</p>
+    }
+  </section>
 }

@@ -7,6 +7,7 @@ import ../rules/example
 import ../rules/layout as layouts { Layout, Refusal }
 import ../rules/piece { Piece }
 import ../rules/plan { Outcome }
+import ../rules/scales
 import ../rules/study as studies { Study, Version }
 import ../rules/wording
 
@@ -28,6 +29,11 @@ pub live outcome = if @version == :before { @before } else { @after }
 pub live selected: Piece? = if @selected_id is some(id) { @layout.find(id) } else { none }
 pub live can_undo = @history.can_undo()
 pub live can_redo = @history.can_redo()
+
+// Both layouts are charted to one scale, so that a shorter cycle looks shorter.
+pub live time_span = scales.time_span(max(cycle_time(@before), cycle_time(@after)), @study.takt)
+
+fn cycle_time(of: Outcome) -> Int { of.plan()?.cycle.time else 0 }
 
 fn with_draft(take base: Study, target: Version, new: Layout?) -> Study {
   if new is some(it) { base.set_layout(target, it) }

@@ -1,0 +1,103 @@
+// The standard work combination chart, which has a row for each station and time running across.
+import ../rules/cycle { Visit }
+import ../rules/plan { Plan }
+import ../rules/scales
+import ../rules/wording { seconds, tenths }
+
+// In pixels. Times are placed by percentages, so the chart stretches and its text doesn't.
+const row_size = 22
+
+// `span` is the time that fills the width.
+pub view CombinationChart(plan: Plan, span: Int, takt: Int?) {
+  count = plan.legs.size
+
+  <div class="combination" style.--row="{row_size}px">
+    <ol>
+      for i, leg in plan.legs key i { <li>"{i + 1} {leg.station.piece.name}"</li> }
+    </ol>
+    <svg height={count * row_size} role="img" aria-label={summary(plan)}>
+      <Axis span={span}/>
+      <g class="rows">
+        for i, visit in plan.cycle.visits key i {
+          <g transform="translate(0 {i * row_size + row_size / 2})">
+            <Running
+              from={visit.leaves}
+              run={plan.legs[i].station.job.run}
+              cycle_time={plan.cycle.time}
+              span={span}
+            />
+            <Tending
+              visit={visit}
+              span={span}
+              drop={if i + 1 < count { row_size } else { -i * row_size }}
+            />
+          </g>
+        }
+      </g>
+      if takt is some(time) and time <= span {
+        <Marker class="takt-line" label="Takt" time={time} span={span} lift={17}/>
+      }
+      <Marker class="cycle-line" label="Cycle" time={plan.cycle.time} span={span} lift={4}/>
+    </svg>
+  </div>
+}
+
+pub view CombinationKey() {
+  <ul class="key">
+    <li class="work">"Hand work"</li>
+    <li class="walk">"Walking"</li>
+    <li class="wait">"Waiting"</li>
+    <li class="run">"Machine running"</li>
+  </ul>
+}
+
+fn across(time: Int, span: Int) -> Text {
+  "{(F64(time) * 100.0 / F64(span)).to_fixed(2).without_trailing_zeros()}%"
+}
+
+fn summary(plan: Plan) -> Text {
+  List
+    .filled_by(plan.legs.size, i => {
+      Visit { arrives, starts, leaves, ends } = plan.cycle.visits[i]
+      name = plan.legs[i].station.piece.name
+      "{name}: wait {seconds(starts - arrives)}, work {seconds(leaves - starts)}, walk {seconds(ends - leaves)}."
+    })
+    .join(" ")
+}
+
+view Axis(span: Int) {
+  <g class="axis">
+    for time in scales.ticks(span, 7) {
+      <line x1={across(time, span)} x2={across(time, span)} y2="100%"/>
+      <text x={across(time, span)} y="100%" dy="13">
+        "{tenths(time).without_trailing_zeros()} s"
+      </text>
+    }
+  </g>
+}
+
+view Marker(label: Str, time: Int, span: Int, lift: Int, ...g) {
+  <g class="marker" ...>
+    <line x1={across(time, span)} x2={across(time, span)} y1={-lift - 9} y2="100%"/>
+    <text x={across(time, span)} dx="-4" y={-lift}>"{label} {seconds(time)}"</text>
+  </g>
+}
+
+view Stretch(from: Int, to: Int, span: Int, ...line) {
+  if from < to {
+    <line x1={across(from, span)} x2={across(to, span)} .../>
+  }
+}
+
+// `drop` is how far down the next station's row is.
+view Tending(visit: Visit, span: Int, drop: Int) {
+  <Stretch class="walk" from={visit.leaves} to={visit.ends} span={span} y2={drop}/>
+  <Stretch class="wait" from={visit.arrives} to={visit.starts} span={span}/>
+  <Stretch class="work" from={visit.starts} to={visit.leaves} span={span}/>
+}
+
+// A run that goes past the end of the cycle carries on from the start, as it does on a paper chart.
+view Running(from: Int, run: Int, cycle_time: Int, span: Int) {
+  <Stretch class="run" from={from} to={min(from + run, cycle_time)} span={span}/>
+  <Stretch class="run wrapped" from={0} to={from + run - cycle_time} span={span}/>
+}

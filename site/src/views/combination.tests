@@ -1,0 +1,29 @@
+import test_tabs { BrowserTab, css }
+import ../helpers { enter, open_triangle }
+
+with test_tabs
+
+// Where a line starts and ends, across the chart.
+fn ends_of(tab: BrowserTab, row: Int, kind: Str) -> Text {
+  line = css(".combination .rows > g:nth-of-type({row}) .{kind}")
+  "{tab.attribute(line, "x1") else ""} {tab.attribute(line, "x2") else ""}"
+}
+
+test "the chart puts work, walking, waiting and running where they happen" {
+  tab = open_triangle()
+
+  // The washer makes the cycle 50 s, so each second is 2% of the chart.
+  enter(tab, "Running time at Washer", "46")
+  enter(tab, "Takt time, s", "40")
+  expect [1, 2, 3].map(row => ends_of(tab, row, "work")) == ["0% 10%", "64% 72%", "78% 90%"]
+  expect [1, 2, 3].map(row => ends_of(tab, row, "walk")) == ["10% 18%", "72% 78%", "90% 100%"]
+  expect ends_of(tab, 2, "wait") == "18% 64%" and tab.count(css(".combination .wait")) == 1
+  expect ends_of(tab, 1, "run") == "10% 50%"
+  expect ends_of(tab, 2, "run:not(.wrapped)") == "72% 100%"
+    and ends_of(tab, 2, "wrapped") == "0% 64%"
+  expect tab.attribute(css(".takt-line line"), "x1") == "80%"
+
+  // Before is drawn to the same scale.
+  tab.click("Before")
+  expect tab.attribute(css(".cycle-line line"), "x1") == "54%"
+}
