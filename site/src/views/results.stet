@@ -3,6 +3,7 @@ import icons { Icon }
 import ../rules/plan { Plan, hourly_output }
 import ../rules/wording { seconds, signed, tenths }
 import ../state/workspace
+import ./payoff { Payoff }
 import ./time_bar { TimeBar }
 
 pub view Results() {
@@ -12,6 +13,7 @@ pub view Results() {
         baseline = if workspace.version == :after { workspace.before.plan() } else { none }
         <Verdict plan={found}/>
         <Figures plan={found} baseline={baseline}/>
+        <Payoff cycle={found.cycle} baseline={baseline?.cycle}/>
       }
       :stuck(problem) => {
         <section class="verdict wait" role="status">
