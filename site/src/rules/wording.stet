@@ -3,7 +3,7 @@ import ./layout { Refusal, max_pieces }
 import ./plan { Plan, Problem }
 import ./study { Takt }
 
-pub type OnePlace = Decimal(1)
+type OnePlace = Decimal(1)
 
 pub fn whole(count: Int) -> Text { count.with_commas() }
 
@@ -11,16 +11,18 @@ pub fn tenths(count: Int) -> Text { OnePlace.units(count).text() }
 
 pub fn seconds(time: Int) -> Text { "{tenths(time)} s" }
 
+pub fn metres(centimetres: Int) -> Text { "{tenths((centimetres + 5) / 10).with_commas()} m" }
+
 // `size` is the size of the change, already in words.
 pub fn signed(change: Int, size: Str) -> Text {
   if change == 0 { "no change" } else if change > 0 { "+{size}" } else { "−{size}" }
 }
 
-pub fn pace_headline(plan: Plan) -> Text {
+pub fn pace_headline(plan: Plan, adverb: Str = "") -> Text {
   match plan.cycle.pace {
-    :operator => "The operator sets the pace"
-    :machine => "{plan.slowest().name} sets the pace"
-    :both => "The operator and {plan.slowest().name} both set the pace"
+    :operator => "The operator {adverb}sets the pace"
+    :machine => "{plan.slowest().name} {adverb}sets the pace"
+    :both => "The operator and {plan.slowest().name} {adverb}both set the pace"
   }
 }
 

@@ -1,7 +1,8 @@
 // What the layout on the floor comes to, beside what it was before.
 import icons { Icon }
+import ../rules/comparison { Measure }
 import ../rules/plan { Plan, hourly_output }
-import ../rules/wording { seconds, signed, tenths }
+import ../rules/wording { seconds, tenths }
 import ../state/workspace
 import ./payoff { Payoff }
 import ./time_bar { TimeBar }
@@ -77,10 +78,9 @@ view Figure(
     <dt>{label}</dt>
     <dd class="amount">{format(now)}</dd>
     if was is some(earlier) {
-      change = now - earlier
-      gain = if is_more_better { change } else { -change }
-      <dd class="change" class.better={gain > 0} class.worse={gain < 0}>
-        {signed(change, format(change.abs()))}
+      measure = Measure(label, earlier, now, format, is_more_better: is_more_better)
+      <dd class="change" class.better={measure.gain > 0} class.worse={measure.gain < 0}>
+        {measure.change}
       </dd>
     }
   </div>

@@ -1,0 +1,81 @@
+// What the before-and-after sheet says about two plans.
+import fields
+import ./plan { Plan, hourly_output }
+import ./study { ShiftMinutes }
+import ./wording { metres, seconds, signed, tenths, whole }
+
+pub data Comparison { before: Plan, after: Plan }
+
+// One row of the sheet's table. `gain` is positive if the change is for the better.
+pub data Measure { label: Text, before: Text, after: Text, change: Text, gain: Int }
+pub Measure is fields.Fields
+
+pub fn Measure.new(
+  label: Str,
+  was: Int,
+  now: Int,
+  format: fn(Int) -> Text,
+  is_more_better: Bool = false,
+) -> Measure {
+  change = signed(now - was, format((now - was).abs()))
+  gain = if is_more_better { now - was } else { was - now }
+  Measure { label, before: format(was), after: format(now), change, gain }
+}
+
+pub fn Comparison.measures(self, shift: ShiftMinutes) -> List<Measure> {
+  (was, now) = (@before.cycle, @after.cycle)
+  (parts_before, parts_after) = (shift * 600 / was.time, shift * 600 / now.time)
+  [
+    Measure("Steps a cycle", @before.steps, @after.steps, whole),
+    length_measure("Length of the loop", @before.distance, @after.distance),
+    Measure("Hand work", was.work, now.work, seconds),
+    Measure("Walking", was.walking, now.walking, seconds),
+    Measure("Waiting", was.waiting, now.waiting, seconds),
+    Measure("Cycle", was.time, now.time, seconds),
+    Measure(
+      "Parts an hour",
+      hourly_output(was.time),
+      hourly_output(now.time),
+      tenths,
+      is_more_better: true,
+    ),
+    Measure("Parts a shift", parts_before, parts_after, whole, is_more_better: true),
+    length_measure(
+      "Walked in a shift",
+      parts_before * @before.distance,
+      parts_after * @after.distance,
+    ),
+  ]
+}
+
+// Lengths are rounded before they're compared, so that the change agrees with the two figures.
+fn length_measure(label: Str, was: Int, now: Int) -> Measure {
+  Measure(label, (was + 5) / 10 * 10, (now + 5) / 10 * 10, metres)
+}
+
+pub fn Comparison.steps_finding(self) -> Text {
+  saved = @before.steps - @after.steps
+  if saved == 0 { return "No steps saved" }
+  "{saved.abs().with_noun("step", "steps")} {if saved > 0 { "saved" } else { "added" }} each cycle"
+}
+
+pub fn Comparison.output_finding(self) -> Text {
+  (was, now) = (@before.cycle, @after.cycle)
+  if was.time != now.time {
+    percent = tenths(((was.time - now.time).abs() * 1000 + now.time / 2) / now.time)
+    return "Output {if now.time < was.time { "rises" } else { "falls" }} by {percent}%"
+  }
+
+  if now.waiting > was.waiting {
+    "No more output, only more waiting"
+  } else {
+    "Output is unchanged"
+  }
+}
+
+pub fn Comparison.pace_finding(self) -> Text {
+  pace = @after.cycle.pace
+  is_same = pace == @before.cycle.pace
+    and (pace == :operator or @before.slowest().id == @after.slowest().id)
+  wording.pace_headline(@after, adverb: if is_same { "still " } else { "now " })
+}
