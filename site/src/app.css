@@ -29,3 +29,7 @@ main :global([role="tabpanel"]) { margin: 0; padding: 0 }
 .chart header { justify-content: space-between }
 .inputs { grid-area: inputs; display: grid; gap: var(--gutter) }
 .tools { margin-inline-start: auto; gap: 0.25rem }
+
+@media print {
+  .top-bar { display: none }
+}

@@ -3,7 +3,6 @@ import widgets/shortcuts
 import widgets/tabs
 import widgets/toasts
 import widgets/tooltips
-import ./rules/study { Version }
 import ./state/commands
 import ./state/workspace
 import ./views/combination { CombinationChart, CombinationKey }
@@ -11,6 +10,7 @@ import ./views/floor { Floor }
 import ./views/inspector { Inspector }
 import ./views/results { Results }
 import ./views/settings { Settings }
+import ./views/sheet { Sheet }
 import ./views/stations { Stations }
 import ./views/toolbar { Toolbar }
 
@@ -22,7 +22,11 @@ view Page() {
     on.keydown={if @listener.press(event, commands.anywhere) is some(id) { commands.run(id) }}
   >
     <TopBar/>
-    <main><tabs.Panel id="screens"><Editor/></tabs.Panel></main>
+    <main>
+      <tabs.Panel id="screens">
+        if workspace.screen == :sheet { <Sheet/> } else { <Editor/> }
+      </tabs.Panel>
+    </main>
     <toasts.ToastList/>
     <tooltips.Tooltips/>
   </div>
@@ -34,11 +38,11 @@ view TopBar() {
     <tabs.Tabs
       id="screens"
       aria-label="Screens"
-      items={Version.all}
-      selected={workspace.version}
+      items={workspace.Screen.all}
+      selected={workspace.screen}
       on.select={workspace.show(value)}
     >
-      view label(version) { {version.label} }
+      view label(screen) { {screen.label} }
     </tabs.Tabs>
     <div class="row tools">
       <button

@@ -11,16 +11,23 @@ import ../rules/scales
 import ../rules/study as studies { Study, Version }
 import ../rules/wording
 
+pub table Screen | label: Str | version: Version {
+  before         | "Before"   | :before
+  after          | "After"    | :after
+  sheet          | "Sheet"    | :after
+}
+
 live saved = storage.slot("study", example.begun(), on.outside_change: forget_history())
 
 var history = undoing.History<Study>.new()
 var selected_id: Int? = none
 
-pub var version = Version.after
+pub var screen = Screen.after
 
 // The layout in the middle of a drag, which is shown but not saved. Any other change drops it.
 pub var draft: Layout? = none
 
+pub live version = @screen.version
 pub live study = with_draft(@saved.value, @version, @draft)
 pub live layout = @study.layout(@version)
 pub live before = Outcome.of(@study.before, @study.gait)
@@ -40,9 +47,9 @@ fn with_draft(take base: Study, target: Version, new: Layout?) -> Study {
   base
 }
 
-pub fn show(chosen: Version) {
+pub fn show(chosen: Screen) {
   @draft = none
-  @version = chosen
+  @screen = chosen
 }
 
 pub fn select(id: Int?) { @selected_id = id }

@@ -1,0 +1,47 @@
+import test_tabs { css }
+import ../helpers { attributes, open_triangle, open_with, triangle_study }
+import ../rules/fixtures { triangle }
+import ../rules/piece { Piece }
+import ../rules/study { Study }
+
+with test_tabs
+
+test "the sheet shows the steps saved, and who now sets the pace" {
+  var after = triangle()
+  after.put(Piece { ..after.pieces[2], y: 330 })
+  tab = open_with(Study { ..triangle_study(), after, shift_minutes: 450 })
+  tab.click("Sheet")
+  expect tab.texts(css(".findings li"))
+    == ["4 steps saved each cycle", "Output rises by 8.0%", "Grinder now sets the pace"]
+  expect tab.texts(css("tbody span")).chunks(4).map(row => row.join(" | ")) == [
+    "Steps a cycle | 17 | 13 | −4",
+    "Length of the loop | 12.0 m | 9.1 m | −2.9 m",
+    "Hand work | 15.0 s | 15.0 s | no change",
+    "Walking | 12.0 s | 9.1 s | −2.9 s",
+    "Waiting | 0.0 s | 0.9 s | +0.9 s",
+    "Cycle | 27.0 s | 25.0 s | −2.0 s",
+    "Parts an hour | 133.3 | 144.0 | +10.7",
+    "Parts a shift | 1,000 | 1,080 | +80",
+    "Walked in a shift | 12,000.0 m | 9,849.6 m | −2,150.4 m",
+  ]
+  expect tab.texts(css("tbody .worse")) == ["+0.9 s"]
+  expect tab.texts(css(".changes li")) == ["Gauge: moved 2.0 m"]
+  expect tab.texts(css(".half .cycle-line")) == ["Cycle 27.0 s", "Cycle 25.0 s"]
+  expect attributes(tab, ".is-before polyline", "points")[1] == "600,200 600,500"
+  expect attributes(tab, ".is-after polyline", "points")[1] == "600,200 600,300"
+  expect tab.attribute(css(".is-after .piece.kind-gauge"), "transform") == "translate(550 330)"
+}
+
+test "the sheet says so when nothing has changed" {
+  tab = open_triangle()
+  tab.click("Sheet")
+  expect tab.texts(css(".findings li"))[0] == "No steps saved"
+  expect tab.has_text(css(".notes"), "Nothing yet.")
+}
+
+test "the sheet makes no claims for a layout that has no loop" {
+  tab = open_with(Study { ..Study.empty(), after: triangle() })
+  tab.click("Sheet")
+  expect tab.is_visible("The layouts can be compared once both have a loop.")
+  expect tab.count(css(".findings, table")) == 0
+}
