@@ -6,6 +6,7 @@ import widgets/tooltips
 import ./state/commands
 import ./state/workspace
 import ./views/combination { CombinationChart, CombinationKey }
+import ./views/file_menu { FileButtons }
 import ./views/floor { Floor }
 import ./views/inspector { Inspector }
 import ./views/results { Results }
@@ -45,6 +46,7 @@ view TopBar() {
       view label(screen) { {screen.label} }
     </tabs.Tabs>
     <div class="row tools">
+      <FileButtons/>
       <button
         class="ghost icon"
         aria-label="Undo"
