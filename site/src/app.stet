@@ -4,11 +4,13 @@ import widgets/tabs
 import widgets/toasts
 import widgets/tooltips
 import ./state/commands
+import ./state/player
 import ./state/workspace
 import ./views/combination { CombinationChart, CombinationKey }
 import ./views/file_menu { FileButtons }
 import ./views/floor { Floor }
 import ./views/inspector { Inspector }
+import ./views/playback { PlayerControls }
 import ./views/results { Results }
 import ./views/settings { Settings }
 import ./views/sheet { Sheet }
@@ -89,7 +91,13 @@ view Chart() {
   <section class="panel chart">
     <header class="row"><h2>"One cycle, station by station"</h2><CombinationKey/></header>
     if workspace.outcome is :planned(found) {
-      <CombinationChart plan={found} span={workspace.time_span} takt={workspace.study.takt}/>
+      <CombinationChart
+        plan={found}
+        span={workspace.time_span}
+        takt={workspace.study.takt}
+        now={player.time}
+      />
+      <PlayerControls plan={found}/>
     } else {
       <p class="muted">"The chart is drawn once the operator can walk the whole loop."</p>
     }

@@ -24,3 +24,4 @@ line { stroke: var(--tone, var(--border)) }
 line.run { stroke-width: 1.5; stroke-dasharray: 4 3 }
 line.walk { stroke-width: 3; stroke-linecap: round }
 line.work, line.wait { stroke-width: 13 }
+.playhead { stroke: var(--foreground); stroke-width: 5; opacity: 0.3 }

@@ -8,7 +8,7 @@ import ../rules/wording { seconds, tenths }
 const row_size = 22
 
 // `span` is the time that fills the width.
-pub view CombinationChart(plan: Plan, span: Int, takt: Int?) {
+pub view CombinationChart(plan: Plan, span: Int, takt: Int?, now: F64? = none) {
   count = plan.legs.size
 
   <div class="combination" style.--row="{row_size}px">
@@ -38,6 +38,10 @@ pub view CombinationChart(plan: Plan, span: Int, takt: Int?) {
         <Marker class="takt-line" label="Takt" time={time} span={span} lift={17}/>
       }
       <Marker class="cycle-line" label="Cycle" time={plan.cycle.time} span={span} lift={4}/>
+      if now is some(moment) {
+        x = across(moment.to_int_clamped(0, span), span)
+        <line class="playhead" x1={x} x2={x} y2="100%"/>
+      }
     </svg>
   </div>
 }

@@ -4,8 +4,10 @@ import ../rules/geometry { Rect }
 import ../rules/plan { stations_of }
 import ../state/commands
 import ../state/dragging
+import ../state/player
 import ../state/workspace
 import ./floor_parts { Grid, OldPlaces, PieceShape, Spot, WalkingLoop }
+import ./playback { Scene }
 
 pub view Floor() {
   var listener = shortcuts.Listener()
@@ -31,6 +33,9 @@ pub view Floor() {
     <Pieces/>
     if workspace.outcome is :planned(found) { <WalkingLoop plan={found}/> }
     <Spots/>
+    if workspace.outcome is :planned(found) and player.time is some(time) {
+      <Scene plan={found} time={time}/>
+    }
     if dragging.refused is some(area) { <Refused area={area}/> }
   </svg>
 }
