@@ -6,6 +6,7 @@ import widgets/tooltips
 import ./state/commands
 import ./state/player
 import ./state/workspace
+import ./views/advice { Advice }
 import ./views/combination { CombinationChart, CombinationKey }
 import ./views/file_menu { FileButtons }
 import ./views/floor { Floor }
@@ -76,6 +77,7 @@ view Editor() {
     <section class="panel drawing" aria-label="Layout">
       <Toolbar/>
       <Floor/>
+      <Advice/>
     </section>
     <Results/>
     <div class="inputs" tabindex="-1">

@@ -6,6 +6,7 @@ import ../state/commands
 import ../state/dragging
 import ../state/player
 import ../state/workspace
+import ./advice { BetterPlaces }
 import ./floor_parts { Grid, OldPlaces, PieceShape, Spot, WalkingLoop }
 import ./playback { Scene }
 
@@ -31,7 +32,10 @@ pub view Floor() {
     </g>
     <OldPlaces before={workspace.study.before} now={layout}/>
     <Pieces/>
-    if workspace.outcome is :planned(found) { <WalkingLoop plan={found}/> }
+    if workspace.outcome is :planned(found) {
+      <BetterPlaces plan={found}/>
+      <WalkingLoop plan={found}/>
+    }
     <Spots/>
     if workspace.outcome is :planned(found) and player.time is some(time) {
       <Scene plan={found} time={time}/>

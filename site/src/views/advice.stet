@@ -1,0 +1,55 @@
+// Where the selected piece could go, and what that would gain.
+import ../rules/plan { Plan }
+import ../rules/survey { Trial }
+import ../rules/wording { seconds }
+import ../state/hints
+import ../state/workspace
+
+// These are drawn on the floor. The more walking a place saves, the larger its dot is.
+pub view BetterPlaces(plan: Plan) {
+  best = hints.better.first() else return
+
+  <g class="places" aria-hidden="true">
+    for i, trial in hints.better key i {
+      middle = trial.placed.center()
+      share = F64(plan.cycle.walking - trial.walking) / F64(plan.cycle.walking - best.walking)
+      <circle
+        class={if trial.time < plan.cycle.time { "pays" } else { "idles" }}
+        cx={middle.x}
+        cy={middle.y}
+        r={3.0 + 8.0 * share}
+      />
+    }
+  </g>
+}
+
+// The line under the floor.
+pub view Advice() {
+  <div class="advice">
+    if workspace.selected is none or workspace.outcome is :stuck(_) {
+      <p>{instructions()}</p>
+    } else if hints.is_searching {
+      <p>"Trying it all over the floor…"</p>
+    } else if hints.better.first() is some(best) and workspace.outcome is :planned(found) {
+      <Suggestion best={best} plan={found}/>
+    } else {
+      <p>"No better place was found for it, facing this way."</p>
+    }
+  </div>
+}
+
+fn instructions() -> Str {
+  if workspace.version == :before {
+    return "Lay out the cell as it is today, and then try your ideas in After."
+  }
+
+  "Drag a machine to move it, or its number to mark where the operator stands."
+}
+
+view Suggestion(best: Trial, plan: Plan) {
+  <p>"Centered on a dot:"</p>
+  <ul class="key"><li class="pays">"More output"</li><li class="idles">"Only less walking"</li></ul>
+  <button class="small" on.click={workspace.change_layout(it => it.put(best.placed))}>
+    "Move it to walk {seconds(plan.cycle.walking - best.walking)} less"
+  </button>
+}
