@@ -20,7 +20,7 @@ pub data Station { piece: Piece, job: Job }
 pub data Leg { station: Station, route: List<Point>, length: Size }
 
 // `legs` and `cycle.visits` are in the same order. `distance` is in centimetres.
-pub data Plan { legs: List<Leg>, cycle: Cycle, distance: Int, steps: Int }
+pub data Plan { legs: List<Leg>, cycle: Cycle, distance: Size, steps: Int }
 
 pub type Problem = no_stations | cramped(Station) | no_way(from: Station, to: Station)
 
@@ -76,17 +76,39 @@ pub fn Plan.of(layout: Layout, gait: Gait) -> Plan fails Problem {
     result.cycle.work == result.legs.sum(leg => leg.station.job.hand) and result.cycle.waiting >= 0
   }
 
+  // The walking is the length of the whole loop at the operator's speed.
+  claim if succeeds { result.cycle.walking == gait.time_for(result.distance) }
+
   stations = stations_of(layout)
   if stations.is_empty() { fail Problem.no_stations }
   legs = walk_round(layout.space(), stations)
-  stops = legs.map(leg => Stop {
-    hand: leg.station.job.hand,
-    run: leg.station.job.run,
-    walk: gait.time_for(leg.length),
-  })
-
   distance = legs.sum(leg => leg.length)
-  Plan { legs, cycle: Cycle.of(stops), distance, steps: gait.steps_in(distance) }
+  Plan { legs, cycle: Cycle.of(stops_along(legs, gait)), distance, steps: gait.steps_in(distance) }
+}
+
+// The running total is what's rounded. If each walk were, the errors could add up, and a longer
+// loop could seem to be the quicker one.
+fn stops_along(legs: [Leg], gait: Gait) -> List<Stop> {
+  claim result.size == legs.size
+  claim every i, leg in legs {
+    result[i].hand == leg.station.job.hand and result[i].run == leg.station.job.run
+  }
+
+  claim result.sum(it => it.hand) == legs.sum(it => it.station.job.hand)
+  claim result.sum(it => it.walk) == gait.time_for(legs.sum(it => it.length))
+
+  var stops = List<Stop>(), walked: Size = 0
+  for i, leg in legs {
+    invariant walked == legs[..i].sum(it => it.length)
+    invariant stops.sum(it => it.walk) == gait.time_for(walked)
+    invariant stops.sum(it => it.hand) == legs[..i].sum(it => it.station.job.hand)
+
+    walk = gait.time_for(walked + leg.length) - gait.time_for(walked)
+    stops.push(Stop { hand: leg.station.job.hand, run: leg.station.job.run, walk })
+    walked += leg.length
+  }
+
+  stops
 }
 
 pub fn Plan.slowest(self) -> Piece { @legs[@cycle.slowest].station.piece }
@@ -139,7 +161,6 @@ pub proof fn walks_keep_clear(
   geometry.a_miss_never_enters(layout.space().blocks[index], a, b, part, whole)
 }
 
-// Each walk is rounded here, once, so that everything after it is exact.
 fn Gait.time_for(self, length: Size) -> Tenths { (length * 10 + @speed / 2) / @speed }
 
 pub fn Gait.steps_in(self, length: Int) -> Int { (length + @step_length / 2) / @step_length }

@@ -12,6 +12,11 @@ test "a brisker operator ends up waiting for the grinder" {
   expect plan.cycle.pace == :machine and plan.cycle.slowest == 0
 }
 
+test "rounding doesn't add up along the loop" {
+  // The walks take 5, 3.75 and 6.25 s.
+  expect Plan.of(triangle(), Gait { speed: 80 }).cycle.walking == 150
+}
+
 test "an obstacle lengthens only the walk that it's across" {
   var floor = triangle()
   floor.put(wall(390, 0, 20, 220))
