@@ -113,6 +113,12 @@ fn stops_along(legs: [Leg], gait: Gait) -> List<Stop> {
 
 pub fn Plan.slowest(self) -> Piece { @legs[@cycle.slowest].station.piece }
 
+// Every machine that needs the whole cycle. There are none if the operator alone sets the pace.
+pub fn Plan.pace_setters(self) -> List<Piece> {
+  stations = @legs.map(leg => leg.station)
+  stations.filter(it => it.job.hand + it.job.run == @cycle.time).map(it => it.piece)
+}
+
 // In tenths of a part. Each cycle finishes one part.
 pub fn hourly_output(cycle_time: Int) -> Int { (360_000 + cycle_time / 2) / cycle_time }
 

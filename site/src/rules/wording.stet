@@ -30,14 +30,21 @@ pub fn pace_advice(plan: Plan) -> Text {
   cycle = plan.cycle
   name = plan.slowest().name
   match cycle.pace {
-    :machine => "The operator waits there for {seconds(cycle.waiting)}. Less walking won't raise output until its hand or running time is cut."
-    :both => "It stops just as the operator returns. Any less walking would turn into waiting."
+    :machine => "The operator waits there for {seconds(cycle.waiting)}. Less walking won't raise output until its hand or running time is cut.{ties(plan)}"
+    :both =>
+      "It stops just as the operator returns. Any less walking would turn into waiting.{ties(plan)}"
     :operator if cycle.walking == 0 =>
       "There's no walking left to cut. Only less hand work will raise output."
     :operator if cycle.headroom() == cycle.walking =>
       "Every step saved raises output, since no machine needs longer than the hand work takes."
     :operator => "Cutting up to {seconds(cycle.headroom())} of walking raises output. After that, {name} sets the pace."
   }
+}
+
+// Speeding up one machine gains nothing while another is just as slow.
+fn ties(plan: Plan) -> Text {
+  others = plan.pace_setters()[1..].map(it => "{it.name}")
+  if others.is_empty() { "" } else { " The same goes for {others.join(" and ")}." }
 }
 
 pub fn takt_verdict(cycle_time: Int, takt: Takt) -> Text {

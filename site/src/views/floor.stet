@@ -7,7 +7,7 @@ import ../state/dragging
 import ../state/player
 import ../state/workspace
 import ./advice { BetterPlaces }
-import ./floor_parts { Grid, OldPlaces, PieceShape, Spot, WalkingLoop }
+import ./floor_parts { Grid, OldPlaces, PaceTags, PieceShape, Spot, WalkingLoop }
 import ./playback { Scene }
 
 pub view Floor() {
@@ -35,6 +35,7 @@ pub view Floor() {
     if workspace.outcome is :planned(found) {
       <BetterPlaces plan={found}/>
       <WalkingLoop plan={found}/>
+      <PaceTags plan={found}/>
     }
     <Spots/>
     if workspace.outcome is :planned(found) and player.time is some(time) {

@@ -54,3 +54,6 @@ polyline {
 
 .old-place { fill: none; stroke: var(--kind); stroke-width: 1.5; stroke-dasharray: 6 6; opacity: 0.6; pointer-events: none }
 .old-place line { stroke-dasharray: 1 7; stroke-linecap: round; stroke-width: 2 }
+
+.pace-tag { fill: var(--wait); pointer-events: none }
+.pace-tag text { fill: var(--card); font-size: 14px; font-weight: 700; text-anchor: middle; dominant-baseline: central }

@@ -59,6 +59,19 @@ pub view OldPlaces(before: Layout, now: Layout) {
   }
 }
 
+pub view PaceTags(plan: Plan) {
+  for machine in plan.pace_setters() {
+    <g
+      class="pace-tag"
+      transform="translate({machine.center().x} {machine.y + 6})"
+      aria-hidden="true"
+    >
+      <rect x="-56" y="-12" width="112" height="24" rx="12"/>
+      <text>"Sets the pace"</text>
+    </g>
+  }
+}
+
 // Where the operator stands, with the station's place in the order.
 pub view Spot(station: Station, number: Int, ...g) {
   at = station.spot()

@@ -8,7 +8,7 @@ import ../rules/study { Version }
 import ../rules/wording
 import ../state/workspace
 import ./combination { CombinationChart, CombinationKey }
-import ./floor_parts { Grid, OldPlaces, PieceShape, Spot, WalkingLoop }
+import ./floor_parts { Grid, OldPlaces, PaceTags, PieceShape, Spot, WalkingLoop }
 import ./time_bar { TimeBar }
 
 live compared: Comparison? = match (workspace.before, workspace.after) {
@@ -73,7 +73,10 @@ view Drawing(version: Version, outcome: Outcome) {
     <Grid layout={layout}/>
     <OldPlaces before={before} now={layout}/>
     for it in layout.pieces { <PieceShape shown={it}/> }
-    if outcome is :planned(found) { <WalkingLoop plan={found}/> }
+    if outcome is :planned(found) {
+      <WalkingLoop plan={found}/>
+      <PaceTags plan={found}/>
+    }
     for i, station in stations_of(layout) key i { <Spot station={station} number={i + 1}/> }
   </svg>
 }

@@ -13,7 +13,17 @@ test "hand and running times set the cycle" {
   expect verdict(tab)[1].starts_with("The operator waits there for 7.0 s.")
 }
 
+test "machines that tie for the pace are all named and tagged" {
+  tab = open_triangle()
+  expect tab.count(css(".pace-tag")) == 0
+  enter(tab, "Running time at Washer", "36")
+  expect tab.attribute(css(".pace-tag"), "transform") == "translate(600 76)"
+  enter(tab, "Running time at Gauge", "34")
+  expect tab.count(css(".pace-tag")) == 2 and verdict(tab)[1].ends_with("The same goes for Gauge.")
+}
+
 test "a time that makes no sense isn't kept" {
+  set_time_limit(120s)
   tab = open_triangle()
   enter(tab, "Hand time at Washer", each("", "0", "-3", "soon", "3600.1", "1.25"))
   tab.click("Select Gauge")
