@@ -51,3 +51,9 @@ h1, h2, h3, p, ul, dl, figure { margin: 0 }
 .fields .whole { grid-column: 1 / -1 }
 .fields label { gap: 0.15rem; color: var(--muted-foreground); font-size: 0.8rem }
 .fields :is(input, select) { width: 100%; min-width: 0; color: var(--foreground) }
+
+@page { margin: 10mm }
+
+@media print {
+  html, body { background: white }
+}

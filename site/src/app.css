@@ -30,6 +30,38 @@ main :global([role="tabpanel"]) { margin: 0; padding: 0 }
 .inputs { grid-area: inputs; display: grid; gap: var(--gutter) }
 .tools { margin-inline-start: auto; gap: 0.25rem }
 
+@media (max-width: 76rem) {
+  .editor {
+    grid-template:
+      "drawing drawing" auto
+      "inputs results" auto
+      "chart chart" auto
+      / minmax(0, 1fr) minmax(0, 1fr);
+  }
+}
+
+@media (56rem < width <= 76rem) {
+  .editor {
+    grid-template:
+      "drawing results" auto
+      "chart results" auto
+      "inputs results" 1fr
+      / minmax(0, 1fr) 19.5rem;
+  }
+
+  .inputs { grid-template-columns: repeat(auto-fit, minmax(18rem, 1fr)); align-items: start }
+}
+
+@media (max-width: 42rem) {
+  .editor { grid-template: "drawing" "results" "inputs" "chart" / minmax(0, 1fr) }
+  .drawing { padding: 0.5rem }
+  .top-bar { justify-content: space-between; column-gap: 0.5rem; padding-inline: var(--gutter) }
+  h1 { font-size: 0.9rem }
+  .tools { flex: 1 1 100%; justify-content: space-between; gap: 0 }
+  .tools :global(button.ghost:not(.icon)) { padding-inline: 0.4rem }
+}
+
 @media print {
   .top-bar { display: none }
+  main { padding: 0 }
 }

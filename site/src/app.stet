@@ -11,7 +11,6 @@ import ./views/combination { CombinationChart, CombinationKey }
 import ./views/file_menu { FileButtons }
 import ./views/floor { Floor }
 import ./views/inspector { Inspector }
-import ./views/playback { PlayerControls }
 import ./views/results { Results }
 import ./views/settings { Settings }
 import ./views/sheet { Sheet }
@@ -99,7 +98,6 @@ view Chart() {
         takt={workspace.study.takt}
         now={player.time}
       />
-      <PlayerControls plan={found}/>
     } else {
       <p class="muted">"The chart is drawn once the operator can walk the whole loop."</p>
     }

@@ -1,7 +1,7 @@
 /* The drawing has to fill this element exactly, since a pointer's place is worked out from its width. */
 svg {
   display: block;
-  width: min(100%, max(56vh, 24rem) * var(--shape));
+  width: min(100%, max(54vh, 22rem) * var(--shape));
   margin-inline: auto;
   outline: 2px solid var(--floor-line);
   border-radius: 2px;

@@ -1,10 +1,11 @@
-.player { display: flex; flex-wrap: wrap; align-items: center; gap: 0.5rem }
+.player { flex: 1 1 28rem; min-width: 0; display: flex; flex-wrap: wrap; align-items: center; gap: 0.5rem }
 button { width: 5.5rem }
 select { width: auto }
-input { flex: 1; min-width: 5rem }
+input { flex: 1 1 3rem; min-width: 0 }
 
 .caption {
-  width: 15rem;
+  width: 13.5rem;
+  font-size: 0.8rem;
   overflow: hidden;
   white-space: nowrap;
   text-overflow: ellipsis;

@@ -11,11 +11,13 @@ table caption(activity: Activity) -> Str {
   :walk => "Walking to"
 }
 
-pub view PlayerControls(plan: Plan) {
-  now = (player.time else 0.0).floor().to_int_clamped(0, plan.cycle.time)
+// These stay when there's no plan, or the floor would jump in the middle of a drag.
+pub view PlayerControls(plan: Plan?) {
+  last = (plan?.cycle.time else 1) - 1
+  now = (player.time else 0.0).floor().to_int_clamped(0, last)
 
   <div class="player">
-    <button on.click={player.toggle()}>
+    <button disabled={plan is none} on.click={player.toggle()}>
       if player.is_playing {
         <Icon name={icons.pause}/>"Pause"
       } else {
@@ -30,13 +32,14 @@ pub view PlayerControls(plan: Plan) {
       aria-label="Moment in the cycle"
       aria-valuetext={seconds(now)}
       min="0"
-      max={plan.cycle.time - 1}
+      max={last}
+      disabled={plan is none}
       value={now}
       on.input={player.pause_at(value)}
     />
     <p class="caption">
-      if player.time is some(time) {
-        operator = motion.operator_at(plan, time)
+      if player.time is some(time) and plan is some(found) {
+        operator = motion.operator_at(found, time)
         "{seconds(now)} · {caption(operator.activity)} {operator.station}"
       } else {
         "Watch the operator go round"

@@ -5,6 +5,7 @@ import ../rules/adding
 import ../rules/piece { Kind }
 import ../state/workspace
 import ./floor_parts { KindIcon }
+import ./playback { PlayerControls }
 
 pub view Toolbar() {
   <div class="row">
@@ -16,13 +17,16 @@ pub view Toolbar() {
     </menus.Menu>
     if workspace.version == :after {
       <button
-        class="ghost end"
+        class="icon"
+        aria-label="Reset to Before"
+        data-tip="Reset to Before"
         disabled={workspace.study.after is none}
         on.click={workspace.change(it => it.after = none)}
       >
-        <Icon name={icons.history}/>"Reset to Before"
+        <Icon name={icons.history}/>
       </button>
     }
+    <PlayerControls plan={workspace.outcome.plan()}/>
   </div>
 }
 
