@@ -10,6 +10,7 @@ import ./views/advice { Advice }
 import ./views/combination { CombinationChart, CombinationKey }
 import ./views/file_menu { FileButtons }
 import ./views/floor { Floor }
+import ./views/help { HelpButton }
 import ./views/inspector { Inspector }
 import ./views/results { Results }
 import ./views/settings { Settings }
@@ -67,6 +68,7 @@ view TopBar() {
       >
         <Icon name={icons.redo_2}/>
       </button>
+      <HelpButton/>
     </div>
   </header>
 }

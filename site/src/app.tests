@@ -19,3 +19,16 @@ test "the editor and the sheet fit a phone and a tablet" {
     }
   }
 }
+
+test "the keys in the help work on the floor, and not in a field" {
+  tab = open_tab("/")
+  tab.click("How it works")
+  expect tab.is_visible("Move 10 cm left")
+  tab.click("Close")
+  tab.press_in("Gauge on the floor", "r")
+  expect tab.value("Width, m") == "0.80"
+  tab.press_in("Name", "delete")
+  expect tab.count(css(".piece")) == 10
+  tab.press_in("Gauge on the floor", "delete")
+  expect tab.count(css(".piece")) == 9
+}

@@ -1,5 +1,6 @@
 // Where the selected piece could go, and what that would gain.
 import ../rules/plan { Plan }
+import ../rules/study { Version }
 import ../rules/survey { Trial }
 import ../rules/wording { seconds }
 import ../state/hints
@@ -27,7 +28,7 @@ pub view BetterPlaces(plan: Plan) {
 pub view Advice() {
   <div class="advice">
     if workspace.selected is none or workspace.outcome is :stuck(_) {
-      <p>{instructions()}</p>
+      <p>{instructions(workspace.version, workspace.study.after is not none)}</p>
     } else if hints.is_searching {
       <p>"Trying it all over the floor…"</p>
     } else if hints.better.first() is some(best) and workspace.outcome is :planned(found) {
@@ -38,12 +39,10 @@ pub view Advice() {
   </div>
 }
 
-fn instructions() -> Str {
-  if workspace.version == :before {
-    return "Lay out the cell as it is today, and then try your ideas in After."
-  }
-
-  "Drag a machine to move it, or its number to mark where the operator stands."
+table instructions(version: Version, has_proposal: Bool) -> Str {
+  :before | false => "Lay out the cell as it is today, and then try your ideas in After."
+  :before | true  => "This is the cell as it is today. Changes here don't carry over to After."
+  :after  | _     => "Drag a machine to move it, or its number to mark where the operator stands."
 }
 
 view Suggestion(best: Trial, plan: Plan) {

@@ -27,7 +27,7 @@ pub view Floor() {
     on.pointercancel={dragging.cancel()}
     on.touchmove={if dragging.is_active { event.prevent_default() }}
   >
-    <g on.click={workspace.select(none)}>
+    <g role="presentation" on.click={workspace.select(none)}>
       <Grid layout={layout}/>
     </g>
     <OldPlaces before={workspace.study.before} now={layout}/>
@@ -57,6 +57,8 @@ view Pieces() {
         aria-label="{it.name} on the floor"
         aria-pressed={it.id == workspace.selected?.id}
         on.focus={workspace.select(it.id)}
+        on.keydown.enter={workspace.select(it.id)}
+        on.keydown.space.prevent={workspace.select(it.id)}
         on.pointerdown={dragging.begin(it.id, :body, event)}
         on.pointermove={}
       />

@@ -1,0 +1,43 @@
+import icons { Icon }
+import widgets/dialog
+import widgets/shortcuts
+import ../state/commands
+
+pub view HelpButton() {
+  var is_open = false
+
+  <button
+    class="ghost icon"
+    aria-label="How it works"
+    data-tip="How it works"
+    on.click={@is_open = true}
+  >
+    <Icon name={icons.info}/>
+  </button>
+  if @is_open { <Help on.close={@is_open = false}/> }
+}
+
+view Help(on.close) {
+  <dialog.Sheet side={:right} aria-label="Help" on.close={on.close()}>
+    <div class="stack">
+      <header class="row">
+        <h2>"How it works"</h2><button class="end" on.click={on.close()}>"Close"</button>
+      </header>
+      <p>
+        "Lay out the cell as it is today in " <b>"Before"</b> ". Try your ideas in " <b>"After"</b>
+        ", which starts as a copy. Then print the " <b>"Sheet"</b> "."
+      </p>
+      <p>
+        "The operator visits each station once, in order, and returns to the first. They take the "
+        "shortest way that keeps 30 cm from every machine, obstacle and wall."
+      </p>
+      <p>
+        "A machine starts running when the hand work there ends. If it's still running when the "
+        "operator comes round again, they wait, and a shorter walk only makes that wait longer."
+      </p>
+      <p>"The takt time is optional. It's the cycle that would just keep up with orders."</p>
+      <h3>"Keys"</h3>
+      <shortcuts.Sheet commands={commands.on_the_floor + commands.anywhere}/>
+    </div>
+  </dialog.Sheet>
+}
