@@ -1,4 +1,9 @@
 import test_tabs { css, open_tab }
+import ./helpers { open_with }
+import ./rules/layout { Layout }
+import ./rules/piece { Job, Piece }
+import ./rules/plan { Gait }
+import ./rules/study { Study }
 
 with test_tabs
 
@@ -31,4 +36,38 @@ test "the keys in the help work on the floor, and not in a field" {
   expect tab.count(css(".piece")) == 10
   tab.press_in("Gauge on the floor", "delete")
   expect tab.count(css(".piece")) == 9
+}
+
+test "nothing that's clicked or typed breaks the page" {
+  set_time_limit(180s)
+  open_tab("/").run_random_steps(150)
+}
+
+// Forty of the slowest machines on the largest floor, in an order that crosses it again and again.
+fn largest_study() -> Study {
+  var floor = Layout(3000, 3000)
+  for id in 0..40 {
+    place = id * 17 % 40
+    new = Piece(id, :grinder, "Grinder {id}")
+    job = new.job.map(it => Job { ..it, hand: 36_000, run: 36_000 })
+    floor.put(Piece {
+      ..new,
+      x: 100 + place % 8 * 350,
+      y: 100 + place / 8 * 550,
+      width: 260,
+      depth: 400,
+      job,
+    })
+  }
+
+  Study { title: "Largest", before: floor, gait: Gait { speed: 10, step_length: 20 } }
+}
+
+test "the largest study can be changed and compared" {
+  set_time_limit(180s)
+  tab = open_with(largest_study())
+  for _ in 0..5 { tab.press_in("Grinder 7 on the floor", "left") }
+  tab.click("Sheet")
+  expect tab.count(css(".is-after polyline")) == 40
+  expect tab.texts(css(".changes li")) == ["Grinder 7: moved 0.5 m"]
 }
