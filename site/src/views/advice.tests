@@ -10,7 +10,10 @@ test "the best place saves the walking that its button promises" {
   expect tab.count(css(".places .pays")) > 0 and tab.count(css(".places .idles")) == 0
 
   // With the gauge's spot between the other two, the loop is 4 m there and 4 m back.
+  best = css(".places circle:first-of-type")
+  expect tab.attribute(best, "cx") == "230" and tab.attribute(best, "cy") == "290"
   tab.click("Move it to walk 4.0 s less")
+  expect place_of(tab, "Gauge") == "translate(180 240)"
   expect tab.texts(css(".time-bar li.walk")) == ["Walk 12.0 s", "Walk 8.0 s"]
   expect tab.is_visible("No better place was found for it, facing this way.")
   tab.click("Undo")

@@ -21,6 +21,10 @@ test "the chart puts work, walking, waiting and running where they happen" {
   expect ends_of(tab, 1, "run") == "10% 50%"
   expect ends_of(tab, 2, "run:not(.wrapped)") == "72% 100%"
     and ends_of(tab, 2, "wrapped") == "0% 64%"
+  expect tab.attribute(css(".rows > g:first-of-type .walk"), "y2") == "22"
+  expect tab.attribute(css(".rows > g:last-of-type .walk"), "y2") == "-44"
+  expect tab.texts(css(".combination li")) == ["1 Grinder", "2 Washer", "3 Gauge"]
+  expect tab.attribute(css(".axis text", text: "30 s"), "x") == "60%"
   expect tab.attribute(css(".takt-line line"), "x1") == "80%"
 
   // Before is drawn to the same scale.

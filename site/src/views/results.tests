@@ -1,5 +1,5 @@
 import test_tabs { css }
-import ../helpers { attributes, figures, open_triangle, open_with, triangle_study, verdict }
+import ../helpers { attributes, enter, figures, open_triangle, open_with, triangle_study, verdict }
 import ../rules/fixtures { triangle, wall }
 import ../rules/plan { Gait }
 import ../rules/study { Study }
@@ -14,6 +14,9 @@ test "the figures, the bar and the loop are those worked out by hand" {
   expect attributes(tab, ".walking-loop polyline", "points")
     == ["200,200 600,200", "600,200 600,500", "600,500 200,200"]
   expect tab.count(css(".footprint")) == 17
+
+  // The first is half of a seventeenth of 12 m from the grinder's spot.
+  expect attributes(tab, ".footprint", "transform")[0].starts_with("translate(235.29")
   expect verdict(tab) == [
     "The operator sets the pace",
     "Cutting up to 2.0 s of walking raises output. After that, Grinder sets the pace.",
@@ -51,4 +54,18 @@ test "a loop that's cut shows the reason in place of any figures" {
   expect verdict(tab)[1]
     == "There's no way from Grinder to Washer. An aisle needs to be 60 cm wide."
   expect figures(tab).is_empty() and tab.count(css(".walking-loop")) == 0
+}
+
+test "both bars are drawn to the longer cycle" {
+  tab = open_triangle()
+  enter(tab, "Running time at Washer", "26")
+  tab.click("Before")
+  enter(tab, "Running time at Washer", "46")
+  expect tab.attribute(css(".time-bar:last-of-type i.work"), "style") == "width: 30%;"
+}
+
+test "the advice doesn't blame a machine that can never set the pace" {
+  tab = open_triangle()
+  enter(tab, "Running time at Grinder", "1")
+  expect verdict(tab)[1].starts_with("Every step saved raises output")
 }

@@ -1,5 +1,5 @@
 import test_tabs { css }
-import ../helpers { attributes, open_triangle, open_with, triangle_study }
+import ../helpers { attributes, enter, open_triangle, open_with, triangle_study }
 import ../rules/fixtures { triangle }
 import ../rules/piece { Piece }
 import ../rules/study { Study }
@@ -9,7 +9,8 @@ with test_tabs
 test "the sheet shows the steps saved, and who now sets the pace" {
   var after = triangle()
   after.put(Piece { ..after.pieces[2], y: 330 })
-  tab = open_with(Study { ..triangle_study(), after, shift_minutes: 450 })
+  tab = open_with(Study { ..triangle_study(), after })
+  enter(tab, "Shift, minutes", "450")
   tab.click("Sheet")
   expect tab.texts(css(".findings li"))
     == ["4 steps saved each cycle", "Output rises by 8.0%", "Grinder now sets the pace"]
@@ -26,6 +27,8 @@ test "the sheet shows the steps saved, and who now sets the pace" {
   ]
   expect tab.texts(css("tbody .worse")) == ["+0.9 s"]
   expect tab.texts(css(".changes li")) == ["Gauge: moved 2.0 m"]
+  expect tab.texts(css(".half .total"))
+    == ["The operator sets the pace 27.0 s", "Grinder sets the pace 25.0 s"]
   expect tab.texts(css(".half .cycle-line")) == ["Cycle 27.0 s", "Cycle 25.0 s"]
   expect attributes(tab, ".is-before polyline", "points")[1] == "600,200 600,500"
   expect attributes(tab, ".is-after polyline", "points")[1] == "600,200 600,300"
