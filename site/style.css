@@ -23,6 +23,7 @@
 .kind-rack { --kind: light-dark(#94703f, #cfab78) }
 .kind-obstacle { --kind: light-dark(#6f6b64, #a9a49b) }
 
+html { scrollbar-gutter: stable }
 h1, h2, h3, p, ul, dl, figure { margin: 0 }
 
 .work { --tone: var(--work) }

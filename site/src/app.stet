@@ -3,11 +3,12 @@ import widgets/shortcuts
 import widgets/tabs
 import widgets/toasts
 import widgets/tooltips
+import ./rules/plan { stations_of }
 import ./state/commands
 import ./state/player
 import ./state/workspace
 import ./views/advice { Advice }
-import ./views/combination { CombinationChart, CombinationKey }
+import ./views/combination { CombinationChart, CombinationKey, MissingChart }
 import ./views/file_menu { FileButtons }
 import ./views/floor { Floor }
 import ./views/help { HelpButton }
@@ -101,7 +102,7 @@ view Chart() {
         now={player.time}
       />
     } else {
-      <p class="muted">"The chart is drawn once the operator can walk the whole loop."</p>
+      <MissingChart rows={stations_of(workspace.layout).size}/>
     }
   </section>
 }

@@ -6,6 +6,7 @@
   font-size: 12px;
 }
 
+p { grid-column: 1 / -1; text-align: center }
 ol { min-width: 0; margin: 0; padding: 0; list-style: none }
 ol li { height: var(--row); margin: 0; line-height: var(--row); overflow: hidden; white-space: nowrap; text-overflow: ellipsis }
 

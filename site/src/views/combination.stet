@@ -46,6 +46,15 @@ pub view CombinationChart(plan: Plan, span: Int, takt: Int?, now: F64? = none) {
   </div>
 }
 
+// This is as tall as the chart, or a drag that cut the loop would make the page scroll under it.
+pub view MissingChart(rows: Int) {
+  <div class="combination">
+    <p class="muted" style.min-height="{rows * row_size}px">
+      "The chart is drawn once the operator can walk the whole loop."
+    </p>
+  </div>
+}
+
 pub view CombinationKey() {
   <ul class="key">
     <li class="work">"Hand work"</li>

@@ -94,3 +94,16 @@ test "undo can't erase what another tab has saved" {
   open_tab("/").press_in("Washer on the floor", "left")
   expect place_of(tab, "Washer") == "translate(540 70)" and tab.is_disabled("Undo")
 }
+
+test "the floor stays put when a drag cuts the loop" {
+  tab = open_triangle()
+  tab.resize(1400, 560)
+  tab.click("Select Gauge")
+  chart_height = tab.bounding_box(css(".chart")).height
+  hold_gauge(tab)
+  box = tab.bounding_box(css(floor))
+  tab.point_at(css(floor), 600.0, 250.0)
+  expect verdict(tab)[0] == "There's no loop yet"
+  expect tab.bounding_box(css(floor)) == box
+    and tab.bounding_box(css(".chart")).height == chart_height
+}

@@ -17,7 +17,7 @@ pub view Results() {
         <Payoff cycle={found.cycle} baseline={baseline?.cycle}/>
       }
       :stuck(problem) => {
-        <section class="verdict wait" role="status">
+        <section class="verdict work" class.wait={problem is not :no_stations} role="status">
           <h2><Icon name={icons.route_off}/>"There's no loop yet"</h2>
           <p>{wording.problem_text(problem)}</p>
         </section>
