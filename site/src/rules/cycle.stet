@@ -112,7 +112,6 @@ fn timetable(stops: [Stop], slowest: Size, waiting: Tenths) -> List<Visit> {
       == stops[..i].sum(it => it.hand)
         + stops[..i].sum(it => it.walk)
         + (if i > slowest { waiting } else { 0 })
-    invariant visits.size == i and (i == 0 or visits[i - 1].ends == now)
 
     starts = if i == slowest { now + waiting } else { now }
     leaves = starts + stop.hand

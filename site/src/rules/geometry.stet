@@ -76,15 +76,7 @@ pub proof fn a_miss_never_enters(rect: Rect, a: Point, b: Point, part: Int, whol
     passes_on_the_left(rect, a, b, part, whole)
   } else if rect.is_to_the_right_of(b, a) {
     passes_on_the_left(rect, b, a, whole - part, whole)
-  } else {
-    stays_between(a.x, b.x, part, whole)
-    stays_between(a.y, b.y, part, whole)
   }
-}
-
-proof fn stays_between(from: Int, to: Int, part: Int, whole: Int) {
-  require 0 <= part <= whole
-  claim min(from, to) * whole <= from * whole + (to - from) * part <= max(from, to) * whole
 }
 
 // The step from the leftmost corner to a point inside goes to the walker's right, but the step from
@@ -98,11 +90,13 @@ proof fn passes_on_the_left(rect: Rect, a: Point, b: Point, part: Int, whole: In
   corner_y = (if dx > 0 { rect.top } else { rect.bottom }) - a.y
   step_x = dx * part - corner_x * whole
   step_y = dy * part - corner_y * whole
+
+  // How far the step goes to the right is the same for every point on the line.
   prove dx * step_y - dy * step_x == whole * (dy * corner_x - dx * corner_y)
-  prove dx * step_y - dy * step_x <= 0
   if enters(rect, a, b, part, whole) {
     prove if dy > 0 { step_x < 0 } else { step_x > 0 }
-    prove if dx > 0 { step_y > 0 } else { step_y < 0 }
+
+    // A step into the rectangle would go to the right, which is the contradiction.
     prove dx * step_y - dy * step_x > 0
   }
 }

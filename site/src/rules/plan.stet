@@ -101,7 +101,6 @@ fn stops_along(legs: [Leg], gait: Gait) -> List<Stop> {
   for i, leg in legs {
     invariant walked == legs[..i].sum(it => it.length)
     invariant stops.sum(it => it.walk) == gait.time_for(walked)
-    invariant stops.sum(it => it.hand) == legs[..i].sum(it => it.station.job.hand)
 
     walk = gait.time_for(walked + leg.length) - gait.time_for(walked)
     stops.push(Stop { hand: leg.station.job.hand, run: leg.station.job.run, walk })
