@@ -3,6 +3,8 @@ import widgets/dialog
 import widgets/shortcuts
 import ../state/commands
 
+const every_command = commands.on_the_floor + commands.anywhere
+
 pub view HelpButton() {
   var is_open = false
 
@@ -37,7 +39,7 @@ view Help(on.close) {
       </p>
       <p>"The takt time is optional. It's the cycle that would just keep up with orders."</p>
       <h3>"Keys"</h3>
-      <shortcuts.Sheet commands={commands.on_the_floor + commands.anywhere}/>
+      <shortcuts.Sheet commands={every_command}/>
     </div>
   </dialog.Sheet>
 }
