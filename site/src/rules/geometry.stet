@@ -1,4 +1,5 @@
 // Points and rectangles on the floor, in whole centimetres from its top left corner.
+part proofs/geometry
 
 pub data Point { x: Int, y: Int }
 pub data Rect { left: Int, top: Int, right: Int, bottom: Int }
@@ -43,6 +44,10 @@ pub fn Rect.is_apart_from(self, other: Rect) -> Bool {
 
 // Whether the straight line from `a` to `b` stays out of the rectangle. It may run along an edge.
 pub fn Rect.is_missed_by(self, a: Point, b: Point) -> Bool {
+  proved require @left < @right and @top < @bottom
+  claim result == not crosses(self, a, b)
+
+  proof crosses_unless_passed(self, a, b)
   span = Rect {
     left: min(a.x, b.x),
     top: min(a.y, b.y),
@@ -61,42 +66,21 @@ fn Rect.is_to_the_right_of(self, a: Point, b: Point) -> Bool {
   a != b and (b.x - a.x) * (y - a.y) >= (b.y - a.y) * (x - a.x)
 }
 
-// Whether the point that's `part / whole` of the way from `a` to `b` is inside the rectangle. This
-// is what crossing means, and it shares nothing with the code above.
-pub spec fn enters(rect: Rect, a: Point, b: Point, part: Int, whole: Int) -> Bool {
-  rect.left * whole < a.x * whole + (b.x - a.x) * part < rect.right * whole
+// How far along a line a point is, as an exact fraction.
+pub spec data Share { part: Int, whole: Int }
+
+// Whether the point that's this share of the way from `a` to `b` is inside the rectangle. This is
+// what crossing means, and it shares nothing with the code above.
+pub spec fn enters(rect: Rect, a: Point, b: Point, share: Share) -> Bool {
+  Share { part, whole } = share
+  whole > 0
+    and 0 <= part <= whole
+    and rect.left * whole < a.x * whole + (b.x - a.x) * part < rect.right * whole
     and rect.top * whole < a.y * whole + (b.y - a.y) * part < rect.bottom * whole
 }
 
-pub proof fn a_miss_never_enters(rect: Rect, a: Point, b: Point, part: Int, whole: Int) {
-  require rect.is_missed_by(a, b) and 0 <= part <= whole and whole > 0
-  claim not enters(rect, a, b, part, whole)
+pub spec fn crosses(rect: Rect, a: Point, b: Point) -> Bool {
+  opaque
 
-  if rect.is_to_the_right_of(a, b) {
-    passes_on_the_left(rect, a, b, part, whole)
-  } else if rect.is_to_the_right_of(b, a) {
-    passes_on_the_left(rect, b, a, whole - part, whole)
-  }
-}
-
-// The step from the leftmost corner to a point inside goes to the walker's right, but the step from
-// that corner to a point on their line can't.
-proof fn passes_on_the_left(rect: Rect, a: Point, b: Point, part: Int, whole: Int) {
-  require rect.is_to_the_right_of(a, b) and whole > 0
-  claim not enters(rect, a, b, part, whole)
-
-  (dx, dy) = (b.x - a.x, b.y - a.y)
-  corner_x = (if dy > 0 { rect.right } else { rect.left }) - a.x
-  corner_y = (if dx > 0 { rect.top } else { rect.bottom }) - a.y
-  step_x = dx * part - corner_x * whole
-  step_y = dy * part - corner_y * whole
-
-  // How far the step goes to the right is the same for every point on the line.
-  prove dx * step_y - dy * step_x == whole * (dy * corner_x - dx * corner_y)
-  if enters(rect, a, b, part, whole) {
-    prove if dy > 0 { step_x < 0 } else { step_x > 0 }
-
-    // A step into the rectangle would go to the right, which is the contradiction.
-    prove dx * step_y - dy * step_x > 0
-  }
+  any share: Share { enters(rect, a, b, share) }
 }

@@ -140,30 +140,35 @@ fn walk_round(space: Space, stations: [Station]) -> List<Leg> fails Problem {
   legs
 }
 
-// No route crosses a machine: no point along a stretch that can be walked is within 30 cm of a
-// piece.
-pub proof fn walks_keep_clear(
+// No route crosses a machine: no point of it is within 30 cm of a piece, or of the floor's edge.
+pub proof fn routes_keep_clear(
   layout: Layout,
+  points: [Point],
+  from: Point,
+  to: Point,
   index: Size,
-  a: Point,
-  b: Point,
-  part: Int,
-  whole: Int,
 ) {
-  require layout.space().can_walk(a, b) and index < layout.pieces.size
-  require 0 <= part <= whole and whole > 0
+  require is_route(layout.space(), points, from, to) and index < layout.pieces.size
 
   spec it = layout.pieces[index]
-  spec surroundings = Rect {
+  spec near = Rect {
     left: it.x - 30,
     top: it.y - 30,
     right: it.x + it.width + 30,
     bottom: it.y + it.depth + 30,
   }
 
-  claim not geometry.enters(surroundings, a, b, part, whole)
+  claim every at in points {
+    30 <= at.x <= layout.width - 30 and 30 <= at.y <= layout.depth - 30
+  }
 
-  geometry.a_miss_never_enters(layout.space().blocks[index], a, b, part, whole)
+  claim every at in points {
+    not (near.left < at.x < near.right and near.top < at.y < near.bottom)
+  }
+
+  claim every i in 1..points.size { not geometry.crosses(near, points[i - 1], points[i]) }
+
+  prove layout.space().blocks[index] == near
 }
 
 fn Gait.time_for(self, length: Size) -> Tenths { (length * 10 + @speed / 2) / @speed }

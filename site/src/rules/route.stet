@@ -1,23 +1,50 @@
 // Finds the shortest walk between two points. Such a walk is a taut string: it's straight, and
 // bends only at the corners of what's in its way. So the search is A* over those corners.
-import ./geometry { Point, Rect }
+import ./geometry { Point, Rect, crosses }
 
 // Where the middle of the operator's body may be: within `bounds`, and in none of the `blocks`.
 pub data Space { bounds: Rect, blocks: List<Rect> }
+  where blocks.all(block => block.left < block.right and block.top < block.bottom)
 
 pub fn Space.can_stand_at(self, point: Point) -> Bool {
+  claim result == is_free(self, point)
+
   @bounds.holds(point) and not @blocks.any(block => block.surrounds(point))
 }
 
-pub fn Space.can_walk(self, from: Point, to: Point) -> Bool {
+fn Space.can_walk(self, from: Point, to: Point) -> Bool {
+  claim result == is_open(self, from, to)
+
   @bounds.holds(from) and @bounds.holds(to) and @blocks.all(block => block.is_missed_by(from, to))
 }
 
+pub spec fn is_in_bounds(space: Space, point: Point) -> Bool {
+  space.bounds.left <= point.x <= space.bounds.right
+    and space.bounds.top <= point.y <= space.bounds.bottom
+}
+
+pub spec fn is_free(space: Space, point: Point) -> Bool {
+  is_in_bounds(space, point) and every block in space.blocks {
+    point.x <= block.left
+      or point.x >= block.right
+      or point.y <= block.top
+      or point.y >= block.bottom
+  }
+}
+
+pub spec fn is_open(space: Space, from: Point, to: Point) -> Bool {
+  is_in_bounds(space, from)
+    and is_in_bounds(space, to)
+    and every block in space.blocks { not crosses(block, from, to) }
+}
+
+// The points are checked as well as the stretches, since a route of one point has no stretches.
 pub spec fn is_route(space: Space, points: [Point], from: Point, to: Point) -> Bool {
   points.size > 0
     and points[0] == from
     and points[points.size - 1] == to
-    and every i in 1..points.size { space.can_walk(points[i - 1], points[i]) }
+    and (every point in points { is_free(space, point) })
+    and every i in 1..points.size { is_open(space, points[i - 1], points[i]) }
 }
 
 // `length` is in centimetres.
@@ -27,17 +54,19 @@ pub data Route { points: List<Point>, length: F64 }
 data Waypoint { point: Point, best: Route? = none }
 
 spec fn is_reached_safely(space: Space, waypoint: Waypoint, from: Point) -> Bool {
-  if waypoint.best is some(best) {
-    is_route(space, best.points, from, waypoint.point)
-  } else {
-    true
-  }
+  is_free(space, waypoint.point)
+    and if waypoint.best is some(best) {
+      is_route(space, best.points, from, waypoint.point)
+    } else {
+      true
+    }
 }
 
-// Returns none if there's no way through.
+// Returns none if there's no way through, or no room to stand at either end.
 pub fn Space.shortest_route(self, from: Point, to: Point) -> Route? {
   claim if result is some(route) { is_route(self, route.points, from, to) }
 
+  if not @can_stand_at(from) or not @can_stand_at(to) { return none }
   corners = @blocks.flat_map(block => block.corners()).filter(corner => @can_stand_at(corner))
   var unsettled = ([to] + corners).map(point => Waypoint { point })
   var here = from, route = Route { points: [from], length: 0.0 }

@@ -18,6 +18,14 @@ test "a route doesn't leave the floor to get round a wall" {
   expect space.shortest_route(at(0, 400), at(1000, 400)) is none
 }
 
+test "staying put is a route only where there's room to stand" {
+  space = Space { bounds: room, blocks: [Rect { left: 400, top: 100, right: 600, bottom: 900 }] }
+  expect space.shortest_route(at(400, 500), at(400, 500))
+    == Route { points: [at(400, 500)], length: 0.0 }
+  expect space.shortest_route(at(401, 500), at(401, 500)) is none
+  expect space.shortest_route(at(1001, 500), at(1001, 500)) is none
+}
+
 type Place = Int where 0 <= it <= 10
 type Extent = Int where 1 <= it <= 7
 
@@ -43,6 +51,7 @@ fn is_cut(block: Rect, a: Point, b: Point) -> Bool {
 
 // Spreads out over every whole point of the floor, and knows nothing of corners.
 fn slow_shortest(blocks: [Rect], from: Point, to: Point) -> F64? {
+  if blocks.any(block => is_cut(block, from, from)) { return none }
   var lengths = Map<Point, F64>(), waiting = Deque<Point>()
   lengths[from] = 0.0
   waiting.push_back(from)
