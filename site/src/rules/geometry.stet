@@ -5,8 +5,8 @@ pub data Point { x: Int, y: Int }
 pub data Rect { left: Int, top: Int, right: Int, bottom: Int }
 
 pub fn Point.distance_to(self, other: Point) -> F64 {
-  (dx, dy) = (other.x - @x, other.y - @y)
-  F64(dx * dx + dy * dy).sqrt()
+  (dx, dy) = (F64(other.x) - F64(@x), F64(other.y) - F64(@y))
+  (dx * dx + dy * dy).sqrt()
 }
 
 pub fn Rect.grown(self, margin: Int) -> Rect {

@@ -5,7 +5,7 @@ import ./cycle { Cycle, Stop, Tenths }
 import ./geometry { Point, Rect }
 import ./layout { Layout }
 import ./piece { Job, Piece }
-import ./route { Space, is_route }
+import ./route { Space, is_route, length_of }
 
 // In centimetres a second, and centimetres.
 pub type Speed = Int where 10 <= it <= 300
@@ -54,7 +54,35 @@ spec fn is_loop(space: Space, legs: [Leg], stations: [Station]) -> Bool {
   }
 }
 
+// `rounded` is the whole number that's nearest to `amount / unit`, and a half goes up.
+pub spec fn is_nearest(rounded: Int, amount: Int, unit: Int) -> Bool {
+  -unit <= 2 * (amount - rounded * unit) < unit
+}
+
+// Each leg is as long as its route, to the nearest centimetre.
+spec fn are_measured(legs: [Leg]) -> Bool {
+  every leg in legs { length_of(leg.route).round().to_int() == leg.length }
+}
+
+// The distance, the steps and the walking are those of the loop that's drawn.
+spec fn counts_its_loop(plan: Plan, gait: Gait) -> Bool {
+  are_measured(plan.legs)
+    and plan.distance == plan.legs.sum(leg => leg.length)
+    and is_nearest(plan.steps, plan.distance, gait.step_length)
+    and is_nearest(plan.cycle.walking, plan.distance * 10, gait.speed)
+    and plan.cycle.visits.size == plan.legs.size
+    and every i, visit in plan.cycle.visits {
+      is_within_a_tenth(visit.ends - visit.leaves, plan.legs[i], gait)
+    }
+}
+
+spec fn is_within_a_tenth(walk: Int, leg: Leg, gait: Gait) -> Bool {
+  (walk * gait.speed - leg.length * 10).abs() < gait.speed
+}
+
 fn after(index: Size, count: Size) -> Int {
+  claim if index < count { result == (index + 1) % count }
+
   if index + 1 == count { 0 } else { index + 1 }
 }
 
@@ -76,8 +104,7 @@ pub fn Plan.of(layout: Layout, gait: Gait) -> Plan fails Problem {
     result.cycle.work == result.legs.sum(leg => leg.station.job.hand) and result.cycle.waiting >= 0
   }
 
-  // The walking is the length of the whole loop at the operator's speed.
-  claim if succeeds { result.cycle.walking == gait.time_for(result.distance) }
+  claim if succeeds { counts_its_loop(result, gait) }
 
   stations = stations_of(layout)
   if stations.is_empty() { fail Problem.no_stations }
@@ -94,6 +121,7 @@ fn stops_along(legs: [Leg], gait: Gait) -> List<Stop> {
     result[i].hand == leg.station.job.hand and result[i].run == leg.station.job.run
   }
 
+  claim every i, leg in legs { is_within_a_tenth(result[i].walk, leg, gait) }
   claim result.sum(it => it.hand) == legs.sum(it => it.station.job.hand)
   claim result.sum(it => it.walk) == gait.time_for(legs.sum(it => it.length))
 
@@ -119,10 +147,14 @@ pub fn Plan.pace_setters(self) -> List<Piece> {
 }
 
 // In tenths of a part. Each cycle finishes one part.
-pub fn hourly_output(cycle_time: Int) -> Int { (360_000 + cycle_time / 2) / cycle_time }
+pub fn hourly_output(cycle_time: Int) -> Int {
+  claim if cycle_time > 0 { is_nearest(result, 10 * 36_000, cycle_time) }
+
+  (360_000 + cycle_time / 2) / cycle_time
+}
 
 fn walk_round(space: Space, stations: [Station]) -> List<Leg> fails Problem {
-  claim if succeeds { is_loop(space, result, stations) }
+  claim if succeeds { is_loop(space, result, stations) and are_measured(result) }
 
   if stations.first_where(it => not space.can_stand_at(it.spot())) is some(station) {
     fail Problem.cramped(station)
@@ -171,9 +203,17 @@ pub proof fn routes_keep_clear(
   prove layout.space().blocks[index] == near
 }
 
-fn Gait.time_for(self, length: Size) -> Tenths { (length * 10 + @speed / 2) / @speed }
+fn Gait.time_for(self, length: Size) -> Tenths {
+  claim is_nearest(result, length * 10, @speed)
 
-pub fn Gait.steps_in(self, length: Int) -> Int { (length + @step_length / 2) / @step_length }
+  (length * 10 + @speed / 2) / @speed
+}
+
+fn Gait.steps_in(self, length: Size) -> Int {
+  claim is_nearest(result, length, @step_length)
+
+  (length + @step_length / 2) / @step_length
+}
 
 // A plan or the reason that there's none, as a value that a page can keep.
 pub type Outcome = planned(Plan) | stuck(Problem)

@@ -47,6 +47,13 @@ pub spec fn is_route(space: Space, points: [Point], from: Point, to: Point) -> B
     and every i in 1..points.size { is_open(space, points[i - 1], points[i]) }
 }
 
+pub spec fn length_of(points: [Point]) -> F64 {
+  if points.size < 2 { return 0.0 }
+  (a, b) = (points[points.size - 2], points[points.size - 1])
+  (across, down) = (F64(b.x) - F64(a.x), F64(b.y) - F64(a.y))
+  length_of(points[..points.size - 1]) + (across * across + down * down).sqrt()
+}
+
 // `length` is in centimetres.
 pub data Route { points: List<Point>, length: F64 }
 
@@ -57,6 +64,7 @@ spec fn is_reached_safely(space: Space, waypoint: Waypoint, from: Point) -> Bool
   is_free(space, waypoint.point)
     and if waypoint.best is some(best) {
       is_route(space, best.points, from, waypoint.point)
+        and identical(best.length, length_of(best.points))
     } else {
       true
     }
@@ -65,6 +73,8 @@ spec fn is_reached_safely(space: Space, waypoint: Waypoint, from: Point) -> Bool
 // Returns none if there's no way through, or no room to stand at either end.
 pub fn Space.shortest_route(self, from: Point, to: Point) -> Route? {
   claim if result is some(route) { is_route(self, route.points, from, to) }
+  claim if result is some(route) { identical(route.length, length_of(route.points)) }
+  claim terminates
 
   if not @can_stand_at(from) or not @can_stand_at(to) { return none }
   corners = @blocks.flat_map(block => block.corners()).filter(corner => @can_stand_at(corner))
@@ -72,6 +82,7 @@ pub fn Space.shortest_route(self, from: Point, to: Point) -> Route? {
   var here = from, route = Route { points: [from], length: 0.0 }
   while here != to {
     invariant is_route(self, route.points, from, here)
+    invariant identical(route.length, length_of(route.points))
     invariant every waypoint in unsettled { is_reached_safely(self, waypoint, from) }
 
     for edit waypoint in unsettled { @try_shortcut(edit waypoint, route, here) }
