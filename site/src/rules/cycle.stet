@@ -49,6 +49,12 @@ spec fn are_in_order(visits: [Visit], stops: [Stop]) -> Bool {
   }
 }
 
+pub spec fn waits_only_at(visits: [Visit], place: Int, waiting: Int) -> Bool {
+  every i, visit in visits {
+    visit.starts - visit.arrives == if i == place { waiting } else { 0 }
+  }
+}
+
 pub fn Cycle.of(stops: [Stop]) -> Cycle {
   require not stops.is_empty()
   claim outlasts_every_machine(result, stops)
@@ -65,6 +71,9 @@ pub fn Cycle.of(stops: [Stop]) -> Cycle {
     :both => result.waiting == 0 and result.time == result.machine_limit
   }
 
+  claim every stop in stops { stop.hand + stop.run <= result.machine_limit }
+  claim every i in 0..result.slowest { stops[i].hand + stops[i].run < result.machine_limit }
+  claim waits_only_at(result.visits, result.slowest, result.waiting)
   claim result.time == result.time_with(result.walking)
 
   work = stops.sum(stop => stop.hand)
@@ -83,13 +92,22 @@ pub fn Cycle.of(stops: [Stop]) -> Cycle {
 pub fn Cycle.time_with(self, walking: Int) -> Int { max(@work + walking, @machine_limit) }
 
 // How much walking can be cut before cutting more stops shortening the cycle.
-pub fn Cycle.headroom(self) -> Int { @time - @time_with(0) }
+pub fn Cycle.headroom(self) -> Int {
+  claim if @time == max(@work + @walking, @machine_limit) {
+    every cut in 0..=@walking {
+      @time - max(@work + @walking - cut, @machine_limit) == min(cut, result)
+    }
+  }
+
+  @time - @time_with(0)
+}
 
 // Of machines that tie, the first is the one that keeps the operator waiting.
 fn slowest_of(stops: [Stop]) -> Size {
   require not stops.is_empty()
   claim result < stops.size
   claim every stop in stops { stop.turnaround() <= stops[result].turnaround() }
+  claim every i in 0..result { stops[i].turnaround() < stops[result].turnaround() }
 
   var slowest: Size = 0
   for i, stop in stops {
@@ -103,6 +121,7 @@ fn slowest_of(stops: [Stop]) -> Size {
 fn timetable(stops: [Stop], slowest: Size, waiting: Tenths) -> List<Visit> {
   require slowest < stops.size
   claim are_in_order(result, stops)
+  claim waits_only_at(result, slowest, waiting)
   claim result[stops.size - 1].ends
     == stops.sum(stop => stop.hand) + stops.sum(stop => stop.walk) + waiting
 

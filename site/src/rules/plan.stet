@@ -2,10 +2,11 @@
 // that every figure and drawing comes from.
 import json { Json }
 import ./cycle { Cycle, Stop, Tenths }
-import ./geometry { Point, Rect }
+import ./geometry { Point }
 import ./layout { Layout }
 import ./piece { Job, Piece }
-import ./route { Space, is_route, length_of }
+import ./promises { are_measured, is_loop, is_nearest, is_plan_for, is_within_a_tenth, needs }
+import ./route { Space }
 
 // In centimetres a second, and centimetres.
 pub type Speed = Int where 10 <= it <= 300
@@ -46,65 +47,8 @@ pub fn stations_of(layout: Layout) -> List<Station> {
   stations
 }
 
-// Each leg goes from its own station's spot to the next one's, and the last goes back to the first.
-spec fn is_loop(space: Space, legs: [Leg], stations: [Station]) -> Bool {
-  legs.size == stations.size and every i, leg in legs {
-    leg.station == stations[i]
-      and is_route(space, leg.route, stations[i].spot(), stations[after(i, stations.size)].spot())
-  }
-}
-
-// `rounded` is the whole number that's nearest to `amount / unit`, and a half goes up.
-pub spec fn is_nearest(rounded: Int, amount: Int, unit: Int) -> Bool {
-  -unit <= 2 * (amount - rounded * unit) < unit
-}
-
-// Each leg is as long as its route, to the nearest centimetre.
-spec fn are_measured(legs: [Leg]) -> Bool {
-  every leg in legs { length_of(leg.route).round().to_int() == leg.length }
-}
-
-// The distance, the steps and the walking are those of the loop that's drawn.
-spec fn counts_its_loop(plan: Plan, gait: Gait) -> Bool {
-  are_measured(plan.legs)
-    and plan.distance == plan.legs.sum(leg => leg.length)
-    and is_nearest(plan.steps, plan.distance, gait.step_length)
-    and is_nearest(plan.cycle.walking, plan.distance * 10, gait.speed)
-    and plan.cycle.visits.size == plan.legs.size
-    and every i, visit in plan.cycle.visits {
-      is_within_a_tenth(visit.ends - visit.leaves, plan.legs[i], gait)
-    }
-}
-
-spec fn is_within_a_tenth(walk: Int, leg: Leg, gait: Gait) -> Bool {
-  (walk * gait.speed - leg.length * 10).abs() < gait.speed
-}
-
-fn after(index: Size, count: Size) -> Int {
-  claim if index < count { result == (index + 1) % count }
-
-  if index + 1 == count { 0 } else { index + 1 }
-}
-
 pub fn Plan.of(layout: Layout, gait: Gait) -> Plan fails Problem {
-  // Every station is visited in the stated order, by a route that keeps clear of every piece.
-  claim if succeeds { is_loop(layout.space(), result.legs, stations_of(layout)) }
-
-  // The cycle is never shorter than any machine's hand time plus its running time.
-  claim if succeeds {
-    every it in stations_of(layout) { result.cycle.time >= it.job.hand + it.job.run }
-  }
-
-  // Work, walking and waiting add up exactly to the cycle.
-  claim if succeeds {
-    result.cycle.work + result.cycle.walking + result.cycle.waiting == result.cycle.time
-  }
-
-  claim if succeeds {
-    result.cycle.work == result.legs.sum(leg => leg.station.job.hand) and result.cycle.waiting >= 0
-  }
-
-  claim if succeeds { counts_its_loop(result, gait) }
+  claim if succeeds { is_plan_for(result, layout, gait) }
 
   stations = stations_of(layout)
   if stations.is_empty() { fail Problem.no_stations }
@@ -142,6 +86,16 @@ pub fn Plan.slowest(self) -> Piece { @legs[@cycle.slowest].station.piece }
 
 // Every machine that needs the whole cycle. There are none if the operator alone sets the pace.
 pub fn Plan.pace_setters(self) -> List<Piece> {
+  claim every leg in @legs {
+    if needs(leg.station) == @cycle.time { result.has(leg.station.piece) }
+  }
+
+  claim every machine in result {
+    any leg in @legs {
+      leg.station.piece == machine and needs(leg.station) == @cycle.time
+    }
+  }
+
   stations = @legs.map(leg => leg.station)
   stations.filter(it => it.job.hand + it.job.run == @cycle.time).map(it => it.piece)
 }
@@ -162,7 +116,7 @@ fn walk_round(space: Space, stations: [Station]) -> List<Leg> fails Problem {
 
   var legs = List<Leg>()
   for i, station in stations {
-    next = stations[after(i, stations.size)]
+    next = stations.get(i + 1) else stations[0]
     found =
       space.shortest_route(station.spot(), next.spot()) else fail Problem.no_way(station, next)
     length = found.length.round().to_int() else panic("a route's length is finite")
@@ -170,37 +124,6 @@ fn walk_round(space: Space, stations: [Station]) -> List<Leg> fails Problem {
   }
 
   legs
-}
-
-// No route crosses a machine: no point of it is within 30 cm of a piece, or of the floor's edge.
-pub proof fn routes_keep_clear(
-  layout: Layout,
-  points: [Point],
-  from: Point,
-  to: Point,
-  index: Size,
-) {
-  require is_route(layout.space(), points, from, to) and index < layout.pieces.size
-
-  spec it = layout.pieces[index]
-  spec near = Rect {
-    left: it.x - 30,
-    top: it.y - 30,
-    right: it.x + it.width + 30,
-    bottom: it.y + it.depth + 30,
-  }
-
-  claim every at in points {
-    30 <= at.x <= layout.width - 30 and 30 <= at.y <= layout.depth - 30
-  }
-
-  claim every at in points {
-    not (near.left < at.x < near.right and near.top < at.y < near.bottom)
-  }
-
-  claim every i in 1..points.size { not geometry.crosses(near, points[i - 1], points[i]) }
-
-  prove layout.space().blocks[index] == near
 }
 
 fn Gait.time_for(self, length: Size) -> Tenths {
@@ -219,6 +142,8 @@ fn Gait.steps_in(self, length: Size) -> Int {
 pub type Outcome = planned(Plan) | stuck(Problem)
 
 pub fn Outcome.of(layout: Layout, gait: Gait) -> Outcome {
+  claim if result is :planned(plan) { is_plan_for(plan, layout, gait) }
+
   :planned(Plan.of(layout, gait) catch problem { return :stuck(problem) })
 }
 

@@ -1,0 +1,125 @@
+// The brief's rules, in terms of a layout's own stations. plan.stet claims them of every plan.
+import ./cycle { Cycle, waits_only_at }
+import ./geometry { Rect, crosses }
+import ./layout { Layout }
+import ./plan { Gait, Leg, Plan, Station, stations_of }
+import ./route { Space, is_route, length_of }
+
+// All that's promised of a layout's plan.
+pub spec fn is_plan_for(plan: Plan, layout: Layout, gait: Gait) -> Bool {
+  stations = stations_of(layout)
+  is_loop(layout.space(), plan.legs, stations)
+    and counts_its_loop(plan, gait)
+    and outlasts_every_machine(plan.cycle, stations)
+    and adds_up(plan.cycle, stations)
+    and names_the_pace(plan.cycle, stations)
+    and is_charted(plan.cycle, stations)
+}
+
+// The place in the order that follows this one. The first follows the last.
+spec fn after(index: Size, count: Size) -> Int {
+  if index + 1 == count { 0 } else { index + 1 }
+}
+
+// Each leg goes from its own station's spot to the next one's, and the last goes back to the first.
+pub spec fn is_loop(space: Space, legs: [Leg], stations: [Station]) -> Bool {
+  legs.size == stations.size and every i, leg in legs {
+    leg.station == stations[i]
+      and is_route(space, leg.route, stations[i].spot(), stations[after(i, stations.size)].spot())
+  }
+}
+
+// `rounded` is the whole number that's nearest to `amount / unit`, and a half goes up.
+pub spec fn is_nearest(rounded: Int, amount: Int, unit: Int) -> Bool {
+  -unit <= 2 * (amount - rounded * unit) < unit
+}
+
+// Each leg is as long as its route, to the nearest centimetre.
+pub spec fn are_measured(legs: [Leg]) -> Bool {
+  every leg in legs { length_of(leg.route).round().to_int() == leg.length }
+}
+
+// The distance, the steps and the walking are those of the loop that's drawn.
+spec fn counts_its_loop(plan: Plan, gait: Gait) -> Bool {
+  are_measured(plan.legs)
+    and plan.distance == plan.legs.sum(leg => leg.length)
+    and is_nearest(plan.steps, plan.distance, gait.step_length)
+    and is_nearest(plan.cycle.walking, plan.distance * 10, gait.speed)
+    and plan.cycle.visits.size == plan.legs.size
+    and every i, visit in plan.cycle.visits {
+      is_within_a_tenth(visit.ends - visit.leaves, plan.legs[i], gait)
+    }
+}
+
+pub spec fn is_within_a_tenth(walk: Int, leg: Leg, gait: Gait) -> Bool {
+  (walk * gait.speed - leg.length * 10).abs() < gait.speed
+}
+
+// The least time between two parts from this station.
+pub spec fn needs(station: Station) -> Int { station.job.hand + station.job.run }
+
+// The cycle is never shorter than any machine's hand time plus its running time.
+spec fn outlasts_every_machine(cycle: Cycle, stations: [Station]) -> Bool {
+  every station in stations { cycle.time >= needs(station) }
+}
+
+// Work, walking and waiting add up exactly to the cycle.
+spec fn adds_up(cycle: Cycle, stations: [Station]) -> Bool {
+  cycle.work == stations.sum(it => it.job.hand)
+    and cycle.waiting >= 0
+    and cycle.work + cycle.walking + cycle.waiting == cycle.time
+}
+
+// There's waiting only if some machine needs the whole cycle, and nobody is blamed for a pace that
+// they don't set. Of machines that tie for slowest, the first is named.
+spec fn names_the_pace(cycle: Cycle, stations: [Station]) -> Bool {
+  cycle.slowest < stations.size
+    and cycle.machine_limit == needs(stations[cycle.slowest])
+    and (every station in stations { needs(station) <= cycle.machine_limit })
+    and (every i in 0..cycle.slowest { needs(stations[i]) < cycle.machine_limit })
+    and match cycle.pace {
+      :operator => cycle.waiting == 0 and cycle.machine_limit < cycle.time
+      :machine => cycle.waiting > 0 and cycle.machine_limit == cycle.time
+      :both => cycle.waiting == 0 and cycle.machine_limit == cycle.time
+    }
+}
+
+// The chart's visits fill the cycle with no gap. Each has its own station's hand time, and all the
+// waiting is at the slowest machine.
+spec fn is_charted(cycle: Cycle, stations: [Station]) -> Bool {
+  visits = cycle.visits
+  visits.size == stations.size
+    and visits.last()?.ends == cycle.time
+    and waits_only_at(visits, cycle.slowest, cycle.waiting)
+    and every i, visit in visits {
+      visit.arrives == (if i == 0 { 0 } else { visits[i - 1].ends })
+        and visit.leaves - visit.starts == stations[i].job.hand
+    }
+}
+
+// No route crosses a machine: no point of any leg is within 30 cm of a piece, or of the floor's
+// edge.
+pub proof fn routes_keep_clear(plan: Plan, layout: Layout, gait: Gait, leg: Size, index: Size) {
+  require is_plan_for(plan, layout, gait) and leg < plan.legs.size and index < layout.pieces.size
+
+  spec points = plan.legs[leg].route
+  spec it = layout.pieces[index]
+  spec near = Rect {
+    left: it.x - 30,
+    top: it.y - 30,
+    right: it.x + it.width + 30,
+    bottom: it.y + it.depth + 30,
+  }
+
+  claim every at in points {
+    30 <= at.x <= layout.width - 30 and 30 <= at.y <= layout.depth - 30
+  }
+
+  claim every at in points {
+    not (near.left < at.x < near.right and near.top < at.y < near.bottom)
+  }
+
+  claim every i in 1..points.size { not crosses(near, points[i - 1], points[i]) }
+
+  prove layout.space().blocks[index] == near
+}
