@@ -44,6 +44,18 @@ pub fn Layout.new(width: FloorLength, depth: FloorLength) -> Layout {
 pub fn Layout.find(self, id: Int) -> Piece? { @pieces.first_where(it => it.id == id) }
 
 pub fn Layout.space(self) -> Space {
+  // The margin is 30 cm and no more, or a layout with room to walk would be refused.
+  claim result.bounds == Rect { left: 30, top: 30, right: @width - 30, bottom: @depth - 30 }
+  claim result.blocks.size == @pieces.size
+  claim every i, it in @pieces {
+    result.blocks[i] == Rect {
+      left: it.x - 30,
+      top: it.y - 30,
+      right: it.x + it.width + 30,
+      bottom: it.y + it.depth + 30,
+    }
+  }
+
   floor = Rect { left: 0, top: 0, right: @width, bottom: @depth }
   Space {
     bounds: floor.grown(-clearance),

@@ -72,6 +72,14 @@ pub fn Piece.side_length(self, side: Side) -> Length {
 
 // A stand that's past the end of its side, as after the piece has shrunk, is at the end.
 pub fn Piece.spot(self, stand: Stand) -> Point {
+  // The spot faces the chosen side from 30 cm away, so a piece never crowds its own operator.
+  claim match stand.side {
+    :north => result.y == @y - 30 and @x <= result.x <= @x + @width
+    :south => result.y == @y + @depth + 30 and @x <= result.x <= @x + @width
+    :west => result.x == @x - 30 and @y <= result.y <= @y + @depth
+    :east => result.x == @x + @width + 30 and @y <= result.y <= @y + @depth
+  }
+
   along = min(stand.along, @side_length(stand.side))
   match stand.side {
     :north => Point { x: @x + along, y: @y - clearance }

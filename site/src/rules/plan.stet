@@ -5,7 +5,9 @@ import ./cycle { Cycle, Stop, Tenths }
 import ./geometry { Point }
 import ./layout { Layout }
 import ./piece { Job, Piece }
-import ./promises { are_measured, is_loop, is_nearest, is_plan_for, is_within_a_tenth, needs }
+import ./promises {
+  are_measured, is_at_fault, is_loop, is_nearest, is_plan_for, is_within_a_tenth, needs,
+}
 import ./route { Space }
 
 // In centimetres a second, and centimetres.
@@ -49,6 +51,7 @@ pub fn stations_of(layout: Layout) -> List<Station> {
 
 pub fn Plan.of(layout: Layout, gait: Gait) -> Plan fails Problem {
   claim if succeeds { is_plan_for(result, layout, gait) }
+  claim if fails Problem(problem) { is_at_fault(problem, layout.space(), stations_of(layout)) }
 
   stations = stations_of(layout)
   if stations.is_empty() { fail Problem.no_stations }
@@ -109,6 +112,7 @@ pub fn hourly_output(cycle_time: Int) -> Int {
 
 fn walk_round(space: Space, stations: [Station]) -> List<Leg> fails Problem {
   claim if succeeds { is_loop(space, result, stations) and are_measured(result) }
+  claim if fails Problem(problem) { is_at_fault(problem, space, stations) }
 
   if stations.first_where(it => not space.can_stand_at(it.spot())) is some(station) {
     fail Problem.cramped(station)
@@ -143,6 +147,7 @@ pub type Outcome = planned(Plan) | stuck(Problem)
 
 pub fn Outcome.of(layout: Layout, gait: Gait) -> Outcome {
   claim if result is :planned(plan) { is_plan_for(plan, layout, gait) }
+  claim if result is :stuck(problem) { is_at_fault(problem, layout.space(), stations_of(layout)) }
 
   :planned(Plan.of(layout, gait) catch problem { return :stuck(problem) })
 }

@@ -47,3 +47,30 @@ test "with one station, the operator stands and waits" {
   plan = Plan.of(floor, Gait {})
   expect (plan.steps, plan.cycle.waiting, plan.cycle.time) == (0, 200, 250)
 }
+
+test "a lone station needs room to stand too" {
+  var floor = triangle()
+  floor.remove(2)
+  floor.remove(3)
+  floor.put(wall(150, 230, 100, 20))
+  expect Plan.of(floor, Gait {}).distance == 0
+  floor.put(wall(150, 229, 100, 20))
+  expect Outcome.of(floor, Gait {}) == :stuck(:cramped(stations_of(floor)[0]))
+}
+
+test "two stations across an aisle can share a spot" {
+  var floor = triangle()
+  floor.put(Piece { ..floor.pieces[2], y: 230 })
+  plan = Plan.of(floor, Gait {})
+  expect plan.legs[1].route == [Point { x: 600, y: 200 }]
+  expect plan.cycle.visits.map(it => it.ends - it.leaves) == [40, 0, 40]
+}
+
+test "the walk that's cut is the one that's blamed" {
+  var floor = triangle()
+  floor.put(wall(0, 340, 1000, 20))
+  stations = stations_of(floor)
+  problem = Problem.no_way(stations[1], stations[2])
+  expect Outcome.of(floor, Gait {}) == :stuck(problem)
+  expect stations.map(it => problem.is_about(it)) == [false, true, true]
+}

@@ -2,8 +2,8 @@
 import ./cycle { Cycle, waits_only_at }
 import ./geometry { Rect, crosses }
 import ./layout { Layout }
-import ./plan { Gait, Leg, Plan, Station, stations_of }
-import ./route { Space, is_route, length_of }
+import ./plan { Gait, Leg, Plan, Problem, Station, stations_of }
+import ./route { Space, is_cut_off, is_free, is_route, length_of }
 
 // All that's promised of a layout's plan.
 pub spec fn is_plan_for(plan: Plan, layout: Layout, gait: Gait) -> Bool {
@@ -14,6 +14,17 @@ pub spec fn is_plan_for(plan: Plan, layout: Layout, gait: Gait) -> Bool {
     and adds_up(plan.cycle, stations)
     and names_the_pace(plan.cycle, stations)
     and is_charted(plan.cycle, stations)
+}
+
+// A layout is refused only for a reason that's true of it.
+pub spec fn is_at_fault(problem: Problem, space: Space, stations: [Station]) -> Bool {
+  match problem {
+    :no_stations => stations.is_empty()
+    :cramped(station) => stations.has(station) and not is_free(space, station.spot())
+    :no_way(from, to) => (every it in stations { is_free(space, it.spot()) })
+      and (any i, it in stations { it == from and stations[after(i, stations.size)] == to })
+      and is_cut_off(space, from.spot(), to.spot())
+  }
 }
 
 // The place in the order that follows this one. The first follows the last.

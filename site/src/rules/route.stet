@@ -2,6 +2,8 @@
 // bends only at the corners of what's in its way. So the search is A* over those corners.
 import ./geometry { Point, Rect, crosses }
 
+part proofs/route
+
 // Where the middle of the operator's body may be: within `bounds`, and in none of the `blocks`.
 pub data Space { bounds: Rect, blocks: List<Rect> }
   where blocks.all(block => block.left < block.right and block.top < block.bottom)
@@ -47,6 +49,26 @@ pub spec fn is_route(space: Space, points: [Point], from: Point, to: Point) -> B
     and every i in 1..points.size { is_open(space, points[i - 1], points[i]) }
 }
 
+spec fn is_corner(space: Space, point: Point) -> Bool {
+  any block in space.blocks {
+    (point.x == block.left or point.x == block.right)
+      and (point.y == block.top or point.y == block.bottom)
+  }
+}
+
+spec fn is_taut(space: Space, points: [Point]) -> Bool {
+  every i in 1..points.size - 1 { is_corner(space, points[i]) }
+}
+
+// There's no taut route. That any other route could be pulled taut is tested, and not proved.
+pub spec fn is_cut_off(space: Space, from: Point, to: Point) -> Bool {
+  opaque
+
+  every points: List<Point> {
+    not (is_route(space, points, from, to) and is_taut(space, points))
+  }
+}
+
 pub spec fn length_of(points: [Point]) -> F64 {
   if points.size < 2 { return 0.0 }
   (a, b) = (points[points.size - 2], points[points.size - 1])
@@ -74,20 +96,34 @@ spec fn is_reached_safely(space: Space, waypoint: Waypoint, from: Point) -> Bool
 pub fn Space.shortest_route(self, from: Point, to: Point) -> Route? {
   claim if result is some(route) { is_route(self, route.points, from, to) }
   claim if result is some(route) { identical(route.length, length_of(route.points)) }
+  claim if result is none { is_cut_off(self, from, to) }
   claim terminates
 
   if not @can_stand_at(from) or not @can_stand_at(to) { return none }
-  corners = @blocks.flat_map(block => block.corners()).filter(corner => @can_stand_at(corner))
-  var unsettled = ([to] + corners).map(point => Waypoint { point })
+  places = [to] + @free_corners()
+  var unsettled = places.map(point => Waypoint { point })
+  prove every i, point in places { unsettled[i].point == point }
   var here = from, route = Route { points: [from], length: 0.0 }
+  spec var settled: [Point] = []
   while here != to {
+    invariant not settled.has(to) and (here == from or settled.has(from))
+    invariant accounts_for_all(self, settled + [here], unsettled, to)
+    invariant has_tried(self, settled, unsettled)
     invariant is_route(self, route.points, from, here)
     invariant identical(route.length, length_of(route.points))
     invariant every waypoint in unsettled { is_reached_safely(self, waypoint, from) }
 
     for edit waypoint in unsettled { @try_shortcut(edit waypoint, route, here) }
 
-    next = unsettled.swap_remove(try most_promising(unsettled, to))
+    spec settled = settled + [here]
+    prove has_tried(self, settled, unsettled)
+
+    at = most_promising(unsettled, to) else {
+      proof nothing_is_left_to_try(self, settled, unsettled, from, to)
+      return none
+    }
+
+    next = unsettled.swap_remove(at)
     route = try next.best
     here = next.point
   }
@@ -95,8 +131,26 @@ pub fn Space.shortest_route(self, from: Point, to: Point) -> Route? {
   route
 }
 
+fn Space.free_corners(self) -> List<Point> {
+  claim every point in result { is_free(self, point) }
+  claim every point: Point {
+    if is_corner(self, point) and is_free(self, point) { result.has(point) }
+  }
+
+  corners = @blocks.flat_map(block => block.corners())
+  prove every point: Point {
+    if is_corner(self, point) { corners.has(point) }
+  }
+
+  corners.filter(corner => @can_stand_at(corner))
+}
+
 // Goes straight on from `here`, where `route` ends, if that's a better way to the waypoint.
 fn Space.try_shortcut(self, edit waypoint: Waypoint, route: Route, here: Point) {
+  claim waypoint.point == old waypoint.point
+  claim (waypoint.best is none)
+    == ((old waypoint).best is none and not is_open(self, here, waypoint.point))
+
   length = route.length + here.distance_to(waypoint.point)
   if waypoint.best is some(best) and best.length <= length { return }
   if @can_walk(here, waypoint.point) {
@@ -105,6 +159,12 @@ fn Space.try_shortcut(self, edit waypoint: Waypoint, route: Route, here: Point) 
 }
 
 fn most_promising(waypoints: [Waypoint], goal: Point) -> Size? {
+  claim if result is some(at) {
+    at < waypoints.size and waypoints[at].best is not none
+  } else {
+    every it in waypoints { it.best is none }
+  }
+
   var found: Size? = none, least = 0.0
   for i, waypoint in waypoints {
     best = waypoint.best else continue
