@@ -6,6 +6,11 @@ import ./study { Study }
 
 // The layouts are compared by id, so a new piece mustn't take one from either.
 pub fn unused_id(study: Study) -> Int {
+  claim every it in study.before.pieces { it.id != result }
+  claim if study.after is some(after) {
+    every it in after.pieces { it.id != result }
+  }
+
   var id = 0
   while study.before.find(id) is not none or study.layout(:after).find(id) is not none { id += 1 }
   id

@@ -67,6 +67,18 @@ pub fn Layout.space(self) -> Space {
 pub fn Layout.put(edit self, new: Piece) fails Refusal {
   claim if fails { identical(self, old self) } else { @pieces.has(new) }
   claim every i, other in old @pieces { @pieces[i] == other or other.id == new.id }
+  claim (@width, @depth) == old (@width, @depth)
+  spec is_added = every it in old @pieces { it.id != new.id }
+  claim if succeeds {
+    @pieces.size == old @pieces.size + (if is_added { 1 } else { 0 })
+  }
+
+  // A piece that fits is never refused.
+  claim succeeds
+    == (new.x + new.width <= @width
+      and new.y + new.depth <= @depth
+      and (every it in old @pieces { it.id == new.id or are_separate(it, new) })
+      and not (is_added and old @pieces.size == max_pieces))
 
   if new.x + new.width > @width or new.y + new.depth > @depth {
     fail Refusal.off_the_floor(new.name)
@@ -83,18 +95,47 @@ pub fn Layout.put(edit self, new: Piece) fails Refusal {
   }
 }
 
+spec fn all_but(pieces: [Piece], id: Int) -> [Piece] { pieces.filter(it => it.id != id) }
+
 pub fn Layout.remove(edit self, id: Int) {
+  // The other pieces keep their order, places and times.
+  claim @pieces == all_but(old @pieces, id)
+  claim (@width, @depth) == old (@width, @depth)
+
   if @pieces.find_where(it => it.id == id) is some(at) { _ = @pieces.remove(at) }
 }
 
 // Moves a piece to just before another in the order, or to the end.
 pub fn Layout.reorder(edit self, id: Int, before: Int?) {
+  // No piece is changed or lost, and the others keep their order.
+  claim is_permutation(@pieces, old @pieces)
+  claim all_but(@pieces, id) == all_but(old @pieces, id)
+  claim (@width, @depth) == old (@width, @depth)
+
+  // The piece lands where it was asked to.
+  claim if before == id { @pieces == old @pieces }
+  claim every i, it in @pieces {
+    if it.id == id and before != id {
+      if @pieces.any(other => other.id == before) {
+        @pieces.get(i + 1)?.id == before
+      } else {
+        i + 1 == @pieces.size
+      }
+    }
+  }
+
+  if before == id { return }
   from = @pieces.find_where(it => it.id == id) else return
   moved = @pieces.remove(from)
+  prove all_but(@pieces, id) == all_but(old @pieces, id)
   @pieces.insert(@pieces.find_where(it => it.id == before) else @pieces.size, moved)
 }
 
 pub fn Layout.resize(edit self, width: FloorLength, depth: FloorLength) fails Refusal {
+  claim @pieces == old @pieces
+  claim (@width, @depth) == if succeeds { (width, depth) } else { old (@width, @depth) }
+  claim succeeds == every it in @pieces { it.x + it.width <= width and it.y + it.depth <= depth }
+
   outside = @pieces.first_where(it => it.x + it.width > width or it.y + it.depth > depth)
   if outside is some(it) { fail Refusal.off_the_floor(it.name) }
   (@width, @depth) = (width, depth)
@@ -102,6 +143,8 @@ pub fn Layout.resize(edit self, width: FloorLength, depth: FloorLength) fails Re
 
 // The piece with its north west corner as near to `corner` as the floor allows.
 pub fn Layout.moved(self, moving: Piece, corner: Point) -> Piece {
+  claim result == Piece { ..moving, x: result.x, y: result.y }
+
   x = max(0, min(corner.x, @width - moving.width))
   y = max(0, min(corner.y, @depth - moving.depth))
   Piece { ..moving, x, y }

@@ -30,6 +30,12 @@ test "pieces are reordered and removed by their ids" {
   expect layout.pieces.map(it => it.id) == [2, 1]
 }
 
+test "a piece that's put before itself stays where it is" {
+  var layout = three_racks()
+  layout.reorder(2, 2)
+  expect layout == three_racks()
+}
+
 test "a full floor takes no more pieces" {
   var layout = Layout(3000, 300)
   for id in 0..40 { layout.put(Piece { ..rack(id, id * 50), width: 50 }) }

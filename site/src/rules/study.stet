@@ -36,6 +36,10 @@ pub fn Study.set_layout(edit self, version: Version, new: Layout) {
   // Trying an idea never alters the record of how things were.
   claim if version == :after { @before == old @before }
 
+  // Nor does correcting that record alter a proposal, and neither touches what the two share.
+  claim if version == :before { @after == old @after }
+  claim identical(self, Study { ..old self, before: @before, after: @after })
+
   match version {
     :before => @before = new
     :after => if new != @layout(:after) { @after = new }
