@@ -54,15 +54,22 @@ fn length_measure(label: Str, was: Int, now: Int) -> Measure {
 }
 
 pub fn Comparison.steps_finding(self) -> Text {
+  claim result.ends_with(" saved each cycle") == (@after.steps < @before.steps)
+  claim result.ends_with(" added each cycle") == (@after.steps > @before.steps)
+
   saved = @before.steps - @after.steps
   if saved == 0 { return "No steps saved" }
   "{saved.abs().with_noun("step", "steps")} {if saved > 0 { "saved" } else { "added" }} each cycle"
 }
 
 pub fn Comparison.output_finding(self) -> Text {
+  claim result.starts_with("Output rises") == (@after.cycle.time < @before.cycle.time)
+  claim result.starts_with("Output falls") == (@after.cycle.time > @before.cycle.time)
+
   (was, now) = (@before.cycle, @after.cycle)
   if was.time != now.time {
-    percent = tenths(((was.time - now.time).abs() * 1000 + now.time / 2) / now.time)
+    thousandths = ((was.time - now.time).abs() * 1000 + now.time / 2) / now.time
+    percent: Text = if thousandths == 0 { "less than 0.1" } else { tenths(thousandths) }
     return "Output {if now.time < was.time { "rises" } else { "falls" }} by {percent}%"
   }
 
@@ -73,9 +80,19 @@ pub fn Comparison.output_finding(self) -> Text {
   }
 }
 
+// A machine that tied for the pace before "still" sets it, even if another was named first then.
 pub fn Comparison.pace_finding(self) -> Text {
+  claim any adverb in ["still", "now"] {
+    match (@after.cycle.pace, @after.legs.get(@after.cycle.slowest)?.station.piece.name) {
+      (:operator, _) => result == "The operator {adverb} sets the pace"
+      (:machine, some(name)) => result == "{name} {adverb} sets the pace"
+      (:both, some(name)) => result == "The operator and {name} {adverb} both set the pace"
+      else => false
+    }
+  }
+
   pace = @after.cycle.pace
   is_same = pace == @before.cycle.pace
-    and (pace == :operator or @before.slowest().id == @after.slowest().id)
+    and (pace == :operator or @before.pace_setters().any(it => it.id == @after.slowest().id))
   wording.pace_headline(@after, adverb: if is_same { "still " } else { "now " })
 }

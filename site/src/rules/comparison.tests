@@ -1,5 +1,8 @@
-import ./fixtures { triangle }
-import ./plan { Gait, Speed }
+import random
+import ./fixtures { triangle, with_times }
+import ./layout { Layout }
+import ./plan { Gait, Speed, stations_of }
+import ./random_cells { any_cell, any_gait, any_proposal }
 
 // The steps get longer with the speed, so a faster operator takes fewer.
 fn findings(was: Speed, now: Speed) -> List<Text> {
@@ -24,3 +27,67 @@ test "the findings tell steps that raise output from steps that don't" {
 }
 
 expect length_measure("Loop", 1204, 916).change == "−2.8 m"
+
+fn compare(before: Layout, after: Layout, gait: Gait = Gait {}) -> Comparison {
+  Comparison { before: Plan.of(before, gait), after: Plan.of(after, gait) }
+}
+
+test "a machine that tied for the pace still sets it, and one that overtakes now does" {
+  // The grinder and the washer both need 40 s.
+  tied = with_times(with_times(triangle(), 1, 50, 350), 2, 40, 360)
+  var reordered = copy tied
+  reordered.reorder(2, 1)
+  quicker_grinder = with_times(tied, 1, 50, 300)
+  expect compare(tied, reordered).pace_finding() == "Washer still sets the pace"
+  expect compare(tied, quicker_grinder).pace_finding() == "Washer still sets the pace"
+  expect compare(tied, with_times(tied, 3, 60, 400)).pace_finding() == "Gauge now sets the pace"
+}
+
+test "a change in output that's too small to show isn't called 0.0%" {
+  (slow, slower) = (with_times(triangle(), 1, 50, 3000), with_times(triangle(), 1, 50, 3001))
+  expect compare(slower, slow).output_finding() == "Output rises by less than 0.1%"
+  expect compare(slow, slower).output_finding() == "Output falls by less than 0.1%"
+}
+
+// Those whose own work fills the cycle. This doesn't look at the plan's `pace` or `slowest`.
+fn busy_throughout(floor: Layout, plan: Plan) -> List<Text> {
+  stations = stations_of(floor)
+  machines = stations.filter(it => it.job.hand + it.job.run == plan.cycle.time)
+  var names = machines.map(it => "{it.piece.name}")
+  if stations.sum(it => it.job.hand) + plan.cycle.walking == plan.cycle.time {
+    names.insert(0, "The operator")
+  }
+
+  names
+}
+
+test "the findings are true of any cell and any proposal" (seed: u32) {
+  var rng = random.new(seed)
+  (gait, before) = (any_gait(edit rng), any_cell(edit rng))
+  after = any_proposal(edit rng, before)
+  sheet = compare(before, after, gait: gait)
+  (was, now) = (sheet.before, sheet.after)
+
+  match sheet.steps_finding().words().list() {
+    [count, _, "saved", "each", "cycle"] => expect count.to_int() == was.steps - now.steps
+    [count, _, "added", "each", "cycle"] => expect count.to_int() == now.steps - was.steps
+    else => expect sheet.steps_finding() == "No steps saved" and was.steps == now.steps
+  }
+
+  // Output is in parts an hour.
+  (output_before, output_after) = (36_000.0 / F64(was.cycle.time), 36_000.0 / F64(now.cycle.time))
+  rise = (output_after - output_before) / output_before * 100.0
+  match sheet.output_finding().replace("%", "").words().list() {
+    ["Output", "rises", "by", size] => expect ((size.to_float() else -1.0) - rise).abs() < 0.0501
+    ["Output", "falls", "by", size] => expect ((size.to_float() else -1.0) + rise).abs() < 0.0501
+    ["Output", "is", "unchanged"] => expect rise == 0.0 and now.cycle.waiting <= was.cycle.waiting
+    ["No", "more", ..] => expect rise == 0.0 and now.cycle.waiting > was.cycle.waiting
+    else => expect 0.0 < rise.abs() < 0.1
+  }
+
+  (setters_before, setters) = (busy_throughout(before, was), busy_throughout(after, now))
+  finding = sheet.pace_finding()
+  expect finding.starts_with("{setters[0]} ")
+  if not setters_before.has(setters[0]) { expect finding.contains(" now ") }
+  if setters_before.sorted() == setters.sorted() { expect finding.contains(" still ") }
+}

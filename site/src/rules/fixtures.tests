@@ -20,3 +20,9 @@ pub fn triangle() -> Layout {
 pub fn wall(x: Int, y: Int, width: Int, depth: Int) -> Piece {
   Piece { id: 9, kind: :obstacle, name: "Wall", x, y, width, depth }
 }
+
+pub fn with_times(take floor: Layout, id: Int, hand: HandTime, run: RunTime) -> Layout {
+  it = floor.find(id) else panic("there's no such piece")
+  floor.put(Piece { ..it, job: it.job.map(job => Job { ..job, hand, run }) })
+  floor
+}
