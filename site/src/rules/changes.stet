@@ -2,9 +2,19 @@
 import ./layout { Layout }
 import ./piece { Job, Piece }
 import ./plan { stations_of }
-import ./wording { metres, seconds }
+import ./wording { exact_metres, metres, seconds }
 
 pub fn between(before: Layout, after: Layout) -> List<Text> {
+  // The sheet says that nothing has changed only if nothing has.
+  claim if result.is_empty() {
+    (every it in after.pieces { before.pieces.has(it) })
+      and (every it in before.pieces { after.pieces.has(it) })
+      and (before.width, before.depth) == (after.width, after.depth)
+  }
+
+  claim if result.is_empty() { order_of(before) == order_of(after) }
+  claim if before == after { result.is_empty() }
+
   var lines = List<Text>()
   for now in after.pieces {
     notes: List<Text> = if before.find(now.id) is some(was) {
@@ -25,31 +35,43 @@ pub fn between(before: Layout, after: Layout) -> List<Text> {
   }
 
   if (before.width, before.depth) != (after.width, after.depth) {
-    lines.push("The floor is now {metres(after.width)} by {metres(after.depth)}")
+    lines.push("The floor is now {exact_metres(after.width)} by {exact_metres(after.depth)}")
   }
 
   lines
 }
 
+fn order_of(floor: Layout) -> List<Int> {
+  floor.pieces.filter(it => it.job is not none).map(it => it.id)
+}
+
 // Adding or removing a station doesn't count as a new order.
 fn shared_order(floor: Layout, other: Layout) -> List<Int> {
-  stations_of(floor).map(it => it.piece.id).filter(id => other.find(id) is not none)
+  order_of(floor).filter(id => other.find(id)?.job is not none)
 }
 
 fn piece_changes(was: Piece, now: Piece) -> List<Text> {
+  claim if was.id == now.id { result.is_empty() == (was == now) }
+
   var notes = List<Text>()
   if was.name != now.name { notes.push("was called {was.name}") }
-  if (was.x, was.y) != (now.x, now.y) {
+  if was.kind != now.kind { notes.push("kind {was.kind.label} → {now.kind.label}") }
+
+  // A piece that's turned or resized about its corner, or about its middle, hasn't moved.
+  if (was.x, was.y) != (now.x, now.y) and was.center() != now.center() {
     distance = was.center().distance_to(now.center()).round().to_int() else panic("it's finite")
-    notes.push("moved {metres(distance)}")
+    notes.push(if distance < 10 { "moved {distance} cm" } else { "moved {metres(distance)}" })
   }
 
   if (was.width, was.depth) != (now.width, now.depth) {
     notes.push(if (was.width, was.depth) == (now.depth, now.width) { "turned" } else { "resized" })
   }
 
-  if was.job is some(old_job) and now.job is some(new_job) {
-    notes.append(job_changes(old_job, new_job))
+  match (was.job, now.job) {
+    (some(old_job), some(new_job)) => notes.append(job_changes(old_job, new_job))
+    (some(_), none) => notes.push("no longer tended")
+    (none, some(_)) => notes.push("now tended")
+    (none, none) => {}
   }
 
   notes

@@ -4,6 +4,7 @@ import ./plan { Plan, Problem }
 import ./study { Takt }
 
 type OnePlace = Decimal(1)
+type TwoPlaces = Decimal(2)
 
 pub fn whole(count: Int) -> Text { count.with_commas() }
 
@@ -12,6 +13,11 @@ pub fn tenths(count: Int) -> Text { OnePlace.units(count).text() }
 pub fn seconds(time: Int) -> Text { "{tenths(time)} s" }
 
 pub fn metres(centimetres: Int) -> Text { "{tenths((centimetres + 5) / 10).with_commas()} m" }
+
+// This has a second decimal place if it needs one.
+pub fn exact_metres(centimetres: Int) -> Text {
+  if centimetres % 10 == 0 { metres(centimetres) } else { "{TwoPlaces.units(centimetres)} m" }
+}
 
 // `size` is the size of the change, already in words.
 pub fn signed(change: Int, size: Str) -> Text {
