@@ -12,6 +12,8 @@ pub data Trial { placed: Piece, time: Int, walking: Int }
 
 // A larger floor is tried at wider intervals.
 pub fn places(floor: Layout, moving: Piece) -> List<Piece> {
+  claim every it in result { it == Piece { ..moving, x: it.x, y: it.y } }
+
   var spacing = least_spacing
   while floor.width * floor.depth > max_places * spacing * spacing { spacing += grid }
 
@@ -30,7 +32,32 @@ pub fn try_place(take floor: Layout, gait: Gait, placed: Piece) -> Trial? {
   Trial { placed, time: found.cycle.time, walking: found.cycle.walking }
 }
 
+// Whether the place gets a "More output" dot.
+pub fn Trial.raises_output(self, current: Plan) -> Bool { @time < current.cycle.time }
+
+// A piece that's put on a dot fits there and leaves a loop, with the walking that was promised. The
+// cycle is then shorter just if the dot said "More output". This is here to be proved, and is never
+// run.
+pub fn a_dot_keeps_its_promise(
+  take floor: Layout,
+  gait: Gait,
+  placed: Piece,
+  current: Plan,
+) -> Bool {
+  claim result
+
+  dot = try_place(floor, gait, placed) else return true
+  floor.put(dot.placed) catch _ { return false }
+  :planned(after) = Outcome.of(floor, gait) else return false
+  after.cycle.walking == dot.walking
+    and (after.cycle.time < current.cycle.time) == dot.raises_output(current)
+}
+
 // The trials that save walking, with the best first.
 pub fn better_than(current: Plan, trials: [Trial]) -> List<Trial> {
+  claim every it in result { trials.has(it) and it.walking < current.cycle.walking }
+  claim every it in trials { result.has(it) or it.walking >= current.cycle.walking }
+  claim every it in result { result[0].walking <= it.walking }
+
   trials.filter(it => it.walking < current.cycle.walking).sorted_by(it => it.walking)
 }

@@ -15,7 +15,7 @@ pub view BetterPlaces(plan: Plan) {
       middle = trial.placed.center()
       share = F64(plan.cycle.walking - trial.walking) / F64(plan.cycle.walking - best.walking)
       <circle
-        class={if trial.time < plan.cycle.time { "pays" } else { "idles" }}
+        class={if trial.raises_output(plan) { "pays" } else { "idles" }}
         cx={middle.x}
         cy={middle.y}
         r={3.0 + 8.0 * share}

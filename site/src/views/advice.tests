@@ -1,5 +1,8 @@
 import test_tabs { css, wait }
-import ../helpers { enter, open_triangle, place_of }
+import ../helpers { enter, open_triangle, open_with, place_of, triangle_study }
+import ../rules/fixtures { triangle, wall }
+import ../rules/plan { Gait }
+import ../rules/study { Study }
 
 with test_tabs
 
@@ -29,4 +32,42 @@ test "no place promises more output once a machine sets the pace" {
   expect tab.count(css(".places .pays")) == 0 and tab.count(css(".places .idles")) > 0
   tab.press("escape")
   expect tab.count(css(".places")) == 0
+}
+
+test "no place promises more output in a dead heat" {
+  tab = open_with(Study { ..triangle_study(), gait: Gait { speed: 120 } })
+  tab.click("Select Gauge")
+  wait(2s)
+  expect tab.count(css(".places .pays")) == 0 and tab.count(css(".places .idles")) > 0
+}
+
+test "the places are tried again when the speed or the layout changes" {
+  var after = triangle()
+  after.remove(2)
+  tab = open_with(Study { ..triangle_study(), after })
+  tab.click("Select Gauge")
+  wait(2s)
+
+  // With no washer the loop is 10 m, and the gauge's spot can come within 10 cm of the grinder's.
+  expect tab.is_visible("Move it to walk 9.8 s less")
+  tab.click("Before")
+  wait(2s)
+  expect tab.is_visible("Move it to walk 4.0 s less")
+  enter(tab, "Walking speed, m/s", "0.5")
+  wait(2s)
+  expect tab.is_visible("Move it to walk 8.0 s less")
+}
+
+test "moving an obstacle out of the way raises output as promised" {
+  var before = triangle()
+  before.put(wall(390, 0, 20, 220))
+  tab = open_with(Study { ..triangle_study(), before })
+  tab.press_in("Wall on the floor", "enter")
+  wait(2s)
+
+  // The way round is 80 cm along the wall's end, and twice the diagonal of 160 by 50.
+  expect tab.count(css(".places .pays")) > 0 and tab.count(css(".places .idles")) == 0
+  tab.click("Move it to walk 0.2 s less")
+  tab.click("Sheet")
+  expect tab.texts(css(".findings li"))[1] == "Output rises by 0.7%"
 }

@@ -1,0 +1,35 @@
+import random
+import ./comparison { Comparison }
+import ./fixtures { triangle }
+import ./random_cells { any_cell, any_gait }
+
+test "the places cover the floor, and are farther apart on a large one" {
+  grinder = triangle().pieces[0]
+  expect places(Layout(200, 200), grinder).map(it => Point { x: it.x, y: it.y })
+    == [0, 30, 60, 90].flat_map(y => [0, 30, 60, 90].map(x => Point { x, y }))
+  spread = places(Layout(3000, 1500), grinder).map(it => (it.x, it.y))
+  expect spread.size == 37 * 18 and spread[1] == (80, 0) and spread.last() == (2880, 1360)
+}
+
+test "the sheet bears out each dot, once the piece has been moved there" (seed: u32) {
+  set_time_limit(120s)
+  var rng = random.new(seed)
+  (gait, floor) = (any_gait(edit rng), any_cell(edit rng))
+  before = Plan.of(floor, gait)
+  var tried = places(floor, floor.pieces[rng.below(floor.pieces.size)])
+  rng.shuffle(edit tried)
+  dots = better_than(before, tried[..12].filter_map(it => try_place(floor, gait, it)))
+  for dot in dots {
+    var moved = copy floor
+    moved.put(dot.placed)
+    after = Plan.of(moved, gait)
+    finding = Comparison { before, after }.output_finding()
+    expect after.distance < before.distance
+    expect dots[0].time <= after.cycle.time
+    if dot.raises_output(before) {
+      expect finding.starts_with("Output rises") and before.cycle.pace == :operator
+    } else {
+      expect finding == "No more output, only more waiting" and before.cycle.pace != :operator
+    }
+  }
+}
