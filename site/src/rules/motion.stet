@@ -1,33 +1,97 @@
 // Where the operator is along the loop.
 import ./geometry { Point }
-import ./plan { Plan }
+import ./layout { Layout }
+import ./plan { Gait, Leg, Plan }
+import ./promises { is_plan_for }
+
+part proofs/motion
 
 // `heading` is in degrees, clockwise from east.
 pub data Pose { x: F64, y: F64, heading: F64 }
 
+spec fn is_at(pose: Pose, point: Point) -> Bool {
+  pose.x == F64(point.x) and pose.y == F64(point.y)
+}
+
+spec fn is_part_way(pose: Pose, a: Point, b: Point, share: F64) -> Bool {
+  0.0 <= share <= 1.0
+    and identical(pose.x, F64(a.x) + (F64(b.x) - F64(a.x)) * share)
+    and identical(pose.y, F64(a.y) + (F64(b.y) - F64(a.y)) * share)
+}
+
+spec fn is_between(pose: Pose, a: Point, b: Point) -> Bool {
+  opaque
+
+  any share: F64 { is_part_way(pose, a, b, share) }
+}
+
+spec fn is_on(pose: Pose, route: [Point]) -> Bool {
+  opaque
+
+  (any point in route { is_at(pose, point) }) or any i in 1..route.size {
+    route[i - 1] != route[i] and is_between(pose, route[i - 1], route[i])
+  }
+}
+
+fn heading(from: Point, to: Point) -> F64 {
+  F64(to.y - from.y).atan2(F64(to.x - from.x)).to_degrees()
+}
+
+fn pose_at(point: Point, facing: Point) -> Pose {
+  Pose { x: F64(point.x), y: F64(point.y), heading: heading(point, facing) }
+}
+
 fn pose_between(from: Point, to: Point, share: F64) -> Pose {
-  (dx, dy) = (F64(to.x - from.x), F64(to.y - from.y))
+  claim if 0.0 <= share <= 1.0 {
+    is_part_way(result, from, to, share) and is_between(result, from, to)
+  }
+
   Pose {
-    x: F64(from.x) + dx * share,
-    y: F64(from.y) + dy * share,
-    heading: dy.atan2(dx).to_degrees(),
+    x: F64(from.x) + (F64(to.x) - F64(from.x)) * share,
+    y: F64(from.y) + (F64(to.y) - F64(from.y)) * share,
+    heading: heading(from, to),
   }
 }
 
 fn pose_along(route: [Point], distance: F64) -> Pose {
+  proved require not (distance < 0.0)
+  claim is_on(result, route)
+
   var left = distance
   for i in 1..route.size {
+    invariant not (left < 0.0)
+
     stretch = route[i - 1].distance_to(route[i])
     if left < stretch { return pose_between(route[i - 1], route[i], left / stretch) }
     left -= stretch
   }
 
   end = route[route.size - 1]
-  pose_between(end, end, 0.0)
+  pose_at(end, end)
+}
+
+// Each leg starts where the one before it ends.
+spec fn join_up(legs: [Leg]) -> Bool {
+  (every leg in legs { leg.route.size > 0 })
+    and every i in 1..legs.size { legs[i].route.first() == legs[i - 1].route.last() }
+}
+
+pub proof fn a_plans_legs_join_up(plan: Plan, layout: Layout, gait: Gait) {
+  require is_plan_for(plan, layout, gait)
+  claim join_up(plan.legs)
 }
 
 // One for each step that's counted, spread evenly round the loop.
 pub fn footprints(plan: Plan) -> List<Pose> {
+  claim result.size == plan.steps
+  claim every pose in result {
+    if join_up(plan.legs) {
+      any leg in plan.legs { is_on(pose, leg.route) }
+    }
+  } by {
+    is_on_some_leg(pose, plan.legs)
+  }
+
   route = plan.legs.flat_map(leg => leg.route)
   List.filled_by(
     plan.steps,
@@ -44,11 +108,25 @@ pub data Operator { pose: Pose, activity: Activity, station: Text }
 pub fn operator_at(plan: Plan, time: F64) -> Operator {
   require 0.0 <= time < F64(plan.cycle.time)
 
-  index = plan.cycle.visits.count(it => F64(it.ends) <= time)
+  // The operator is where the chart says: at that station's spot, or on the route from it.
+  claim any i, visit in plan.cycle.visits {
+    i < plan.legs.size
+      and (i == 0 or F64(plan.cycle.visits[i - 1].ends) <= time)
+      and time < F64(visit.ends)
+      and match result.activity {
+        :wait => time < F64(visit.starts) and is_at(result.pose, plan.legs[i].station.spot())
+        :work => F64(visit.starts) <= time < F64(visit.leaves)
+          and is_at(result.pose, plan.legs[i].station.spot())
+        :walk => F64(visit.leaves) <= time and is_on(result.pose, plan.legs[i].route)
+      }
+  }
+
+  index =
+    plan.cycle.visits.find_where(it => time < F64(it.ends)) else panic("the visits fill the cycle")
   (visit, leg) = (plan.cycle.visits[index], plan.legs[index])
   if time < F64(visit.leaves) {
     return Operator {
-      pose: pose_between(leg.station.spot(), leg.station.piece.center(), 0.0),
+      pose: pose_at(leg.station.spot(), leg.station.piece.center()),
       activity: if time < F64(visit.starts) { :wait } else { :work },
       station: leg.station.piece.name,
     }

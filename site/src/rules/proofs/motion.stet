@@ -1,0 +1,21 @@
+// Why putting the legs end to end adds no stretch between them.
+part of motion
+
+proof fn is_on_some_leg(pose: Pose, legs: [Leg]) {
+  require join_up(legs)
+  claim legs.flat_map(leg => leg.route).last() == legs.last()?.route.last()
+  claim if is_on(pose, legs.flat_map(leg => leg.route)) {
+    any leg in legs { is_on(pose, leg.route) }
+  }
+
+  if legs.last() is some(last) {
+    earlier = legs[..legs.size - 1]
+    is_on_some_leg(pose, earlier)
+    is_on_either(pose, earlier.flat_map(leg => leg.route), last.route)
+  }
+}
+
+proof fn is_on_either(pose: Pose, first: [Point], second: [Point]) {
+  require first.is_empty() or first.last() == second.first()
+  claim if is_on(pose, first + second) { is_on(pose, first) or is_on(pose, second) }
+}
