@@ -1,4 +1,6 @@
+import random { Rng }
 import ./fixtures { triangle, wall }
+import ./piece { Side, Stand }
 
 test "the loop goes round the stations and back to the first" {
   plan = Plan.of(triangle(), Gait {})
@@ -73,4 +75,64 @@ test "the walk that's cut is the one that's blamed" {
   problem = Problem.no_way(stations[1], stations[2])
   expect Outcome.of(floor, Gait {}) == :stuck(problem)
   expect stations.map(it => problem.is_about(it)) == [false, true, true]
+}
+
+// Three small stations among long walls, all on the 10 cm grid.
+fn any_maze(edit rng: Rng) -> Layout {
+  var floor = Layout(500, 400)
+  for id in 0..12 {
+    long = 100 + rng.below(25) * 10
+    (width, depth) = if id < 3 { (20, 20) } else if id % 2 == 0 { (long, 10) } else { (10, long) }
+    (x, y) = (rng.below((500 - width) / 10) * 10, rng.below((400 - depth) / 10) * 10)
+    new = Piece {
+      ..Piece(id, if id < 3 { :rack } else { :obstacle }, "No. {id}"),
+      x,
+      y,
+      width,
+      depth,
+    }
+
+    floor.put(new.with_stand(Stand { side: Side.all[rng.below(4)], along: 10 })) catch _ {
+      continue
+    }
+  }
+
+  floor
+}
+
+// Spreads along the grid's lines, and knows nothing of corners or of slanted walks.
+fn flood(floor: Layout, from: Point) -> Set<Point> {
+  var reached = Set<Point>(), waiting: List<Point> = [from]
+  while waiting.pop() is some(point) {
+    Point { x, y } = point
+    if reached.has(point) or not (30 <= x <= floor.width - 30 and 30 <= y <= floor.depth - 30) {
+      continue
+    }
+
+    is_crowded = floor.pieces.any(
+      it => it.x - 30 < x < it.x + it.width + 30 and it.y - 30 < y < it.y + it.depth + 30
+    )
+    if is_crowded { continue }
+    reached.add(point)
+    for (dx, dy) in [(10, 0), (-10, 0), (0, 10), (0, -10)] {
+      waiting.push(Point { x: x + dx, y: y + dy })
+    }
+  }
+
+  reached
+}
+
+test "a layout is refused just where a flood of its floor stops" (seed: u32) {
+  set_time_limit(120s)
+  var rng = random.new(seed)
+  floor = any_maze(edit rng)
+  (stations, outcome) = (stations_of(floor), Outcome.of(floor, Gait {}))
+  floods = stations.map(it => flood(floor, it.spot()))
+  if floods.find_where(it => it.is_empty()) is some(at) {
+    expect outcome == :stuck(:cramped(stations[at]))
+  } else if stations.find_where(it => not floods[0].has(it.spot())) is some(at) {
+    expect outcome == :stuck(:no_way(stations[at - 1], stations[at]))
+  } else {
+    expect outcome is :planned(_)
+  }
 }
