@@ -1,3 +1,5 @@
+import random
+
 const room = Rect { left: 0, top: 0, right: 1000, bottom: 1000 }
 
 fn at(x: Int, y: Int) -> Point { Point { x, y } }
@@ -49,15 +51,14 @@ fn is_cut(block: Rect, a: Point, b: Point) -> Bool {
   first < last
 }
 
-// Spreads out over every whole point of the floor, and knows nothing of corners.
-fn slow_shortest(blocks: [Rect], from: Point, to: Point) -> F64? {
+// Spreads out over the points until the way to none of them can be shortened.
+fn slow_shortest(blocks: [Rect], points: [Point], from: Point, to: Point) -> F64? {
   if blocks.any(block => is_cut(block, from, from)) { return none }
   var lengths = Map<Point, F64>(), waiting = Deque<Point>()
   lengths[from] = 0.0
   waiting.push_back(from)
   while waiting.pop_front() is some(here) {
-    for square in 0..121 {
-      next = at(square % 11, square / 11)
+    for next in points {
       length = lengths[here] + here.distance_to(next)
       if lengths.get(next) is some(known) and known <= length + 1e-9 { continue }
       if blocks.any(block => is_cut(block, here, next)) { continue }
@@ -85,6 +86,26 @@ test "a route is found whenever there is one, and none is shorter" (
   space = Space { bounds: Rect { left: 0, top: 0, right: 10, bottom: 10 }, blocks }
   (start, goal) = (at(from.0, from.1), at(10 - to.0, 10 - to.1))
   found = space.shortest_route(start, goal)
+
+  // The slow search may bend at any whole point of the floor, and knows nothing of corners.
+  everywhere = List.filled_by(121, square => at(square % 11, square / 11))
   expect found.map(route => route.length.to_fixed(5))
-    == slow_shortest(blocks, start, goal).map(length => length.to_fixed(5))
+    == slow_shortest(blocks, everywhere, start, goal).map(length => length.to_fixed(5))
+}
+
+// Those floors are too small for a near miss to show, such as going round the wrong side of a
+// block.
+test "on a crowded floor of real size, no way by the corners is shorter" (seed: u32) {
+  set_time_limit(120s)
+  var rng = random.new(seed)
+  blocks = List.filled_by(12, _ => {
+    (left, top) = (1 + rng.below(780), rng.below(1000) - 50)
+    Rect { left, top, right: left + 70 + rng.below(150), bottom: top + 70 + rng.below(150) }
+  })
+
+  (start, goal) = (at(0, rng.below(1001)), at(1000, rng.below(1001)))
+  corners = blocks.flat_map(it => it.corners()).filter(it => 0 <= it.y <= 1000)
+  found = Space { bounds: room, blocks }.shortest_route(start, goal)
+  expect found.map(route => route.length.to_fixed(5))
+    == slow_shortest(blocks, corners + [goal], start, goal).map(length => length.to_fixed(5))
 }
