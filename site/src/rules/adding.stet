@@ -28,6 +28,10 @@ fn unused_name(floor: Layout, kind: Kind) -> Name {
 
 // The piece goes near the middle, with an aisle all round it if there's room for one.
 pub fn add(edit floor: Layout, id: Int, kind: Kind) fails Refusal {
+  claim if succeeds and (old floor).find(id) is none {
+    floor.pieces.last()?.id == id and floor.pieces[..floor.pieces.size - 1] == old floor.pieces
+  }
+
   new = Piece(id, kind, unused_name(floor, kind))
   placed = nearest_the_middle(floor, new, 2 * clearance)
     else nearest_the_middle(floor, new, 0)
@@ -36,6 +40,8 @@ pub fn add(edit floor: Layout, id: Int, kind: Kind) fails Refusal {
 }
 
 fn nearest_the_middle(floor: Layout, new: Piece, gap: Size) -> Piece? {
+  claim if result is some(it) { it.id == new.id }
+
   middle = Point { x: (floor.width - new.width) / 2, y: (floor.depth - new.depth) / 2 }
   taken = floor.pieces.map(it => it.footprint().grown(gap))
   var best: Piece? = none, least = 0.0

@@ -144,6 +144,13 @@ pub fn Layout.resize(edit self, width: FloorLength, depth: FloorLength) fails Re
 // The piece with its north west corner as near to `corner` as the floor allows.
 pub fn Layout.moved(self, moving: Piece, corner: Point) -> Piece {
   claim result == Piece { ..moving, x: result.x, y: result.y }
+  claim every x in 0..=@width - moving.width {
+    result.x + moving.width <= @width and (result.x - corner.x).abs() <= (x - corner.x).abs()
+  }
+
+  claim every y in 0..=@depth - moving.depth {
+    result.y + moving.depth <= @depth and (result.y - corner.y).abs() <= (y - corner.y).abs()
+  }
 
   x = max(0, min(corner.x, @width - moving.width))
   y = max(0, min(corner.y, @depth - moving.depth))

@@ -70,15 +70,20 @@ pub fn Piece.side_length(self, side: Side) -> Length {
   if side is :north | :south { @width } else { @depth }
 }
 
+// The spot faces the chosen side from 30 cm away, so a piece never crowds its own operator.
+pub spec fn is_spot(spot: Point, piece: Piece, stand: Stand) -> Bool {
+  (x, y) = (spot.x - piece.x, spot.y - piece.y)
+  match stand.side {
+    :north => y == -30 and x == min(stand.along, piece.width)
+    :south => y == piece.depth + 30 and x == min(stand.along, piece.width)
+    :west => x == -30 and y == min(stand.along, piece.depth)
+    :east => x == piece.width + 30 and y == min(stand.along, piece.depth)
+  }
+}
+
 // A stand that's past the end of its side, as after the piece has shrunk, is at the end.
 pub fn Piece.spot(self, stand: Stand) -> Point {
-  // The spot faces the chosen side from 30 cm away, so a piece never crowds its own operator.
-  claim match stand.side {
-    :north => result.y == @y - 30 and @x <= result.x <= @x + @width
-    :south => result.y == @y + @depth + 30 and @x <= result.x <= @x + @width
-    :west => result.x == @x - 30 and @y <= result.y <= @y + @depth
-    :east => result.x == @x + @width + 30 and @y <= result.y <= @y + @depth
-  }
+  claim is_spot(result, self, stand)
 
   along = min(stand.along, @side_length(stand.side))
   match stand.side {
@@ -105,6 +110,12 @@ pub fn Piece.with_stand(self, stand: Stand) -> Piece {
 // A quarter turn clockwise, which takes the stand with it. The north west corner stays put, so that
 // the piece stays on the grid and four turns bring it back.
 pub fn Piece.turned(self) -> Piece {
+  claim (result.job?.hand, result.job?.run) == (@job?.hand, @job?.run)
+  claim if @job is some(was) and result.job is some(now) {
+    result.spot(now.stand).x - @x == @y + @depth - @spot(was.stand).y
+      and result.spot(now.stand).y - @y == @spot(was.stand).x - @x
+  }
+
   job = @job.map(job => Job { ..job, stand: @turned_stand(job.stand) })
   Piece { ..self, width: @depth, depth: @width, job }
 }

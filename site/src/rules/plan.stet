@@ -4,7 +4,7 @@ import json { Json }
 import ./cycle { Cycle, Stop, Tenths }
 import ./geometry { Point }
 import ./layout { Layout }
-import ./piece { Job, Piece }
+import ./piece { Job, Piece, is_spot }
 import ./promises {
   are_measured, is_at_fault, is_loop, is_nearest, is_plan_for, is_within_a_tenth, needs,
 }
@@ -35,7 +35,11 @@ pub fn Problem.is_about(self, station: Station) -> Bool {
   }
 }
 
-pub fn Station.spot(self) -> Point { @piece.spot(@job.stand) }
+pub fn Station.spot(self) -> Point {
+  claim is_spot(result, @piece, @job.stand)
+
+  @piece.spot(@job.stand)
+}
 
 pub fn stations_of(layout: Layout) -> List<Station> {
   claim result.map(it => it.piece) == layout.pieces.filter(it => it.job is not none)
