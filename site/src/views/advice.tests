@@ -1,4 +1,4 @@
-import test_tabs { css, wait }
+import test_tabs { BrowserTab, css, wait }
 import ../helpers { enter, open_triangle, open_with, place_of, triangle_study }
 import ../rules/fixtures { triangle, wall }
 import ../rules/plan { Gait }
@@ -70,4 +70,29 @@ test "moving an obstacle out of the way raises output as promised" {
   tab.click("Move it to walk 0.2 s less")
   tab.click("Sheet")
   expect tab.texts(css(".findings li"))[1] == "Output rises by 0.7%"
+}
+
+fn advice_once_settled(tab: BrowserTab) -> (Int, Int, List<Text>) {
+  wait(2s)
+  (tab.count(css(".places .pays")), tab.count(css(".places .idles")), tab.texts(css(".advice")))
+}
+
+test "no dot is left over from before a change" {
+  set_time_limit(120s)
+  (name, field, entry) = each(
+    ("Wall", "Floor width, m", "8"),
+    ("Wall", "Floor depth, m", "6.5"),
+    ("Gauge", "From its left, m", "0"),
+    ("Gauge", "Running time at Gauge", "46"),
+  )
+  var before = triangle()
+  before.put(wall(390, 0, 20, 220))
+  tab = open_with(Study { ..triangle_study(), before })
+  tab.press_in("{name} on the floor", "enter")
+  earlier = advice_once_settled(tab)
+  enter(tab, field, entry)
+  shown = advice_once_settled(tab)
+  tab.reload()
+  tab.press_in("{name} on the floor", "enter")
+  expect shown == advice_once_settled(tab) and shown != earlier
 }
