@@ -36,6 +36,10 @@ test "the keys in the help work on the floor, and not in a field" {
   expect tab.count(css(".piece")) == 10
   tab.press_in("Gauge on the floor", "delete")
   expect tab.count(css(".piece")) == 9
+  tab.press_in("Washer on the floor", "control+z")
+  expect tab.count(css(".piece")) == 10
+  tab.press_in("Washer on the floor", "control+shift+z")
+  expect tab.count(css(".piece")) == 9
 }
 
 test "nothing that's clicked or typed breaks the page" {

@@ -43,6 +43,12 @@ test "a machine that tied for the pace still sets it, and one that overtakes now
   expect compare(tied, with_times(tied, 3, 60, 400)).pace_finding() == "Gauge now sets the pace"
 }
 
+test "whoever shared the pace, and has it alone, now sets it" {
+  expect findings(120, 100)[2] == "The operator now sets the pace"
+  expect findings(120, 200)[2] == "Grinder now sets the pace"
+  expect findings(200, 120)[2] == "The operator and Grinder now both set the pace"
+}
+
 test "a change in output that's too small to show isn't called 0.0%" {
   (slow, slower) = (with_times(triangle(), 1, 50, 3000), with_times(triangle(), 1, 50, 3001))
   expect compare(slower, slow).output_finding() == "Output rises by less than 0.1%"

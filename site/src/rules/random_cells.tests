@@ -61,7 +61,7 @@ fn change(edit rng: Rng, edit floor: Layout, new_id: Int) {
   it = floor.pieces[rng.below(floor.pieces.size)]
   other = any_piece(edit rng, new_id)
   job = any_job(edit rng)
-  match rng.below(12) {
+  match rng.below(14) {
     0 => floor.put(other)
     1 => floor.remove(it.id)
     2 => floor.reorder(it.id, none)
@@ -72,6 +72,9 @@ fn change(edit rng: Rng, edit floor: Layout, new_id: Int) {
     7 => floor.put(Piece { ..it, depth: other.depth })
     8 => floor.resize(floor.width + rng.below(2) * 50, floor.depth + rng.below(2))
     9 => floor.put(Piece { ..it, y: it.y + 1 })
+    10 => for station in copy floor.pieces {
+      floor.put(Piece { ..station, job: station.job.map(was => Job { ..was, hand: was.hand - 1 }) })
+    }
     else => floor.put(Piece { ..it, x: other.x, y: other.y })
   }
 }

@@ -37,10 +37,10 @@ pub fn pace_advice(plan: Plan) -> Text {
   name = plan.slowest().name
   match cycle.pace {
     :machine => "The operator waits there for {seconds(cycle.waiting)}. Less walking won't raise output until its hand or running time is cut.{ties(plan)}"
+    :operator | :both if cycle.walking == 0 =>
+      "There's no walking left to cut. Only less hand work will raise output."
     :both =>
       "It stops just as the operator returns. Any less walking would turn into waiting.{ties(plan)}"
-    :operator if cycle.walking == 0 =>
-      "There's no walking left to cut. Only less hand work will raise output."
     :operator if cycle.headroom() == cycle.walking =>
       "Every step saved raises output, since no machine needs longer than the hand work takes."
     :operator => "Cutting up to {seconds(cycle.headroom())} of walking raises output. After that, {name} sets the pace."

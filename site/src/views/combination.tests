@@ -26,6 +26,9 @@ test "the chart puts work, walking, waiting and running where they happen" {
   expect tab.texts(css(".combination li")) == ["1 Grinder", "2 Washer", "3 Gauge"]
   expect tab.attribute(css(".axis text", text: "30 s"), "x") == "60%"
   expect tab.attribute(css(".takt-line line"), "x1") == "80%"
+  expect (tab.attribute(css(".combination svg"), "aria-label") else "").contains(
+    "Washer: wait 23.0 s, work 4.0 s, walk 3.0 s."
+  )
 
   // Before is drawn to the same scale.
   tab.click("Before")

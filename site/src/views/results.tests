@@ -17,6 +17,9 @@ test "the figures, the bar and the loop are those worked out by hand" {
 
   // The first is half of a seventeenth of 12 m from the grinder's spot.
   expect attributes(tab, ".footprint", "transform")[0].starts_with("translate(235.29")
+
+  // The ninth is halfway round, which is 2 m past the washer.
+  expect attributes(tab, ".footprint", "transform")[8] == "translate(600 400) rotate(90) scale(1 1)"
   expect verdict(tab) == [
     "The operator sets the pace",
     "Cutting up to 2.0 s of walking raises output. After that, Grinder sets the pace.",

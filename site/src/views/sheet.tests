@@ -1,6 +1,6 @@
 import test_tabs { css }
 import ../helpers { attributes, enter, open_triangle, open_with, triangle_study }
-import ../rules/fixtures { triangle }
+import ../rules/fixtures { triangle, wall, with_times }
 import ../rules/piece { Piece }
 import ../rules/study { Study }
 
@@ -33,6 +33,31 @@ test "the sheet shows the steps saved, and who now sets the pace" {
   expect attributes(tab, ".is-before polyline", "points")[1] == "600,200 600,500"
   expect attributes(tab, ".is-after polyline", "points")[1] == "600,200 600,300"
   expect tab.attribute(css(".is-after .piece.kind-gauge"), "transform") == "translate(550 330)"
+  expect tab.attribute(css(".is-after .pace-tag"), "transform") == "translate(200 76)"
+}
+
+test "a proposal that adds steps can still raise output" {
+  // The washer needed 40 s. The wall adds 15 cm to the loop, which is then just under 21 steps.
+  before = with_times(triangle(), 2, 40, 360)
+  var after = triangle()
+  after.put(wall(390, 0, 20, 220))
+  after.reorder(3, 2)
+  tab = open_with(Study { ..triangle_study(), before, after })
+  enter(tab, "Step length, m", "0.59")
+  tab.click("Sheet")
+  expect tab.texts(css(".findings li"))
+    == ["1 step added each cycle", "Output rises by 47.1%", "The operator now sets the pace"]
+  expect tab.texts(css(".changes li")) == [
+    "Washer: running time 36.0 s → 10.0 s",
+    "Wall: added",
+    "New order: Grinder → Gauge → Washer",
+  ]
+
+  // A shift has time for 1,014.7 cycles, and a part that isn't finished doesn't count.
+  expect tab.texts(css("tbody span")).chunks(4).map(row => row.join(" | "))[7]
+    == "Parts a shift | 690 | 1,014 | +324"
+  expect tab.count(css(".is-before .pace-tag")) == 1 and tab.count(css(".is-after .pace-tag")) == 0
+  expect tab.has_text(css(".basis"), "walking 100 cm a second in steps of 59 cm")
 }
 
 test "the sheet says so when nothing has changed" {
