@@ -104,25 +104,40 @@ pub type Activity = wait | work | walk
 // `station` is the name of the one that the operator is at, or is walking to.
 pub data Operator { pose: Pose, activity: Activity, station: Text }
 
+spec fn is_during(plan: Plan, index: Int, time: F64) -> Bool {
+  visit = plan.cycle.visits.get(index) else return false
+  (index == 0 or F64(plan.cycle.visits[index - 1].ends) <= time) and time < F64(visit.ends)
+}
+
+// The operator is where the chart says: at that station's spot, or on the route from it.
+spec fn is_as_charted(operator: Operator, plan: Plan, index: Int, time: F64) -> Bool {
+  opaque
+
+  visit = plan.cycle.visits.get(index) else return false
+  leg = plan.legs.get(index) else return false
+  is_at_spot = is_at(operator.pose, leg.station.spot())
+  is_during(plan, index, time) and match operator.activity {
+    :wait => time < F64(visit.starts) and is_at_spot
+    :work => F64(visit.starts) <= time < F64(visit.leaves) and is_at_spot
+    :walk => F64(visit.leaves) <= time and is_on(operator.pose, leg.route)
+  }
+}
+
 // `time` is in tenths of a second from the start of the cycle.
 pub fn operator_at(plan: Plan, time: F64) -> Operator {
   require 0.0 <= time < F64(plan.cycle.time)
 
-  // The operator is where the chart says: at that station's spot, or on the route from it.
-  claim any i, visit in plan.cycle.visits {
-    i < plan.legs.size
-      and (i == 0 or F64(plan.cycle.visits[i - 1].ends) <= time)
-      and time < F64(visit.ends)
-      and match result.activity {
-        :wait => time < F64(visit.starts) and is_at(result.pose, plan.legs[i].station.spot())
-        :work => F64(visit.starts) <= time < F64(visit.leaves)
-          and is_at(result.pose, plan.legs[i].station.spot())
-        :walk => F64(visit.leaves) <= time and is_on(result.pose, plan.legs[i].route)
-      }
-  }
+  claim any i in 0..plan.legs.size { is_as_charted(result, plan, i, time) }
 
   index =
     plan.cycle.visits.find_where(it => time < F64(it.ends)) else panic("the visits fill the cycle")
+  operator_during(plan, index, time)
+}
+
+fn operator_during(plan: Plan, index: Size, time: F64) -> Operator {
+  proved require is_during(plan, index, time)
+  claim index < plan.legs.size and is_as_charted(result, plan, index, time)
+
   (visit, leg) = (plan.cycle.visits[index], plan.legs[index])
   if time < F64(visit.leaves) {
     return Operator {
@@ -132,7 +147,7 @@ pub fn operator_at(plan: Plan, time: F64) -> Operator {
     }
   }
 
-  share = (time - F64(visit.leaves)) / F64(visit.ends - visit.leaves)
+  share = (time - F64(visit.leaves)) / (F64(visit.ends) - F64(visit.leaves))
   next = plan.legs[(index + 1) % plan.legs.size].station
   Operator {
     pose: pose_along(leg.route, share * F64(leg.length)),

@@ -100,9 +100,7 @@ pub fn Space.shortest_route(self, from: Point, to: Point) -> Route? {
   claim terminates
 
   if not @can_stand_at(from) or not @can_stand_at(to) { return none }
-  places = [to] + @free_corners()
-  var unsettled = places.map(point => Waypoint { point })
-  prove every i, point in places { unsettled[i].point == point }
+  var unsettled = ([to] + @free_corners()).map(point => Waypoint { point })
   var here = from, route = Route { points: [from], length: 0.0 }
   spec var settled: [Point] = []
   while here != to {
@@ -116,7 +114,6 @@ pub fn Space.shortest_route(self, from: Point, to: Point) -> Route? {
     for edit waypoint in unsettled { @try_shortcut(edit waypoint, route, here) }
 
     spec settled = settled + [here]
-    prove has_tried(self, settled, unsettled)
 
     at = most_promising(unsettled, to) else {
       proof nothing_is_left_to_try(self, settled, unsettled, from, to)
@@ -137,12 +134,7 @@ fn Space.free_corners(self) -> List<Point> {
     if is_corner(self, point) and is_free(self, point) { result.has(point) }
   }
 
-  corners = @blocks.flat_map(block => block.corners())
-  prove every point: Point {
-    if is_corner(self, point) { corners.has(point) }
-  }
-
-  corners.filter(corner => @can_stand_at(corner))
+  @blocks.flat_map(block => block.corners()).filter(corner => @can_stand_at(corner))
 }
 
 // Goes straight on from `here`, where `route` ends, if that's a better way to the waypoint.

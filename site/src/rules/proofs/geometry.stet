@@ -24,6 +24,7 @@ proof fn crosses_unless_passed(rect: Rect, a: Point, b: Point) {
   claim crosses(rect, a, b) == not is_passed(rect, a, b)
 
   if is_passed(rect, a, b) {
+    // The prover can find this half alone, but the lemma shows a reader why it's true.
     a_pass_never_crosses(rect, a, b)
   } else {
     anything_else_crosses(rect, a, b)
@@ -53,9 +54,6 @@ proof fn anything_else_crosses(rect: Rect, a: Point, b: Point) {
   (near_y, far_y) = gaps(a.y, b.y, rect.top, rect.bottom)
   prove if a.x != b.x { near_y * across < far_x * down }
   prove if a.y != b.y { near_x * down < far_y * across }
-  prove near_x * down < across * down and near_y * across < across * down
-  prove near_x * down < far_x * down and near_y * across < far_y * across
-  prove 0 < far_x * down and 0 < far_y * across
   share = Share {
     part: 2 * max(0, max(near_x * down, near_y * across)) + 1,
     whole: 2 * across * down,
@@ -63,7 +61,6 @@ proof fn anything_else_crosses(rect: Rect, a: Point, b: Point) {
 
   lies_between(a.x, b.x, rect.left, rect.right, 2 * down, share)
   lies_between(a.y, b.y, rect.top, rect.bottom, 2 * across, share)
-  prove enters(rect, a, b, share)
 }
 
 // Along one axis, how far a walker goes to reach the first and the second of two sides.

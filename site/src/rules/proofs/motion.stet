@@ -11,11 +11,5 @@ proof fn is_on_some_leg(pose: Pose, legs: [Leg]) {
   if legs.last() is some(last) {
     earlier = legs[..legs.size - 1]
     is_on_some_leg(pose, earlier)
-    is_on_either(pose, earlier.flat_map(leg => leg.route), last.route)
   }
-}
-
-proof fn is_on_either(pose: Pose, first: [Point], second: [Point]) {
-  require first.is_empty() or first.last() == second.first()
-  claim if is_on(pose, first + second) { is_on(pose, first) or is_on(pose, second) }
 }
