@@ -19,23 +19,43 @@ It opens with a made-up cell that grinds bearing rings. **New** gives you an emp
 
 After follows Before until you change it. From then on it has its own places, times and order, until you reset it. Walking speed, step length, shift and takt time belong to both.
 
-## The rules
+## What's proved
 
-These are proved for every layout that gets a loop, mostly in [plan.stet](site/src/rules/plan.stet) and [cycle.stet](site/src/rules/cycle.stet).
+These hold for every layout that gets a loop. They're written out in [promises.stet](site/src/rules/promises.stet), and claimed of `Outcome.of`, which is what the page calls.
 
 - The cycle is never shorter than any machine's hand time plus its running time.
-- Work, walking and waiting add up exactly to the cycle. There's waiting only if some machine needs the whole cycle.
-- Every station is visited in the stated order, and the loop returns to the first.
-- No route crosses a machine or an obstacle, or comes nearer to one than 30 cm.
+- Work, walking and waiting add up exactly to the cycle.
+- There's waiting only if some machine needs the whole cycle, and it's all at the first such machine. Whoever is said to set the pace does.
+- The chart's timetable fills the cycle with no gap, and gives each station its own hand time.
+- Every station is visited in the stated order, at its marked spot, and the loop returns to the first.
+- No route crosses a machine or an obstacle, or comes nearer than 30 cm to one or to the floor's edge. That includes an operator who never leaves one spot.
+- Each leg is as long as its route, to the nearest centimetre, and the loop's length is their sum. The steps and the walking time are that length's, to the nearest step and tenth of a second. Each charted walk is within a tenth of a second of its own leg's time.
 
-It's also proved that nothing in a layout overlaps or is off the floor.
+These other proofs stop short, and tests take over.
 
-The rest is only tested.
+| Proved | Only tested |
+|-|-|
+| A layout gets no loop only if it has no stations, or the named station has no room to stand, or no route that bends only at the margins' corners leads from the named station to the next. | That there's then no other way through, and that a route is the shortest. |
+| Nothing in a layout overlaps or is off the floor. Placing, removing or reordering a piece, or resizing the floor, leaves the other pieces' order, places and times alone. A move or a floor size that fits isn't refused. | That each control makes the right change, and finding room for a new piece. |
+| Storing a new After layout leaves Before alone. | That the page stores a change in the layout that's showing. |
+| The sheet says that steps are saved or added, and that output rises or falls, exactly when that's so. It names who sets the pace in After. | Its numbers, its table, "only more waiting", and whether it says "still" or "now". |
+| The list of changes is empty only if the pieces, the order of work and the floor's size are the same. It's empty for two equal layouts. | What each line says, and that no change is missed when there are several. |
+| A piece that's put on a dot fits, and leaves a loop with the walking that was promised. The cycle is then shorter exactly if the dot said "More output". | Which places are tried, and that they're tried again after a change. |
+| There's a footprint for each step, and each is on a route. In playback the operator is at the spot, or on the route, that the timetable gives for that moment. | How far along the route they are, which way they face, the caption, and the machines' progress. |
 
-- A route is found whenever there is one, it's the shortest, and its length is right. This is compared with a slow search of generated floors.
-- The waiting is charted at the right machine. This is compared with acting out sixty laps.
-- The standing spots, steps, output, suggested places, wording and drawings are checked against cases worked out by hand.
+All of the proofs have these limits.
+
+- They're about calls that return, so they don't rule out a panic. The route search is proved to end. `stet prove` lists nothing as assumed.
+- Clearance and times are exact. A route's length, and a footprint's or the operator's place on it, are worked out in floating point, in the claims too.
+- No proof covers what a view draws.
+
+## What's tested, or checked as it runs
+
+- Routes and refusals are compared with slow searches of generated floors, and the timetable with acting out sixty laps.
+- The sheet's findings, its list of changes, the dots and the playback are tried on generated cells, from [random_cells.tests](site/src/rules/random_cells.tests).
+- The figures, advice and drawings are compared with cases worked out by hand.
 - Dragging, typing, undo, saving and files are tried by page tests.
+- A study is checked as it's read from a file or from the browser's storage. It's refused if pieces overlap, share an id or are off the floor, or if a number is out of range.
 
 ## What it assumes
 
@@ -45,13 +65,13 @@ The brief leaves these open.
 - Each station is visited once a cycle. Its machine starts when the hand work ends, and has to stop before the next hand work begins.
 - The operator walks in straight lines at one speed, so turning costs nothing. The floor's edge is a wall. The 30 cm margin has square corners, and an aisle needs 60 cm.
 - A layout with nowhere to stand, or no way through, gets an explanation and no figures.
-- If machines tie for slowest, they're all tagged, and the wait is at the first of them.
+- If machines tie for slowest, they're all tagged, and the wait is at the first of them. The sheet counts each of them as having set the pace.
 - Times are in tenths of a second, up to an hour each, and hand work takes at least 0.1 s. A floor is 2 to 30 m each way, and holds up to 40 rectangles.
 - Suggested places move one thing at a time without turning it, on a grid of 30 cm, or wider on a large floor. They may miss the best layout.
 
 ## The code
 
-In site/src, rules/ has plain functions and their claims, state/ has the page's vars, and views/ draws them. Tests are beside what they test.
+In site/src, rules/ has plain functions and their claims, state/ has the page's vars, and views/ draws them. The longer lemmas are in rules/proofs/. Tests are beside what they test.
 
 It uses Stet's look, icons, tabs, menus, dialogs, toasts, tooltips, shortcuts, file button, data table, sortable list and undo history. Three parts were left out where they might have fitted:
 

@@ -1,5 +1,5 @@
-// Works out a layout's walking loop and its cycle. The brief's rules are claimed here, on the plan
-// that every figure and drawing comes from.
+// Works out a layout's walking loop and its cycle. The rules in promises.stet are claimed here, of
+// the plan that every figure and drawing comes from.
 import json { Json }
 import ./cycle { Cycle, Stop, Tenths }
 import ./geometry { Point }
