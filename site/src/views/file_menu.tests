@@ -17,8 +17,13 @@ test "a study that's downloaded opens in another member's browser" {
 }
 
 test "a file that breaks a rule is refused" {
-  (good, bad) =
-    each((`"x":150`, `"x":500`), (`"speed":100`, `"speed":0`), (`"id":2`, `"id":1`), (`{`, `[`))
+  (good, bad) = each(
+    (`"x":150`, `"x":500`),
+    (`"y":530`, `"y":601`),
+    (`"speed":100`, `"speed":0`),
+    (`"id":2`, `"id":1`),
+    (`{`, `[`),
+  )
   tab = open_triangle()
   tab.add_file(
     "bad.json",
