@@ -7,7 +7,7 @@ pub fn triangle_study() -> Study { Study { title: "Triangle", before: triangle()
 
 pub fn open_with(study: Study) -> BrowserTab {
   tab = open_tab("/")
-  tab.store(:local, "study", json.encode(study))
+  tab.store(:unsent, "study", json.encode(study))
   tab.reload()
   tab
 }

@@ -17,7 +17,13 @@ pub table Screen | label: Str | version: Version {
   sheet          | "Sheet"    | :after
 }
 
-live saved = storage.slot("study", example.begun(), on.outside_change: forget_history())
+// A browser that's killed can lose a minute of what's in the usual area, but not of :unsent.
+// Earlier versions of the page saved in the usual one, so a study that's there stands in until it's
+// changed.
+live inherited = storage.slot("study", example.begun(), on.outside_change: forget_history())
+
+live saved =
+  storage.slot("study", @inherited.value, area: :unsent, on.outside_change: forget_history())
 
 var history = undoing.History<Study>.new()
 var selected_id: Int? = none

@@ -1,5 +1,6 @@
-import test_tabs
-import ../helpers { open_triangle, place_of }
+import json
+import test_tabs { open_blank_tab }
+import ../helpers { open_triangle, place_of, triangle_study }
 
 with test_tabs
 
@@ -12,4 +13,15 @@ test "a change outlasts a browser that's killed" {
   tab.store(:local, "study", on_disk, is_heard: false)
   tab.reload()
   expect place_of(tab, "Gauge") == "translate(540 530)"
+}
+
+test "a study that an earlier version of the page saved is carried on with" {
+  tab = open_blank_tab()
+  tab.store(:local, "study", json.encode(triangle_study()))
+  tab.visit("/")
+  for place in ["translate(550 530)", "translate(540 530)"] {
+    expect place_of(tab, "Gauge") == place
+    tab.press_in("Gauge on the floor", "left")
+    tab.reload()
+  }
 }

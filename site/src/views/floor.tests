@@ -79,7 +79,7 @@ test "a finger drags a machine, unless the touch is canceled" {
   tab = open_blank_tab()
   tab.add_touch_screen()
   tab.visit("/")
-  tab.store(:local, "study", json.encode(triangle_study()))
+  tab.store(:unsent, "study", json.encode(triangle_study()))
   for is_canceled in [true, false] {
     tab.finger_down(css(floor), 600.0, 590.0)
     tab.finger_move(css(floor), 600.0, 390.0)
