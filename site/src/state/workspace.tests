@@ -1,5 +1,5 @@
 import json
-import test_tabs { open_blank_tab }
+import test_tabs { open_blank_tab, open_tab, role }
 import ../helpers { open_triangle, place_of, triangle_study }
 
 with test_tabs
@@ -24,4 +24,13 @@ test "a study that an earlier version of the page saved is carried on with" {
     tab.press_in("Gauge on the floor", "left")
     tab.reload()
   }
+}
+
+const warning = "The study that this browser kept can't be read, so the example is showing."
+
+test "a saved study that can't be read doesn't vanish without a word" {
+  tab = open_tab("/")
+  tab.store(:unsent, "study", json.encode(triangle_study()).replace(`"speed":100`, `"speed":0`))
+  tab.reload()
+  expect tab.is_visible(warning)
 }
