@@ -1,6 +1,8 @@
 import json
+import random
 import test_tabs { open_blank_tab, open_tab, role }
 import ../helpers { open_triangle, place_of, triangle_study }
+import ../rules/study { Study }
 
 with test_tabs
 
@@ -33,4 +35,24 @@ test "a saved study that can't be read doesn't vanish without a word" {
   tab.store(:unsent, "study", json.encode(triangle_study()).replace(`"speed":100`, `"speed":0`))
   tab.reload()
   expect tab.is_visible(warning)
+}
+
+test "whatever the browser kept is either shown, or reported and handed back whole" (seed: u32) {
+  set_time_limit(120s)
+  var rng = random.new(seed)
+  sound = json.encode(triangle_study())
+  at = rng.below(sound.size)
+  stray = ["", "9", "x"][rng.below(3)]
+  rest = if rng.below(4) == 0 { "" } else { sound[at..] }
+  kept = "{sound[..at]}{stray}{rest}"
+  tab = open_tab("/")
+  tab.store(if rng.below(2) == 0 { :local } else { :unsent }, "study", kept)
+  tab.reload()
+  if json.try_decode<Study>(kept) is some(study) {
+    expect tab.value("Name of the cell") == study.title and not tab.is_visible(warning)
+  } else {
+    expect tab.is_visible(warning)
+    tab.click("Download what was kept")
+    expect tab.downloads()[0].body == kept.bytes
+  }
 }
