@@ -11,7 +11,7 @@
 h1 { display: flex; align-items: center; gap: 0.5rem; font-size: 1.1rem }
 h1 :global(svg) { width: 1.4em; height: 1.4em; color: var(--walk) }
 
-main { max-width: 110rem; margin: auto; padding: var(--gutter) }
+main { display: grid; grid-template-columns: minmax(0, 1fr); gap: var(--gutter); max-width: 110rem; margin: auto; padding: var(--gutter) }
 main :global([role="tabpanel"]) { margin: 0; padding: 0 }
 
 .editor {

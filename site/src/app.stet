@@ -9,7 +9,7 @@ import ./state/player
 import ./state/workspace
 import ./views/advice { Advice }
 import ./views/combination { CombinationChart, CombinationKey, MissingChart }
-import ./views/file_menu { FileButtons }
+import ./views/file_menu { FileButtons, UnreadableStudy }
 import ./views/floor { Floor }
 import ./views/help { HelpButton }
 import ./views/inspector { Inspector }
@@ -28,6 +28,7 @@ view Page() {
   >
     <TopBar/>
     <main>
+      if workspace.is_unreadable { <UnreadableStudy/> }
       <tabs.Panel id="screens">
         if workspace.screen == :sheet { <Sheet/> } else { <Editor/> }
       </tabs.Panel>

@@ -17,13 +17,15 @@ pub table Screen | label: Str | version: Version {
   sheet          | "Sheet"    | :after
 }
 
+const storage_key = "study"
+
 // A browser that's killed can lose a minute of what's in the usual area, but not of :unsent.
 // Earlier versions of the page saved in the usual one, so a study that's there stands in until it's
 // changed.
-live inherited = storage.slot("study", example.begun(), on.outside_change: forget_history())
+live inherited = storage.slot(storage_key, example.begun(), on.outside_change: forget_history())
 
 live saved =
-  storage.slot("study", @inherited.value, area: :unsent, on.outside_change: forget_history())
+  storage.slot(storage_key, @inherited.value, area: :unsent, on.outside_change: forget_history())
 
 var history = undoing.History<Study>.new()
 var selected_id: Int? = none
@@ -40,6 +42,7 @@ pub live before = Outcome.of(@study.before, @study.gait)
 pub live after = Outcome.of(@study.layout(:after), @study.gait)
 pub live outcome = if @version == :before { @before } else { @after }
 pub live selected: Piece? = if @selected_id is some(id) { @layout.find(id) } else { none }
+pub live is_unreadable = @saved.is_unreadable or (@saved.found is none and @inherited.is_unreadable)
 pub live can_undo = @history.can_undo()
 pub live can_redo = @history.can_redo()
 
@@ -51,6 +54,11 @@ fn cycle_time(of: Outcome) -> Int { of.plan()?.cycle.time else 0 }
 fn with_draft(take base: Study, target: Version, new: Layout?) -> Study {
   if new is some(it) { base.set_layout(target, it) }
   base
+}
+
+// What the browser has kept, whether or not it can be read as a study.
+pub fn kept_text() -> Text? {
+  Storage.get(:unsent, storage_key) else Storage.get(:local, storage_key)
 }
 
 pub fn show(chosen: Screen) {

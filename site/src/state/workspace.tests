@@ -28,13 +28,15 @@ test "a study that an earlier version of the page saved is carried on with" {
   }
 }
 
-const warning = "The study that this browser kept can't be read, so the example is showing."
+const warning = "The study that this browser kept can't be read. Your next change will replace it."
 
 test "a saved study that can't be read doesn't vanish without a word" {
   tab = open_tab("/")
   tab.store(:unsent, "study", json.encode(triangle_study()).replace(`"speed":100`, `"speed":0`))
   tab.reload()
   expect tab.is_visible(warning)
+  tab.press_in("Gauge on the floor", "left")
+  expect not tab.is_visible(warning)
 }
 
 test "whatever the browser kept is either shown, or reported and handed back whole" (seed: u32) {

@@ -34,6 +34,23 @@ pub view FileButtons() {
   <dialog.ConfirmDialog/>
 }
 
+// The text may be mended by hand, or open in the version of the page that wrote it.
+pub view UnreadableStudy() {
+  <div class="alert warning row" role="alert">
+    <p>"The study that this browser kept can't be read. Your next change will replace it."</p>
+    <button
+      class="end"
+      on.click={
+        if workspace.kept_text() is some(text) {
+          Files.download(File([text], "Unreadable study.json"))
+        }
+      }
+    >
+      "Download what was kept"
+    </button>
+  </div>
+}
+
 fn download() {
   title = workspace.study.title.trim()
   name = if title.is_empty() { "Work cell" } else { title }
