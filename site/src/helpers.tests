@@ -35,3 +35,13 @@ pub fn enter(tab: BrowserTab, field: Str, text: Str) {
   tab.type(field, text)
   tab.press("enter")
 }
+
+// Presses Tab until the target has the focus. Returns false if it never does.
+pub fn tab_to(tab: BrowserTab, target: Str) -> Bool {
+  for _ in 0..100 {
+    if tab.is_focused(target) { return true }
+    tab.press("tab")
+  }
+
+  false
+}

@@ -1,5 +1,5 @@
-import test_tabs { css, role }
-import ../helpers { enter, figures, open_triangle, open_with, place_of, verdict }
+import test_tabs { css, open_tab, role }
+import ../helpers { enter, figures, open_triangle, open_with, place_of, tab_to, verdict }
 import ../rules/study { Study }
 
 with test_tabs
@@ -73,4 +73,11 @@ test "the cell's settings change the figures" {
   expect tab.count(css("p.takt")) == 0
   enter(tab, "Floor width, m", "6")
   expect tab.is_visible("Washer would be off the floor.")
+}
+
+test "an obstacle can be resized with only the keyboard" {
+  tab = open_tab("/")
+  tab.press_in("Pillar on the floor", "enter")
+  expect tab_to(tab, "Width, m")
+  expect tab.value("Name") == "Pillar"
 }
