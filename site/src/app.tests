@@ -1,5 +1,6 @@
 import test_tabs { css, open_tab }
 import ./helpers { open_with }
+import ./rules/example
 import ./rules/layout { Layout }
 import ./rules/piece { Job, Piece }
 import ./rules/plan { Gait }
@@ -74,4 +75,19 @@ test "the largest study can be changed and compared" {
   tab.click("Sheet")
   expect tab.count(css(".is-after polyline")) == 40
   expect tab.texts(css(".changes li")) == ["Grinder 7: moved 0.5 m"]
+}
+
+test "whatever is selected stays so while Tab goes round the whole page" {
+  set_time_limit(120s)
+  tab = open_tab("/")
+  name = example.begun().before.pieces[each(0..10)].name
+  key = each("tab", "shift+tab")
+  tab.press_in("{name} on the floor", "enter")
+  for _ in 0..80 {
+    tab.press(key)
+    expect tab.value("Name") == name
+    if tab.is_focused("{name} on the floor") { return }
+  }
+
+  panic("the focus never came back round")
 }
