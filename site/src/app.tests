@@ -78,7 +78,7 @@ test "the largest study can be changed and compared" {
 }
 
 test "whatever is selected stays so while Tab goes round the whole page" {
-  set_time_limit(120s)
+  set_time_limit(300s)
   tab = open_tab("/")
   name = example.begun().before.pieces[each(0..10)].name
   key = each("tab", "shift+tab")

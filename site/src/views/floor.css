@@ -13,6 +13,7 @@ svg {
 .movable:active { cursor: grabbing }
 .movable:hover { --outline-width: 3.5 }
 .movable[aria-pressed="true"], .movable:focus-visible { --outline: var(--foreground); --outline-width: 4 }
+.movable[aria-pressed="false"]:focus-visible { --outline-dashes: 10 6 }
 .blocked { --spot: var(--wait); --outline: var(--wait) }
 
 .refused {

@@ -46,7 +46,17 @@ pub view Floor() {
 }
 
 // The empty move handlers here and below make a piece keep the pointer outside its own edges.
+// The focus alone doesn't select a piece, since Tab has to pass the others to reach its fields.
 view Pieces() {
+  var listener = shortcuts.Listener()
+
+  fn press(id: Int, event: KeyEvent) {
+    chosen = @listener.press(event, commands.on_the_floor) else return
+    event.stop_propagation()
+    workspace.select(id)
+    commands.run(chosen)
+  }
+
   <g class="pieces">
     for it in workspace.layout.pieces {
       <PieceShape
@@ -56,7 +66,8 @@ view Pieces() {
         tabindex="0"
         aria-label="{it.name} on the floor"
         aria-pressed={it.id == workspace.selected?.id}
-        on.focus={workspace.select(it.id)}
+        on.click={workspace.select(it.id)}
+        on.keydown={press(it.id, event)}
         on.keydown.enter={workspace.select(it.id)}
         on.keydown.space.prevent={workspace.select(it.id)}
         on.pointerdown={dragging.begin(it.id, :body, event)}

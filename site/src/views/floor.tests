@@ -75,6 +75,15 @@ test "a click selects without moving, and the keys then move the machine" {
   expect place_of(tab, "Gauge") == "translate(530 520)"
 }
 
+test "the keys move the machine that has the focus, and not the one that was selected" {
+  tab = open_triangle()
+  tab.press_in("Washer on the floor", "enter")
+  tab.press("tab")
+  tab.press("left")
+  expect place_of(tab, "Gauge") == "translate(540 530)" and tab.value("Name") == "Gauge"
+  expect place_of(tab, "Washer") == "translate(550 70)"
+}
+
 test "a finger drags a machine, unless the touch is canceled" {
   tab = open_blank_tab()
   tab.add_touch_screen()

@@ -6,6 +6,7 @@
   fill: color-mix(in oklab, var(--kind) 20%, var(--card));
   stroke: var(--outline, var(--kind));
   stroke-width: var(--outline-width, 2);
+  stroke-dasharray: var(--outline-dashes, none);
 }
 
 .kind-obstacle .body { stroke: var(--outline, none); rx: 2px }

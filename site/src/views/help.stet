@@ -39,6 +39,7 @@ view Help(on.close) {
       </p>
       <p>"The takt time is optional. It's the cycle that would just keep up with orders."</p>
       <h3>"Keys"</h3>
+      <p>"Tab goes from one thing on the floor to the next, and Enter selects it."</p>
       <shortcuts.Sheet commands={every_command}/>
     </div>
   </dialog.Sheet>
