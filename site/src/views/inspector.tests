@@ -1,5 +1,8 @@
 import test_tabs { css, open_tab, role }
-import ../helpers { enter, figures, open_triangle, open_with, place_of, tab_to, verdict }
+import ../helpers {
+  enter, figures, open_triangle, open_with, place_of, tab_to, triangle_study, verdict,
+}
+import ../rules/fixtures { triangle, wall }
 import ../rules/study { Study }
 
 with test_tabs
@@ -80,4 +83,14 @@ test "an obstacle can be resized with only the keyboard" {
   tab.press_in("Pillar on the floor", "enter")
   expect tab_to(tab, "Width, m")
   expect tab.value("Name") == "Pillar"
+}
+
+test "a machine can be taken past a wall with only the keyboard" {
+  var before = triangle()
+  before.put(wall(0, 400, 1000, 20))
+  tab = open_with(Study { ..triangle_study(), before })
+  tab.press_in("Gauge on the floor", "enter")
+  expect tab_to(tab, "Top edge, m")
+  enter(tab, "Top edge, m", "2.8")
+  expect place_of(tab, "Gauge") == "translate(550 280)"
 }
