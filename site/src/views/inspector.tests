@@ -1,8 +1,11 @@
+import random
 import test_tabs { css, open_tab, role }
 import ../helpers {
   enter, figures, open_triangle, open_with, place_of, tab_to, triangle_study, verdict,
 }
 import ../rules/fixtures { triangle, wall }
+import ../rules/piece { Piece }
+import ../rules/random_cells { any_cell }
 import ../rules/study { Study }
 
 with test_tabs
@@ -93,4 +96,27 @@ test "a machine can be taken past a wall with only the keyboard" {
   expect tab_to(tab, "Top edge, m")
   enter(tab, "Top edge, m", "2.8")
   expect place_of(tab, "Gauge") == "translate(550 280)"
+}
+
+test "a piece goes to any place that's typed, whatever is between, unless that's taken" (
+  seed: u32,
+) {
+  set_time_limit(300s)
+  var rng = random.new(seed)
+  before = any_cell(edit rng)
+  moving = before.pieces[rng.below(before.pieces.size)]
+  (x, y) = (rng.below(before.width - moving.width + 1), rng.below(before.depth - moving.depth + 1))
+  (field, typed, wanted) = if rng.below(2) == 0 {
+    ("Left edge, m", x, Piece { ..moving, x })
+  } else {
+    ("Top edge, m", y, Piece { ..moving, y })
+  }
+
+  tab = open_with(Study { title: "Any", before })
+  tab.press_in("{moving.name} on the floor", "enter")
+  enter(tab, field, "{typed / 100}.{(typed % 100).zero_pad(2)}")
+  is_free =
+    before.pieces.all(it => it.id == moving.id or it.footprint().is_apart_from(wanted.footprint()))
+  landed = if is_free { wanted } else { moving }
+  expect place_of(tab, moving.name) == "translate({landed.x} {landed.y})"
 }
