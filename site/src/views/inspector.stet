@@ -1,4 +1,4 @@
-// The selected piece's name, size and standing spot.
+// The selected piece's name, size, place and standing spot.
 import icons { Icon }
 import ../rules/piece { Piece, Side, Stand }
 import ../state/commands
@@ -36,10 +36,31 @@ pub view Inspector(shown: Piece) {
         on.change={change(shown.id, it => Piece { ..it, depth: value.units })}
       />
     </label>
+    <PlaceFields shown={shown}/>
     if shown.job is some(job) { <StandFields shown={shown} stand={job.stand}/> }
     <button on.click={commands.run(:turn)}><Icon name={icons.rotate_cw}/>"Turn"</button>
     <button on.click={commands.run(:remove)}><Icon name={icons.trash_2}/>"Remove"</button>
   </section>
+}
+
+// The arrow keys stop at whatever is in the way, so these are the keyboard's way past it.
+view PlaceFields(shown: Piece) {
+  <label>
+    "Left edge, m"
+    <input
+      inputmode="decimal"
+      value={OffsetMetres.units(shown.x)}
+      on.change={change(shown.id, it => Piece { ..it, x: value.units })}
+    />
+  </label>
+  <label>
+    "Top edge, m"
+    <input
+      inputmode="decimal"
+      value={OffsetMetres.units(shown.y)}
+      on.change={change(shown.id, it => Piece { ..it, y: value.units })}
+    />
+  </label>
 }
 
 view StandFields(shown: Piece, stand: Stand) {
