@@ -1,5 +1,5 @@
-import test_tabs { css }
-import ../helpers { attributes, enter, figures, open_triangle, verdict }
+import test_tabs { css, role, wait }
+import ../helpers { attributes, enter, figures, open_triangle, tab_to, verdict }
 
 with test_tabs
 
@@ -48,4 +48,11 @@ test "the loop follows the order of the list" {
   expect attributes(tab, ".walking-loop polyline", "points")
     == ["600,200 200,200", "200,200 600,500", "600,500 600,200"]
   expect tab.attribute(css(".spot", text: "1"), "transform") == "translate(600 200)"
+}
+
+test "the keyboard can find out what hand time means" {
+  tab = open_triangle()
+  expect tab_to(tab, css("small", text: "Hand, s"))
+  wait(1s)
+  expect tab.texts(role(:tooltip)) == ["The operator unloads, loads and starts it"]
 }
