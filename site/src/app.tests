@@ -91,3 +91,11 @@ test "whatever is selected stays so while Tab goes round the whole page" {
 
   panic("the focus never came back round")
 }
+
+test "every tooltip is on something that Tab stops at" {
+  tab = open_tab("/")
+  tab.click("Select Gauge")
+  tab.click(each("Before", "After", "Sheet"))
+  tips = tab.count(css("[data-tip]"))
+  expect tips > 0 and tips == tab.count(css(`[data-tip]:is(button, input, select, [tabindex="0"])`))
+}
