@@ -17,8 +17,8 @@ pub view Stations() {
   <section class="panel">
     <header>
       <h2>"Order of work"</h2>
-      <small data-tip="The operator unloads, loads and starts it">"Hand, s"</small>
-      <small data-tip="It then runs by itself">"Run, s"</small>
+      <small tabindex="0" data-tip="The operator unloads, loads and starts it">"Hand, s"</small>
+      <small tabindex="0" data-tip="It then runs by itself">"Run, s"</small>
     </header>
     if @stations.is_empty() { <p class="muted">"There are no stations yet."</p> }
     <Sortable
