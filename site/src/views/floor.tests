@@ -84,17 +84,31 @@ test "the keys move the machine that has the focus, and not the one that was sel
   expect place_of(tab, "Washer") == "translate(550 70)"
 }
 
-test "a finger drags a machine, unless the touch is canceled" {
+fn open_on_touch_screen() -> BrowserTab {
   tab = open_blank_tab()
   tab.add_touch_screen()
   tab.visit("/")
   tab.store(:unsent, "study", json.encode(triangle_study()))
+  tab
+}
+
+test "a finger drags a machine, unless the touch is canceled" {
+  tab = open_on_touch_screen()
   for is_canceled in [true, false] {
     tab.finger_down(css(floor), 600.0, 590.0)
     tab.finger_move(css(floor), 600.0, 390.0)
     if is_canceled { tab.cancel_touch() } else { tab.finger_up() }
     expect place_of(tab, "Gauge") == "translate(550 {if is_canceled { 530 } else { 330 }})"
   }
+}
+
+test "a finger drags a machine straight after a time is typed" {
+  tab = open_on_touch_screen()
+  tab.type("Hand time at Washer", "9")
+  tab.finger_down(css(floor), 600.0, 590.0)
+  tab.finger_move(css(floor), 600.0, 390.0)
+  tab.finger_up()
+  expect place_of(tab, "Gauge") == "translate(550 330)"
 }
 
 test "undo can't erase what another tab has saved" {
