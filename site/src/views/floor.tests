@@ -111,6 +111,31 @@ test "a finger drags a machine straight after a time is typed" {
   expect place_of(tab, "Gauge") == "translate(550 330)"
 }
 
+test "a drag and the entry that it interrupts are both kept, and undone one at a time" {
+  set_time_limit(300s)
+  (field, typed) = each(
+    ("Hand time at Gauge", "9.0"),
+    ("Width, m", "1.50"),
+    ("Name of the cell", "Line 3"),
+    ("Walking speed, m/s", "0.50"),
+  )
+  tab = open_on_touch_screen()
+  tab.click("Select Gauge")
+  tab.type(field, typed)
+  if each(true, false) {
+    tab.finger_down(css(floor), 600.0, 590.0)
+    tab.finger_move(css(floor), 600.0, 390.0)
+    tab.finger_up()
+  } else {
+    hold_gauge(tab)
+    tab.pointer_up()
+  }
+
+  expect place_of(tab, "Gauge") == "translate(550 330)" and tab.value(field) == typed
+  tab.click("Undo")
+  expect place_of(tab, "Gauge") == "translate(550 530)" and tab.value(field) == typed
+}
+
 test "undo can't erase what another tab has saved" {
   tab = open_triangle()
   tab.press_in("Gauge on the floor", "left")
