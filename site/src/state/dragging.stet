@@ -9,6 +9,11 @@ pub type Grip = body | spot
 // `held` is the piece as it was when the drag began, and `from` is where the pointer was.
 data Drag { held: Piece, grip: Grip, pointer: Int, from: Point, refused: Rect? = none }
 
+// A press becomes a drag only when it moves. By then, any entry that it interrupted has been saved,
+// which would have ended a drag, and may have changed the piece or the floor's scale.
+data Press { id: Int, grip: Grip, event: PointerEvent }
+
+var press: Press? = none
 var latest: Drag? = none
 
 // The drag is over as soon as the workspace drops its draft, as it does at an undo.
@@ -29,11 +34,23 @@ fn floor_point(event: PointerEvent) -> Point? {
 
 pub fn begin(id: Int, grip: Grip, event: PointerEvent) {
   if event.button != 0 or @is_active { return }
-  held = workspace.layout.find(id) else return
-  from = floor_point(event) else return
-  @latest = Drag { held, grip, pointer: event.id, from }
-  workspace.set_draft(workspace.layout)
+  @press = Press { id, grip, event }
   select(id)
+}
+
+// The floor may not hear the pointer let go, as when the piece has been removed from under it.
+task release {
+  loop {
+    await Window.wait_for(["pointerup", "pointercancel"])
+    @press = none
+  }
+}
+
+fn take_hold(pressed: Press) {
+  held = workspace.layout.find(pressed.id) else return
+  from = floor_point(pressed.event) else return
+  @latest = Drag { held, grip: pressed.grip, pointer: pressed.event.id, from }
+  workspace.set_draft(workspace.layout)
 }
 
 // A finger's press doesn't take the focus from a field, so what's been typed there would be lost
@@ -48,6 +65,11 @@ action select(id: Int) {
 
 // A piece that's dragged onto another waits at the last place where it fitted.
 pub fn follow(event: PointerEvent) {
+  if @press is some(pressed) and pressed.event.id == event.id {
+    take_hold(pressed)
+    @press = none
+  }
+
   current = @drag else return
   if event.id != current.pointer { return }
   to = floor_point(event) else return

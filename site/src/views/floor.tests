@@ -136,6 +136,17 @@ test "a drag and the entry that it interrupts are both kept, and undone one at a
   expect place_of(tab, "Gauge") == "translate(550 530)" and tab.value(field) == typed
 }
 
+test "a press that was let go elsewhere doesn't start a drag" {
+  tab = open_triangle()
+  tab.point_at(css(floor), 600.0, 590.0)
+  tab.pointer_down()
+  tab.press_in("Sheet", "enter")
+  tab.pointer_up()
+  tab.press_in("After", "enter")
+  tab.point_at(css(floor), 600.0, 390.0)
+  expect place_of(tab, "Gauge") == "translate(550 530)"
+}
+
 test "undo can't erase what another tab has saved" {
   tab = open_triangle()
   tab.press_in("Gauge on the floor", "left")
