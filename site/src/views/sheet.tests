@@ -73,3 +73,18 @@ test "the sheet makes no claims for a layout that has no loop" {
   expect tab.is_visible("The layouts can be compared once both have a loop.")
   expect tab.count(css(".findings, table")) == 0
 }
+
+test "a distance that's past the end of a side is taken as the end, and no more" {
+  tab = open_triangle()
+  tab.click("Select Gauge")
+  for (screen, distance) in [("Before", "1"), ("After", "5")] {
+    tab.click(screen)
+    enter(tab, "From its left, m", distance)
+  }
+
+  tab.click("Sheet")
+  expect tab.texts(css(".changes li")).is_empty()
+  tab.click("After")
+  enter(tab, "Width, m", "3")
+  expect tab.attribute(css(".spot", text: "3"), "transform") == "translate(650 500)"
+}
