@@ -4,11 +4,25 @@ import ./piece { Job, Piece }
 import ./plan { stations_of }
 import ./wording { exact_metres, metres, seconds }
 
+// Nobody on the floor could tell them apart. Two stands that are past the end of a side are one.
+spec fn are_alike(a: Piece, b: Piece) -> Bool {
+  Piece { ..a, job: none } == Piece { ..b, job: none } and match (a.job, b.job) {
+    (some(one), some(other)) =>
+      (one.hand, one.run) == (other.hand, other.run) and a.spot(one.stand) == b.spot(other.stand)
+    (none, none) => true
+    else => false
+  }
+}
+
 pub fn between(before: Layout, after: Layout) -> List<Text> {
   // The sheet says that nothing has changed only if nothing has.
   claim if result.is_empty() {
-    (every it in after.pieces { before.pieces.has(it) })
-      and (every it in before.pieces { after.pieces.has(it) })
+    (every it in after.pieces {
+      any was in before.pieces { are_alike(was, it) }
+    })
+      and (every it in before.pieces {
+        any now in after.pieces { are_alike(it, now) }
+      })
       and (before.width, before.depth) == (after.width, after.depth)
   }
 
@@ -51,7 +65,7 @@ fn shared_order(floor: Layout, other: Layout) -> List<Int> {
 }
 
 fn piece_changes(was: Piece, now: Piece) -> List<Text> {
-  claim if was.id == now.id { result.is_empty() == (was == now) }
+  claim if was.id == now.id { result.is_empty() == are_alike(was, now) }
 
   var notes = List<Text>()
   if was.name != now.name { notes.push("was called {was.name}") }

@@ -104,6 +104,11 @@ pub fn Piece.stand_nearest(self, point: Point) -> Stand {
 }
 
 pub fn Piece.with_stand(self, stand: Stand) -> Piece {
+  // What's kept is the spot that's shown, so it stays put if the piece grows.
+  claim if result.job is some(job) {
+    result.spot(job.stand) == @spot(stand) and job.stand.along <= @side_length(stand.side)
+  }
+
   Piece { ..self, job: @job.map(job => Job { ..job, stand }) }
 }
 
