@@ -82,7 +82,13 @@ fn piece_changes(was: Piece, now: Piece) -> List<Text> {
   }
 
   match (was.job, now.job) {
-    (some(old_job), some(new_job)) => notes.append(job_changes(old_job, new_job))
+    (some(old_job), some(new_job)) => {
+      if was.within_side(old_job.stand) != now.within_side(new_job.stand) {
+        notes.push("new standing spot")
+      }
+
+      notes.append(time_changes(old_job, new_job))
+    }
     (some(_), none) => notes.push("no longer tended")
     (none, some(_)) => notes.push("now tended")
     (none, none) => {}
@@ -91,9 +97,8 @@ fn piece_changes(was: Piece, now: Piece) -> List<Text> {
   notes
 }
 
-fn job_changes(was: Job, now: Job) -> List<Text> {
+fn time_changes(was: Job, now: Job) -> List<Text> {
   var notes = List<Text>()
-  if was.stand != now.stand { notes.push("new standing spot") }
   if was.hand != now.hand {
     notes.push("hand time {seconds(was.hand)} → {seconds(now.hand)}")
   }

@@ -1,5 +1,6 @@
 import random
 import ./fixtures { triangle, wall }
+import ./piece { Side }
 import ./random_cells { any_cell, any_proposal }
 
 test "each kind of change is listed" {
@@ -69,6 +70,13 @@ fn has_swap(before: Layout, after: Layout) -> Bool {
   places != places.sorted()
 }
 
+// The side where the operator is drawn, and how far along it.
+fn standing(it: Piece) -> (Side, Int)? {
+  stand = (try it.job).stand
+  spot = it.spot(stand)
+  (stand.side, if stand.side is :north | :south { spot.x - it.x } else { spot.y - it.y })
+}
+
 test "every change is listed once, and nothing else is" (seed: u32) {
   var rng = random.new(seed)
   before = any_cell(edit rng)
@@ -81,14 +89,17 @@ test "every change is listed once, and nothing else is" (seed: u32) {
       (none, some(_)) => expect own == "No. {id}: added"
       (some(_), none) => expect own == "No. {id}: removed"
       (some(was), some(now)) => {
-        expect own.lines().size == if was == now { 0 } else { 1 }
+        is_same = Piece { ..was, job: none } == Piece { ..now, job: none }
+          and (was.job?.hand, was.job?.run, standing(was))
+            == (now.job?.hand, now.job?.run, standing(now))
+        expect own.lines().size == if is_same { 0 } else { 1 }
         expect own.contains("moved")
           == ((was.x, was.y) != (now.x, now.y) and was.center() != now.center())
         expect own.contains("turned")
           == (now.width == was.depth and now.depth == was.width and now.width != now.depth)
         expect own.contains("resized")
           == ([was.width, was.depth].sorted() != [now.width, now.depth].sorted())
-        expect own.contains("standing spot") == (was.job?.stand != now.job?.stand)
+        expect own.contains("standing spot") == (standing(was) != standing(now))
         expect own.contains("hand time") == (was.job?.hand != now.job?.hand)
         expect own.contains("running time") == (was.job?.run != now.job?.run)
       }

@@ -82,10 +82,14 @@ pub spec fn is_spot(spot: Point, piece: Piece, stand: Stand) -> Bool {
 }
 
 // A stand that's past the end of its side, as after the piece has shrunk, is at the end.
+pub fn Piece.within_side(self, stand: Stand) -> Stand {
+  Stand { ..stand, along: min(stand.along, @side_length(stand.side)) }
+}
+
 pub fn Piece.spot(self, stand: Stand) -> Point {
   claim is_spot(result, self, stand)
 
-  along = min(stand.along, @side_length(stand.side))
+  along = @within_side(stand).along
   match stand.side {
     :north => Point { x: @x + along, y: @y - clearance }
     :south => Point { x: @x + along, y: @y + @depth + clearance }
@@ -109,7 +113,7 @@ pub fn Piece.with_stand(self, stand: Stand) -> Piece {
     result.spot(job.stand) == @spot(stand) and job.stand.along <= @side_length(stand.side)
   }
 
-  Piece { ..self, job: @job.map(job => Job { ..job, stand }) }
+  Piece { ..self, job: @job.map(job => Job { ..job, stand: @within_side(stand) }) }
 }
 
 // A quarter turn clockwise, which takes the stand with it. The north west corner stays put, so that
@@ -126,7 +130,7 @@ pub fn Piece.turned(self) -> Piece {
 }
 
 fn Piece.turned_stand(self, stand: Stand) -> Stand {
-  along = min(stand.along, @side_length(stand.side))
+  along = @within_side(stand).along
   match stand.side {
     :north => Stand { side: :east, along }
     :east => Stand { side: :south, along: @depth - along }

@@ -80,7 +80,7 @@ view StandFields(shown: Piece, stand: Stand) {
     if stand.side is :north | :south { "From its left, m" } else { "From its top, m" }
     <input
       inputmode="decimal"
-      value={OffsetMetres.units(min(stand.along, shown.side_length(stand.side)))}
+      value={OffsetMetres.units(shown.within_side(stand).along)}
       on.change={change(shown.id, it => it.with_stand(Stand { ..stand, along: value.units }))}
     />
   </label>
