@@ -1,4 +1,4 @@
-import test_tabs { css }
+import test_tabs { css, role }
 import ../helpers { attributes, enter, open_triangle, open_with, triangle_study }
 import ../rules/fixtures { triangle, wall, with_times }
 import ../rules/piece { Piece }
@@ -87,4 +87,19 @@ test "a distance that's past the end of a side is taken as the end, and no more"
   tab.click("After")
   enter(tab, "Width, m", "3")
   expect tab.attribute(css(".spot", text: "3"), "transform") == "translate(650 500)"
+}
+
+test "a forgotten machine that's added to both layouts is no change" {
+  tab = open_triangle()
+  tab.press_in("Gauge on the floor", "left")
+  for screen in ["Before", "After"] {
+    tab.click(screen)
+    tab.click("Add")
+    tab.click(role(:menuitem, "Grinder"))
+    enter(tab, "Running time at Grinder 2", "90")
+  }
+
+  tab.click("Sheet")
+  expect tab.texts(css(".changes li")) == ["Gauge: moved 0.1 m"]
+  expect tab.texts(css(".findings li"))[2] == "Grinder 2 still sets the pace"
 }
