@@ -1,7 +1,10 @@
+import random
 import test_tabs { css, role }
 import ../helpers { attributes, enter, open_triangle, open_with, triangle_study }
 import ../rules/fixtures { triangle, wall, with_times }
+import ../rules/layout { Layout }
 import ../rules/piece { Piece }
+import ../rules/random_cells { any_cell, any_proposal }
 import ../rules/study { Study }
 
 with test_tabs
@@ -102,4 +105,22 @@ test "a forgotten machine that's added to both layouts is no change" {
   tab.click("Sheet")
   expect tab.texts(css(".changes li")) == ["Gauge: moved 0.1 m"]
   expect tab.texts(css(".findings li"))[2] == "Grinder 2 still sets the pace"
+}
+
+// All that the page says or draws about how the layouts differ.
+fn differences(before: Layout, after: Layout) -> (Int, Int, List<Text>) {
+  tab = open_with(Study { title: "Any", before, after })
+  on_the_floor = tab.count(css(".old-place"))
+  tab.click("Sheet")
+  (on_the_floor, tab.count(css(".old-place")), tab.texts(css(".findings li, .changes li")))
+}
+
+test "a proposal reads the same whether its pieces were copied or entered again" (seed: u32) {
+  set_time_limit(300s)
+  var rng = random.new(seed)
+  before = any_cell(edit rng)
+  copied = any_proposal(edit rng, before)
+  var entered = Layout(copied.width, copied.depth)
+  for it in copied.pieces { entered.put(Piece { ..it, id: it.id + 100 * rng.below(2) }) }
+  expect differences(before, entered) == differences(before, copied)
 }
