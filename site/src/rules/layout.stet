@@ -161,3 +161,29 @@ pub fn Layout.moved(self, moving: Piece, corner: Point) -> Piece {
 pub fn Layout.kept_on_floor(self, grown: Piece) -> Piece {
   @moved(grown, Point { x: grown.x, y: grown.y })
 }
+
+// A piece that's added to two layouts gets a different id in each, but it's one piece if it has the
+// same kind and name. This gives it the id that it has in `other`, so that the two can be compared.
+pub fn Layout.matched_to(self, other: Layout) -> Layout {
+  claim (result.width, result.depth, result.pieces.size) == (@width, @depth, @pieces.size)
+  claim every i, it in @pieces { result.pieces[i] == Piece { ..it, id: result.pieces[i].id } }
+
+  // Pieces that already share an id stay paired, even if they've swapped names.
+  claim every i, it in @pieces {
+    result.pieces[i].id == it.id
+      or ((every twin in other.pieces { twin.id != it.id }) and any twin in other.pieces {
+        (twin.id, twin.kind, twin.name) == (result.pieces[i].id, it.kind, it.name)
+      })
+  }
+
+  var matched = copy self
+  for i, it in @pieces {
+    if other.find(it.id) is not none { continue }
+    twin = other.pieces.first_where(
+      twin => twin.kind == it.kind and twin.name == it.name and matched.find(twin.id) is none
+    ) else continue
+    matched.pieces[i].id = twin.id
+  }
+
+  matched
+}

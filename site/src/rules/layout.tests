@@ -1,3 +1,5 @@
+import ./fixtures { triangle, wall }
+
 fn rack(id: Int, x: Int) -> Piece { Piece { ..Piece(id, :rack, "Rack {id}"), x } }
 
 fn three_racks() -> Layout {
@@ -40,4 +42,19 @@ test "a full floor takes no more pieces" {
   var layout = Layout(3000, 300)
   for id in 0..40 { layout.put(Piece { ..rack(id, id * 50), width: 50 }) }
   expect layout.put(rack(40, 2500)) fails Refusal.too_many
+}
+
+test "pieces are matched one to one, and only if their kind and name agree" {
+  var before = triangle(), after = triangle()
+  before.put(wall(0, 0, 20, 20))
+  for (id, name, kind) in [
+    (10, "Fence", piece.Kind.obstacle),
+    (11, "Wall", :rack),
+    (12, "Wall", :obstacle),
+    (13, "Wall", :obstacle),
+  ] {
+    after.put(Piece { ..wall(id * 20, 0, 20, 20), id, name, kind })
+  }
+
+  expect after.matched_to(before).pieces.map(it => it.id) == [1, 2, 3, 10, 11, 9, 13]
 }

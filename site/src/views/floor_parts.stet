@@ -47,8 +47,9 @@ pub view PieceShape(shown: Piece, ...g) {
 
 // The outline of each piece that's no longer where it was, with a line to where it went.
 pub view OldPlaces(before: Layout, now: Layout) {
+  matched = now.matched_to(before)
   for was in before.pieces {
-    current = now.find(was.id)
+    current = matched.find(was.id)
     if current?.footprint() == was.footprint() { continue }
     <g class="old-place kind-{was.kind.name}" aria-hidden="true">
       <rect x={was.x} y={was.y} width={was.width} height={was.depth} rx="7"/>

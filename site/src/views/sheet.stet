@@ -11,7 +11,9 @@ import ./combination { CombinationChart, CombinationKey }
 import ./floor_parts { Grid, OldPlaces, PaceTags, PieceShape, Spot, WalkingLoop }
 import ./time_bar { TimeBar }
 
-live compared: Comparison? = match (workspace.before, workspace.after) {
+live proposal = workspace.study.layout(:after).matched_to(workspace.study.before)
+
+live compared: Comparison? = match (workspace.before, Outcome.of(@proposal, workspace.study.gait)) {
   (:planned(before), :planned(after)) => Comparison { before, after }
   else => none
 }
@@ -100,7 +102,7 @@ view Measures(rows: List<Measure>) {
 
 view Notes() {
   current = workspace.study
-  lines = changes.between(current.before, current.layout(:after))
+  lines = changes.between(current.before, @proposal)
 
   <section class="notes">
     <h3>"What changed"</h3>
