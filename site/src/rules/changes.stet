@@ -14,6 +14,11 @@ spec fn are_alike(a: Piece, b: Piece) -> Bool {
   }
 }
 
+// The stations' ids, in the order that the loop takes them.
+spec fn visited(floor: Layout) -> [Int] {
+  floor.pieces.filter(it => it.job is not none).map(it => it.id)
+}
+
 pub fn between(before: Layout, after: Layout) -> List<Text> {
   // The sheet says that nothing has changed only if nothing has.
   claim if result.is_empty() {
@@ -26,7 +31,7 @@ pub fn between(before: Layout, after: Layout) -> List<Text> {
       and (before.width, before.depth) == (after.width, after.depth)
   }
 
-  claim if result.is_empty() { order_of(before) == order_of(after) }
+  claim if result.is_empty() { visited(before) == visited(after) }
   claim if before == after { result.is_empty() }
 
   var lines = List<Text>()

@@ -27,6 +27,11 @@ pub Study is Json
 pub fn Study.empty() -> Study { Study { title: "New cell", before: Layout(1000, 640) } }
 
 pub fn Study.layout(self, version: Version) -> Layout {
+  claim result == match version {
+    :before => @before
+    :after => @after else @before
+  }
+
   if version == :after and @after is some(after) { after } else { @before }
 }
 

@@ -48,6 +48,7 @@ pub view PieceShape(shown: Piece, ...g) {
 // The outline of each piece that's no longer where it was, with a line to where it went.
 pub view OldPlaces(before: Layout, now: Layout) {
   matched = now.matched_to(before)
+
   for was in before.pieces {
     current = matched.find(was.id)
     if current?.footprint() == was.footprint() { continue }
