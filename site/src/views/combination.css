@@ -4,6 +4,9 @@
   gap: 0.6rem;
   padding: 28px 0.6rem 16px 0;
   font-size: 12px;
+
+  /* The labels above the chart are drawn in its padding, which a page break would leave behind. */
+  break-inside: avoid;
 }
 
 p { grid-column: 1 / -1; text-align: center }
