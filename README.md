@@ -9,6 +9,18 @@ It's written in Stet, whose pages are experimental, and has been tried only in C
     stet prove          # proves the claims
     stet release        # writes the site to site/dist
 
+## Questions for the owner
+
+The brief doesn't settle these. Each says what the page does today.
+
+1. **Should a slanted gap count by its real width?** The 30 cm margin has square corners, so a gap of up to 83 cm between two corners can be refused, with the words "An aisle needs to be 60 cm wide". Round corners would let it through, and change every loop's length a little.
+2. **Should the sheet name every machine that ties for the pace?** Its finding names only the first, so a reader might speed up that one and gain nothing. The drawing tags them all, and the editor names them all.
+3. **Should Reset to Before ask first, and should Undo show the layout that it changes?** Reset drops the whole proposal at one click, and Undo in After can take back a change to Before unseen. Both can be reversed, but only until the page is closed.
+4. **Should the page reopen in Before while there's no proposal?** It always opens in After, so someone who comes back to finish entering today's cell may put the rest into the proposal.
+5. **Should a field be saved as it's typed in?** It's saved at Enter or on leaving it, so a reload loses that one entry. Saving sooner would keep half a number.
+6. **Are floors much over 10 m, or phones, expected?** The floor doesn't zoom. On a 30 m square, names are 3 pixels high on a laptop, which is too small to read.
+7. **Is a Japanese version wanted?** The page is in English. It takes Japanese names and full-width digits, but hasn't been seen with a Japanese font.
+
 ## Using it
 
 It opens with a made-up cell that grinds bearing rings. **New** gives you an empty floor.
@@ -17,7 +29,9 @@ It opens with a made-up cell that grinds bearing rings. **New** gives you an emp
 2. In **After**, try your ideas. The loop, the figures and the charts follow as you drag. Select something, and dots mark the places where it would raise output, or only save walking. **Play** shows the operator going round.
 3. Print the **Sheet**, which has both layouts, the steps saved, and who now sets the pace.
 
-After follows Before until you change it. From then on it has its own places, times and order, until you reset it. Walking speed, step length, shift and takt time belong to both.
+After follows Before until you change it. From then on it has its own places, times and order, until you reset it. Walking speed, step length, shift and takt time belong to both. Something that was forgotten can be added to each layout, and is compared as one thing if it has the same kind and name.
+
+With a keyboard, Tab goes from piece to piece, Enter selects one, and the arrow keys move it. To take it past something that's in the way, type its left or top edge.
 
 ## What's proved
 
@@ -38,24 +52,24 @@ These other proofs stop short, and tests take over.
 | A layout gets no loop only if it has no stations, or the named station has no room to stand, or no route that bends only at the margins' corners leads from the named station to the next. | That there's then no other way through, and that a route is the shortest. |
 | Nothing in a layout overlaps or is off the floor. Placing, removing or reordering a piece, or resizing the floor, leaves the other pieces' order, places and times alone. A move or a floor size that fits isn't refused. | That each control makes the right change, and finding room for a new piece. |
 | Storing a new After layout leaves Before alone. | That the page stores a change in the layout that's showing. |
-| The sheet says that steps are saved or added, and that output rises or falls, exactly when that's so. It names who sets the pace in After. | Its numbers, its table, "only more waiting", and whether it says "still" or "now". |
-| The list of changes is empty only if the pieces, the order of work and the floor's size are the same. It's empty for two equal layouts. | What each line says, and that no change is missed when there are several. |
+| The sheet says that steps are saved or added, and that output rises or falls, exactly when that's so. It names who sets the pace in After, or the first of several machines that tie. | Its numbers, its table, "only more waiting", and whether it says "still" or "now". |
+| The list of changes is empty only if the pieces, their spots and times, the order of work and the floor's size are the same. It's empty for two equal layouts. Pairing up pieces that were added to both changes nothing else about them. | What each line says, that no change is missed when there are several, and that every such pair is found. |
 | A piece that's put on a dot fits, and leaves a loop with the walking that was promised. The cycle is then shorter exactly if the dot said "More output". | Which places are tried, and that they're tried again after a change. |
-| There's a footprint for each step, and each is on a route. In playback the operator is at the spot, or on the route, that the timetable gives for that moment. | How far along the route they are, which way they face, the caption, and the machines' progress. |
+| A footprint is worked out for each step, and each is on a route. In playback the operator is at the spot, or on the route, that the timetable gives for that moment. | How far along the route they are, which way they face, the caption, and the machines' progress. |
 
 All of the proofs have these limits.
 
-- They're about calls that return, so they don't rule out a panic. The route search is proved to end. `stet prove` lists nothing as assumed.
+- They're about calls that return, so they don't rule out a panic. The route search is proved to end. They assume only the claims of Stet's own library.
 - Clearance and times are exact. A route's length, and a footprint's or the operator's place on it, are worked out in floating point, in the claims too.
-- No proof covers what a view draws.
+- No proof covers what a view draws. Footprints aren't drawn for a loop of over 300 steps.
 
 ## What's tested, or checked as it runs
 
 - Routes and refusals are compared with slow searches of generated floors, and the timetable with acting out sixty laps.
 - The sheet's findings, its list of changes, the dots and the playback are tried on generated cells, from [random_cells.tests](site/src/rules/random_cells.tests).
 - The figures, advice and drawings are compared with cases worked out by hand.
-- Dragging, typing, undo, saving and files are tried by page tests.
-- A study is checked as it's read from a file or from the browser's storage. It's refused if pieces overlap, share an id or are off the floor, or if a number is out of range.
+- Dragging, typing, the keyboard, undo, saving and files are tried by page tests. Page breaks in print, and that a study outlasts a browser that's really killed, have only been tried by hand.
+- A study is checked as it's read from a file or from the browser's storage. It's refused if pieces overlap, share an id or are off the floor, or if a number is out of range. If the browser's own copy is refused, the page says so, and offers it as a file until the next change.
 
 ## What it assumes
 
@@ -64,8 +78,9 @@ The brief leaves these open.
 - The cycle is the one that repeats once the cell has settled down. It finishes one part, and nothing breaks down or runs short.
 - Each station is visited once a cycle. Its machine starts when the hand work ends, and has to stop before the next hand work begins.
 - The operator walks in straight lines at one speed, so turning costs nothing. The floor's edge is a wall. The 30 cm margin has square corners, and an aisle needs 60 cm.
+- The operator stands beside a side, so a spot that's past its end is at the end.
 - A layout with nowhere to stand, or no way through, gets an explanation and no figures.
-- If machines tie for slowest, they're all tagged, and the wait is at the first of them. The sheet counts each of them as having set the pace.
+- If machines tie for slowest, they're all tagged, and the wait is at the first of them. The sheet says "still" of any of them.
 - Times are in tenths of a second, up to an hour each, and hand work takes at least 0.1 s. A floor is 2 to 30 m each way, and holds up to 40 rectangles.
 - Suggested places move one thing at a time without turning it, on a grid of 30 cm, or wider on a large floor. They may miss the best layout.
 
