@@ -17,6 +17,27 @@ pub fn triangle() -> Layout {
   floor
 }
 
+// The operator stands below its middle, works for 6 s, and it then runs for 40 s.
+pub fn grinder(id: Int, name: Str, x: Int) -> Piece {
+  job = Job { stand: Stand { side: :south, along: 90 }, hand: 60, run: 400 }
+  Piece { id, kind: :grinder, name, x, y: 40, width: 180, depth: 130, job }
+}
+
+// Work is 12 s and walking 6 s. Both grinders need 46 s, so the operator waits for 28 s.
+pub fn twins() -> Layout {
+  var floor = Layout(1000, 640)
+  floor.put(grinder(1, "A", 100))
+  floor.put(grinder(2, "B", 400))
+  floor
+}
+
+// The twins, with B's left edge at 3 m.
+pub fn closer_twins() -> Layout {
+  var floor = twins()
+  floor.put(grinder(2, "B", 300))
+  floor
+}
+
 pub fn wall(x: Int, y: Int, width: Int, depth: Int) -> Piece {
   Piece { id: 9, kind: :obstacle, name: "Wall", x, y, width, depth }
 }

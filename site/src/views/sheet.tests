@@ -1,7 +1,7 @@
 import random
 import test_tabs { css, role }
-import ../helpers { attributes, enter, open_triangle, open_with, triangle_study }
-import ../rules/fixtures { triangle, wall, with_times }
+import ../helpers { attributes, enter, figures, open_triangle, open_with, triangle_study, verdict }
+import ../rules/fixtures { closer_twins, triangle, twins, wall, with_times }
 import ../rules/layout { Layout }
 import ../rules/piece { Piece }
 import ../rules/random_cells { any_cell, any_proposal }
@@ -61,6 +61,39 @@ test "a proposal that adds steps can still raise output" {
     == "Parts a shift | 690 | 1,014 | +324"
   expect tab.count(css(".is-before .pace-tag")) == 1 and tab.count(css(".is-after .pace-tag")) == 0
   expect tab.has_text(css(".basis"), "walking 100 cm a second in steps of 59 cm")
+}
+
+test "twin grinders are both named, in the editor and on the sheet" {
+  tab = open_with(Study { title: "Twins", before: with_times(twins(), 2, 60, 300), after: twins() })
+  expect verdict(tab) == [
+    "A and B set the pace",
+    "The operator waits at A for 28.0 s. Less walking won't raise output until its hand or running time is cut. The same goes for B.",
+  ]
+  tab.click("Sheet")
+  expect tab.texts(css(".findings li"))[2] == "A and B now set the pace"
+  expect tab.texts(css(".half .total")) == ["A sets the pace 46.0 s", "A and B set the pace 46.0 s"]
+}
+
+fn twins_running_for(run: Int) -> Layout { with_times(with_times(twins(), 1, 60, run), 2, 60, run) }
+
+test "the sheet says whether a tie still sets the pace, or now does" {
+  set_time_limit(120s)
+  (after, cycle, waiting, finding) = each(
+    (closer_twins(), "46.0 s", "Wait 30.0 s", "A and B still set the pace"),
+    (with_times(twins(), 1, 60, 300), "46.0 s", "Wait 28.0 s", "B still sets the pace"),
+    (twins_running_for(120), "18.0 s", "Wait 0.0 s", "The operator, A and B now set the pace"),
+    (twins_running_for(100), "18.0 s", "Wait 0.0 s", "The operator now sets the pace"),
+  )
+  tab = open_with(Study { title: "Twins", before: twins(), after })
+  expect figures(tab)[0] == cycle and tab.texts(css(".time-bar li.wait"))[1] == waiting
+  tab.click("Sheet")
+  expect tab.texts(css(".findings li"))[2] == finding
+}
+
+test "the advice names both of the twins that less walking would leave setting the pace" {
+  tab = open_with(Study { title: "Twins", before: twins(), after: twins_running_for(100) })
+  expect verdict(tab)[1]
+    == "Cutting up to 2.0 s of walking raises output. After that, A and B set the pace."
 }
 
 test "the sheet says so when nothing has changed" {
