@@ -1,6 +1,7 @@
 // What the before-and-after sheet says about two plans.
 import fields
 import ./plan { Plan, hourly_output }
+import ./promises { is_operator_busy, machines_needing }
 import ./study { ShiftMinutes }
 import ./wording { metres, seconds, signed, tenths, whole }
 
@@ -82,14 +83,13 @@ pub fn Comparison.output_finding(self) -> Text {
 
 // A machine that tied for the pace before "still" sets it, even if another was named first then.
 pub fn Comparison.pace_finding(self) -> Text {
-  claim any adverb in ["still", "now"] {
-    match (@after.cycle.pace, @after.legs.get(@after.cycle.slowest)?.station.piece.name) {
-      (:operator, _) => result == "The operator {adverb} sets the pace"
-      (:machine, some(name)) => result == "{name} {adverb} sets the pace"
-      (:both, some(name)) => result == "The operator and {name} {adverb} both set the pace"
-      else => false
+  spec set_it_before = machines_needing(@before, @before.cycle.time)
+  spec is_still = is_operator_busy(@before.cycle) == is_operator_busy(@after.cycle)
+    and every now in machines_needing(@after, @after.cycle.time) {
+      any was in set_it_before { was.id == now.id }
     }
-  }
+
+  claim wording.names_who_sets_the_pace(result, @after, if is_still { "still " } else { "now " })
 
   pace = @after.cycle.pace
   is_same = pace == @before.cycle.pace

@@ -3,6 +3,7 @@ import ./fixtures { triangle, with_times }
 import ./layout { Layout }
 import ./plan { Gait, Speed, stations_of }
 import ./random_cells { any_cell, any_gait, any_proposal }
+import ./wording { pace_advice, pace_headline }
 
 // The steps get longer with the speed, so a faster operator takes fewer.
 fn findings(was: Speed, now: Speed) -> List<Text> {
@@ -93,7 +94,39 @@ test "the findings are true of any cell and any proposal" (seed: u32) {
 
   (setters_before, setters) = (busy_throughout(before, was), busy_throughout(after, now))
   finding = sheet.pace_finding()
-  expect finding.starts_with("{setters[0]} ")
-  if not setters_before.has(setters[0]) { expect finding.contains(" now ") }
-  if setters_before.sorted() == setters.sorted() { expect finding.contains(" still ") }
+  expect named_in(finding) == setters
+  is_still = setters.all(it => setters_before.has(it))
+    and setters.has("The operator") == setters_before.has("The operator")
+  expect finding.contains(if is_still { " still " } else { " now " })
+}
+
+// Who a sentence says sets the pace.
+fn named_in(sentence: Str) -> List<Text> {
+  var names = sentence.cut_text(" set").0.replace(" and ", ", ")
+  for word in [" still", " now", " both"] { names = names.replace(word, "") }
+  names.split_text(", ").map(it => "{it}")
+}
+
+test "speeding up all who are said to set the pace raises output" (seed: u32) {
+  var rng = random.new(seed)
+  (gait, floor) = (any_gait(edit rng), any_cell(edit rng))
+  plan = Plan.of(floor, gait)
+  named = named_in(pace_headline(plan))
+  var quicker = copy floor
+  for it in stations_of(floor) {
+    hand_cut = if named.has("The operator") { 1 } else { 0 }
+    run_cut = if named.has(it.piece.name) { min(1, it.job.run) } else { 0 }
+    quicker = with_times(quicker, it.piece.id, it.job.hand - hand_cut, it.job.run - run_cut)
+  }
+
+  expect Plan.of(quicker, gait).cycle.time < plan.cycle.time
+}
+
+test "the advice names just those who would set the pace with no walking" (seed: u32) {
+  var rng = random.new(seed)
+  (gait, floor) = (any_gait(edit rng), any_cell(edit rng))
+  (_, some(forecast)) = pace_advice(Plan.of(floor, gait)).cut_text("After that, ") else return
+  longest = stations_of(floor).map(it => it.job.hand + it.job.run).max()
+  slowest = stations_of(floor).filter(it => it.job.hand + it.job.run == longest)
+  expect named_in(forecast) == slowest.map(it => "{it.piece.name}")
 }

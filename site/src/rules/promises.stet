@@ -2,6 +2,7 @@
 import ./cycle { Cycle, waits_only_at }
 import ./geometry { Rect, crosses }
 import ./layout { Layout }
+import ./piece { Piece }
 import ./plan { Gait, Leg, Plan, Problem, Station, stations_of }
 import ./route { Space, is_cut_off, is_free, is_route, length_of }
 
@@ -68,6 +69,14 @@ pub spec fn is_within_a_tenth(walk: Int, leg: Leg, gait: Gait) -> Bool {
 
 // The least time between two parts from this station.
 pub spec fn needs(station: Station) -> Int { station.job.hand + station.job.run }
+
+// The operator never has to wait.
+pub spec fn is_operator_busy(cycle: Cycle) -> Bool { cycle.work + cycle.walking == cycle.time }
+
+// The machines that need just this long, in the order of work.
+pub spec fn machines_needing(plan: Plan, time: Int) -> [Piece] {
+  plan.legs.filter(leg => needs(leg.station) == time).map(leg => leg.station.piece)
+}
 
 // The cycle is never shorter than any machine's hand time plus its running time.
 spec fn outlasts_every_machine(cycle: Cycle, stations: [Station]) -> Bool {

@@ -1,6 +1,7 @@
 // How figures and findings are put into words.
 import ./layout { Refusal, max_pieces }
 import ./plan { Plan, Problem }
+import ./promises { is_operator_busy, machines_needing }
 import ./study { Takt }
 
 type OnePlace = Decimal(1)
@@ -24,7 +25,22 @@ pub fn signed(change: Int, size: Str) -> Text {
   if change == 0 { "no change" } else if change > 0 { "+{size}" } else { "−{size}" }
 }
 
+// The sentence names everyone whose own work fills the cycle, and nobody else.
+pub spec fn names_who_sets_the_pace(sentence: Str, plan: Plan, adverb: Str) -> Bool {
+  machines = machines_needing(plan, plan.cycle.time).map(it => "{it.name}")
+  match if is_operator_busy(plan.cycle) { ["The operator"] + machines } else { machines } {
+    [] => false
+    [one] => sentence == "{one} {adverb}sets the pace"
+    [one, other] if is_operator_busy(plan.cycle) =>
+      sentence == "{one} and {other} {adverb}both set the pace"
+    all => sentence
+      == "{all[..all.size - 1].join(", ")} and {all[all.size - 1]} {adverb}set the pace"
+  }
+}
+
 pub fn pace_headline(plan: Plan, adverb: Str = "") -> Text {
+  claim names_who_sets_the_pace(result, plan, adverb)
+
   match plan.cycle.pace {
     :operator => "The operator {adverb}sets the pace"
     :machine => "{plan.slowest().name} {adverb}sets the pace"
