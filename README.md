@@ -14,7 +14,6 @@ It's written in Stet, whose pages are experimental, and has been tried only in C
 The brief doesn't settle these. Each says what the page does today.
 
 1. **Should a slanted gap count by its real width?** The 30 cm margin has square corners, so a gap of up to 83 cm between two corners can be refused, with the words "An aisle needs to be 60 cm wide". Round corners would let it through, and change every loop's length a little.
-2. **Should the sheet name every machine that ties for the pace?** Its finding names only the first, so a reader might speed up that one and gain nothing. The drawing tags them all, and the editor names them all.
 3. **Should Reset to Before ask first, and should Undo show the layout that it changes?** Reset drops the whole proposal at one click, and Undo in After can take back a change to Before unseen. Both can be reversed, but only until the page is closed.
 4. **Should the page reopen in Before while there's no proposal?** It always opens in After, so someone who comes back to finish entering today's cell may put the rest into the proposal.
 5. **Should a field be saved as it's typed in?** It's saved at Enter or on leaving it, so a reload loses that one entry. Saving sooner would keep half a number.
@@ -52,7 +51,8 @@ These other proofs stop short, and tests take over.
 | A layout gets no loop only if it has no stations, or the named station has no room to stand, or no route that bends only at the margins' corners leads from the named station to the next. | That there's then no other way through, and that a route is the shortest. |
 | Nothing in a layout overlaps or is off the floor. Placing, removing or reordering a piece, or resizing the floor, leaves the other pieces' order, places and times alone. A move or a floor size that fits isn't refused. | That each control makes the right change, and finding room for a new piece. |
 | Storing a new After layout leaves Before alone. | That the page stores a change in the layout that's showing. |
-| The sheet says that steps are saved or added, and that output rises or falls, exactly when that's so. It names who sets the pace in After, or the first of several machines that tie. | Its numbers, its table, "only more waiting", and whether it says "still" or "now". |
+| The sheet says that steps are saved or added, and that output rises or falls, exactly when that's so. | Its numbers, its table, and "only more waiting". |
+| The editor's heading, the sheet's bars and its finding name exactly those who set the pace: the operator first, and then the machines in the order of work. The finding says "still" or "now" by the rule below. | Who is named in the advice under the heading. |
 | The list of changes is empty only if the pieces, their spots and times, the order of work and the floor's size are the same. It's empty for two equal layouts. Pairing up pieces that were added to both changes nothing else about them. | What each line says, that no change is missed when there are several, and that every such pair is found. |
 | A piece that's put on a dot fits, and leaves a loop with the walking that was promised. The cycle is then shorter exactly if the dot said "More output". | Which places are tried, and that they're tried again after a change. |
 | A footprint is worked out for each step, and each is on a route. In playback the operator is at the spot, or on the route, that the timetable gives for that moment. | How far along the route they are, which way they face, the caption, and the machines' progress. |
@@ -80,7 +80,8 @@ The brief leaves these open.
 - The operator walks in straight lines at one speed, so turning costs nothing. The floor's edge is a wall. The 30 cm margin has square corners, and an aisle needs 60 cm.
 - The operator stands beside a side, so a spot that's past its end is at the end.
 - A layout with nowhere to stand, or no way through, gets an explanation and no figures.
-- If machines tie for slowest, they're all tagged, and the wait is at the first of them. The sheet says "still" of any of them.
+- If machines tie for slowest, they're all named and tagged, and the wait is at the first of them.
+- The sheet says "still" when every machine that it names also set the pace in Before, and the operator sets it in both layouts or in neither. Otherwise it says "now".
 - Times are in tenths of a second, up to an hour each, and hand work takes at least 0.1 s. A floor is 2 to 30 m each way, and holds up to 40 rectangles.
 - Suggested places move one thing at a time without turning it, on a grid of 30 cm, or wider on a large floor. They may miss the best layout.
 

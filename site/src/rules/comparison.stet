@@ -81,7 +81,7 @@ pub fn Comparison.output_finding(self) -> Text {
   }
 }
 
-// A machine that tied for the pace before "still" sets it, even if another was named first then.
+// A machine that has dropped out of a tie leaves the others "still" setting the pace.
 pub fn Comparison.pace_finding(self) -> Text {
   spec set_it_before = machines_needing(@before, @before.cycle.time)
   spec is_still = is_operator_busy(@before.cycle) == is_operator_busy(@after.cycle)
@@ -91,8 +91,8 @@ pub fn Comparison.pace_finding(self) -> Text {
 
   claim wording.names_who_sets_the_pace(result, @after, if is_still { "still " } else { "now " })
 
-  pace = @after.cycle.pace
-  is_same = pace == @before.cycle.pace
-    and (pace == :operator or @before.pace_setters().any(it => it.id == @after.slowest().id))
+  earlier = @before.pace_setters()
+  is_same = @before.cycle.has_no_wait() == @after.cycle.has_no_wait()
+    and @after.pace_setters().all(now => earlier.any(was => was.id == now.id))
   wording.pace_headline(@after, adverb: if is_same { "still " } else { "now " })
 }

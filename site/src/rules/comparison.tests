@@ -39,13 +39,13 @@ test "a machine that tied for the pace still sets it, and one that overtakes now
   var reordered = copy tied
   reordered.reorder(2, 1)
   quicker_grinder = with_times(tied, 1, 50, 300)
-  expect compare(tied, reordered).pace_finding() == "Washer still sets the pace"
+  expect compare(tied, reordered).pace_finding() == "Washer and Grinder still set the pace"
   expect compare(tied, quicker_grinder).pace_finding() == "Washer still sets the pace"
   expect compare(tied, with_times(tied, 3, 60, 400)).pace_finding() == "Gauge now sets the pace"
 }
 
-test "whoever shared the pace, and has it alone, now sets it" {
-  expect findings(120, 100)[2] == "The operator now sets the pace"
+test "a dead heat that's broken is news only if the operator stops setting the pace" {
+  expect findings(120, 100)[2] == "The operator still sets the pace"
   expect findings(120, 200)[2] == "Grinder now sets the pace"
   expect findings(200, 120)[2] == "The operator and Grinder now both set the pace"
 }

@@ -88,6 +88,9 @@ pub fn Cycle.of(stops: [Stop]) -> Cycle {
   Cycle { time, work, walking, waiting, pace, slowest, machine_limit, visits }
 }
 
+// The operator then sets the pace, alone or with some machines.
+pub fn Cycle.has_no_wait(self) -> Bool { @work + @walking == @time }
+
 // What the cycle would be if the same machines were laid out with this much walking.
 pub fn Cycle.time_with(self, walking: Int) -> Int { max(@work + walking, @machine_limit) }
 

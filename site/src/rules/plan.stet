@@ -6,7 +6,8 @@ import ./geometry { Point }
 import ./layout { Layout }
 import ./piece { Job, Piece, is_spot }
 import ./promises {
-  are_measured, is_at_fault, is_loop, is_nearest, is_plan_for, is_within_a_tenth, needs,
+  are_measured, is_at_fault, is_loop, is_nearest, is_plan_for, is_within_a_tenth, machines_needing,
+  needs,
 }
 import ./route { Space }
 
@@ -89,7 +90,14 @@ fn stops_along(legs: [Leg], gait: Gait) -> List<Stop> {
   stops
 }
 
-pub fn Plan.slowest(self) -> Piece { @legs[@cycle.slowest].station.piece }
+// They're in the order of work.
+pub fn Plan.machines_that_need(self, time: Int) -> List<Piece> {
+  claim result == machines_needing(self, time)
+
+  @legs
+    .filter(leg => leg.station.job.hand + leg.station.job.run == time)
+    .map(leg => leg.station.piece)
+}
 
 // Every machine that needs the whole cycle. There are none if the operator alone sets the pace.
 pub fn Plan.pace_setters(self) -> List<Piece> {
@@ -103,8 +111,7 @@ pub fn Plan.pace_setters(self) -> List<Piece> {
     }
   }
 
-  stations = @legs.map(leg => leg.station)
-  stations.filter(it => it.job.hand + it.job.run == @cycle.time).map(it => it.piece)
+  @machines_that_need(@cycle.time)
 }
 
 // In tenths of a part. Each cycle finishes one part.

@@ -1,5 +1,6 @@
 // How figures and findings are put into words.
 import ./layout { Refusal, max_pieces }
+import ./piece { Piece }
 import ./plan { Plan, Problem }
 import ./promises { is_operator_busy, machines_needing }
 import ./study { Takt }
@@ -41,32 +42,46 @@ pub spec fn names_who_sets_the_pace(sentence: Str, plan: Plan, adverb: Str) -> B
 pub fn pace_headline(plan: Plan, adverb: Str = "") -> Text {
   claim names_who_sets_the_pace(result, plan, adverb)
 
-  match plan.cycle.pace {
-    :operator => "The operator {adverb}sets the pace"
-    :machine => "{plan.slowest().name} {adverb}sets the pace"
-    :both => "The operator and {plan.slowest().name} {adverb}both set the pace"
-  }
+  machines = names_of(plan.pace_setters())
+  if not plan.cycle.has_no_wait() { return set_the_pace(machines, adverb) }
+  if machines is [one] { return "The operator and {one} {adverb}both set the pace" }
+  set_the_pace(["The operator"] + machines, adverb)
+}
+
+fn set_the_pace(names: [Text], adverb: Str) -> Text {
+  "{listed(names)} {adverb}{if names.size == 1 { "sets" } else { "set" }} the pace"
+}
+
+fn names_of(machines: [Piece]) -> List<Text> { machines.map(it => "{it.name}") }
+
+// As in "A, B and C".
+fn listed(names: [Text]) -> Text {
+  require not names.is_empty()
+
+  last = names.size - 1
+  if last == 0 { names[0] } else { "{names[..last].join(", ")} and {names[last]}" }
 }
 
 pub fn pace_advice(plan: Plan) -> Text {
   cycle = plan.cycle
-  name = plan.slowest().name
+  slowest = names_of(plan.machines_that_need(cycle.machine_limit))
+
+  // Speeding up one machine gains nothing while another is just as slow.
+  (place, subject, ties): (Text, Text, Text) = if slowest.size > 1 {
+    ("at {slowest[0]}", slowest[0], " The same goes for {listed(slowest[1..])}.")
+  } else {
+    ("there", "It", "")
+  }
+
   match cycle.pace {
-    :machine => "The operator waits there for {seconds(cycle.waiting)}. Less walking won't raise output until its hand or running time is cut.{ties(plan)}"
+    :machine => "The operator waits {place} for {seconds(cycle.waiting)}. Less walking won't raise output until its hand or running time is cut.{ties}"
     :operator | :both if cycle.walking == 0 =>
       "There's no walking left to cut. Only less hand work will raise output."
-    :both =>
-      "It stops just as the operator returns. Any less walking would turn into waiting.{ties(plan)}"
+    :both => "{subject} stops just as the operator returns. Any less walking would turn into waiting.{ties}"
     :operator if cycle.headroom() == cycle.walking =>
       "Every step saved raises output, since no machine needs longer than the hand work takes."
-    :operator => "Cutting up to {seconds(cycle.headroom())} of walking raises output. After that, {name} sets the pace."
+    :operator => "Cutting up to {seconds(cycle.headroom())} of walking raises output. After that, {set_the_pace(slowest, "")}."
   }
-}
-
-// Speeding up one machine gains nothing while another is just as slow.
-fn ties(plan: Plan) -> Text {
-  others = plan.pace_setters()[1..].map(it => "{it.name}")
-  if others.is_empty() { "" } else { " The same goes for {others.join(" and ")}." }
 }
 
 pub fn takt_verdict(cycle_time: Int, takt: Takt) -> Text {
