@@ -5,14 +5,24 @@ import ./rules/study { Study }
 
 pub fn triangle_study() -> Study { Study { title: "Triangle", before: triangle() } }
 
-pub fn open_with(study: Study) -> BrowserTab {
+// The page as someone finds it when they come back to this study.
+pub fn come_back_to(study: Study) -> BrowserTab {
   tab = open_tab("/")
   tab.store(:unsent, "study", json.encode(study))
   tab.reload()
   tab
 }
 
+// After is showing.
+pub fn open_with(study: Study) -> BrowserTab {
+  tab = come_back_to(study)
+  if study.after is none { tab.click("After") }
+  tab
+}
+
 pub fn open_triangle() -> BrowserTab { open_with(triangle_study()) }
+
+pub fn showing(tab: BrowserTab) -> Text { tab.texts(css(`[role=tab][aria-selected="true"]`))[0] }
 
 // The cycle, the parts an hour and the steps.
 pub fn figures(tab: BrowserTab) -> List<Text> { tab.texts(css(".figures .amount")) }

@@ -1,7 +1,8 @@
 import json
 import random
-import test_tabs { open_blank_tab, open_tab, role }
-import ../helpers { open_triangle, place_of, triangle_study }
+import test_tabs { css, open_blank_tab, open_tab }
+import ../helpers { come_back_to, enter, open_triangle, place_of, showing, triangle_study }
+import ../rules/fixtures { twins }
 import ../rules/study { Study }
 
 with test_tabs
@@ -26,6 +27,19 @@ test "a study that an earlier version of the page saved is carried on with" {
     tab.press_in("Gauge on the floor", "left")
     tab.reload()
   }
+}
+
+test "a time that's corrected after a reload isn't taken for a proposal" {
+  tab = come_back_to(Study { title: "Twins", before: twins() })
+  expect showing(tab) == "Before"
+  enter(tab, "Running time at A", "50")
+  tab.click("Sheet")
+  expect tab.texts(css(".half .cycle-line")) == ["Cycle 56.0 s", "Cycle 56.0 s"]
+  expect tab.texts(css(".changes li")).is_empty()
+  tab.click("After")
+  tab.press_in("B on the floor", "left")
+  tab.reload()
+  expect showing(tab) == "After"
 }
 
 const warning = "The study that this browser kept can't be read. Your next change will replace it."
