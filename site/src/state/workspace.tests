@@ -1,8 +1,8 @@
 import json
 import random
-import test_tabs { css, open_blank_tab, open_tab }
+import test_tabs { css, open_blank_tab, open_tab, wait }
 import ../helpers { come_back_to, enter, open_triangle, place_of, showing, triangle_study }
-import ../rules/fixtures { twins }
+import ../rules/fixtures { closer_twins, twins }
 import ../rules/study { Study }
 
 with test_tabs
@@ -40,6 +40,46 @@ test "a time that's corrected after a reload isn't taken for a proposal" {
   tab.press_in("B on the floor", "left")
   tab.reload()
   expect showing(tab) == "After"
+}
+
+type Arrival = reload | older_version | file | after_a_crash
+
+test "however a study arrives, it opens in After just if it has a proposal" {
+  set_time_limit(120s)
+  plain = Study { title: "Twins", before: twins() }
+  proposed = Study { ..plain, after: closer_twins() }
+  (arriving, earlier, expected) = each((plain, proposed, "Before"), (proposed, plain, "After"))
+  tab = come_back_to(earlier)
+  match each(Arrival.reload, Arrival.older_version, Arrival.file, Arrival.after_a_crash) {
+    :reload => {
+      tab.click(each("Before", "After", "Sheet"))
+      tab.store(:unsent, "study", json.encode(arriving))
+      tab.reload()
+    }
+    :older_version => {
+      tab.store(:unsent, "study", none)
+      tab.store(:local, "study", json.encode(arriving))
+      tab.reload()
+    }
+    :file => {
+      tab.add_file("Twins.json", "application/json", json.encode(arriving).bytes)
+      tab.type(css("input[type=file]"), "Twins.json")
+      tab.click("Replace")
+    }
+    // What a crash took comes back a moment after the page opens, as another tab's write would.
+    :after_a_crash => tab.store(:unsent, "study", json.encode(arriving))
+  }
+
+  expect showing(tab) == expected
+}
+
+test "another tab's proposal doesn't change the screen of one that's in use" {
+  tab = come_back_to(triangle_study())
+  if each(true, false) { wait(3s) } else { tab.press_in("Washer on the floor", "left") }
+  other = open_tab("/")
+  other.click("After")
+  other.press_in("Gauge on the floor", "left")
+  expect showing(tab) == "Before"
 }
 
 const warning = "The study that this browser kept can't be read. Your next change will replace it."
