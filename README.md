@@ -15,7 +15,6 @@ The brief doesn't settle these. Each says what the page does today.
 
 1. **Should a slanted gap count by its real width?** The 30 cm margin has square corners, so a gap of up to 83 cm between two corners can be refused, with the words "An aisle needs to be 60 cm wide". Round corners would let it through, and change every loop's length a little.
 3. **Should Reset to Before ask first, and should Undo show the layout that it changes?** Reset drops the whole proposal at one click, and Undo in After can take back a change to Before unseen. Both can be reversed, but only until the page is closed.
-4. **Should the page reopen in Before while there's no proposal?** It always opens in After, so someone who comes back to finish entering today's cell may put the rest into the proposal.
 5. **Should a field be saved as it's typed in?** It's saved at Enter or on leaving it, so a reload loses that one entry. Saving sooner would keep half a number.
 6. **Are floors much over 10 m, or phones, expected?** The floor doesn't zoom. On a 30 m square, names are 3 pixels high on a laptop, which is too small to read.
 7. **Is a Japanese version wanted?** The page is in English. It takes Japanese names and full-width digits, but hasn't been seen with a Japanese font.
@@ -28,7 +27,7 @@ It opens with a made-up cell that grinds bearing rings. **New** gives you an emp
 2. In **After**, try your ideas. The loop, the figures and the charts follow as you drag. Select something, and dots mark the places where it would raise output, or only save walking. **Play** shows the operator going round.
 3. Print the **Sheet**, which has both layouts, the steps saved, and who now sets the pace.
 
-After follows Before until you change it. From then on it has its own places, times and order, until you reset it. Walking speed, step length, shift and takt time belong to both. Something that was forgotten can be added to each layout, and is compared as one thing if it has the same kind and name.
+After follows Before until you change it. From then on it's a proposal, with its own places, times and order, until you reset it. The page opens in After if there's a proposal, and otherwise in Before. Walking speed, step length, shift and takt time belong to both. Something that was forgotten can be added to each layout, and is compared as one thing if it has the same kind and name.
 
 With a keyboard, Tab goes from piece to piece, Enter selects one, and the arrow keys move it. To take it past something that's in the way, type its left or top edge.
 

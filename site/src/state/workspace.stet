@@ -22,15 +22,28 @@ const storage_key = "study"
 // A browser that's killed can lose a minute of what's in the usual area, but not of :unsent.
 // Earlier versions of the page saved in the usual one, so a study that's there stands in until it's
 // changed.
-live inherited = storage.slot(storage_key, example.begun(), on.outside_change: forget_history())
+live inherited =
+  storage.slot(storage_key, example.begun(), on.outside_change: accept_outside_change())
 
-live saved =
-  storage.slot(storage_key, @inherited.value, area: :unsent, on.outside_change: forget_history())
+live saved = storage.slot(
+  storage_key,
+  @inherited.value,
+  area: :unsent,
+  on.outside_change: accept_outside_change(),
+)
 
 var history = undoing.History<Study>.new()
 var selected_id: Int? = none
 
-pub var screen = Screen.after
+pub var screen = first_screen(@saved.value)
+
+// After a crash, the latest study only comes back a moment after the page has opened.
+var is_opening = true
+
+task finish_opening {
+  await sleep(2s)
+  @is_opening = false
+}
 
 // The layout in the middle of a drag, which is shown but not saved. Any other change drops it.
 pub var draft: Layout? = none
@@ -51,6 +64,11 @@ pub live time_span = scales.time_span(max(cycle_time(@before), cycle_time(@after
 
 fn cycle_time(of: Outcome) -> Int { of.plan()?.cycle.time else 0 }
 
+// Until there's a proposal, today's cell may still be being entered.
+pub fn first_screen(of: Study) -> Screen {
+  if of.after is none { :before } else { :after }
+}
+
 fn with_draft(take base: Study, target: Version, new: Layout?) -> Study {
   if new is some(it) { base.set_layout(target, it) }
   base
@@ -63,6 +81,7 @@ pub fn kept_text() -> Text? {
 
 pub fn show(chosen: Screen) {
   @draft = none
+  @is_opening = false
   @screen = chosen
 }
 
@@ -73,6 +92,7 @@ pub fn set_draft(new: Layout?) { @draft = new }
 pub fn set_study(new: Study) {
   @draft = none
   if new == @saved.value { return }
+  @is_opening = false
   @history.record(@saved.value)
   @saved.set(new)
 }
@@ -107,7 +127,8 @@ pub fn redo() {
 }
 
 // Another tab has saved the study, and an undo or a drop here would erase its work.
-fn forget_history() {
+fn accept_outside_change() {
   @draft = none
   @history.clear()
+  if @is_opening { @screen = first_screen(@saved.value) }
 }

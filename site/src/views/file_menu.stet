@@ -79,5 +79,5 @@ action switch_to(new: Study) {
 
   workspace.set_study(new)
   workspace.select(none)
-  workspace.show(if new.after is none { :before } else { :after })
+  workspace.show(workspace.first_screen(new))
 }
