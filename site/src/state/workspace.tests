@@ -1,6 +1,6 @@
 import json
 import random
-import test_tabs { css, open_blank_tab, open_tab, wait }
+import test_tabs { BrowserTab, css, open_blank_tab, open_tab, wait }
 import ../helpers { come_back_to, enter, open_triangle, place_of, showing, triangle_study }
 import ../rules/fixtures { closer_twins, twins }
 import ../rules/study { Study }
@@ -80,6 +80,40 @@ test "another tab's proposal doesn't change the screen of one that's in use" {
   other.click("After")
   other.press_in("Gauge on the floor", "left")
   expect showing(tab) == "Before"
+}
+
+fn open_closer_twins() -> BrowserTab {
+  come_back_to(Study { title: "Twins", before: twins(), after: closer_twins() })
+}
+
+test "Undo and Redo show the layout whose time they change" {
+  tab = open_closer_twins()
+  tab.click("Before")
+  enter(tab, "Running time at A", "50")
+  for (button, time) in [("Undo", "40.0"), ("Redo", "50.0")] {
+    tab.click("After")
+    tab.click(button)
+    expect showing(tab) == "Before" and tab.value("Running time at A") == time
+  }
+
+  tab.click("Sheet")
+  tab.click("Undo")
+  expect showing(tab) == "Sheet"
+}
+
+test "Reset to Before asks first, and can be undone" {
+  tab = open_closer_twins()
+  tab.click("Reset to Before")
+  expect place_of(tab, "B") == "translate(300 40)"
+  tab.click("Cancel")
+  expect place_of(tab, "B") == "translate(300 40)" and tab.is_disabled("Undo")
+  tab.reload()
+  expect place_of(tab, "B") == "translate(300 40)"
+  tab.click("Reset to Before")
+  tab.click("Reset")
+  expect place_of(tab, "B") == "translate(400 40)" and showing(tab) == "After"
+  tab.click("Undo")
+  expect place_of(tab, "B") == "translate(300 40)"
 }
 
 const warning = "The study that this browser kept can't be read. Your next change will replace it."
