@@ -86,7 +86,7 @@ pub fn follow(event: PointerEvent) {
 }
 
 pub fn drop(event: PointerEvent) {
-  if @drag?.pointer == event.id { workspace.set_study(workspace.study) }
+  if @drag?.pointer == event.id { workspace.keep_draft() }
 }
 
 pub fn cancel() { workspace.set_draft(none) }

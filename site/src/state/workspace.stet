@@ -1,5 +1,5 @@
 // The study that's open, and which of its layouts is being worked on. Every change goes through
-// `set_study`, which saves it and makes it one step to undo.
+// `save`, which makes it one step to undo.
 import storage
 import extra/undo as undoing
 import widgets/toasts
@@ -32,7 +32,12 @@ live saved = storage.slot(
   on.outside_change: accept_outside_change(),
 )
 
-var history = undoing.History<Study>.new()
+// `changed` is the layout that was changed to get this study. It's none for a shared setting or a
+// replaced study.
+data Step { study: Study, changed: Version? }
+
+var history = undoing.History<Step>.new()
+var last_changed: Version? = none
 var selected_id: Int? = none
 
 pub var screen = first_screen(@saved.value)
@@ -47,6 +52,8 @@ task finish_opening {
 
 // The layout in the middle of a drag, which is shown but not saved. Any other change drops it.
 pub var draft: Layout? = none
+
+live latest = Step { study: @saved.value, changed: @last_changed }
 
 pub live version = @screen.version
 pub live study = with_draft(@saved.value, @version, @draft)
@@ -65,7 +72,7 @@ pub live time_span = scales.time_span(max(cycle_time(@before), cycle_time(@after
 fn cycle_time(of: Outcome) -> Int { of.plan()?.cycle.time else 0 }
 
 // Until there's a proposal, today's cell may still be being entered.
-pub fn first_screen(of: Study) -> Screen {
+fn first_screen(of: Study) -> Screen {
   if of.after is none { :before } else { :after }
 }
 
@@ -89,25 +96,41 @@ pub fn select(id: Int?) { @selected_id = id }
 
 pub fn set_draft(new: Layout?) { @draft = new }
 
-pub fn set_study(new: Study) {
+fn save(new: Study, changed: Version?) {
   @draft = none
   if new == @saved.value { return }
   @is_opening = false
-  @history.record(@saved.value)
-  @saved.set(new)
+  @history.record(@latest)
+  restore(Step { study: new, changed })
 }
 
+fn restore(step: Step) {
+  @saved.set(step.study)
+  @last_changed = step.changed
+}
+
+pub fn replace_study(new: Study) {
+  save(new, none)
+  select(none)
+  show(first_screen(new))
+}
+
+pub fn keep_draft() { save(@study, @version) }
+
+pub fn reset_proposal() { save(Study { ..@saved.value, after: none }, :after) }
+
+// This is for what both layouts share.
 pub fn change(make_change: fn(edit Study)) {
   var new = copy @saved.value
   make_change(edit new)
-  set_study(new)
+  save(new, none)
 }
 
 // If the layout refuses the change, the person is told why.
 pub fn change_layout(make_change: fn(edit Layout) fails Refusal) {
   var new = @saved.value.layout(@version)
   make_change(edit new) catch refusal { return toasts.show(wording.refusal_text(refusal)) }
-  set_study(with_draft(@saved.value, @version, new))
+  save(with_draft(@saved.value, @version, new), @version)
 }
 
 pub fn change_piece(id: Int, changed: fn(Piece) -> Piece) {
@@ -116,14 +139,25 @@ pub fn change_piece(id: Int, changed: fn(Piece) -> Piece) {
 
 pub fn undo() {
   @draft = none
-  var value = copy @saved.value
-  if @history.undo(edit value) { @saved.set(value) }
+  var step = copy @latest
+  if not @history.undo(edit step) { return }
+  bring_into_sight(@last_changed)
+  restore(step)
 }
 
 pub fn redo() {
   @draft = none
-  var value = copy @saved.value
-  if @history.redo(edit value) { @saved.set(value) }
+  var step = copy @latest
+  if not @history.redo(edit step) { return }
+  bring_into_sight(step.changed)
+  restore(step)
+}
+
+// The sheet already shows both layouts.
+fn bring_into_sight(changed: Version?) {
+  if @screen != :sheet and changed is some(it) {
+    show(if it == :before { :before } else { :after })
+  }
 }
 
 // Another tab has saved the study, and an undo or a drop here would erase its work.

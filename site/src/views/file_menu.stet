@@ -31,7 +31,6 @@ pub view FileButtons() {
     <Icon name={icons.folder_open}/>"Open"
   </uploads.FileButton>
   <button class="ghost" on.click={download()}><Icon name={icons.download}/>"Download"</button>
-  <dialog.ConfirmDialog/>
 }
 
 // The text may be mended by hand, or open in the version of the page that wrote it.
@@ -77,7 +76,5 @@ action switch_to(new: Study) {
     if not await dialog.confirm("Replace this study?", detail: detail, accept: "Replace") { return }
   }
 
-  workspace.set_study(new)
-  workspace.select(none)
-  workspace.show(workspace.first_screen(new))
+  workspace.replace_study(new)
 }

@@ -47,6 +47,7 @@ test "a machine that grows is kept on the floor, and off its neighbors" {
   enter(tab, "Width, m", "5")
   expect tab.is_visible("Grinder would overlap Washer.") and tab.value("Width, m") == "1.00"
   tab.click("Reset to Before")
+  tab.click("Reset")
   expect place_of(tab, "Gauge") == "translate(550 530)"
 }
 

@@ -1,5 +1,6 @@
 // The buttons above the floor.
 import icons { Icon }
+import widgets/dialog
 import widgets/menus
 import ../rules/adding
 import ../rules/piece { Kind }
@@ -21,7 +22,7 @@ pub view Toolbar() {
         aria-label="Reset to Before"
         data-tip="Reset to Before"
         disabled={workspace.study.after is none}
-        on.click={workspace.change(it => it.after = none)}
+        on.click={reset()}
       >
         <Icon name={icons.history}/>
       </button>
@@ -34,4 +35,14 @@ fn add(kind: Kind) {
   id = adding.unused_id(workspace.study)
   workspace.change_layout(it => adding.add(edit it, id, kind))
   workspace.select(id)
+}
+
+// Undo brings the proposal back, but only until the page is closed, so it's worth asking.
+action reset() {
+  skip if running
+
+  detail = "After will be the same as Before again, and every change that you made in it will go."
+  if await dialog.confirm("Drop this proposal?", detail: detail, accept: "Reset") {
+    workspace.reset_proposal()
+  }
 }
