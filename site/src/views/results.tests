@@ -1,6 +1,8 @@
 import test_tabs { css }
 import ../helpers { attributes, enter, figures, open_triangle, open_with, triangle_study, verdict }
 import ../rules/fixtures { triangle, wall }
+import ../rules/layout { Layout }
+import ../rules/piece { Piece }
 import ../rules/plan { Gait }
 import ../rules/study { Study }
 
@@ -57,6 +59,28 @@ test "a loop that's cut shows the reason in place of any figures" {
   expect verdict(tab)[1]
     == "There's no way from Grinder to Washer. An aisle needs to be 60 cm wide."
   expect figures(tab).is_empty() and tab.count(css(".walking-loop")) == 0
+}
+
+// The gap is between the ends of two obstacles. It's 50 cm down, and `gap` across.
+fn slanted_gap(gap: Int) -> Study {
+  var before = Layout(600, 600)
+  before.put(Piece { ..triangle().pieces[0], x: 100, y: 40, depth: 60 })
+  before.put(Piece { ..triangle().pieces[2], x: 100, y: 480, depth: 60 })
+  before.put(wall(0, 200, 280, 20))
+  before.put(Piece { ..wall(280 + gap, 270, 320 - gap, 20), id: 10 })
+  Study { title: "Slant", before }
+}
+
+test "a gap of 71 cm on a slant is refused for its true reason" {
+  expect verdict(open_with(slanted_gap(50)))[1]
+    == "There's no way from Grinder to Gauge. An aisle needs to be 60 cm wide, measured straight across or down the floor, not on a slant."
+}
+
+test "a slanted gap that's 60 cm across is walked through" {
+  tab = open_with(slanted_gap(60))
+  tab.click("Sheet")
+  expect tab.texts(css("tbody span")).chunks(4).map(row => row.join(" | "))[1]
+    == "Length of the loop | 10.0 m | 10.0 m | no change"
 }
 
 test "both bars are drawn to the longer cycle" {
