@@ -1,5 +1,7 @@
-import ./fixtures { triangle, with_times }
-import ./plan { Gait }
+import ./fixtures { grinder, triangle, wall, with_times }
+import ./layout { Layout }
+import ./piece { Piece }
+import ./plan { Gait, Outcome }
 
 test metres {
   1204 => "12.0 m"
@@ -20,4 +22,50 @@ test "an operator who doesn't walk isn't told to walk less" {
   floor.remove(2)
   floor.remove(3)
   expect pace_advice(Plan.of(floor, Gait {})).starts_with("There's no walking left to cut.")
+}
+
+type Gap = Int where 0 <= it <= 90
+
+// Whether a gap between two corners is as wide as `needed`, measured in the way that a refusal
+// says.
+fn is_enough(across: Gap, down: Gap, needed: Int, refusal: Str) -> Bool {
+  if refusal.contains("measured straight across or down the floor") {
+    max(across, down) >= needed
+  } else {
+    across * across + down * down >= needed * needed
+  }
+}
+
+// Checks that the page refuses the floor just if the gap is too small by its own words.
+fn expect_true_reason(floor: Layout, across: Gap, down: Gap, needed: Int) {
+  match Outcome.of(floor, Gait {}) {
+    :planned(_) => expect max(across, down) >= needed
+    :stuck(problem) => {
+      refusal = problem_text(problem)
+      expect refusal.contains(" {needed} cm ") and not is_enough(across, down, needed, refusal)
+    }
+  }
+}
+
+test "an aisle between two corners is refused only for a reason that a tape bears out" (
+  across: Gap,
+  down: Gap,
+) {
+  var floor = Layout(600, 700)
+  floor.put(grinder(1, "A", 50))
+  floor.put(Piece { ..grinder(2, "B", 50), y: 500 })
+  floor.put(wall(0, 260, 280, 20))
+  floor.put(Piece { ..wall(280 + across, 280 + down, 320 - across, 20), id: 10 })
+  expect_true_reason(floor, across, down, 60)
+}
+
+test "a spot beside a corner is refused only for a reason that a tape bears out" (
+  across: Gap,
+  down: Gap,
+) {
+  // The operator stands at (190, 200).
+  var floor = Layout(600, 700)
+  floor.put(grinder(1, "A", 100))
+  floor.put(wall(190 + across / 2, 200 + down / 2, 50, 50))
+  expect_true_reason(floor, across / 2, down / 2, 30)
 }
