@@ -13,7 +13,6 @@ It's written in Stet, whose pages are experimental, and has been tried only in C
 
 The brief doesn't settle these. Each says what the page does today.
 
-1. **Should a slanted gap count by its real width?** The 30 cm margin has square corners, so a gap of up to 83 cm between two corners can be refused, with the words "An aisle needs to be 60 cm wide". Round corners would let it through, and change every loop's length a little.
 5. **Should a field be saved as it's typed in?** It's saved at Enter or on leaving it, so a reload loses that one entry. Saving sooner would keep half a number.
 6. **Are floors much over 10 m, or phones, expected?** The floor doesn't zoom. On a 30 m square, names are 3 pixels high on a laptop, which is too small to read.
 7. **Is a Japanese version wanted?** The page is in English. It takes Japanese names and full-width digits, but hasn't been seen with a Japanese font.
@@ -77,7 +76,8 @@ The brief leaves these open.
 
 - The cycle is the one that repeats once the cell has settled down. It finishes one part, and nothing breaks down or runs short.
 - Each station is visited once a cycle. Its machine starts when the hand work ends, and has to stop before the next hand work begins.
-- The operator walks in straight lines at one speed, so turning costs nothing. The floor's edge is a wall. The 30 cm margin has square corners, and an aisle needs 60 cm.
+- The operator walks in straight lines at one speed, so turning costs nothing. The floor's edge is a wall.
+- The 30 cm margin has square corners. So an aisle needs to be 60 cm wide, measured straight across or down the floor, and a gap of up to 83 cm on a slant between two corners can be refused. The 30 cm round a standing spot is measured in the same way.
 - The operator stands beside a side, so a spot that's past its end is at the end.
 - A layout with nowhere to stand, or no way through, gets an explanation and no figures.
 - If machines tie for slowest, they're all named and tagged, and the wait is at the first of them.

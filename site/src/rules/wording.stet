@@ -92,12 +92,14 @@ pub fn takt_verdict(cycle_time: Int, takt: Takt) -> Text {
   "Meets the takt time of {seconds(takt)}"
 }
 
+// The margins have square corners.
+const squarely = "measured straight across or down the floor, not on a slant"
+
 pub fn problem_text(problem: Problem) -> Text {
   match problem {
     :no_stations => "Add a grinder, a washer or a gauge to start the loop."
-    :cramped(station) => "There's no room to stand at {station.piece.name}. Its numbered spot needs 30 cm clear all round."
-    :no_way(from, to) =>
-      "There's no way from {from.piece.name} to {to.piece.name}. An aisle needs to be 60 cm wide."
+    :cramped(station) => "There's no room to stand at {station.piece.name}. Its numbered spot needs 30 cm clear all round, {squarely}."
+    :no_way(from, to) => "There's no way from {from.piece.name} to {to.piece.name}. An aisle needs to be 60 cm wide, {squarely}."
   }
 }
 

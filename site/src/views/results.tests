@@ -57,7 +57,7 @@ test "a loop that's cut shows the reason in place of any figures" {
   after.put(wall(390, 0, 20, 700))
   tab = open_with(Study { ..triangle_study(), after })
   expect verdict(tab)[1]
-    == "There's no way from Grinder to Washer. An aisle needs to be 60 cm wide."
+    == "There's no way from Grinder to Washer. An aisle needs to be 60 cm wide, measured straight across or down the floor, not on a slant."
   expect figures(tab).is_empty() and tab.count(css(".walking-loop")) == 0
 }
 
