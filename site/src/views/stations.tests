@@ -30,6 +30,12 @@ test "a time that makes no sense isn't kept" {
   expect figures(tab)[0] == "27.0 s" and tab.value("Hand time at Washer") == "4.0"
 }
 
+test "a time that isn't a number is refused with what the field takes" {
+  tab = open_triangle()
+  enter(tab, "Hand time at Washer", "abc")
+  expect tab.has_text(role(:alert), "Hand time at Washer: Enter from 0.1 to 3600 seconds.")
+}
+
 test "a time that's left half entered goes to the layout that it was typed in" {
   tab = open_triangle()
   tab.type("Hand time at Washer", "9")
