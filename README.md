@@ -13,7 +13,6 @@ It's written in Stet, whose pages are experimental, and has been tried only in C
 
 The brief doesn't settle these. Each says what the page does today.
 
-5. **Should a field be saved as it's typed in?** It's saved at Enter or on leaving it, so a reload loses that one entry. Saving sooner would keep half a number.
 6. **Are floors much over 10 m, or phones, expected?** The floor doesn't zoom. On a 30 m square, names are 3 pixels high on a laptop, which is too small to read.
 7. **Is a Japanese version wanted?** The page is in English. It takes Japanese names and full-width digits, but hasn't been seen with a Japanese font.
 
@@ -28,6 +27,8 @@ It opens with a made-up cell that grinds bearing rings. **New** gives you an emp
 After follows Before until you change it. From then on it's a proposal, with its own places, times and order, until you reset it. The page opens in After if there's a proposal, and otherwise in Before. Walking speed, step length, shift and takt time belong to both. Something that was forgotten can be added to each layout, and is compared as one thing if it has the same kind and name.
 
 **Reset to Before** asks first, and can be undone. When Undo or Redo reverses or repeats a change to one layout, the page shows that layout. It stays put on the Sheet, and for a shared setting or a replaced study.
+
+An entry is saved at Enter or on leaving its field, so a reload loses one that's still being typed. A field that refuses an entry says what it takes.
 
 With a keyboard, Tab goes from piece to piece, Enter selects one, and the arrow keys move it. To take it past something that's in the way, type its left or top edge.
 

@@ -10,6 +10,7 @@ import ./state/player
 import ./state/workspace
 import ./views/advice { Advice }
 import ./views/combination { CombinationChart, CombinationKey, MissingChart }
+import ./views/entry { Refusals }
 import ./views/file_menu { FileButtons, UnreadableStudy }
 import ./views/floor { Floor }
 import ./views/help { HelpButton }
@@ -35,6 +36,7 @@ view Page() {
       </tabs.Panel>
     </main>
     <dialog.ConfirmDialog/>
+    <Refusals/>
     <toasts.ToastList/>
     <tooltips.Tooltips/>
   </div>

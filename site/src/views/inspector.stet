@@ -1,11 +1,15 @@
 // The selected piece's name, size, place and standing spot.
 import icons { Icon }
-import ../rules/piece { Piece, Side, Stand }
+import ../rules/piece { Piece, Side, Stand, max_name_length }
 import ../state/commands
 import ../state/workspace
+import ./entry { Entry, LabeledEntry }
 
-type SizeMetres = Decimal(2) where 0.1 <= it <= 30.0, "Enter from 0.1 to 30 metres."
-type OffsetMetres = Decimal(2) where 0.0 <= it <= 30.0, "Enter from 0 to 30 metres."
+type SizeMetres = Decimal(2) where 0.1 <= it <= 30.0
+const size_rule = "Enter from 0.1 to 30 metres. Use up to two decimal places."
+
+type OffsetMetres = Decimal(2) where 0.0 <= it <= 30.0
+const offset_rule = "Enter from 0 to 30 metres. Use up to two decimal places."
 
 table side_label(side: Side) -> Str {
   :north => "Above"
@@ -18,24 +22,27 @@ pub view Inspector(shown: Piece) {
   <section class="panel fields" aria-label="Selected">
     <label class="whole">
       "Name"
-      <input value={shown.name} on.change={change(shown.id, it => Piece { ..it, name: value })}/>
-    </label>
-    <label>
-      "Width, m"
-      <input
-        inputmode="decimal"
-        value={SizeMetres.units(shown.width)}
-        on.change={change(shown.id, it => Piece { ..it, width: value.units })}
+      <Entry
+        label="Name"
+        takes="Enter 1 to {max_name_length} characters."
+        value={shown.name}
+        on.change={change(shown.id, it => Piece { ..it, name: value })}
       />
     </label>
-    <label>
-      "Depth, m"
-      <input
-        inputmode="decimal"
-        value={SizeMetres.units(shown.depth)}
-        on.change={change(shown.id, it => Piece { ..it, depth: value.units })}
-      />
-    </label>
+    <LabeledEntry
+      label="Width, m"
+      takes={size_rule}
+      inputmode="decimal"
+      value={SizeMetres.units(shown.width)}
+      on.change={change(shown.id, it => Piece { ..it, width: value.units })}
+    />
+    <LabeledEntry
+      label="Depth, m"
+      takes={size_rule}
+      inputmode="decimal"
+      value={SizeMetres.units(shown.depth)}
+      on.change={change(shown.id, it => Piece { ..it, depth: value.units })}
+    />
     <PlaceFields shown={shown}/>
     if shown.job is some(job) { <StandFields shown={shown} stand={job.stand}/> }
     <button on.click={commands.run(:turn)}><Icon name={icons.rotate_cw}/>"Turn"</button>
@@ -45,22 +52,20 @@ pub view Inspector(shown: Piece) {
 
 // The arrow keys stop at whatever is in the way, so these are the keyboard's way past it.
 view PlaceFields(shown: Piece) {
-  <label>
-    "Left edge, m"
-    <input
-      inputmode="decimal"
-      value={OffsetMetres.units(shown.x)}
-      on.change={change(shown.id, it => Piece { ..it, x: value.units })}
-    />
-  </label>
-  <label>
-    "Top edge, m"
-    <input
-      inputmode="decimal"
-      value={OffsetMetres.units(shown.y)}
-      on.change={change(shown.id, it => Piece { ..it, y: value.units })}
-    />
-  </label>
+  <LabeledEntry
+    label="Left edge, m"
+    takes={offset_rule}
+    inputmode="decimal"
+    value={OffsetMetres.units(shown.x)}
+    on.change={change(shown.id, it => Piece { ..it, x: value.units })}
+  />
+  <LabeledEntry
+    label="Top edge, m"
+    takes={offset_rule}
+    inputmode="decimal"
+    value={OffsetMetres.units(shown.y)}
+    on.change={change(shown.id, it => Piece { ..it, y: value.units })}
+  />
 }
 
 view StandFields(shown: Piece, stand: Stand) {
@@ -76,14 +81,13 @@ view StandFields(shown: Piece, stand: Stand) {
       for side in Side.all { <option value={side.name}>{side_label(side)}</option> }
     </select>
   </label>
-  <label>
-    if stand.side is :north | :south { "From its left, m" } else { "From its top, m" }
-    <input
-      inputmode="decimal"
-      value={OffsetMetres.units(shown.within_side(stand).along)}
-      on.change={change(shown.id, it => it.with_stand(Stand { ..stand, along: value.units }))}
-    />
-  </label>
+  <LabeledEntry
+    label={if stand.side is :north | :south { "From its left, m" } else { "From its top, m" }}
+    takes={offset_rule}
+    inputmode="decimal"
+    value={OffsetMetres.units(shown.within_side(stand).along)}
+    on.change={change(shown.id, it => it.with_stand(Stand { ..stand, along: value.units }))}
+  />
 }
 
 fn change(id: Int, changed: fn(Piece) -> Piece) {

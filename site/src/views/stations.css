@@ -26,4 +26,4 @@ header small { text-align: end; color: var(--muted-foreground) }
   text-align: center;
 }
 
-input { width: 100%; min-width: 0; padding-inline: 0.3rem; text-align: end }
+.station :global(input) { width: 100%; min-width: 0; padding-inline: 0.3rem; text-align: end }

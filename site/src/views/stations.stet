@@ -3,9 +3,13 @@ import extra/sortable { Sortable }
 import ../rules/piece { Job, Piece }
 import ../rules/plan { Station, stations_of }
 import ../state/workspace
+import ./entry { Entry }
 
-type HandSeconds = Decimal(1) where 0.1 <= it <= 3600.0, "Enter from 0.1 to 3600 seconds."
-type RunSeconds = Decimal(1) where 0.0 <= it <= 3600.0, "Enter from 0 to 3600 seconds."
+type HandSeconds = Decimal(1) where 0.1 <= it <= 3600.0
+const hand_rule = "Enter from 0.1 to 3600 seconds. Use up to one decimal place."
+
+type RunSeconds = Decimal(1) where 0.0 <= it <= 3600.0
+const run_rule = "Enter from 0 to 3600 seconds. Use up to one decimal place."
 
 pub view Stations() {
   live stations = stations_of(workspace.layout)
@@ -51,15 +55,17 @@ view StationRow(station: Station, number: Int) {
       <b>"{number} "</b>
       <span>{name}</span>
     </button>
-    <input
+    <Entry
+      label="Hand time at {name}"
+      takes={hand_rule}
       inputmode="decimal"
-      aria-label="Hand time at {name}"
       value={HandSeconds.units(station.job.hand)}
       on.change={change_job(id, job => Job { ..job, hand: value.units })}
     />
-    <input
+    <Entry
+      label="Running time at {name}"
+      takes={run_rule}
       inputmode="decimal"
-      aria-label="Running time at {name}"
       value={RunSeconds.units(station.job.run)}
       on.change={change_job(id, job => Job { ..job, run: value.units })}
     />
