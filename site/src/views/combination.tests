@@ -1,4 +1,4 @@
-import test_tabs { BrowserTab, css }
+import test_tabs { BoundingBox, BrowserTab, css, open_tab }
 import ../helpers { enter, open_triangle }
 
 with test_tabs
@@ -33,4 +33,18 @@ test "the chart puts work, walking, waiting and running where they happen" {
   // Before is drawn to the same scale.
   tab.click("Before")
   expect tab.attribute(css(".cycle-line line"), "x1") == "54%"
+}
+
+fn expect_clear_labels(tab: BrowserTab, chart: Str) {
+  for (label, other) in [("cycle", "takt"), ("takt", "cycle")] {
+    words = tab.bounding_box(css("{chart} .{label}-line text"))
+    line = tab.bounding_box(css("{chart} .{other}-line line"))
+
+    // A line's box has no width.
+    expect not words.overlaps(BoundingBox { ..line, x: line.x - 0.5, width: line.width + 1.0 })
+  }
+}
+
+test "the example's takt line doesn't run through its cycle's label" {
+  expect_clear_labels(open_tab("/"), ".chart")
 }
