@@ -1,5 +1,7 @@
 import test_tabs { BoundingBox, BrowserTab, css, open_tab }
-import ../helpers { enter, open_triangle }
+import ../helpers { enter, open_triangle, open_with, triangle_study }
+import ../rules/fixtures { triangle, with_times }
+import ../rules/study { Study }
 
 with test_tabs
 
@@ -47,4 +49,20 @@ fn expect_clear_labels(tab: BrowserTab, chart: Str) {
 
 test "the example's takt line doesn't run through its cycle's label" {
   expect_clear_labels(open_tab("/"), ".chart")
+}
+
+test "each label is clear of the other's line, wherever the takt time falls" {
+  set_time_limit(120s)
+
+  // The cycle is 27 s in Before, and 30 s in After.
+  after = with_times(triangle(), 2, 40, 260)
+  tab = open_with(Study {
+    ..triangle_study(),
+    after,
+    takt: each(1, 250, 269, 270, 271, 285, 300, 320, 540),
+  })
+
+  expect_clear_labels(tab, ".chart")
+  tab.click("Sheet")
+  for half in [".is-before", ".is-after"] { expect_clear_labels(tab, half) }
 }
