@@ -10,6 +10,7 @@ const row_size = 22
 // `span` is the time that fills the width.
 pub view CombinationChart(plan: Plan, span: Int, takt: Int?, now: F64? = none) {
   count = plan.legs.size
+  is_takt_first = takt is some(due) and due < plan.cycle.time
 
   <div class="combination" style.--row="{row_size}px">
     <ol>
@@ -35,9 +36,21 @@ pub view CombinationChart(plan: Plan, span: Int, takt: Int?, now: F64? = none) {
         }
       </g>
       if takt is some(time) and time <= span {
-        <Marker class="takt-line" label="Takt" time={time} span={span} lift={17}/>
+        <Marker
+          class="takt-line"
+          label="Takt"
+          time={time}
+          span={span}
+          is_raised={not is_takt_first}
+        />
       }
-      <Marker class="cycle-line" label="Cycle" time={plan.cycle.time} span={span} lift={4}/>
+      <Marker
+        class="cycle-line"
+        label="Cycle"
+        time={plan.cycle.time}
+        span={span}
+        is_raised={is_takt_first}
+      />
       if now is some(moment) {
         x = across(moment.to_int_clamped(0, span), span)
         <line class="playhead" x1={x} x2={x} y2="100%"/>
@@ -89,7 +102,10 @@ view Axis(span: Int) {
   </g>
 }
 
-view Marker(label: Str, time: Int, span: Int, lift: Int, ...g) {
+// A label is to the left of its line, so the later one is raised to pass over the earlier's line.
+view Marker(label: Str, time: Int, span: Int, is_raised: Bool, ...g) {
+  lift = if is_raised { 17 } else { 4 }
+
   <g class="marker" ...>
     <line x1={across(time, span)} x2={across(time, span)} y1={-lift - 9} y2="100%"/>
     <text x={across(time, span)} dx="-4" y={-lift}>"{label} {seconds(time)}"</text>
