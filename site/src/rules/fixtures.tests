@@ -38,6 +38,13 @@ pub fn closer_twins() -> Layout {
   floor
 }
 
+// The loop is 20.3 m along the row, and the same back.
+pub fn line_of_eight(width: Int, depth: Int) -> Layout {
+  var floor = Layout(width, depth)
+  for i in 0..8 { floor.put(grinder(i, "Grinder {i + 1}", 60 + 290 * i)) }
+  floor
+}
+
 pub fn wall(x: Int, y: Int, width: Int, depth: Int) -> Piece {
   Piece { id: 9, kind: :obstacle, name: "Wall", x, y, width, depth }
 }

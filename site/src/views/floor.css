@@ -13,14 +13,14 @@ svg {
 .movable:active { cursor: grabbing }
 .movable:hover { --outline-width: 3.5 }
 .movable[aria-pressed="true"], .movable:focus-visible { --outline: var(--foreground); --outline-width: 4 }
-.movable[aria-pressed="false"]:focus-visible { --outline-dashes: 10 6 }
+.movable[aria-pressed="false"]:focus-visible { --outline-dashes: calc(10px * var(--zoom)) calc(6px * var(--zoom)) }
 .blocked { --spot: var(--wait); --outline: var(--wait) }
 
 .refused {
   fill: var(--wait);
   fill-opacity: 0.15;
   stroke: var(--wait);
-  stroke-width: 3;
+  stroke-width: calc(3px * var(--zoom));
   stroke-dasharray: 8 6;
   pointer-events: none;
 }

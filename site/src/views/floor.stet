@@ -1,6 +1,7 @@
 // The floor that's being worked on.
 import widgets/shortcuts
 import ../rules/geometry { Rect }
+import ../rules/marks
 import ../rules/plan { stations_of }
 import ../state/commands
 import ../state/dragging
@@ -10,6 +11,8 @@ import ./advice { BetterPlaces }
 import ./floor_parts { Grid, OldPlaces, PaceTags, PieceShape, Spot, WalkingLoop }
 import ./playback { Scene }
 
+live zoom = marks.magnification(workspace.layout.width, workspace.layout.depth)
+
 pub view Floor() {
   var listener = shortcuts.Listener()
   layout = workspace.layout
@@ -18,6 +21,7 @@ pub view Floor() {
     id="floor"
     viewBox="0 0 {layout.width} {layout.depth}"
     style.--shape={F64(layout.width) / F64(layout.depth)}
+    style.--zoom={@zoom}
     role="group"
     tabindex="-1"
     aria-label="Floor plan"
@@ -83,6 +87,7 @@ view Spots() {
       <Spot
         station={station}
         number={i + 1}
+        zoom={@zoom}
         class="movable"
         class.blocked={workspace.outcome is :stuck(problem) and problem.is_about(station)}
         on.pointerdown={dragging.begin(station.piece.id, :spot, event)}

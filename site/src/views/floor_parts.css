@@ -5,7 +5,7 @@
 .body {
   fill: color-mix(in oklab, var(--kind) 20%, var(--card));
   stroke: var(--outline, var(--kind));
-  stroke-width: var(--outline-width, 2);
+  stroke-width: calc(var(--outline-width, 2) * 1px * var(--zoom));
   stroke-dasharray: var(--outline-dashes, none);
 }
 
@@ -36,7 +36,7 @@
 
 .spot text {
   fill: var(--card);
-  font-size: 18px;
+  font-size: 20px;
   font-weight: 700;
   text-anchor: middle;
   dominant-baseline: central;
@@ -45,15 +45,16 @@
 .walking-loop { pointer-events: none }
 .footprint { fill: var(--walk) }
 
+/* The line gets stronger as the footprints get too small to show the way. */
 polyline {
   fill: none;
   stroke: var(--walk);
-  stroke-width: 2;
+  stroke-width: calc(6px * var(--zoom) - 4px);
   stroke-linejoin: round;
-  opacity: 0.6;
+  opacity: calc(0.6 * var(--zoom));
 }
 
-.old-place { fill: none; stroke: var(--kind); stroke-width: 1.5; stroke-dasharray: 6 6; opacity: 0.6; pointer-events: none }
+.old-place { fill: none; stroke: var(--kind); stroke-width: calc(1.5px * var(--zoom)); stroke-dasharray: calc(6px * var(--zoom)); opacity: 0.6; pointer-events: none }
 .old-place line { stroke-dasharray: 1 7; stroke-linecap: round; stroke-width: 2 }
 
 .pace-tag { fill: var(--wait); pointer-events: none }

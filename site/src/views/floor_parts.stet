@@ -1,4 +1,5 @@
-// The parts of a floor plan, which is drawn in centimetres.
+// The parts of a floor plan, which is drawn in centimetres. `zoom`, and `--zoom` in the styles, is
+// how much its marks are enlarged by.
 import icons { Icon }
 import ../rules/geometry { Point }
 import ../rules/layout { Layout }
@@ -75,13 +76,15 @@ pub view PaceTags(plan: Plan) {
 }
 
 // Where the operator stands, with the station's place in the order.
-pub view Spot(station: Station, number: Int, ...g) {
+pub view Spot(station: Station, number: Int, zoom: F64, ...g) {
   at = station.spot()
 
   <g class="spot" transform="translate({at.x} {at.y})" ...>
     <circle class="reach" r="28"/>
-    <circle r="17"/>
-    <text>{number}</text>
+    <g class="numeral" transform="scale({zoom})">
+      <circle r="17"/>
+      <text>{number}</text>
+    </g>
   </g>
 }
 

@@ -3,6 +3,7 @@ import icons { Icon }
 import extra/data_table
 import ../rules/changes
 import ../rules/comparison { Comparison, Measure }
+import ../rules/marks
 import ../rules/plan { Outcome, stations_of }
 import ../rules/study { Version }
 import ../rules/wording
@@ -65,10 +66,13 @@ view Half(version: Version, outcome: Outcome) {
 // Both floors are drawn to one scale.
 view Drawing(version: Version, outcome: Outcome) {
   (before, after) = (workspace.study.before, workspace.study.layout(:after))
+  (width, depth) = (max(before.width, after.width), max(before.depth, after.depth))
+  zoom = marks.magnification(width, depth)
   layout = workspace.study.layout(version)
 
   <svg
-    viewBox="0 0 {max(before.width, after.width)} {max(before.depth, after.depth)}"
+    viewBox="0 0 {width} {depth}"
+    style.--zoom={zoom}
     role="img"
     aria-label="Floor plan, {version.label}"
   >
@@ -79,7 +83,7 @@ view Drawing(version: Version, outcome: Outcome) {
       <WalkingLoop plan={found}/>
       <PaceTags plan={found}/>
     }
-    for i, station in stations_of(layout) key i { <Spot station={station} number={i + 1}/> }
+    for i, station in stations_of(layout) key i { <Spot station={station} number={i + 1} zoom={zoom}/> }
   </svg>
 }
 
