@@ -1,6 +1,7 @@
 // A floor of any size can be read in a window of 1440 by 900.
 import test_tabs { BrowserTab, css }
 import ./helpers { come_back_to }
+import ./rules/example
 import ./rules/fixtures { grinder, line_of_eight }
 import ./rules/layout { Layout }
 import ./rules/study { Study }
@@ -46,4 +47,20 @@ test "a number is readable on a floor of any shape, and beside a larger one on t
   expect_readable_numbers(tab, 1)
   tab.click("Sheet")
   expect_readable_numbers(tab, 2)
+}
+
+test "no number hides another when a tight cell stands on the largest floor" {
+  var floor = example.finished().layout(:after)
+  floor.resize(3000, 3000)
+  tab = open_floor(floor)
+  for screen in ["Before", "Sheet"] {
+    tab.click(screen)
+    discs = tab.bounding_boxes(css(".spot g circle"))
+    for i, disc in discs {
+      for other in discs[..i] {
+        (across, down) = (disc.x - other.x, disc.y - other.y)
+        expect (across * across + down * down).sqrt() >= disc.width
+      }
+    }
+  }
 }

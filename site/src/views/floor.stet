@@ -8,7 +8,7 @@ import ../state/dragging
 import ../state/player
 import ../state/workspace
 import ./advice { BetterPlaces }
-import ./floor_parts { Grid, OldPlaces, PaceTags, PieceShape, Spot, WalkingLoop }
+import ./floor_parts { Grid, OldPlaces, PaceTags, PieceShape, Spot, WalkingLoop, number_places }
 import ./playback { Scene }
 
 live zoom = marks.magnification(workspace.layout.width, workspace.layout.depth)
@@ -82,11 +82,14 @@ view Pieces() {
 }
 
 view Spots() {
+  places = number_places(workspace.layout, @zoom)
+
   <g class="spots">
     for i, station in stations_of(workspace.layout) key station.piece.id {
       <Spot
         station={station}
         number={i + 1}
+        place={places[i]}
         zoom={@zoom}
         class="movable"
         class.blocked={workspace.outcome is :stuck(problem) and problem.is_about(station)}

@@ -3,6 +3,7 @@
 import icons { Icon }
 import ../rules/geometry { Point }
 import ../rules/layout { Layout }
+import ../rules/marks
 import ../rules/motion
 import ../rules/piece { Kind, Piece }
 import ../rules/plan { Plan, Station }
@@ -75,13 +76,20 @@ pub view PaceTags(plan: Plan) {
   }
 }
 
-// Where the operator stands, with the station's place in the order.
-pub view Spot(station: Station, number: Int, zoom: F64, ...g) {
+// This includes its border, and a little room outside that.
+const number_radius = 20.0
+
+pub fn number_places(layout: Layout, zoom: F64) -> List<Point> {
+  marks.number_places(layout, (number_radius * zoom).round().to_int() else panic("it's finite"))
+}
+
+// Where the operator stands, with the station's place in the order, which is drawn at `place`.
+pub view Spot(station: Station, number: Int, place: Point, zoom: F64, ...g) {
   at = station.spot()
 
   <g class="spot" transform="translate({at.x} {at.y})" ...>
     <circle class="reach" r="28"/>
-    <g class="numeral" transform="scale({zoom})">
+    <g transform="translate({place.x - at.x} {place.y - at.y}) scale({zoom})">
       <circle r="17"/>
       <text>{number}</text>
     </g>

@@ -9,7 +9,7 @@ import ../rules/study { Version }
 import ../rules/wording
 import ../state/workspace
 import ./combination { CombinationChart, CombinationKey }
-import ./floor_parts { Grid, OldPlaces, PaceTags, PieceShape, Spot, WalkingLoop }
+import ./floor_parts { Grid, OldPlaces, PaceTags, PieceShape, Spot, WalkingLoop, number_places }
 import ./time_bar { TimeBar }
 
 live proposal = workspace.study.layout(:after).matched_to(workspace.study.before)
@@ -69,6 +69,7 @@ view Drawing(version: Version, outcome: Outcome) {
   (width, depth) = (max(before.width, after.width), max(before.depth, after.depth))
   zoom = marks.magnification(width, depth)
   layout = workspace.study.layout(version)
+  places = number_places(layout, zoom)
 
   <svg
     viewBox="0 0 {width} {depth}"
@@ -83,7 +84,7 @@ view Drawing(version: Version, outcome: Outcome) {
       <WalkingLoop plan={found}/>
       <PaceTags plan={found}/>
     }
-    for i, station in stations_of(layout) key i { <Spot station={station} number={i + 1} zoom={zoom}/> }
+    for i, station in stations_of(layout) key i { <Spot station={station} number={i + 1} place={places[i]} zoom={zoom}/> }
   </svg>
 }
 
