@@ -30,6 +30,9 @@ main :global([role="tabpanel"]) { margin: 0; padding: 0 }
 .inputs { grid-area: inputs; display: grid; gap: var(--gutter) }
 .tools { margin-inline-start: auto; gap: 0.25rem }
 
+/* A piece's name mustn't get between the pointer and what it covers. */
+main:has(:global(#floor):hover) ~ :global(.tip) { pointer-events: none }
+
 @media (max-width: 76rem) {
   .editor {
     grid-template:

@@ -38,7 +38,7 @@ view Page() {
     <dialog.ConfirmDialog/>
     <Refusals/>
     <toasts.ToastList/>
-    <tooltips.Tooltips/>
+    <tooltips.Tooltips popup_class="tip"/>
   </div>
 }
 

@@ -1,9 +1,10 @@
 // A floor of any size can be read in a window of 1440 by 900.
-import test_tabs { BrowserTab, css }
-import ./helpers { come_back_to }
+import test_tabs { BrowserTab, css, role, wait }
+import ./helpers { come_back_to, place_of, tab_to }
 import ./rules/example
-import ./rules/fixtures { grinder, line_of_eight }
+import ./rules/fixtures { grinder, line_of_eight, wall }
 import ./rules/layout { Layout }
+import ./rules/piece { Piece }
 import ./rules/study { Study }
 
 with test_tabs
@@ -63,4 +64,51 @@ test "no number hides another when a tight cell stands on the largest floor" {
       }
     }
   }
+}
+
+test "every name can be read on the floor, by mouse and by keyboard" {
+  set_time_limit(180s)
+  (width, depth) = each((2400, 500), (3000, 3000))
+  var floor = line_of_eight(width, depth)
+
+  // It's a speck, and just beside the first number.
+  floor.put(Piece { ..wall(145, 230, 10, 10), name: "Air line for the first three grinders" })
+  tab = open_floor(floor)
+  for it in floor.pieces {
+    tab.point_at(css("#floor"), F64(it.center().x), F64(it.center().y))
+    wait(500ms)
+    expect tab.texts(role(:tooltip)) == ["{it.name}"]
+  }
+
+  tab.hover(css("h1"))
+  for it in floor.pieces {
+    expect tab_to(tab, "{it.name} on the floor")
+    wait(500ms)
+    expect tab.texts(role(:tooltip)) == ["{it.name}"]
+  }
+}
+
+test "a name that's showing doesn't get in the way of a drag, or of Escape" {
+  var floor = line_of_eight(3000, 3000)
+  floor.put(wall(100, 330, 100, 60))
+  tab = open_floor(floor)
+  tab.point_at(css("#floor"), 150.0, 360.0)
+  wait(1s)
+  expect tab.bounding_box(role(:tooltip)).overlaps(tab.bounding_box(css(".spot", text: "1")))
+  tab.point_at(css("#floor"), 150.0, 240.0)
+  tab.pointer_down()
+  tab.point_at(css("#floor"), 290.0, 140.0)
+  tab.pointer_up()
+
+  // The number was taken 40 cm below its middle, so it's let go at (290, 100), beside the right
+  // side.
+  expect tab.attribute(css(".spot", text: "1"), "transform") == "translate(270 100)"
+
+  tab.point_at(css("#floor"), 730.0, 80.0)
+  tab.pointer_down()
+  tab.point_at(css("#floor"), 730.0, 880.0)
+  wait(1s)
+  expect place_of(tab, "Grinder 3") == "translate(640 840)"
+  tab.press("escape")
+  expect place_of(tab, "Grinder 3") == "translate(640 40)"
 }

@@ -65,10 +65,13 @@ view Pieces() {
     for it in workspace.layout.pieces {
       <PieceShape
         shown={it}
+        zoom={@zoom}
         class="movable"
         role="button"
         tabindex="0"
         aria-label="{it.name} on the floor"
+        data-tip={if dragging.is_active { none } else { some(it.name) }}
+        data-tip-side={if it.job?.stand.side == :north { "bottom" } else { "top" }}
         aria-pressed={it.id == workspace.selected?.id}
         on.click={workspace.select(it.id)}
         on.keydown={press(it.id, event)}

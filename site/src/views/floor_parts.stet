@@ -35,8 +35,13 @@ pub view KindIcon(kind: Kind) {
   }
 }
 
-pub view PieceShape(shown: Piece, ...g) {
+pub view PieceShape(shown: Piece, zoom: F64, ...g) {
+  // However thin a piece is, there's enough of it to point at.
+  (width, depth) = (F64(shown.width), F64(shown.depth))
+  (across, down) = (max(width, 10.0 * zoom), max(depth, 10.0 * zoom))
+
   <g class="piece kind-{shown.kind.name}" transform="translate({shown.x} {shown.y})" ...>
+    <rect x={(width - across) / 2.0} y={(depth - down) / 2.0} width={across} height={down} fill="transparent"/>
     <rect class="body" width={shown.width} height={shown.depth} rx="7"/>
     <foreignObject width={shown.width} height={shown.depth}>
       <div class="nameplate" class.tight={min(shown.width, shown.depth) < 100}>

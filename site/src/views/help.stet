@@ -37,6 +37,7 @@ view Help(on.close) {
         "A machine starts running when the hand work there ends. If it's still running when the "
         "operator comes round again, they wait, and a shorter walk only makes that wait longer."
       </p>
+      <p>"To read a name that's too small on the floor, point at the thing, or Tab to it."</p>
       <p>"The takt time is optional. It's the cycle that would just keep up with orders."</p>
       <h3>"Keys"</h3>
       <p>"Tab goes from one thing on the floor to the next, and Enter selects it."</p>

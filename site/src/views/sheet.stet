@@ -79,7 +79,7 @@ view Drawing(version: Version, outcome: Outcome) {
   >
     <Grid layout={layout}/>
     <OldPlaces before={before} now={layout}/>
-    for it in layout.pieces { <PieceShape shown={it}/> }
+    for it in layout.pieces { <PieceShape shown={it} zoom={zoom}/> }
     if outcome is :planned(found) {
       <WalkingLoop plan={found}/>
       <PaceTags plan={found}/>
