@@ -30,7 +30,7 @@ After follows Before until you change it. From then on it's a proposal, with its
 
 An entry is saved at Enter or on leaving its field, so a reload loses one that's still being typed. A field that refuses an entry says what it takes.
 
-On a large floor, the stations' numbers and the loop are drawn larger to match. In a window of 1440 by 900, the numbers are in type of at least 10 pixels, in the editor and on the sheet. A number that would hide another, or the middle of a piece, is drawn beside its spot. Names aren't enlarged: in the editor, point at a piece or Tab to it, and its name appears beside it.
+On a large floor, the stations' numbers and the loop are drawn larger to match. In a window of 1440 by 900, the numbers are in type of at least 10 pixels, in the editor and on the sheet. A number that would hide another, or the middle of a piece, is drawn beside its spot, with a line to it. Names aren't enlarged: in the editor, point at a piece or Tab to it, and its name appears beside it.
 
 With a keyboard, Tab goes from piece to piece, Enter selects one, and the arrow keys move it. To take it past something that's in the way, type its left or top edge.
 

@@ -29,6 +29,7 @@ test "a line of eight machines has readable numbers, and the same loop on any fl
   tab = open_floor(line_of_eight(width, depth))
   expect tab.texts(css(".spot")) == ["1", "2", "3", "4", "5", "6", "7", "8"]
   expect_readable_numbers(tab, 8)
+  expect tab.count(css("#floor .leader")) == 0
   tab.click("Sheet")
   expect_readable_numbers(tab, 16)
   expect tab.texts(css("tbody span")).chunks(4).map(row => row.join(" | "))[1]
@@ -56,6 +57,7 @@ test "no number hides another when a tight cell stands on the largest floor" {
   tab = open_floor(floor)
   for screen in ["Before", "Sheet"] {
     tab.click(screen)
+    expect tab.count(css(":is(#floor, .half) .leader")) > 0
     discs = tab.bounding_boxes(css(".spot g circle"))
     for i, disc in discs {
       for other in discs[..i] {

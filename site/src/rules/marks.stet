@@ -62,7 +62,7 @@ fn is_clear(place: Point, numbers: [Point], floor: Layout, radius: Int) -> Bool 
     and floor.pieces.all(it => are_apart(place, it.center(), radius))
 }
 
-// Searches ever larger squares round the spot, and prefers a place that's on the floor. It leaves
+// Searches ever larger squares round the spot, and goes off the floor only if it's full. It leaves
 // room at the later stations' spots.
 fn clear_place_near(
   spot: Point,
@@ -86,8 +86,9 @@ fn clear_place_near(
     }
 
     best = square
+      .filter(it => bounds.holds(it) or reach > max(floor.width, floor.depth))
       .filter(it => is_clear(it, numbers, floor, radius) and is_clear(it, later, floor, radius))
-      .min_by(it => (not bounds.holds(it), (it.x - spot.x).abs() + (it.y - spot.y).abs()))
+      .min_by(it => it.distance_to(spot))
     if best is some(place) { return place }
   }
 }

@@ -1,6 +1,7 @@
 import random
 import ./fixtures { grinder, line_of_eight, twins }
 import ./geometry { Point }
+import ./layout { Layout }
 import ./piece { Piece, Stand }
 import ./plan { stations_of }
 import ./random_cells { any_cell }
@@ -24,4 +25,19 @@ test "a number stays near its spot, and the search for a place ends" (seed: u32)
   for i, station in stations_of(floor) {
     expect places[i].distance_to(station.spot()) <= 6.0 * F64(radius)
   }
+}
+
+// Forty specks of stations in a corner.
+fn crowd(width: Int, depth: Int, gap: Int) -> Layout {
+  var floor = Layout(width, depth)
+  for i in 0..40 {
+    floor.put(Piece { ..grinder(i, "No. {i}", i % 8 * gap), y: i / 8 * gap, width: 10, depth: 10 })
+  }
+
+  floor
+}
+
+test "a crowd's numbers stay on the floor, unless that's full" {
+  expect number_places(crowd(3000, 3000, 80), 77).all(it => it.x >= 0 and it.y >= 0)
+  expect number_places(crowd(200, 200, 25), 20).size == 40
 }

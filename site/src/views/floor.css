@@ -3,7 +3,8 @@ svg {
   display: block;
   width: min(100%, max(54vh, 22rem) * var(--shape));
   margin-inline: auto;
-  outline: 2px solid var(--floor-line);
+  outline: none;
+  box-shadow: 0 0 0 2px var(--floor-line);
   border-radius: 2px;
   user-select: none;
   overflow: visible;

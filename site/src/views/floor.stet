@@ -8,7 +8,7 @@ import ../state/dragging
 import ../state/player
 import ../state/workspace
 import ./advice { BetterPlaces }
-import ./floor_parts { Grid, OldPlaces, PaceTags, PieceShape, Spot, WalkingLoop, number_places }
+import ./floor_parts { Grid, Leaders, OldPlaces, PaceTags, PieceShape, Spot, WalkingLoop, number_places }
 import ./playback { Scene }
 
 live zoom = marks.magnification(workspace.layout.width, workspace.layout.depth)
@@ -88,6 +88,7 @@ view Spots() {
   places = number_places(workspace.layout, @zoom)
 
   <g class="spots">
+    <Leaders layout={workspace.layout} places={places}/>
     for i, station in stations_of(workspace.layout) key station.piece.id {
       <Spot
         station={station}

@@ -31,6 +31,7 @@
 .nameplate :global(svg) { flex: none; width: 2em; height: 2em; color: var(--kind); stroke-width: 1.5 }
 .kind-obstacle .nameplate { font-weight: 400 }
 
+.leader { stroke: var(--work); stroke-width: calc(2px * var(--zoom)); stroke-linecap: round; pointer-events: none }
 .spot circle { fill: var(--spot, var(--work)); stroke: var(--floor); stroke-width: 3 }
 .spot .reach { fill-opacity: 0.12; stroke: var(--outline, none) }
 

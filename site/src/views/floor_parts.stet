@@ -6,7 +6,7 @@ import ../rules/layout { Layout }
 import ../rules/marks
 import ../rules/motion
 import ../rules/piece { Kind, Piece }
-import ../rules/plan { Plan, Station }
+import ../rules/plan { Plan, Station, stations_of }
 
 // Any more would be a smear, and slow to draw.
 const max_footprints = 300
@@ -86,6 +86,14 @@ const number_radius = 20.0
 
 pub fn number_places(layout: Layout, zoom: F64) -> List<Point> {
   marks.number_places(layout, (number_radius * zoom).round().to_int() else panic("it's finite"))
+}
+
+// A line to its spot from each number that has stepped aside.
+pub view Leaders(layout: Layout, places: [Point]) {
+  for i, station in stations_of(layout) key station.piece.id {
+    (at, place) = (station.spot(), places[i])
+    if place != at { <line class="leader" x1={at.x} y1={at.y} x2={place.x} y2={place.y}/> }
+  }
 }
 
 // Where the operator stands, with the station's place in the order, which is drawn at `place`.
