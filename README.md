@@ -2,19 +2,12 @@
 
 A page for laying out a machine cell that one operator tends. It turns their footsteps and waits into a cycle time, and shows whether moving a machine will raise output or only make them wait.
 
-It's written in Stet, whose pages are experimental, and has been tried only in Chromium. There's no server: the study is kept in the browser, and can be passed on as a file.
+It's written in Stet, whose pages are experimental, and has been tried only in Chromium. It's in English only, though it takes Japanese names and full-width digits. There's no server: the study is kept in the browser, and can be passed on as a file.
 
     stet run --watch    # serves the page, and needs Node 22.15 or later
     stet test           # runs the tests
     stet prove          # proves the claims
     stet release        # writes the site to site/dist
-
-## Questions for the owner
-
-The brief doesn't settle these. Each says what the page does today.
-
-6. **Are floors much over 10 m, or phones, expected?** The floor doesn't zoom. On a 30 m square, names are 3 pixels high on a laptop, which is too small to read.
-7. **Is a Japanese version wanted?** The page is in English. It takes Japanese names and full-width digits, but hasn't been seen with a Japanese font.
 
 ## Using it
 
@@ -57,6 +50,7 @@ These other proofs stop short, and tests take over.
 | The editor's heading, the sheet's bars and its finding name exactly those who set the pace: the operator first, and then the machines in the order of work. The finding says "still" or "now" by the rule below. | Who is named in the advice under the heading. |
 | The list of changes is empty only if the pieces, their spots and times, the order of work and the floor's size are the same. It's empty for two equal layouts. Pairing up pieces that were added to both changes nothing else about them. | What each line says, that no change is missed when there are several, and that every such pair is found. |
 | A piece that's put on a dot fits, and leaves a loop with the walking that was promised. The cycle is then shorter exactly if the dot said "More output". | Which places are tried, and that they're tried again after a change. |
+| The places that are worked out for the stations' numbers keep them off each other, and off the middle of every piece. A number that has room stays at its spot. | That a place is always found, that it's near the spot, and that the numbers are drawn at the size that was allowed for. |
 | A footprint is worked out for each step, and each is on a route. In playback the operator is at the spot, or on the route, that the timetable gives for that moment. | How far along the route they are, which way they face, the caption, and the machines' progress. |
 
 All of the proofs have these limits.
@@ -70,7 +64,8 @@ All of the proofs have these limits.
 - Routes and refusals are compared with slow searches of generated floors, and the timetable with acting out sixty laps.
 - The sheet's findings, its list of changes, the dots and the playback are tried on generated cells, from [random_cells.tests](site/src/rules/random_cells.tests).
 - The figures, advice and drawings are compared with cases worked out by hand.
-- Dragging, typing, the keyboard, undo, saving and files are tried by page tests. Page breaks in print, and that a study outlasts a browser that's really killed, have only been tried by hand.
+- A refusal for lack of room is compared with a tape's measure of generated gaps.
+- Dragging, typing, the keyboard, undo, saving, files, the first screen and what each field says it takes are tried by page tests. So are the size of the numbers and the chart's labels, in Chromium. How plain the loop is, page breaks in print, and that a study outlasts a browser that's really killed, have only been tried by hand.
 - A study is checked as it's read from a file or from the browser's storage. It's refused if pieces overlap, share an id or are off the floor, or if a number is out of range. If the browser's own copy is refused, the page says so, and offers it as a file until the next change.
 
 ## What it assumes
@@ -92,8 +87,8 @@ The brief leaves these open.
 
 In site/src, rules/ has plain functions and their claims, state/ has the page's vars, and views/ draws them. The longer lemmas are in rules/proofs/. Tests are beside what they test.
 
-It uses Stet's look, icons, tabs, menus, dialogs, toasts, tooltips, shortcuts, file button, data table, sortable list and undo history. Three parts were left out where they might have fitted:
+It uses Stet's look, icons, tabs, menus, dialogs, notices, toasts, tooltips, shortcuts, file button, data table, sortable list and undo history. Three parts were left out where they might have fitted:
 
-- extra/zoomable pans by dragging and by the arrow keys, which here move machines.
+- extra/zoomable pans by dragging and by the arrow keys, which here move machines, and wouldn't help on a printed sheet.
 - extra/panes fills a fixed frame, and this page's columns have to stack on a phone.
 - extra/data_table draws the sheet's table but not the order of work, since its rows can't be dragged into order.
