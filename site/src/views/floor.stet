@@ -8,7 +8,9 @@ import ../state/dragging
 import ../state/player
 import ../state/workspace
 import ./advice { BetterPlaces }
-import ./floor_parts { Grid, Leaders, OldPlaces, PaceTags, PieceShape, Spot, WalkingLoop, number_places }
+import ./floor_parts {
+  Grid, Leaders, OldPlaces, PaceTags, PieceShape, Spot, WalkingLoop, number_places,
+}
 import ./playback { Scene }
 
 live zoom = marks.magnification(workspace.layout.width, workspace.layout.depth)

@@ -41,7 +41,13 @@ pub view PieceShape(shown: Piece, zoom: F64, ...g) {
   (across, down) = (max(width, 10.0 * zoom), max(depth, 10.0 * zoom))
 
   <g class="piece kind-{shown.kind.name}" transform="translate({shown.x} {shown.y})" ...>
-    <rect x={(width - across) / 2.0} y={(depth - down) / 2.0} width={across} height={down} fill="transparent"/>
+    <rect
+      x={(width - across) / 2.0}
+      y={(depth - down) / 2.0}
+      width={across}
+      height={down}
+      fill="transparent"
+    />
     <rect class="body" width={shown.width} height={shown.depth} rx="7"/>
     <foreignObject width={shown.width} height={shown.depth}>
       <div class="nameplate" class.tight={min(shown.width, shown.depth) < 100}>
@@ -92,7 +98,9 @@ pub fn number_places(layout: Layout, zoom: F64) -> List<Point> {
 pub view Leaders(layout: Layout, places: [Point]) {
   for i, station in stations_of(layout) key station.piece.id {
     (at, place) = (station.spot(), places[i])
-    if place != at { <line class="leader" x1={at.x} y1={at.y} x2={place.x} y2={place.y}/> }
+    if place != at {
+      <line class="leader" x1={at.x} y1={at.y} x2={place.x} y2={place.y}/>
+    }
   }
 }
 

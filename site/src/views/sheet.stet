@@ -9,7 +9,9 @@ import ../rules/study { Version }
 import ../rules/wording
 import ../state/workspace
 import ./combination { CombinationChart, CombinationKey }
-import ./floor_parts { Grid, Leaders, OldPlaces, PaceTags, PieceShape, Spot, WalkingLoop, number_places }
+import ./floor_parts {
+  Grid, Leaders, OldPlaces, PaceTags, PieceShape, Spot, WalkingLoop, number_places,
+}
 import ./time_bar { TimeBar }
 
 live proposal = workspace.study.layout(:after).matched_to(workspace.study.before)
@@ -85,7 +87,9 @@ view Drawing(version: Version, outcome: Outcome) {
       <PaceTags plan={found}/>
     }
     <Leaders layout={layout} places={places}/>
-    for i, station in stations_of(layout) key i { <Spot station={station} number={i + 1} place={places[i]} zoom={zoom}/> }
+    for i, station in stations_of(layout) key i {
+      <Spot station={station} number={i + 1} place={places[i]} zoom={zoom}/>
+    }
   </svg>
 }
 
