@@ -50,7 +50,7 @@ These other proofs stop short, and tests take over.
 | The editor's heading, the sheet's bars and its finding name exactly those who set the pace: the operator first, and then the machines in the order of work. The finding says "still" or "now" by the rule below. | Who is named in the advice under the heading. |
 | The list of changes is empty only if the pieces, their spots and times, the order of work and the floor's size are the same. It's empty for two equal layouts. Pairing up pieces that were added to both changes nothing else about them. | What each line says, that no change is missed when there are several, and that every such pair is found. |
 | A piece that's put on a dot fits, and leaves a loop with the walking that was promised. The cycle is then shorter exactly if the dot said "More output". | Which places are tried, and that they're tried again after a change. |
-| The places that are worked out for the stations' numbers keep them off each other, and off the middle of every piece. A number that has room stays at its spot. | That a place is always found, that it's near the spot, and that the numbers are drawn at the size that was allowed for. |
+| The places that are worked out for the stations' numbers keep them off each other, and off the middle of every piece. A number that has room stays at its spot. | That a place is always found, that it's near the spot, the test of distance that the claims share with the code, and that the numbers are drawn at the size that was allowed for. |
 | A footprint is worked out for each step, and each is on a route. In playback the operator is at the spot, or on the route, that the timetable gives for that moment. | How far along the route they are, which way they face, the caption, and the machines' progress. |
 
 All of the proofs have these limits.

@@ -39,7 +39,10 @@ pub fn number_places(floor: Layout, radius: Int) -> List<Point> {
 
   // A number that can be at its spot is.
   claim every i, place in result {
-    place == stations[i].spot() or not is_clear(stations[i].spot(), result[..i], floor, radius)
+    spot = stations[i].spot()
+    place == spot
+      or (any earlier in result[..i] { not are_apart(spot, earlier, 2 * radius) })
+      or (any it in floor.pieces { not are_apart(spot, it.center(), radius) })
   }
 
   spots = stations_of(floor).map(it => it.spot())
