@@ -72,7 +72,7 @@ view Pieces() {
         role="button"
         tabindex="0"
         aria-label="{it.name} on the floor"
-        data-tip={if dragging.is_active { none } else { some(it.name) }}
+        data-tip={it.name}
         data-tip-side={if it.job?.stand.side == :north { "bottom" } else { "top" }}
         aria-pressed={it.id == workspace.selected?.id}
         on.click={workspace.select(it.id)}
