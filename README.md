@@ -27,6 +27,24 @@ On a large floor, the stations' numbers and the loop are drawn larger to match. 
 
 With a keyboard, Tab goes from piece to piece, Enter selects one, and the arrow keys move it. To take it past something that's in the way, type its left or top edge.
 
+## Occasional jobs
+
+A station can have one job that doesn't come every cycle, such as dressing a wheel. Select the station to add it. It has a name, a hand time and a running time, and is done once in N cycles, from 2 to 1,000. Jobs belong to a layout, as times do.
+
+A station that's marked **Job only** keeps its number, but ordinary cycles pass it by. Only its job's hand time counts, and its other times are kept, shown as unused. Its side trip is drawn dashed.
+
+- **The ordinary cycle** has no jobs. The chart, bars, playback, footprints and who sets the pace are about it.
+- **A job's long cycle** is worked out by the same rules, with the job's times added to its station's. A job-only station is visited at its place in the order.
+- **A job's loss** is its long cycle, less the ordinary cycle, less what's caught up later, and is never negative. What's caught up is the least of the ordinary cycle's wait, the long cycle's wait, and N − 1 times the station's spare time. That's the ordinary cycle less its own hand and running times, and a job-only station has none.
+- **The average cycle** is the ordinary cycle plus each job's loss divided by its N. Only the total is rounded, to the nearest tenth, halves up. Output, the takt verdict and the "More output" dots go by it.
+- **The average loop** adds each side trip's extra length divided by its N, to the nearest centimetre. Steps, the distance in a shift and the "Only less walking" dots go by it.
+
+The graph shows the average cycle against the ordinary cycle's walking, and holds each side trip's extra walk as it is. "No layout beats" allows no walking in any cycle. If that would shorten the average, the advice says by how much, in place of saying that less walking can't raise output.
+
+A layout gets no figures if every station is job only, or else if the jobs' 1/N add up to more than 1, or else if the ordinary cycle or a long one has no room to stand or no way through.
+
+There are two limits. **Each job is costed alone, so the average of several is an estimate. A job-only machine's running isn't timed.**
+
 ## What's proved
 
 These hold for every layout that gets a loop. They're written out in [promises.stet](site/src/rules/promises.stet), and claimed of `Outcome.of`, which is what the page calls.
