@@ -1,6 +1,6 @@
 // Layouts whose figures are easy to work out by hand.
 import ./layout { Layout }
-import ./piece { HandTime, Job, Kind, Piece, RunTime, Side, Stand }
+import ./piece { HandTime, Job, JobTime, Kind, Occasional, OnceIn, Piece, RunTime, Side, Stand }
 
 fn station(id: Int, kind: Kind, x: Int, y: Int, side: Side, hand: HandTime, run: RunTime) -> Piece {
   job = Job { stand: Stand { side, along: 50 }, hand, run }
@@ -53,4 +53,38 @@ pub fn with_times(take floor: Layout, id: Int, hand: HandTime, run: RunTime) -> 
   it = floor.find(id) else panic("there's no such piece")
   floor.put(Piece { ..it, job: it.job.map(job => Job { ..job, hand, run }) })
   floor
+}
+
+// The legs are 3, 4 and 5 m. Work is 19 s and waiting 15 s, and B needs the whole cycle of 46 s.
+pub fn small_cell() -> Layout {
+  var floor = Layout(1000, 800)
+  floor.put(grinder(1, "A", 100))
+  floor.put(grinder(2, "B", 400))
+  job = Job { stand: Stand { side: :north, along: 60 }, hand: 70, run: 50 }
+  floor.put(Piece {
+    id: 3,
+    kind: :gauge,
+    name: "Gauge",
+    x: 430,
+    y: 630,
+    width: 120,
+    depth: 80,
+    job,
+  })
+
+  with_times(floor, 1, 60, 300)
+}
+
+pub fn with_job(take floor: Layout, id: Int, occasional: Occasional?) -> Layout {
+  it = floor.find(id) else panic("there's no such piece")
+  floor.put(Piece { ..it, job: it.job.map(job => Job { ..job, occasional }) })
+  floor
+}
+
+pub fn dressing(run: JobTime, once_in: OnceIn) -> Occasional {
+  Occasional { name: "Dress wheel", run, once_in }
+}
+
+pub fn sampling(hand: JobTime, once_in: OnceIn) -> Occasional {
+  Occasional { name: "Sample", hand, once_in }
 }

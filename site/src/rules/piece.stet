@@ -14,6 +14,9 @@ pub type Offset = Int where 0 <= it <= max_length
 pub type Length = Int where grid <= it <= max_length
 pub type HandTime = Int where 1 <= it <= 36_000
 pub type RunTime = Int where 0 <= it <= 36_000
+pub type JobTime = Int where 0 <= it <= 36_000
+
+pub type OnceIn = Int where 2 <= it <= 1000
 
 pub type Name = Text
   where not it.is_blank() and it.char_count() <= max_name_length, "Enter 1 to 40 characters."
@@ -22,7 +25,12 @@ pub type Side = north | east | south | west
 
 // The operator stands beside this side, and `along` it from its west or north end.
 pub data Stand { side: Side, along: Offset }
-pub data Job { stand: Stand, hand: HandTime, run: RunTime }
+
+// The work at a station in every cycle.
+pub data Job { stand: Stand, hand: HandTime, run: RunTime, occasional: Occasional? = none }
+
+// More work, which is done only once in so many cycles. This is what the page calls a job.
+pub data Occasional { name: Name, hand: JobTime = 0, run: JobTime = 0, once_in: OnceIn }
 
 // The columns are what a new piece starts with. One with no hand time is an obstacle.
 pub table Kind | label: Str | width: Length | depth: Length | hand: HandTime? | run: RunTime {
@@ -48,6 +56,7 @@ pub data Piece {
 pub Side is Json
 pub Stand is Json
 pub Job is Json
+pub Occasional is Json
 pub Kind is Json
 pub Piece is Json
 
@@ -120,6 +129,7 @@ pub fn Piece.with_stand(self, stand: Stand) -> Piece {
 // the piece stays on the grid and four turns bring it back.
 pub fn Piece.turned(self) -> Piece {
   claim (result.job?.hand, result.job?.run) == (@job?.hand, @job?.run)
+  claim result.job?.occasional == @job?.occasional
   claim if @job is some(was) and result.job is some(now) {
     result.spot(now.stand).x - @x == @y + @depth - @spot(was.stand).y
       and result.spot(now.stand).y - @y == @spot(was.stand).x - @x

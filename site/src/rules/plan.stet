@@ -3,11 +3,12 @@
 import json { Json }
 import ./cycle { Cycle, Stop, Tenths }
 import ./geometry { Point }
+import ./jobs { LongCycle, span_with }
 import ./layout { Layout }
 import ./piece { Job, Piece, is_spot }
 import ./promises {
-  are_measured, is_at_fault, is_loop, is_nearest, is_plan_for, is_within_a_tenth, machines_needing,
-  needs,
+  are_measured, hand_at, is_at_fault, is_blocked, is_loop, is_nearest, is_plan_for,
+  is_within_a_tenth, keeps_the_rules, machines_needing, needs, is_long_cycle_for, long_stations,
 }
 import ./route { Space }
 
@@ -18,21 +19,33 @@ pub type StepLength = Int where 20 <= it <= 150
 pub data Gait { speed: Speed = 100, step_length: StepLength = 70 }
 pub Gait is Json
 
-pub data Station { piece: Piece, job: Job }
+// `number` is its place in the order of work, from 1. It `is_due` in its own job's long cycle.
+pub data Station { piece: Piece, job: Job, number: Int, is_due: Bool = false }
 
 // A station, and the walk from it to the next. `length` is in centimetres.
 pub data Leg { station: Station, route: List<Point>, length: Size }
 
-// `legs` and `cycle.visits` are in the same order. `distance` is in centimetres.
-pub data Plan { legs: List<Leg>, cycle: Cycle, distance: Size, steps: Int }
+// The cycle, with the jobs spread over all of them.
+pub data Average { time: Int }
 
-pub type Problem = no_stations | cramped(Station) | no_way(from: Station, to: Station)
+// The first four are of the ordinary cycle, which has no jobs. `legs` and `cycle.visits` are in the
+// same order. `distance` is in centimetres.
+pub data Plan {
+  legs: List<Leg>,
+  cycle: Cycle,
+  distance: Size,
+  steps: Int,
+  long_cycles: List<LongCycle>,
+  average: Average,
+}
+
+pub type Problem = no_stations | too_often | cramped(Station) | no_way(from: Station, to: Station)
 
 pub fn Problem.is_about(self, station: Station) -> Bool {
   match self {
-    :no_stations => false
-    :cramped(at) => station == at
-    :no_way(from, to) => station == from or station == to
+    :no_stations | :too_often => false
+    :cramped(at) => station.number == at.number
+    :no_way(from, to) => station.number == from.number or station.number == to.number
   }
 }
 
@@ -42,13 +55,27 @@ pub fn Station.spot(self) -> Point {
   @piece.spot(@job.stand)
 }
 
+// The hand and running times in this cycle.
+fn Station.times(self) -> (Tenths, Tenths) {
+  claim result.0 == hand_at(self) and result.0 + result.1 == needs(self)
+
+  match @job.occasional {
+    some(extra) if @is_due => (@job.hand + extra.hand, @job.run + extra.run)
+    else => (@job.hand, @job.run)
+  }
+}
+
 pub fn stations_of(layout: Layout) -> List<Station> {
   claim result.map(it => it.piece) == layout.pieces.filter(it => it.job is not none)
-  claim every station in result { station.piece.job == station.job }
+  claim every i, it in result {
+    it.piece.job == it.job and it.number == i + 1 and not it.is_due
+  }
 
   var stations = List<Station>()
   for it in layout.pieces {
-    if it.job is some(job) { stations.push(Station { piece: it, job }) }
+    if it.job is some(job) {
+      stations.push(Station { piece: it, job, number: stations.size + 1 })
+    }
   }
 
   stations
@@ -58,11 +85,41 @@ pub fn Plan.of(layout: Layout, gait: Gait) -> Plan fails Problem {
   claim if succeeds { is_plan_for(result, layout, gait) }
   claim if fails Problem(problem) { is_at_fault(problem, layout.space(), stations_of(layout)) }
 
-  stations = stations_of(layout)
+  (space, stations) = (layout.space(), stations_of(layout))
   if stations.is_empty() { fail Problem.no_stations }
-  legs = walk_round(layout.space(), stations)
-  distance = legs.sum(leg => leg.length)
-  Plan { legs, cycle: Cycle.of(stops_along(legs, gait)), distance, steps: gait.steps_in(distance) }
+  if jobs.come_too_often(stations) { fail Problem.too_often }
+  ordinary = Lap.of(space, stations, gait, [])
+  long_cycles = long_cycles_of(space, stations, gait, ordinary)
+  Lap { legs, cycle, distance } = take ordinary
+  average = Average { time: jobs.average_time(cycle, long_cycles) }
+  Plan { legs, cycle, distance, steps: gait.steps_in(distance), long_cycles, average }
+}
+
+// One time round some stations.
+data Lap { legs: List<Leg>, cycle: Cycle, distance: Size }
+
+fn Lap.of(space: Space, stations: [Station], gait: Gait, known: [Leg]) -> Lap fails Problem {
+  legs = walk_round(space, stations, known)
+  Lap { legs, cycle: Cycle.of(stops_along(legs, gait)), distance: legs.sum(leg => leg.length) }
+}
+
+fn long_cycles_of(space: Space, stations: [Station], gait: Gait, ordinary: Lap) -> List<LongCycle>
+    fails Problem {
+  var found = List<LongCycle>()
+  for station in stations {
+    job = station.job.occasional else continue
+    visited = stations.map(it => Station { ..it, is_due: it.number == station.number })
+    Lap { legs, cycle, distance } = Lap.of(space, visited, gait, ordinary.legs)
+    loss = jobs.loss_at(
+      station,
+      job,
+      span_with(ordinary.cycle, ordinary.cycle.walking),
+      span_with(cycle, cycle.walking),
+    )
+    found.push(LongCycle { station, job, legs, cycle, distance, loss })
+  }
+
+  found
 }
 
 // The running total is what's rounded. If each walk were, the errors could add up, and a longer
@@ -70,11 +127,11 @@ pub fn Plan.of(layout: Layout, gait: Gait) -> Plan fails Problem {
 fn stops_along(legs: [Leg], gait: Gait) -> List<Stop> {
   claim result.size == legs.size
   claim every i, leg in legs {
-    result[i].hand == leg.station.job.hand and result[i].run == leg.station.job.run
+    result[i].hand == hand_at(leg.station) and result[i].hand + result[i].run == needs(leg.station)
   }
 
   claim every i, leg in legs { is_within_a_tenth(result[i].walk, leg, gait) }
-  claim result.sum(it => it.hand) == legs.sum(it => it.station.job.hand)
+  claim result.sum(it => it.hand) == legs.sum(it => hand_at(it.station))
   claim result.sum(it => it.walk) == gait.time_for(legs.sum(it => it.length))
 
   var stops = List<Stop>(), walked: Size = 0
@@ -83,7 +140,8 @@ fn stops_along(legs: [Leg], gait: Gait) -> List<Stop> {
     invariant stops.sum(it => it.walk) == gait.time_for(walked)
 
     walk = gait.time_for(walked + leg.length) - gait.time_for(walked)
-    stops.push(Stop { hand: leg.station.job.hand, run: leg.station.job.run, walk })
+    (hand, run) = leg.station.times()
+    stops.push(Stop { hand, run, walk })
     walked += leg.length
   }
 
@@ -95,7 +153,7 @@ pub fn Plan.machines_that_need(self, time: Int) -> List<Piece> {
   claim result == machines_needing(self, time)
 
   @legs
-    .filter(leg => leg.station.job.hand + leg.station.job.run == time)
+    .filter(leg => leg.station.times().0 + leg.station.times().1 == time)
     .map(leg => leg.station.piece)
 }
 
@@ -121,9 +179,10 @@ pub fn hourly_output(cycle_time: Int) -> Int {
   (360_000 + cycle_time / 2) / cycle_time
 }
 
-fn walk_round(space: Space, stations: [Station]) -> List<Leg> fails Problem {
+// A walk that's among the `known` legs isn't searched for again.
+fn walk_round(space: Space, stations: [Station], known: [Leg]) -> List<Leg> fails Problem {
   claim if succeeds { is_loop(space, result, stations) and are_measured(result) }
-  claim if fails Problem(problem) { is_at_fault(problem, space, stations) }
+  claim if fails Problem(problem) { is_blocked(problem, space, stations) }
 
   if stations.first_where(it => not space.can_stand_at(it.spot())) is some(station) {
     fail Problem.cramped(station)
@@ -132,8 +191,13 @@ fn walk_round(space: Space, stations: [Station]) -> List<Leg> fails Problem {
   var legs = List<Leg>()
   for i, station in stations {
     next = stations.get(i + 1) else stations[0]
-    found =
-      space.shortest_route(station.spot(), next.spot()) else fail Problem.no_way(station, next)
+    (from, to) = (station.spot(), next.spot())
+    if known.first_where(it => it.route.first() == from and it.route.last() == to) is some(leg) {
+      legs.push(Leg { ..leg, station })
+      continue
+    }
+
+    found = space.shortest_route(from, to) else fail Problem.no_way(station, next)
     length = found.length.round().to_int() else panic("a route's length is finite")
     legs.push(Leg { station, route: found.points, length })
   }

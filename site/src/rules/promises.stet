@@ -1,6 +1,8 @@
 // The brief's rules, in terms of a layout's own stations. plan.stet claims them of every plan.
 import ./cycle { Cycle, waits_only_at }
+import ./fractions { Fraction, bottom_of, top_of }
 import ./geometry { Rect, crosses }
+import ./jobs { LongCycle }
 import ./layout { Layout }
 import ./piece { Piece }
 import ./plan { Gait, Leg, Plan, Problem, Station, stations_of }
@@ -9,18 +11,85 @@ import ./route { Space, is_cut_off, is_free, is_route, length_of }
 // All that's promised of a layout's plan.
 pub spec fn is_plan_for(plan: Plan, layout: Layout, gait: Gait) -> Bool {
   stations = stations_of(layout)
-  is_loop(layout.space(), plan.legs, stations)
-    and counts_its_loop(plan, gait)
-    and outlasts_every_machine(plan.cycle, stations)
-    and adds_up(plan.cycle, stations)
-    and names_the_pace(plan.cycle, stations)
-    and is_charted(plan.cycle, stations)
+  keeps_the_rules(plan.legs, plan.cycle, plan.distance, layout.space(), stations, gait)
+    and is_nearest(plan.steps, plan.distance, gait.step_length)
+    and not come_too_often(stations)
+    and plan.long_cycles.map(it => it.station)
+      == stations.filter(it => it.job.occasional is not none)
+    and (every long in plan.long_cycles {
+      is_long_cycle_for(long, plan.cycle, layout.space(), stations, gait)
+    })
+    and is_averaged(plan)
+}
+
+// The rules of any one cycle, ordinary or long, which visits these stations.
+pub spec fn keeps_the_rules(
+  legs: [Leg],
+  cycle: Cycle,
+  distance: Int,
+  space: Space,
+  stations: [Station],
+  gait: Gait,
+) -> Bool {
+  is_loop(space, legs, stations)
+    and counts_its_loop(legs, cycle, distance, gait)
+    and outlasts_every_machine(cycle, stations)
+    and adds_up(cycle, stations)
+    and names_the_pace(cycle, stations)
+    and is_charted(cycle, stations)
+}
+
+// Those that are visited in the cycle when this one has its job done.
+pub spec fn long_stations(stations: [Station], due: Station) -> [Station] {
+  stations.map(it => Station { ..it, is_due: it.number == due.number })
+}
+
+pub spec fn is_long_cycle_for(
+  long: LongCycle,
+  ordinary: Cycle,
+  space: Space,
+  stations: [Station],
+  gait: Gait,
+) -> Bool {
+  visited = long_stations(stations, long.station)
+  long.station.job.occasional == long.job
+    and keeps_the_rules(long.legs, long.cycle, long.distance, space, visited, gait)
+    and long.loss == max(0, long.cycle.time - ordinary.time - caught_up(long, ordinary))
+}
+
+spec fn caught_up(long: LongCycle, ordinary: Cycle) -> Int {
+  spare = ordinary.time - (long.station.job.hand + long.station.job.run)
+  min(ordinary.waiting, min(long.cycle.waiting, (long.job.once_in - 1) * spare))
+}
+
+spec fn is_averaged(plan: Plan) -> Bool {
+  losses = plan.long_cycles.map(it => Fraction { top: it.loss, bottom: it.job.once_in })
+  is_nearest(plan.average.time - plan.cycle.time, top_of(losses), bottom_of(losses))
+}
+
+// The jobs' 1/N add up to more than 1.
+pub spec fn come_too_often(stations: [Station]) -> Bool {
+  shares =
+    stations.filter_map(it => it.job.occasional).map(it => Fraction { top: 1, bottom: it.once_in })
+  top_of(shares) > bottom_of(shares)
 }
 
 // A layout is refused only for a reason that's true of it.
 pub spec fn is_at_fault(problem: Problem, space: Space, stations: [Station]) -> Bool {
   match problem {
     :no_stations => stations.is_empty()
+    :too_often => come_too_often(stations)
+    :cramped(_) | :no_way(_, _) => not come_too_often(stations)
+      and (is_blocked(problem, space, stations) or any due in stations {
+        due.job.occasional is not none and is_blocked(problem, space, long_stations(stations, due))
+      })
+  }
+}
+
+// The problem is true of a cycle that visits these stations.
+pub spec fn is_blocked(problem: Problem, space: Space, stations: [Station]) -> Bool {
+  match problem {
+    :no_stations | :too_often => false
     :cramped(station) => stations.has(station) and not is_free(space, station.spot())
     :no_way(from, to) => (every it in stations { is_free(space, it.spot()) })
       and (any i, it in stations { it == from and stations[after(i, stations.size)] == to })
@@ -51,15 +120,14 @@ pub spec fn are_measured(legs: [Leg]) -> Bool {
   every leg in legs { length_of(leg.route).round().to_int() == leg.length }
 }
 
-// The distance, the steps and the walking are those of the loop that's drawn.
-spec fn counts_its_loop(plan: Plan, gait: Gait) -> Bool {
-  are_measured(plan.legs)
-    and plan.distance == plan.legs.sum(leg => leg.length)
-    and is_nearest(plan.steps, plan.distance, gait.step_length)
-    and is_nearest(plan.cycle.walking, plan.distance * 10, gait.speed)
-    and plan.cycle.visits.size == plan.legs.size
-    and every i, visit in plan.cycle.visits {
-      is_within_a_tenth(visit.ends - visit.leaves, plan.legs[i], gait)
+// The distance and the walking are those of the loop that's drawn.
+spec fn counts_its_loop(legs: [Leg], cycle: Cycle, distance: Int, gait: Gait) -> Bool {
+  are_measured(legs)
+    and distance == legs.sum(leg => leg.length)
+    and is_nearest(cycle.walking, distance * 10, gait.speed)
+    and cycle.visits.size == legs.size
+    and every i, visit in cycle.visits {
+      is_within_a_tenth(visit.ends - visit.leaves, legs[i], gait)
     }
 }
 
@@ -67,8 +135,17 @@ pub spec fn is_within_a_tenth(walk: Int, leg: Leg, gait: Gait) -> Bool {
   (walk * gait.speed - leg.length * 10).abs() < gait.speed
 }
 
+// When its job is due, the job's times are added to a station's own.
+pub spec fn hand_at(station: Station) -> Int {
+  station.job.hand + (if station.is_due { station.job.occasional?.hand else 0 } else { 0 })
+}
+
+spec fn run_at(station: Station) -> Int {
+  station.job.run + (if station.is_due { station.job.occasional?.run else 0 } else { 0 })
+}
+
 // The least time between two parts from this station.
-pub spec fn needs(station: Station) -> Int { station.job.hand + station.job.run }
+pub spec fn needs(station: Station) -> Int { hand_at(station) + run_at(station) }
 
 // The operator never has to wait.
 pub spec fn is_operator_busy(cycle: Cycle) -> Bool { cycle.work + cycle.walking == cycle.time }
@@ -85,7 +162,7 @@ spec fn outlasts_every_machine(cycle: Cycle, stations: [Station]) -> Bool {
 
 // Work, walking and waiting add up exactly to the cycle.
 spec fn adds_up(cycle: Cycle, stations: [Station]) -> Bool {
-  cycle.work == stations.sum(it => it.job.hand)
+  cycle.work == stations.sum(it => hand_at(it))
     and cycle.waiting >= 0
     and cycle.work + cycle.walking + cycle.waiting == cycle.time
 }
@@ -113,7 +190,7 @@ spec fn is_charted(cycle: Cycle, stations: [Station]) -> Bool {
     and waits_only_at(visits, cycle.slowest, cycle.waiting)
     and every i, visit in visits {
       visit.arrives == (if i == 0 { 0 } else { visits[i - 1].ends })
-        and visit.leaves - visit.starts == stations[i].job.hand
+        and visit.leaves - visit.starts == hand_at(stations[i])
     }
 }
 

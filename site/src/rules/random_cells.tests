@@ -1,9 +1,10 @@
 // Made-up cells for the tests that take a seed. Generated lists of pieces would mostly be heaped in
 // one corner, and have no loop.
 import random { Rng }
+import ./fixtures { with_job }
 import ./layout { Layout }
-import ./piece { Job, Piece, Side, Stand }
-import ./plan { Gait, Outcome }
+import ./piece { Job, Occasional, Piece, Side, Stand }
+import ./plan { Gait, Outcome, stations_of }
 
 // The times come from a few values, so that machines often tie.
 fn any_job(edit rng: Rng) -> Job {
@@ -77,4 +78,25 @@ fn change(edit rng: Rng, edit floor: Layout, new_id: Int) {
     }
     else => floor.put(Piece { ..it, x: other.x, y: other.y })
   }
+}
+
+// The times are near those of the stations, so that some jobs are caught up and some aren't.
+pub fn any_occasional(edit rng: Rng) -> Occasional {
+  Occasional {
+    name: ["Dress", "Sample"][rng.below(2)],
+    hand: rng.below(2) * rng.below(500),
+    run: rng.below(2) * rng.below(900),
+    once_in: 2 + rng.below([3, 20][rng.below(2)]),
+  }
+}
+
+// The cell with up to this many jobs. It still has a loop.
+pub fn with_any_jobs(edit rng: Rng, take floor: Layout, most: Int) -> Layout {
+  for _ in 0..most {
+    stations = stations_of(floor)
+    tried = with_job(floor, stations[rng.below(stations.size)].piece.id, any_occasional(edit rng))
+    if has_loop(tried) { floor = tried }
+  }
+
+  floor
 }
