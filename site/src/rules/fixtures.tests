@@ -88,3 +88,22 @@ pub fn dressing(run: JobTime, once_in: OnceIn) -> Occasional {
 pub fn sampling(hand: JobTime, once_in: OnceIn) -> Occasional {
   Occasional { name: "Sample", hand, once_in }
 }
+
+pub fn job_only(job: Occasional) -> Occasional { Occasional { ..job, is_job_only: true } }
+
+// The small cell, whose gauge is visited only to take a sample of 40 s, once in 5. The ordinary
+// loop is 6 m, and the side trip adds 6 m.
+pub fn sampled_cell() -> Layout { with_job(small_cell(), 3, job_only(sampling(400, 5))) }
+
+// The sampled cell, with the gauge's spot 2.25 m from B's and 3.75 m from A's.
+pub fn nearer_gauge() -> Layout {
+  var floor = sampled_cell()
+  floor.put(Piece { ..floor.pieces[2], y: 455 })
+  floor
+}
+
+// The sampled cell, with a job at each station.
+pub fn three_jobs(at_a: OnceIn, at_b: OnceIn, at_gauge: OnceIn) -> Layout {
+  floor = with_job(with_job(small_cell(), 1, dressing(480, at_a)), 2, dressing(250, at_b))
+  with_job(floor, 3, job_only(sampling(400, at_gauge)))
+}

@@ -1,6 +1,7 @@
 // What the jobs that don't come every cycle cost, and what a cycle comes to on average.
 import ./cycle { Cycle }
 import ./fractions { Fraction }
+import ./geometry { Point }
 import ./piece { Occasional }
 import ./plan { Leg, Station }
 
@@ -24,7 +25,7 @@ pub fn span_with(cycle: Cycle, walking: Int) -> Span {
 
 // A machine that falls behind can catch up in later cycles, while the operator would have waited.
 pub fn loss_at(station: Station, job: Occasional, ordinary: Span, long: Span) -> Int {
-  spare = ordinary.time - station.job.hand - station.job.run
+  spare = if job.is_job_only { 0 } else { ordinary.time - station.job.hand - station.job.run }
   caught_up = min(min(ordinary.waiting, long.waiting), (job.once_in - 1) * spare)
   max(0, long.time - ordinary.time - caught_up)
 }
@@ -34,6 +35,19 @@ pub fn average_time(ordinary: Cycle, long_cycles: [LongCycle]) -> Int {
     top: it.loss,
     bottom: it.job.once_in,
   }))
+}
+
+// A long cycle that has no side trip is no longer a walk than the ordinary one.
+pub fn average_loop(ordinary: Size, long_cycles: [LongCycle]) -> Size {
+  extras = long_cycles.map(it => Fraction { top: it.distance - ordinary, bottom: it.job.once_in })
+  ordinary + fractions.rounded_total(extras)
+}
+
+// The way to a job-only station from the one before it, and on to the one after.
+pub fn LongCycle.side_trip(self) -> List<Point>? {
+  if not @job.is_job_only { return none }
+  at = @legs.find_where(it => it.station.is_due) else panic("a long cycle visits its own station")
+  @legs[(at + @legs.size - 1) % @legs.size].route + @legs[at].route[1..]
 }
 
 pub fn come_too_often(stations: [Station]) -> Bool {

@@ -29,8 +29,15 @@ pub data Stand { side: Side, along: Offset }
 // The work at a station in every cycle.
 pub data Job { stand: Stand, hand: HandTime, run: RunTime, occasional: Occasional? = none }
 
-// More work, which is done only once in so many cycles. This is what the page calls a job.
-pub data Occasional { name: Name, hand: JobTime = 0, run: JobTime = 0, once_in: OnceIn }
+// More work, which is done only once in so many cycles. This is what the page calls a job. If the
+// station `is_job_only`, ordinary cycles pass it by, and no time counts there but this `hand`.
+pub data Occasional {
+  name: Name,
+  hand: JobTime = 0,
+  run: JobTime = 0,
+  once_in: OnceIn,
+  is_job_only: Bool = false,
+}
 
 // The columns are what a new piece starts with. One with no hand time is an obstacle.
 pub table Kind | label: Str | width: Length | depth: Length | hand: HandTime? | run: RunTime {

@@ -25,8 +25,9 @@ pub data Station { piece: Piece, job: Job, number: Int, is_due: Bool = false }
 // A station, and the walk from it to the next. `length` is in centimetres.
 pub data Leg { station: Station, route: List<Point>, length: Size }
 
-// The cycle, with the jobs spread over all of them.
-pub data Average { time: Int }
+// A cycle with its share of each job's loss, and of each side trip. `walking` is the time that
+// `distance` takes.
+pub data Average { time: Int, distance: Size, walking: Int, steps: Int }
 
 // The first four are of the ordinary cycle, which has no jobs. `legs` and `cycle.visits` are in the
 // same order. `distance` is in centimetres.
@@ -39,11 +40,16 @@ pub data Plan {
   average: Average,
 }
 
-pub type Problem = no_stations | too_often | cramped(Station) | no_way(from: Station, to: Station)
+pub type Problem =
+  | no_stations
+  | all_job_only
+  | too_often
+  | cramped(Station)
+  | no_way(from: Station, to: Station)
 
 pub fn Problem.is_about(self, station: Station) -> Bool {
   match self {
-    :no_stations | :too_often => false
+    :no_stations | :all_job_only | :too_often => false
     :cramped(at) => station.number == at.number
     :no_way(from, to) => station.number == from.number or station.number == to.number
   }
@@ -55,11 +61,14 @@ pub fn Station.spot(self) -> Point {
   @piece.spot(@job.stand)
 }
 
+pub fn Station.is_job_only(self) -> Bool { @job.occasional?.is_job_only else false }
+
 // The hand and running times in this cycle.
 fn Station.times(self) -> (Tenths, Tenths) {
   claim result.0 == hand_at(self) and result.0 + result.1 == needs(self)
 
   match @job.occasional {
+    some(extra) if extra.is_job_only => (extra.hand, 0)
     some(extra) if @is_due => (@job.hand + extra.hand, @job.run + extra.run)
     else => (@job.hand, @job.run)
   }
@@ -87,11 +96,20 @@ pub fn Plan.of(layout: Layout, gait: Gait) -> Plan fails Problem {
 
   (space, stations) = (layout.space(), stations_of(layout))
   if stations.is_empty() { fail Problem.no_stations }
+  regular = stations.filter(it => not it.is_job_only())
+  if regular.is_empty() { fail Problem.all_job_only }
   if jobs.come_too_often(stations) { fail Problem.too_often }
-  ordinary = Lap.of(space, stations, gait, [])
+  ordinary = Lap.of(space, regular, gait, [])
   long_cycles = long_cycles_of(space, stations, gait, ordinary)
   Lap { legs, cycle, distance } = take ordinary
-  average = Average { time: jobs.average_time(cycle, long_cycles) }
+  walked = jobs.average_loop(distance, long_cycles)
+  average = Average {
+    time: jobs.average_time(cycle, long_cycles),
+    distance: walked,
+    walking: gait.time_for(walked),
+    steps: gait.steps_in(walked),
+  }
+
   Plan { legs, cycle, distance, steps: gait.steps_in(distance), long_cycles, average }
 }
 
@@ -108,7 +126,9 @@ fn long_cycles_of(space: Space, stations: [Station], gait: Gait, ordinary: Lap) 
   var found = List<LongCycle>()
   for station in stations {
     job = station.job.occasional else continue
-    visited = stations.map(it => Station { ..it, is_due: it.number == station.number })
+    visited = stations
+      .filter(it => it.number == station.number or not it.is_job_only())
+      .map(it => Station { ..it, is_due: it.number == station.number })
     Lap { legs, cycle, distance } = Lap.of(space, visited, gait, ordinary.legs)
     loss = jobs.loss_at(
       station,

@@ -11,7 +11,8 @@ import ./route { Space, is_cut_off, is_free, is_route, length_of }
 // All that's promised of a layout's plan.
 pub spec fn is_plan_for(plan: Plan, layout: Layout, gait: Gait) -> Bool {
   stations = stations_of(layout)
-  keeps_the_rules(plan.legs, plan.cycle, plan.distance, layout.space(), stations, gait)
+  regular = ordinary_stations(stations)
+  keeps_the_rules(plan.legs, plan.cycle, plan.distance, layout.space(), regular, gait)
     and is_nearest(plan.steps, plan.distance, gait.step_length)
     and not come_too_often(stations)
     and plan.long_cycles.map(it => it.station)
@@ -19,7 +20,7 @@ pub spec fn is_plan_for(plan: Plan, layout: Layout, gait: Gait) -> Bool {
     and (every long in plan.long_cycles {
       is_long_cycle_for(long, plan.cycle, layout.space(), stations, gait)
     })
-    and is_averaged(plan)
+    and is_averaged(plan, gait)
 }
 
 // The rules of any one cycle, ordinary or long, which visits these stations.
@@ -39,9 +40,19 @@ pub spec fn keeps_the_rules(
     and is_charted(cycle, stations)
 }
 
+spec fn is_passed_by(station: Station) -> Bool {
+  station.job.occasional is some(job) and job.is_job_only
+}
+
+pub spec fn ordinary_stations(stations: [Station]) -> [Station] {
+  stations.filter(it => not is_passed_by(it))
+}
+
 // Those that are visited in the cycle when this one has its job done.
 pub spec fn long_stations(stations: [Station], due: Station) -> [Station] {
-  stations.map(it => Station { ..it, is_due: it.number == due.number })
+  stations
+    .filter(it => it.number == due.number or not is_passed_by(it))
+    .map(it => Station { ..it, is_due: it.number == due.number })
 }
 
 pub spec fn is_long_cycle_for(
@@ -58,13 +69,23 @@ pub spec fn is_long_cycle_for(
 }
 
 spec fn caught_up(long: LongCycle, ordinary: Cycle) -> Int {
-  spare = ordinary.time - (long.station.job.hand + long.station.job.run)
+  own = long.station.job
+  spare = if is_passed_by(long.station) { 0 } else { ordinary.time - (own.hand + own.run) }
   min(ordinary.waiting, min(long.cycle.waiting, (long.job.once_in - 1) * spare))
 }
 
-spec fn is_averaged(plan: Plan) -> Bool {
+// Each loss, and each side trip's extra length, is divided by its N. Only the totals are rounded.
+spec fn is_averaged(plan: Plan, gait: Gait) -> Bool {
   losses = plan.long_cycles.map(it => Fraction { top: it.loss, bottom: it.job.once_in })
+  extras = plan.long_cycles.map(it => Fraction {
+    top: it.distance - plan.distance,
+    bottom: it.job.once_in,
+  })
+
   is_nearest(plan.average.time - plan.cycle.time, top_of(losses), bottom_of(losses))
+    and is_nearest(plan.average.distance - plan.distance, top_of(extras), bottom_of(extras))
+    and is_nearest(plan.average.walking, plan.average.distance * 10, gait.speed)
+    and is_nearest(plan.average.steps, plan.average.distance, gait.step_length)
 }
 
 // The jobs' 1/N add up to more than 1.
@@ -76,11 +97,14 @@ pub spec fn come_too_often(stations: [Station]) -> Bool {
 
 // A layout is refused only for a reason that's true of it.
 pub spec fn is_at_fault(problem: Problem, space: Space, stations: [Station]) -> Bool {
+  regular = ordinary_stations(stations)
   match problem {
     :no_stations => stations.is_empty()
-    :too_often => come_too_often(stations)
-    :cramped(_) | :no_way(_, _) => not come_too_often(stations)
-      and (is_blocked(problem, space, stations) or any due in stations {
+    :all_job_only => regular.is_empty() and not stations.is_empty()
+    :too_often => not regular.is_empty() and come_too_often(stations)
+    :cramped(_) | :no_way(_, _) => not regular.is_empty()
+      and not come_too_often(stations)
+      and (is_blocked(problem, space, regular) or any due in stations {
         due.job.occasional is not none and is_blocked(problem, space, long_stations(stations, due))
       })
   }
@@ -89,7 +113,7 @@ pub spec fn is_at_fault(problem: Problem, space: Space, stations: [Station]) -> 
 // The problem is true of a cycle that visits these stations.
 pub spec fn is_blocked(problem: Problem, space: Space, stations: [Station]) -> Bool {
   match problem {
-    :no_stations | :too_often => false
+    :no_stations | :all_job_only | :too_often => false
     :cramped(station) => stations.has(station) and not is_free(space, station.spot())
     :no_way(from, to) => (every it in stations { is_free(space, it.spot()) })
       and (any i, it in stations { it == from and stations[after(i, stations.size)] == to })
@@ -135,12 +159,15 @@ pub spec fn is_within_a_tenth(walk: Int, leg: Leg, gait: Gait) -> Bool {
   (walk * gait.speed - leg.length * 10).abs() < gait.speed
 }
 
-// When its job is due, the job's times are added to a station's own.
+// When its job is due, the job's times are added to a station's own. At a job-only station, only
+// the job's hand time counts.
 pub spec fn hand_at(station: Station) -> Int {
+  if is_passed_by(station) { return station.job.occasional?.hand else 0 }
   station.job.hand + (if station.is_due { station.job.occasional?.hand else 0 } else { 0 })
 }
 
 spec fn run_at(station: Station) -> Int {
+  if is_passed_by(station) { return 0 }
   station.job.run + (if station.is_due { station.job.occasional?.run else 0 } else { 0 })
 }
 

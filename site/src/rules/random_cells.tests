@@ -87,6 +87,7 @@ pub fn any_occasional(edit rng: Rng) -> Occasional {
     hand: rng.below(2) * rng.below(500),
     run: rng.below(2) * rng.below(900),
     once_in: 2 + rng.below([3, 20][rng.below(2)]),
+    is_job_only: rng.below(3) == 0,
   }
 }
 

@@ -98,6 +98,7 @@ const squarely = "measured straight across or down the floor, not on a slant"
 pub fn problem_text(problem: Problem) -> Text {
   match problem {
     :no_stations => "Add a grinder, a washer or a gauge to start the loop."
+    :all_job_only => "At least one station has to be visited every cycle."
     :too_often => "The jobs come too often for each to have a cycle to itself."
     :cramped(station) => "There's no room to stand at {station.piece.name}. Its numbered spot needs 30 cm clear all round, {squarely}."
     :no_way(from, to) => "There's no way from {from.piece.name} to {to.piece.name}. An aisle needs to be 60 cm wide, {squarely}."
