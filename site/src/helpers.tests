@@ -24,7 +24,7 @@ pub fn open_triangle() -> BrowserTab { open_with(triangle_study()) }
 
 pub fn showing(tab: BrowserTab) -> Text { tab.texts(css(`[role=tab][aria-selected="true"]`))[0] }
 
-// The cycle, the parts an hour and the steps.
+// The cycle, the average cycle if there are jobs, the parts an hour and the steps.
 pub fn figures(tab: BrowserTab) -> List<Text> { tab.texts(css(".figures .amount")) }
 
 pub fn verdict(tab: BrowserTab) -> List<Text> { tab.texts(css(".verdict > *")) }

@@ -23,16 +23,29 @@ pub fn Measure.new(
   Measure { label, before: format(was), after: format(now), change, gain }
 }
 
+// An average has its own row only if either layout has what it takes in.
 pub fn Comparison.measures(self, shift: ShiftMinutes) -> List<Measure> {
-  (was, now) = (@before.cycle, @after.cycle)
-  (parts_before, parts_after) = (shift * 600 / was.time, shift * 600 / now.time)
-  [
-    Measure("Steps a cycle", @before.steps, @after.steps, whole),
+  (was, now) = (@before.average, @after.average)
+  var rows: List<Measure> = [
+    Measure("Steps a cycle", was.steps, now.steps, whole),
     length_measure("Length of the loop", @before.distance, @after.distance),
-    Measure("Hand work", was.work, now.work, seconds),
-    Measure("Walking", was.walking, now.walking, seconds),
-    Measure("Waiting", was.waiting, now.waiting, seconds),
-    Measure("Cycle", was.time, now.time, seconds),
+  ]
+  if @before.has_side_trips() or @after.has_side_trips() {
+    rows.push(length_measure("Average loop", was.distance, now.distance))
+  }
+
+  rows.append([
+    Measure("Hand work", @before.cycle.work, @after.cycle.work, seconds),
+    Measure("Walking", @before.cycle.walking, @after.cycle.walking, seconds),
+    Measure("Waiting", @before.cycle.waiting, @after.cycle.waiting, seconds),
+    Measure("Cycle", @before.cycle.time, @after.cycle.time, seconds),
+  ])
+  if @before.has_jobs() or @after.has_jobs() {
+    rows.push(Measure("Average cycle", was.time, now.time, seconds))
+  }
+
+  (parts_before, parts_after) = (shift * 600 / was.time, shift * 600 / now.time)
+  rows + [
     Measure(
       "Parts an hour",
       hourly_output(was.time),
@@ -41,11 +54,7 @@ pub fn Comparison.measures(self, shift: ShiftMinutes) -> List<Measure> {
       is_more_better: true,
     ),
     Measure("Parts a shift", parts_before, parts_after, whole, is_more_better: true),
-    length_measure(
-      "Walked in a shift",
-      parts_before * @before.distance,
-      parts_after * @after.distance,
-    ),
+    length_measure("Walked in a shift", parts_before * was.distance, parts_after * now.distance),
   ]
 }
 
@@ -55,26 +64,26 @@ fn length_measure(label: Str, was: Int, now: Int) -> Measure {
 }
 
 pub fn Comparison.steps_finding(self) -> Text {
-  claim result.ends_with(" saved each cycle") == (@after.steps < @before.steps)
-  claim result.ends_with(" added each cycle") == (@after.steps > @before.steps)
+  claim result.ends_with(" saved each cycle") == (@after.average.steps < @before.average.steps)
+  claim result.ends_with(" added each cycle") == (@after.average.steps > @before.average.steps)
 
-  saved = @before.steps - @after.steps
+  saved = @before.average.steps - @after.average.steps
   if saved == 0 { return "No steps saved" }
   "{saved.abs().with_noun("step", "steps")} {if saved > 0 { "saved" } else { "added" }} each cycle"
 }
 
 pub fn Comparison.output_finding(self) -> Text {
-  claim result.starts_with("Output rises") == (@after.cycle.time < @before.cycle.time)
-  claim result.starts_with("Output falls") == (@after.cycle.time > @before.cycle.time)
+  claim result.starts_with("Output rises") == (@after.average.time < @before.average.time)
+  claim result.starts_with("Output falls") == (@after.average.time > @before.average.time)
 
-  (was, now) = (@before.cycle, @after.cycle)
+  (was, now) = (@before.average, @after.average)
   if was.time != now.time {
     thousandths = ((was.time - now.time).abs() * 1000 + now.time / 2) / now.time
     percent: Text = if thousandths == 0 { "less than 0.1" } else { tenths(thousandths) }
     return "Output {if now.time < was.time { "rises" } else { "falls" }} by {percent}%"
   }
 
-  if now.waiting > was.waiting {
+  if @after.cycle.waiting > @before.cycle.waiting {
     "No more output, only more waiting"
   } else {
     "Output is unchanged"

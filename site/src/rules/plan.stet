@@ -168,6 +168,10 @@ fn stops_along(legs: [Leg], gait: Gait) -> List<Stop> {
   stops
 }
 
+pub fn Plan.has_jobs(self) -> Bool { not @long_cycles.is_empty() }
+
+pub fn Plan.has_side_trips(self) -> Bool { @long_cycles.any(it => it.job.is_job_only) }
+
 // They're in the order of work.
 pub fn Plan.machines_that_need(self, time: Int) -> List<Piece> {
   claim result == machines_needing(self, time)

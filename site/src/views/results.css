@@ -16,6 +16,7 @@
 .verdict h2 { display: flex; align-items: center; gap: 0.5rem; font-size: 1.1rem; color: inherit }
 
 .figures { display: flex; flex-wrap: wrap; justify-content: space-between; gap: 0.5rem }
+.paired > * { flex: 1 1 45% }
 .figures div { display: block }
 dt { color: var(--muted-foreground); font-size: 0.8rem }
 dd { margin: 0; font-variant-numeric: tabular-nums }

@@ -4,6 +4,7 @@ import ../rules/comparison { Measure }
 import ../rules/plan { Plan, hourly_output }
 import ../rules/wording { seconds, tenths }
 import ../state/workspace
+import ./job_list { JobList }
 import ./payoff { Payoff }
 import ./time_bar { TimeBar }
 
@@ -14,6 +15,12 @@ pub view Results() {
         baseline = if workspace.version == :after { workspace.before.plan() } else { none }
         <Verdict plan={found}/>
         <Figures plan={found} baseline={baseline}/>
+        if found.has_jobs() {
+          <section class="panel stack">
+            <h2>"Occasional jobs"</h2>
+            <JobList long_cycles={found.long_cycles}/>
+          </section>
+        }
         <Payoff cycle={found.cycle} baseline={baseline?.cycle}/>
       }
       :stuck(problem) => {
@@ -39,13 +46,17 @@ view Verdict(plan: Plan) {
 }
 
 view Figures(plan: Plan, baseline: Plan?) {
-  time = plan.cycle.time
-  old_time = baseline.map(it => it.cycle.time)
-  scale = max(time, old_time else 0)
+  time = plan.average.time
+  old_time = baseline?.average.time
+  has_jobs = plan.has_jobs() or (baseline?.has_jobs() else false)
+  scale = max(plan.cycle.time, baseline?.cycle.time else 0)
 
   <section class="panel stack">
-    <dl class="figures">
-      <Figure label="Cycle" now={time} was={old_time} format={seconds}/>
+    <dl class="figures" class.paired={has_jobs}>
+      <Figure label="Cycle" now={plan.cycle.time} was={baseline?.cycle.time} format={seconds}/>
+      if has_jobs {
+        <Figure label="Average cycle" now={time} was={old_time} format={seconds}/>
+      }
       <Figure
         label="Parts an hour"
         now={hourly_output(time)}
@@ -53,7 +64,12 @@ view Figures(plan: Plan, baseline: Plan?) {
         format={tenths}
         is_more_better
       />
-      <Figure label="Steps a cycle" now={plan.steps} was={baseline?.steps} format={wording.whole}/>
+      <Figure
+        label="Steps a cycle"
+        now={plan.average.steps}
+        was={baseline?.average.steps}
+        format={wording.whole}
+      />
     </dl>
     if baseline is some(before) {
       <TimeBar label="Before" cycle={before.cycle} scale={scale}/>

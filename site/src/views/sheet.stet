@@ -12,6 +12,7 @@ import ./combination { CombinationChart, CombinationKey }
 import ./floor_parts {
   Grid, Leaders, OldPlaces, PaceTags, PieceShape, Spot, WalkingLoop, number_places,
 }
+import ./job_list { JobList }
 import ./time_bar { TimeBar }
 
 live proposal = workspace.study.layout(:after).matched_to(workspace.study.before)
@@ -59,6 +60,7 @@ view Half(version: Version, outcome: Outcome) {
           scale={workspace.time_span}
         />
         <CombinationChart plan={found} span={workspace.time_span} takt={workspace.study.takt}/>
+        if found.has_jobs() { <JobList long_cycles={found.long_cycles}/> }
       }
       :stuck(problem) => <p class="worse">{wording.problem_text(problem)}</p>
     }

@@ -1,0 +1,130 @@
+// The jobs that don't come every cycle, as the editor and the sheet show them.
+import test_tabs { BrowserTab, css }
+import ./helpers { come_back_to, enter, figures, verdict }
+import ./rules/example
+import ./rules/fixtures {
+  dressing, nearer_gauge, sampled_cell, small_cell, three_jobs, wall, with_job,
+}
+import ./rules/layout { Layout }
+import ./rules/study { Study }
+
+with test_tabs
+
+fn open_cell(before: Layout, after: Layout? = none) -> BrowserTab {
+  come_back_to(Study { title: "Small cell", before, after })
+}
+
+fn rows(tab: BrowserTab, table: Str) -> List<Text> {
+  tab.texts(css("{table} tbody td")).chunks(4).map(row => row.join(" | "))
+}
+
+fn findings(tab: BrowserTab) -> List<Text> { tab.texts(css(".findings li")) }
+
+test "output goes by the average cycle, which is shown beside the ordinary one" {
+  tab = open_cell(small_cell(), after: with_job(small_cell(), 2, dressing(250, 20)))
+  expect tab.texts(css(".figures dt"))
+    == ["Cycle", "Average cycle", "Parts an hour", "Steps a cycle"]
+  expect figures(tab) == ["46.0 s", "47.3 s", "76.1", "17"]
+  expect tab.texts(css(".figures .change")) == ["no change", "+1.3 s", "−2.2", "no change"]
+  expect tab.texts(css(".time-bar .total b")) == ["46.0 s", "46.0 s"]
+  expect rows(tab, ".jobs") == ["Dress wheel at 2 B | 20 | 71.0 s | 25.0 s"]
+  tab.click("Before")
+  expect figures(tab) == ["46.0 s", "78.3", "17"] and tab.count(css(".jobs")) == 0
+  tab.click("Sheet")
+  expect findings(tab) == ["No steps saved", "Output falls by 2.7%", "B still sets the pace"]
+  expect rows(tab, ".measures")[5..9] == [
+    "Cycle | 46.0 s | 46.0 s | no change",
+    "Average cycle | 46.0 s | 47.3 s | +1.3 s",
+    "Parts an hour | 78.3 | 76.1 | −2.2",
+    "Parts a shift | 600 | 583 | −17",
+  ]
+  expect rows(tab, ".is-before").is_empty()
+  expect rows(tab, ".is-after") == ["Dress wheel at 2 B | 20 | 71.0 s | 25.0 s"]
+}
+
+test "a proposal that drops the only job is compared with Before's average" {
+  tab = open_cell(sampled_cell(), after: small_cell())
+  expect tab.texts(css(".figures .change")) == ["no change", "−3.6 s", "+5.7", "+7"]
+}
+
+test "a shorter side trip saves steps and raises output" {
+  tab = open_cell(sampled_cell(), after: nearer_gauge())
+  tab.click("Before")
+  expect figures(tab) == ["46.0 s", "49.6 s", "72.6", "10"] and verdict(tab)[0] == "B sets the pace"
+  expect tab.texts(css(".time-bar li")) == ["Work 12.0 s", "Walk 6.0 s", "Wait 28.0 s"]
+  expect tab.count(css(".footprint")) == 9
+  tab.click("Sheet")
+  expect findings(tab)
+    == ["1 step saved each cycle", "Output rises by 1.2%", "B still sets the pace"]
+  expect rows(tab, ".measures") == [
+    "Steps a cycle | 10 | 9 | −1",
+    "Length of the loop | 6.0 m | 6.0 m | no change",
+    "Average loop | 7.2 m | 6.6 m | −0.6 m",
+    "Hand work | 12.0 s | 12.0 s | no change",
+    "Walking | 6.0 s | 6.0 s | no change",
+    "Waiting | 28.0 s | 28.0 s | no change",
+    "Cycle | 46.0 s | 46.0 s | no change",
+    "Average cycle | 49.6 s | 49.0 s | −0.6 s",
+    "Parts an hour | 72.6 | 73.5 | +0.9",
+    "Parts a shift | 556 | 563 | +7",
+    "Walked in a shift | 4,003.2 m | 3,715.8 m | −287.4 m",
+  ]
+  expect rows(tab, ".jobs")
+    == ["Sample at 3 Gauge | 5 | 64.0 s | 18.0 s", "Sample at 3 Gauge | 5 | 61.0 s | 15.0 s"]
+}
+
+test "the takt time is judged by the average of every job" {
+  tab = open_cell(three_jobs(8, 20, 5))
+  enter(tab, "Takt time, s", "50")
+  expect rows(tab, ".jobs") == [
+    "Dress wheel at 1 A | 8 | 84.0 s | 10.0 s",
+    "Dress wheel at 2 B | 20 | 71.0 s | 25.0 s",
+    "Sample at 3 Gauge | 5 | 64.0 s | 18.0 s",
+  ]
+  expect figures(tab)[1] == "52.1 s"
+  expect tab.texts(css(".takt.warning")) == ["Misses the takt time of 50.0 s by 2.1 s"]
+}
+
+test "jobs that come too often get no figures" {
+  tab = open_cell(three_jobs(2, 3, 6), after: three_jobs(2, 3, 5))
+  too_often = "The jobs come too often for each to have a cycle to itself."
+  expect verdict(tab)[1] == too_often and figures(tab).is_empty()
+  tab.click("Before")
+  expect figures(tab)[1] == "71.3 s"
+  tab.click("Sheet")
+  expect tab.is_visible(too_often) and findings(tab).is_empty()
+}
+
+test "a side trip that's cut off gets no figures, and nor does a cell of job-only stations" {
+  var before = sampled_cell()
+  before.put(wall(0, 400, 1000, 20))
+  tab = open_cell(before)
+  expect verdict(tab)[1]
+    == "There's no way from B to Gauge. An aisle needs to be 60 cm wide, measured straight across or down the floor, not on a slant."
+  expect figures(tab).is_empty() and tab.texts(css(".spot.blocked")) == ["2", "3"]
+  for name in ["Wall", "A", "B"] { tab.press_in("{name} on the floor", "delete") }
+  expect verdict(tab)[1] == "At least one station has to be visited every cycle."
+  expect figures(tab).is_empty()
+}
+
+fn dressed_example() -> Study {
+  study = example.begun()
+  Study {
+    ..study,
+    before: with_job(study.before, 3, dressing(300, 10)),
+    after: with_job(study.layout(:after), 3, dressing(300, 10)),
+  }
+}
+
+test "dressing the example's bore grinder leaves 491 parts a shift" {
+  tab = come_back_to(dressed_example())
+  tab.click("Sheet")
+  expect rows(tab, ".jobs") == [
+    "Dress wheel at 4 Bore grinder | 10 | 76.0 s | 19.0 s",
+    "Dress wheel at 4 Bore grinder | 10 | 76.0 s | 22.0 s",
+  ]
+  expect rows(tab, ".measures").has("Average cycle | 58.9 s | 56.2 s | −2.7 s")
+  expect rows(tab, ".measures").has("Parts a shift | 468 | 491 | +23")
+  expect findings(tab)[1] == "Output rises by 4.8%"
+  expect tab.texts(css(".changes li")).map(it => "{it.cut(':').0}") == ["Washer"]
+}
