@@ -53,6 +53,9 @@ h1, h2, h3, p, ul, dl, figure { margin: 0 }
 .fields label { gap: 0.15rem; color: var(--muted-foreground); font-size: 0.8rem }
 .fields :is(input, select) { width: 100%; min-width: 0; color: var(--foreground) }
 
+/* A time that's kept, but doesn't count. */
+.unused input[inputmode] { color: var(--muted-foreground); background: var(--muted); text-decoration: line-through }
+
 @page { margin: 10mm }
 
 @media print {

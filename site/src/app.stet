@@ -15,6 +15,7 @@ import ./views/file_menu { FileButtons, UnreadableStudy }
 import ./views/floor { Floor }
 import ./views/help { HelpButton }
 import ./views/inspector { Inspector }
+import ./views/job_fields { JobFields }
 import ./views/results { Results }
 import ./views/settings { Settings }
 import ./views/sheet { Sheet }
@@ -89,7 +90,10 @@ view Editor() {
     <Results/>
     <div class="inputs" tabindex="-1">
       <Stations/>
-      if workspace.selected is some(selected) { <Inspector key={selected.id} shown={selected}/> }
+      if workspace.selected is some(selected) {
+        <Inspector key={selected.id} shown={selected}/>
+        <JobFields key={selected.id} shown={selected}/>
+      }
       <Settings/>
     </div>
     <Chart/>

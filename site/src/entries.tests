@@ -7,6 +7,9 @@ with test_tabs
 table Field   | label: Str              | least: F64 | most: F64 | unit: Str         | places: Int {
   hand        | "Hand time at Gauge"    | 0.1        | 3600.0    | "seconds"         | 1
   run         | "Running time at Gauge" | 0.0        | 3600.0    | "seconds"         | 1
+  job_hand    | "Job's hand time, s"    | 0.0        | 3600.0    | "seconds"         | 1
+  job_run     | "Job's running time, s" | 0.0        | 3600.0    | "seconds"         | 1
+  once_in     | "Once in, cycles"       | 2.0        | 1000.0    | "cycles"          | 0
   width       | "Width, m"              | 0.1        | 30.0      | "metres"          | 2
   depth       | "Depth, m"              | 0.1        | 30.0      | "metres"          | 2
   left        | "Left edge, m"          | 0.0        | 30.0      | "metres"          | 2
@@ -31,6 +34,7 @@ fn written(number: F64) -> Text { number.to_fixed(3).without_trailing_zeros() }
 fn open_gauge() -> BrowserTab {
   tab = open_triangle()
   tab.click("Select Gauge")
+  tab.click("Add an occasional job")
   tab
 }
 
@@ -68,8 +72,9 @@ test "a number field says what it takes just when it refuses an entry" {
 
 test "a name that's refused says what it takes too" {
   tab = open_gauge()
-  enter(tab, "Name", each("", "  ", "x".repeat(41)))
-  expect tab.screen().split_text("Name: Enter 1 to 40 characters.").size == 2
+  label = each("Name", "Job name")
+  enter(tab, label, each("", "  ", "x".repeat(41)))
+  expect tab.screen().split_text("{label}: Enter 1 to 40 characters.").size == 2
 }
 
 test "full-width digits are taken" {

@@ -5,7 +5,7 @@ import extra/undo as undoing
 import widgets/toasts
 import ../rules/example
 import ../rules/layout as layouts { Layout, Refusal }
-import ../rules/piece { Piece }
+import ../rules/piece { Job, Piece }
 import ../rules/plan { Outcome }
 import ../rules/scales
 import ../rules/study as studies { Study, Version }
@@ -135,6 +135,10 @@ pub fn change_layout(make_change: fn(edit Layout) fails Refusal) {
 
 pub fn change_piece(id: Int, changed: fn(Piece) -> Piece) {
   change_layout(it => if it.find(id) is some(found) { it.put(changed(found)) })
+}
+
+pub fn change_job(id: Int, changed: fn(Job) -> Job) {
+  change_piece(id, it => Piece { ..it, job: it.job.map(changed) })
 }
 
 pub fn undo() {

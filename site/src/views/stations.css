@@ -27,3 +27,4 @@ header small { text-align: end; color: var(--muted-foreground) }
 }
 
 .station :global(input) { width: 100%; min-width: 0; padding-inline: 0.3rem; text-align: end }
+.job { grid-column: 1 / -1; margin: -0.2rem 0 0.1rem 1.8rem; line-height: 1.2; overflow-wrap: anywhere }

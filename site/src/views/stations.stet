@@ -1,7 +1,8 @@
 // The stations in the order that they're visited, with their times.
 import extra/sortable { Sortable }
-import ../rules/piece { Job, Piece }
+import ../rules/piece { Job }
 import ../rules/plan { Station, stations_of }
+import ../rules/wording { whole }
 import ../state/workspace
 import ./entry { Entry }
 
@@ -13,10 +14,6 @@ const run_rule = "Enter from 0 to 3600 seconds. Use up to one decimal place."
 
 pub view Stations() {
   live stations = stations_of(workspace.layout)
-
-  fn number_of(station: Station) -> Int {
-    (@stations.find_where(it => it.piece.id == station.piece.id) else 0) + 1
-  }
 
   <section class="panel">
     <header>
@@ -36,23 +33,23 @@ pub view Stations() {
       on.move={workspace.change_layout(it => it.reorder(value.id, value.before))}
     >
       view row(station) {
-        <StationRow station={station} number={number_of(station)}/>
+        <StationRow station={station}/>
       }
     </Sortable>
   </section>
 }
 
-view StationRow(station: Station, number: Int) {
+view StationRow(station: Station) {
   (id, name) = (station.piece.id, station.piece.name)
 
-  <div class="station">
+  <div class="station" class.unused={station.is_job_only()}>
     <button
       class="plain name"
       aria-label="Select {name}"
       aria-pressed={id == workspace.selected?.id}
       on.click={workspace.select(id)}
     >
-      <b>"{number} "</b>
+      <b>"{station.number} "</b>
       <span>{name}</span>
     </button>
     <Entry
@@ -60,18 +57,20 @@ view StationRow(station: Station, number: Int) {
       takes={hand_rule}
       inputmode="decimal"
       value={HandSeconds.units(station.job.hand)}
-      on.change={change_job(id, job => Job { ..job, hand: value.units })}
+      on.change={workspace.change_job(id, job => Job { ..job, hand: value.units })}
     />
     <Entry
       label="Running time at {name}"
       takes={run_rule}
       inputmode="decimal"
       value={RunSeconds.units(station.job.run)}
-      on.change={change_job(id, job => Job { ..job, run: value.units })}
+      on.change={workspace.change_job(id, job => Job { ..job, run: value.units })}
     />
+    if station.job.occasional is some(job) {
+      <small class="job muted">
+        "{job.name}, once in {whole(job.once_in)}"
+        if job.is_job_only { ". Job only, so these times are unused." }
+      </small>
+    }
   </div>
-}
-
-fn change_job(id: Int, changed: fn(Job) -> Job) {
-  workspace.change_piece(id, it => Piece { ..it, job: it.job.map(changed) })
 }

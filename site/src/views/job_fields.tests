@@ -1,0 +1,130 @@
+import json
+import test_tabs { BrowserTab, css, open_tab }
+import ../helpers { come_back_to, enter, figures, showing }
+import ../rules/fixtures { sampled_cell, small_cell, wall }
+import ../rules/study { Study }
+
+with test_tabs
+
+fn open_small_cell() -> BrowserTab { come_back_to(Study { title: "Small", before: small_cell() }) }
+
+fn add_job(tab: BrowserTab, station: Str, hand: Str, run: Str, once_in: Str) {
+  tab.click("Select {station}")
+  tab.click("Add an occasional job")
+  enter(tab, "Job's hand time, s", hand)
+  enter(tab, "Job's running time, s", run)
+  enter(tab, "Once in, cycles", once_in)
+}
+
+test "a job is added, named, timed and removed" {
+  tab = open_small_cell()
+  tab.click("Select B")
+  tab.click("Add an occasional job")
+  expect tab.is_focused("Job name") and figures(tab) == ["46.0 s", "46.0 s", "78.3", "17"]
+  enter(tab, "Job name", "Dress wheel")
+  enter(tab, "Job's running time, s", "25")
+  enter(tab, "Once in, cycles", "20")
+  expect figures(tab) == ["46.0 s", "47.3 s", "76.1", "17"]
+  expect tab.texts(css(".station .job")) == ["Dress wheel, once in 20"]
+  tab.click("Remove the job")
+  expect figures(tab) == ["46.0 s", "78.3", "17"] and tab.count(css(".station .job")) == 0
+}
+
+test "only a station can have a job, and only one with a job can be job only" {
+  var before = small_cell()
+  before.put(wall(800, 400, 50, 50))
+  tab = come_back_to(Study { title: "Small", before })
+  tab.click("Select A")
+  expect tab.is_visible("Add an occasional job") and not tab.is_visible("Job only")
+  tab.press_in("Wall on the floor", "enter")
+  expect not tab.is_visible("Add an occasional job")
+}
+
+test "a job-only station keeps its number and its times, which are shown as unused" {
+  tab = open_small_cell()
+  add_job(tab, "Gauge", "40", "0", "5")
+  expect figures(tab)[1] == "51.0 s" and tab.count(css(".unused")) == 0
+  tab.click("Job only")
+  expect figures(tab) == ["46.0 s", "49.6 s", "72.6", "10"]
+  expect tab.texts(css(".station.unused > :is(.name, .job)"))
+    == ["3 Gauge", "Occasional job, once in 5. Job only, so these times are unused."]
+  expect tab.count(css(".unused input")) == 3 and tab.is_visible("Unused")
+  expect (tab.value("Hand time at Gauge"), tab.value("Running time at Gauge")) == ("7.0", "5.0")
+  tab.click("Job only")
+  expect figures(tab)[1] == "51.0 s" and tab.count(css(".unused")) == 0
+}
+
+test "removing a job brings its job-only station back into the cycle" {
+  tab = come_back_to(Study { title: "Small", before: sampled_cell() })
+  tab.click("Select Gauge")
+  tab.click("Remove the job")
+  expect figures(tab) == ["46.0 s", "78.3", "17"]
+}
+
+test "a job belongs to its layout, and stays with a station that's moved or turned" {
+  tab = open_small_cell()
+  add_job(tab, "A", "0", "30", "10")
+  tab.click("After")
+  enter(tab, "Once in, cycles", "2")
+  tab.press_in("A on the floor", "down")
+  tab.click("Turn")
+  expect tab.value("Once in, cycles") == "2"
+  tab.click("Before")
+  expect tab.value("Once in, cycles") == "10" and figures(tab)[1] == "46.5 s"
+}
+
+test "an N that's refused leaves the job as it was, and the field says what it takes" {
+  tab = come_back_to(Study { title: "Small", before: sampled_cell() })
+  tab.click("Select Gauge")
+  enter(tab, "Once in, cycles", each("1", "1001", "2.5"))
+  expect tab.screen().contains("Once in, cycles: Enter from 2 to 1000 cycles. Use a whole number.")
+  expect figures(tab)[1] == "49.6 s"
+}
+
+test "a job and its mark can be undone, and outlast a reload and a download" {
+  tab = open_tab("/")
+  add_job(tab, "Gauge", "7", "0", "5")
+  unmarked = figures(tab)
+  tab.click("Job only")
+  marked = figures(tab)
+  expect (marked[0], marked[1], marked[3]) == ("46.0 s", "47.6 s", "30")
+  expect tab.texts(css(".jobs .figure")) == ["5", "54.0 s", "8.0 s"]
+  tab.click("Before")
+  tab.click("Undo")
+  expect showing(tab) == "After" and not tab.is_checked("Job only") and figures(tab) == unmarked
+  tab.click("Redo")
+  expect tab.is_checked("Job only")
+  tab.reload()
+  expect figures(tab) == marked
+  tab.click("Download")
+  file = tab.downloads()[0]
+  other = open_tab("/", browser: "other")
+  other.add_file(file.name, "application/json", file.body)
+  other.type(css("input[type=file]"), file.name)
+  expect figures(other) == marked
+  other.click("Sheet")
+  expect other.texts(css(".findings li")) == [
+    "6 steps saved each cycle",
+    "Output rises by 19.7%",
+    "The operator and Bore grinder now both set the pace",
+  ]
+}
+
+test "a study from before there were jobs still opens" {
+  piece = `{"id":1,"kind":"grinder","name":"A","x":100,"y":40,"width":180,"depth":130,"job":{"stand":{"side":"south","along":90},"hand":60,"run":400}}`
+  tab = open_tab("/")
+  tab.store(
+    :unsent,
+    "study",
+    `{"title":"Old","before":{"width":500,"depth":500,"pieces":[` + piece + "]}}",
+  )
+  tab.reload()
+  expect figures(tab) == ["46.0 s", "78.3", "0"]
+}
+
+test "a saved job whose numbers are out of range is refused" {
+  saved = json.encode(Study { title: "Small", before: sampled_cell() })
+  (good, bad) = each((`"once_in":5`, `"once_in":1`), (`"hand":400`, `"hand":36001`))
+  expect json.try_decode<Study>(saved) is not none
+  expect json.try_decode<Study>(saved.replace(good, bad)) is none
+}
