@@ -111,7 +111,7 @@ view Chart() {
         now={player.time}
       />
     } else {
-      <MissingChart rows={stations_of(workspace.layout).size}/>
+      <MissingChart rows={stations_of(workspace.layout).count(it => not it.is_job_only())}/>
     }
   </section>
 }

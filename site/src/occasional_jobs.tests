@@ -1,9 +1,9 @@
 // The jobs that don't come every cycle, as the editor and the sheet show them.
 import test_tabs { BrowserTab, css }
-import ./helpers { come_back_to, enter, figures, verdict }
+import ./helpers { attributes, come_back_to, enter, figures, verdict }
 import ./rules/example
 import ./rules/fixtures {
-  dressing, nearer_gauge, sampled_cell, small_cell, three_jobs, wall, with_job,
+  dressing, job_only, nearer_gauge, sampled_cell, sampling, small_cell, three_jobs, wall, with_job,
 }
 import ./rules/layout { Layout }
 import ./rules/study { Study }
@@ -127,4 +127,28 @@ test "dressing the example's bore grinder leaves 491 parts a shift" {
   expect rows(tab, ".measures").has("Parts a shift | 468 | 491 | +23")
   expect findings(tab)[1] == "Output rises by 4.8%"
   expect tab.texts(css(".changes li")).map(it => "{it.cut(':').0}") == ["Washer"]
+}
+
+test "a side trip is drawn in the editor and on the sheet, and other jobs draw nothing" {
+  tab = open_cell(with_job(small_cell(), 3, sampling(400, 5)), after: three_jobs(8, 20, 5))
+  trip = "490,200 490,600 190,200"
+  expect attributes(tab, ".side-trips polyline", "points") == [trip]
+  expect attributes(tab, ".side-trips polyline", "style") == ["--way-out: 400px;"]
+  expect attributes(tab, ".walking-loop polyline", "points")
+    == ["190,200 490,200", "490,200 190,200"]
+  tab.click("Sheet")
+  expect attributes(tab, ".is-after .side-trips polyline", "points") == [trip]
+  expect tab.count(css(".is-before .side-trips polyline")) == 0
+  expect tab.has_text(css(".averages"), "is a side trip")
+}
+
+test "the chart and the playback pass a job-only station by, and the others keep their numbers" {
+  tab = open_cell(with_job(small_cell(), 2, job_only(sampling(100, 5))))
+  expect tab.texts(css(".spot")) == ["1", "2", "3"]
+  expect tab.texts(css(".combination li")) == ["1 A", "3 Gauge"]
+  expect verdict(tab)[0] == "A sets the pace" and tab.count(css(".pace-tag")) == 1
+
+  // The operator waits at A for 13 s, and works there for 6 s.
+  tab.type("Moment in the cycle", "200")
+  expect tab.texts(css(".caption")) == ["20.0 s · Walking to Gauge"]
 }

@@ -43,11 +43,15 @@ pub fn average_loop(ordinary: Size, long_cycles: [LongCycle]) -> Size {
   ordinary + fractions.rounded_total(extras)
 }
 
-// The way to a job-only station from the one before it, and on to the one after.
-pub fn LongCycle.side_trip(self) -> List<Point>? {
+// The way to a job-only station from the one before it, and on to the one after. The station is
+// `way_out` centimetres along the route.
+pub data SideTrip { route: List<Point>, way_out: Size }
+
+pub fn LongCycle.side_trip(self) -> SideTrip? {
   if not @job.is_job_only { return none }
   at = @legs.find_where(it => it.station.is_due) else panic("a long cycle visits its own station")
-  @legs[(at + @legs.size - 1) % @legs.size].route + @legs[at].route[1..]
+  out = @legs[(at + @legs.size - 1) % @legs.size]
+  SideTrip { route: out.route + @legs[at].route[1..], way_out: out.length }
 }
 
 pub fn come_too_often(stations: [Station]) -> Bool {

@@ -66,7 +66,7 @@ test "no time counts at a job-only station but its job's hand time" {
 
 fn side_trips(floor: Layout) -> List<List<(Int, Int)>> {
   trips = Plan.of(floor, Gait {}).long_cycles.filter_map(it => it.side_trip())
-  trips.map(trip => trip.map(it => (it.x, it.y)))
+  trips.map(trip => trip.route.map(it => (it.x, it.y)))
 }
 
 test "a side trip leaves the loop at its place in the order, and passes no other job-only station" {

@@ -14,7 +14,7 @@ pub view CombinationChart(plan: Plan, span: Int, takt: Int?, now: F64? = none) {
 
   <div class="combination" style.--row="{row_size}px">
     <ol>
-      for i, leg in plan.legs key i { <li>"{i + 1} {leg.station.piece.name}"</li> }
+      for i, leg in plan.legs key i { <li>"{leg.station.number} {leg.station.piece.name}"</li> }
     </ol>
     <svg height={count * row_size} role="img" aria-label={summary(plan)}>
       <Axis span={span}/>

@@ -43,7 +43,7 @@
   dominant-baseline: central;
 }
 
-.walking-loop { pointer-events: none }
+.walking-loop, .side-trips { pointer-events: none }
 .footprint { fill: var(--walk) }
 
 /* The line gets stronger as the footprints get too small to show the way. */
@@ -53,6 +53,14 @@ polyline {
   stroke-width: calc(6px * var(--zoom) - 4px);
   stroke-linejoin: round;
   opacity: calc(0.6 * var(--zoom));
+}
+
+/* A dash is centered on the station, so that a way back along the way out doesn't fill its gaps. */
+.side-trips polyline {
+  stroke-width: calc(4px * var(--zoom));
+  stroke-dasharray: calc(14px * var(--zoom)) calc(10px * var(--zoom));
+  stroke-dashoffset: calc(7px * var(--zoom) - var(--way-out));
+  opacity: 1;
 }
 
 .old-place { fill: none; stroke: var(--kind); stroke-width: calc(1.5px * var(--zoom)); stroke-dasharray: calc(6px * var(--zoom)); opacity: 0.6; pointer-events: none }

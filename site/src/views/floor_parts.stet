@@ -118,6 +118,11 @@ pub view Spot(station: Station, number: Int, place: Point, zoom: F64, ...g) {
 }
 
 pub view WalkingLoop(plan: Plan) {
+  <g class="side-trips" aria-hidden="true">
+    for i, trip in plan.long_cycles.filter_map(it => it.side_trip()) key i {
+      <polyline points={points_text(trip.route)} style.--way-out="{trip.way_out}px"/>
+    }
+  </g>
   <g class="walking-loop" aria-hidden="true">
     for i, leg in plan.legs key i { <polyline points={points_text(leg.route)}/> }
     if plan.steps <= max_footprints {

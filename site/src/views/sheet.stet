@@ -115,6 +115,7 @@ view Measures(rows: List<Measure>) {
 view Notes() {
   current = workspace.study
   lines = changes.between(current.before, @proposal)
+  plans = [workspace.before.plan(), workspace.after.plan()].filter_map(it => it)
 
   <section class="notes">
     <h3>"What changed"</h3>
@@ -130,5 +131,11 @@ view Notes() {
       "One operator finishes one part each cycle, walking {current.gait.speed} cm a second in steps of {current.gait.step_length} cm. "
       "A shift is {current.shift_minutes} minutes with no stoppages."
     </p>
+    if plans.any(it => it.has_jobs()) {
+      <p class="muted averages">
+        "The charts and bars are of an ordinary cycle. Output and steps are averages, with the jobs. "
+        if plans.any(it => it.has_side_trips()) { "A bold dashed line is a side trip for a job." }
+      </p>
+    }
   </section>
 }
