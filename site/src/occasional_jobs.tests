@@ -50,7 +50,9 @@ test "a proposal that drops the only job is compared with Before's average" {
 test "a shorter side trip saves steps and raises output" {
   tab = open_cell(sampled_cell(), after: nearer_gauge())
   tab.click("Before")
-  expect figures(tab) == ["46.0 s", "49.6 s", "72.6", "10"] and verdict(tab)[0] == "B sets the pace"
+  expect figures(tab) == ["46.0 s", "49.6 s", "72.6", "10"]
+  expect verdict(tab)
+    == ["B sets the pace", "Less walking could still cut up to 2.4 s from the average cycle."]
   expect tab.texts(css(".time-bar li")) == ["Work 12.0 s", "Walk 6.0 s", "Wait 28.0 s"]
   expect tab.count(css(".footprint")) == 9
   tab.click("Sheet")

@@ -3,7 +3,7 @@ import ./cycle { Cycle }
 import ./fractions { Fraction }
 import ./geometry { Point }
 import ./piece { Occasional }
-import ./plan { Leg, Station }
+import ./plan { Leg, Plan, Station }
 
 // The cycle in which `station` has its job done. No other job is done in it.
 pub data LongCycle {
@@ -35,6 +35,25 @@ pub fn average_time(ordinary: Cycle, long_cycles: [LongCycle]) -> Int {
     top: it.loss,
     bottom: it.job.once_in,
   }))
+}
+
+// What the average would be with this much walking in the ordinary cycle, and the same extra walk
+// for each side trip.
+pub fn average_with(plan: Plan, walking: Int) -> Int {
+  average_if(plan, walking, long => walking + long.cycle.walking - plan.cycle.walking)
+}
+
+// The average with no walking in any cycle.
+pub fn least_average(plan: Plan) -> Int { average_if(plan, 0, _ => 0) }
+
+fn average_if(plan: Plan, walking: Int, long_walking: fn(LongCycle) -> Int) -> Int {
+  ordinary = span_with(plan.cycle, walking)
+  losses = plan.long_cycles.map(it => Fraction {
+    top: loss_at(it.station, it.job, ordinary, span_with(it.cycle, long_walking(it))),
+    bottom: it.job.once_in,
+  })
+
+  ordinary.time + fractions.rounded_total(losses)
 }
 
 // A long cycle that has no side trip is no longer a walk than the ordinary one.

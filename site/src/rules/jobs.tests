@@ -160,3 +160,18 @@ test "with one job, the average is within a tenth of acting out the laps" (seed:
     expect (F64(average.time) - time).abs() <= 1.0 and (F64(average.distance) - length).abs() <= 0.5
   }
 }
+
+test "the graph goes through the present average, and no layout beats its ceiling" (seed: u32) {
+  set_time_limit(120s)
+  var rng = random.new(seed)
+  (gait, cell) = (any_gait(edit rng), any_cell(edit rng))
+  var floor = with_any_jobs(edit rng, cell, 4)
+  plan = Plan.of(floor, gait)
+  expect average_with(plan, plan.cycle.walking) == plan.average.time
+  for _ in 0..6 {
+    moved = floor.pieces[rng.below(floor.pieces.size)]
+    floor.put(Piece { ..moved, x: rng.below(900), y: rng.below(600) }) catch _ { continue }
+    other = Outcome.of(floor, Gait { speed: 300 }).plan() else continue
+    expect other.average.time >= least_average(plan)
+  }
+}

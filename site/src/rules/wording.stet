@@ -1,4 +1,5 @@
 // How figures and findings are put into words.
+import ./jobs
 import ./layout { Refusal, max_pieces }
 import ./piece { Piece }
 import ./plan { Plan, Problem }
@@ -64,6 +65,13 @@ fn listed(names: [Text]) -> Text {
 
 pub fn pace_advice(plan: Plan) -> Text {
   cycle = plan.cycle
+
+  // Less walking that can't shorten the ordinary cycle may still cut what the jobs lose.
+  cut = plan.average.time - jobs.least_average(plan)
+  if cycle.headroom() == 0 and cut > 0 {
+    return "Less walking could still cut up to {seconds(cut)} from the average cycle."
+  }
+
   slowest = names_of(plan.machines_that_need(cycle.machine_limit))
 
   // Speeding up one machine gains nothing while another is just as slow.

@@ -1,4 +1,7 @@
-import ./fixtures { grinder, triangle, wall, with_times }
+import ./fixtures {
+  dressing, grinder, job_only, sampled_cell, sampling, small_cell, triangle, wall, with_job,
+  with_times,
+}
 import ./layout { Layout }
 import ./piece { Piece }
 import ./plan { Gait, Outcome }
@@ -22,6 +25,35 @@ test "an operator who doesn't walk isn't told to walk less" {
   floor.remove(2)
   floor.remove(3)
   expect pace_advice(Plan.of(floor, Gait {})).starts_with("There's no walking left to cut.")
+}
+
+fn advice(floor: Layout) -> Text { pace_advice(Plan.of(floor, Gait {})) }
+
+fn could_still_cut(time: Str) -> Text {
+  "Less walking could still cut up to {time} from the average cycle."
+}
+
+test "the advice doesn't say that less walking is useless, if it would cut a job's loss" {
+  expect advice(sampled_cell()) == could_still_cut("2.4 s")
+
+  // A longer wait at B would leave A more time to catch up.
+  expect advice(with_job(small_cell(), 1, dressing(300, 10))) == could_still_cut("0.5 s")
+
+  // B stops just as the operator returns.
+  expect advice(with_times(with_times(sampled_cell(), 1, 60, 0), 2, 60, 120))
+    == could_still_cut("2.4 s")
+
+  // The only walking is the side trip's 10 m.
+  var alone = with_times(sampled_cell(), 1, 60, 0)
+  alone.remove(2)
+  expect advice(alone) == could_still_cut("2.0 s")
+}
+
+test "jobs leave any other advice as it is" {
+  expect advice(with_job(small_cell(), 2, dressing(250, 20))) == advice(small_cell())
+  expect advice(with_job(small_cell(), 3, job_only(sampling(220, 5))))
+    == "The operator waits there for 28.0 s. Less walking won't raise output until its hand or running time is cut."
+  expect advice(with_job(triangle(), 1, dressing(250, 20))) == advice(triangle())
 }
 
 type Gap = Int where 0 <= it <= 90

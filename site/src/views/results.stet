@@ -21,7 +21,7 @@ pub view Results() {
             <JobList long_cycles={found.long_cycles}/>
           </section>
         }
-        <Payoff cycle={found.cycle} baseline={baseline?.cycle}/>
+        <Payoff plan={found} baseline={baseline}/>
       }
       :stuck(problem) => {
         <section class="verdict work" class.wait={problem is not :no_stations} role="status">
