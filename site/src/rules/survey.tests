@@ -1,7 +1,7 @@
 import random
 import ./comparison { Comparison }
-import ./fixtures { triangle }
-import ./random_cells { any_cell, any_gait }
+import ./fixtures { sampled_cell, triangle }
+import ./random_cells { any_cell, any_gait, with_any_jobs }
 
 test "the places cover the floor, and are farther apart on a large one" {
   grinder = triangle().pieces[0]
@@ -32,4 +32,45 @@ test "the sheet bears out each dot, once the piece has been moved there" (seed: 
       expect finding == "No more output, only more waiting" and before.cycle.pace != :operator
     }
   }
+}
+
+test "with jobs, a place gets a dot just if the sheet would show a gain and no fall in output" (
+  seed: u32,
+) {
+  set_time_limit(120s)
+  var rng = random.new(seed)
+  (gait, cell) = (any_gait(edit rng), any_cell(edit rng))
+  floor = with_any_jobs(edit rng, cell, 3)
+  before = Plan.of(floor, gait)
+  var tried = places(floor, floor.pieces[rng.below(floor.pieces.size)])
+  rng.shuffle(edit tried)
+  trials = tried[..12].filter_map(it => try_place(floor, gait, it))
+  dots = better_than(before, trials)
+  for trial in trials {
+    var moved = copy floor
+    moved.put(trial.placed)
+    after = Plan.of(moved, gait)
+    finding = Comparison { before, after }.output_finding()
+    if finding.starts_with("Output rises") {
+      expect dots.has(trial) and trial.raises_output(before)
+    } else if finding.starts_with("Output falls") {
+      expect not dots.has(trial)
+    } else {
+      expect dots.has(trial) == (after.average.walking < before.average.walking)
+      expect not trial.raises_output(before)
+    }
+  }
+}
+
+test "a longer loop gets a dot if it raises output, and a shorter one doesn't if it lowers it" {
+  // The ordinary cycle has time to spare for walking, but the sample's long cycle has none.
+  var floor = sampled_cell()
+  floor.put(Piece { ..floor.pieces[0], y: 240 })
+  current = Plan.of(floor, Gait {})
+  trials = [(400, 400), (80, 0)].filter_map(
+    ((x, y)) => try_place(floor, Gait {}, Piece { ..floor.pieces[0], x, y })
+  )
+  expect (current.average.time, current.average.walking) == (495, 85)
+  expect trials.map(it => (it.time, it.walking)) == [(494, 105), (497, 77)]
+  expect better_than(current, trials) == [trials[0]]
 }

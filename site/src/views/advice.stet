@@ -8,12 +8,13 @@ import ../state/workspace
 
 // These are drawn on the floor. The more walking a place saves, the larger its dot is.
 pub view BetterPlaces(plan: Plan) {
-  best = hints.better.first() else return
+  least = hints.better.map(it => it.walking).min() else return
 
   <g class="places" aria-hidden="true">
     for i, trial in hints.better key i {
       middle = trial.placed.center()
-      share = F64(plan.cycle.walking - trial.walking) / F64(plan.cycle.walking - best.walking)
+      saved = plan.average.walking - trial.walking
+      share = if saved > 0 { F64(saved) / F64(plan.average.walking - least) } else { 0.0 }
       <circle
         class={if trial.raises_output(plan) { "pays" } else { "idles" }}
         cx={middle.x}
@@ -49,6 +50,10 @@ view Suggestion(best: Trial, plan: Plan) {
   <p>"Centered on a dot:"</p>
   <ul class="key"><li class="pays">"More output"</li><li class="idles">"Only less walking"</li></ul>
   <button class="small" on.click={workspace.change_layout(it => it.put(best.placed))}>
-    "Move it to walk {seconds(plan.cycle.walking - best.walking)} less"
+    if best.walking < plan.average.walking {
+      "Move it to walk {seconds(plan.average.walking - best.walking)} less"
+    } else {
+      "Move it to cut {seconds(plan.average.time - best.time)} from the average cycle"
+    }
   </button>
 }

@@ -1,6 +1,7 @@
 import test_tabs { BrowserTab, css, wait }
-import ../helpers { enter, open_triangle, open_with, place_of, triangle_study }
-import ../rules/fixtures { triangle, wall }
+import ../helpers { enter, figures, open_triangle, open_with, place_of, triangle_study }
+import ../rules/fixtures { sampled_cell, triangle, wall }
+import ../rules/piece { Piece }
 import ../rules/plan { Gait }
 import ../rules/study { Study }
 
@@ -95,4 +96,33 @@ test "no dot is left over from before a change" {
   tab.reload()
   tab.press_in("{name} on the floor", "enter")
   expect shown == advice_once_settled(tab) and shown != earlier
+}
+
+test "moving a job-only station raises output, though it leaves the ordinary cycle alone" {
+  tab = open_with(Study { title: "Small", before: sampled_cell() })
+  tab.click("Select Gauge")
+  wait(2s)
+  expect tab.count(css(".places .pays")) > 0
+
+  // With its spot between the other two, the side trip adds nothing to the loop.
+  tab.click("Move it to walk 1.2 s less")
+  expect figures(tab) == ["46.0 s", "48.4 s", "74.4", "9"]
+
+  // A job that loses nothing leaves only walking to save.
+  tab.click("Undo")
+  enter(tab, "Job's hand time, s", "22")
+  wait(2s)
+  expect tab.count(css(".places .pays")) == 0 and tab.count(css(".places .idles")) > 0
+}
+
+test "a best place that saves no walking is offered for the time that it cuts" {
+  // A is as near to B as it can be, but would be better on the way back from the gauge.
+  var before = sampled_cell()
+  before.put(Piece { ..before.pieces[0], x: 220 })
+  tab = open_with(Study { title: "Small", before })
+  tab.click("Select A")
+  wait(2s)
+  expect figures(tab)[1] == "49.2 s"
+  tab.click("Move it to cut 0.1 s from the average cycle")
+  expect figures(tab)[1] == "49.1 s"
 }
