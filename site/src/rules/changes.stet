@@ -1,14 +1,15 @@
 // Lists what has to be done on the floor to get from one layout to the other.
 import ./layout { Layout }
-import ./piece { Job, Piece }
+import ./piece { Job, Occasional, Piece }
 import ./plan { stations_of }
-import ./wording { exact_metres, metres, seconds }
+import ./wording { exact_metres, metres, seconds, whole }
 
 // Nobody on the floor could tell them apart. Two stands that are past the end of a side are one.
 spec fn are_alike(a: Piece, b: Piece) -> Bool {
   Piece { ..a, job: none } == Piece { ..b, job: none } and match (a.job, b.job) {
-    (some(one), some(other)) =>
-      (one.hand, one.run) == (other.hand, other.run) and a.spot(one.stand) == b.spot(other.stand)
+    (some(one), some(other)) => (one.hand, one.run) == (other.hand, other.run)
+      and one.occasional == other.occasional
+      and a.spot(one.stand) == b.spot(other.stand)
     (none, none) => true
     else => false
   }
@@ -39,14 +40,21 @@ pub fn between(before: Layout, after: Layout) -> List<Text> {
     notes: List<Text> = if before.find(now.id) is some(was) {
       piece_changes(was, now)
     } else {
-      ["added"]
+      ["added"] + job_changes(none, now.job?.occasional)
     }
 
     if not notes.is_empty() { lines.push("{now.name}: {notes.join(", ")}") }
   }
 
   for was in before.pieces {
-    if after.find(was.id) is none { lines.push("{was.name}: removed") }
+    if after.find(was.id) is not none { continue }
+    with_job: Text = if was.job?.occasional is some(job) {
+      ", with its job “{job.name}”"
+    } else {
+      ""
+    }
+
+    lines.push("{was.name}: removed{with_job}")
   }
 
   if shared_order(before, after) != shared_order(after, before) {
@@ -99,7 +107,7 @@ fn piece_changes(was: Piece, now: Piece) -> List<Text> {
     (none, none) => {}
   }
 
-  notes
+  notes + job_changes(was.job?.occasional, now.job?.occasional)
 }
 
 fn time_changes(was: Job, now: Job) -> List<Text> {
@@ -110,6 +118,43 @@ fn time_changes(was: Job, now: Job) -> List<Text> {
 
   if was.run != now.run {
     notes.push("running time {seconds(was.run)} → {seconds(now.run)}")
+  }
+
+  notes
+}
+
+fn job_changes(was: Occasional?, now: Occasional?) -> List<Text> {
+  claim result.is_empty() == (was == now)
+
+  var notes: List<Text> = match (was, now) {
+    (some(old_job), some(new_job)) => alterations(old_job, new_job)
+    (none, some(job)) => ["job “{job.name}” added"]
+    (some(job), none) => ["job “{job.name}” removed"]
+    (none, none) => []
+  }
+
+  match (was?.is_job_only else false, now?.is_job_only else false) {
+    (false, true) => notes.push("now job only")
+    (true, false) => notes.push("no longer job only")
+    else => {}
+  }
+
+  notes
+}
+
+fn alterations(was: Occasional, now: Occasional) -> List<Text> {
+  var notes = List<Text>()
+  if was.name != now.name { notes.push("job “{was.name}” → “{now.name}”") }
+  if was.hand != now.hand {
+    notes.push("job's hand time {seconds(was.hand)} → {seconds(now.hand)}")
+  }
+
+  if was.run != now.run {
+    notes.push("job's running time {seconds(was.run)} → {seconds(now.run)}")
+  }
+
+  if was.once_in != now.once_in {
+    notes.push("job once in {whole(was.once_in)} → {whole(now.once_in)}")
   }
 
   notes

@@ -1,7 +1,7 @@
 import random
-import ./fixtures { triangle, wall }
+import ./fixtures { job_only, sampled_cell, sampling, small_cell, triangle, wall, with_job }
 import ./piece { Side }
-import ./random_cells { any_cell, any_proposal }
+import ./random_cells { any_cell, any_proposal, with_any_jobs }
 
 test "each kind of change is listed" {
   var after = triangle()
@@ -61,6 +61,49 @@ test "a piece that changes its kind, or gains or loses its job, is listed" {
   untended.put(Piece { ..washer, job: none })
   expect between(triangle(), untended) == ["Washer: no longer tended"]
   expect between(untended, triangle()) == ["Washer: now tended"]
+}
+
+test "a job that's added, removed or altered is listed, and so is its mark" {
+  expect between(sampled_cell(), sampled_cell()).is_empty()
+  expect between(small_cell(), sampled_cell()) == ["Gauge: job “Sample” added, now job only"]
+  expect between(sampled_cell(), small_cell())
+    == ["Gauge: job “Sample” removed, no longer job only"]
+  expect between(sampled_cell(), with_job(small_cell(), 3, sampling(400, 5)))
+    == ["Gauge: no longer job only"]
+  altered = job_only(Occasional { name: "Audit", hand: 220, run: 15, once_in: 1000 })
+  expect between(sampled_cell(), with_job(small_cell(), 3, altered)) == [
+    "Gauge: job “Sample” → “Audit”, job's hand time 40.0 s → 22.0 s, job's running time 0.0 s → 1.5 s, job once in 5 → 1,000",
+  ]
+}
+
+test "a station's job is listed when the station is added or removed" {
+  var without = sampled_cell()
+  without.remove(3)
+  expect between(without, sampled_cell()) == ["Gauge: added, job “Sample” added, now job only"]
+  expect between(sampled_cell(), without) == ["Gauge: removed, with its job “Sample”"]
+}
+
+test "each part of a job that differs is listed, and no other" (seed: u32) {
+  var rng = random.new(seed)
+  cell = any_cell(edit rng)
+  before = with_any_jobs(edit rng, cell, 2)
+  after = with_any_jobs(edit rng, before, 2)
+  for (from, to) in [(before, after), (after, before)] {
+    for i, it in to.pieces {
+      own = between(from, to).filter(line => line.starts_with("{it.name}: ")).join("")
+      (was, now) = (from.pieces[i].job?.occasional, it.job?.occasional)
+      expect own.is_empty() == (was == now)
+      expect own.contains("added") == (was is none and now is not none)
+      expect own.contains("removed") == (was is not none and now is none)
+      expect own.contains("now job only") == (was?.is_job_only != true and now?.is_job_only == true)
+      expect own.contains("no longer") == (was?.is_job_only == true and now?.is_job_only != true)
+      if was is none or now is none { continue }
+      expect own.contains("” → “") == (was?.name != now?.name)
+      expect own.contains("hand time") == (was?.hand != now?.hand)
+      expect own.contains("running time") == (was?.run != now?.run)
+      expect own.contains("once in") == (was?.once_in != now?.once_in)
+    }
+  }
 }
 
 // Whether two stations that are in both layouts have changed places in the order.

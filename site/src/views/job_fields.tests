@@ -108,6 +108,7 @@ test "a job and its mark can be undone, and outlast a reload and a download" {
     "Output rises by 19.7%",
     "The operator and Bore grinder now both set the pace",
   ]
+  expect other.texts(css(".changes li")).has("Gauge: job “Occasional job” added, now job only")
 }
 
 test "a study from before there were jobs still opens" {
