@@ -154,3 +154,11 @@ test "the chart and the playback pass a job-only station by, and the others keep
   tab.type("Moment in the cycle", "200")
   expect tab.texts(css(".caption")) == ["20.0 s · Walking to Gauge"]
 }
+
+test "the help gives the limits of the average" {
+  tab = open_cell(small_cell())
+  tab.click("How it works")
+  expect tab.is_visible(
+    "Each job is costed alone, so the average of several is an estimate. A job-only machine's running isn't timed."
+  )
+}

@@ -39,6 +39,21 @@ view Help(on.close) {
       </p>
       <p>"To read a name that's too small on the floor, point at the thing, or Tab to it."</p>
       <p>"The takt time is optional. It's the cycle that would just keep up with orders."</p>
+      <h3>"Occasional jobs"</h3>
+      <p>
+        "Select a station to give it a job that's done once in so many cycles, such as dressing a "
+        "wheel. If it's marked " <b>"Job only"</b> ", ordinary cycles pass it by, and its side trip "
+        "is drawn dashed."
+      </p>
+      <p>
+        "The chart, the bars and the playback show an ordinary cycle. A job makes one long cycle, and "
+        "its loss is the extra time that isn't caught up later. Output and steps are averages, which "
+        "spread each loss and each side trip over that job's cycles."
+      </p>
+      <p>
+        "Each job is costed alone, so the average of several is an estimate. A job-only machine's "
+        "running isn't timed."
+      </p>
       <h3>"Keys"</h3>
       <p>"Tab goes from one thing on the floor to the next, and Enter selects it."</p>
       <shortcuts.Sheet commands={every_command}/>
