@@ -1,8 +1,9 @@
 import test_tabs { css, open_tab }
 import ./helpers { open_with }
 import ./rules/example
+import ./rules/fixtures { with_job }
 import ./rules/layout { Layout }
-import ./rules/piece { Job, Piece }
+import ./rules/piece { Job, Occasional, Piece }
 import ./rules/plan { Gait }
 import ./rules/study { Study }
 
@@ -75,6 +76,33 @@ test "the largest study can be changed and compared" {
   tab.click("Sheet")
   expect tab.count(css(".is-after polyline")) == 40
   expect tab.texts(css(".changes li")) == ["Grinder 7: moved 0.5 m"]
+}
+
+// Every station has a job, and every other one is job only.
+fn largest_with_jobs() -> Study {
+  var study = largest_study()
+  for id in 0..40 {
+    study.before = with_job(study.before, id, Occasional {
+      name: "W".repeat(40),
+      hand: 36_000,
+      run: 36_000,
+      once_in: 1000 - id,
+      is_job_only: id % 2 == 1,
+    })
+  }
+
+  study
+}
+
+test "forty jobs are all listed, and fit a phone" {
+  set_time_limit(180s)
+  tab = open_with(largest_with_jobs())
+  tab.resize(360, 800)
+  tab.press_in("Grinder 7 on the floor", "left")
+  expect tab.count(css(".jobs tbody tr")) == 40 and tab.count(css(".side-trips polyline")) == 20
+  expect not tab.overflows_horizontally(css("html"))
+  tab.click("Sheet")
+  expect tab.count(css(".jobs tbody tr")) == 80 and not tab.overflows_horizontally(css("html"))
 }
 
 test "whatever is selected stays so while Tab goes round the whole page" {
