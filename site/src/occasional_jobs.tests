@@ -162,3 +162,19 @@ test "the help gives the limits of the average" {
     "Each job is costed alone, so the average of several is an estimate. A job-only machine's running isn't timed."
   )
 }
+
+test "the example's sheet fits one page with its bore grinder dressed, and its gauge sampled too" {
+  set_time_limit(120s)
+  var study = dressed_example()
+  if each(false, true) {
+    study.after = with_job(study.layout(:after), 5, job_only(sampling(70, 5)))
+  }
+
+  tab = come_back_to(study)
+  tab.click("Sheet")
+  tab.set_printing(true)
+
+  // This is A4 in pixels, less its margins of 10 mm.
+  tab.resize(718, 1046)
+  expect tab.bounding_box(css(".report")).height <= 1046.0
+}

@@ -3,3 +3,9 @@
 .job { overflow-wrap: anywhere }
 .job small { display: inline-block; color: var(--muted-foreground) }
 .figure { white-space: nowrap }
+
+@media print {
+  .jobs :global(:is(td, th)) { padding-block: 0; font-size: 11px }
+  .jobs :global(th) { white-space: nowrap }
+  .job small { font-size: inherit }
+}
