@@ -36,6 +36,7 @@ fn total(terms: [Fraction]) -> (Integer, Integer) {
 // A half goes up.
 pub fn rounded_total(terms: [Fraction]) -> Int {
   claim is_nearest(result, top_of(terms), bottom_of(terms))
+  claim if every it in terms { it.top >= 0 } { result >= 0 }
 
   (top, bottom) = total(terms)
   division = top.mul_int(2).add(bottom).div_rem_floor(bottom.mul_int(2))

@@ -18,7 +18,9 @@ pub data LongCycle {
 // A cycle's length, and how much of that is waiting.
 pub data Span { time: Int, waiting: Int }
 
-pub fn span_with(cycle: Cycle, walking: Int) -> Span {
+pub fn span_of(cycle: Cycle) -> Span { Span { time: cycle.time, waiting: cycle.waiting } }
+
+fn span_with(cycle: Cycle, walking: Int) -> Span {
   time = cycle.time_with(walking)
   Span { time, waiting: time - cycle.work - walking }
 }
@@ -31,6 +33,8 @@ pub fn loss_at(station: Station, job: Occasional, ordinary: Span, long: Span) ->
 }
 
 pub fn average_time(ordinary: Cycle, long_cycles: [LongCycle]) -> Int {
+  claim if every it in long_cycles { it.loss >= 0 } { result >= ordinary.time }
+
   ordinary.time + fractions.rounded_total(long_cycles.map(it => Fraction {
     top: it.loss,
     bottom: it.job.once_in,

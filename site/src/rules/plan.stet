@@ -3,12 +3,13 @@
 import json { Json }
 import ./cycle { Cycle, Stop, Tenths }
 import ./geometry { Point }
-import ./jobs { LongCycle, span_with }
+import ./jobs { LongCycle, span_of }
 import ./layout { Layout }
 import ./piece { Job, Piece, is_spot }
 import ./promises {
-  are_measured, hand_at, is_at_fault, is_blocked, is_loop, is_nearest, is_plan_for,
-  is_within_a_tenth, keeps_the_rules, machines_needing, needs, is_long_cycle_for, long_stations,
+  are_measured, blocks_a_long_cycle, can_be_reused, hand_at, is_at_fault, is_blocked, is_loop,
+  is_nearest, is_plan_for, is_within_a_tenth, keeps_the_rules, machines_needing, needs,
+  is_long_cycle_for, long_stations,
 }
 import ./route { Space }
 
@@ -117,29 +118,52 @@ pub fn Plan.of(layout: Layout, gait: Gait) -> Plan fails Problem {
 data Lap { legs: List<Leg>, cycle: Cycle, distance: Size }
 
 fn Lap.of(space: Space, stations: [Station], gait: Gait, known: [Leg]) -> Lap fails Problem {
+  proved require not stations.is_empty() and can_be_reused(space, known)
+  claim if succeeds {
+    keeps_the_rules(result.legs, result.cycle, result.distance, space, stations, gait)
+  }
+
+  claim if succeeds { can_be_reused(space, result.legs) }
+  claim if fails Problem(problem) { is_blocked(problem, space, stations) }
+
   legs = walk_round(space, stations, known)
   Lap { legs, cycle: Cycle.of(stops_along(legs, gait)), distance: legs.sum(leg => leg.length) }
 }
 
 fn long_cycles_of(space: Space, stations: [Station], gait: Gait, ordinary: Lap) -> List<LongCycle>
     fails Problem {
+  proved require can_be_reused(space, ordinary.legs)
+  claim if succeeds {
+    result.map(it => it.station) == stations.filter(it => it.job.occasional is not none)
+  }
+
+  claim if succeeds {
+    every long in result {
+      is_long_cycle_for(long, ordinary.cycle, space, stations, gait)
+    }
+  }
+
+  claim if fails Problem(problem) { blocks_a_long_cycle(problem, space, stations) }
+
   var found = List<LongCycle>()
   for station in stations {
     job = station.job.occasional else continue
-    visited = stations
-      .filter(it => it.number == station.number or not it.is_job_only())
-      .map(it => Station { ..it, is_due: it.number == station.number })
-    Lap { legs, cycle, distance } = Lap.of(space, visited, gait, ordinary.legs)
-    loss = jobs.loss_at(
-      station,
-      job,
-      span_with(ordinary.cycle, ordinary.cycle.walking),
-      span_with(cycle, cycle.walking),
-    )
+    Lap { legs, cycle, distance } =
+      Lap.of(space, visited_for(stations, station), gait, ordinary.legs)
+    loss = jobs.loss_at(station, job, span_of(ordinary.cycle), span_of(cycle))
     found.push(LongCycle { station, job, legs, cycle, distance, loss })
   }
 
   found
+}
+
+fn visited_for(stations: [Station], due: Station) -> List<Station> {
+  claim result == long_stations(stations, due)
+  claim if stations.has(due) { result.has(Station { ..due, is_due: true }) }
+
+  stations
+    .filter(it => it.number == due.number or not it.is_job_only())
+    .map(it => Station { ..it, is_due: it.number == due.number })
 }
 
 // The running total is what's rounded. If each walk were, the errors could add up, and a longer
@@ -205,6 +229,7 @@ pub fn hourly_output(cycle_time: Int) -> Int {
 
 // A walk that's among the `known` legs isn't searched for again.
 fn walk_round(space: Space, stations: [Station], known: [Leg]) -> List<Leg> fails Problem {
+  proved require can_be_reused(space, known)
   claim if succeeds { is_loop(space, result, stations) and are_measured(result) }
   claim if fails Problem(problem) { is_blocked(problem, space, stations) }
 

@@ -21,6 +21,7 @@ pub spec fn is_plan_for(plan: Plan, layout: Layout, gait: Gait) -> Bool {
       is_long_cycle_for(long, plan.cycle, layout.space(), stations, gait)
     })
     and is_averaged(plan, gait)
+    and plan.average.time >= plan.cycle.time
 }
 
 // The rules of any one cycle, ordinary or long, which visits these stations.
@@ -64,6 +65,7 @@ pub spec fn is_long_cycle_for(
 ) -> Bool {
   visited = long_stations(stations, long.station)
   long.station.job.occasional == long.job
+    and visited.has(Station { ..long.station, is_due: true })
     and keeps_the_rules(long.legs, long.cycle, long.distance, space, visited, gait)
     and long.loss == max(0, long.cycle.time - ordinary.time - caught_up(long, ordinary))
 }
@@ -104,9 +106,13 @@ pub spec fn is_at_fault(problem: Problem, space: Space, stations: [Station]) -> 
     :too_often => not regular.is_empty() and come_too_often(stations)
     :cramped(_) | :no_way(_, _) => not regular.is_empty()
       and not come_too_often(stations)
-      and (is_blocked(problem, space, regular) or any due in stations {
-        due.job.occasional is not none and is_blocked(problem, space, long_stations(stations, due))
-      })
+      and (is_blocked(problem, space, regular) or blocks_a_long_cycle(problem, space, stations))
+  }
+}
+
+pub spec fn blocks_a_long_cycle(problem: Problem, space: Space, stations: [Station]) -> Bool {
+  any due in stations {
+    due.job.occasional is not none and is_blocked(problem, space, long_stations(stations, due))
   }
 }
 
@@ -142,6 +148,13 @@ pub spec fn is_nearest(rounded: Int, amount: Int, unit: Int) -> Bool {
 // Each leg is as long as its route, to the nearest centimetre.
 pub spec fn are_measured(legs: [Leg]) -> Bool {
   every leg in legs { length_of(leg.route).round().to_int() == leg.length }
+}
+
+// Each leg is a safe way between its own two ends, so another cycle may use it.
+pub spec fn can_be_reused(space: Space, legs: [Leg]) -> Bool {
+  are_measured(legs) and every leg in legs {
+    leg.route.size > 0 and is_route(space, leg.route, leg.route[0], leg.route[leg.route.size - 1])
+  }
 }
 
 // The distance and the walking are those of the loop that's drawn.
@@ -221,12 +234,38 @@ spec fn is_charted(cycle: Cycle, stations: [Station]) -> Bool {
     }
 }
 
-// No route crosses a machine: no point of any leg is within 30 cm of a piece, or of the floor's
-// edge.
-pub proof fn routes_keep_clear(plan: Plan, layout: Layout, gait: Gait, leg: Size, index: Size) {
-  require is_plan_for(plan, layout, gait) and leg < plan.legs.size and index < layout.pieces.size
+// Without jobs, the averages are just the ordinary cycle's figures.
+pub proof fn no_jobs_change_nothing(plan: Plan, layout: Layout, gait: Gait) {
+  require is_plan_for(plan, layout, gait)
+  require every it in stations_of(layout) { it.job.occasional is none }
+  claim plan.long_cycles.is_empty()
+    and ordinary_stations(stations_of(layout)) == stations_of(layout)
+  claim plan.average.time == plan.cycle.time and plan.average.distance == plan.distance
+  claim plan.average.walking == plan.cycle.walking and plan.average.steps == plan.steps
+}
 
-  spec points = plan.legs[leg].route
+// A loss never promises too much: N ordinary cycles and the loss are time enough for all that the
+// operator has to do in them, and for all that the job's own machine has to.
+pub proof fn a_loss_leaves_time_enough(plan: Plan, layout: Layout, gait: Gait, index: Size) {
+  require is_plan_for(plan, layout, gait) and index < plan.long_cycles.size
+
+  spec long = plan.long_cycles[index]
+  spec laps = long.job.once_in
+  spec allowed = laps * plan.cycle.time + long.loss
+  claim allowed
+    >= (laps - 1) * (plan.cycle.work + plan.cycle.walking) + long.cycle.work + long.cycle.walking
+  claim long.job.is_job_only
+    or allowed
+      >= laps * (long.station.job.hand + long.station.job.run) + long.job.hand + long.job.run
+}
+
+// No route crosses a machine: no point of any leg, of the ordinary cycle or of a long one, is
+// within 30 cm of a piece, or of the floor's edge.
+pub proof fn routes_keep_clear(plan: Plan, layout: Layout, gait: Gait, leg: Leg, index: Size) {
+  require is_plan_for(plan, layout, gait) and index < layout.pieces.size
+  require plan.legs.has(leg) or any long in plan.long_cycles { long.legs.has(leg) }
+
+  spec points = leg.route
   spec it = layout.pieces[index]
   spec near = Rect {
     left: it.x - 30,
@@ -246,4 +285,5 @@ pub proof fn routes_keep_clear(plan: Plan, layout: Layout, gait: Gait, leg: Size
   claim every i in 1..points.size { not crosses(near, points[i - 1], points[i]) }
 
   prove layout.space().blocks[index] == near
+  prove is_route(layout.space(), points, points[0], points[points.size - 1])
 }

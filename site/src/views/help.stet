@@ -42,7 +42,9 @@ view Help(on.close) {
       <h3>"Occasional jobs"</h3>
       <p>
         "Select a station to give it a job that's done once in so many cycles, such as dressing a "
-        "wheel. If it's marked " <b>"Job only"</b> ", ordinary cycles pass it by, and its side trip "
+        "wheel. If it's marked "
+        <b>"Job only"</b>
+        ", ordinary cycles pass it by, and its side trip "
         "is drawn dashed."
       </p>
       <p>

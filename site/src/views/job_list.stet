@@ -16,13 +16,15 @@ pub view JobList(long_cycles: [LongCycle]) {
     long_cycle: seconds(it.cycle.time),
     loss: seconds(it.loss),
   })
+
   live columns = [
     data_table.column("job", "Job and station", sortable: false),
     data_table.column("once_in", "Once in", sortable: false, numeric: true),
     data_table.column("long_cycle", "Long cycle", sortable: false, numeric: true),
     data_table.column("loss", "Loss", sortable: false, numeric: true),
   ]
-  live table = data_table.table(@rows, row => row.station, @columns, Query { page_size: max_pieces })
+  live table =
+    data_table.table(@rows, row => row.station, @columns, Query { page_size: max_pieces })
 
   <data_table.Table table={@table} label="Occasional jobs" class="jobs" cards={false}>
     view cell(row, field) {
