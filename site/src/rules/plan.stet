@@ -181,6 +181,8 @@ fn stops_along(legs: [Leg], gait: Gait) -> List<Stop> {
   var stops = List<Stop>(), walked: Size = 0
   for i, leg in legs {
     invariant walked == legs[..i].sum(it => it.length)
+
+    // The walks so far add up to their whole length's time, rounded once.
     invariant stops.sum(it => it.walk) == gait.time_for(walked)
 
     walk = gait.time_for(walked + leg.length) - gait.time_for(walked)

@@ -284,6 +284,7 @@ pub proof fn routes_keep_clear(plan: Plan, layout: Layout, gait: Gait, leg: Leg,
 
   claim every i in 1..points.size { not crosses(near, points[i - 1], points[i]) }
 
+  // The piece's margin is one of the blocks that every route keeps out of.
   prove layout.space().blocks[index] == near
   prove is_route(layout.space(), points, points[0], points[points.size - 1])
 }

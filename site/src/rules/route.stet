@@ -105,6 +105,8 @@ pub fn Space.shortest_route(self, from: Point, to: Point) -> Route? {
   spec var settled: [Point] = []
   while here != to {
     invariant not settled.has(to) and (here == from or settled.has(from))
+
+    // No corner is ever dropped, which is why giving up means that there's no way.
     invariant accounts_for_all(self, settled + [here], unsettled, to)
     invariant has_tried(self, settled, unsettled)
     invariant is_route(self, route.points, from, here)
