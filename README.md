@@ -29,9 +29,9 @@ With a keyboard, Tab goes from piece to piece, Enter selects one, and the arrow 
 
 ## Occasional jobs
 
-A station can have one job that doesn't come every cycle, such as dressing a wheel. Select the station to add it. It has a name, a hand time and a running time, and is done once in N cycles, from 2 to 1,000. Jobs belong to a layout, as times do.
+A station can have one job that doesn't come every cycle, such as dressing a wheel. Select the station to add it, and it starts with no time, once in 10. It has a name, a hand time and a running time, and is done once in N cycles, from 2 to 1,000. Jobs belong to a layout, as times do.
 
-A station that's marked **Job only** keeps its number, but ordinary cycles pass it by. Only its job's hand time counts, and its other times are kept, shown as unused. Its side trip is drawn dashed.
+A station that's marked **Job only** keeps its number, but ordinary cycles pass it by. Only its job's hand time counts, and its other times are kept, shown as unused. Its side trip is drawn dashed, and it has no row in the chart. Removing the job takes the mark off.
 
 - **The ordinary cycle** has no jobs. The chart, bars, playback, footprints and who sets the pace are about it.
 - **A job's long cycle** is worked out by the same rules, with the job's times added to its station's. A job-only station is visited at its place in the order.
@@ -39,7 +39,11 @@ A station that's marked **Job only** keeps its number, but ordinary cycles pass 
 - **The average cycle** is the ordinary cycle plus each job's loss divided by its N. Only the total is rounded, to the nearest tenth, halves up. Output, the takt verdict and the "More output" dots go by it.
 - **The average loop** adds each side trip's extra length divided by its N, to the nearest centimetre. Steps, the distance in a shift and the "Only less walking" dots go by it.
 
-The graph shows the average cycle against the ordinary cycle's walking, and holds each side trip's extra walk as it is. "No layout beats" allows no walking in any cycle. If that would shorten the average, the advice says by how much, in place of saying that less walking can't raise output.
+A place can raise output though it lengthens the average loop, and then gets a "More output" dot. One that shortens the loop but lowers output gets no dot. The button under the floor goes to the place with the most output, and of those, the least walking.
+
+The sheet's "Length of the loop", hand work, walking and waiting are the ordinary cycle's. It adds a row for the average cycle if either layout has a job, and one for the average loop if either has a side trip.
+
+The graph shows output at the average cycle against the ordinary cycle's walking, and holds each side trip's extra walk as it is. "No layout beats" allows no walking in any cycle. If that would shorten the average, the advice says by how much, in place of saying that less walking can't raise output. Any other advice is about the ordinary cycle.
 
 A layout gets no figures if every station is job only, or else if the jobs' 1/N add up to more than 1, or else if the ordinary cycle or a long one has no room to stand or no way through.
 
@@ -47,7 +51,7 @@ There are two limits. **Each job is costed alone, so the average of several is a
 
 ## What's proved
 
-These hold for every layout that gets a loop. They're written out in [promises.stet](site/src/rules/promises.stet), and claimed of `Outcome.of`, which is what the page calls.
+These hold for every layout that gets a loop. They're written out in [promises.stet](site/src/rules/promises.stet), and claimed of `Outcome.of`, which is what the page calls. The first list holds for the ordinary cycle and for each job's long cycle, with the stations that it visits and the times that count in it.
 
 - The cycle is never shorter than any machine's hand time plus its running time.
 - Work, walking and waiting add up exactly to the cycle.
@@ -55,19 +59,26 @@ These hold for every layout that gets a loop. They're written out in [promises.s
 - The chart's timetable fills the cycle with no gap, and gives each station its own hand time.
 - Every station is visited in the stated order, at its marked spot, and the loop returns to the first.
 - No route crosses a machine or an obstacle, or comes nearer than 30 cm to one or to the floor's edge. That includes an operator who never leaves one spot.
-- Each leg is as long as its route, to the nearest centimetre, and the loop's length is their sum. The steps and the walking time are that length's, to the nearest step and tenth of a second. Each charted walk is within a tenth of a second of its own leg's time.
+- Each leg is as long as its route, to the nearest centimetre, and the loop's length is their sum. The walking time is that length's, to the nearest tenth of a second. Each charted walk is within a tenth of a second of its own leg's time.
+
+And of the layout as a whole:
+
+- Each job has one long cycle. Its loss, the average cycle and the average loop follow the rules above, with exact fractions. The ordinary loop's steps and the average's are each to the nearest step.
+- The average cycle is never shorter than the ordinary one. Without jobs, the average cycle, loop and steps are the ordinary ones.
+- N ordinary cycles and a job's loss are time enough for the operator's work and walking in those cycles, and for that job's machine unless it's job only.
+- The jobs' 1/N add up to no more than 1.
 
 These other proofs stop short, and tests take over.
 
 | Proved | Only tested |
 |-|-|
-| A layout gets no loop only if it has no stations, or the named station has no room to stand, or no route that bends only at the margins' corners leads from the named station to the next. | That there's then no other way through, and that a route is the shortest. |
+| A layout gets no loop only if it has no stations, or all are job only, or the jobs come too often, in that order. Or else, in the ordinary cycle or a long one, the named station has no room to stand, or no route that bends only at the margins' corners leads from the named station to the next. | That there's then no other way through, that a route is the shortest, and that the ordinary cycle's trouble is named before a long one's. |
 | Nothing in a layout overlaps or is off the floor. Placing, removing or reordering a piece, or resizing the floor, leaves the other pieces' order, places and times alone. A move or a floor size that fits isn't refused. | That each control makes the right change, and finding room for a new piece. |
 | Storing a new After layout leaves Before alone. | That the page stores a change in the layout that's showing. |
-| The sheet says that steps are saved or added, and that output rises or falls, exactly when that's so. | Its numbers, its table, and "only more waiting". |
-| The editor's heading, the sheet's bars and its finding name exactly those who set the pace: the operator first, and then the machines in the order of work. The finding says "still" or "now" by the rule below. | Who is named in the advice under the heading. |
-| The list of changes is empty only if the pieces, their spots and times, the order of work and the floor's size are the same. It's empty for two equal layouts. Pairing up pieces that were added to both changes nothing else about them. | What each line says, that no change is missed when there are several, and that every such pair is found. |
-| A piece that's put on a dot fits, and leaves a loop with the walking that was promised. The cycle is then shorter exactly if the dot said "More output". | Which places are tried, and that they're tried again after a change. |
+| The sheet says that steps are saved or added, and that output rises or falls, exactly when that's so of the averages. | Its numbers, its table, and "only more waiting". |
+| The editor's heading, the sheet's bars and its finding name exactly those who set the pace: the operator first, and then the machines in the order of work. The finding says "still" or "now" by the rule below. | Who is named in the advice under the heading, and what it says less walking could cut. |
+| The list of changes is empty only if the pieces, their spots, times, jobs and marks, the order of work and the floor's size are the same. It's empty for two equal layouts. Pairing up pieces that were added to both changes nothing else about them. | What each line says, that no change is missed when there are several, and that every such pair is found. |
+| A piece that's put on a dot fits, and leaves a loop with the average walking that was promised. The average cycle is then shorter exactly if the dot said "More output", and is never longer. | Which places are tried, and that they're tried again after a change. |
 | The places that are worked out for the stations' numbers keep them off each other, and off the middle of every piece. A number that has room stays at its spot. | That a place is always found, that it's near the spot, the test of distance that the claims share with the code, and that the numbers are drawn at the size that was allowed for. |
 | A footprint is worked out for each step, and each is on a route. In playback the operator is at the spot, or on the route, that the timetable gives for that moment. | How far along the route they are, which way they face, the caption, and the machines' progress. |
 
@@ -80,10 +91,11 @@ All of the proofs have these limits.
 ## What's tested, or checked as it runs
 
 - Routes and refusals are compared with slow searches of generated floors, and the timetable with acting out sixty laps.
+- With one job, the average cycle is within 0.1 s of acting out the laps until they've settled, on generated cells. That isn't proved. Nor are the graph, its "No layout beats", and which legs are drawn as a side trip.
 - The sheet's findings, its list of changes, the dots and the playback are tried on generated cells, from [random_cells.tests](site/src/rules/random_cells.tests).
 - The figures, advice and drawings are compared with cases worked out by hand.
 - A refusal for lack of room is compared with a tape's measure of generated gaps.
-- Dragging, typing, the keyboard, undo, saving, files, the first screen and what each field says it takes are tried by page tests. So are the size of the numbers and the chart's labels, in Chromium. How plain the loop is, page breaks in print, and that a study outlasts a browser that's really killed, have only been tried by hand.
+- Dragging, typing, the keyboard, undo, saving, files, the first screen and what each field says it takes are tried by page tests. So are the size of the numbers, the chart's labels, and the height of the example's printed sheet with jobs, in Chromium. How plain the loop is, page breaks in print, and that a study outlasts a browser that's really killed, have only been tried by hand.
 - A study is checked as it's read from a file or from the browser's storage. It's refused if pieces overlap, share an id or are off the floor, or if a number is out of range. If the browser's own copy is refused, the page says so, and offers it as a file until the next change.
 
 ## What it assumes
@@ -91,7 +103,7 @@ All of the proofs have these limits.
 The brief leaves these open.
 
 - The cycle is the one that repeats once the cell has settled down. It finishes one part, and nothing breaks down or runs short.
-- Each station is visited once a cycle. Its machine starts when the hand work ends, and has to stop before the next hand work begins.
+- Each station that isn't job only is visited once a cycle. Its machine starts when the hand work ends, and has to stop before the next hand work begins.
 - The operator walks in straight lines at one speed, so turning costs nothing. The floor's edge is a wall.
 - The 30 cm margin has square corners. So an aisle needs to be 60 cm wide, measured straight across or down the floor, and a gap of up to 83 cm on a slant between two corners can be refused. The 30 cm round a standing spot is measured in the same way.
 - The operator stands beside a side, so a spot that's past its end is at the end.
@@ -103,10 +115,10 @@ The brief leaves these open.
 
 ## The code
 
-In site/src, rules/ has plain functions and their claims, state/ has the page's vars, and views/ draws them. The longer lemmas are in rules/proofs/. Tests are beside what they test.
+In site/src, rules/ has plain functions and their claims, state/ has the page's vars, and views/ draws them. The longer lemmas are in rules/proofs/. Tests are beside what they test. In the code, a `Job` is a station's work in every cycle, and what the page calls a job is an `Occasional`.
 
 It uses Stet's look, icons, tabs, menus, dialogs, notices, toasts, tooltips, shortcuts, file button, data table, sortable list and undo history. Three parts were left out where they might have fitted:
 
 - extra/zoomable pans by dragging and by the arrow keys, which here move machines, and wouldn't help on a printed sheet.
 - extra/panes fills a fixed frame, and this page's columns have to stack on a phone.
-- extra/data_table draws the sheet's table but not the order of work, since its rows can't be dragged into order.
+- extra/data_table draws the sheet's table and the list of jobs, but not the order of work, since its rows can't be dragged into order.

@@ -37,7 +37,7 @@ test "the graph shows the average, which holds the side trip, and its ceiling ha
   expect busy.starts_with("163.2,17.4 ") and busy.ends_with(" 240.0,40.4")
 }
 
-test "Before is marked only while it has the same jobs and side trips" {
+test "with jobs, Before is marked only while its average is on the curve" {
   before = with_job(small_cell(), 1, dressing(300, 10))
   tab = come_back_to(Study { title: "Small", before })
   tab.click("After")
