@@ -27,6 +27,17 @@ On a large floor, the stations' numbers and the loop are drawn larger to match. 
 
 With a keyboard, Tab goes from piece to piece, Enter selects one, and the arrow keys move it. To take it past something that's in the way, type its left or top edge.
 
+## Copying a correction to After
+
+Once there's a proposal, a change in Before doesn't carry over by itself. Select the piece in Before and press **Copy to After**. The page stays in Before, and the copy is one step to undo, as a change to After. If it would change nothing, the page says so, and there's nothing new to undo.
+
+- **If After has the piece,** as the sheet pairs them, it takes Before's name, size, times, job and "Job only" mark, and loses its job if Before's has none. It keeps its left and top edges, its place in the order, and the side and distance along it where the operator stands. That's the distance that After shows, or the end of the side if that has become too short.
+- **It may have been turned.** If one of the two is wider than it's deep, and the other is deeper than it's wide, the width and depth that are copied are swapped. So they never are if either is square.
+- **If After doesn't have it,** it's added just as it is in Before, at the same place. A station follows the nearest earlier station in Before's order that After has, or goes first if there's none.
+- **If it doesn't fit,** nothing is copied, and the page says why: in After it would overlap something, be off the floor, or be a 41st piece. Nothing is moved to make room, so make room in After and copy again.
+
+Copying never changes Before, or any other piece in After. Once a piece is copied, "What changed" lists no difference in its name, size, times or job. Copying twice is the same as copying once.
+
 ## Occasional jobs
 
 A station can have one job that doesn't come every cycle, such as dressing a wheel. Select the station to add it, and it starts with no time, once in 10. It has a name, a hand time and a running time, and is done once in N cycles, from 2 to 1,000. Jobs belong to a layout, as times do.
