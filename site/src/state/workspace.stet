@@ -3,6 +3,7 @@
 import storage
 import extra/undo as undoing
 import widgets/toasts
+import ../rules/copying
 import ../rules/example
 import ../rules/layout as layouts { Layout, Refusal }
 import ../rules/piece { Job, Piece }
@@ -139,6 +140,19 @@ pub fn change_piece(id: Int, changed: fn(Piece) -> Piece) {
 
 pub fn change_job(id: Int, changed: fn(Job) -> Job) {
   change_piece(id, it => Piece { ..it, job: it.job.map(changed) })
+}
+
+// Before is showing, but the step is a change to After.
+pub fn copy_to_after(id: Int) {
+  original = @saved.value.before.find(id) else return
+  var new = copy @saved.value
+  copying.to_after(edit new, original) catch refusal {
+    return toasts.show("That doesn't fit in After. {wording.refusal_text(refusal)}")
+  }
+
+  if new == @saved.value { return toasts.show("After already has that.") }
+  save(new, :after)
+  toasts.show("Copied {original.name} to After.")
 }
 
 pub fn undo() {

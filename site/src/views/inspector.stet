@@ -47,6 +47,11 @@ pub view Inspector(shown: Piece) {
     if shown.job is some(job) { <StandFields shown={shown} stand={job.stand}/> }
     <button on.click={commands.run(:turn)}><Icon name={icons.rotate_cw}/>"Turn"</button>
     <button on.click={commands.run(:remove)}><Icon name={icons.trash_2}/>"Remove"</button>
+    if workspace.version == :before and workspace.study.after is not none {
+      <button class="whole" on.click={workspace.copy_to_after(shown.id)}>
+        <Icon name={icons.copy_plus}/>"Copy to After"
+      </button>
+    }
   </section>
 }
 
