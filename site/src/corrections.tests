@@ -230,3 +230,15 @@ test "an entry that's still being typed is part of the copy" {
   expect tab.is_visible("Copied Air gauge to After.")
   expect order_in_after(tab)[5] == "6 Air gauge"
 }
+
+test "the line under the floor mentions the button, while there's one to press" {
+  tab = open_before()
+  expect tab.texts(css(".advice p")) == [
+    "This is the cell as it is today. Changes here don't carry over unless you select a piece and press “Copy to After”.",
+  ]
+  tab.click("After")
+  tab.click("Reset to Before")
+  tab.click("Reset")
+  tab.click("Before")
+  expect not tab.has_text(css(".advice"), "Copy to After")
+}

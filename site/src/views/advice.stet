@@ -42,7 +42,7 @@ pub view Advice() {
 
 table instructions(version: Version, has_proposal: Bool) -> Str {
   :before | false => "Lay out the cell as it is today, and then try your ideas in After."
-  :before | true  => "This is the cell as it is today. Changes here don't carry over to After."
+  :before | true  => "This is the cell as it is today. Changes here don't carry over unless you select a piece and press “Copy to After”."
   :after  | _     => "Drag a machine to move it, or its number to mark where the operator stands."
 }
 

@@ -30,6 +30,10 @@ view Help(on.close) {
         ", which starts as a copy. Then print the " <b>"Sheet"</b> "."
       </p>
       <p>
+        "Once you've changed After, a correction in Before doesn't carry over by itself. Select the "
+        "piece in Before, and press " <b>"Copy to After"</b> ". It keeps its place in After."
+      </p>
+      <p>
         "The operator visits each station once, in order, and returns to the first. They take the "
         "shortest way that keeps 30 cm from every machine, obstacle and wall."
       </p>
