@@ -1,6 +1,9 @@
+import random { Rng }
 import ./changes
 import ./fixtures { grinder, job_only, sampling, triangle, wall, with_job, with_times }
 import ./piece { Side, Stand }
+import ./plan { stations_of }
+import ./random_cells { any_cell, any_proposal, with_any_jobs }
 
 fn with_piece(take floor: Layout, new: Piece) -> Layout {
   floor.put(new)
@@ -112,4 +115,70 @@ test "a piece that's tended in only one layout ends up as Before has it" {
   untended = with_piece(triangle(), Piece { ..triangle().pieces[1], job: none })
   expect changes.between(triangle(), copied(triangle(), untended, 2)).is_empty()
   expect changes.between(untended, copied(untended, triangle(), 2)).is_empty()
+}
+
+// The cell after some changes of its own. A few pieces share a name, and a few have been entered
+// again, with ids from `new_ids` up.
+fn any_version(edit rng: Rng, cell: Layout, new_ids: Int) -> Layout {
+  changed = with_any_jobs(edit rng, any_proposal(edit rng, cell), 2)
+  var floor = Layout(changed.width, changed.depth)
+  for it in changed.pieces {
+    id = if rng.below(4) == 0 { new_ids + it.id } else { it.id }
+    floor.put(Piece { ..it, id, name: if rng.below(4) == 0 { "Drum" } else { it.name } })
+  }
+
+  floor
+}
+
+// The line of "What changed" for Before's piece with this id. Both layouts are cut down to that
+// piece after they've been paired, since others may have its name.
+fn line_about(id: Int, before: Layout, after: Layout) -> Text {
+  var was = copy before, now = after.matched_to(before)
+  for other in ids(was) + ids(now) {
+    if other == id { continue }
+    was.remove(other)
+    now.remove(other)
+  }
+
+  changes.between(was, now).filter(it => not it.starts_with("The floor")).join("")
+}
+
+fn station_ids(floor: Layout) -> List<Int> { stations_of(floor).map(it => it.piece.id) }
+
+test "a copy leaves nothing to list but where the piece is, and changes nothing else" (seed: u32) {
+  set_time_limit(120s)
+  var rng = random.new(seed)
+  cell = any_cell(edit rng)
+  (before, after) = (any_version(edit rng, cell, 100), any_version(edit rng, cell, 200))
+  for original in before.pieces {
+    var study = Study { title: "Any", before, after }
+    to_after(edit study, original) catch _ {
+      expect study == Study { title: "Any", before, after }
+      continue
+    }
+
+    once = study.layout(:after)
+    expect study.before == before and copied(before, once, original.id) == once
+    line = line_about(original.id, before, once)
+    for word in ["called", "resized", "time", "job", "tended", "added", "removed"] {
+      expect not line.contains(word)
+    }
+
+    // The others are as they were, and the sheet pairs them as it did.
+    var others = once.matched_to(before), others_were = after.matched_to(before)
+    others.remove(original.id)
+    others_were.remove(original.id)
+    expect others == others_were
+    if after.matched_to(before).find(original.id) is not none {
+      expect once.pieces.map(it => (it.id, it.x, it.y))
+        == after.pieces.map(it => (it.id, it.x, it.y))
+      continue
+    }
+
+    expect line == ""
+    order = station_ids(once.matched_to(before))
+    place = station_ids(before).find(original.id) else continue
+    nearest = station_ids(before)[..place].last_where(id => order.has(id))
+    expect order[..order.find(original.id) else panic("it was added")].last() == nearest
+  }
 }
