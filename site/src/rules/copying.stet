@@ -1,7 +1,9 @@
 // Carries a correction to one piece over from Before to After.
-import ./layout { Layout, Refusal, max_pieces }
+import ./layout { Layout, Refusal, max_pieces, paired_ids }
 import ./piece { Job, Piece }
 import ./study { Study }
+
+part proofs/copying
 
 // They have one name, size, times, job and mark, though one of them may be turned.
 spec fn measure_the_same(a: Piece, b: Piece) -> Bool {

@@ -162,6 +162,19 @@ pub fn Layout.kept_on_floor(self, grown: Piece) -> Piece {
   @moved(grown, Point { x: grown.x, y: grown.y })
 }
 
+// The ids of `pieces`, once the first `count` of them have been paired with `others`.
+pub spec fn paired_ids(pieces: [Piece], others: [Piece], count: Int) -> [Int] {
+  claim result.size == pieces.size
+
+  if count <= 0 or count > pieces.size { return pieces.map(it => it.id) }
+  (ids, it) = (paired_ids(pieces, others, count - 1), pieces[count - 1])
+  if others.any(twin => twin.id == it.id) { return ids }
+  twin = others.first_where(
+    twin => twin.kind == it.kind and twin.name == it.name and not ids.has(twin.id)
+  ) else return ids
+  ids[..count - 1] + [twin.id] + ids[count..]
+}
+
 // A piece that's added to two layouts gets a different id in each, but it's one piece if it has the
 // same kind and name. This gives it the id that it has in `other`, so that the two can be compared.
 pub fn Layout.matched_to(self, other: Layout) -> Layout {
@@ -176,8 +189,12 @@ pub fn Layout.matched_to(self, other: Layout) -> Layout {
       })
   }
 
+  claim result.pieces.map(it => it.id) == paired_ids(@pieces, other.pieces, @pieces.size)
+
   var matched = copy self
   for i, it in @pieces {
+    invariant matched.pieces.map(it => it.id) == paired_ids(@pieces, other.pieces, i)
+
     if other.find(it.id) is not none { continue }
     twin = other.pieces.first_where(
       twin => twin.kind == it.kind and twin.name == it.name and matched.find(twin.id) is none
