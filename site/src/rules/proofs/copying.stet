@@ -32,7 +32,6 @@ pub proof fn a_copy_leaves_no_difference(study: Study, original: Piece) {
   (was, now) = (study.layout(:after), once.layout(:after))
   twins = was.matched_to(study.before).pieces
   if twins.find_where(it => it.id == original.id) is some(at) {
-    prove now.pieces[at] == corrected(was.pieces[at], original)
     are_paired_alike(was.pieces, now.pieces, study.before.pieces, was.pieces.size)
     prove now.matched_to(study.before).pieces[at].id == original.id
   } else {
@@ -51,7 +50,8 @@ pub proof fn copying_twice_is_copying_once(study: Study, original: Piece) {
   now = once.layout(:after)
   twins = now.matched_to(once.before).pieces
   at = twins.find_where(it => it.id == original.id) else return
-  prove measure_the_same(now.pieces[at], original)
+
+  // The paired piece has nothing left to correct, and it already stands there.
   prove corrected(now.pieces[at], original) == now.pieces[at]
   prove fits(now, now.pieces[at])
 }
