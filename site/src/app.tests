@@ -105,6 +105,27 @@ test "forty jobs are all listed, and fit a phone" {
   expect tab.count(css(".jobs tbody tr")) == 80 and not tab.overflows_horizontally(css("html"))
 }
 
+// After lacks one station, and the others were entered again, so only their names pair them.
+fn largest_with_one_missing() -> Study {
+  study = largest_with_jobs()
+  var after = Layout(3000, 3000)
+  for it in study.before.pieces {
+    if it.id != 7 { after.put(Piece { ..it, id: it.id + 100 }) }
+  }
+
+  Study { ..study, after }
+}
+
+test "a fortieth station can be copied to After" {
+  set_time_limit(180s)
+  tab = open_with(largest_with_one_missing())
+  tab.click("Before")
+  tab.click("Select Grinder 7")
+  tab.click("Copy to After")
+  tab.click("Sheet")
+  expect tab.count(css(".jobs tbody tr")) == 80 and tab.texts(css(".changes li")).is_empty()
+}
+
 test "whatever is selected stays so while Tab goes round the whole page" {
   set_time_limit(300s)
   tab = open_tab("/")
