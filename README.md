@@ -86,6 +86,7 @@ These other proofs stop short, and tests take over.
 | A layout gets no loop only if it has no stations, or all are job only, or the jobs come too often, in that order. Or else, in the ordinary cycle or a long one, the named station has no room to stand, or no route that bends only at the margins' corners leads from the named station to the next. | That there's then no other way through, that a route is the shortest, and that the ordinary cycle's trouble is named before a long one's. |
 | Nothing in a layout overlaps or is off the floor. Placing, removing or reordering a piece, or resizing the floor, leaves the other pieces' order, places and times alone. A move or a floor size that fits isn't refused. | That each control makes the right change, and finding room for a new piece. |
 | Storing a new After layout leaves Before alone. | That the page stores a change in the layout that's showing. |
+| A copy never changes Before, the shared settings, or any other piece in After or their order. It's refused exactly if it doesn't fit, and then changes nothing. Otherwise the sheet's pairing finds it, with Before's name, size (turned or not), times, job and mark. It keeps its edges, order and spot as described above, or is added as it is. Copying twice is the same as copying once. | Where a new station goes in the order, the words of "What changed", that the sheet pairs the other pieces as it did, and the button with its messages and its step to undo. |
 | The sheet says that steps are saved or added, and that output rises or falls, exactly when that's so of the averages. | Its numbers, its table, and "only more waiting". |
 | The editor's heading, the sheet's bars and its finding name exactly those who set the pace: the operator first, and then the machines in the order of work. The finding says "still" or "now" by the rule below. | Who is named in the advice under the heading, and what it says less walking could cut. |
 | The list of changes is empty only if the pieces, their spots, times, jobs and marks, the order of work and the floor's size are the same. It's empty for two equal layouts. Pairing up pieces that were added to both changes nothing else about them. | What each line says, that no change is missed when there are several, and that every such pair is found. |
@@ -103,10 +104,10 @@ All of the proofs have these limits.
 
 - Routes and refusals are compared with slow searches of generated floors, and the timetable with acting out sixty laps.
 - With one job, the average cycle is within 0.1 s of acting out the laps until they've settled, on generated cells. That isn't proved. Nor are the graph, its "No layout beats", and which legs are drawn as a side trip.
-- The sheet's findings, its list of changes, the dots and the playback are tried on generated cells, from [random_cells.tests](site/src/rules/random_cells.tests).
+- The sheet's findings, its list of changes, copying to After, the dots and the playback are tried on generated cells, from [random_cells.tests](site/src/rules/random_cells.tests).
 - The figures, advice and drawings are compared with cases worked out by hand.
 - A refusal for lack of room is compared with a tape's measure of generated gaps.
-- Dragging, typing, the keyboard, undo, saving, files, the first screen and what each field says it takes are tried by page tests. So are the size of the numbers, the chart's labels, and the height of the example's printed sheet with jobs, in Chromium. How plain the loop is, page breaks in print, and that a study outlasts a browser that's really killed, have only been tried by hand.
+- Dragging, typing, the keyboard, copying to After, undo, saving, files, the first screen and what each field says it takes are tried by page tests. So are the size of the numbers, the chart's labels, and the height of the example's printed sheet with jobs, in Chromium. How plain the loop is, page breaks in print, and that a study outlasts a browser that's really killed, have only been tried by hand.
 - A study is checked as it's read from a file or from the browser's storage. It's refused if pieces overlap, share an id or are off the floor, or if a number is out of range. If the browser's own copy is refused, the page says so, and offers it as a file until the next change.
 
 ## What it assumes
