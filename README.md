@@ -62,43 +62,50 @@ There are two limits. **Each job is costed alone, so the average of several is a
 
 ## What's proved
 
-These hold for every layout that gets a loop. They're written out in [promises.stet](site/src/rules/promises.stet), and claimed of `Outcome.of`, which is what the page calls. The first list holds for the ordinary cycle and for each job's long cycle, with the stations that it visits and the times that count in it.
+These hold for every layout that gets a loop. They're written out in [promises.stet](site/src/rules/promises.stet), and claimed of `Outcome.of`, which is what the page calls.
 
-- The cycle is never shorter than any machine's hand time plus its running time.
+In the ordinary cycle, and in each job's long cycle:
+
+- The cycle is never shorter than any machine's hand time plus its running time. That leaves out a job-only station, where only the job's hand time counts, and only in its own long cycle.
 - Work, walking and waiting add up exactly to the cycle.
-- There's waiting only if some machine needs the whole cycle, and it's all at the first such machine. Whoever is said to set the pace does.
+- The operator waits only if some machine needs the whole cycle, and then only at the first such machine.
 - The chart's timetable fills the cycle with no gap, and gives each station its own hand time.
-- Every station is visited in the stated order, at its marked spot, and the loop returns to the first.
+- Every station in the cycle is visited in the stated order, at its marked spot, and the loop returns to the first.
 - No route crosses a machine or an obstacle, or comes nearer than 30 cm to one or to the floor's edge. That includes an operator who never leaves one spot.
-- Each leg is as long as its route, to the nearest centimetre, and the loop's length is their sum. The walking time is that length's, to the nearest tenth of a second. Each charted walk is within a tenth of a second of its own leg's time.
+- The loop's length is the sum of its walks, each measured along its route to the nearest centimetre. That each route is the shortest is only tested.
+- The walking time is the loop's length divided by the speed, to the nearest tenth of a second. Each walk in the chart is right to within a tenth.
 
-And of the layout as a whole:
+For the layout as a whole:
 
-- Each job has one long cycle. Its loss, the average cycle and the average loop follow the rules above, with exact fractions. The ordinary loop's steps and the average's are each to the nearest step.
+- Each job has one long cycle. Its loss, the average cycle and the average loop are worked out just as "Occasional jobs" says. Steps are counted to the nearest step.
 - The average cycle is never shorter than the ordinary one. Without jobs, the average cycle, loop and steps are the ordinary ones.
-- N ordinary cycles and a job's loss are time enough for the operator's work and walking in those cycles, and for that job's machine unless it's job only.
+- Taking one job alone, N ordinary cycles plus its loss are time enough for all of the operator's work and walking in them. They're enough for that job's machine too, unless it's job only.
 - The jobs' 1/N add up to no more than 1.
 
-These other proofs stop short, and tests take over.
+These other rules are proved in part.
 
 | Proved | Only tested |
 |-|-|
-| A layout gets no loop only if it has no stations, or all are job only, or the jobs come too often, in that order. Or else, in the ordinary cycle or a long one, the named station has no room to stand, or no route that bends only at the margins' corners leads from the named station to the next. | That there's then no other way through, that a route is the shortest, and that the ordinary cycle's trouble is named before a long one's. |
+| The reason that's given for having no loop is true. "No way" is proved of routes that bend only at the corners of the 30 cm margins. | That there's then no other way through, and that trouble in the ordinary cycle is named before trouble in a long one. |
 | Nothing in a layout overlaps or is off the floor. Placing, removing or reordering a piece, or resizing the floor, leaves the other pieces' order, places and times alone. A move or a floor size that fits isn't refused. | That each control makes the right change, and finding room for a new piece. |
 | Storing a new After layout leaves Before alone. | That the page stores a change in the layout that's showing. |
-| A copy never changes Before, the shared settings, or any other piece in After or their order. It's refused exactly if it doesn't fit, and then changes nothing. Otherwise the sheet's pairing finds it, with Before's name, size (turned or not), times, job and mark. It keeps its edges, order and spot as described above, or is added as it is. Copying twice is the same as copying once. | Where a new station goes in the order, the words of "What changed", that the sheet pairs the other pieces as it did, and the button with its messages and its step to undo. |
-| The sheet says that steps are saved or added, and that output rises or falls, exactly when that's so of the averages. | Its numbers, its table, and "only more waiting". |
-| The editor's heading, the sheet's bars and its finding name exactly those who set the pace: the operator first, and then the machines in the order of work. The finding says "still" or "now" by the rule below. | Who is named in the advice under the heading, and what it says less walking could cut. |
-| The list of changes is empty only if the pieces, their spots, times, jobs and marks, the order of work and the floor's size are the same. It's empty for two equal layouts. Pairing up pieces that were added to both changes nothing else about them. | What each line says, that no change is missed when there are several, and that every such pair is found. |
+| A copy changes or adds just one piece in After. Before, the shared settings, and After's other pieces and their order stay as they were. Copying twice is the same as copying once. | The button, its messages, and its step to undo. |
+| A copy gives the paired piece Before's name, size (swapped if it's turned), times, job and "Job only" mark. That piece stays paired, and keeps its place, order and standing spot as described above. If there's no paired piece, Before's is added as it is. | Where a new station goes in the order, and that the other pieces stay paired as they were. |
+| A copy is refused exactly if it would overlap something, be off the floor or be a 41st piece, and then it changes nothing. One that fits may still leave After with no loop. | The reason that the page gives. |
+| The sheet says that steps are saved or added, and that output rises or falls, exactly when that's so of the averages. | The amounts that it gives, its table, "only more waiting", and the editor's figures for output and takt time. |
+| The editor's heading, the sheet's bars and its finding name exactly those who set the pace: the operator first, and then the machines in the order of work. The finding says "still" or "now" by the rule under "What it assumes". | Who is named in the advice under the heading, and what it says less walking could cut. |
+| "What changed" is empty only if both layouts have the same floor, pieces, spots, times, jobs, marks and order of work. It's empty while After follows Before. | What each line says, that each change is listed when there are several, and that nothing else is. |
 | A piece that's put on a dot fits, and leaves a loop with the average walking that was promised. The average cycle is then shorter exactly if the dot said "More output", and is never longer. | Which places are tried, and that they're tried again after a change. |
-| The places that are worked out for the stations' numbers keep them off each other, and off the middle of every piece. A number that has room stays at its spot. | That a place is always found, that it's near the spot, the test of distance that the claims share with the code, and that the numbers are drawn at the size that was allowed for. |
-| A footprint is worked out for each step, and each is on a route. In playback the operator is at the spot, or on the route, that the timetable gives for that moment. | How far along the route they are, which way they face, the caption, and the machines' progress. |
+| The stations' numbers are placed clear of each other, and of the middle of every piece. A number that has room stays at its spot. | That a place is always found, that it's near the spot, how the distances are measured, and that the numbers are drawn at the size that was allowed for. |
+| There's a footprint for each step of the ordinary loop, and each is on a route. In playback the operator is at the spot, or on the route, that the timetable gives for that moment. | How far along the route they are, which way they face, the caption, and the machines' progress. |
+
+**Nothing proves that the right pieces are paired.** Copying, "What changed" and "still" or "now" all depend on which piece in After is taken to be which in Before. A piece that came over from Before stays paired with its original. But pieces that were added to each layout by hand are paired by their kind and exact name, the first with the first. So if two share a name, the sheet can list moves that never happened, and a copy can correct the wrong one. If one is renamed in just one layout, it counts as two pieces. [REVIEWS.md](REVIEWS.md) has examples.
 
 All of the proofs have these limits.
 
-- They're about calls that return, so they don't rule out a panic. The route search is proved to end. They assume only the claims of Stet's own library.
+- They say that an answer is right, and don't rule out an error that stops the page from giving one. The route search is proved to end. They assume only the claims of Stet's own library.
 - Clearance and times are exact. A route's length, and a footprint's or the operator's place on it, are worked out in floating point, in the claims too.
-- No proof covers what a view draws. Footprints aren't drawn for a loop of over 300 steps.
+- No proof covers what's read from the fields, or what's drawn on the screen. Footprints aren't drawn for a loop of over 300 steps.
 
 ## What's tested, or checked as it runs
 
