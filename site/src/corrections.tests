@@ -1,35 +1,11 @@
 // Copying a correction from Before to After. The example's cycles are 57.0 s and 54.0 s.
-import test_tabs { BrowserTab, css, open_tab, role }
-import ./helpers { enter, figures, place_of, showing }
+import test_tabs { BrowserTab, css, open_tab }
+import ./helpers {
+  add, box_fields, copy_over, enter, figures, listed, on_sheet, open_before, output, place_of,
+  select, showing, washer_moved,
+}
 
 with test_tabs
-
-fn open_before() -> BrowserTab {
-  tab = open_tab("/")
-  tab.click("Before")
-  tab
-}
-
-fn select(tab: BrowserTab, screen: Str, name: Str) {
-  tab.click(screen)
-  tab.press_in("{name} on the floor", "enter")
-}
-
-fn copy_over(tab: BrowserTab, name: Str) {
-  select(tab, "Before", name)
-  tab.click("Copy to After")
-}
-
-const box_fields: List<Text> = ["Width, m", "Depth, m", "Left edge, m", "Top edge, m"]
-
-// `box` has an entry for each of `box_fields`.
-fn add(tab: BrowserTab, screen: Str, kind: Str, name: Str, box: [Str]) {
-  tab.click(screen)
-  tab.click("Add")
-  tab.click(role(:menuitem, kind))
-  enter(tab, "Name", name)
-  for i, field in box_fields { enter(tab, field, box[i]) }
-}
 
 fn add_drum(tab: BrowserTab) {
   add(tab, "Before", "Obstacle", "Drum", ["0.6", "0.6", "2.7", "3.3"])
@@ -47,18 +23,7 @@ fn order_in_after(tab: BrowserTab) -> List<Text> {
   tab.texts(css(".station .name"))
 }
 
-fn on_sheet(tab: BrowserTab, selector: Str) -> List<Text> {
-  tab.click("Sheet")
-  tab.texts(css(selector))
-}
-
 fn cycles(tab: BrowserTab) -> List<Text> { on_sheet(tab, ".half .total b") }
-
-fn output(tab: BrowserTab) -> Text { on_sheet(tab, ".findings li")[1] }
-
-fn listed(tab: BrowserTab) -> List<Text> { on_sheet(tab, ".changes li") }
-
-const washer_moved = "Washer: moved 4.5 m, new standing spot"
 
 test "a corrected time is copied, as one saved step that changes After" {
   set_time_limit(120s)

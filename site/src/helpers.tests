@@ -1,5 +1,5 @@
 import json
-import test_tabs { BrowserTab, css, open_tab }
+import test_tabs { BrowserTab, css, open_tab, role }
 import ./rules/fixtures { triangle }
 import ./rules/study { Study }
 
@@ -55,3 +55,42 @@ pub fn tab_to(tab: BrowserTab, target: Str) -> Bool {
 
   false
 }
+
+// The opening example, with Before showing.
+pub fn open_before() -> BrowserTab {
+  tab = open_tab("/")
+  tab.click("Before")
+  tab
+}
+
+pub fn select(tab: BrowserTab, screen: Str, name: Str) {
+  tab.click(screen)
+  tab.press_in("{name} on the floor", "enter")
+}
+
+pub fn copy_over(tab: BrowserTab, name: Str) {
+  select(tab, "Before", name)
+  tab.click("Copy to After")
+}
+
+pub const box_fields: List<Text> = ["Width, m", "Depth, m", "Left edge, m", "Top edge, m"]
+
+// `box` has an entry for each of `box_fields`.
+pub fn add(tab: BrowserTab, screen: Str, kind: Str, name: Str, box: [Str]) {
+  tab.click(screen)
+  tab.click("Add")
+  tab.click(role(:menuitem, kind))
+  enter(tab, "Name", name)
+  for i, field in box_fields { enter(tab, field, box[i]) }
+}
+
+pub fn on_sheet(tab: BrowserTab, selector: Str) -> List<Text> {
+  tab.click("Sheet")
+  tab.texts(css(selector))
+}
+
+pub fn output(tab: BrowserTab) -> Text { on_sheet(tab, ".findings li")[1] }
+
+pub fn listed(tab: BrowserTab) -> List<Text> { on_sheet(tab, ".changes li") }
+
+pub const washer_moved = "Washer: moved 4.5 m, new standing spot"
