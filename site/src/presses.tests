@@ -1,0 +1,93 @@
+// A press that isn't quite still only selects, and one that goes further is a drag.
+import test_tabs { BrowserTab, css, open_blank_tab }
+import ./helpers { enter, listed, output }
+
+with test_tabs
+
+type Pointer = mouse | finger
+
+const floor = "#floor"
+
+fn open_for(pointer: Pointer) -> BrowserTab {
+  tab = open_blank_tab()
+  if pointer == :finger {
+    tab.add_touch_screen()
+    tab.resize(390, 800)
+  } else {
+    tab.resize(1440, 900)
+  }
+
+  tab.visit("/")
+  tab
+}
+
+// How many centimetres of the floor one pixel of the screen covers.
+fn pixel(tab: BrowserTab) -> F64 {
+  metres = tab.value("Floor width, m").to_float() else panic("it's a number")
+  metres * 100.0 / tab.bounding_box(css(floor)).width
+}
+
+// Presses a point of the floor, goes to each of `stops`, and lets go. They're in pixels from that
+// point.
+fn press(tab: BrowserTab, pointer: Pointer, at: (F64, F64), stops: [(F64, F64)]) {
+  (x, y) = at
+  scale = pixel(tab)
+  if pointer == :finger {
+    tab.finger_down(css(floor), x, y)
+    for (dx, dy) in stops { tab.finger_move(css(floor), x + dx * scale, y + dy * scale) }
+    tab.finger_up()
+  } else {
+    tab.point_at(css(floor), x, y)
+    tab.pointer_down()
+    for (dx, dy) in stops { tab.point_at(css(floor), x + dx * scale, y + dy * scale) }
+    tab.pointer_up()
+  }
+}
+
+const washer = (910.0, 440.0)
+const washers_number = (820.0, 440.0)
+
+// After is showing, and follows Before.
+fn open_large_floor() -> BrowserTab {
+  tab = open_for(:mouse)
+  tab.click("Reset to Before")
+  tab.click("Reset")
+  tab.click("Before")
+  enter(tab, "Floor width, m", "20")
+  enter(tab, "Floor depth, m", "15")
+  tab.click("After")
+  tab
+}
+
+test "a click that slips on a piece or its number doesn't start a proposal" {
+  set_time_limit(120s)
+  (at, slip) = each((washer, (2.0, 0.0)), (washers_number, (0.0, 2.0)))
+  tab = open_large_floor()
+  press(tab, :mouse, at, [slip])
+  expect tab.value("Name") == "Washer"
+  tab.click("Before")
+  enter(tab, "Hand time at Gauge", "12")
+  expect output(tab) == "Output is unchanged" and listed(tab).is_empty()
+  tab.click("After")
+  expect tab.value("Hand time at Gauge") == "12.0"
+}
+
+test "a drag can end nearer to where it began than a click may slip" {
+  set_time_limit(120s)
+  tab = open_large_floor()
+  press(tab, :mouse, washer, [(200.0 / pixel(tab), 0.0), (10.0 / pixel(tab), 0.0)])
+  expect listed(tab) == ["Washer: moved 0.1 m"]
+}
+
+test "a tap that rolls on a phone only selects" {
+  set_time_limit(120s)
+  tab = open_for(:finger)
+  tab.click("Before")
+  for roll in [2.0, 8.0] {
+    press(tab, :finger, (810.0, 105.0), [(roll, 0.0)])
+    expect (tab.value("Name"), tab.value("Left edge, m")) == ("Raceway grinder", "7.20")
+    expect tab.is_disabled("Undo")
+  }
+
+  expect output(tab) == "Output rises by 5.6%"
+}
