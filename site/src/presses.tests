@@ -1,10 +1,17 @@
 // A press that isn't quite still only selects, and one that goes further is a drag.
+import json
 import test_tabs { BrowserTab, css, open_blank_tab }
-import ./helpers { enter, listed, output }
+import ./helpers { enter, listed, output, place_of, triangle_study }
+import ./rules/fixtures { wall }
+import ./rules/piece { snap }
 
 with test_tabs
 
-type Pointer = mouse | finger
+// `slip` is how many pixels it may stray, and still only select.
+table Pointer | slip: F64 {
+  mouse       | 5.0
+  finger      | 10.0
+}
 
 const floor = "#floor"
 
@@ -90,4 +97,54 @@ test "a tap that rolls on a phone only selects" {
   }
 
   expect output(tab) == "Output rises by 5.6%"
+}
+
+// After is showing, and follows Before, which is the triangle and a block on a floor of this size.
+fn open_triangle_on(pointer: Pointer, size: (Int, Int)) -> BrowserTab {
+  var study = triangle_study()
+  study.before.put(wall(100, 450, 200, 200))
+  study.before.resize(size.0, size.1)
+  tab = open_for(pointer)
+  tab.store(:unsent, "study", json.encode(study))
+  tab.reload()
+  tab.click("After")
+  tab
+}
+
+const directions = [(1.0, 0.0), (0.6, 0.8), (0.0, 1.0), (-0.8, 0.6), (-1.0, 0.0), (0.0, -1.0)]
+
+test "a press that stays near where it began only selects, whatever it's on and on any floor" {
+  set_time_limit(300s)
+  pointer = each(Pointer.mouse, Pointer.finger)
+  tab = open_triangle_on(pointer, each((700, 700), (1200, 700), (3000, 3000)))
+  kept = tab.stored(:unsent, "study")
+  reach = pointer.slip - 0.1
+  stops = directions.map(((dx, dy)) => (dx * reach, dy * reach))
+
+  // The block's middle, and then the gauge's standing spot. The press wanders further each time.
+  for count in 1..=stops.size {
+    for (name, at) in [("Wall", (200.0, 550.0)), ("Gauge", (600.0, 500.0))] {
+      press(tab, pointer, at, stops[..count])
+      expect tab.value("Name") == name
+      expect tab.stored(:unsent, "study") == kept and tab.is_disabled("Undo")
+    }
+  }
+}
+
+// The page reads the pointer to the nearest centimetre, and then goes to the nearest 10.
+fn on_the_grid(tab: BrowserTab, pixels: F64) -> Int {
+  snap((pixels * pixel(tab)).round().to_int() else panic("it's finite"))
+}
+
+test "a press that goes any further is a drag from where it began" {
+  set_time_limit(300s)
+  pointer = each(Pointer.mouse, Pointer.finger)
+  tab = open_triangle_on(pointer, (3000, 3000))
+  for (dx, dy) in directions {
+    (across, down) = (dx * (pointer.slip + 0.5), dy * (pointer.slip + 0.5))
+    press(tab, pointer, (200.0, 550.0), [(across / 2.0, down / 2.0), (across, down)])
+    expect place_of(tab, "Wall")
+      == "translate({100 + on_the_grid(tab, across)} {450 + on_the_grid(tab, down)})"
+    tab.click("Undo")
+  }
 }
