@@ -21,6 +21,8 @@ After follows Before until you change it. From then on it's a proposal, with its
 
 **Reset to Before** asks first, and can be undone. When Undo or Redo reverses or repeats a change to one layout, the page shows that layout. It stays put on the Sheet, and for a shared setting or a replaced study.
 
+A press on a piece or a standing spot only selects it, so long as it stays within 5 pixels of where it began, or 10 for a finger. Once it has gone further, it's a drag from where it began.
+
 An entry is saved at Enter or on leaving its field, so a reload loses one that's still being typed. A field that refuses an entry says what it takes.
 
 On a large floor, the stations' numbers and the loop are drawn larger to match. In a window of 1440 by 900, the numbers are in type of at least 10 pixels, in the editor and on the sheet. A number that would hide another, or the middle of a piece, is drawn beside its spot, with a line to it. Names aren't enlarged: in the editor, point at a piece or Tab to it, and its name appears beside it.

@@ -9,9 +9,20 @@ pub type Grip = body | spot
 // `held` is the piece as it was when the drag began, and `from` is where the pointer was.
 data Drag { held: Piece, grip: Grip, pointer: Int, from: Point, refused: Rect? = none }
 
-// A press becomes a drag only when it moves. By then, any entry that it interrupted has been saved,
-// which would have ended a drag, and may have changed the piece or the floor's scale.
+// A press becomes a drag only when it has moved far enough. By then, any entry that it interrupted
+// has been saved, which would have ended a drag, and may have changed the piece or the floor's
+// scale.
 data Press { id: Int, grip: Grip, event: PointerEvent }
+
+// How far a click or a tap may slip, in pixels of the screen, and still only select.
+const click_slip = 5.0
+const tap_slip = 10.0
+
+fn Press.is_dragged_by(self, move: PointerEvent) -> Bool {
+  (dx, dy) = (move.client_x - @event.client_x, move.client_y - @event.client_y)
+  slip = if @event.touch { tap_slip } else { click_slip }
+  move.id == @event.id and dx * dx + dy * dy > slip * slip
+}
 
 var press: Press? = none
 var latest: Drag? = none
@@ -20,6 +31,9 @@ var latest: Drag? = none
 live drag = if workspace.draft is none { none } else { @latest }
 
 pub live is_active = @drag is not none
+
+// This includes a press that isn't a drag yet, which a browser could otherwise take for a scroll.
+pub live is_holding = @is_active or @press is not none
 
 // Where the pointer is asking for the piece to be, if something else is there.
 pub live refused = @drag?.refused
@@ -65,7 +79,7 @@ action select(id: Int) {
 
 // A piece that's dragged onto another waits at the last place where it fitted.
 pub fn follow(event: PointerEvent) {
-  if @press is some(pressed) and pressed.event.id == event.id {
+  if @press is some(pressed) and pressed.is_dragged_by(event) {
     take_hold(pressed)
     @press = none
   }

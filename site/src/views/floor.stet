@@ -31,7 +31,7 @@ pub view Floor() {
     on.pointermove={dragging.follow(event)}
     on.pointerup={dragging.drop(event)}
     on.pointercancel={dragging.cancel()}
-    on.touchmove={if dragging.is_active { event.prevent_default() }}
+    on.touchmove={if dragging.is_holding { event.prevent_default() }}
   >
     <g role="presentation" on.click={workspace.select(none)}>
       <Grid layout={layout}/>
