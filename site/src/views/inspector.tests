@@ -1,7 +1,8 @@
 import random
-import test_tabs { css, open_tab, role }
+import test_tabs { BrowserTab, css, open_tab, role }
 import ../helpers {
-  enter, figures, open_triangle, open_with, place_of, tab_to, triangle_study, verdict,
+  enter, figures, open_before, open_triangle, open_with, output, place_of, tab_to, triangle_study,
+  verdict,
 }
 import ../rules/fixtures { triangle, wall }
 import ../rules/piece { Piece }
@@ -9,6 +10,12 @@ import ../rules/random_cells { any_cell }
 import ../rules/study { Study }
 
 with test_tabs
+
+// The width and depth that a piece is drawn with.
+fn size_of(tab: BrowserTab, name: Str) -> (Int?, Int?) {
+  body = css("[aria-label='{name} on the floor'] .body")
+  (tab.attribute(body, "width")?.to_int(), tab.attribute(body, "height")?.to_int())
+}
 
 test "a cell is built up from an empty floor" {
   tab = open_with(Study.empty())
@@ -120,4 +127,43 @@ test "a piece goes to any place that's typed, whatever is between, unless that's
     before.pieces.all(it => it.id == moving.id or it.footprint().is_apart_from(wanted.footprint()))
   landed = if is_free { wanted } else { moving }
   expect place_of(tab, moving.name) == "translate({landed.x} {landed.y})"
+}
+
+test "a mistyped size is refused, and doesn't move its piece from the wall" {
+  set_time_limit(120s)
+  tab = open_before()
+  tab.click("Select Washer")
+  enter(tab, "Width, m", each("2.1", "1.51"))
+  expect tab.is_visible("Washer would be off the floor.") and tab.is_disabled("Undo")
+  expect (tab.value("Width, m"), tab.value("Left edge, m")) == ("1.20", "8.50")
+  enter(tab, "Width, m", "1.2")
+  expect output(tab) == "Output rises by 5.6%"
+}
+
+test "a size that just reaches the wall is taken" {
+  set_time_limit(120s)
+  tab = open_before()
+  tab.click("Select Washer")
+  enter(tab, "Width, m", "1.5")
+  expect size_of(tab, "Washer") == (150, 160) and tab.value("Left edge, m") == "8.50"
+  tab.click("Select Finished rings")
+  enter(tab, "Depth, m", "1.1")
+  expect tab.is_visible("Finished rings would be off the floor.")
+  expect size_of(tab, "Finished rings") == (120, 80)
+  enter(tab, "Depth, m", "1")
+  expect size_of(tab, "Finished rings") == (120, 100) and tab.value("Top edge, m") == "5.40"
+}
+
+test "a turn that slides a piece back from the wall says so, and is one step to undo" {
+  set_time_limit(120s)
+  tab = open_tab("/")
+  tab.click("Select Washer")
+  tab.click("Turn")
+  expect size_of(tab, "Washer") == (160, 120) and not tab.screen().contains("slid")
+  tab.click("Before")
+  tab.click("Turn")
+  expect (tab.value("Width, m"), tab.value("Left edge, m")) == ("1.60", "8.40")
+  expect tab.is_visible("Washer slid 10 cm to stay on the floor.")
+  tab.click("Undo")
+  expect (tab.value("Width, m"), tab.value("Left edge, m")) == ("1.20", "8.50")
 }
