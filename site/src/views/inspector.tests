@@ -1,3 +1,4 @@
+import json
 import random
 import test_tabs { BrowserTab, css, open_tab, role }
 import ../helpers {
@@ -5,6 +6,7 @@ import ../helpers {
   verdict,
 }
 import ../rules/fixtures { triangle, wall }
+import ../rules/layout { Layout }
 import ../rules/piece { Piece }
 import ../rules/random_cells { any_cell }
 import ../rules/study { Study }
@@ -166,4 +168,53 @@ test "a turn that slides a piece back from the wall says so, and is one step to 
   expect tab.is_visible("Washer slid 10 cm to stay on the floor.")
   tab.click("Undo")
   expect (tab.value("Width, m"), tab.value("Left edge, m")) == ("1.20", "8.50")
+}
+
+// The floor is small, so that most changes of size meet a wall or the post in its corner.
+fn any_crowded_floor(edit rng: random.Rng) -> Layout {
+  var floor = Layout(300, 200)
+  floor.put(Piece { ..wall(280, 180, 20, 20), id: 1, name: "Post" })
+  (width, depth) = (10 + rng.below(200), 10 + rng.below(190))
+  floor.put(wall(rng.below(281 - width), rng.below(201 - depth), width, depth))
+  floor
+}
+
+fn saved_wall(tab: BrowserTab) -> Piece {
+  study = json.decode<Study>(tab.stored(:unsent, "study") else panic("it was stored"))
+  study.layout(:after).find(9) else panic("nothing was removed")
+}
+
+test "a typed size is taken where the piece stands, or refused with the reason" (seed: u32) {
+  set_time_limit(120s)
+  var rng = random.new(seed)
+  before = any_crowded_floor(edit rng)
+  (post, was) = (before.pieces[0], before.pieces[1])
+  typed = 10 + rng.below(250)
+  (field, wanted) = if rng.below(2) == 0 {
+    ("Width, m", Piece { ..was, width: typed })
+  } else {
+    ("Depth, m", Piece { ..was, depth: typed })
+  }
+
+  tab = open_with(Study { title: "Any", before })
+  tab.press_in("Wall on the floor", "enter")
+  enter(tab, field, "{typed / 100}.{(typed % 100).zero_pad(2)}")
+  is_off = wanted.x + wanted.width > 300 or wanted.y + wanted.depth > 200
+  is_blocked = not is_off and not wanted.footprint().is_apart_from(post.footprint())
+  expect saved_wall(tab) == if is_off or is_blocked { was } else { wanted }
+  expect tab.is_visible("Wall would be off the floor.") == is_off
+  expect tab.is_visible("Wall would overlap Post.") == is_blocked
+}
+
+test "the page says how far a turn has slid a piece, just when it has" (seed: u32) {
+  set_time_limit(120s)
+  var rng = random.new(seed)
+  before = any_crowded_floor(edit rng)
+  tab = open_with(Study { title: "Any", before })
+  tab.press_in("Wall on the floor", "enter")
+  if rng.below(2) == 0 { tab.click("Turn") } else { tab.press("r") }
+  (was, now) = (before.pieces[1], saved_wall(tab))
+  slid = (now.x - was.x).abs() + (now.y - was.y).abs()
+  expect tab.screen().contains("slid") == (slid > 0)
+  expect tab.is_visible("Wall slid {slid} cm to stay on the floor.") == (slid > 0)
 }
