@@ -23,6 +23,8 @@ After follows Before until you change it. From then on it's a proposal, with its
 
 A press on a piece or a standing spot only selects it, so long as it stays within 5 pixels of where it began, or 10 for a finger. Once it has gone further, it's a drag from where it began.
 
+Typing a width or a depth never moves a piece's left or top edge, so one that would put it off the floor is refused. A turn may slide a piece back from the wall, and the page then says how far. A left or top edge that's typed past the wall stops at it.
+
 An entry is saved at Enter or on leaving its field, so a reload loses one that's still being typed. A field that refuses an entry says what it takes.
 
 On a large floor, the stations' numbers and the loop are drawn larger to match. In a window of 1440 by 900, the numbers are in type of at least 10 pixels, in the editor and on the sheet. A number that would hide another, or the middle of a piece, is drawn beside its spot, with a line to it. Names aren't enlarged: in the editor, point at a piece or Tab to it, and its name appears beside it.

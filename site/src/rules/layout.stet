@@ -157,11 +157,6 @@ pub fn Layout.moved(self, moving: Piece, corner: Point) -> Piece {
   Piece { ..moving, x, y }
 }
 
-// Slides a piece that has been turned or enlarged back from the floor's edge.
-pub fn Layout.kept_on_floor(self, grown: Piece) -> Piece {
-  @moved(grown, Point { x: grown.x, y: grown.y })
-}
-
 // The ids of `pieces`, once the first `count` of them have been paired with `others`.
 pub spec fn paired_ids(pieces: [Piece], others: [Piece], count: Int) -> [Int] {
   claim result.size == pieces.size

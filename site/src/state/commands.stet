@@ -29,8 +29,7 @@ pub fn run(chosen: Action) {
     (_, none) => {}
     (:nudge(dx, dy), some(id)) =>
       workspace.change_piece(id, it => dragging.shifted(it, :body, dx, dy))
-    (:turn, some(id)) =>
-      workspace.change_piece(id, it => workspace.layout.kept_on_floor(it.turned()))
+    (:turn, some(id)) => workspace.turn(id)
     (:remove, some(id)) => workspace.change_layout(it => it.remove(id))
   }
 }

@@ -5,6 +5,7 @@ import extra/undo as undoing
 import widgets/toasts
 import ../rules/copying
 import ../rules/example
+import ../rules/geometry { Point }
 import ../rules/layout as layouts { Layout, Refusal }
 import ../rules/piece { Job, Piece }
 import ../rules/plan { Outcome }
@@ -140,6 +141,17 @@ pub fn change_piece(id: Int, changed: fn(Piece) -> Piece) {
 
 pub fn change_job(id: Int, changed: fn(Job) -> Job) {
   change_piece(id, it => Piece { ..it, job: it.job.map(changed) })
+}
+
+// A piece by a wall may have to slide back from it, and then the person is told.
+pub fn turn(id: Int) {
+  was = @saved.value.layout(@version).find(id) else return
+  change_piece(id, it => @layout.moved(it.turned(), Point { x: it.x, y: it.y }))
+  now = @saved.value.layout(@version).find(id) else return
+
+  // A turn lengthens it in just one direction.
+  slid = (was.x - now.x) + (was.y - now.y)
+  if slid > 0 { toasts.show("{was.name} slid {wording.whole(slid)} cm to stay on the floor.") }
 }
 
 // Before is showing, but the step is a change to After.

@@ -1,5 +1,6 @@
 // The selected piece's name, size, place and standing spot.
 import icons { Icon }
+import ../rules/geometry { Point }
 import ../rules/piece { Piece, Side, Stand, max_name_length }
 import ../state/commands
 import ../state/workspace
@@ -26,7 +27,7 @@ pub view Inspector(shown: Piece) {
         label="Name"
         takes="Enter 1 to {max_name_length} characters."
         value={shown.name}
-        on.change={change(shown.id, it => Piece { ..it, name: value })}
+        on.change={workspace.change_piece(shown.id, it => Piece { ..it, name: value })}
       />
     </label>
     <LabeledEntry
@@ -34,14 +35,14 @@ pub view Inspector(shown: Piece) {
       takes={size_rule}
       inputmode="decimal"
       value={SizeMetres.units(shown.width)}
-      on.change={change(shown.id, it => Piece { ..it, width: value.units })}
+      on.change={workspace.change_piece(shown.id, it => Piece { ..it, width: value.units })}
     />
     <LabeledEntry
       label="Depth, m"
       takes={size_rule}
       inputmode="decimal"
       value={SizeMetres.units(shown.depth)}
-      on.change={change(shown.id, it => Piece { ..it, depth: value.units })}
+      on.change={workspace.change_piece(shown.id, it => Piece { ..it, depth: value.units })}
     />
     <PlaceFields shown={shown}/>
     if shown.job is some(job) { <StandFields shown={shown} stand={job.stand}/> }
@@ -62,14 +63,14 @@ view PlaceFields(shown: Piece) {
     takes={offset_rule}
     inputmode="decimal"
     value={OffsetMetres.units(shown.x)}
-    on.change={change(shown.id, it => Piece { ..it, x: value.units })}
+    on.change={move(shown.id, it => Point { x: value.units, y: it.y })}
   />
   <LabeledEntry
     label="Top edge, m"
     takes={offset_rule}
     inputmode="decimal"
     value={OffsetMetres.units(shown.y)}
-    on.change={change(shown.id, it => Piece { ..it, y: value.units })}
+    on.change={move(shown.id, it => Point { x: it.x, y: value.units })}
   />
 }
 
@@ -78,7 +79,7 @@ view StandFields(shown: Piece, stand: Stand) {
     "Operator stands"
     <select
       value={stand.side}
-      on.change={change(shown.id, it => it.with_stand(Stand {
+      on.change={workspace.change_piece(shown.id, it => it.with_stand(Stand {
         side: value,
         along: it.side_length(value) / 2,
       }))}
@@ -91,10 +92,14 @@ view StandFields(shown: Piece, stand: Stand) {
     takes={offset_rule}
     inputmode="decimal"
     value={OffsetMetres.units(shown.within_side(stand).along)}
-    on.change={change(shown.id, it => it.with_stand(Stand { ..stand, along: value.units }))}
+    on.change={workspace.change_piece(shown.id, it => it.with_stand(Stand {
+      ..stand,
+      along: value.units,
+    }))}
   />
 }
 
-fn change(id: Int, changed: fn(Piece) -> Piece) {
-  workspace.change_piece(id, it => workspace.layout.kept_on_floor(changed(it)))
+// An edge that's typed past a wall stops at it, as a drag does.
+fn move(id: Int, corner: fn(Piece) -> Point) {
+  workspace.change_piece(id, it => workspace.layout.moved(it, corner(it)))
 }

@@ -47,11 +47,14 @@ test "a standing spot is set by its side and distance, and turns with its machin
   expect tab.attribute(spot, "transform") == "translate(630 500)"
 }
 
-test "a machine that grows is kept on the floor, and off its neighbors" {
+test "a machine that's enlarged or moved is kept on the floor, and off its neighbors" {
   tab = open_triangle()
   tab.click("Select Gauge")
   enter(tab, "Depth, m", "2")
-  expect place_of(tab, "Gauge") == "translate(550 500)"
+  expect tab.is_visible("Gauge would be off the floor.")
+  expect place_of(tab, "Gauge") == "translate(550 530)"
+  enter(tab, "Top edge, m", "9")
+  expect place_of(tab, "Gauge") == "translate(550 600)"
   tab.click("Select Grinder")
   enter(tab, "Width, m", "5")
   expect tab.is_visible("Grinder would overlap Washer.") and tab.value("Width, m") == "1.00"
