@@ -1,6 +1,6 @@
 // Ctrl+Z takes back a field's unsaved typing, and otherwise does just what the Undo button does.
-import test_tabs { BrowserTab }
-import ./helpers { copy_over, enter, open_before, output }
+import test_tabs { BrowserTab, css }
+import ./helpers { copy_over, enter, open_before, open_triangle, output }
 
 with test_tabs
 
@@ -51,4 +51,104 @@ test "Ctrl+Z in a field that has just been saved is Undo, and Ctrl+Shift+Z is Re
   expect tab.value("Hand time at Gauge") == "7.0" and tab.is_disabled("Undo")
   tab.press("ctrl+shift+z")
   expect tab.value("Hand time at Gauge") == "12.0" and tab.is_disabled("Redo")
+}
+
+// Each field takes its entry, and takes it with a 2 on the end too.
+const entries: List<(Text, Text)> = [
+  ("Hand time at Gauge", "9"),
+  ("Running time at Gauge", "9"),
+  ("Name", "Gauge 1"),
+  ("Width, m", "1.1"),
+  ("Depth, m", "1.1"),
+  ("Left edge, m", "5.1"),
+  ("Top edge, m", "5.1"),
+  ("From its left, m", "0.1"),
+  ("Job name", "Job 1"),
+  ("Job's hand time, s", "9"),
+  ("Job's running time, s", "9"),
+  ("Once in, cycles", "9"),
+  ("Name of the cell", "Line 1"),
+  ("Floor width, m", "11.1"),
+  ("Floor depth, m", "11.1"),
+  ("Walking speed, m/s", "1.1"),
+  ("Step length, m", "1.1"),
+  ("Shift, minutes", "90"),
+  ("Takt time, s", "9"),
+]
+
+fn saved(tab: BrowserTab) -> Text? { tab.stored(:unsent, "study") }
+
+// The last step was an entry at the washer.
+fn open_gauge() -> BrowserTab {
+  tab = open_triangle()
+  tab.click("Select Gauge")
+  tab.click("Add an occasional job")
+  enter(tab, "Hand time at Washer", "8")
+  tab
+}
+
+test "the list above has every field that's typed in" {
+  // The other two stations have two fields each.
+  fields = css("input:not([type=checkbox], [type=range], [type=file]), textarea")
+  expect open_gauge().count(fields) == entries.size + 4
+}
+
+test "in any field, the keys replay unsaved typing alone, and otherwise the saved steps" {
+  set_time_limit(300s)
+  (field, entry) = entries[each(0..entries.size)]
+  tab = open_gauge()
+  (first, shown) = (saved(tab), tab.value(field))
+  enter(tab, field, entry)
+  second = saved(tab)
+  expect second != first
+
+  tab.press("2")
+  for (key, text) in [
+    ("ctrl+shift+z", "{entry}2"),
+    ("ctrl+z", "{entry}"),
+    ("ctrl+shift+z", "{entry}2"),
+    ("ctrl+z", "{entry}"),
+  ] {
+    tab.press(key)
+    expect tab.value(field) == text and saved(tab) == second
+  }
+
+  tab.press("ctrl+z")
+  expect tab.value(field) == shown and saved(tab) == first
+
+  // There's a step to redo, but it waits until the typing has gone.
+  tab.type(field, entry)
+  tab.press("ctrl+shift+z")
+  expect tab.value(field) == entry and saved(tab) == first
+  tab.press("ctrl+z")
+  tab.press("tab")
+  expect tab.value(field) == shown and saved(tab) == first
+  tab.press_in(field, "ctrl+shift+z")
+  expect saved(tab) == second
+
+  // Nothing is left behind to be saved as the focus moves on.
+  for _ in 0..2 { tab.press("ctrl+z") }
+  tab.press("tab")
+  expect tab.value("Hand time at Washer") == "4.0"
+  for _ in 0..2 { tab.click("Redo") }
+  expect saved(tab) == second and tab.is_disabled("Redo")
+}
+
+test "typing that was refused is still unsaved, and typing that's brought back can be saved" {
+  set_time_limit(120s)
+  (field, shown, refused) = each(
+    ("Hand time at Gauge", "6.0", "abc"),
+    ("Hand time at Gauge", "6.0", ""),
+    ("Name", "Gauge", " "),
+  )
+  tab = open_gauge()
+  kept = saved(tab)
+  enter(tab, field, refused)
+  tab.press("ctrl+z")
+  expect tab.value(field) == shown and saved(tab) == kept
+  tab.type(field, "9")
+  for key in ["ctrl+z", each("ctrl+shift+z", "ctrl+y"), "enter"] { tab.press(key) }
+  expect tab.value(field) == "9" and saved(tab) != kept
+  tab.click("Undo")
+  expect saved(tab) == kept
 }
