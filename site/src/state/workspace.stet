@@ -151,7 +151,9 @@ pub fn turn(id: Int) {
 
   // A turn lengthens it in just one direction.
   slid = (was.x - now.x) + (was.y - now.y)
-  if slid > 0 { toasts.show("{was.name} slid {wording.whole(slid)} cm to stay on the floor.") }
+  if slid > 0 {
+    toasts.show("{was.name} slid {wording.whole(slid)} cm to stay on the floor.")
+  }
 }
 
 // Before is showing, but the step is a change to After.
