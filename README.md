@@ -27,6 +27,8 @@ Typing a width or a depth never moves a piece's left or top edge, so one that wo
 
 An entry is saved at Enter or on leaving its field, so a reload loses one that's still being typed. A field that refuses an entry says what it takes.
 
+In a field with unsaved typing, Ctrl+Z takes back all of that typing and nothing else. That includes an entry that was refused and is still there. Ctrl+Shift+Z brings it back, until you type again or leave the field, and does nothing while there's unsaved typing. Otherwise they do just what Undo and Redo do, except that Ctrl+Z in the middle of a drag cancels the drag.
+
 On a large floor, the stations' numbers and the loop are drawn larger to match. In a window of 1440 by 900, the numbers are in type of at least 10 pixels, in the editor and on the sheet. A number that would hide another, or the middle of a piece, is drawn beside its spot, with a line to it. Names aren't enlarged: in the editor, point at a piece or Tab to it, and its name appears beside it.
 
 With a keyboard, Tab goes from piece to piece, Enter selects one, and the arrow keys move it. To take it past something that's in the way, type its left or top edge.

@@ -1,6 +1,9 @@
 // Ctrl+Z takes back a field's unsaved typing, and otherwise does just what the Undo button does.
+import json
 import test_tabs { BrowserTab, css }
-import ./helpers { copy_over, enter, open_before, open_triangle, output }
+import ./helpers { copy_over, enter, open_before, open_triangle, open_with, output, triangle_study }
+import ./rules/fixtures { triangle, with_times }
+import ./rules/study { Study }
 
 with test_tabs
 
@@ -151,4 +154,24 @@ test "typing that was refused is still unsaved, and typing that's brought back c
   expect tab.value(field) == "9" and saved(tab) != kept
   tab.click("Undo")
   expect saved(tab) == kept
+}
+
+test "taking back typing leaves whole a name that's longer than its field takes" {
+  set_time_limit(120s)
+  title = "x".repeat(90)
+  tab = open_with(Study { ..triangle_study(), title })
+  tab.type("Name of the cell", "Line 1")
+  for key in ["ctrl+z", "tab"] { tab.press(key) }
+  expect tab.value("Name of the cell") == title and tab.is_disabled("Undo")
+}
+
+test "Ctrl+Z doesn't bring back what another tab has replaced" {
+  set_time_limit(120s)
+  tab = open_gauge()
+  tab.type("Hand time at Gauge", "9")
+  if each(true, false) { tab.press("ctrl+z") }
+  theirs = json.encode(Study { ..triangle_study(), before: with_times(triangle(), 3, 80, 30) })
+  tab.store(:unsent, "study", theirs)
+  for key in ["ctrl+z", "tab"] { tab.press(key) }
+  expect tab.value("Hand time at Gauge") == "8.0" and saved(tab) == theirs
 }

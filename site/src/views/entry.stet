@@ -2,12 +2,13 @@
 // reading and the refusing, but outside a form, Stet says no more than "This isn't valid."
 import notices { Notices }
 import widgets/toasts
+import ./text_field { TextField }
 
 // A notice tells which field it's about only by starting with its label.
 var takes_by_label = Map<Text, Text>()
 
-pub view Entry(label: Str, takes: Str, is_optional: Bool = false, ...input) {
-  <input
+pub view Entry(label: Str, takes: Str, is_optional: Bool = false, ...TextField) {
+  <TextField
     aria-label={label}
     on.focus={@takes_by_label[label] = takes}
     on.change={

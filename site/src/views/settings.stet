@@ -1,6 +1,7 @@
 // What's true of the whole cell.
 import ../state/workspace
 import ./entry { LabeledEntry }
+import ./text_field { TextField }
 
 type FloorMetres = Decimal(2) where 2.0 <= it <= 30.0
 const floor_rule = "Enter from 2 to 30 metres. Use up to two decimal places."
@@ -23,7 +24,7 @@ pub view Settings() {
   <section class="panel fields" aria-label="The cell">
     <label class="whole">
       "Name of the cell"
-      <input
+      <TextField
         maxlength="80"
         value={study.title}
         on.change={workspace.change(it => it.title = value)}
