@@ -1,5 +1,5 @@
 import random
-import test_tabs { css, role }
+import test_tabs { BrowserTab, css, open_tab, role }
 import ../helpers { attributes, enter, figures, open_triangle, open_with, triangle_study, verdict }
 import ../rules/fixtures { closer_twins, triangle, twins, wall, with_times }
 import ../rules/layout { Layout }
@@ -156,4 +156,37 @@ test "a proposal reads the same whether its pieces were copied or entered again"
   var entered = Layout(copied.width, copied.depth)
   for it in copied.pieces { entered.put(Piece { ..it, id: it.id + 100 * rng.below(2) }) }
   expect differences(before, entered) == differences(before, copied)
+}
+
+// Before's verdict on the takt time, and After's.
+fn takt_verdicts(tab: BrowserTab) -> List<Text> {
+  tab.click("Sheet")
+  [".is-before", ".is-after"].map(half => tab.texts(css("{half} p.takt")).join(" | "))
+}
+
+test "the sheet says by how much each layout misses the takt time, in print too" {
+  set_time_limit(120s)
+  tab = open_tab("/")
+  expect takt_verdicts(tab)
+    == ["Misses the takt time of 50.0 s by 7.0 s", "Misses the takt time of 50.0 s by 4.0 s"]
+  tab.set_printing(true)
+  expect tab.texts(css(".half p.takt")).size == 2
+}
+
+test "a job can make the sheet miss a takt time that its charted cycle is inside" {
+  set_time_limit(120s)
+  tab = open_tab("/")
+  tab.click("New")
+  tab.click(role(:menuitem, "The example, as a U-shaped cell"))
+  tab.click("Select Bore grinder")
+  tab.click("Add an occasional job")
+  enter(tab, "Job's running time, s", "60")
+  expect takt_verdicts(tab)[1] == "Misses the takt time of 50.0 s by 2.0 s"
+  expect tab.texts(css(".is-after .cycle-line")) == ["Cycle 46.0 s"]
+  tab.click("After")
+  enter(tab, "Once in, cycles", "15")
+  expect figures(tab)[1] == "50.0 s" and takt_verdicts(tab)[1] == "Meets the takt time of 50.0 s"
+  tab.click("After")
+  enter(tab, "Takt time, s", "")
+  expect takt_verdicts(tab) == ["", ""]
 }
