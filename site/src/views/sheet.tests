@@ -1,7 +1,9 @@
 import random
 import test_tabs { BrowserTab, css, open_tab, role }
 import ../helpers { attributes, enter, figures, open_triangle, open_with, triangle_study, verdict }
-import ../rules/fixtures { closer_twins, triangle, twins, wall, with_times }
+import ../rules/fixtures {
+  closer_twins, sampled_cell, small_cell, three_jobs, triangle, twins, wall, with_times,
+}
 import ../rules/layout { Layout }
 import ../rules/piece { Piece }
 import ../rules/random_cells { any_cell, any_proposal }
@@ -189,4 +191,33 @@ test "a job can make the sheet miss a takt time that its charted cycle is inside
   tab.click("After")
   enter(tab, "Takt time, s", "")
   expect takt_verdicts(tab) == ["", ""]
+}
+
+// The first three chart a cycle of 46 s, and average 46.0, 49.6 and 52.1 s. The last has no loop.
+fn cells_and_averages() -> List<(Layout, Int?)> {
+  [
+    (small_cell(), 460), (sampled_cell(), 496), (three_jobs(8, 20, 5), 521),
+    (Layout(500, 500), none),
+  ]
+}
+
+test "the sheet and the editor both judge each layout by its own average" {
+  set_time_limit(300s)
+  cells = cells_and_averages()
+  at = each(0..cells.size)
+  (before, after) = (cells[at], cells[(at + 1) % cells.size])
+
+  // The chart has no line for a takt time as far off as the last.
+  takt: Int? = each(none, 459, 460, 496, 520, 36_000)
+  tab = open_with(Study { title: "Any", before: before.0, after: after.0, takt })
+  on_the_sheet = takt_verdicts(tab)
+  for i, (screen, average) in [("Before", before.1), ("After", after.1)] {
+    tab.click(screen)
+    expect on_the_sheet[i] == tab.texts(css("p.takt")).join(" | ")
+    match (average, takt) {
+      (some(time), some(due)) =>
+        expect on_the_sheet[i].starts_with(if time <= due { "Meets" } else { "Misses" })
+      else => expect on_the_sheet[i] == ""
+    }
+  }
 }
