@@ -15,7 +15,7 @@ It opens with a made-up cell that grinds bearing rings. **New** gives you an emp
 
 1. In **Before**, add machines and obstacles, and drag them to where they are today. Drag each number to where the operator stands. Enter the hand and running times, and put the stations in order.
 2. In **After**, try your ideas. The loop, the figures and the charts follow as you drag. Select something, and dots mark the places where it would raise output, or only save walking. **Play** shows the operator going round.
-3. Print the **Sheet**, which has both layouts, the steps saved, and who now sets the pace.
+3. Print the **Sheet**, which has both layouts, the steps saved, and who now sets the pace. If there's a takt time, it says under each layout's chart whether that's met, as the editor does.
 
 After follows Before until you change it. From then on it's a proposal, with its own places, times and order, until you reset it. The page opens in After if there's a proposal, and otherwise in Before. Walking speed, step length, shift and takt time belong to both. Something that was forgotten can be added to each layout, and is compared as one thing if it has the same kind and name.
 

@@ -75,12 +75,18 @@ view Figures(plan: Plan, baseline: Plan?) {
       <TimeBar label="Before" cycle={before.cycle} scale={scale}/>
     }
     <TimeBar label={workspace.version.label} cycle={plan.cycle} scale={scale}/>
-    if workspace.study.takt is some(takt) {
-      <p class="status takt" class.success={time <= takt} class.warning={time > takt}>
-        {wording.takt_verdict(time, takt)}
-      </p>
-    }
+    <TaktVerdict plan={plan}/>
   </section>
+}
+
+// It goes by the average, which can miss a takt time that the charted cycle is inside.
+pub view TaktVerdict(plan: Plan) {
+  takt = workspace.study.takt else return
+  time = plan.average.time
+
+  <p class="status takt" class.success={time <= takt} class.warning={time > takt}>
+    {wording.takt_verdict(time, takt)}
+  </p>
 }
 
 view Figure(

@@ -42,6 +42,7 @@ h3 { padding-bottom: 0.25rem; border-bottom: 2px solid var(--foreground); font-s
 @media print {
   .report { gap: 0.9rem 1.25rem; padding: 0; border: none; font-size: 12px; print-color-adjust: exact }
   .findings li { padding: 0.6rem; font-size: 0.95rem }
+  section { gap: 0.3rem }
   button { display: none }
 
   /* The jobs need the room, if the sheet is to stay on one page. */

@@ -13,6 +13,7 @@ import ./floor_parts {
   Grid, Leaders, OldPlaces, PaceTags, PieceShape, Spot, WalkingLoop, number_places,
 }
 import ./job_list { JobList }
+import ./results { TaktVerdict }
 import ./time_bar { TimeBar }
 
 live proposal = workspace.study.layout(:after).matched_to(workspace.study.before)
@@ -60,6 +61,7 @@ view Half(version: Version, outcome: Outcome) {
           scale={workspace.time_span}
         />
         <CombinationChart plan={found} span={workspace.time_span} takt={workspace.study.takt}/>
+        <TaktVerdict plan={found}/>
         if found.has_jobs() { <JobList long_cycles={found.long_cycles}/> }
       }
       :stuck(problem) => <p class="worse">{wording.problem_text(problem)}</p>
