@@ -1,0 +1,78 @@
+// Pieces of one kind and name that were added to each layout of the opening example by hand.
+import test_tabs { BrowserTab, css }
+import ./helpers { add, enter, listed, open_before, output, washer_moved }
+
+with test_tabs
+
+// Their names don't tell them apart, so this goes by the left and top edges, in centimetres.
+fn select_at(tab: BrowserTab, screen: Str, x: Int, y: Int) {
+  tab.click(screen)
+  tab.press_in(css(".piece[transform='translate({x} {y})']"), "enter")
+}
+
+test "two gauges with one name that swap places in the order haven't moved, and are copied apart" {
+  set_time_limit(300s)
+  tab = open_before()
+  for screen in ["Before", "After"] {
+    for left in ["9.2", "0.2"] {
+      add(tab, screen, "Gauge", "Air gauge", ["0.6", "0.6", left, "0.4"])
+    }
+  }
+
+  tab.press_in(css(".stations li:last-child > button"), "space")
+  for key in ["up", "space"] { tab.press(key) }
+  expect listed(tab).map(it => "{it.cut(':').0}") == ["Washer", "New order"]
+
+  select_at(tab, "Before", 920, 40)
+  enter(tab, css(".stations li:nth-child(8) input[aria-label^=Hand]"), "20")
+  tab.click("Copy to After")
+  tab.click("After")
+  for (number, x, time) in [(8, 20, "6.0"), (9, 920, "20.0")] {
+    row = ".stations li:nth-child({number})"
+    tab.click(css("{row} .name"))
+    expect tab.attribute(css(".piece[aria-pressed=true]"), "transform") == "translate({x} 40)"
+    expect tab.value(css("{row} input[aria-label^=Hand]")) == time
+  }
+}
+
+const first_drum = ["0.6", "0.6", "2.7", "3.3"]
+const second_drum = ["0.6", "0.6", "9.3", "2.3"]
+
+test "drums with one name are paired by place, then by being the last, and otherwise not at all" {
+  set_time_limit(300s)
+  tab = open_before()
+  for box in [first_drum, second_drum] { add(tab, "Before", "Obstacle", "Drum", box) }
+  for box in [second_drum, first_drum] { add(tab, "After", "Obstacle", "Drum", box) }
+  expect listed(tab) == [washer_moved]
+
+  select_at(tab, "After", 930, 230)
+  enter(tab, "Left edge, m", "8.5")
+  enter(tab, "Top edge, m", "4")
+  expect listed(tab) == [washer_moved, "Drum: moved 1.9 m"]
+
+  select_at(tab, "After", 270, 330)
+  enter(tab, "Top edge, m", "3")
+  unpaired: List<Text> = ["Drum: added", "Drum: added", "Drum: removed", "Drum: removed"]
+  expect listed(tab)[1..] == unpaired
+  kept = tab.stored(:unsent, "study")
+  (x, y) = each((270, 330), (930, 230))
+  select_at(tab, "Before", x, y)
+  tab.click("Copy to After")
+  expect tab.is_visible(
+    "It isn't clear which Drum in After is this one. Give them different names, in both layouts."
+  )
+  expect tab.stored(:unsent, "study") == kept
+
+  // The last step is still the move.
+  tab.click("Undo")
+  expect listed(tab) == [washer_moved, "Drum: moved 1.9 m"]
+  tab.click("Redo")
+
+  for (screen, top) in [("Before", 330), ("After", 300)] {
+    select_at(tab, screen, 270, top)
+    enter(tab, "Name", "Oil drum")
+  }
+
+  expect listed(tab) == [washer_moved, "Drum: moved 1.9 m", "Oil drum: moved 0.3 m"]
+  expect output(tab) == "Output rises by 5.2%"
+}
