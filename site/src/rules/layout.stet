@@ -4,6 +4,8 @@ import ./geometry { Point, Rect }
 import ./piece { Piece, clearance, max_length }
 import ./route { Space }
 
+part proofs/layout
+
 // With many more, routing would no longer keep up with a drag.
 pub const max_pieces = 40
 
@@ -182,6 +184,17 @@ pub fn Layout.matched_to(self, other: Layout) -> Layout {
       or ((every twin in other.pieces { twin.id != it.id }) and any twin in other.pieces {
         (twin.id, twin.kind, twin.name) == (result.pieces[i].id, it.kind, it.name)
       })
+  }
+
+  // One that was added to both layouts at the same place is never taken for another of its name.
+  claim every i, it in @pieces {
+    every twin in other.pieces {
+      if (it.kind, it.name, it.x, it.y) == (twin.kind, twin.name, twin.x, twin.y)
+          and other.find(it.id) is none
+          and @find(twin.id) is none {
+        result.pieces[i].id == twin.id
+      }
+    }
   }
 
   claim result.pieces.map(it => it.id) == paired_ids(@pieces, other.pieces, @pieces.size)
