@@ -17,7 +17,7 @@ It opens with a made-up cell that grinds bearing rings. **New** gives you an emp
 2. In **After**, try your ideas. The loop, the figures and the charts follow as you drag. Select something, and dots mark the places where it would raise output, or only save walking. **Play** shows the operator going round.
 3. Print the **Sheet**, which has both layouts, the steps saved, and who now sets the pace. If there's a takt time, it says under each layout's chart whether that's met, as the editor does.
 
-After follows Before until you change it. From then on it's a proposal, with its own places, times and order, until you reset it. The page opens in After if there's a proposal, and otherwise in Before. Walking speed, step length, shift and takt time belong to both. Something that was forgotten can be added to each layout, and is compared as one thing if it has the same kind and name.
+After follows Before until you change it. From then on it's a proposal, with its own places, times and order, until you reset it. The page opens in After if there's a proposal, and otherwise in Before. Walking speed, step length, shift and takt time belong to both. Something that was forgotten can be added to each layout, and is compared as one thing if it has the same kind and name, as "Which piece is which" says.
 
 **Reset to Before** asks first, and can be undone. When Undo or Redo reverses or repeats a change to one layout, the page shows that layout. It stays put on the Sheet, and for a shared setting or a replaced study.
 
@@ -33,6 +33,18 @@ On a large floor, the stations' numbers and the loop are drawn larger to match. 
 
 With a keyboard, Tab goes from piece to piece, Enter selects one, and the arrow keys move it. To take it past something that's in the way, type its left or top edge.
 
+## Which piece is which
+
+"What changed", the outlines of old places, "still" or "now", and copying all go by which piece in After is paired with which in Before.
+
+- A piece that came over from Before, with the proposal or by a copy, stays paired with its original, wherever it's moved and whatever it's called.
+- Among pieces of one kind and exactly one name that were added to each layout by hand, those with the same left and top edges are paired first. If just one is then left in each layout, those two are paired.
+- Otherwise the page doesn't guess, and the rest are listed as removed and added.
+
+The order of work, and the order in which pieces were added, never count.
+
+**The limit is that only its name and place tell a piece that was added by hand from another.** If two of one name have both been moved, they're listed as removed and added. If they've changed places, each is taken for the other. One that's renamed in just one layout counts as two pieces. So give each a name of its own, the same in both layouts.
+
 ## Copying a correction to After
 
 Once there's a proposal, a change in Before doesn't carry over by itself. Select the piece in Before and press **Copy to After**. The page stays in Before, and the copy is one step to undo, as a change to After. If it would change nothing, the page says so, and there's nothing new to undo.
@@ -40,6 +52,7 @@ Once there's a proposal, a change in Before doesn't carry over by itself. Select
 - **If After has the piece,** as the sheet pairs them, it takes Before's name, size, times, job and "Job only" mark, and loses its job if Before's has none. It keeps its left and top edges, its place in the order, and the side and distance along it where the operator stands. That's the distance that After shows, or the end of the side if that has become too short.
 - **It may have been turned.** If one of the two is wider than it's deep, and the other is deeper than it's wide, the width and depth that are copied are swapped. So they never are if either is square.
 - **If After doesn't have it,** it's added just as it is in Before, at the same place. A station follows the nearest earlier station in Before's order that After has, or goes first if there's none.
+- **If it's unpaired, and After has an unpaired piece of its kind and name,** nothing is copied, and the page says to give them different names.
 - **If it doesn't fit,** nothing is copied, and the page says why: in After it would overlap something, be off the floor, or be a 41st piece. Nothing is moved to make room, so make room in After and copy again.
 
 Copying never changes Before, or any other piece in After. Once a piece is copied, "What changed" lists no difference in its name, size, times or job. Copying twice is the same as copying once.
@@ -95,17 +108,16 @@ These other rules are proved in part.
 | The reason that's given for having no loop is true. "No way" is proved of routes that bend only at the corners of the 30 cm margins. | That there's then no other way through, and that trouble in the ordinary cycle is named before trouble in a long one. |
 | Nothing in a layout overlaps or is off the floor. Placing, removing or reordering a piece, or resizing the floor, leaves the other pieces' order, places and times alone. A move or a floor size that fits isn't refused. | That each control makes the right change, and finding room for a new piece. |
 | Storing a new After layout leaves Before alone. | That the page stores a change in the layout that's showing. |
+| No piece is paired with two. One that came over from Before is paired with its original. Any other is only paired with one of its kind and name that was added by hand, and always if that has its left and top edges. Putting either layout's pieces in another order changes no pair. | That the others are paired just if one is left in each layout, and that the ids that pieces get as they're added make no difference. |
 | A copy changes or adds just one piece in After. Before, the shared settings, and After's other pieces and their order stay as they were. Copying twice is the same as copying once. | The button, its messages, and its step to undo. |
 | A copy gives the paired piece Before's name, size (swapped if it's turned), times, job and "Job only" mark. That piece stays paired, and keeps its place, order and standing spot as described above. If there's no paired piece, Before's is added as it is. | Where a new station goes in the order, and that the other pieces stay paired as they were. |
-| A copy is refused exactly if it would overlap something, be off the floor or be a 41st piece, and then it changes nothing. One that fits may still leave After with no loop. | The reason that the page gives. |
-| The sheet says that steps are saved or added, and that output rises or falls, exactly when that's so of the averages. | The amounts that it gives, its table, "only more waiting", and the editor's figures for output and takt time. |
+| A copy is refused exactly if it would overlap something, be off the floor or be a 41st piece, or if it's unpaired and After has an unpaired namesake, and then it changes nothing. One that fits may still leave After with no loop. | The reason that the page gives. |
+| The sheet says that steps are saved or added, and that output rises or falls, exactly when that's so of the averages. | The amounts that it gives, its table, "only more waiting", the editor's figures for output, and the verdict on the takt time in the editor and on the sheet. |
 | The editor's heading, the sheet's bars and its finding name exactly those who set the pace: the operator first, and then the machines in the order of work. The finding says "still" or "now" by the rule under "What it assumes". | Who is named in the advice under the heading, and what it says less walking could cut. |
 | "What changed" is empty only if both layouts have the same floor, pieces, spots, times, jobs, marks and order of work. It's empty while After follows Before. | What each line says, that each change is listed when there are several, and that nothing else is. |
 | A piece that's put on a dot fits, and leaves a loop with the average walking that was promised. The average cycle is then shorter exactly if the dot said "More output", and is never longer. | Which places are tried, and that they're tried again after a change. |
 | The stations' numbers are placed clear of each other, and of the middle of every piece. A number that has room stays at its spot. | That a place is always found, that it's near the spot, how the distances are measured, and that the numbers are drawn at the size that was allowed for. |
 | There's a footprint for each step of the ordinary loop, and each is on a route. In playback the operator is at the spot, or on the route, that the timetable gives for that moment. | How far along the route they are, which way they face, the caption, and the machines' progress. |
-
-**Nothing proves that the right pieces are paired.** Copying, "What changed" and "still" or "now" all depend on which piece in After is taken to be which in Before. A piece that came over from Before stays paired with its original. But pieces that were added to each layout by hand are paired by their kind and exact name, the first with the first. So if two share a name, the sheet can list moves that never happened, and a copy can correct the wrong one. If one is renamed in just one layout, it counts as two pieces. [REVIEWS.md](REVIEWS.md) has examples.
 
 All of the proofs have these limits.
 
@@ -117,9 +129,11 @@ All of the proofs have these limits.
 
 - Routes and refusals are compared with slow searches of generated floors, and the timetable with acting out sixty laps.
 - With one job, the average cycle is within 0.1 s of acting out the laps until they've settled, on generated cells. That isn't proved. Nor are the graph, its "No layout beats", and which legs are drawn as a side trip.
+- Pairing is compared with the rule worked a step at a time, on generated layouts with shared names and places.
 - The sheet's findings, its list of changes, copying to After, the dots and the playback are tried on generated cells, from [random_cells.tests](site/src/rules/random_cells.tests).
 - The figures, advice and drawings are compared with cases worked out by hand.
 - A refusal for lack of room is compared with a tape's measure of generated gaps.
+- That selecting changes nothing is tried by mouse and by an emulated finger, on both sides of the limit for a slip. That a typed size moves no edge, and that a turn reports its slide, are tried on generated pieces. Ctrl+Z and Ctrl+Shift+Z are tried in every field. None of that is proved, and the Undo in the browser's own menus hasn't been tried.
 - Dragging, typing, the keyboard, copying to After, undo, saving, files, the first screen and what each field says it takes are tried by page tests. So are the size of the numbers, the chart's labels, and the height of the example's printed sheet with jobs, in Chromium. How plain the loop is, page breaks in print, and that a study outlasts a browser that's really killed, have only been tried by hand.
 - A study is checked as it's read from a file or from the browser's storage. It's refused if pieces overlap, share an id or are off the floor, or if a number is out of range. If the browser's own copy is refused, the page says so, and offers it as a file until the next change.
 

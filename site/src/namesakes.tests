@@ -59,7 +59,7 @@ test "drums with one name are paired by place, then by being the last, and other
   select_at(tab, "Before", x, y)
   tab.click("Copy to After")
   expect tab.is_visible(
-    "It isn't clear which Drum in After is this one. Give them different names, in both layouts."
+    "It isn't clear which Drum is which. Give them different names, in Before and in After."
   )
   expect tab.stored(:unsent, "study") == kept
 

@@ -1,9 +1,13 @@
 // Carries a correction to one piece over from Before to After.
-import ./layout { Layout, Refusal, max_pieces, paired_ids }
+import ./layout { Layout, Refusal, max_pieces }
+import ./pairing { are_namesakes }
 import ./piece { Job, Piece }
 import ./study { Study }
 
 part proofs/copying
+
+// After has a piece of the same kind and name that may or may not be the one to correct.
+pub data UnpairedNamesake {}
 
 // They have one name, size, times, job and mark, though one of them may be turned.
 spec fn measure_the_same(a: Piece, b: Piece) -> Bool {
@@ -22,10 +26,14 @@ spec fn fits(floor: Layout, new: Piece) -> Bool {
 }
 
 // `original` is a piece of Before.
-pub fn to_after(edit study: Study, original: Piece) fails Refusal {
+pub fn to_after(edit study: Study, original: Piece) fails Refusal | UnpairedNamesake {
   spec was = (old study).layout(:after)
   spec twins = was.matched_to((old study).before).pieces
   spec is_missing = every it in twins { it.id != original.id }
+  spec is_in_doubt = any it in twins {
+    (it.kind, it.name) == (original.kind, original.name)
+      and every paired in (old study).before.pieces { paired.id != it.id }
+  }
 
   // Only After's pieces change, and a copy that's refused changes nothing.
   claim identical(study, Study { ..old study, after: study.after })
@@ -43,9 +51,10 @@ pub fn to_after(edit study: Study, original: Piece) fails Refusal {
     }
   }
 
-  // If there's none, it's added as it is, and the others keep their order.
+  // If there's none, it's added as it is, unless After has an unpaired namesake. The others keep
+  // their order.
   claim if is_missing and (old study).before.pieces.has(original) {
-    succeeds == (fits(was, original) and was.pieces.size < max_pieces)
+    succeeds == (not is_in_doubt and fits(was, original) and was.pieces.size < max_pieces)
       and if succeeds {
         study.layout(:after).pieces.has(original)
           and study.layout(:after).pieces.filter(it => it.id != original.id) == was.pieces
@@ -57,6 +66,10 @@ pub fn to_after(edit study: Study, original: Piece) fails Refusal {
   if paired.pieces.find_where(it => it.id == original.id) is some(at) {
     after.put(corrected(after.pieces[at], original))
   } else {
+    if paired.pieces.any(it => are_namesakes(it, original) and study.before.find(it.id) is none) {
+      fail UnpairedNamesake {}
+    }
+
     next = after.pieces.get(place_in_order(study.before, paired, original))?.id
     after.put(original)
     if original.job is not none { after.reorder(original.id, next) }

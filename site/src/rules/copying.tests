@@ -58,10 +58,23 @@ test "an operator at the end of a side that had shrunk stays put" {
 test "of two pieces with one name, each is copied to the one that the sheet pairs it with" {
   second = Piece { ..wall(100, 0, 30, 30), id: 10 }
   before = with_piece(with_piece(triangle(), wall(0, 0, 20, 20)), second)
-  own = Piece { ..wall(800, 300, 50, 50), id: 11 }
+  own = Piece { ..wall(0, 0, 50, 50), id: 11 }
   after = with_piece(triangle(), own)
   expect copied(before, after, 9) == with_piece(after, Piece { ..own, width: 20, depth: 20 })
   expect copied(before, after, 10) == with_piece(after, second)
+}
+
+test "a piece isn't copied while After has a namesake that may or may not be it" {
+  (one, two) = (wall(0, 0, 20, 20), Piece { ..wall(100, 0, 30, 30), id: 10 })
+  own = Piece { ..wall(800, 300, 50, 50), id: 11 }
+  (before, after) = (with_piece(triangle(), one), with_piece(triangle(), own))
+  expect copied(with_piece(before, two), after, each(9, 10)) fails UnpairedNamesake {}
+  expect copied(before, with_piece(after, Piece { ..two, id: 12 }), 9) fails UnpairedNamesake {}
+
+  // One that came over from Before is in no doubt, and leaves none about the last of its name.
+  both = with_piece(after, Piece { ..two, x: 900, width: 40 })
+  expect copied(with_piece(before, two), both, 10).find(10) == Piece { ..two, x: 900 }
+  expect copied(with_piece(before, two), both, 9).find(11) == Piece { ..own, width: 20, depth: 20 }
 }
 
 test "a new station follows the nearest earlier station, and not an obstacle" {

@@ -1,6 +1,7 @@
 // A floor and what stands on it. The operator tends the stations in the order of `pieces`.
 import json { Json }
 import ./geometry { Point, Rect }
+import ./pairing { are_paired }
 import ./piece { Piece, clearance, max_length }
 import ./route { Space }
 
@@ -159,21 +160,8 @@ pub fn Layout.moved(self, moving: Piece, corner: Point) -> Piece {
   Piece { ..moving, x, y }
 }
 
-// The ids of `pieces`, once the first `count` of them have been paired with `others`.
-pub spec fn paired_ids(pieces: [Piece], others: [Piece], count: Int) -> [Int] {
-  claim result.size == pieces.size
-
-  if count <= 0 or count > pieces.size { return pieces.map(it => it.id) }
-  (ids, it) = (paired_ids(pieces, others, count - 1), pieces[count - 1])
-  if others.any(twin => twin.id == it.id) { return ids }
-  twin = others.first_where(
-    twin => twin.kind == it.kind and twin.name == it.name and not ids.has(twin.id)
-  ) else return ids
-  ids[..count - 1] + [twin.id] + ids[count..]
-}
-
-// A piece that's added to two layouts gets a different id in each, but it's one piece if it has the
-// same kind and name. This gives it the id that it has in `other`, so that the two can be compared.
+// Gives each piece that's paired with one in `other` the id that it has there, so that the two
+// layouts can be compared.
 pub fn Layout.matched_to(self, other: Layout) -> Layout {
   claim (result.width, result.depth, result.pieces.size) == (@width, @depth, @pieces.size)
   claim every i, it in @pieces { result.pieces[i] == Piece { ..it, id: result.pieces[i].id } }
@@ -197,18 +185,16 @@ pub fn Layout.matched_to(self, other: Layout) -> Layout {
     }
   }
 
-  claim result.pieces.map(it => it.id) == paired_ids(@pieces, other.pieces, @pieces.size)
-
-  var matched = copy self
-  for i, it in @pieces {
-    invariant matched.pieces.map(it => it.id) == paired_ids(@pieces, other.pieces, i)
-
-    if other.find(it.id) is not none { continue }
-    twin = other.pieces.first_where(
-      twin => twin.kind == it.kind and twin.name == it.name and matched.find(twin.id) is none
-    ) else continue
-    matched.pieces[i].id = twin.id
+  claim every i, it in @pieces {
+    every twin in other.pieces {
+      (result.pieces[i].id == twin.id) == are_paired(it, @pieces, twin, other.pieces)
+    }
   }
 
-  matched
+  pieces = @pieces.map(it => {
+    twin = other.pieces.first_where(twin => are_paired(it, @pieces, twin, other.pieces))
+    Piece { ..it, id: twin?.id else it.id }
+  })
+
+  Layout { ..self, pieces }
 }

@@ -57,7 +57,9 @@ test "pieces are matched one to one, and only if their kind and name agree" {
     after.put(Piece { ..wall(id * 20, 0, 20, 20), id, name, kind })
   }
 
-  expect after.matched_to(before).pieces.map(it => it.id) == [1, 2, 3, 10, 11, 9, 13]
+  expect after.matched_to(before).pieces.map(it => it.id) == [1, 2, 3, 10, 11, 12, 13]
+  after.remove(13)
+  expect after.matched_to(before).pieces.map(it => it.id) == [1, 2, 3, 10, 11, 9]
 }
 
 // There are few kinds, names and places, so that they're often shared. The ids from 0 to 2 stand

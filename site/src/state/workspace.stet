@@ -3,7 +3,7 @@
 import storage
 import extra/undo as undoing
 import widgets/toasts
-import ../rules/copying
+import ../rules/copying { UnpairedNamesake }
 import ../rules/example
 import ../rules/geometry { Point }
 import ../rules/layout as layouts { Layout, Refusal }
@@ -160,8 +160,11 @@ pub fn turn(id: Int) {
 pub fn copy_to_after(id: Int) {
   original = @saved.value.before.find(id) else return
   var new = copy @saved.value
-  copying.to_after(edit new, original) catch refusal {
-    return toasts.show("That doesn't fit in After. {wording.refusal_text(refusal)}")
+  copying.to_after(edit new, original) catch reason {
+    return toasts.show(match reason {
+      Refusal(refusal) => "That doesn't fit in After. {wording.refusal_text(refusal)}"
+      UnpairedNamesake(_) => "It isn't clear which {original.name} is which. Give them different names, in Before and in After."
+    })
   }
 
   if new == @saved.value { return toasts.show("After already has that.") }

@@ -1,23 +1,10 @@
 // Why the sheet still pairs a piece once it's been copied, and so why a second copy does nothing.
 part of copying
 
-// The study after a press of the button, or none if the copy doesn't fit.
+// The study after a press of the button, or none if the copy is refused.
 fn study_after_copy(take study: Study, original: Piece) -> Study? {
   to_after(edit study, original) catch _ { return none }
   study
-}
-
-// A name only counts in a piece that isn't paired by its id, and a size or a time never does.
-proof fn are_paired_alike(a: [Piece], b: [Piece], others: [Piece], count: Int) {
-  require a.size == b.size and 0 <= count <= a.size
-  require every i, it in a {
-    (it.id, it.kind) == (b[i].id, b[i].kind)
-      and (it.name == b[i].name or others.any(twin => twin.id == it.id))
-  }
-
-  claim paired_ids(a, others, count) == paired_ids(b, others, count)
-
-  if count > 0 { are_paired_alike(a, b, others, count - 1) }
 }
 
 pub proof fn a_copy_leaves_no_difference(study: Study, original: Piece) {
@@ -32,7 +19,7 @@ pub proof fn a_copy_leaves_no_difference(study: Study, original: Piece) {
   (was, now) = (study.layout(:after), once.layout(:after))
   twins = was.matched_to(study.before).pieces
   if twins.find_where(it => it.id == original.id) is some(at) {
-    are_paired_alike(was.pieces, now.pieces, study.before.pieces, was.pieces.size)
+    pairing.measurements_are_ignored(was.pieces, now.pieces, study.before.pieces)
     prove now.matched_to(study.before).pieces[at].id == original.id
   } else {
     prove now.pieces.has(original)

@@ -17,4 +17,8 @@ pub proof fn order_never_changes_a_pair(
       }
     }
   }
+
+  pairing.order_is_ignored(
+    after.pieces, before.pieces, shuffled_after.pieces, shuffled_before.pieces,
+  )
 }
