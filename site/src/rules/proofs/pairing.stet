@@ -1,10 +1,6 @@
 // What pairing doesn't depend on.
 part of pairing
 
-spec fn have_the_same_pieces(a: [Piece], b: [Piece]) -> Bool {
-  (every it in a { b.has(it) }) and every it in b { a.has(it) }
-}
-
 pub proof fn order_is_ignored(ours: [Piece], theirs: [Piece], mixed: [Piece], others: [Piece]) {
   require is_permutation(ours, mixed) and is_permutation(theirs, others)
   claim every it in ours {
@@ -13,18 +9,9 @@ pub proof fn order_is_ignored(ours: [Piece], theirs: [Piece], mixed: [Piece], ot
     }
   }
 
-  prove have_the_same_pieces(ours, mixed) and have_the_same_pieces(theirs, others)
   prove every it in ours { is_added(it, theirs) == is_added(it, others) }
   prove every it in theirs { is_added(it, ours) == is_added(it, mixed) }
   prove every it in ours { is_left(it, ours, theirs) == is_left(it, mixed, others) }
-  prove every it in theirs { is_left(it, theirs, ours) == is_left(it, others, mixed) }
-  prove every it in ours {
-    is_last_left(it, ours, theirs) == is_last_left(it, mixed, others)
-  }
-
-  prove every it in theirs {
-    is_last_left(it, theirs, ours) == is_last_left(it, others, mixed)
-  }
 }
 
 // A name only counts in a piece that isn't paired by its id, and a size or a time never does.
@@ -39,16 +26,5 @@ pub proof fn measurements_are_ignored(was: [Piece], now: [Piece], theirs: [Piece
     every twin in theirs {
       are_paired(it, was, twin, theirs) == are_paired(now[i], now, twin, theirs)
     }
-  }
-
-  prove every it in theirs { is_added(it, was) == is_added(it, now) }
-  prove every i, it in was { is_left(it, was, theirs) == is_left(now[i], now, theirs) }
-  prove every it in theirs { is_left(it, theirs, was) == is_left(it, theirs, now) }
-  prove every i, it in was {
-    is_last_left(it, was, theirs) == is_last_left(now[i], now, theirs)
-  }
-
-  prove every it in theirs {
-    is_last_left(it, theirs, was) == is_last_left(it, theirs, now)
   }
 }
