@@ -126,6 +126,28 @@ test "a fortieth station can be copied to After" {
   expect tab.count(css(".jobs tbody tr")) == 80 and tab.texts(css(".changes li")).is_empty()
 }
 
+// All forty have one name and were entered again, and the last twenty have been moved.
+fn largest_of_namesakes() -> Study {
+  var before = Layout(3000, 3000), after = Layout(3000, 3000)
+  for i, it in largest_study().before.pieces {
+    named = Piece { ..it, name: "W".repeat(40) }
+    before.put(named)
+    after.put(Piece { ..named, id: it.id + 100, x: it.x + i / 20 * 10 })
+  }
+
+  Study { ..largest_study(), before, after }
+}
+
+test "forty pieces with one name are paired as far as they can be" {
+  set_time_limit(180s)
+  tab = open_with(largest_of_namesakes())
+  expect tab.count(css(".old-place")) == 20
+  tab.click("Sheet")
+  lines = tab.texts(css(".changes li"))
+  expect lines.size == 40 and lines.count(it => it.ends_with(": added")) == 20
+  expect lines.count(it => it.ends_with(": removed")) == 20
+}
+
 test "whatever is selected stays so while Tab goes round the whole page" {
   set_time_limit(300s)
   tab = open_tab("/")
