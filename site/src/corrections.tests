@@ -207,3 +207,20 @@ test "the line under the floor mentions the button, while there's one to press" 
   tab.click("Before")
   expect not tab.has_text(css(".advice"), "Copy to After")
 }
+
+test "a job's mark is copied with it" {
+  set_time_limit(120s)
+  tab = open_before()
+  tab.click("Select Gauge")
+  tab.click("Add an occasional job")
+  enter(tab, "Job's hand time, s", "7")
+  enter(tab, "Once in, cycles", "5")
+  tab.click("Job only")
+  tab.click("Copy to After")
+  expect figures(tab)[1] == "51.4 s"
+  tab.click("After")
+  expect tab.is_checked("Job only") and figures(tab)[1] == "47.6 s"
+  expect output(tab) == "Output rises by 8.0%"
+  expect on_sheet(tab, ".half p.takt")
+    == ["Misses the takt time of 50.0 s by 1.4 s", "Meets the takt time of 50.0 s"]
+}

@@ -94,3 +94,12 @@ pub fn output(tab: BrowserTab) -> Text { on_sheet(tab, ".findings li")[1] }
 pub fn listed(tab: BrowserTab) -> List<Text> { on_sheet(tab, ".changes li") }
 
 pub const washer_moved = "Washer: moved 4.5 m, new standing spot"
+
+// The floor is square, and `metres` is the length of a side.
+pub fn open_empty_floor(metres: Str) -> BrowserTab {
+  tab = open_tab("/")
+  tab.click("New")
+  tab.click("An empty floor")
+  for field in ["Floor width, m", "Floor depth, m"] { enter(tab, field, metres) }
+  tab
+}

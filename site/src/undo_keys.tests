@@ -175,3 +175,13 @@ test "Ctrl+Z doesn't bring back what another tab has replaced" {
   for key in ["ctrl+z", "tab"] { tab.press(key) }
   expect tab.value("Hand time at Gauge") == "8.0" and saved(tab) == theirs
 }
+
+test "Ctrl+Z straight after marking a job takes back the mark, and leaves the job" {
+  tab = open_before()
+  tab.click("Select Gauge")
+  tab.click("Add an occasional job")
+  tab.click("Job only")
+  expect tab.is_checked("Job only")
+  tab.press("ctrl+z")
+  expect not tab.is_checked("Job only") and tab.value("Job name") == "Occasional job"
+}

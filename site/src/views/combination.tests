@@ -66,3 +66,16 @@ test "each label is clear of the other's line, wherever the takt time falls" {
   tab.click("Sheet")
   for half in [".is-before", ".is-after"] { expect_clear_labels(tab, half) }
 }
+
+test "the charts have a takt line up to twice the longer cycle, and beyond that just the verdict" {
+  set_time_limit(120s)
+  (takt, lines) = each(("114.0", 1), ("114.1", 0))
+  tab = open_tab("/")
+  enter(tab, "Takt time, s", takt)
+  expect tab.count(css(".chart .takt-line")) == lines
+  tab.click("Sheet")
+  for half in [".is-before", ".is-after"] {
+    expect tab.count(css("{half} .takt-line")) == lines
+    expect tab.texts(css("{half} p.takt")) == ["Meets the takt time of {takt} s"]
+  }
+}

@@ -1,6 +1,6 @@
 import json
 import test_tabs { css, open_tab }
-import ../helpers { figures, open_triangle, triangle_study, verdict }
+import ../helpers { enter, figures, open_triangle, triangle_study, verdict }
 
 with test_tabs
 
@@ -54,4 +54,24 @@ test "the finished example is paced by its bore grinder" {
   tab.click("New")
   tab.click("The example, as a U-shaped cell")
   expect verdict(tab)[0] == "Bore grinder sets the pace"
+}
+
+test "a download is named after the cell, unless that's blank" {
+  tab = open_tab("/")
+  tab.click("Download")
+  enter(tab, "Name of the cell", "   ")
+  tab.click("Download")
+  expect tab.downloads().map(it => it.name) == ["Inner ring cell.json", "Work cell.json"]
+}
+
+// People have files like this, so its keys can't follow a change of names in the code.
+const old_file = `{"title":"Old","before":{"width":500,"depth":500,"pieces":[{"id":1,"kind":"grinder","name":"A","x":100,"y":40,"width":180,"depth":130,"job":{"stand":{"side":"south","along":90},"hand":60,"run":400,"occasional":{"name":"Dress","hand":0,"run":250,"once_in":20,"is_job_only":false}}}]},"gait":{"speed":100,"step_length":70},"shift_minutes":460}`
+
+test "a file that an earlier version wrote opens, and is saved and downloaded in the same form" {
+  tab = open_tab("/")
+  tab.add_file("Old.json", "application/json", old_file.bytes)
+  tab.type(css(chooser), "Old.json")
+  expect figures(tab)[..2] == ["46.0 s", "47.3 s"]
+  tab.click("Download")
+  expect tab.downloads()[0].text() == old_file and tab.stored(:unsent, "study") == old_file
 }

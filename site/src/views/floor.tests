@@ -1,6 +1,9 @@
 import json
 import test_tabs { BrowserTab, css, open_blank_tab, open_tab }
-import ../helpers { attributes, figures, open_triangle, place_of, triangle_study, verdict }
+import ../helpers {
+  add, attributes, enter, figures, open_before, open_empty_floor, open_triangle, place_of,
+  triangle_study, verdict,
+}
 
 with test_tabs
 
@@ -165,4 +168,34 @@ test "the floor stays put when a drag cuts the loop" {
   expect verdict(tab)[0] == "There's no loop yet"
   expect tab.bounding_box(css(floor)) == box
     and tab.bounding_box(css(".chart")).height == chart_height
+}
+
+test "the arrow keys stop at the wall with no message, and a press that does nothing is no step" {
+  tab = open_before()
+  tab.click("Select Washer")
+  for _ in 0..4 { tab.press_in("Washer on the floor", "right") }
+  expect tab.value("Left edge, m") == "8.80" and figures(tab)[0] == "57.5 s"
+  expect not tab.screen().contains("Washer would") and not tab.screen().contains("slid")
+  for _ in 0..3 { tab.click("Undo") }
+  expect tab.value("Left edge, m") == "8.50" and tab.is_disabled("Undo")
+}
+
+test "the arrow keys stop at another piece, and the page names it" {
+  tab = open_before()
+  for _ in 0..4 { tab.press_in("Tool cabinet on the floor", "right") }
+  expect tab.value("Left edge, m") == "3.40"
+  expect tab.is_visible("Tool cabinet would overlap Bore grinder.")
+}
+
+test "a loop has footprints up to 300 steps, and none beyond" {
+  set_time_limit(120s)
+  tab = open_empty_floor("30")
+  enter(tab, "Step length, m", "0.2")
+  add(tab, "Before", "Grinder", "Near", ["1.6", "1.2", "0", "0"])
+  add(tab, "Before", "Grinder", "Far", ["1.6", "1.2", "24", "19.8"])
+  tab.type("Operator stands", "Above")
+  expect figures(tab) == ["72.0 s", "50.0", "300"] and tab.count(css(".footprint")) == 300
+  enter(tab, "Top edge, m", "20")
+  expect figures(tab) == ["72.2 s", "49.9", "301"] and tab.count(css(".footprint")) == 0
+  expect tab.count(css(".walking-loop polyline")) == 2
 }

@@ -2,8 +2,8 @@ import json
 import random
 import test_tabs { BrowserTab, css, open_tab, role }
 import ../helpers {
-  enter, figures, open_before, open_triangle, open_with, output, place_of, tab_to, triangle_study,
-  verdict,
+  enter, figures, listed, open_before, open_triangle, open_with, output, place_of, tab_to,
+  triangle_study, verdict,
 }
 import ../rules/fixtures { triangle, wall }
 import ../rules/layout { Layout }
@@ -220,4 +220,23 @@ test "the page says how far a turn has slid a piece, just when it has" (seed: u3
   slid = (now.x - was.x).abs() + (now.y - was.y).abs()
   expect tab.screen().contains("slid") == (slid > 0)
   expect tab.is_visible("Wall slid {slid} cm to stay on the floor.") == (slid > 0)
+}
+
+test "a turn that's refused says why, and nothing about a slide" {
+  tab = open_before()
+  tab.press_in("Tool cabinet on the floor", "right")
+  tab.click("Turn")
+  expect tab.is_visible("Tool cabinet would overlap Bore grinder.")
+  expect not tab.screen().contains("slid")
+  expect (tab.value("Width, m"), tab.value("Left edge, m")) == ("0.80", "3.20")
+  tab.click("Undo")
+  expect tab.is_disabled("Undo")
+}
+
+test "an operator who changes sides stands at the middle of the new one" {
+  tab = open_before()
+  tab.click("Select Gauge")
+  tab.type("Operator stands", "To the right")
+  expect tab.value("From its top, m") == "0.40" and figures(tab)[0] == "58.2 s"
+  expect listed(tab).has("Gauge: new standing spot") and output(tab) == "Output rises by 7.8%"
 }

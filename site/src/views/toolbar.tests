@@ -1,0 +1,29 @@
+import test_tabs { css, role }
+import ../helpers { come_back_to, open_empty_floor }
+import ../rules/fixtures { wall }
+import ../rules/layout { Layout }
+import ../rules/piece { Piece }
+import ../rules/study { Study }
+
+with test_tabs
+
+test "a piece that there's no room for isn't added, and the page says what to do" {
+  tab = open_empty_floor("2")
+  for _ in 0..2 {
+    tab.click("Add")
+    tab.click(role(:menuitem, "Grinder"))
+  }
+
+  expect tab.count(css(".piece")) == 1
+  expect tab.is_visible("There's no room for that. Move something, or make the floor larger.")
+}
+
+test "a 41st piece isn't added, and leaves nothing to undo" {
+  var before = Layout(1000, 640)
+  for id in 0..40 { before.put(Piece { ..wall(id * 20, 0, 10, 10), id }) }
+  tab = come_back_to(Study { title: "Posts", before })
+  tab.click("Add")
+  tab.click(role(:menuitem, "Rack"))
+  expect tab.is_visible("A floor can have up to 40 things on it.")
+  expect tab.count(css(".piece")) == 40 and tab.is_disabled("Undo")
+}
