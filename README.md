@@ -154,7 +154,7 @@ The brief leaves these open.
 
 ## The code
 
-In site/src, rules/ has plain functions and their claims, state/ has the page's vars, and views/ draws them. The longer lemmas are in rules/proofs/. Tests are beside what they test. In the code, a `Job` is a station's work in every cycle, and what the page calls a job is an `Occasional`.
+In site/src, rules/ has plain functions and their claims, state/ has the page's vars, and views/ draws them. The longer lemmas are in rules/proofs/. Tests are beside what they test. In the code, a `Tending` is a station's work in every cycle, and a `Job` is what the page calls a job.
 
 It uses Stet's look, icons, tabs, menus, dialogs, notices, toasts, tooltips, shortcuts, file button, data table, sortable list and undo history. Three parts were left out where they might have fitted:
 

@@ -3,7 +3,7 @@ import ./helpers { open_with }
 import ./rules/example
 import ./rules/fixtures { with_job }
 import ./rules/layout { Layout }
-import ./rules/piece { Job, Occasional, Piece }
+import ./rules/piece { Job, Piece, Tending }
 import ./rules/plan { Gait }
 import ./rules/study { Study }
 
@@ -55,14 +55,14 @@ fn largest_study() -> Study {
   for id in 0..40 {
     place = id * 17 % 40
     new = Piece(id, :grinder, "Grinder {id}")
-    job = new.job.map(it => Job { ..it, hand: 36_000, run: 36_000 })
+    tending = new.tending.map(it => Tending { ..it, hand: 36_000, run: 36_000 })
     floor.put(Piece {
       ..new,
       x: 100 + place % 8 * 350,
       y: 100 + place / 8 * 550,
       width: 260,
       depth: 400,
-      job,
+      tending,
     })
   }
 
@@ -82,7 +82,7 @@ test "the largest study can be changed and compared" {
 fn largest_with_jobs() -> Study {
   var study = largest_study()
   for id in 0..40 {
-    study.before = with_job(study.before, id, Occasional {
+    study.before = with_job(study.before, id, Job {
       name: "W".repeat(40),
       hand: 36_000,
       run: 36_000,

@@ -1,14 +1,14 @@
 // Lists what has to be done on the floor to get from one layout to the other.
 import ./layout { Layout }
-import ./piece { Job, Occasional, Piece }
+import ./piece { Job, Piece, Tending }
 import ./plan { stations_of }
 import ./wording { exact_metres, metres, seconds, whole }
 
 // Nobody on the floor could tell them apart. Two stands that are past the end of a side are one.
 spec fn are_alike(a: Piece, b: Piece) -> Bool {
-  Piece { ..a, job: none } == Piece { ..b, job: none } and match (a.job, b.job) {
+  Piece { ..a, tending: none } == Piece { ..b, tending: none } and match (a.tending, b.tending) {
     (some(one), some(other)) => (one.hand, one.run) == (other.hand, other.run)
-      and one.occasional == other.occasional
+      and one.job == other.job
       and a.spot(one.stand) == b.spot(other.stand)
     (none, none) => true
     else => false
@@ -17,7 +17,7 @@ spec fn are_alike(a: Piece, b: Piece) -> Bool {
 
 // The stations' ids, in the order that the loop takes them.
 spec fn visited(floor: Layout) -> [Int] {
-  floor.pieces.filter(it => it.job is not none).map(it => it.id)
+  floor.pieces.filter(it => it.tending is not none).map(it => it.id)
 }
 
 pub fn between(before: Layout, after: Layout) -> List<Text> {
@@ -40,7 +40,7 @@ pub fn between(before: Layout, after: Layout) -> List<Text> {
     notes: List<Text> = if before.find(now.id) is some(was) {
       piece_changes(was, now)
     } else {
-      ["added"] + job_changes(none, now.job?.occasional)
+      ["added"] + job_changes(none, now.tending?.job)
     }
 
     if not notes.is_empty() { lines.push("{now.name}: {notes.join(", ")}") }
@@ -48,11 +48,7 @@ pub fn between(before: Layout, after: Layout) -> List<Text> {
 
   for was in before.pieces {
     if after.find(was.id) is not none { continue }
-    with_job: Text = if was.job?.occasional is some(job) {
-      ", with its job “{job.name}”"
-    } else {
-      ""
-    }
+    with_job: Text = if was.tending?.job is some(job) { ", with its job “{job.name}”" } else { "" }
 
     lines.push("{was.name}: removed{with_job}")
   }
@@ -69,12 +65,12 @@ pub fn between(before: Layout, after: Layout) -> List<Text> {
 }
 
 fn order_of(floor: Layout) -> List<Int> {
-  floor.pieces.filter(it => it.job is not none).map(it => it.id)
+  floor.pieces.filter(it => it.tending is not none).map(it => it.id)
 }
 
 // Adding or removing a station doesn't count as a new order.
 fn shared_order(floor: Layout, other: Layout) -> List<Int> {
-  order_of(floor).filter(id => other.find(id)?.job is not none)
+  order_of(floor).filter(id => other.find(id)?.tending is not none)
 }
 
 fn piece_changes(was: Piece, now: Piece) -> List<Text> {
@@ -94,23 +90,23 @@ fn piece_changes(was: Piece, now: Piece) -> List<Text> {
     notes.push(if (was.width, was.depth) == (now.depth, now.width) { "turned" } else { "resized" })
   }
 
-  match (was.job, now.job) {
-    (some(old_job), some(new_job)) => {
-      if was.within_side(old_job.stand) != now.within_side(new_job.stand) {
+  match (was.tending, now.tending) {
+    (some(earlier), some(later)) => {
+      if was.within_side(earlier.stand) != now.within_side(later.stand) {
         notes.push("new standing spot")
       }
 
-      notes.append(time_changes(old_job, new_job))
+      notes.append(time_changes(earlier, later))
     }
     (some(_), none) => notes.push("no longer tended")
     (none, some(_)) => notes.push("now tended")
     (none, none) => {}
   }
 
-  notes + job_changes(was.job?.occasional, now.job?.occasional)
+  notes + job_changes(was.tending?.job, now.tending?.job)
 }
 
-fn time_changes(was: Job, now: Job) -> List<Text> {
+fn time_changes(was: Tending, now: Tending) -> List<Text> {
   var notes = List<Text>()
   if was.hand != now.hand {
     notes.push("hand time {seconds(was.hand)} → {seconds(now.hand)}")
@@ -123,7 +119,7 @@ fn time_changes(was: Job, now: Job) -> List<Text> {
   notes
 }
 
-fn job_changes(was: Occasional?, now: Occasional?) -> List<Text> {
+fn job_changes(was: Job?, now: Job?) -> List<Text> {
   claim result.is_empty() == (was == now)
 
   var notes: List<Text> = match (was, now) {
@@ -142,7 +138,7 @@ fn job_changes(was: Occasional?, now: Occasional?) -> List<Text> {
   notes
 }
 
-fn alterations(was: Occasional, now: Occasional) -> List<Text> {
+fn alterations(was: Job, now: Job) -> List<Text> {
   var notes = List<Text>()
   if was.name != now.name { notes.push("job “{was.name}” → “{now.name}”") }
   if was.hand != now.hand {

@@ -11,7 +11,7 @@ test "each kind of change is listed" {
   after.put(Piece {
     ..washer,
     width: 120,
-    job: washer.job.map(job => Job { ..job, hand: 30, run: 95 }),
+    tending: washer.tending.map(own => Tending { ..own, hand: 30, run: 95 }),
   })
 
   after.put(wall(0, 0, 20, 20))
@@ -54,11 +54,11 @@ test "a floor that grows by a centimetre is given its exact size" {
 }
 
 // The page has no control for these, but it opens a file that has them.
-test "a piece that changes its kind, or gains or loses its job, is listed" {
+test "a piece that changes its kind, or starts or stops being tended, is listed" {
   washer = triangle().pieces[1]
   expect changes_with(Piece { ..washer, kind: :rack }) == ["Washer: kind Washer → Rack"]
   var untended = triangle()
-  untended.put(Piece { ..washer, job: none })
+  untended.put(Piece { ..washer, tending: none })
   expect between(triangle(), untended) == ["Washer: no longer tended"]
   expect between(untended, triangle()) == ["Washer: now tended"]
 }
@@ -70,7 +70,7 @@ test "a job that's added, removed or altered is listed, and so is its mark" {
     == ["Gauge: job “Sample” removed, no longer job only"]
   expect between(sampled_cell(), with_job(small_cell(), 3, sampling(400, 5)))
     == ["Gauge: no longer job only"]
-  altered = job_only(Occasional { name: "Audit", hand: 220, run: 15, once_in: 1000 })
+  altered = job_only(Job { name: "Audit", hand: 220, run: 15, once_in: 1000 })
   expect between(sampled_cell(), with_job(small_cell(), 3, altered)) == [
     "Gauge: job “Sample” → “Audit”, job's hand time 40.0 s → 22.0 s, job's running time 0.0 s → 1.5 s, job once in 5 → 1,000",
   ]
@@ -91,7 +91,7 @@ test "each part of a job that differs is listed, and no other" (seed: u32) {
   for (from, to) in [(before, after), (after, before)] {
     for i, it in to.pieces {
       own = between(from, to).filter(line => line.starts_with("{it.name}: ")).join("")
-      (was, now) = (from.pieces[i].job?.occasional, it.job?.occasional)
+      (was, now) = (from.pieces[i].tending?.job, it.tending?.job)
       expect own.is_empty() == (was == now)
       expect own.contains("added") == (was is none and now is not none)
       expect own.contains("removed") == (was is not none and now is none)
@@ -115,7 +115,7 @@ fn has_swap(before: Layout, after: Layout) -> Bool {
 
 // The side where the operator is drawn, and how far along it.
 fn standing(it: Piece) -> (Side, Int)? {
-  stand = (try it.job).stand
+  stand = (try it.tending).stand
   spot = it.spot(stand)
   (stand.side, if stand.side is :north | :south { spot.x - it.x } else { spot.y - it.y })
 }
@@ -132,9 +132,9 @@ test "every change is listed once, and nothing else is" (seed: u32) {
       (none, some(_)) => expect own == "No. {id}: added"
       (some(_), none) => expect own == "No. {id}: removed"
       (some(was), some(now)) => {
-        is_same = Piece { ..was, job: none } == Piece { ..now, job: none }
-          and (was.job?.hand, was.job?.run, standing(was))
-            == (now.job?.hand, now.job?.run, standing(now))
+        is_same = Piece { ..was, tending: none } == Piece { ..now, tending: none }
+          and (was.tending?.hand, was.tending?.run, standing(was))
+            == (now.tending?.hand, now.tending?.run, standing(now))
         expect own.lines().size == if is_same { 0 } else { 1 }
         expect own.contains("moved")
           == ((was.x, was.y) != (now.x, now.y) and was.center() != now.center())
@@ -143,8 +143,8 @@ test "every change is listed once, and nothing else is" (seed: u32) {
         expect own.contains("resized")
           == ([was.width, was.depth].sorted() != [now.width, now.depth].sorted())
         expect own.contains("standing spot") == (standing(was) != standing(now))
-        expect own.contains("hand time") == (was.job?.hand != now.job?.hand)
-        expect own.contains("running time") == (was.job?.run != now.job?.run)
+        expect own.contains("hand time") == (was.tending?.hand != now.tending?.hand)
+        expect own.contains("running time") == (was.tending?.run != now.tending?.run)
       }
     }
   }

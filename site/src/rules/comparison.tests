@@ -59,9 +59,9 @@ test "a change in output that's too small to show isn't called 0.0%" {
 // Those whose own work fills the cycle. This doesn't look at the plan's `pace` or `slowest`.
 fn busy_throughout(floor: Layout, plan: Plan) -> List<Text> {
   stations = stations_of(floor)
-  machines = stations.filter(it => it.job.hand + it.job.run == plan.cycle.time)
+  machines = stations.filter(it => it.tending.hand + it.tending.run == plan.cycle.time)
   var names = machines.map(it => "{it.piece.name}")
-  if stations.sum(it => it.job.hand) + plan.cycle.walking == plan.cycle.time {
+  if stations.sum(it => it.tending.hand) + plan.cycle.walking == plan.cycle.time {
     names.insert(0, "The operator")
   }
 
@@ -115,8 +115,8 @@ test "speeding up all who are said to set the pace raises output" (seed: u32) {
   var quicker = copy floor
   for it in stations_of(floor) {
     hand_cut = if named.has("The operator") { 1 } else { 0 }
-    run_cut = if named.has(it.piece.name) { min(1, it.job.run) } else { 0 }
-    quicker = with_times(quicker, it.piece.id, it.job.hand - hand_cut, it.job.run - run_cut)
+    run_cut = if named.has(it.piece.name) { min(1, it.tending.run) } else { 0 }
+    quicker = with_times(quicker, it.piece.id, it.tending.hand - hand_cut, it.tending.run - run_cut)
   }
 
   expect Plan.of(quicker, gait).cycle.time < plan.cycle.time
@@ -126,7 +126,7 @@ test "the advice names just those who would set the pace with no walking" (seed:
   var rng = random.new(seed)
   (gait, floor) = (any_gait(edit rng), any_cell(edit rng))
   (_, some(forecast)) = pace_advice(Plan.of(floor, gait)).cut_text("After that, ") else return
-  longest = stations_of(floor).map(it => it.job.hand + it.job.run).max()
-  slowest = stations_of(floor).filter(it => it.job.hand + it.job.run == longest)
+  longest = stations_of(floor).map(it => it.tending.hand + it.tending.run).max()
+  slowest = stations_of(floor).filter(it => it.tending.hand + it.tending.run == longest)
   expect named_in(forecast) == slowest.map(it => "{it.piece.name}")
 }

@@ -1,7 +1,7 @@
 // Carries a correction to one piece over from Before to After.
 import ./layout { Layout, Refusal, max_pieces }
 import ./pairing { are_namesakes }
-import ./piece { Job, Piece }
+import ./piece { Piece, Tending }
 import ./study { Study }
 
 part proofs/copying
@@ -13,7 +13,8 @@ pub data UnpairedNamesake {}
 spec fn measure_the_same(a: Piece, b: Piece) -> Bool {
   a.name == b.name
     and ((a.width, a.depth) == (b.width, b.depth) or (a.width, a.depth) == (b.depth, b.width))
-    and (a.job?.hand, a.job?.run, a.job?.occasional) == (b.job?.hand, b.job?.run, b.job?.occasional)
+    and (a.tending?.hand, a.tending?.run, a.tending?.job)
+      == (b.tending?.hand, b.tending?.run, b.tending?.job)
 }
 
 // It's on the floor, and off every other piece.
@@ -72,7 +73,7 @@ pub fn to_after(edit study: Study, original: Piece) fails Refusal | UnpairedName
 
     next = after.pieces.get(place_in_order(study.before, paired, original))?.id
     after.put(original)
-    if original.job is not none { after.reorder(original.id, next) }
+    if original.tending is not none { after.reorder(original.id, next) }
   }
 
   study.set_layout(:after, after)
@@ -89,7 +90,7 @@ fn corrected(own: Piece, original: Piece) -> Piece {
   claim if own.width == own.depth { result.width == original.width }
 
   // The operator is as far along the same side as they were, or at its end if it's now too short.
-  claim if own.job is some(was) and result.job is some(now) {
+  claim if own.tending is some(was) and result.tending is some(now) {
     result.within_side(now.stand) == result.within_side(own.within_side(was.stand))
   }
 
@@ -106,9 +107,9 @@ fn corrected(own: Piece, original: Piece) -> Piece {
 
   // A stand that's past the end of its side would slide along it as the piece grew.
   is_resized = (width, depth) != (own.width, own.depth)
-  stand = own.job.map(job => if is_resized { own.within_side(job.stand) } else { job.stand })
-  job = original.job.map(job => Job { ..job, stand: stand else job.stand })
-  Piece { ..own, name: original.name, width, depth, job }
+  stand = own.tending.map(it => if is_resized { own.within_side(it.stand) } else { it.stand })
+  tending = original.tending.map(it => Tending { ..it, stand: stand else it.stand })
+  Piece { ..own, name: original.name, width, depth, tending }
 }
 
 // The position just past the nearest earlier station that After has. `paired` is After, with
@@ -117,8 +118,9 @@ fn place_in_order(before: Layout, paired: Layout, original: Piece) -> Int {
   var place = 0
   for earlier in before.pieces {
     if earlier.id == original.id { break }
-    if earlier.job is none { continue }
-    at = paired.pieces.find_where(it => it.id == earlier.id and it.job is not none) else continue
+    if earlier.tending is none { continue }
+    at = paired.pieces.find_where(it => it.id == earlier.id and it.tending is not none)
+      else continue
     place = at + 1
   }
 

@@ -20,7 +20,7 @@ fn copied(before: Layout, after: Layout, id: Int) -> Layout {
 fn ids(floor: Layout) -> List<Int> { floor.pieces.map(it => it.id) }
 
 fn standing(it: Piece, side: Side, along: Int) -> Piece {
-  Piece { ..it, job: it.job.map(job => Job { ..job, stand: Stand { side, along } }) }
+  Piece { ..it, tending: it.tending.map(own => Tending { ..own, stand: Stand { side, along } }) }
 }
 
 test "a piece takes the name, size, times and job, and keeps its place, order and spot" {
@@ -125,7 +125,7 @@ test "a piece that doesn't fit in After is refused, and isn't moved to fit" {
 
 // The page has no control for this, but it opens a file that has it.
 test "a piece that's tended in only one layout ends up as Before has it" {
-  untended = with_piece(triangle(), Piece { ..triangle().pieces[1], job: none })
+  untended = with_piece(triangle(), Piece { ..triangle().pieces[1], tending: none })
   expect changes.between(triangle(), copied(triangle(), untended, 2)).is_empty()
   expect changes.between(untended, copied(untended, triangle(), 2)).is_empty()
 }

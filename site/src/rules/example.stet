@@ -1,6 +1,6 @@
 // A made-up cell that grinds the inner rings of bearings, for the page to open with.
 import ./layout { Layout }
-import ./piece { HandTime, Job, Kind, Length, Name, Offset, Piece, RunTime, Side, Stand }
+import ./piece { HandTime, Kind, Length, Offset, Piece, RunTime, Side, Stand, Tending }
 import ./study { Study }
 
 table Item | label: Str        | kind: Kind | size: (Length, Length) | hand: HandTime? | run: RunTime {
@@ -49,13 +49,13 @@ fn place(placings: [Placing]) -> Layout {
   for (item, x, y, side) in placings {
     (front, flank) = item.size
     (width, depth) = if side is :north | :south { (front, flank) } else { (flank, front) }
-    job = item.hand.map(hand => Job {
+    tending = item.hand.map(hand => Tending {
       stand: Stand { side, along: front / 2 },
       hand,
       run: item.run,
     })
 
-    new = Piece { id: Int(item), kind: item.kind, name: item.label, x, y, width, depth, job }
+    new = Piece { id: Int(item), kind: item.kind, name: item.label, x, y, width, depth, tending }
     floor.put(new) catch _ { panic("the example's pieces fit") }
   }
 

@@ -1,10 +1,10 @@
 // Layouts whose figures are easy to work out by hand.
 import ./layout { Layout }
-import ./piece { HandTime, Job, JobTime, Kind, Occasional, OnceIn, Piece, RunTime, Side, Stand }
+import ./piece { HandTime, Job, JobTime, Kind, OnceIn, Piece, RunTime, Side, Stand, Tending }
 
 fn station(id: Int, kind: Kind, x: Int, y: Int, side: Side, hand: HandTime, run: RunTime) -> Piece {
-  job = Job { stand: Stand { side, along: 50 }, hand, run }
-  Piece { id, kind, name: kind.label, x, y, width: 100, depth: 100, job }
+  tending = Tending { stand: Stand { side, along: 50 }, hand, run }
+  Piece { id, kind, name: kind.label, x, y, width: 100, depth: 100, tending }
 }
 
 // The operator stands at (2 m, 2 m), (6 m, 2 m) and (6 m, 5 m), so the walks are 4, 3 and 5 m. With
@@ -19,8 +19,8 @@ pub fn triangle() -> Layout {
 
 // The operator stands below its middle, works for 6 s, and it then runs for 40 s.
 pub fn grinder(id: Int, name: Str, x: Int) -> Piece {
-  job = Job { stand: Stand { side: :south, along: 90 }, hand: 60, run: 400 }
-  Piece { id, kind: :grinder, name, x, y: 40, width: 180, depth: 130, job }
+  tending = Tending { stand: Stand { side: :south, along: 90 }, hand: 60, run: 400 }
+  Piece { id, kind: :grinder, name, x, y: 40, width: 180, depth: 130, tending }
 }
 
 // Work is 12 s and walking 6 s. Both grinders need 46 s, so the operator waits for 28 s.
@@ -51,7 +51,7 @@ pub fn wall(x: Int, y: Int, width: Int, depth: Int) -> Piece {
 
 pub fn with_times(take floor: Layout, id: Int, hand: HandTime, run: RunTime) -> Layout {
   it = floor.find(id) else panic("there's no such piece")
-  floor.put(Piece { ..it, job: it.job.map(job => Job { ..job, hand, run }) })
+  floor.put(Piece { ..it, tending: it.tending.map(own => Tending { ..own, hand, run }) })
   floor
 }
 
@@ -60,7 +60,7 @@ pub fn small_cell() -> Layout {
   var floor = Layout(1000, 800)
   floor.put(grinder(1, "A", 100))
   floor.put(grinder(2, "B", 400))
-  job = Job { stand: Stand { side: :north, along: 60 }, hand: 70, run: 50 }
+  tending = Tending { stand: Stand { side: :north, along: 60 }, hand: 70, run: 50 }
   floor.put(Piece {
     id: 3,
     kind: :gauge,
@@ -69,27 +69,23 @@ pub fn small_cell() -> Layout {
     y: 630,
     width: 120,
     depth: 80,
-    job,
+    tending,
   })
 
   with_times(floor, 1, 60, 300)
 }
 
-pub fn with_job(take floor: Layout, id: Int, occasional: Occasional?) -> Layout {
+pub fn with_job(take floor: Layout, id: Int, job: Job?) -> Layout {
   it = floor.find(id) else panic("there's no such piece")
-  floor.put(Piece { ..it, job: it.job.map(job => Job { ..job, occasional }) })
+  floor.put(Piece { ..it, tending: it.tending.map(own => Tending { ..own, job }) })
   floor
 }
 
-pub fn dressing(run: JobTime, once_in: OnceIn) -> Occasional {
-  Occasional { name: "Dress wheel", run, once_in }
-}
+pub fn dressing(run: JobTime, once_in: OnceIn) -> Job { Job { name: "Dress wheel", run, once_in } }
 
-pub fn sampling(hand: JobTime, once_in: OnceIn) -> Occasional {
-  Occasional { name: "Sample", hand, once_in }
-}
+pub fn sampling(hand: JobTime, once_in: OnceIn) -> Job { Job { name: "Sample", hand, once_in } }
 
-pub fn job_only(job: Occasional) -> Occasional { Occasional { ..job, is_job_only: true } }
+pub fn job_only(job: Job) -> Job { Job { ..job, is_job_only: true } }
 
 // The small cell, whose gauge is visited only to take a sample of 40 s, once in 5. The ordinary
 // loop is 6 m, and the side trip adds 6 m.

@@ -2,13 +2,13 @@
 import ./cycle { Cycle }
 import ./fractions { Fraction }
 import ./geometry { Point }
-import ./piece { Occasional }
+import ./piece { Job }
 import ./plan { Leg, Plan, Station }
 
 // The cycle in which `station` has its job done. No other job is done in it.
 pub data LongCycle {
   station: Station,
-  job: Occasional,
+  job: Job,
   legs: List<Leg>,
   cycle: Cycle,
   distance: Size,
@@ -26,8 +26,9 @@ fn span_with(cycle: Cycle, walking: Int) -> Span {
 }
 
 // A machine that falls behind can catch up in later cycles, while the operator would have waited.
-pub fn loss_at(station: Station, job: Occasional, ordinary: Span, long: Span) -> Int {
-  spare = if job.is_job_only { 0 } else { ordinary.time - station.job.hand - station.job.run }
+pub fn loss_at(station: Station, job: Job, ordinary: Span, long: Span) -> Int {
+  own = station.tending
+  spare = if job.is_job_only { 0 } else { ordinary.time - own.hand - own.run }
   caught_up = min(min(ordinary.waiting, long.waiting), (job.once_in - 1) * spare)
   max(0, long.time - ordinary.time - caught_up)
 }
@@ -79,6 +80,6 @@ pub fn LongCycle.side_trip(self) -> SideTrip? {
 
 pub fn come_too_often(stations: [Station]) -> Bool {
   fractions.exceed_one(stations
-    .filter_map(it => it.job.occasional)
+    .filter_map(it => it.tending.job)
     .map(it => Fraction { top: 1, bottom: it.once_in }))
 }

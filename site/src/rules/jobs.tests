@@ -36,7 +36,7 @@ test "dressing the example's bore grinder makes the same long cycle in both layo
 }
 
 test "the longest times can be added to each other" {
-  longest = Occasional { name: "Overhaul", hand: 36_000, run: 36_000, once_in: 1000 }
+  longest = Job { name: "Overhaul", hand: 36_000, run: 36_000, once_in: 1000 }
   floor = with_job(fixtures.with_times(small_cell(), 2, 36_000, 36_000), 2, longest)
   expect cost(floor) == (144_000, 72_000, 72_072)
 }
@@ -59,7 +59,7 @@ test "a job-only station is visited only in its own long cycle" {
 }
 
 test "no time counts at a job-only station but its job's hand time" {
-  job = Occasional { ..job_only(sampling(400, 5)), run: 36_000 }
+  job = Job { ..job_only(sampling(400, 5)), run: 36_000 }
   floor = with_job(fixtures.with_times(small_cell(), 3, 36_000, 36_000), 3, job)
   expect cost(floor) == cost(sampled_cell())
 }
@@ -114,7 +114,7 @@ test "the reasons for giving no figures are checked in order" {
 // length. The walks aren't rounded: a time is counted in tenths multiplied by the speed.
 fn acted_out(floor: Layout, gait: Gait) -> (F64, F64) {
   stations = stations_of(floor)
-  job = stations.filter_map(it => it.job.occasional)[0]
+  job = stations.filter_map(it => it.tending.job)[0]
   var walks = Map<(Point, Point), Int>(), seen = Map<List<Int>, (Int, Int, Int)>()
   var ready_at = List.filled(stations.size, 0), now = 0, walked = 0, here = stations[0].spot()
   loop {
@@ -127,11 +127,12 @@ fn acted_out(floor: Layout, gait: Gait) -> (F64, F64) {
     seen[state] = (seen.size, now, walked)
     for lap in 0..job.once_in {
       for i, station in stations {
-        (hand, run) = match (station.job.occasional is not none, job.is_job_only, lap) {
+        (hand, run) = match (station.tending.job is not none, job.is_job_only, lap) {
           (true, true, 0) => (Int(job.hand), 0)
           (true, true, _) => continue
-          (true, false, 0) => (Int(station.job.hand) + job.hand, Int(station.job.run) + job.run)
-          else => (Int(station.job.hand), Int(station.job.run))
+          (true, false, 0) =>
+            (Int(station.tending.hand) + job.hand, Int(station.tending.run) + job.run)
+          else => (Int(station.tending.hand), Int(station.tending.run))
         }
 
         way = (here, station.spot())

@@ -160,6 +160,6 @@ fn operator_during(plan: Plan, index: Size, time: F64) -> Operator {
 pub fn progress_at(plan: Plan, index: Size, time: F64) -> F64? {
   since = time - F64(plan.cycle.visits[index].leaves)
   elapsed = if since < 0.0 { since + F64(plan.cycle.time) } else { since }
-  run = F64(plan.legs[index].station.job.run)
+  run = F64(plan.legs[index].station.tending.run)
   if elapsed < run { elapsed / run } else { none }
 }

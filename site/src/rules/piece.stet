@@ -26,12 +26,12 @@ pub type Side = north | east | south | west
 // The operator stands beside this side, and `along` it from its west or north end.
 pub data Stand { side: Side, along: Offset }
 
-// The work at a station in every cycle.
-pub data Job { stand: Stand, hand: HandTime, run: RunTime, occasional: Occasional? = none }
+// How the operator tends a station in every cycle, and the job that they do there now and then.
+pub data Tending { stand: Stand, hand: HandTime, run: RunTime, job: Job? = none }
 
-// More work, which is done only once in so many cycles. This is what the page calls a job. If the
-// station `is_job_only`, ordinary cycles pass it by, and no time counts there but this `hand`.
-pub data Occasional {
+// Work that's done only once in so many cycles, such as dressing a wheel. If the station
+// `is_job_only`, ordinary cycles pass it by, and no time counts there but this `hand`.
+pub data Job {
   name: Name,
   hand: JobTime = 0,
   run: JobTime = 0,
@@ -48,7 +48,7 @@ pub table Kind | label: Str | width: Length | depth: Length | hand: HandTime? | 
   obstacle     | "Obstacle" | 100           | 60            | none            | 0
 }
 
-// `x` and `y` are the north west corner. A piece that has a job is a station.
+// `x` and `y` are the north west corner. A piece that's tended is a station.
 pub data Piece {
   key id: Int,
   kind: Kind,
@@ -57,23 +57,25 @@ pub data Piece {
   y: Offset,
   width: Length,
   depth: Length,
-  job: Job? = none,
+  tending: Tending? = none,
 }
 
 pub Side is Json
 pub Stand is Json
 pub Job is Json
-pub Occasional is Json
 pub Kind is Json
-pub Piece is Json
+
+// Studies were first saved under these two keys, and people still have them.
+pub Tending is Json { job as "occasional" }
+pub Piece is Json { tending as "job" }
 
 // Rounds to the nearest line of the grid.
 pub fn snap(length: Int) -> Int { (length + grid / 2).floor_div(grid) * grid }
 
 pub fn Piece.new(id: Int, kind: Kind, name: Name) -> Piece {
   stand = Stand { side: :south, along: snap(kind.width / 2) }
-  job = kind.hand.map(hand => Job { stand, hand, run: kind.run })
-  Piece { id, kind, name, x: 0, y: 0, width: kind.width, depth: kind.depth, job }
+  tending = kind.hand.map(hand => Tending { stand, hand, run: kind.run })
+  Piece { id, kind, name, x: 0, y: 0, width: kind.width, depth: kind.depth, tending }
 }
 
 pub fn Piece.footprint(self) -> Rect {
@@ -125,25 +127,25 @@ pub fn Piece.stand_nearest(self, point: Point) -> Stand {
 
 pub fn Piece.with_stand(self, stand: Stand) -> Piece {
   // What's kept is the spot that's shown, so it stays put if the piece grows.
-  claim if result.job is some(job) {
-    result.spot(job.stand) == @spot(stand) and job.stand.along <= @side_length(stand.side)
+  claim if result.tending is some(now) {
+    result.spot(now.stand) == @spot(stand) and now.stand.along <= @side_length(stand.side)
   }
 
-  Piece { ..self, job: @job.map(job => Job { ..job, stand: @within_side(stand) }) }
+  Piece { ..self, tending: @tending.map(own => Tending { ..own, stand: @within_side(stand) }) }
 }
 
 // A quarter turn clockwise, which takes the stand with it. The north west corner stays put, so that
 // the piece stays on the grid and four turns bring it back.
 pub fn Piece.turned(self) -> Piece {
-  claim (result.job?.hand, result.job?.run) == (@job?.hand, @job?.run)
-  claim result.job?.occasional == @job?.occasional
-  claim if @job is some(was) and result.job is some(now) {
+  claim (result.tending?.hand, result.tending?.run) == (@tending?.hand, @tending?.run)
+  claim result.tending?.job == @tending?.job
+  claim if @tending is some(was) and result.tending is some(now) {
     result.spot(now.stand).x - @x == @y + @depth - @spot(was.stand).y
       and result.spot(now.stand).y - @y == @spot(was.stand).x - @x
   }
 
-  job = @job.map(job => Job { ..job, stand: @turned_stand(job.stand) })
-  Piece { ..self, width: @depth, depth: @width, job }
+  tending = @tending.map(own => Tending { ..own, stand: @turned_stand(own.stand) })
+  Piece { ..self, width: @depth, depth: @width, tending }
 }
 
 fn Piece.turned_stand(self, stand: Stand) -> Stand {

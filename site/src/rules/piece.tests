@@ -8,7 +8,7 @@ test "the operator stands an arm's length from the nearest side" {
 test "a turn takes the stand round with the machine" {
   turned = grinder.with_stand(Stand { side: :east, along: 20 }).turned()
   expect (turned.width, turned.depth) == (120, 160)
-  expect turned.job?.stand == Stand { side: :south, along: 100 }
+  expect turned.tending?.stand == Stand { side: :south, along: 100 }
 }
 
 test "four turns change nothing" {

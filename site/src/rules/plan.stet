@@ -5,11 +5,11 @@ import ./cycle { Cycle, Stop, Tenths }
 import ./geometry { Point }
 import ./jobs { LongCycle, span_of }
 import ./layout { Layout }
-import ./piece { Job, Piece, is_spot }
+import ./piece { Piece, Tending, is_spot }
 import ./promises {
-  are_measured, blocks_a_long_cycle, can_be_reused, hand_at, is_at_fault, is_blocked, is_loop,
-  is_nearest, is_plan_for, is_within_a_tenth, keeps_the_rules, machines_needing, needs,
-  is_long_cycle_for, long_stations,
+  are_measured, blocks_a_long_cycle, can_be_reused, hand_at, is_at_fault, is_blocked,
+  is_long_cycle_for, is_loop, is_nearest, is_plan_for, is_within_a_tenth, keeps_the_rules,
+  long_stations, machines_needing, needs,
 }
 import ./route { Space }
 
@@ -21,7 +21,7 @@ pub data Gait { speed: Speed = 100, step_length: StepLength = 70 }
 pub Gait is Json
 
 // `number` is its place in the order of work, from 1. It `is_due` in its own job's long cycle.
-pub data Station { piece: Piece, job: Job, number: Int, is_due: Bool = false }
+pub data Station { piece: Piece, tending: Tending, number: Int, is_due: Bool = false }
 
 // A station, and the walk from it to the next. `length` is in centimetres.
 pub data Leg { station: Station, route: List<Point>, length: Size }
@@ -57,34 +57,34 @@ pub fn Problem.is_about(self, station: Station) -> Bool {
 }
 
 pub fn Station.spot(self) -> Point {
-  claim is_spot(result, @piece, @job.stand)
+  claim is_spot(result, @piece, @tending.stand)
 
-  @piece.spot(@job.stand)
+  @piece.spot(@tending.stand)
 }
 
-pub fn Station.is_job_only(self) -> Bool { @job.occasional?.is_job_only else false }
+pub fn Station.is_job_only(self) -> Bool { @tending.job?.is_job_only else false }
 
 // The hand and running times in this cycle.
 fn Station.times(self) -> (Tenths, Tenths) {
   claim result.0 == hand_at(self) and result.0 + result.1 == needs(self)
 
-  match @job.occasional {
-    some(extra) if extra.is_job_only => (extra.hand, 0)
-    some(extra) if @is_due => (@job.hand + extra.hand, @job.run + extra.run)
-    else => (@job.hand, @job.run)
+  match @tending.job {
+    some(job) if job.is_job_only => (job.hand, 0)
+    some(job) if @is_due => (@tending.hand + job.hand, @tending.run + job.run)
+    else => (@tending.hand, @tending.run)
   }
 }
 
 pub fn stations_of(layout: Layout) -> List<Station> {
-  claim result.map(it => it.piece) == layout.pieces.filter(it => it.job is not none)
+  claim result.map(it => it.piece) == layout.pieces.filter(it => it.tending is not none)
   claim every i, it in result {
-    it.piece.job == it.job and it.number == i + 1 and not it.is_due
+    it.piece.tending == it.tending and it.number == i + 1 and not it.is_due
   }
 
   var stations = List<Station>()
   for it in layout.pieces {
-    if it.job is some(job) {
-      stations.push(Station { piece: it, job, number: stations.size + 1 })
+    if it.tending is some(tending) {
+      stations.push(Station { piece: it, tending, number: stations.size + 1 })
     }
   }
 
@@ -134,7 +134,7 @@ fn long_cycles_of(space: Space, stations: [Station], gait: Gait, ordinary: Lap) 
     fails Problem {
   proved require can_be_reused(space, ordinary.legs)
   claim if succeeds {
-    result.map(it => it.station) == stations.filter(it => it.job.occasional is not none)
+    result.map(it => it.station) == stations.filter(it => it.tending.job is not none)
   }
 
   claim if succeeds {
@@ -147,7 +147,7 @@ fn long_cycles_of(space: Space, stations: [Station], gait: Gait, ordinary: Lap) 
 
   var found = List<LongCycle>()
   for station in stations {
-    job = station.job.occasional else continue
+    job = station.tending.job else continue
     Lap { legs, cycle, distance } =
       Lap.of(space, visited_for(stations, station), gait, ordinary.legs)
     loss = jobs.loss_at(station, job, span_of(ordinary.cycle), span_of(cycle))

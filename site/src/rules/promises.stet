@@ -15,8 +15,7 @@ pub spec fn is_plan_for(plan: Plan, layout: Layout, gait: Gait) -> Bool {
   keeps_the_rules(plan.legs, plan.cycle, plan.distance, layout.space(), regular, gait)
     and is_nearest(plan.steps, plan.distance, gait.step_length)
     and not come_too_often(stations)
-    and plan.long_cycles.map(it => it.station)
-      == stations.filter(it => it.job.occasional is not none)
+    and plan.long_cycles.map(it => it.station) == stations.filter(it => it.tending.job is not none)
     and (every long in plan.long_cycles {
       is_long_cycle_for(long, plan.cycle, layout.space(), stations, gait)
     })
@@ -42,7 +41,7 @@ pub spec fn keeps_the_rules(
 }
 
 spec fn is_passed_by(station: Station) -> Bool {
-  station.job.occasional is some(job) and job.is_job_only
+  station.tending.job is some(job) and job.is_job_only
 }
 
 pub spec fn ordinary_stations(stations: [Station]) -> [Station] {
@@ -64,14 +63,14 @@ pub spec fn is_long_cycle_for(
   gait: Gait,
 ) -> Bool {
   visited = long_stations(stations, long.station)
-  long.station.job.occasional == long.job
+  long.station.tending.job == long.job
     and visited.has(Station { ..long.station, is_due: true })
     and keeps_the_rules(long.legs, long.cycle, long.distance, space, visited, gait)
     and long.loss == max(0, long.cycle.time - ordinary.time - caught_up(long, ordinary))
 }
 
 spec fn caught_up(long: LongCycle, ordinary: Cycle) -> Int {
-  own = long.station.job
+  own = long.station.tending
   spare = if is_passed_by(long.station) { 0 } else { ordinary.time - (own.hand + own.run) }
   min(ordinary.waiting, min(long.cycle.waiting, (long.job.once_in - 1) * spare))
 }
@@ -93,7 +92,7 @@ spec fn is_averaged(plan: Plan, gait: Gait) -> Bool {
 // The jobs' 1/N add up to more than 1.
 pub spec fn come_too_often(stations: [Station]) -> Bool {
   shares =
-    stations.filter_map(it => it.job.occasional).map(it => Fraction { top: 1, bottom: it.once_in })
+    stations.filter_map(it => it.tending.job).map(it => Fraction { top: 1, bottom: it.once_in })
   top_of(shares) > bottom_of(shares)
 }
 
@@ -112,7 +111,7 @@ pub spec fn is_at_fault(problem: Problem, space: Space, stations: [Station]) -> 
 
 pub spec fn blocks_a_long_cycle(problem: Problem, space: Space, stations: [Station]) -> Bool {
   any due in stations {
-    due.job.occasional is not none and is_blocked(problem, space, long_stations(stations, due))
+    due.tending.job is not none and is_blocked(problem, space, long_stations(stations, due))
   }
 }
 
@@ -175,13 +174,13 @@ pub spec fn is_within_a_tenth(walk: Int, leg: Leg, gait: Gait) -> Bool {
 // When its job is due, the job's times are added to a station's own. At a job-only station, only
 // the job's hand time counts.
 pub spec fn hand_at(station: Station) -> Int {
-  if is_passed_by(station) { return station.job.occasional?.hand else 0 }
-  station.job.hand + (if station.is_due { station.job.occasional?.hand else 0 } else { 0 })
+  if is_passed_by(station) { return station.tending.job?.hand else 0 }
+  station.tending.hand + (if station.is_due { station.tending.job?.hand else 0 } else { 0 })
 }
 
 spec fn run_at(station: Station) -> Int {
   if is_passed_by(station) { return 0 }
-  station.job.run + (if station.is_due { station.job.occasional?.run else 0 } else { 0 })
+  station.tending.run + (if station.is_due { station.tending.job?.run else 0 } else { 0 })
 }
 
 // The least time between two parts from this station.
@@ -237,7 +236,7 @@ spec fn is_charted(cycle: Cycle, stations: [Station]) -> Bool {
 // Without jobs, the averages are just the ordinary cycle's figures.
 pub proof fn no_jobs_change_nothing(plan: Plan, layout: Layout, gait: Gait) {
   require is_plan_for(plan, layout, gait)
-  require every it in stations_of(layout) { it.job.occasional is none }
+  require every it in stations_of(layout) { it.tending.job is none }
   claim plan.long_cycles.is_empty()
     and ordinary_stations(stations_of(layout)) == stations_of(layout)
   claim plan.average.time == plan.cycle.time and plan.average.distance == plan.distance
@@ -250,13 +249,13 @@ pub proof fn a_loss_leaves_time_enough(plan: Plan, layout: Layout, gait: Gait, i
   require is_plan_for(plan, layout, gait) and index < plan.long_cycles.size
 
   spec long = plan.long_cycles[index]
+  spec own = long.station.tending
   spec laps = long.job.once_in
   spec allowed = laps * plan.cycle.time + long.loss
   claim allowed
     >= (laps - 1) * (plan.cycle.work + plan.cycle.walking) + long.cycle.work + long.cycle.walking
   claim long.job.is_job_only
-    or allowed
-      >= laps * (long.station.job.hand + long.station.job.run) + long.job.hand + long.job.run
+    or allowed >= laps * (own.hand + own.run) + long.job.hand + long.job.run
 }
 
 // No route crosses a machine: no point of any leg, of the ordinary cycle or of a long one, is

@@ -3,14 +3,14 @@
 import random { Rng }
 import ./fixtures { with_job }
 import ./layout { Layout }
-import ./piece { Job, Occasional, Piece, Side, Stand }
+import ./piece { Job, Piece, Side, Stand, Tending }
 import ./plan { Gait, Outcome, stations_of }
 
 // The times come from a few values, so that machines often tie.
-fn any_job(edit rng: Rng) -> Job {
+fn any_tending(edit rng: Rng) -> Tending {
   stand = Stand { side: Side.all[rng.below(4)], along: rng.below(200) }
   run = if rng.below(20) == 0 { 36_000 } else { [0, 200, 400, 440][rng.below(4)] }
-  Job { stand, hand: [20, 60, 61][rng.below(3)], run }
+  Tending { stand, hand: [20, 60, 61][rng.below(3)], run }
 }
 
 fn any_piece(edit rng: Rng, id: Int) -> Piece {
@@ -23,7 +23,7 @@ fn any_piece(edit rng: Rng, id: Int) -> Piece {
     y: rng.below(600),
     width: 10 + rng.below(250),
     depth: 10 + rng.below(250),
-    job: if is_station { any_job(edit rng) } else { none },
+    tending: if is_station { any_tending(edit rng) } else { none },
   }
 }
 
@@ -61,28 +61,31 @@ pub fn any_proposal(edit rng: Rng, take floor: Layout) -> Layout {
 fn change(edit rng: Rng, edit floor: Layout, new_id: Int) {
   it = floor.pieces[rng.below(floor.pieces.size)]
   other = any_piece(edit rng, new_id)
-  job = any_job(edit rng)
+  Tending { stand, hand, run, .. } = any_tending(edit rng)
   match rng.below(14) {
     0 => floor.put(other)
     1 => floor.remove(it.id)
     2 => floor.reorder(it.id, none)
     3 => floor.put(it.turned())
-    4 => floor.put(it.with_stand(job.stand))
-    5 => floor.put(Piece { ..it, job: it.job.map(was => Job { ..was, hand: job.hand }) })
-    6 => floor.put(Piece { ..it, job: it.job.map(was => Job { ..was, run: job.run }) })
+    4 => floor.put(it.with_stand(stand))
+    5 => floor.put(Piece { ..it, tending: it.tending.map(was => Tending { ..was, hand }) })
+    6 => floor.put(Piece { ..it, tending: it.tending.map(was => Tending { ..was, run }) })
     7 => floor.put(Piece { ..it, depth: other.depth })
     8 => floor.resize(floor.width + rng.below(2) * 50, floor.depth + rng.below(2))
     9 => floor.put(Piece { ..it, y: it.y + 1 })
     10 => for station in copy floor.pieces {
-      floor.put(Piece { ..station, job: station.job.map(was => Job { ..was, hand: was.hand - 1 }) })
+      floor.put(Piece {
+        ..station,
+        tending: station.tending.map(was => Tending { ..was, hand: was.hand - 1 }),
+      })
     }
     else => floor.put(Piece { ..it, x: other.x, y: other.y })
   }
 }
 
 // The times are near those of the stations, so that some jobs are caught up and some aren't.
-pub fn any_occasional(edit rng: Rng) -> Occasional {
-  Occasional {
+pub fn any_job(edit rng: Rng) -> Job {
+  Job {
     name: ["Dress", "Sample"][rng.below(2)],
     hand: rng.below(2) * rng.below(500),
     run: rng.below(2) * rng.below(900),
@@ -95,7 +98,7 @@ pub fn any_occasional(edit rng: Rng) -> Occasional {
 pub fn with_any_jobs(edit rng: Rng, take floor: Layout, most: Int) -> Layout {
   for _ in 0..most {
     stations = stations_of(floor)
-    tried = with_job(floor, stations[rng.below(stations.size)].piece.id, any_occasional(edit rng))
+    tried = with_job(floor, stations[rng.below(stations.size)].piece.id, any_job(edit rng))
     if has_loop(tried) { floor = tried }
   }
 

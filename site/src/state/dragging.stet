@@ -107,8 +107,8 @@ pub fn cancel() { workspace.set_draft(none) }
 
 pub fn shifted(held: Piece, grip: Grip, dx: Int, dy: Int) -> Piece {
   if dx == 0 and dy == 0 { return held }
-  if grip == :spot and held.job is some(job) {
-    spot = held.spot(job.stand)
+  if grip == :spot and held.tending is some(tending) {
+    spot = held.spot(tending.stand)
     return held.with_stand(held.stand_nearest(Point { x: spot.x + dx, y: spot.y + dy }))
   }
 

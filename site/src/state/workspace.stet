@@ -7,7 +7,7 @@ import ../rules/copying { UnpairedNamesake }
 import ../rules/example
 import ../rules/geometry { Point }
 import ../rules/layout as layouts { Layout, Refusal }
-import ../rules/piece { Job, Piece }
+import ../rules/piece { Piece, Tending }
 import ../rules/plan { Outcome }
 import ../rules/scales
 import ../rules/study as studies { Study, Version }
@@ -139,8 +139,8 @@ pub fn change_piece(id: Int, changed: fn(Piece) -> Piece) {
   change_layout(it => if it.find(id) is some(found) { it.put(changed(found)) })
 }
 
-pub fn change_job(id: Int, changed: fn(Job) -> Job) {
-  change_piece(id, it => Piece { ..it, job: it.job.map(changed) })
+pub fn change_tending(id: Int, changed: fn(Tending) -> Tending) {
+  change_piece(id, it => Piece { ..it, tending: it.tending.map(changed) })
 }
 
 // A piece by a wall may have to slide back from it, and then the person is told.

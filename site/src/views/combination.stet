@@ -23,11 +23,11 @@ pub view CombinationChart(plan: Plan, span: Int, takt: Int?, now: F64? = none) {
           <g transform="translate(0 {i * row_size + row_size / 2})">
             <Running
               from={visit.leaves}
-              run={plan.legs[i].station.job.run}
+              run={plan.legs[i].station.tending.run}
               cycle_time={plan.cycle.time}
               span={span}
             />
-            <Tending
+            <OperatorLines
               visit={visit}
               span={span}
               drop={if i + 1 < count { row_size } else { -i * row_size }}
@@ -119,7 +119,7 @@ view Stretch(from: Int, to: Int, span: Int, ...line) {
 }
 
 // `drop` is how far down the next station's row is.
-view Tending(visit: Visit, span: Int, drop: Int) {
+view OperatorLines(visit: Visit, span: Int, drop: Int) {
   <Stretch class="walk" from={visit.leaves} to={visit.ends} span={span} y2={drop}/>
   <Stretch class="wait" from={visit.arrives} to={visit.starts} span={span}/>
   <Stretch class="work" from={visit.starts} to={visit.leaves} span={span}/>

@@ -73,7 +73,7 @@ view Pieces() {
         tabindex="0"
         aria-label="{it.name} on the floor"
         data-tip={it.name}
-        data-tip-side={if it.job?.stand.side == :north { "bottom" } else { "top" }}
+        data-tip-side={if it.tending?.stand.side == :north { "bottom" } else { "top" }}
         aria-pressed={it.id == workspace.selected?.id}
         on.click={workspace.select(it.id)}
         on.keydown={press(it.id, event)}

@@ -45,7 +45,7 @@ pub view Inspector(shown: Piece) {
       on.change={workspace.change_piece(shown.id, it => Piece { ..it, depth: value.units })}
     />
     <PlaceFields shown={shown}/>
-    if shown.job is some(job) { <StandFields shown={shown} stand={job.stand}/> }
+    if shown.tending is some(tending) { <StandFields shown={shown} stand={tending.stand}/> }
     <button on.click={commands.run(:turn)}><Icon name={icons.rotate_cw}/>"Turn"</button>
     <button on.click={commands.run(:remove)}><Icon name={icons.trash_2}/>"Remove"</button>
     if workspace.version == :before and workspace.study.after is not none {

@@ -1,6 +1,6 @@
 // The selected station's occasional job.
 import icons { Icon }
-import ../rules/piece { Job, Occasional, Piece, max_name_length }
+import ../rules/piece { Job, Piece, Tending, max_name_length }
 import ../state/workspace
 import ./entry { Entry, LabeledEntry }
 
@@ -11,10 +11,10 @@ type CyclesEntry = Int where 2 <= it <= 1000
 const cycles_rule = "Enter from 2 to 1000 cycles. Use a whole number."
 
 pub view JobFields(shown: Piece) {
-  own = shown.job else return
+  own = shown.tending else return
 
   <section class="panel fields" aria-label="Occasional job" tabindex="-1">
-    if own.occasional is some(job) {
+    if own.job is some(job) {
       <Fields id={shown.id} job={job}/>
     } else {
       <button class="whole" on.click={add(shown.id)}>
@@ -24,7 +24,7 @@ pub view JobFields(shown: Piece) {
   </section>
 }
 
-view Fields(id: Int, job: Occasional) {
+view Fields(id: Int, job: Job) {
   <label class="whole">
     "Job name"
     <Entry
@@ -32,7 +32,7 @@ view Fields(id: Int, job: Occasional) {
       label="Job name"
       takes="Enter 1 to {max_name_length} characters."
       value={job.name}
-      on.change={change(id, it => Occasional { ..it, name: value })}
+      on.change={change(id, it => Job { ..it, name: value })}
     />
   </label>
   <LabeledEntry
@@ -40,7 +40,7 @@ view Fields(id: Int, job: Occasional) {
     takes={time_rule}
     inputmode="decimal"
     value={JobSeconds.units(job.hand)}
-    on.change={change(id, it => Occasional { ..it, hand: value.units })}
+    on.change={change(id, it => Job { ..it, hand: value.units })}
   />
   <div class.unused={job.is_job_only}>
     <LabeledEntry
@@ -48,7 +48,7 @@ view Fields(id: Int, job: Occasional) {
       takes={time_rule}
       inputmode="decimal"
       value={JobSeconds.units(job.run)}
-      on.change={change(id, it => Occasional { ..it, run: value.units })}
+      on.change={change(id, it => Job { ..it, run: value.units })}
     />
     if job.is_job_only { <small class="muted">"Unused"</small> }
   </div>
@@ -57,18 +57,18 @@ view Fields(id: Int, job: Occasional) {
     takes={cycles_rule}
     inputmode="numeric"
     value={CyclesEntry(job.once_in)}
-    on.change={change(id, it => Occasional { ..it, once_in: value })}
+    on.change={change(id, it => Job { ..it, once_in: value })}
   />
   <label class="mark">
     <input
       type="checkbox"
       data-tip="Ordinary cycles pass this station by"
       checked={job.is_job_only}
-      on.change={change(id, it => Occasional { ..it, is_job_only: checked })}
+      on.change={change(id, it => Job { ..it, is_job_only: checked })}
     />
     "Job only"
   </label>
-  <button class="whole" on.click={workspace.change_job(id, it => Job { ..it, occasional: none })}>
+  <button class="whole" on.click={workspace.change_tending(id, it => Tending { ..it, job: none })}>
     <Icon name={icons.x}/>"Remove the job"
   </button>
 }
@@ -76,12 +76,12 @@ view Fields(id: Int, job: Occasional) {
 action add(id: Int) {
   restart if running
 
-  new = Occasional { name: "Occasional job", once_in: 10 }
-  workspace.change_job(id, it => Job { ..it, occasional: new })
+  new = Job { name: "Occasional job", once_in: 10 }
+  workspace.change_tending(id, it => Tending { ..it, job: new })
   await next_draw()
   Window.focus("job-name")
 }
 
-fn change(id: Int, changed: fn(Occasional) -> Occasional) {
-  workspace.change_job(id, it => Job { ..it, occasional: it.occasional.map(changed) })
+fn change(id: Int, changed: fn(Job) -> Job) {
+  workspace.change_tending(id, it => Tending { ..it, job: it.job.map(changed) })
 }

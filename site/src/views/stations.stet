@@ -1,6 +1,6 @@
 // The stations in the order that they're visited, with their times.
 import extra/sortable { Sortable }
-import ../rules/piece { Job }
+import ../rules/piece { Tending }
 import ../rules/plan { Station, stations_of }
 import ../rules/wording { whole }
 import ../state/workspace
@@ -56,17 +56,17 @@ view StationRow(station: Station) {
       label="Hand time at {name}"
       takes={hand_rule}
       inputmode="decimal"
-      value={HandSeconds.units(station.job.hand)}
-      on.change={workspace.change_job(id, job => Job { ..job, hand: value.units })}
+      value={HandSeconds.units(station.tending.hand)}
+      on.change={workspace.change_tending(id, it => Tending { ..it, hand: value.units })}
     />
     <Entry
       label="Running time at {name}"
       takes={run_rule}
       inputmode="decimal"
-      value={RunSeconds.units(station.job.run)}
-      on.change={workspace.change_job(id, job => Job { ..job, run: value.units })}
+      value={RunSeconds.units(station.tending.run)}
+      on.change={workspace.change_tending(id, it => Tending { ..it, run: value.units })}
     />
-    if station.job.occasional is some(job) {
+    if station.tending.job is some(job) {
       <small class="job muted">
         "{job.name}, once in {whole(job.once_in)}"
         if job.is_job_only { ". Job only, so these times are unused." }
