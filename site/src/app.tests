@@ -1,5 +1,5 @@
-import test_tabs { css, open_tab }
-import ./helpers { open_with }
+import test_tabs { css }
+import ./helpers { open_example, open_study }
 import ./rules/example
 import ./rules/fixtures { with_job }
 import ./rules/layout { Layout }
@@ -10,14 +10,14 @@ import ./rules/study { Study }
 with test_tabs
 
 test "the page opens with the example cell and its loop" {
-  tab = open_tab("/")
+  tab = open_example()
   expect tab.count(css(".piece")) == 10
   expect tab.texts(css(".spot")) == ["1", "2", "3", "4", "5", "6", "7"]
   expect tab.count(css(".walking-loop polyline")) == 7
 }
 
 test "the editor and the sheet fit a phone and a tablet" {
-  tab = open_tab("/")
+  tab = open_example()
   for width in [360, 768, 1024] {
     tab.resize(width, 800)
     for screen in ["Sheet", "After"] {
@@ -28,7 +28,7 @@ test "the editor and the sheet fit a phone and a tablet" {
 }
 
 test "the keys in the help work on the floor, and not in a field" {
-  tab = open_tab("/")
+  tab = open_example()
   tab.click("How it works")
   expect tab.is_visible("Move 10 cm left")
   tab.click("Close")
@@ -46,7 +46,7 @@ test "the keys in the help work on the floor, and not in a field" {
 
 test "nothing that's clicked or typed breaks the page" {
   set_time_limit(180s)
-  open_tab("/").run_random_steps(150)
+  open_example().run_random_steps(150)
 }
 
 // Forty of the slowest machines on the largest floor, in an order that crosses it again and again.
@@ -71,7 +71,7 @@ fn largest_study() -> Study {
 
 test "the largest study can be changed and compared" {
   set_time_limit(180s)
-  tab = open_with(largest_study())
+  tab = open_study(largest_study(), screen: "After")
   for _ in 0..5 { tab.press_in("Grinder 7 on the floor", "left") }
   tab.click("Sheet")
   expect tab.count(css(".is-after polyline")) == 40
@@ -96,7 +96,7 @@ fn largest_with_jobs() -> Study {
 
 test "forty jobs are all listed, and fit a phone" {
   set_time_limit(180s)
-  tab = open_with(largest_with_jobs())
+  tab = open_study(largest_with_jobs(), screen: "After")
   tab.resize(360, 800)
   tab.press_in("Grinder 7 on the floor", "left")
   expect tab.count(css(".jobs tbody tr")) == 40 and tab.count(css(".side-trips polyline")) == 20
@@ -118,7 +118,7 @@ fn largest_with_one_missing() -> Study {
 
 test "a fortieth station can be copied to After" {
   set_time_limit(180s)
-  tab = open_with(largest_with_one_missing())
+  tab = open_study(largest_with_one_missing())
   tab.click("Before")
   tab.click("Select Grinder 7")
   tab.click("Copy to After")
@@ -140,7 +140,7 @@ fn largest_of_namesakes() -> Study {
 
 test "forty pieces with one name are paired as far as they can be" {
   set_time_limit(180s)
-  tab = open_with(largest_of_namesakes())
+  tab = open_study(largest_of_namesakes())
   expect tab.count(css(".old-place")) == 20
   tab.click("Sheet")
   lines = tab.texts(css(".changes li"))
@@ -150,7 +150,7 @@ test "forty pieces with one name are paired as far as they can be" {
 
 test "whatever is selected stays so while Tab goes round the whole page" {
   set_time_limit(300s)
-  tab = open_tab("/")
+  tab = open_example()
   name = example.begun().before.pieces[each(0..10)].name
   key = each("tab", "shift+tab")
   tab.press_in("{name} on the floor", "enter")
@@ -164,7 +164,7 @@ test "whatever is selected stays so while Tab goes round the whole page" {
 }
 
 test "every tooltip is on something that Tab stops at" {
-  tab = open_tab("/")
+  tab = open_example()
   tab.click("Select Gauge")
   tab.click(each("Before", "After", "Sheet"))
   tips = tab.count(css("[data-tip]"))

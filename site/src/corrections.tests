@@ -1,8 +1,8 @@
 // Copying a correction from Before to After. The example's cycles are 57.0 s and 54.0 s.
-import test_tabs { BrowserTab, css, open_tab }
+import test_tabs { BrowserTab, css }
 import ./helpers {
-  add, box_fields, copy_over, enter, figures, listed, on_sheet, open_before, output, place_of,
-  select, showing, washer_moved,
+  add, add_job, box_fields, copy_over, enter, figures, listed, on_sheet, open_example, output,
+  place_of, select, showing, washer_moved,
 }
 
 with test_tabs
@@ -27,7 +27,7 @@ fn cycles(tab: BrowserTab) -> List<Text> { on_sheet(tab, ".half .total b") }
 
 test "a corrected time is copied, as one saved step that changes After" {
   set_time_limit(120s)
-  tab = open_before()
+  tab = open_example(screen: "Before")
   enter(tab, "Hand time at Gauge", "12")
   expect output(tab) == "Output rises by 14.8%"
   copy_over(tab, "Gauge")
@@ -49,9 +49,8 @@ test "a corrected time is copied, as one saved step that changes After" {
 
 test "a job is copied, and so is its removal" {
   set_time_limit(120s)
-  tab = open_before()
-  tab.click("Select Bore grinder")
-  tab.click("Add an occasional job")
+  tab = open_example(screen: "Before")
+  add_job(tab, "Bore grinder")
   enter(tab, "Job name", "Dress wheel")
   enter(tab, "Job's running time, s", "30")
   expect output(tab) == "Output rises by 9.1%"
@@ -68,7 +67,7 @@ test "a job is copied, and so is its removal" {
 
 test "a machine that was moved takes its new name, size and time where it now stands" {
   set_time_limit(120s)
-  tab = open_before()
+  tab = open_example(screen: "Before")
   tab.click("Select Washer")
   enter(tab, "Name", "Rinse tank")
   enter(tab, "Depth, m", "1.8")
@@ -84,7 +83,7 @@ test "a machine that was moved takes its new name, size and time where it now st
 
 test "a machine that was turned stays turned" {
   set_time_limit(120s)
-  tab = open_tab("/")
+  tab = open_example()
   tab.click("Select Washer")
   tab.click("Turn")
   tab.click("Before")
@@ -97,7 +96,7 @@ test "a machine that was turned stays turned" {
 
 test "a forgotten obstacle is added at the same place" {
   set_time_limit(120s)
-  tab = open_before()
+  tab = open_example(screen: "Before")
   add_drum(tab)
   expect listed(tab) == [washer_moved, "Drum: removed"] and output(tab) == "Output rises by 8.0%"
   copy_over(tab, "Drum")
@@ -117,7 +116,7 @@ fn add_oiler(tab: BrowserTab, places_up: Int) {
 
 test "a forgotten station is added at its place in the order" {
   set_time_limit(120s)
-  tab = open_before()
+  tab = open_example(screen: "Before")
   add_oiler(tab, 1)
   tab.click("Copy to After")
   expect order_in_after(tab)[5..] == ["6 Gauge", "7 Oiler", "8 Finished rings"]
@@ -126,7 +125,7 @@ test "a forgotten station is added at its place in the order" {
 
 test "a forgotten station follows the nearest earlier one that After still has" {
   set_time_limit(120s)
-  tab = open_tab("/")
+  tab = open_example()
   tab.click("Select Gauge")
   tab.click("Remove")
   add_oiler(tab, 1)
@@ -137,7 +136,7 @@ test "a forgotten station follows the nearest earlier one that After still has" 
 
 test "a forgotten station that's first in Before is first in After" {
   set_time_limit(120s)
-  tab = open_before()
+  tab = open_example(screen: "Before")
   add_oiler(tab, 7)
   tab.click("Copy to After")
   expect order_in_after(tab)[..2] == ["1 Oiler", "2 Blank rings"]
@@ -145,7 +144,7 @@ test "a forgotten station that's first in Before is first in After" {
 
 test "an obstacle that was added to both layouts is corrected, and not added again" {
   set_time_limit(120s)
-  tab = open_before()
+  tab = open_example(screen: "Before")
   add_drum(tab)
   add(tab, "After", "Obstacle", "Drum", ["0.6", "0.6", "8.5", "4"])
   copy_over(tab, "Drum")
@@ -157,7 +156,7 @@ test "an obstacle that was added to both layouts is corrected, and not added aga
 }
 
 test "a copy that would change nothing says so, and leaves nothing to undo" {
-  tab = open_before()
+  tab = open_example(screen: "Before")
   copy_over(tab, "Washer")
   expect tab.is_visible("After already has that.") and tab.is_disabled("Undo")
   tab.click("After")
@@ -165,7 +164,7 @@ test "a copy that would change nothing says so, and leaves nothing to undo" {
 }
 
 test "the button is only in Before, and only while there's a proposal" {
-  tab = open_tab("/")
+  tab = open_example()
   tab.click("Select Washer")
   expect not tab.is_visible("Copy to After")
   tab.click("Reset to Before")
@@ -176,7 +175,7 @@ test "the button is only in Before, and only while there's a proposal" {
 
 test "a copy that doesn't fit says why, and changes nothing" {
   set_time_limit(120s)
-  tab = open_before()
+  tab = open_example(screen: "Before")
   add(tab, "Before", "Obstacle", "Drum", ["0.6", "0.6", "4.2", "3.3"])
   kept = tab.stored(:unsent, "study")
   tab.click("Copy to After")
@@ -188,7 +187,7 @@ test "a copy that doesn't fit says why, and changes nothing" {
 
 test "an entry that's still being typed is part of the copy" {
   set_time_limit(120s)
-  tab = open_before()
+  tab = open_example(screen: "Before")
   tab.click("Select Gauge")
   tab.type("Name", "Air gauge")
   if each(true, false) { tab.tap("Copy to After") } else { tab.click("Copy to After") }
@@ -197,7 +196,7 @@ test "an entry that's still being typed is part of the copy" {
 }
 
 test "the line under the floor mentions the button, while there's one to press" {
-  tab = open_before()
+  tab = open_example(screen: "Before")
   expect tab.texts(css(".advice p")) == [
     "This is the cell as it is today. Changes here don't carry over unless you select a piece and press “Copy to After”.",
   ]
@@ -210,9 +209,8 @@ test "the line under the floor mentions the button, while there's one to press" 
 
 test "a job's mark is copied with it" {
   set_time_limit(120s)
-  tab = open_before()
-  tab.click("Select Gauge")
-  tab.click("Add an occasional job")
+  tab = open_example(screen: "Before")
+  add_job(tab, "Gauge")
   enter(tab, "Job's hand time, s", "7")
   enter(tab, "Once in, cycles", "5")
   tab.click("Job only")

@@ -1,6 +1,6 @@
 // Every field that refuses an entry says what it takes, and takes what it says.
-import test_tabs { BrowserTab, css }
-import ./helpers { enter, figures, open_triangle }
+import test_tabs { css }
+import ./helpers { add_job, enter, figures, open_study, triangle_study }
 
 with test_tabs
 
@@ -31,16 +31,12 @@ const precisions: List<Text> = [
 
 fn written(number: F64) -> Text { number.to_fixed(3).without_trailing_zeros() }
 
-fn open_gauge() -> BrowserTab {
-  tab = open_triangle()
-  tab.click("Select Gauge")
-  tab.click("Add an occasional job")
-  tab
-}
-
 test "the table above has every number field" {
+  tab = open_study(triangle_study(), screen: "After")
+  add_job(tab, "Gauge")
+
   // The other two stations have two fields each.
-  expect open_gauge().count(css("input[inputmode]")) == Field.all.size + 4
+  expect tab.count(css("input[inputmode]")) == Field.all.size + 4
 }
 
 test "a number field says what it takes just when it refuses an entry" {
@@ -48,7 +44,8 @@ test "a number field says what it takes just when it refuses an entry" {
   field = Field.all[each(0..Field.all.size)]
   step = [1.0, 0.1, 0.01][field.places]
   takes = "{field.label}: Enter from {written(field.least)} to {written(field.most)} {field.unit}. Use {precisions[field.places]}."
-  tab = open_gauge()
+  tab = open_study(triangle_study(), screen: "After")
+  add_job(tab, "Gauge")
   for entry in [field.most, field.least, field.least + step] {
     enter(tab, field.label, written(entry))
     expect not tab.screen().contains(takes) and not tab.screen().contains("isn't valid")
@@ -71,14 +68,16 @@ test "a number field says what it takes just when it refuses an entry" {
 }
 
 test "a name that's refused says what it takes too" {
-  tab = open_gauge()
+  tab = open_study(triangle_study(), screen: "After")
+  add_job(tab, "Gauge")
   label = each("Name", "Job name")
   enter(tab, label, each("", "  ", "x".repeat(41)))
   expect tab.screen().split_text("{label}: Enter 1 to 40 characters.").size == 2
 }
 
 test "full-width digits are taken" {
-  tab = open_gauge()
+  tab = open_study(triangle_study(), screen: "After")
+  add_job(tab, "Gauge")
   enter(tab, "Hand time at Gauge", "５．５")
   expect figures(tab)[0] == "26.5 s"
 }

@@ -1,26 +1,43 @@
+// Drives the page, and reads it back, for the page tests.
 import json
-import test_tabs { BrowserTab, css, open_tab, role }
+import test_tabs { BrowserTab, css, open_blank_tab, role }
 import ./rules/fixtures { triangle }
+import ./rules/layout { Layout }
 import ./rules/study { Study }
 
-pub fn triangle_study() -> Study { Study { title: "Triangle", before: triangle() } }
+// A test that sets a window's size, or touches the screen, runs in Chromium, which is slower.
+pub table Device | has_touch: Bool | window: (Int, Int)? {
+  plain          | false           | none
+  desktop        | false           | (1440, 900)
+  touch_screen   | true            | none
+  phone          | true            | (390, 800)
+}
 
-// The page as someone finds it when they come back to this study.
-pub fn come_back_to(study: Study) -> BrowserTab {
-  tab = open_tab("/")
+// The page as a newcomer finds it, and then on `screen` if that's given.
+pub fn open_example(screen: Str? = none, device: Device = :plain) -> BrowserTab {
+  tab = open_blank_tab()
+  if device.has_touch { tab.add_touch_screen() }
+  if device.window is some((width, height)) { tab.resize(width, height) }
+  tab.visit("/")
+  if screen is some(wanted) { tab.click(wanted) }
+  tab
+}
+
+// The page as someone finds it when they come back to this study, and then on `screen` if that's
+// given.
+pub fn open_study(study: Study, screen: Str? = none, device: Device = :plain) -> BrowserTab {
+  tab = open_example(device: device)
   tab.store(:unsent, "study", json.encode(study))
   tab.reload()
+  if screen is some(wanted) { tab.click(wanted) }
   tab
 }
 
-// After is showing.
-pub fn open_with(study: Study) -> BrowserTab {
-  tab = come_back_to(study)
-  if study.after is none { tab.click("After") }
-  tab
+pub fn study_of(before: Layout, after: Layout? = none) -> Study {
+  Study { title: "Test cell", before, after }
 }
 
-pub fn open_triangle() -> BrowserTab { open_with(triangle_study()) }
+pub fn triangle_study() -> Study { Study { title: "Triangle", before: triangle() } }
 
 pub fn showing(tab: BrowserTab) -> Text { tab.texts(css(`[role=tab][aria-selected="true"]`))[0] }
 
@@ -56,13 +73,6 @@ pub fn tab_to(tab: BrowserTab, target: Str) -> Bool {
   false
 }
 
-// The opening example, with Before showing.
-pub fn open_before() -> BrowserTab {
-  tab = open_tab("/")
-  tab.click("Before")
-  tab
-}
-
 pub fn select(tab: BrowserTab, screen: Str, name: Str) {
   tab.click(screen)
   tab.press_in("{name} on the floor", "enter")
@@ -96,10 +106,14 @@ pub fn listed(tab: BrowserTab) -> List<Text> { on_sheet(tab, ".changes li") }
 pub const washer_moved = "Washer: moved 4.5 m, new standing spot"
 
 // The floor is square, and `metres` is the length of a side.
-pub fn open_empty_floor(metres: Str) -> BrowserTab {
-  tab = open_tab("/")
+pub fn start_empty_floor(tab: BrowserTab, metres: Str) {
   tab.click("New")
   tab.click("An empty floor")
   for field in ["Floor width, m", "Floor depth, m"] { enter(tab, field, metres) }
-  tab
+}
+
+// The focus is left in the new job's name.
+pub fn add_job(tab: BrowserTab, station: Str) {
+  tab.click("Select {station}")
+  tab.click("Add an occasional job")
 }

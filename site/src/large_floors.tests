@@ -1,19 +1,12 @@
 // A floor of any size can be read in a window of 1440 by 900.
 import test_tabs { BrowserTab, css, role, wait }
-import ./helpers { come_back_to, place_of, tab_to }
+import ./helpers { open_study, place_of, study_of, tab_to }
 import ./rules/example
 import ./rules/fixtures { grinder, line_of_eight, wall }
 import ./rules/layout { Layout }
 import ./rules/piece { Piece }
-import ./rules/study { Study }
 
 with test_tabs
-
-fn open_floor(before: Layout, after: Layout? = none) -> BrowserTab {
-  tab = come_back_to(Study { title: "Line", before, after })
-  tab.resize(1440, 900)
-  tab
-}
 
 fn expect_readable_numbers(tab: BrowserTab, count: Int) {
   boxes = tab.bounding_boxes(css(".spot text"))
@@ -26,7 +19,7 @@ fn expect_readable_numbers(tab: BrowserTab, count: Int) {
 test "a line of eight machines has readable numbers, and the same loop on any floor" {
   set_time_limit(120s)
   (width, depth) = each((2400, 500), (3000, 3000))
-  tab = open_floor(line_of_eight(width, depth))
+  tab = open_study(study_of(line_of_eight(width, depth)), device: :desktop)
   expect tab.texts(css(".spot")) == ["1", "2", "3", "4", "5", "6", "7", "8"]
   expect_readable_numbers(tab, 8)
   expect tab.count(css("#floor .leader")) == 0
@@ -45,7 +38,10 @@ fn with_one_grinder(width: Int, depth: Int) -> Layout {
 test "a number is readable on a floor of any shape, and beside a larger one on the sheet" {
   set_time_limit(120s)
   (width, depth) = each((200, 3000), (3000, 200), (1000, 780), (1500, 1500))
-  tab = open_floor(with_one_grinder(200, 200), after: with_one_grinder(width, depth))
+  tab = open_study(
+    study_of(with_one_grinder(200, 200), after: with_one_grinder(width, depth)),
+    device: :desktop,
+  )
   expect_readable_numbers(tab, 1)
   tab.click("Sheet")
   expect_readable_numbers(tab, 2)
@@ -54,7 +50,7 @@ test "a number is readable on a floor of any shape, and beside a larger one on t
 test "no number hides another when a tight cell stands on the largest floor" {
   var floor = example.finished().layout(:after)
   floor.resize(3000, 3000)
-  tab = open_floor(floor)
+  tab = open_study(study_of(floor), device: :desktop)
   for screen in ["Before", "Sheet"] {
     tab.click(screen)
     expect tab.count(css(":is(#floor, .half) .leader")) > 0
@@ -75,7 +71,7 @@ test "every name can be read on the floor, by mouse and by keyboard" {
 
   // It's a speck, and just beside the first number.
   floor.put(Piece { ..wall(145, 230, 10, 10), name: "Air line for the first three grinders" })
-  tab = open_floor(floor)
+  tab = open_study(study_of(floor), device: :desktop)
   for it in floor.pieces {
     tab.point_at(css("#floor"), F64(it.center().x), F64(it.center().y))
     wait(500ms)
@@ -93,7 +89,7 @@ test "every name can be read on the floor, by mouse and by keyboard" {
 test "a name that's showing doesn't get in the way of a drag, or of Escape" {
   var floor = line_of_eight(3000, 3000)
   floor.put(wall(100, 330, 100, 60))
-  tab = open_floor(floor)
+  tab = open_study(study_of(floor), device: :desktop)
   tab.point_at(css("#floor"), 150.0, 360.0)
   wait(1s)
   expect tab.bounding_box(role(:tooltip)).overlaps(tab.bounding_box(css(".spot", text: "1")))

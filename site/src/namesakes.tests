@@ -1,6 +1,6 @@
 // Pieces of one kind and name that were added to each layout of the opening example by hand.
 import test_tabs { BrowserTab, css }
-import ./helpers { add, enter, listed, open_before, output, washer_moved }
+import ./helpers { add, enter, listed, open_example, output, washer_moved }
 
 with test_tabs
 
@@ -12,7 +12,7 @@ fn select_at(tab: BrowserTab, screen: Str, x: Int, y: Int) {
 
 test "two gauges with one name that swap places in the order haven't moved, and are copied apart" {
   set_time_limit(300s)
-  tab = open_before()
+  tab = open_example(screen: "Before")
   for screen in ["Before", "After"] {
     for left in ["9.2", "0.2"] {
       add(tab, screen, "Gauge", "Air gauge", ["0.6", "0.6", left, "0.4"])
@@ -40,7 +40,7 @@ const second_drum = ["0.6", "0.6", "9.3", "2.3"]
 
 test "drums with one name are paired by place, then by being the last, and otherwise not at all" {
   set_time_limit(300s)
-  tab = open_before()
+  tab = open_example(screen: "Before")
   for box in [first_drum, second_drum] { add(tab, "Before", "Obstacle", "Drum", box) }
   for box in [second_drum, first_drum] { add(tab, "After", "Obstacle", "Drum", box) }
   expect listed(tab) == [washer_moved]

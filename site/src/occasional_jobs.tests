@@ -1,18 +1,13 @@
 // The jobs that don't come every cycle, as the editor and the sheet show them.
 import test_tabs { BrowserTab, css }
-import ./helpers { attributes, come_back_to, enter, figures, verdict }
+import ./helpers { attributes, enter, figures, open_study, study_of, verdict }
 import ./rules/example
 import ./rules/fixtures {
   dressing, job_only, nearer_gauge, sampled_cell, sampling, small_cell, three_jobs, wall, with_job,
 }
-import ./rules/layout { Layout }
 import ./rules/study { Study }
 
 with test_tabs
-
-fn open_cell(before: Layout, after: Layout? = none) -> BrowserTab {
-  come_back_to(Study { title: "Small cell", before, after })
-}
 
 fn rows(tab: BrowserTab, table: Str) -> List<Text> {
   tab.texts(css("{table} tbody td")).chunks(4).map(row => row.join(" | "))
@@ -21,7 +16,7 @@ fn rows(tab: BrowserTab, table: Str) -> List<Text> {
 fn findings(tab: BrowserTab) -> List<Text> { tab.texts(css(".findings li")) }
 
 test "output goes by the average cycle, which is shown beside the ordinary one" {
-  tab = open_cell(small_cell(), after: with_job(small_cell(), 2, dressing(250, 20)))
+  tab = open_study(study_of(small_cell(), after: with_job(small_cell(), 2, dressing(250, 20))))
   expect tab.texts(css(".figures dt"))
     == ["Cycle", "Average cycle", "Parts an hour", "Steps a cycle"]
   expect figures(tab) == ["46.0 s", "47.3 s", "76.1", "17"]
@@ -43,12 +38,12 @@ test "output goes by the average cycle, which is shown beside the ordinary one" 
 }
 
 test "a proposal that drops the only job is compared with Before's average" {
-  tab = open_cell(sampled_cell(), after: small_cell())
+  tab = open_study(study_of(sampled_cell(), after: small_cell()))
   expect tab.texts(css(".figures .change")) == ["no change", "−3.6 s", "+5.7", "+7"]
 }
 
 test "a shorter side trip saves steps and raises output" {
-  tab = open_cell(sampled_cell(), after: nearer_gauge())
+  tab = open_study(study_of(sampled_cell(), after: nearer_gauge()))
   tab.click("Before")
   expect figures(tab) == ["46.0 s", "49.6 s", "72.6", "10"]
   expect verdict(tab)
@@ -76,7 +71,7 @@ test "a shorter side trip saves steps and raises output" {
 }
 
 test "the takt time is judged by the average of every job" {
-  tab = open_cell(three_jobs(8, 20, 5))
+  tab = open_study(study_of(three_jobs(8, 20, 5)))
   enter(tab, "Takt time, s", "50")
   expect rows(tab, ".jobs") == [
     "Dress wheel at 1 A | 8 | 84.0 s | 10.0 s",
@@ -88,7 +83,7 @@ test "the takt time is judged by the average of every job" {
 }
 
 test "jobs that come too often get no figures" {
-  tab = open_cell(three_jobs(2, 3, 6), after: three_jobs(2, 3, 5))
+  tab = open_study(study_of(three_jobs(2, 3, 6), after: three_jobs(2, 3, 5)))
   too_often = "The jobs come too often for each to have a cycle to itself."
   expect verdict(tab)[1] == too_often and figures(tab).is_empty()
   tab.click("Before")
@@ -100,7 +95,7 @@ test "jobs that come too often get no figures" {
 test "a side trip that's cut off gets no figures, and nor does a cell of job-only stations" {
   var before = sampled_cell()
   before.put(wall(0, 400, 1000, 20))
-  tab = open_cell(before)
+  tab = open_study(study_of(before))
   expect verdict(tab)[1]
     == "There's no way from B to Gauge. An aisle needs to be 60 cm wide, measured straight across or down the floor, not on a slant."
   expect figures(tab).is_empty() and tab.texts(css(".spot.blocked")) == ["2", "3"]
@@ -119,7 +114,7 @@ fn dressed_example() -> Study {
 }
 
 test "dressing the example's bore grinder leaves 491 parts a shift" {
-  tab = come_back_to(dressed_example())
+  tab = open_study(dressed_example())
   tab.click("Sheet")
   expect rows(tab, ".jobs") == [
     "Dress wheel at 4 Bore grinder | 10 | 76.0 s | 19.0 s",
@@ -132,7 +127,9 @@ test "dressing the example's bore grinder leaves 491 parts a shift" {
 }
 
 test "a side trip is drawn in the editor and on the sheet, and other jobs draw nothing" {
-  tab = open_cell(with_job(small_cell(), 3, sampling(400, 5)), after: three_jobs(8, 20, 5))
+  tab = open_study(
+    study_of(with_job(small_cell(), 3, sampling(400, 5)), after: three_jobs(8, 20, 5))
+  )
   trip = "490,200 490,600 190,200"
   expect attributes(tab, ".side-trips polyline", "points") == [trip]
   expect attributes(tab, ".side-trips polyline", "style") == ["--way-out: 400px;"]
@@ -145,7 +142,7 @@ test "a side trip is drawn in the editor and on the sheet, and other jobs draw n
 }
 
 test "the chart and the playback pass a job-only station by, and the others keep their numbers" {
-  tab = open_cell(with_job(small_cell(), 2, job_only(sampling(100, 5))))
+  tab = open_study(study_of(with_job(small_cell(), 2, job_only(sampling(100, 5)))))
   expect tab.texts(css(".spot")) == ["1", "2", "3"]
   expect tab.texts(css(".combination li")) == ["1 A", "3 Gauge"]
   expect verdict(tab)[0] == "A sets the pace" and tab.count(css(".pace-tag")) == 1
@@ -156,7 +153,7 @@ test "the chart and the playback pass a job-only station by, and the others keep
 }
 
 test "the help gives the limits of the average" {
-  tab = open_cell(small_cell())
+  tab = open_study(study_of(small_cell()))
   tab.click("How it works")
   expect tab.is_visible(
     "Each job is costed alone, so the average of several is an estimate. A job-only machine's running isn't timed."
@@ -170,7 +167,7 @@ test "the example's sheet fits one page with its bore grinder dressed, and its g
     study.after = with_job(study.layout(:after), 5, job_only(sampling(70, 5)))
   }
 
-  tab = come_back_to(study)
+  tab = open_study(study)
   tab.click("Sheet")
   tab.set_printing(true)
 

@@ -1,32 +1,19 @@
 // A press that isn't quite still only selects, and one that goes further is a drag.
-import json
-import test_tabs { BrowserTab, css, open_blank_tab }
-import ./helpers { enter, listed, output, place_of, triangle_study }
-import ./rules/fixtures { wall }
+import test_tabs { BrowserTab, css }
+import ./helpers { Device, enter, listed, open_example, open_study, output, place_of, study_of }
+import ./rules/fixtures { triangle, wall }
 import ./rules/piece { snap }
+import ./rules/study { Study }
 
 with test_tabs
 
 // `slip` is how many pixels it may stray, and still only select.
-table Pointer | slip: F64 {
-  mouse       | 5.0
-  finger      | 10.0
+table Pointer | device: Device | slip: F64 {
+  mouse       | :desktop       | 5.0
+  finger      | :phone         | 10.0
 }
 
 const floor = "#floor"
-
-fn open_for(pointer: Pointer) -> BrowserTab {
-  tab = open_blank_tab()
-  if pointer == :finger {
-    tab.add_touch_screen()
-    tab.resize(390, 800)
-  } else {
-    tab.resize(1440, 900)
-  }
-
-  tab.visit("/")
-  tab
-}
 
 // How many centimetres of the floor one pixel of the screen covers.
 fn pixel(tab: BrowserTab) -> F64 {
@@ -54,22 +41,21 @@ fn press(tab: BrowserTab, pointer: Pointer, at: (F64, F64), stops: [(F64, F64)])
 const washer = (910.0, 440.0)
 const washers_number = (820.0, 440.0)
 
-// After is showing, and follows Before.
-fn open_large_floor() -> BrowserTab {
-  tab = open_for(:mouse)
+// After is left showing, and follows Before.
+fn enlarge_the_floor(tab: BrowserTab) {
   tab.click("Reset to Before")
   tab.click("Reset")
   tab.click("Before")
   enter(tab, "Floor width, m", "20")
   enter(tab, "Floor depth, m", "15")
   tab.click("After")
-  tab
 }
 
 test "a click that slips on a piece or its number doesn't start a proposal" {
   set_time_limit(120s)
   (at, slip) = each((washer, (2.0, 0.0)), (washers_number, (0.0, 2.0)))
-  tab = open_large_floor()
+  tab = open_example(device: :desktop)
+  enlarge_the_floor(tab)
   press(tab, :mouse, at, [slip])
   expect tab.value("Name") == "Washer"
   tab.click("Before")
@@ -81,15 +67,15 @@ test "a click that slips on a piece or its number doesn't start a proposal" {
 
 test "a drag can end nearer to where it began than a click may slip" {
   set_time_limit(120s)
-  tab = open_large_floor()
+  tab = open_example(device: :desktop)
+  enlarge_the_floor(tab)
   press(tab, :mouse, washer, [(200.0 / pixel(tab), 0.0), (10.0 / pixel(tab), 0.0)])
   expect listed(tab) == ["Washer: moved 0.1 m"]
 }
 
 test "a tap that rolls on a phone only selects" {
   set_time_limit(120s)
-  tab = open_for(:finger)
-  tab.click("Before")
+  tab = open_example(screen: "Before", device: :phone)
   for roll in [2.0, 8.0] {
     press(tab, :finger, (810.0, 105.0), [(roll, 0.0)])
     expect (tab.value("Name"), tab.value("Left edge, m")) == ("Raceway grinder", "7.20")
@@ -99,16 +85,11 @@ test "a tap that rolls on a phone only selects" {
   expect output(tab) == "Output rises by 5.6%"
 }
 
-// After is showing, and follows Before, which is the triangle and a block on a floor of this size.
-fn open_triangle_on(pointer: Pointer, size: (Int, Int)) -> BrowserTab {
-  var study = triangle_study()
-  study.before.put(wall(100, 450, 200, 200))
-  study.before.resize(size.0, size.1)
-  tab = open_for(pointer)
-  tab.store(:unsent, "study", json.encode(study))
-  tab.reload()
-  tab.click("After")
-  tab
+fn triangle_and_block(width: Int, depth: Int) -> Study {
+  var before = triangle()
+  before.put(wall(100, 450, 200, 200))
+  before.resize(width, depth)
+  study_of(before)
 }
 
 const directions = [(1.0, 0.0), (0.6, 0.8), (0.0, 1.0), (-0.8, 0.6), (-1.0, 0.0), (0.0, -1.0)]
@@ -116,7 +97,8 @@ const directions = [(1.0, 0.0), (0.6, 0.8), (0.0, 1.0), (-0.8, 0.6), (-1.0, 0.0)
 test "a press that stays near where it began only selects, whatever it's on and on any floor" {
   set_time_limit(300s)
   pointer = each(Pointer.mouse, Pointer.finger)
-  tab = open_triangle_on(pointer, each((700, 700), (1200, 700), (3000, 3000)))
+  (width, depth) = each((700, 700), (1200, 700), (3000, 3000))
+  tab = open_study(triangle_and_block(width, depth), screen: "After", device: pointer.device)
   kept = tab.stored(:unsent, "study")
   reach = pointer.slip - 0.1
   stops = directions.map(((dx, dy)) => (dx * reach, dy * reach))
@@ -139,7 +121,7 @@ fn on_the_grid(tab: BrowserTab, pixels: F64) -> Int {
 test "a press that goes any further is a drag from where it began" {
   set_time_limit(300s)
   pointer = each(Pointer.mouse, Pointer.finger)
-  tab = open_triangle_on(pointer, (3000, 3000))
+  tab = open_study(triangle_and_block(3000, 3000), screen: "After", device: pointer.device)
   for (dx, dy) in directions {
     (across, down) = (dx * (pointer.slip + 0.5), dy * (pointer.slip + 0.5))
     press(tab, pointer, (200.0, 550.0), [(across / 2.0, down / 2.0), (across, down)])

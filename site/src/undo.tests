@@ -1,7 +1,7 @@
 // Whatever the change, and wherever Undo or Redo is pressed, the person sees what it does.
 import json
 import test_tabs { BrowserTab, css, role }
-import ./helpers { come_back_to, enter, showing }
+import ./helpers { enter, open_study, showing, study_of }
 import ./rules/fixtures { closer_twins, twins, with_times }
 import ./rules/study { Study }
 
@@ -20,9 +20,7 @@ table Change | screen: Str | is_to_one_layout: Bool {
   open_file  | "After"     | false
 }
 
-fn start() -> Study {
-  Study { title: "Twins", before: twins(), after: closer_twins() }
-}
+fn start() -> Study { study_of(twins(), after: closer_twins()) }
 
 fn make(tab: BrowserTab, change: Change) {
   tab.click(change.screen)
@@ -67,7 +65,7 @@ fn replay(tab: BrowserTab, button: Str, from: Str, change: Change) {
 test "each step of a history is undone and redone in sight" {
   set_time_limit(300s)
   from = each("Before", "After", "Sheet")
-  tab = come_back_to(start())
+  tab = open_study(start())
   var kept: List<Text?> = [tab.stored(:unsent, "study")]
   for change in Change.all {
     make(tab, change)

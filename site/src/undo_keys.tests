@@ -1,20 +1,17 @@
 // Ctrl+Z takes back a field's unsaved typing, and otherwise does just what the Undo button does.
 import json
 import test_tabs { BrowserTab, css }
-import ./helpers { copy_over, enter, open_before, open_triangle, open_with, output, triangle_study }
+import ./helpers { add_job, copy_over, enter, open_example, open_study, output, triangle_study }
 import ./rules/fixtures { triangle, with_times }
 import ./rules/study { Study }
 
 with test_tabs
 
 // The focus is left in the new job's name.
-fn add_a_job_after_a_copy() -> BrowserTab {
-  tab = open_before()
+fn add_a_job_after_a_copy(tab: BrowserTab) {
   enter(tab, "Hand time at Gauge", "12")
   copy_over(tab, "Gauge")
-  tab.click("Select Bore grinder")
-  tab.click("Add an occasional job")
-  tab
+  add_job(tab, "Bore grinder")
 }
 
 fn gauge_times(tab: BrowserTab) -> List<Text> {
@@ -27,7 +24,8 @@ fn gauge_times(tab: BrowserTab) -> List<Text> {
 
 test "Ctrl+Z straight after adding a job takes back the job, and no older entry" {
   set_time_limit(120s)
-  tab = add_a_job_after_a_copy()
+  tab = open_example(screen: "Before")
+  add_a_job_after_a_copy(tab)
   tab.press("ctrl+z")
   expect tab.is_visible("Add an occasional job")
   expect gauge_times(tab) == ["12.0", "12.0"] and output(tab) == "Output rises by 5.1%"
@@ -37,7 +35,8 @@ test "Ctrl+Z straight after adding a job takes back the job, and no older entry"
 
 test "Ctrl+Z in a job's half typed name takes back only the typing" {
   set_time_limit(120s)
-  tab = add_a_job_after_a_copy()
+  tab = open_example(screen: "Before")
+  add_a_job_after_a_copy(tab)
   tab.type("Job name", "Dress")
   tab.press("ctrl+z")
   expect tab.value("Job name") == "Occasional job"
@@ -48,7 +47,7 @@ test "Ctrl+Z in a job's half typed name takes back only the typing" {
 
 test "Ctrl+Z in a field that has just been saved is Undo, and Ctrl+Shift+Z is Redo" {
   set_time_limit(120s)
-  tab = open_before()
+  tab = open_example(screen: "Before")
   enter(tab, "Hand time at Gauge", "12")
   tab.press("ctrl+z")
   expect tab.value("Hand time at Gauge") == "7.0" and tab.is_disabled("Undo")
@@ -81,25 +80,27 @@ const entries: List<(Text, Text)> = [
 
 fn saved(tab: BrowserTab) -> Text? { tab.stored(:unsent, "study") }
 
-// The last step was an entry at the washer.
-fn open_gauge() -> BrowserTab {
-  tab = open_triangle()
-  tab.click("Select Gauge")
-  tab.click("Add an occasional job")
+// The gauge is left selected, with every field showing, and the last step is an entry at the
+// washer.
+fn add_a_job_and_then_a_time(tab: BrowserTab) {
+  add_job(tab, "Gauge")
   enter(tab, "Hand time at Washer", "8")
-  tab
 }
 
 test "the list above has every field that's typed in" {
+  tab = open_study(triangle_study(), screen: "After")
+  add_job(tab, "Gauge")
+
   // The other two stations have two fields each.
   fields = css("input:not([type=checkbox], [type=range], [type=file]), textarea")
-  expect open_gauge().count(fields) == entries.size + 4
+  expect tab.count(fields) == entries.size + 4
 }
 
 test "in any field, the keys replay unsaved typing alone, and otherwise the saved steps" {
   set_time_limit(300s)
   (field, entry) = entries[each(0..entries.size)]
-  tab = open_gauge()
+  tab = open_study(triangle_study(), screen: "After")
+  add_a_job_and_then_a_time(tab)
   (first, shown) = (saved(tab), tab.value(field))
   enter(tab, field, entry)
   second = saved(tab)
@@ -144,7 +145,8 @@ test "typing that was refused is still unsaved, and typing that's brought back c
     ("Hand time at Gauge", "6.0", ""),
     ("Name", "Gauge", " "),
   )
-  tab = open_gauge()
+  tab = open_study(triangle_study(), screen: "After")
+  add_a_job_and_then_a_time(tab)
   kept = saved(tab)
   enter(tab, field, refused)
   tab.press("ctrl+z")
@@ -159,7 +161,7 @@ test "typing that was refused is still unsaved, and typing that's brought back c
 test "taking back typing leaves whole a name that's longer than its field takes" {
   set_time_limit(120s)
   title = "x".repeat(90)
-  tab = open_with(Study { ..triangle_study(), title })
+  tab = open_study(Study { ..triangle_study(), title }, screen: "After")
   tab.type("Name of the cell", "Line 1")
   for key in ["ctrl+z", "tab"] { tab.press(key) }
   expect tab.value("Name of the cell") == title and tab.is_disabled("Undo")
@@ -167,7 +169,8 @@ test "taking back typing leaves whole a name that's longer than its field takes"
 
 test "Ctrl+Z doesn't bring back what another tab has replaced" {
   set_time_limit(120s)
-  tab = open_gauge()
+  tab = open_study(triangle_study(), screen: "After")
+  add_a_job_and_then_a_time(tab)
   tab.type("Hand time at Gauge", "9")
   if each(true, false) { tab.press("ctrl+z") }
   theirs = json.encode(Study { ..triangle_study(), before: with_times(triangle(), 3, 80, 30) })
@@ -177,9 +180,8 @@ test "Ctrl+Z doesn't bring back what another tab has replaced" {
 }
 
 test "Ctrl+Z straight after marking a job takes back the mark, and leaves the job" {
-  tab = open_before()
-  tab.click("Select Gauge")
-  tab.click("Add an occasional job")
+  tab = open_example(screen: "Before")
+  add_job(tab, "Gauge")
   tab.click("Job only")
   expect tab.is_checked("Job only")
   tab.press("ctrl+z")

@@ -1,7 +1,7 @@
 import json
 import random
-import test_tabs { BrowserTab, css, open_blank_tab, open_tab, wait }
-import ../helpers { come_back_to, enter, open_triangle, place_of, showing, triangle_study }
+import test_tabs { css, open_blank_tab, open_tab, wait }
+import ../helpers { enter, open_example, open_study, place_of, showing, study_of, triangle_study }
 import ../rules/fixtures { closer_twins, twins }
 import ../rules/study { Study }
 
@@ -10,7 +10,7 @@ with test_tabs
 // A test can't kill the browser, so this does what that can do, and takes back the writes to
 // :local.
 test "a change outlasts a browser that's killed" {
-  tab = open_triangle()
+  tab = open_study(triangle_study(), screen: "After")
   on_disk = tab.stored(:local, "study")
   tab.press_in("Gauge on the floor", "left")
   tab.store(:local, "study", on_disk, is_heard: false)
@@ -30,7 +30,7 @@ test "a study that an earlier version of the page saved is carried on with" {
 }
 
 test "a time that's corrected after a reload isn't taken for a proposal" {
-  tab = come_back_to(Study { title: "Twins", before: twins() })
+  tab = open_study(study_of(twins()))
   expect showing(tab) == "Before"
   enter(tab, "Running time at A", "50")
   tab.click("Sheet")
@@ -46,10 +46,10 @@ type Arrival = reload | older_version | file | after_a_crash
 
 test "however a study arrives, it opens in After just if it has a proposal" {
   set_time_limit(120s)
-  plain = Study { title: "Twins", before: twins() }
+  plain = study_of(twins())
   proposed = Study { ..plain, after: closer_twins() }
   (arriving, earlier, expected) = each((plain, proposed, "Before"), (proposed, plain, "After"))
-  tab = come_back_to(earlier)
+  tab = open_study(earlier)
   match each(Arrival.reload, Arrival.older_version, Arrival.file, Arrival.after_a_crash) {
     :reload => {
       tab.click(each("Before", "After", "Sheet"))
@@ -74,7 +74,7 @@ test "however a study arrives, it opens in After just if it has a proposal" {
 }
 
 test "another tab's proposal doesn't change the screen of one that's in use" {
-  tab = come_back_to(triangle_study())
+  tab = open_study(triangle_study())
   if each(true, false) { wait(3s) } else { tab.press_in("Washer on the floor", "left") }
   other = open_tab("/")
   other.click("After")
@@ -82,12 +82,8 @@ test "another tab's proposal doesn't change the screen of one that's in use" {
   expect showing(tab) == "Before"
 }
 
-fn open_closer_twins() -> BrowserTab {
-  come_back_to(Study { title: "Twins", before: twins(), after: closer_twins() })
-}
-
 test "Undo and Redo show the layout whose time they change" {
-  tab = open_closer_twins()
+  tab = open_study(study_of(twins(), after: closer_twins()))
   tab.click("Before")
   enter(tab, "Running time at A", "50")
   for (button, time) in [("Undo", "40.0"), ("Redo", "50.0")] {
@@ -102,7 +98,7 @@ test "Undo and Redo show the layout whose time they change" {
 }
 
 test "Reset to Before asks first, and can be undone" {
-  tab = open_closer_twins()
+  tab = open_study(study_of(twins(), after: closer_twins()))
   tab.click("Reset to Before")
   expect place_of(tab, "B") == "translate(300 40)"
   tab.click("Cancel")
@@ -119,7 +115,7 @@ test "Reset to Before asks first, and can be undone" {
 const warning = "The study that this browser kept can't be read. Your next change will replace it."
 
 test "a saved study that can't be read doesn't vanish without a word" {
-  tab = open_tab("/")
+  tab = open_example()
   tab.store(:unsent, "study", json.encode(triangle_study()).replace(`"speed":100`, `"speed":0`))
   tab.reload()
   expect tab.is_visible(warning)
@@ -135,7 +131,7 @@ test "whatever the browser kept is either shown, or reported and handed back who
   stray = ["", "9", "x"][rng.below(3)]
   rest = if rng.below(4) == 0 { "" } else { sound[at..] }
   kept = "{sound[..at]}{stray}{rest}"
-  tab = open_tab("/")
+  tab = open_example()
   tab.store(if rng.below(2) == 0 { :local } else { :unsent }, "study", kept)
   tab.reload()
   if json.try_decode<Study>(kept) is some(study) {

@@ -1,5 +1,5 @@
 import test_tabs { BrowserTab, css, wait }
-import ../helpers { enter, figures, open_triangle, open_with, place_of, triangle_study }
+import ../helpers { enter, figures, open_study, place_of, study_of, triangle_study }
 import ../rules/fixtures { sampled_cell, triangle, wall }
 import ../rules/piece { Piece }
 import ../rules/plan { Gait }
@@ -8,7 +8,7 @@ import ../rules/study { Study }
 with test_tabs
 
 test "the best place saves the walking that its button promises" {
-  tab = open_triangle()
+  tab = open_study(triangle_study(), screen: "After")
   tab.click("Select Gauge")
   wait(2s)
   expect tab.count(css(".places .pays")) > 0 and tab.count(css(".places .idles")) == 0
@@ -25,7 +25,7 @@ test "the best place saves the walking that its button promises" {
 }
 
 test "no place promises more output once a machine sets the pace" {
-  tab = open_triangle()
+  tab = open_study(triangle_study(), screen: "After")
   tab.click("Select Gauge")
   wait(2s)
   enter(tab, "Running time at Washer", "46")
@@ -36,7 +36,7 @@ test "no place promises more output once a machine sets the pace" {
 }
 
 test "no place promises more output in a dead heat" {
-  tab = open_with(Study { ..triangle_study(), gait: Gait { speed: 120 } })
+  tab = open_study(Study { ..triangle_study(), gait: Gait { speed: 120 } }, screen: "After")
   tab.click("Select Gauge")
   wait(2s)
   expect tab.count(css(".places .pays")) == 0 and tab.count(css(".places .idles")) > 0
@@ -45,7 +45,7 @@ test "no place promises more output in a dead heat" {
 test "the places are tried again when the speed or the layout changes" {
   var after = triangle()
   after.remove(2)
-  tab = open_with(Study { ..triangle_study(), after })
+  tab = open_study(Study { ..triangle_study(), after })
   tab.click("Select Gauge")
   wait(2s)
 
@@ -62,7 +62,7 @@ test "the places are tried again when the speed or the layout changes" {
 test "moving an obstacle out of the way raises output as promised" {
   var before = triangle()
   before.put(wall(390, 0, 20, 220))
-  tab = open_with(Study { ..triangle_study(), before })
+  tab = open_study(Study { ..triangle_study(), before }, screen: "After")
   tab.press_in("Wall on the floor", "enter")
   wait(2s)
 
@@ -88,7 +88,7 @@ test "no dot is left over from before a change" {
   )
   var before = triangle()
   before.put(wall(390, 0, 20, 220))
-  tab = open_with(Study { ..triangle_study(), before })
+  tab = open_study(Study { ..triangle_study(), before }, screen: "After")
   tab.press_in("{name} on the floor", "enter")
   earlier = advice_once_settled(tab)
   enter(tab, field, entry)
@@ -99,7 +99,7 @@ test "no dot is left over from before a change" {
 }
 
 test "moving a job-only station raises output, though it leaves the ordinary cycle alone" {
-  tab = open_with(Study { title: "Small", before: sampled_cell() })
+  tab = open_study(study_of(sampled_cell()), screen: "After")
   tab.click("Select Gauge")
   wait(2s)
   expect tab.count(css(".places .pays")) > 0
@@ -119,7 +119,7 @@ test "a best place that saves no walking is offered for the time that it cuts" {
   // A is as near to B as it can be, but would be better on the way back from the gauge.
   var before = sampled_cell()
   before.put(Piece { ..before.pieces[0], x: 220 })
-  tab = open_with(Study { title: "Small", before })
+  tab = open_study(study_of(before), screen: "After")
   tab.click("Select A")
   wait(2s)
   expect figures(tab)[1] == "49.2 s"

@@ -1,5 +1,5 @@
-import test_tabs { BoundingBox, BrowserTab, css, open_tab }
-import ../helpers { enter, open_triangle, open_with, triangle_study }
+import test_tabs { BoundingBox, BrowserTab, css }
+import ../helpers { enter, open_example, open_study, triangle_study }
 import ../rules/fixtures { triangle, with_times }
 import ../rules/study { Study }
 
@@ -12,7 +12,7 @@ fn ends_of(tab: BrowserTab, row: Int, kind: Str) -> Text {
 }
 
 test "the chart puts work, walking, waiting and running where they happen" {
-  tab = open_triangle()
+  tab = open_study(triangle_study(), screen: "After")
 
   // The washer makes the cycle 50 s, so each second is 2% of the chart.
   enter(tab, "Running time at Washer", "46")
@@ -48,7 +48,7 @@ fn expect_clear_labels(tab: BrowserTab, chart: Str) {
 }
 
 test "the example's takt line doesn't run through its cycle's label" {
-  expect_clear_labels(open_tab("/"), ".chart")
+  expect_clear_labels(open_example(), ".chart")
 }
 
 test "each label is clear of the other's line, wherever the takt time falls" {
@@ -56,7 +56,7 @@ test "each label is clear of the other's line, wherever the takt time falls" {
 
   // The cycle is 27 s in Before, and 30 s in After.
   after = with_times(triangle(), 2, 40, 260)
-  tab = open_with(Study {
+  tab = open_study(Study {
     ..triangle_study(),
     after,
     takt: each(1, 250, 269, 270, 271, 285, 300, 320, 540),
@@ -70,7 +70,7 @@ test "each label is clear of the other's line, wherever the takt time falls" {
 test "the charts have a takt line up to twice the longer cycle, and beyond that just the verdict" {
   set_time_limit(120s)
   (takt, lines) = each(("114.0", 1), ("114.1", 0))
-  tab = open_tab("/")
+  tab = open_example()
   enter(tab, "Takt time, s", takt)
   expect tab.count(css(".chart .takt-line")) == lines
   tab.click("Sheet")

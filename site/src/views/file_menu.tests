@@ -1,13 +1,13 @@
 import json
 import test_tabs { css, open_tab }
-import ../helpers { enter, figures, open_triangle, triangle_study, verdict }
+import ../helpers { enter, figures, open_example, open_study, triangle_study, verdict }
 
 with test_tabs
 
 const chooser = "input[type=file]"
 
 test "a study that's downloaded opens in another member's browser" {
-  tab = open_triangle()
+  tab = open_study(triangle_study(), screen: "After")
   tab.click("Download")
   file = tab.downloads()[0]
   other = open_tab("/", browser: "other")
@@ -24,7 +24,7 @@ test "a file that breaks a rule is refused" {
     (`"id":2`, `"id":1`),
     (`{`, `[`),
   )
-  tab = open_triangle()
+  tab = open_study(triangle_study(), screen: "After")
   tab.add_file(
     "bad.json",
     "application/json",
@@ -36,7 +36,7 @@ test "a file that breaks a rule is refused" {
 }
 
 test "a circle's own work is replaced only once they agree, and undo brings it back" {
-  tab = open_triangle()
+  tab = open_study(triangle_study(), screen: "After")
   for answer in ["Cancel", "Replace"] {
     expect tab.count(css(".piece")) == 3
     tab.click("New")
@@ -50,14 +50,14 @@ test "a circle's own work is replaced only once they agree, and undo brings it b
 }
 
 test "the finished example is paced by its bore grinder" {
-  tab = open_tab("/")
+  tab = open_example()
   tab.click("New")
   tab.click("The example, as a U-shaped cell")
   expect verdict(tab)[0] == "Bore grinder sets the pace"
 }
 
 test "a download is named after the cell, unless that's blank" {
-  tab = open_tab("/")
+  tab = open_example()
   tab.click("Download")
   enter(tab, "Name of the cell", "   ")
   tab.click("Download")
@@ -68,7 +68,7 @@ test "a download is named after the cell, unless that's blank" {
 const old_file = `{"title":"Old","before":{"width":500,"depth":500,"pieces":[{"id":1,"kind":"grinder","name":"A","x":100,"y":40,"width":180,"depth":130,"job":{"stand":{"side":"south","along":90},"hand":60,"run":400,"occasional":{"name":"Dress","hand":0,"run":250,"once_in":20,"is_job_only":false}}}]},"gait":{"speed":100,"step_length":70},"shift_minutes":460}`
 
 test "a file that an earlier version wrote opens, and is saved and downloaded in the same form" {
-  tab = open_tab("/")
+  tab = open_example()
   tab.add_file("Old.json", "application/json", old_file.bytes)
   tab.type(css(chooser), "Old.json")
   expect figures(tab)[..2] == ["46.0 s", "47.3 s"]

@@ -1,7 +1,6 @@
-import json
-import test_tabs { BrowserTab, css, open_blank_tab, open_tab }
+import test_tabs { BrowserTab, css, open_tab }
 import ../helpers {
-  add, attributes, enter, figures, open_before, open_empty_floor, open_triangle, place_of,
+  add, attributes, enter, figures, open_example, open_study, place_of, start_empty_floor,
   triangle_study, verdict,
 }
 
@@ -18,7 +17,7 @@ fn hold_gauge(tab: BrowserTab) {
 }
 
 test "the figures follow a drag, which is saved and undone as one step" {
-  tab = open_triangle()
+  tab = open_study(triangle_study(), screen: "After")
   hold_gauge(tab)
   expect figures(tab) == ["25.0 s", "144.0", "13"]
   tab.pointer_up()
@@ -35,7 +34,7 @@ test "the figures follow a drag, which is saved and undone as one step" {
 }
 
 test "a drag that's interrupted changes nothing" {
-  tab = open_triangle()
+  tab = open_study(triangle_study(), screen: "After")
   hold_gauge(tab)
   tab.press(each("escape", "ctrl+z"))
   tab.point_at(css(floor), 700.0, 400.0)
@@ -44,7 +43,7 @@ test "a drag that's interrupted changes nothing" {
 }
 
 test "a piece that's removed in the middle of a drag stays removed" {
-  tab = open_triangle()
+  tab = open_study(triangle_study(), screen: "After")
   hold_gauge(tab)
   tab.press("delete")
   tab.point_at(css(floor), 700.0, 400.0)
@@ -53,7 +52,7 @@ test "a piece that's removed in the middle of a drag stays removed" {
 }
 
 test "a machine can't be dropped on another" {
-  tab = open_triangle()
+  tab = open_study(triangle_study(), screen: "After")
   hold_gauge(tab)
   tab.point_at(css(floor), 600.0, 150.0)
   expect tab.count(css(".refused")) == 1
@@ -62,7 +61,7 @@ test "a machine can't be dropped on another" {
 }
 
 test "dragging a spot to the back of its machine sends the loop round it" {
-  tab = open_triangle()
+  tab = open_study(triangle_study(), screen: "After")
   tab.point_at(css(floor), 200.0, 200.0)
   tab.pointer_down()
   tab.point_at(css(floor), 220.0, 20.0)
@@ -71,7 +70,7 @@ test "dragging a spot to the back of its machine sends the loop round it" {
 }
 
 test "a click selects without moving, and the keys then move the machine" {
-  tab = open_triangle()
+  tab = open_study(triangle_study(), screen: "After")
   tab.click("Gauge on the floor")
   expect tab.is_disabled("Undo")
   for key in ["left", "left", "up"] { tab.press(key) }
@@ -79,7 +78,7 @@ test "a click selects without moving, and the keys then move the machine" {
 }
 
 test "the keys move the machine that has the focus, and not the one that was selected" {
-  tab = open_triangle()
+  tab = open_study(triangle_study(), screen: "After")
   tab.press_in("Washer on the floor", "enter")
   tab.press("tab")
   tab.press("left")
@@ -87,16 +86,8 @@ test "the keys move the machine that has the focus, and not the one that was sel
   expect place_of(tab, "Washer") == "translate(550 70)"
 }
 
-fn open_on_touch_screen() -> BrowserTab {
-  tab = open_blank_tab()
-  tab.add_touch_screen()
-  tab.visit("/")
-  tab.store(:unsent, "study", json.encode(triangle_study()))
-  tab
-}
-
 test "a finger drags a machine, unless the touch is canceled" {
-  tab = open_on_touch_screen()
+  tab = open_study(triangle_study(), device: :touch_screen)
   for is_canceled in [true, false] {
     tab.finger_down(css(floor), 600.0, 590.0)
     tab.finger_move(css(floor), 600.0, 390.0)
@@ -106,7 +97,7 @@ test "a finger drags a machine, unless the touch is canceled" {
 }
 
 test "a finger drags a machine straight after a time is typed" {
-  tab = open_on_touch_screen()
+  tab = open_study(triangle_study(), device: :touch_screen)
   tab.type("Hand time at Washer", "9")
   tab.finger_down(css(floor), 600.0, 590.0)
   tab.finger_move(css(floor), 600.0, 390.0)
@@ -122,7 +113,7 @@ test "a drag and the entry that it interrupts are both kept, and undone one at a
     ("Name of the cell", "Line 3"),
     ("Walking speed, m/s", "0.50"),
   )
-  tab = open_on_touch_screen()
+  tab = open_study(triangle_study(), device: :touch_screen)
   tab.click("Select Gauge")
   tab.type(field, typed)
   if each(true, false) {
@@ -140,7 +131,7 @@ test "a drag and the entry that it interrupts are both kept, and undone one at a
 }
 
 test "a press that was let go elsewhere doesn't start a drag" {
-  tab = open_triangle()
+  tab = open_study(triangle_study(), screen: "After")
   tab.point_at(css(floor), 600.0, 590.0)
   tab.pointer_down()
   tab.press_in("Sheet", "enter")
@@ -151,14 +142,14 @@ test "a press that was let go elsewhere doesn't start a drag" {
 }
 
 test "undo can't erase what another tab has saved" {
-  tab = open_triangle()
+  tab = open_study(triangle_study(), screen: "After")
   tab.press_in("Gauge on the floor", "left")
   open_tab("/").press_in("Washer on the floor", "left")
   expect place_of(tab, "Washer") == "translate(540 70)" and tab.is_disabled("Undo")
 }
 
 test "the floor stays put when a drag cuts the loop" {
-  tab = open_triangle()
+  tab = open_study(triangle_study(), screen: "After")
   tab.resize(1400, 560)
   tab.click("Select Gauge")
   chart_height = tab.bounding_box(css(".chart")).height
@@ -171,7 +162,7 @@ test "the floor stays put when a drag cuts the loop" {
 }
 
 test "the arrow keys stop at the wall with no message, and a press that does nothing is no step" {
-  tab = open_before()
+  tab = open_example(screen: "Before")
   tab.click("Select Washer")
   for _ in 0..4 { tab.press_in("Washer on the floor", "right") }
   expect tab.value("Left edge, m") == "8.80" and figures(tab)[0] == "57.5 s"
@@ -181,7 +172,7 @@ test "the arrow keys stop at the wall with no message, and a press that does not
 }
 
 test "the arrow keys stop at another piece, and the page names it" {
-  tab = open_before()
+  tab = open_example(screen: "Before")
   for _ in 0..4 { tab.press_in("Tool cabinet on the floor", "right") }
   expect tab.value("Left edge, m") == "3.40"
   expect tab.is_visible("Tool cabinet would overlap Bore grinder.")
@@ -189,7 +180,8 @@ test "the arrow keys stop at another piece, and the page names it" {
 
 test "a loop has footprints up to 300 steps, and none beyond" {
   set_time_limit(120s)
-  tab = open_empty_floor("30")
+  tab = open_example()
+  start_empty_floor(tab, "30")
   enter(tab, "Step length, m", "0.2")
   add(tab, "Before", "Grinder", "Near", ["1.6", "1.2", "0", "0"])
   add(tab, "Before", "Grinder", "Far", ["1.6", "1.2", "24", "19.8"])

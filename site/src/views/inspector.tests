@@ -1,8 +1,8 @@
 import json
 import random
-import test_tabs { BrowserTab, css, open_tab, role }
+import test_tabs { BrowserTab, css, role }
 import ../helpers {
-  enter, figures, listed, open_before, open_triangle, open_with, output, place_of, tab_to,
+  enter, figures, listed, open_example, open_study, output, place_of, study_of, tab_to,
   triangle_study, verdict,
 }
 import ../rules/fixtures { triangle, wall }
@@ -20,8 +20,7 @@ fn size_of(tab: BrowserTab, name: Str) -> (Int?, Int?) {
 }
 
 test "a cell is built up from an empty floor" {
-  tab = open_with(Study.empty())
-  tab.click("Before")
+  tab = open_study(Study.empty())
   expect verdict(tab)[1] == "Add a grinder, a washer or a gauge to start the loop."
   for kind in ["Grinder", "Grinder", "Obstacle", "Washer"] {
     tab.click("Add")
@@ -37,7 +36,7 @@ test "a cell is built up from an empty floor" {
 }
 
 test "a standing spot is set by its side and distance, and turns with its machine" {
-  tab = open_triangle()
+  tab = open_study(triangle_study(), screen: "After")
   spot = css(".spot", text: "3")
   tab.click("Select Gauge")
   tab.type("Operator stands", "To the left")
@@ -48,7 +47,7 @@ test "a standing spot is set by its side and distance, and turns with its machin
 }
 
 test "a machine that's enlarged or moved is kept on the floor, and off its neighbors" {
-  tab = open_triangle()
+  tab = open_study(triangle_study(), screen: "After")
   tab.click("Select Gauge")
   enter(tab, "Depth, m", "2")
   expect tab.is_visible("Gauge would be off the floor.")
@@ -64,7 +63,7 @@ test "a machine that's enlarged or moved is kept on the floor, and off its neigh
 }
 
 test "a spot with no room to stand is marked" {
-  tab = open_triangle()
+  tab = open_study(triangle_study(), screen: "After")
   enter(tab, "Floor depth, m", "6.8")
   tab.click("Select Gauge")
   tab.type("Operator stands", "Below")
@@ -73,7 +72,7 @@ test "a spot with no room to stand is marked" {
 }
 
 test "a half typed name goes to its own machine when another is pressed, and a blank one is refused" {
-  tab = open_triangle()
+  tab = open_study(triangle_study(), screen: "After")
   tab.click("Select Gauge")
   tab.type("Name", "Air gauge")
   if each(true, false) { tab.tap("Washer on the floor") } else { tab.click("Washer on the floor") }
@@ -82,7 +81,7 @@ test "a half typed name goes to its own machine when another is pressed, and a b
 }
 
 test "the cell's settings change the figures" {
-  tab = open_triangle()
+  tab = open_study(triangle_study(), screen: "After")
   enter(tab, "Walking speed, m/s", "0.5")
   enter(tab, "Step length, m", "0.6")
   expect figures(tab) == ["39.0 s", "92.3", "20"]
@@ -95,7 +94,7 @@ test "the cell's settings change the figures" {
 }
 
 test "an obstacle can be resized with only the keyboard" {
-  tab = open_tab("/")
+  tab = open_example()
   tab.press_in("Pillar on the floor", "enter")
   expect tab_to(tab, "Width, m")
   expect tab.value("Name") == "Pillar"
@@ -104,7 +103,7 @@ test "an obstacle can be resized with only the keyboard" {
 test "a machine can be taken past a wall with only the keyboard" {
   var before = triangle()
   before.put(wall(0, 400, 1000, 20))
-  tab = open_with(Study { ..triangle_study(), before })
+  tab = open_study(Study { ..triangle_study(), before }, screen: "After")
   tab.press_in("Gauge on the floor", "enter")
   expect tab_to(tab, "Top edge, m")
   enter(tab, "Top edge, m", "2.8")
@@ -125,7 +124,7 @@ test "a piece goes to any place that's typed, whatever is between, unless that's
     ("Top edge, m", y, Piece { ..moving, y })
   }
 
-  tab = open_with(Study { title: "Any", before })
+  tab = open_study(study_of(before), screen: "After")
   tab.press_in("{moving.name} on the floor", "enter")
   enter(tab, field, "{typed / 100}.{(typed % 100).zero_pad(2)}")
   is_free =
@@ -136,7 +135,7 @@ test "a piece goes to any place that's typed, whatever is between, unless that's
 
 test "a mistyped size is refused, and doesn't move its piece from the wall" {
   set_time_limit(120s)
-  tab = open_before()
+  tab = open_example(screen: "Before")
   tab.click("Select Washer")
   enter(tab, "Width, m", each("2.1", "1.51"))
   expect tab.is_visible("Washer would be off the floor.") and tab.is_disabled("Undo")
@@ -147,7 +146,7 @@ test "a mistyped size is refused, and doesn't move its piece from the wall" {
 
 test "a size that just reaches the wall is taken" {
   set_time_limit(120s)
-  tab = open_before()
+  tab = open_example(screen: "Before")
   tab.click("Select Washer")
   enter(tab, "Width, m", "1.5")
   expect size_of(tab, "Washer") == (150, 160) and tab.value("Left edge, m") == "8.50"
@@ -161,7 +160,7 @@ test "a size that just reaches the wall is taken" {
 
 test "a turn that slides a piece back from the wall says so, and is one step to undo" {
   set_time_limit(120s)
-  tab = open_tab("/")
+  tab = open_example()
   tab.click("Select Washer")
   tab.click("Turn")
   expect size_of(tab, "Washer") == (160, 120) and not tab.screen().contains("slid")
@@ -199,7 +198,7 @@ test "a typed size is taken where the piece stands, or refused with the reason" 
     ("Depth, m", Piece { ..was, depth: typed })
   }
 
-  tab = open_with(Study { title: "Any", before })
+  tab = open_study(study_of(before), screen: "After")
   tab.press_in("Wall on the floor", "enter")
   enter(tab, field, "{typed / 100}.{(typed % 100).zero_pad(2)}")
   is_off = wanted.x + wanted.width > 300 or wanted.y + wanted.depth > 200
@@ -213,7 +212,7 @@ test "the page says how far a turn has slid a piece, just when it has" (seed: u3
   set_time_limit(120s)
   var rng = random.new(seed)
   before = any_crowded_floor(edit rng)
-  tab = open_with(Study { title: "Any", before })
+  tab = open_study(study_of(before), screen: "After")
   tab.press_in("Wall on the floor", "enter")
   if rng.below(2) == 0 { tab.click("Turn") } else { tab.press("r") }
   (was, now) = (before.pieces[1], saved_wall(tab))
@@ -223,7 +222,7 @@ test "the page says how far a turn has slid a piece, just when it has" (seed: u3
 }
 
 test "a turn that's refused says why, and nothing about a slide" {
-  tab = open_before()
+  tab = open_example(screen: "Before")
   tab.press_in("Tool cabinet on the floor", "right")
   tab.click("Turn")
   expect tab.is_visible("Tool cabinet would overlap Bore grinder.")
@@ -234,7 +233,7 @@ test "a turn that's refused says why, and nothing about a slide" {
 }
 
 test "an operator who changes sides stands at the middle of the new one" {
-  tab = open_before()
+  tab = open_example(screen: "Before")
   tab.click("Select Gauge")
   tab.type("Operator stands", "To the right")
   expect tab.value("From its top, m") == "0.40" and figures(tab)[0] == "58.2 s"

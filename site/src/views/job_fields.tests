@@ -1,25 +1,21 @@
 import json
 import test_tabs { BrowserTab, css, open_tab }
-import ../helpers { come_back_to, enter, figures, showing }
+import ../helpers { add_job, enter, figures, open_example, open_study, showing, study_of }
 import ../rules/fixtures { sampled_cell, small_cell, wall }
 import ../rules/study { Study }
 
 with test_tabs
 
-fn open_small_cell() -> BrowserTab { come_back_to(Study { title: "Small", before: small_cell() }) }
-
-fn add_job(tab: BrowserTab, station: Str, hand: Str, run: Str, once_in: Str) {
-  tab.click("Select {station}")
-  tab.click("Add an occasional job")
+fn add_timed_job(tab: BrowserTab, station: Str, hand: Str, run: Str, once_in: Str) {
+  add_job(tab, station)
   enter(tab, "Job's hand time, s", hand)
   enter(tab, "Job's running time, s", run)
   enter(tab, "Once in, cycles", once_in)
 }
 
 test "a job is added, named, timed and removed" {
-  tab = open_small_cell()
-  tab.click("Select B")
-  tab.click("Add an occasional job")
+  tab = open_study(study_of(small_cell()))
+  add_job(tab, "B")
   expect tab.is_focused("Job name") and figures(tab) == ["46.0 s", "46.0 s", "78.3", "17"]
   enter(tab, "Job name", "Dress wheel")
   enter(tab, "Job's running time, s", "25")
@@ -33,7 +29,7 @@ test "a job is added, named, timed and removed" {
 test "only a station can have a job, and only one with a job can be job only" {
   var before = small_cell()
   before.put(wall(800, 400, 50, 50))
-  tab = come_back_to(Study { title: "Small", before })
+  tab = open_study(study_of(before))
   tab.click("Select A")
   expect tab.is_visible("Add an occasional job") and not tab.is_visible("Job only")
   tab.press_in("Wall on the floor", "enter")
@@ -41,8 +37,8 @@ test "only a station can have a job, and only one with a job can be job only" {
 }
 
 test "a job-only station keeps its number and its times, which are shown as unused" {
-  tab = open_small_cell()
-  add_job(tab, "Gauge", "40", "0", "5")
+  tab = open_study(study_of(small_cell()))
+  add_timed_job(tab, "Gauge", "40", "0", "5")
   expect figures(tab)[1] == "51.0 s" and tab.count(css(".unused")) == 0
   tab.click("Job only")
   expect figures(tab) == ["46.0 s", "49.6 s", "72.6", "10"]
@@ -55,15 +51,15 @@ test "a job-only station keeps its number and its times, which are shown as unus
 }
 
 test "removing a job brings its job-only station back into the cycle" {
-  tab = come_back_to(Study { title: "Small", before: sampled_cell() })
+  tab = open_study(study_of(sampled_cell()))
   tab.click("Select Gauge")
   tab.click("Remove the job")
   expect figures(tab) == ["46.0 s", "78.3", "17"]
 }
 
 test "a job belongs to its layout, and stays with a station that's moved or turned" {
-  tab = open_small_cell()
-  add_job(tab, "A", "0", "30", "10")
+  tab = open_study(study_of(small_cell()))
+  add_timed_job(tab, "A", "0", "30", "10")
   tab.click("After")
   enter(tab, "Once in, cycles", "2")
   tab.press_in("A on the floor", "down")
@@ -74,7 +70,7 @@ test "a job belongs to its layout, and stays with a station that's moved or turn
 }
 
 test "an N that's refused leaves the job as it was, and the field says what it takes" {
-  tab = come_back_to(Study { title: "Small", before: sampled_cell() })
+  tab = open_study(study_of(sampled_cell()))
   tab.click("Select Gauge")
   enter(tab, "Once in, cycles", each("1", "1001", "2.5"))
   expect tab.screen().contains("Once in, cycles: Enter from 2 to 1000 cycles. Use a whole number.")
@@ -82,8 +78,8 @@ test "an N that's refused leaves the job as it was, and the field says what it t
 }
 
 test "a job and its mark can be undone, and outlast a reload and a download" {
-  tab = open_tab("/")
-  add_job(tab, "Gauge", "7", "0", "5")
+  tab = open_example()
+  add_timed_job(tab, "Gauge", "7", "0", "5")
   unmarked = figures(tab)
   tab.click("Job only")
   marked = figures(tab)
@@ -113,7 +109,7 @@ test "a job and its mark can be undone, and outlast a reload and a download" {
 
 test "a study from before there were jobs still opens" {
   piece = `{"id":1,"kind":"grinder","name":"A","x":100,"y":40,"width":180,"depth":130,"job":{"stand":{"side":"south","along":90},"hand":60,"run":400}}`
-  tab = open_tab("/")
+  tab = open_example()
   tab.store(
     :unsent,
     "study",
@@ -124,7 +120,7 @@ test "a study from before there were jobs still opens" {
 }
 
 test "a saved job whose numbers are out of range is refused" {
-  saved = json.encode(Study { title: "Small", before: sampled_cell() })
+  saved = json.encode(study_of(sampled_cell()))
   (good, bad) = each((`"once_in":5`, `"once_in":1`), (`"hand":400`, `"hand":36001`))
   expect json.try_decode<Study>(saved) is not none
   expect json.try_decode<Study>(saved.replace(good, bad)) is none

@@ -1,12 +1,11 @@
 import test_tabs { css }
-import ../helpers { come_back_to, enter, open_triangle }
+import ../helpers { enter, open_study, study_of, triangle_study }
 import ../rules/fixtures { dressing, nearer_gauge, sampled_cell, small_cell, with_job }
-import ../rules/study { Study }
 
 with test_tabs
 
 test "the graph is flat until walking uses up the grinder's time" {
-  tab = open_triangle()
+  tab = open_study(triangle_study(), screen: "After")
 
   // It covers 30 s at 8 units a second. At 12 s of walking, output is 2/27 below the top.
   expect tab.texts(css(".payoff .ceiling")) == ["No layout beats 144.0 parts an hour"]
@@ -17,7 +16,7 @@ test "the graph is flat until walking uses up the grinder's time" {
 }
 
 test "Before is marked only while it's on the curve" {
-  tab = open_triangle()
+  tab = open_study(triangle_study(), screen: "After")
   tab.press_in("Gauge on the floor", "up")
   expect tab.attribute(css(".payoff .was"), "transform") == "translate(96.0 8.9)"
   enter(tab, "Hand time at Gauge", "9")
@@ -25,7 +24,7 @@ test "Before is marked only while it's on the curve" {
 }
 
 test "the graph shows the average, which holds the side trip, and its ceiling has no walking" {
-  tab = come_back_to(Study { title: "Small", before: sampled_cell() })
+  tab = open_study(study_of(sampled_cell()))
   expect tab.texts(css(".payoff .ceiling")) == ["No layout beats 76.3 parts an hour"]
 
   // It covers 50 s, and its top is an average of 47.2 s. With 0, 6, 34 and 50 s of walking, the
@@ -39,7 +38,7 @@ test "the graph shows the average, which holds the side trip, and its ceiling ha
 
 test "with jobs, Before is marked only while its average is on the curve" {
   before = with_job(small_cell(), 1, dressing(300, 10))
-  tab = come_back_to(Study { title: "Small", before })
+  tab = open_study(study_of(before))
   tab.click("After")
   tab.press_in("Gauge on the floor", "up")
   expect tab.count(css(".payoff .was")) == 1
@@ -47,7 +46,7 @@ test "with jobs, Before is marked only while its average is on the curve" {
   enter(tab, "Once in, cycles", "2")
   expect tab.count(css(".payoff .was")) == 0
 
-  other = come_back_to(Study { title: "Small", before: sampled_cell(), after: nearer_gauge() })
+  other = open_study(study_of(sampled_cell(), after: nearer_gauge()))
   other.press_in("A on the floor", "right")
   expect other.count(css(".payoff .was")) == 0
 }

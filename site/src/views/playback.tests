@@ -1,12 +1,12 @@
 import test_tabs { css, wait }
-import ../helpers { enter, open_triangle }
+import ../helpers { enter, open_study, triangle_study }
 
 with test_tabs
 
 const slider = "Moment in the cycle"
 
 test "the floor shows what's happening at the chosen moment" {
-  tab = open_triangle()
+  tab = open_study(triangle_study(), screen: "After")
   enter(tab, "Running time at Washer", "46")
   tab.type(slider, "70")
   expect tab.texts(css(".caption")) == ["7.0 s · Walking to Washer"]
@@ -26,7 +26,7 @@ test "the floor shows what's happening at the chosen moment" {
 }
 
 test "the cycle plays at the chosen speed, goes round again, and pauses" {
-  tab = open_triangle()
+  tab = open_study(triangle_study(), screen: "After")
   tab.set_frame_rate(20)
   tab.click("Play")
   wait(4s)

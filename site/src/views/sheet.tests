@@ -1,6 +1,8 @@
 import random
-import test_tabs { BrowserTab, css, open_tab, role }
-import ../helpers { attributes, enter, figures, open_triangle, open_with, triangle_study, verdict }
+import test_tabs { BrowserTab, css, role }
+import ../helpers {
+  add_job, attributes, enter, figures, open_example, open_study, study_of, triangle_study, verdict,
+}
 import ../rules/fixtures {
   closer_twins, sampled_cell, small_cell, three_jobs, triangle, twins, wall, with_times,
 }
@@ -14,7 +16,7 @@ with test_tabs
 test "the sheet shows the steps saved, and who now sets the pace" {
   var after = triangle()
   after.put(Piece { ..after.pieces[2], y: 330 })
-  tab = open_with(Study { ..triangle_study(), after })
+  tab = open_study(Study { ..triangle_study(), after })
   enter(tab, "Shift, minutes", "450")
   tab.click("Sheet")
   expect tab.texts(css(".findings li"))
@@ -47,7 +49,7 @@ test "a proposal that adds steps can still raise output" {
   var after = triangle()
   after.put(wall(390, 0, 20, 220))
   after.reorder(3, 2)
-  tab = open_with(Study { ..triangle_study(), before, after })
+  tab = open_study(Study { ..triangle_study(), before, after })
   enter(tab, "Step length, m", "0.59")
   tab.click("Sheet")
   expect tab.texts(css(".findings li"))
@@ -66,7 +68,7 @@ test "a proposal that adds steps can still raise output" {
 }
 
 test "twin grinders are both named, in the editor and on the sheet" {
-  tab = open_with(Study { title: "Twins", before: with_times(twins(), 2, 60, 300), after: twins() })
+  tab = open_study(study_of(with_times(twins(), 2, 60, 300), after: twins()))
   expect verdict(tab) == [
     "A and B set the pace",
     "The operator waits at A for 28.0 s. Less walking won't raise output until its hand or running time is cut. The same goes for B.",
@@ -86,34 +88,34 @@ test "the sheet says whether a tie still sets the pace, or now does" {
     (twins_running_for(120), "18.0 s", "Wait 0.0 s", "The operator, A and B now set the pace"),
     (twins_running_for(100), "18.0 s", "Wait 0.0 s", "The operator now sets the pace"),
   )
-  tab = open_with(Study { title: "Twins", before: twins(), after })
+  tab = open_study(study_of(twins(), after: after))
   expect figures(tab)[0] == cycle and tab.texts(css(".time-bar li.wait"))[1] == waiting
   tab.click("Sheet")
   expect tab.texts(css(".findings li"))[2] == finding
 }
 
 test "the advice names both of the twins that less walking would leave setting the pace" {
-  tab = open_with(Study { title: "Twins", before: twins(), after: twins_running_for(100) })
+  tab = open_study(study_of(twins(), after: twins_running_for(100)))
   expect verdict(tab)[1]
     == "Cutting up to 2.0 s of walking raises output. After that, A and B set the pace."
 }
 
 test "the sheet says so when nothing has changed" {
-  tab = open_triangle()
+  tab = open_study(triangle_study(), screen: "After")
   tab.click("Sheet")
   expect tab.texts(css(".findings li"))[0] == "No steps saved"
   expect tab.has_text(css(".notes"), "Nothing yet.")
 }
 
 test "the sheet makes no claims for a layout that has no loop" {
-  tab = open_with(Study { ..Study.empty(), after: triangle() })
+  tab = open_study(Study { ..Study.empty(), after: triangle() })
   tab.click("Sheet")
   expect tab.is_visible("The layouts can be compared once both have a loop.")
   expect tab.count(css(".findings, table")) == 0
 }
 
 test "a distance that's past the end of a side is taken as the end, and no more" {
-  tab = open_triangle()
+  tab = open_study(triangle_study(), screen: "After")
   tab.click("Select Gauge")
   for (screen, distance) in [("Before", "1"), ("After", "5")] {
     tab.click(screen)
@@ -128,7 +130,7 @@ test "a distance that's past the end of a side is taken as the end, and no more"
 }
 
 test "a forgotten machine that's added to both layouts is no change" {
-  tab = open_triangle()
+  tab = open_study(triangle_study(), screen: "After")
   tab.press_in("Gauge on the floor", "left")
   for screen in ["Before", "After"] {
     tab.click(screen)
@@ -144,10 +146,14 @@ test "a forgotten machine that's added to both layouts is no change" {
 
 // All that the page says or draws about how the layouts differ.
 fn differences(before: Layout, after: Layout) -> (Int, Int, List<Text>) {
-  tab = open_with(Study { title: "Any", before, after })
+  tab = open_study(study_of(before, after: after))
   on_the_floor = tab.count(css(".old-place"))
   tab.click("Sheet")
-  (on_the_floor, tab.count(css(".old-place")), tab.texts(css(".findings li, .changes li")))
+  found = (on_the_floor, tab.count(css(".old-place")), tab.texts(css(".findings li, .changes li")))
+
+  // It would redraw its sheet for the next study.
+  tab.close()
+  found
 }
 
 test "a proposal reads the same whether its pieces were copied or entered again" (seed: u32) {
@@ -168,7 +174,7 @@ fn takt_verdicts(tab: BrowserTab) -> List<Text> {
 
 test "the sheet says by how much each layout misses the takt time, in print too" {
   set_time_limit(120s)
-  tab = open_tab("/")
+  tab = open_example()
   expect takt_verdicts(tab)
     == ["Misses the takt time of 50.0 s by 7.0 s", "Misses the takt time of 50.0 s by 4.0 s"]
   tab.set_printing(true)
@@ -177,11 +183,10 @@ test "the sheet says by how much each layout misses the takt time, in print too"
 
 test "a job can make the sheet miss a takt time that its charted cycle is inside" {
   set_time_limit(120s)
-  tab = open_tab("/")
+  tab = open_example()
   tab.click("New")
   tab.click(role(:menuitem, "The example, as a U-shaped cell"))
-  tab.click("Select Bore grinder")
-  tab.click("Add an occasional job")
+  add_job(tab, "Bore grinder")
   enter(tab, "Job's running time, s", "60")
   expect takt_verdicts(tab)[1] == "Misses the takt time of 50.0 s by 2.0 s"
   expect tab.texts(css(".is-after .cycle-line")) == ["Cycle 46.0 s"]
@@ -209,7 +214,7 @@ test "the sheet and the editor both judge each layout by its own average" {
 
   // The chart has no line for a takt time as far off as the last.
   takt: Int? = each(none, 459, 460, 496, 520, 36_000)
-  tab = open_with(Study { title: "Any", before: before.0, after: after.0, takt })
+  tab = open_study(Study { title: "Any", before: before.0, after: after.0, takt })
   on_the_sheet = takt_verdicts(tab)
   for i, (screen, average) in [("Before", before.1), ("After", after.1)] {
     tab.click(screen)

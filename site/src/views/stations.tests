@@ -1,10 +1,10 @@
 import test_tabs { css, role, wait }
-import ../helpers { attributes, enter, figures, open_triangle, tab_to, verdict }
+import ../helpers { attributes, enter, figures, open_study, tab_to, triangle_study, verdict }
 
 with test_tabs
 
 test "hand and running times set the cycle" {
-  tab = open_triangle()
+  tab = open_study(triangle_study(), screen: "After")
   enter(tab, "Hand time at Washer", "5.5")
   expect figures(tab)[0] == "28.5 s"
   enter(tab, "Running time at Washer", "30")
@@ -14,7 +14,7 @@ test "hand and running times set the cycle" {
 }
 
 test "machines that tie for the pace are all named and tagged" {
-  tab = open_triangle()
+  tab = open_study(triangle_study(), screen: "After")
   expect tab.count(css(".pace-tag")) == 0
   enter(tab, "Running time at Washer", "36")
   expect tab.attribute(css(".pace-tag"), "transform") == "translate(600 76)"
@@ -24,20 +24,20 @@ test "machines that tie for the pace are all named and tagged" {
 
 test "a time that makes no sense isn't kept" {
   set_time_limit(120s)
-  tab = open_triangle()
+  tab = open_study(triangle_study(), screen: "After")
   enter(tab, "Hand time at Washer", each("", "0", "-3", "soon", "3600.1", "1.25"))
   tab.click("Select Gauge")
   expect figures(tab)[0] == "27.0 s" and tab.value("Hand time at Washer") == "4.0"
 }
 
 test "a time that isn't a number is refused with what the field takes" {
-  tab = open_triangle()
+  tab = open_study(triangle_study(), screen: "After")
   enter(tab, "Hand time at Washer", "abc")
   expect tab.has_text(role(:alert), "Hand time at Washer: Enter from 0.1 to 3600 seconds.")
 }
 
 test "a time that's left half entered goes to the layout that it was typed in" {
-  tab = open_triangle()
+  tab = open_study(triangle_study(), screen: "After")
   tab.type("Hand time at Washer", "9")
   tab.click("Before")
   expect tab.value("Hand time at Washer") == "4.0"
@@ -46,7 +46,7 @@ test "a time that's left half entered goes to the layout that it was typed in" {
 }
 
 test "the loop follows the order of the list" {
-  tab = open_triangle()
+  tab = open_study(triangle_study(), screen: "After")
   tab.press_in(css(".stations li:first-child > button"), "space")
   tab.press("down")
   tab.press("space")
@@ -57,7 +57,7 @@ test "the loop follows the order of the list" {
 }
 
 test "the keyboard can find out what hand time means" {
-  tab = open_triangle()
+  tab = open_study(triangle_study(), screen: "After")
   expect tab_to(tab, css("small", text: "Hand, s"))
   wait(1s)
   expect tab.texts(role(:tooltip)) == ["The operator unloads, loads and starts it"]

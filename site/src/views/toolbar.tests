@@ -1,14 +1,14 @@
 import test_tabs { css, role }
-import ../helpers { come_back_to, open_empty_floor }
+import ../helpers { open_example, open_study, start_empty_floor, study_of }
 import ../rules/fixtures { wall }
 import ../rules/layout { Layout }
 import ../rules/piece { Piece }
-import ../rules/study { Study }
 
 with test_tabs
 
 test "a piece that there's no room for isn't added, and the page says what to do" {
-  tab = open_empty_floor("2")
+  tab = open_example()
+  start_empty_floor(tab, "2")
   for _ in 0..2 {
     tab.click("Add")
     tab.click(role(:menuitem, "Grinder"))
@@ -21,7 +21,7 @@ test "a piece that there's no room for isn't added, and the page says what to do
 test "a 41st piece isn't added, and leaves nothing to undo" {
   var before = Layout(1000, 640)
   for id in 0..40 { before.put(Piece { ..wall(id * 20, 0, 10, 10), id }) }
-  tab = come_back_to(Study { title: "Posts", before })
+  tab = open_study(study_of(before))
   tab.click("Add")
   tab.click(role(:menuitem, "Rack"))
   expect tab.is_visible("A floor can have up to 40 things on it.")
