@@ -1,5 +1,5 @@
 import test_tabs { css }
-import ./helpers { open_example, open_study }
+import ./helpers { go_to_sheet, open_example, open_study }
 import ./rules/example
 import ./rules/fixtures { with_job }
 import ./rules/layout { Layout }
@@ -73,9 +73,9 @@ test "the largest study can be changed and compared" {
   set_time_limit(180s)
   tab = open_study(largest_study(), screen: "After")
   for _ in 0..5 { tab.press_in("Grinder 7 on the floor", "left") }
-  tab.click("Sheet")
+  sheet = go_to_sheet(tab)
   expect tab.count(css(".is-after polyline")) == 40
-  expect tab.texts(css(".changes li")) == ["Grinder 7: moved 0.5 m"]
+  expect sheet.changes() == ["Grinder 7: moved 0.5 m"]
 }
 
 // Every station has a job, and every other one is job only.
@@ -122,8 +122,8 @@ test "a fortieth station can be copied to After" {
   tab.click("Before")
   tab.click("Select Grinder 7")
   tab.click("Copy to After")
-  tab.click("Sheet")
-  expect tab.count(css(".jobs tbody tr")) == 80 and tab.texts(css(".changes li")).is_empty()
+  sheet = go_to_sheet(tab)
+  expect tab.count(css(".jobs tbody tr")) == 80 and sheet.changes().is_empty()
 }
 
 // All forty have one name and were entered again, and the last twenty have been moved.
@@ -142,8 +142,8 @@ test "forty pieces with one name are paired as far as they can be" {
   set_time_limit(180s)
   tab = open_study(largest_of_namesakes())
   expect tab.count(css(".old-place")) == 20
-  tab.click("Sheet")
-  lines = tab.texts(css(".changes li"))
+  sheet = go_to_sheet(tab)
+  lines = sheet.changes()
   expect lines.size == 40 and lines.count(it => it.ends_with(": added")) == 20
   expect lines.count(it => it.ends_with(": removed")) == 20
 }

@@ -1,20 +1,20 @@
 // Copying a correction from Before to After. The example's cycles are 57.0 s and 54.0 s.
 import test_tabs { BrowserTab, css }
 import ./helpers {
-  add, add_job, box_fields, copy_over, enter, figures, listed, on_sheet, open_example, output,
-  place_of, select, showing, washer_moved,
+  add_job, add_named, box_fields, copy_from_before, enter, figures, go_to_sheet, open_example,
+  place_of, reset_to_before, saved_text, select_in, showing, washer_moved,
 }
 
 with test_tabs
 
 fn add_drum(tab: BrowserTab) {
-  add(tab, "Before", "Obstacle", "Drum", ["0.6", "0.6", "2.7", "3.3"])
+  add_named(tab, "Before", "Obstacle", "Drum", ["0.6", "0.6", "2.7", "3.3"])
 }
 
 // Going by way of the sheet clears the fields of how a number was typed.
 fn box_in_after(tab: BrowserTab, name: Str) -> List<Text> {
   tab.click("Sheet")
-  select(tab, "After", name)
+  select_in(tab, "After", name)
   box_fields.map(field => tab.value(field))
 }
 
@@ -23,18 +23,17 @@ fn order_in_after(tab: BrowserTab) -> List<Text> {
   tab.texts(css(".station .name"))
 }
 
-fn cycles(tab: BrowserTab) -> List<Text> { on_sheet(tab, ".half .total b") }
-
 test "a corrected time is copied, as one saved step that changes After" {
   set_time_limit(120s)
   tab = open_example(screen: "Before")
   enter(tab, "Hand time at Gauge", "12")
-  expect output(tab) == "Output rises by 14.8%"
-  copy_over(tab, "Gauge")
+  expect go_to_sheet(tab).output() == "Output rises by 14.8%"
+  copy_from_before(tab, "Gauge")
   expect showing(tab) == "Before" and tab.value("Name") == "Gauge"
   expect tab.is_visible("Copied Gauge to After.")
-  expect cycles(tab) == ["62.0 s", "59.0 s"] and output(tab) == "Output rises by 5.1%"
-  expect listed(tab) == [washer_moved]
+  sheet = go_to_sheet(tab)
+  expect sheet.cycles() == ["62.0 s", "59.0 s"] and sheet.output() == "Output rises by 5.1%"
+  expect sheet.changes() == [washer_moved]
 
   tab.click("Before")
   tab.click("Undo")
@@ -53,16 +52,16 @@ test "a job is copied, and so is its removal" {
   add_job(tab, "Bore grinder")
   enter(tab, "Job name", "Dress wheel")
   enter(tab, "Job's running time, s", "30")
-  expect output(tab) == "Output rises by 9.1%"
-  copy_over(tab, "Bore grinder")
+  expect go_to_sheet(tab).output() == "Output rises by 9.1%"
+  copy_from_before(tab, "Bore grinder")
   expect figures(tab)[1] == "58.9 s"
   tab.click("After")
-  expect figures(tab)[1] == "56.2 s" and output(tab) == "Output rises by 4.8%"
+  expect figures(tab)[1] == "56.2 s" and go_to_sheet(tab).output() == "Output rises by 4.8%"
 
   tab.click("Before")
   tab.click("Remove the job")
   tab.click("Copy to After")
-  expect output(tab) == "Output rises by 5.6%" and tab.count(css(".jobs")) == 0
+  expect go_to_sheet(tab).output() == "Output rises by 5.6%" and tab.count(css(".jobs")) == 0
 }
 
 test "a machine that was moved takes its new name, size and time where it now stands" {
@@ -76,8 +75,9 @@ test "a machine that was moved takes its new name, size and time where it now st
   expect box_in_after(tab, "Rinse tank") == ["1.20", "1.80", "4.00", "3.00"]
   expect (tab.value("Operator stands"), tab.value("From its top, m")) == ("east", "0.80")
   expect order_in_after(tab)[4] == "5 Rinse tank"
-  expect cycles(tab) == ["59.0 s", "59.0 s"]
-  expect on_sheet(tab, ".findings li")
+  sheet = go_to_sheet(tab)
+  expect sheet.cycles() == ["59.0 s", "59.0 s"]
+  expect sheet.findings()
     == ["1 step added each cycle", "Output is unchanged", "Rinse tank still sets the pace"]
 }
 
@@ -91,22 +91,25 @@ test "a machine that was turned stays turned" {
   tab.click("Copy to After")
   expect box_in_after(tab, "Washer") == ["1.80", "1.20", "4.00", "3.00"]
   expect (tab.value("Operator stands"), tab.value("From its left, m")) == ("south", "0.80")
-  expect listed(tab) == ["Washer: moved 4.3 m, turned, new standing spot"]
+  expect go_to_sheet(tab).changes() == ["Washer: moved 4.3 m, turned, new standing spot"]
 }
 
 test "a forgotten obstacle is added at the same place" {
   set_time_limit(120s)
   tab = open_example(screen: "Before")
   add_drum(tab)
-  expect listed(tab) == [washer_moved, "Drum: removed"] and output(tab) == "Output rises by 8.0%"
-  copy_over(tab, "Drum")
-  expect cycles(tab) == ["58.3 s", "55.3 s"] and output(tab) == "Output rises by 5.4%"
-  expect listed(tab) == [washer_moved]
+  uncopied = go_to_sheet(tab)
+  expect uncopied.changes() == [washer_moved, "Drum: removed"]
+  expect uncopied.output() == "Output rises by 8.0%"
+  copy_from_before(tab, "Drum")
+  sheet = go_to_sheet(tab)
+  expect sheet.cycles() == ["58.3 s", "55.3 s"] and sheet.output() == "Output rises by 5.4%"
+  expect sheet.changes() == [washer_moved]
 }
 
 // It ends up this many places before the last of the order.
 fn add_oiler(tab: BrowserTab, places_up: Int) {
-  add(tab, "Before", "Rack", "Oiler", ["1", "0.6", "4.4", "5.5"])
+  add_named(tab, "Before", "Rack", "Oiler", ["1", "0.6", "4.4", "5.5"])
   tab.type("Operator stands", "Above")
   enter(tab, "Hand time at Oiler", "3")
   tab.press_in(css(".stations li:last-child > button"), "space")
@@ -120,7 +123,8 @@ test "a forgotten station is added at its place in the order" {
   add_oiler(tab, 1)
   tab.click("Copy to After")
   expect order_in_after(tab)[5..] == ["6 Gauge", "7 Oiler", "8 Finished rings"]
-  expect cycles(tab) == ["60.1 s", "57.1 s"] and listed(tab) == [washer_moved]
+  sheet = go_to_sheet(tab)
+  expect sheet.cycles() == ["60.1 s", "57.1 s"] and sheet.changes() == [washer_moved]
 }
 
 test "a forgotten station follows the nearest earlier one that After still has" {
@@ -131,7 +135,7 @@ test "a forgotten station follows the nearest earlier one that After still has" 
   add_oiler(tab, 1)
   tab.click("Copy to After")
   expect order_in_after(tab)[4..] == ["5 Washer", "6 Oiler", "7 Finished rings"]
-  expect cycles(tab)[1] == "49.1 s"
+  expect go_to_sheet(tab).cycles()[1] == "49.1 s"
 }
 
 test "a forgotten station that's first in Before is first in After" {
@@ -146,8 +150,8 @@ test "an obstacle that was added to both layouts is corrected, and not added aga
   set_time_limit(120s)
   tab = open_example(screen: "Before")
   add_drum(tab)
-  add(tab, "After", "Obstacle", "Drum", ["0.6", "0.6", "8.5", "4"])
-  copy_over(tab, "Drum")
+  add_named(tab, "After", "Obstacle", "Drum", ["0.6", "0.6", "8.5", "4"])
+  copy_from_before(tab, "Drum")
   expect tab.is_visible("After already has that.")
   enter(tab, "Width, m", "0.5")
   tab.click("Copy to After")
@@ -157,7 +161,7 @@ test "an obstacle that was added to both layouts is corrected, and not added aga
 
 test "a copy that would change nothing says so, and leaves nothing to undo" {
   tab = open_example(screen: "Before")
-  copy_over(tab, "Washer")
+  copy_from_before(tab, "Washer")
   expect tab.is_visible("After already has that.") and tab.is_disabled("Undo")
   tab.click("After")
   expect place_of(tab, "Washer") == "translate(400 300)"
@@ -167,20 +171,19 @@ test "the button is only in Before, and only while there's a proposal" {
   tab = open_example()
   tab.click("Select Washer")
   expect not tab.is_visible("Copy to After")
-  tab.click("Reset to Before")
-  tab.click("Reset")
-  select(tab, "Before", "Washer")
+  reset_to_before(tab)
+  select_in(tab, "Before", "Washer")
   expect tab.is_visible("Turn") and not tab.is_visible("Copy to After")
 }
 
 test "a copy that doesn't fit says why, and changes nothing" {
   set_time_limit(120s)
   tab = open_example(screen: "Before")
-  add(tab, "Before", "Obstacle", "Drum", ["0.6", "0.6", "4.2", "3.3"])
-  kept = tab.stored(:unsent, "study")
+  add_named(tab, "Before", "Obstacle", "Drum", ["0.6", "0.6", "4.2", "3.3"])
+  kept = saved_text(tab)
   tab.click("Copy to After")
   expect tab.is_visible("That doesn't fit in After. Drum would overlap Washer.")
-  expect not tab.is_visible("Copied Drum to After.") and tab.stored(:unsent, "study") == kept
+  expect not tab.is_visible("Copied Drum to After.") and saved_text(tab) == kept
   tab.click("Undo")
   expect showing(tab) == "Before"
 }
@@ -201,8 +204,7 @@ test "the line under the floor mentions the button, while there's one to press" 
     "This is the cell as it is today. Changes here don't carry over unless you select a piece and press “Copy to After”.",
   ]
   tab.click("After")
-  tab.click("Reset to Before")
-  tab.click("Reset")
+  reset_to_before(tab)
   tab.click("Before")
   expect not tab.has_text(css(".advice"), "Copy to After")
 }
@@ -218,7 +220,8 @@ test "a job's mark is copied with it" {
   expect figures(tab)[1] == "51.4 s"
   tab.click("After")
   expect tab.is_checked("Job only") and figures(tab)[1] == "47.6 s"
-  expect output(tab) == "Output rises by 8.0%"
-  expect on_sheet(tab, ".half p.takt")
+  sheet = go_to_sheet(tab)
+  expect sheet.output() == "Output rises by 8.0%"
+  expect sheet.takt_verdicts()
     == ["Misses the takt time of 50.0 s by 1.4 s", "Meets the takt time of 50.0 s"]
 }

@@ -1,6 +1,6 @@
 // Drives the page, and reads it back, for the page tests.
 import json
-import test_tabs { BrowserTab, css, open_blank_tab, role }
+import test_tabs { BrowserTab, css, open_blank_tab, open_tab, role }
 import ./rules/fixtures { triangle }
 import ./rules/layout { Layout }
 import ./rules/study { Study }
@@ -27,7 +27,7 @@ pub fn open_example(screen: Str? = none, device: Device = :plain) -> BrowserTab 
 // given.
 pub fn open_study(study: Study, screen: Str? = none, device: Device = :plain) -> BrowserTab {
   tab = open_example(device: device)
-  tab.store(:unsent, "study", json.encode(study))
+  save_elsewhere(tab, study)
   tab.reload()
   if screen is some(wanted) { tab.click(wanted) }
   tab
@@ -73,36 +73,90 @@ pub fn tab_to(tab: BrowserTab, target: Str) -> Bool {
   false
 }
 
-pub fn select(tab: BrowserTab, screen: Str, name: Str) {
+pub fn select_in(tab: BrowserTab, screen: Str, name: Str) {
   tab.click(screen)
   tab.press_in("{name} on the floor", "enter")
 }
 
-pub fn copy_over(tab: BrowserTab, name: Str) {
-  select(tab, "Before", name)
+pub fn copy_from_before(tab: BrowserTab, name: Str) {
+  select_in(tab, "Before", name)
   tab.click("Copy to After")
 }
 
 pub const box_fields: List<Text> = ["Width, m", "Depth, m", "Left edge, m", "Top edge, m"]
 
 // `box` has an entry for each of `box_fields`.
-pub fn add(tab: BrowserTab, screen: Str, kind: Str, name: Str, box: [Str]) {
+pub fn add_named(tab: BrowserTab, screen: Str, kind: Str, name: Str, box: [Str]) {
   tab.click(screen)
-  tab.click("Add")
-  tab.click(role(:menuitem, kind))
+  add_piece(tab, kind)
   enter(tab, "Name", name)
   for i, field in box_fields { enter(tab, field, box[i]) }
 }
 
-pub fn on_sheet(tab: BrowserTab, selector: Str) -> List<Text> {
+// Reads the sheet, for as long as the tab is showing it.
+pub data SheetReader { tab: BrowserTab }
+
+pub fn go_to_sheet(tab: BrowserTab) -> SheetReader {
   tab.click("Sheet")
-  tab.texts(css(selector))
+  SheetReader { tab }
 }
 
-pub fn output(tab: BrowserTab) -> Text { on_sheet(tab, ".findings li")[1] }
+// What it says of the steps, of output, and of who sets the pace.
+pub fn SheetReader.findings(self) -> List<Text> { @tab.texts(css(".findings li")) }
 
-pub fn listed(tab: BrowserTab) -> List<Text> { on_sheet(tab, ".changes li") }
+pub fn SheetReader.output(self) -> Text { @findings()[1] }
 
+// The lines of "What changed".
+pub fn SheetReader.changes(self) -> List<Text> { @tab.texts(css(".changes li")) }
+
+pub fn SheetReader.measures(self) -> List<Text> { rows(@tab, ".measures") }
+
+// Before's, and then After's.
+pub fn SheetReader.cycles(self) -> List<Text> { @tab.texts(css(".half .total b")) }
+
+// Before's, and then After's. One is blank if that layout has none.
+pub fn SheetReader.takt_verdicts(self) -> List<Text> {
+  [".is-before", ".is-after"].map(half => @tab.texts(css("{half} p.takt")).join(" | "))
+}
+
+// The rows of the tables in `area`. Every table on the page has four columns.
+pub fn rows(tab: BrowserTab, area: Str) -> List<Text> {
+  tab.texts(css("{area} tbody td")).chunks(4).map(row => row.join(" | "))
+}
+
+// The study as the browser has it.
+pub fn saved_text(tab: BrowserTab) -> Text? { tab.stored(:unsent, "study") }
+
+// The page hears this as it would another tab's save.
+pub fn save_elsewhere(tab: BrowserTab, study: Study) {
+  tab.store(:unsent, "study", json.encode(study))
+}
+
+pub fn open_file(tab: BrowserTab, name: Str, contents: [u8]) {
+  tab.add_file(name, "application/json", contents)
+  tab.type(css("input[type=file]"), name)
+}
+
+// Returns another member's browser, where the download has been opened.
+pub fn pass_on_as_a_file(tab: BrowserTab) -> BrowserTab {
+  tab.click("Download")
+  file = tab.downloads()[0]
+  other = open_tab("/", browser: "other")
+  open_file(other, file.name, file.body)
+  other
+}
+
+pub fn add_piece(tab: BrowserTab, kind: Str) {
+  tab.click("Add")
+  tab.click(role(:menuitem, kind))
+}
+
+pub fn reset_to_before(tab: BrowserTab) {
+  tab.click("Reset to Before")
+  tab.click("Reset")
+}
+
+// The line of "What changed" that the example starts with.
 pub const washer_moved = "Washer: moved 4.5 m, new standing spot"
 
 // The floor is square, and `metres` is the length of a side.

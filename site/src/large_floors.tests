@@ -1,6 +1,6 @@
 // A floor of any size can be read in a window of 1440 by 900.
 import test_tabs { BrowserTab, css, role, wait }
-import ./helpers { open_study, place_of, study_of, tab_to }
+import ./helpers { go_to_sheet, open_study, place_of, study_of, tab_to }
 import ./rules/example
 import ./rules/fixtures { grinder, line_of_eight, wall }
 import ./rules/layout { Layout }
@@ -23,10 +23,9 @@ test "a line of eight machines has readable numbers, and the same loop on any fl
   expect tab.texts(css(".spot")) == ["1", "2", "3", "4", "5", "6", "7", "8"]
   expect_readable_numbers(tab, 8)
   expect tab.count(css("#floor .leader")) == 0
-  tab.click("Sheet")
+  sheet = go_to_sheet(tab)
   expect_readable_numbers(tab, 16)
-  expect tab.texts(css("tbody span")).chunks(4).map(row => row.join(" | "))[1]
-    == "Length of the loop | 40.6 m | 40.6 m | no change"
+  expect sheet.measures()[1] == "Length of the loop | 40.6 m | 40.6 m | no change"
 }
 
 fn with_one_grinder(width: Int, depth: Int) -> Layout {

@@ -1,6 +1,6 @@
 // Pieces of one kind and name that were added to each layout of the opening example by hand.
 import test_tabs { BrowserTab, css }
-import ./helpers { add, enter, listed, open_example, output, washer_moved }
+import ./helpers { add_named, enter, go_to_sheet, open_example, saved_text, washer_moved }
 
 with test_tabs
 
@@ -15,13 +15,13 @@ test "two gauges with one name that swap places in the order haven't moved, and 
   tab = open_example(screen: "Before")
   for screen in ["Before", "After"] {
     for left in ["9.2", "0.2"] {
-      add(tab, screen, "Gauge", "Air gauge", ["0.6", "0.6", left, "0.4"])
+      add_named(tab, screen, "Gauge", "Air gauge", ["0.6", "0.6", left, "0.4"])
     }
   }
 
   tab.press_in(css(".stations li:last-child > button"), "space")
   for key in ["up", "space"] { tab.press(key) }
-  expect listed(tab).map(it => "{it.cut(':').0}") == ["Washer", "New order"]
+  expect go_to_sheet(tab).changes().map(it => "{it.cut(':').0}") == ["Washer", "New order"]
 
   select_at(tab, "Before", 920, 40)
   enter(tab, css(".stations li:nth-child(8) input[aria-label^=Hand]"), "20")
@@ -41,31 +41,31 @@ const second_drum = ["0.6", "0.6", "9.3", "2.3"]
 test "drums with one name are paired by place, then by being the last, and otherwise not at all" {
   set_time_limit(300s)
   tab = open_example(screen: "Before")
-  for box in [first_drum, second_drum] { add(tab, "Before", "Obstacle", "Drum", box) }
-  for box in [second_drum, first_drum] { add(tab, "After", "Obstacle", "Drum", box) }
-  expect listed(tab) == [washer_moved]
+  for box in [first_drum, second_drum] { add_named(tab, "Before", "Obstacle", "Drum", box) }
+  for box in [second_drum, first_drum] { add_named(tab, "After", "Obstacle", "Drum", box) }
+  expect go_to_sheet(tab).changes() == [washer_moved]
 
   select_at(tab, "After", 930, 230)
   enter(tab, "Left edge, m", "8.5")
   enter(tab, "Top edge, m", "4")
-  expect listed(tab) == [washer_moved, "Drum: moved 1.9 m"]
+  expect go_to_sheet(tab).changes() == [washer_moved, "Drum: moved 1.9 m"]
 
   select_at(tab, "After", 270, 330)
   enter(tab, "Top edge, m", "3")
   unpaired: List<Text> = ["Drum: added", "Drum: added", "Drum: removed", "Drum: removed"]
-  expect listed(tab)[1..] == unpaired
-  kept = tab.stored(:unsent, "study")
+  expect go_to_sheet(tab).changes()[1..] == unpaired
+  kept = saved_text(tab)
   (x, y) = each((270, 330), (930, 230))
   select_at(tab, "Before", x, y)
   tab.click("Copy to After")
   expect tab.is_visible(
     "It isn't clear which Drum is which. Give them different names, in Before and in After."
   )
-  expect tab.stored(:unsent, "study") == kept
+  expect saved_text(tab) == kept
 
   // The last step is still the move.
   tab.click("Undo")
-  expect listed(tab) == [washer_moved, "Drum: moved 1.9 m"]
+  expect go_to_sheet(tab).changes() == [washer_moved, "Drum: moved 1.9 m"]
   tab.click("Redo")
 
   for (screen, top) in [("Before", 330), ("After", 300)] {
@@ -73,6 +73,7 @@ test "drums with one name are paired by place, then by being the last, and other
     enter(tab, "Name", "Oil drum")
   }
 
-  expect listed(tab) == [washer_moved, "Drum: moved 1.9 m", "Oil drum: moved 0.3 m"]
-  expect output(tab) == "Output rises by 5.2%"
+  sheet = go_to_sheet(tab)
+  expect sheet.changes() == [washer_moved, "Drum: moved 1.9 m", "Oil drum: moved 0.3 m"]
+  expect sheet.output() == "Output rises by 5.2%"
 }

@@ -1,6 +1,6 @@
 // The jobs that don't come every cycle, as the editor and the sheet show them.
-import test_tabs { BrowserTab, css }
-import ./helpers { attributes, enter, figures, open_study, study_of, verdict }
+import test_tabs { css }
+import ./helpers { attributes, enter, figures, go_to_sheet, open_study, rows, study_of, verdict }
 import ./rules/example
 import ./rules/fixtures {
   dressing, job_only, nearer_gauge, sampled_cell, sampling, small_cell, three_jobs, wall, with_job,
@@ -8,12 +8,6 @@ import ./rules/fixtures {
 import ./rules/study { Study }
 
 with test_tabs
-
-fn rows(tab: BrowserTab, table: Str) -> List<Text> {
-  tab.texts(css("{table} tbody td")).chunks(4).map(row => row.join(" | "))
-}
-
-fn findings(tab: BrowserTab) -> List<Text> { tab.texts(css(".findings li")) }
 
 test "output goes by the average cycle, which is shown beside the ordinary one" {
   tab = open_study(study_of(small_cell(), after: with_job(small_cell(), 2, dressing(250, 20))))
@@ -25,9 +19,9 @@ test "output goes by the average cycle, which is shown beside the ordinary one" 
   expect rows(tab, ".jobs") == ["Dress wheel at 2 B | 20 | 71.0 s | 25.0 s"]
   tab.click("Before")
   expect figures(tab) == ["46.0 s", "78.3", "17"] and tab.count(css(".jobs")) == 0
-  tab.click("Sheet")
-  expect findings(tab) == ["No steps saved", "Output falls by 2.7%", "B still sets the pace"]
-  expect rows(tab, ".measures")[5..9] == [
+  sheet = go_to_sheet(tab)
+  expect sheet.findings() == ["No steps saved", "Output falls by 2.7%", "B still sets the pace"]
+  expect sheet.measures()[5..9] == [
     "Cycle | 46.0 s | 46.0 s | no change",
     "Average cycle | 46.0 s | 47.3 s | +1.3 s",
     "Parts an hour | 78.3 | 76.1 | −2.2",
@@ -50,10 +44,10 @@ test "a shorter side trip saves steps and raises output" {
     == ["B sets the pace", "Less walking could still cut up to 2.4 s from the average cycle."]
   expect tab.texts(css(".time-bar li")) == ["Work 12.0 s", "Walk 6.0 s", "Wait 28.0 s"]
   expect tab.count(css(".footprint")) == 9
-  tab.click("Sheet")
-  expect findings(tab)
+  sheet = go_to_sheet(tab)
+  expect sheet.findings()
     == ["1 step saved each cycle", "Output rises by 1.2%", "B still sets the pace"]
-  expect rows(tab, ".measures") == [
+  expect sheet.measures() == [
     "Steps a cycle | 10 | 9 | −1",
     "Length of the loop | 6.0 m | 6.0 m | no change",
     "Average loop | 7.2 m | 6.6 m | −0.6 m",
@@ -88,8 +82,8 @@ test "jobs that come too often get no figures" {
   expect verdict(tab)[1] == too_often and figures(tab).is_empty()
   tab.click("Before")
   expect figures(tab)[1] == "71.3 s"
-  tab.click("Sheet")
-  expect tab.is_visible(too_often) and findings(tab).is_empty()
+  sheet = go_to_sheet(tab)
+  expect tab.is_visible(too_often) and sheet.findings().is_empty()
 }
 
 test "a side trip that's cut off gets no figures, and nor does a cell of job-only stations" {
@@ -115,15 +109,15 @@ fn dressed_example() -> Study {
 
 test "dressing the example's bore grinder leaves 491 parts a shift" {
   tab = open_study(dressed_example())
-  tab.click("Sheet")
+  sheet = go_to_sheet(tab)
   expect rows(tab, ".jobs") == [
     "Dress wheel at 4 Bore grinder | 10 | 76.0 s | 19.0 s",
     "Dress wheel at 4 Bore grinder | 10 | 76.0 s | 22.0 s",
   ]
-  expect rows(tab, ".measures").has("Average cycle | 58.9 s | 56.2 s | −2.7 s")
-  expect rows(tab, ".measures").has("Parts a shift | 468 | 491 | +23")
-  expect findings(tab)[1] == "Output rises by 4.8%"
-  expect tab.texts(css(".changes li")).map(it => "{it.cut(':').0}") == ["Washer"]
+  expect sheet.measures().has("Average cycle | 58.9 s | 56.2 s | −2.7 s")
+  expect sheet.measures().has("Parts a shift | 468 | 491 | +23")
+  expect sheet.output() == "Output rises by 4.8%"
+  expect sheet.changes().map(it => "{it.cut(':').0}") == ["Washer"]
 }
 
 test "a side trip is drawn in the editor and on the sheet, and other jobs draw nothing" {

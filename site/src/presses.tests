@@ -1,6 +1,9 @@
 // A press that isn't quite still only selects, and one that goes further is a drag.
 import test_tabs { BrowserTab, css }
-import ./helpers { Device, enter, listed, open_example, open_study, output, place_of, study_of }
+import ./helpers {
+  Device, enter, go_to_sheet, open_example, open_study, place_of, reset_to_before, saved_text,
+  study_of,
+}
 import ./rules/fixtures { triangle, wall }
 import ./rules/piece { snap }
 import ./rules/study { Study }
@@ -43,8 +46,7 @@ const washers_number = (820.0, 440.0)
 
 // After is left showing, and follows Before.
 fn enlarge_the_floor(tab: BrowserTab) {
-  tab.click("Reset to Before")
-  tab.click("Reset")
+  reset_to_before(tab)
   tab.click("Before")
   enter(tab, "Floor width, m", "20")
   enter(tab, "Floor depth, m", "15")
@@ -60,7 +62,8 @@ test "a click that slips on a piece or its number doesn't start a proposal" {
   expect tab.value("Name") == "Washer"
   tab.click("Before")
   enter(tab, "Hand time at Gauge", "12")
-  expect output(tab) == "Output is unchanged" and listed(tab).is_empty()
+  sheet = go_to_sheet(tab)
+  expect sheet.output() == "Output is unchanged" and sheet.changes().is_empty()
   tab.click("After")
   expect tab.value("Hand time at Gauge") == "12.0"
 }
@@ -70,7 +73,7 @@ test "a drag can end nearer to where it began than a click may slip" {
   tab = open_example(device: :desktop)
   enlarge_the_floor(tab)
   press(tab, :mouse, washer, [(200.0 / pixel(tab), 0.0), (10.0 / pixel(tab), 0.0)])
-  expect listed(tab) == ["Washer: moved 0.1 m"]
+  expect go_to_sheet(tab).changes() == ["Washer: moved 0.1 m"]
 }
 
 test "a tap that rolls on a phone only selects" {
@@ -82,7 +85,7 @@ test "a tap that rolls on a phone only selects" {
     expect tab.is_disabled("Undo")
   }
 
-  expect output(tab) == "Output rises by 5.6%"
+  expect go_to_sheet(tab).output() == "Output rises by 5.6%"
 }
 
 fn triangle_and_block(width: Int, depth: Int) -> Study {
@@ -99,7 +102,7 @@ test "a press that stays near where it began only selects, whatever it's on and 
   pointer = each(Pointer.mouse, Pointer.finger)
   (width, depth) = each((700, 700), (1200, 700), (3000, 3000))
   tab = open_study(triangle_and_block(width, depth), screen: "After", device: pointer.device)
-  kept = tab.stored(:unsent, "study")
+  kept = saved_text(tab)
   reach = pointer.slip - 0.1
   stops = directions.map(((dx, dy)) => (dx * reach, dy * reach))
 
@@ -108,7 +111,7 @@ test "a press that stays near where it began only selects, whatever it's on and 
     for (name, at) in [("Wall", (200.0, 550.0)), ("Gauge", (600.0, 500.0))] {
       press(tab, pointer, at, stops[..count])
       expect tab.value("Name") == name
-      expect tab.stored(:unsent, "study") == kept and tab.is_disabled("Undo")
+      expect saved_text(tab) == kept and tab.is_disabled("Undo")
     }
   }
 }

@@ -1,7 +1,9 @@
 // Whatever the change, and wherever Undo or Redo is pressed, the person sees what it does.
 import json
-import test_tabs { BrowserTab, css, role }
-import ./helpers { enter, open_study, showing, study_of }
+import test_tabs { BrowserTab, css }
+import ./helpers {
+  add_piece, enter, open_file, open_study, reset_to_before, saved_text, showing, study_of,
+}
 import ./rules/fixtures { closer_twins, twins, with_times }
 import ./rules/study { Study }
 
@@ -33,22 +35,15 @@ fn make(tab: BrowserTab, change: Change) {
       tab.point_at(css("#floor"), 190.0, 300.0)
       tab.pointer_up()
     }
-    :add => {
-      tab.click("Add")
-      tab.click(role(:menuitem, "Rack"))
-    }
+    :add => add_piece(tab, "Rack")
     :floor_size => enter(tab, "Floor width, m", "12")
-    :reset => {
-      tab.click("Reset to Before")
-      tab.click("Reset")
-    }
+    :reset => reset_to_before(tab)
     :speed => enter(tab, "Walking speed, m/s", "0.5")
     :title => enter(tab, "Name of the cell", "Line 3")
     // The file differs in just one layout, but it's still a whole study that's replaced.
     :open_file => {
       other = Study { ..start(), after: with_times(twins(), 1, 60, 10) }
-      tab.add_file("Twins.json", "application/json", json.encode(other).bytes)
-      tab.type(css("input[type=file]"), "Twins.json")
+      open_file(tab, "Twins.json", json.encode(other).bytes)
       tab.click("Replace")
     }
   }
@@ -66,19 +61,19 @@ test "each step of a history is undone and redone in sight" {
   set_time_limit(300s)
   from = each("Before", "After", "Sheet")
   tab = open_study(start())
-  var kept: List<Text?> = [tab.stored(:unsent, "study")]
+  var kept: List<Text?> = [saved_text(tab)]
   for change in Change.all {
     make(tab, change)
-    kept.push(tab.stored(:unsent, "study"))
+    kept.push(saved_text(tab))
   }
 
   for i, change in reverse Change.all {
     replay(tab, "Undo", from, change)
-    expect tab.stored(:unsent, "study") == kept[i]
+    expect saved_text(tab) == kept[i]
   }
 
   for i, change in Change.all {
     replay(tab, "Redo", from, change)
-    expect tab.stored(:unsent, "study") == kept[i + 1]
+    expect saved_text(tab) == kept[i + 1]
   }
 }

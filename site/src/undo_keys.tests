@@ -1,16 +1,20 @@
 // Ctrl+Z takes back a field's unsaved typing, and otherwise does just what the Undo button does.
 import json
-import test_tabs { BrowserTab, css }
-import ./helpers { add_job, copy_over, enter, open_example, open_study, output, triangle_study }
+import test_tabs { BrowserTab }
+import ./helpers {
+  add_job, copy_from_before, enter, go_to_sheet, open_example, open_study, saved_text,
+  triangle_study,
+}
 import ./rules/fixtures { triangle, with_times }
 import ./rules/study { Study }
+import ./typed_fields { Field }
 
 with test_tabs
 
 // The focus is left in the new job's name.
 fn add_a_job_after_a_copy(tab: BrowserTab) {
   enter(tab, "Hand time at Gauge", "12")
-  copy_over(tab, "Gauge")
+  copy_from_before(tab, "Gauge")
   add_job(tab, "Bore grinder")
 }
 
@@ -28,9 +32,10 @@ test "Ctrl+Z straight after adding a job takes back the job, and no older entry"
   add_a_job_after_a_copy(tab)
   tab.press("ctrl+z")
   expect tab.is_visible("Add an occasional job")
-  expect gauge_times(tab) == ["12.0", "12.0"] and output(tab) == "Output rises by 5.1%"
+  expect gauge_times(tab) == ["12.0", "12.0"]
+    and go_to_sheet(tab).output() == "Output rises by 5.1%"
   tab.reload()
-  expect output(tab) == "Output rises by 5.1%"
+  expect go_to_sheet(tab).output() == "Output rises by 5.1%"
 }
 
 test "Ctrl+Z in a job's half typed name takes back only the typing" {
@@ -55,31 +60,6 @@ test "Ctrl+Z in a field that has just been saved is Undo, and Ctrl+Shift+Z is Re
   expect tab.value("Hand time at Gauge") == "12.0" and tab.is_disabled("Redo")
 }
 
-// Each field takes its entry, and takes it with a 2 on the end too.
-const entries: List<(Text, Text)> = [
-  ("Hand time at Gauge", "9"),
-  ("Running time at Gauge", "9"),
-  ("Name", "Gauge 1"),
-  ("Width, m", "1.1"),
-  ("Depth, m", "1.1"),
-  ("Left edge, m", "5.1"),
-  ("Top edge, m", "5.1"),
-  ("From its left, m", "0.1"),
-  ("Job name", "Job 1"),
-  ("Job's hand time, s", "9"),
-  ("Job's running time, s", "9"),
-  ("Once in, cycles", "9"),
-  ("Name of the cell", "Line 1"),
-  ("Floor width, m", "11.1"),
-  ("Floor depth, m", "11.1"),
-  ("Walking speed, m/s", "1.1"),
-  ("Step length, m", "1.1"),
-  ("Shift, minutes", "90"),
-  ("Takt time, s", "9"),
-]
-
-fn saved(tab: BrowserTab) -> Text? { tab.stored(:unsent, "study") }
-
 // The gauge is left selected, with every field showing, and the last step is an entry at the
 // washer.
 fn add_a_job_and_then_a_time(tab: BrowserTab) {
@@ -87,23 +67,15 @@ fn add_a_job_and_then_a_time(tab: BrowserTab) {
   enter(tab, "Hand time at Washer", "8")
 }
 
-test "the list above has every field that's typed in" {
-  tab = open_study(triangle_study(), screen: "After")
-  add_job(tab, "Gauge")
-
-  // The other two stations have two fields each.
-  fields = css("input:not([type=checkbox], [type=range], [type=file]), textarea")
-  expect tab.count(fields) == entries.size + 4
-}
-
 test "in any field, the keys replay unsaved typing alone, and otherwise the saved steps" {
   set_time_limit(300s)
-  (field, entry) = entries[each(0..entries.size)]
+  chosen = Field.all[each(0..Field.all.size)]
+  (field, entry) = (chosen.label, chosen.entry)
   tab = open_study(triangle_study(), screen: "After")
   add_a_job_and_then_a_time(tab)
-  (first, shown) = (saved(tab), tab.value(field))
+  (first, shown) = (saved_text(tab), tab.value(field))
   enter(tab, field, entry)
-  second = saved(tab)
+  second = saved_text(tab)
   expect second != first
 
   tab.press("2")
@@ -114,28 +86,28 @@ test "in any field, the keys replay unsaved typing alone, and otherwise the save
     ("ctrl+z", "{entry}"),
   ] {
     tab.press(key)
-    expect tab.value(field) == text and saved(tab) == second
+    expect tab.value(field) == text and saved_text(tab) == second
   }
 
   tab.press("ctrl+z")
-  expect tab.value(field) == shown and saved(tab) == first
+  expect tab.value(field) == shown and saved_text(tab) == first
 
   // There's a step to redo, but it waits until the typing has gone.
   tab.type(field, entry)
   tab.press("ctrl+shift+z")
-  expect tab.value(field) == entry and saved(tab) == first
+  expect tab.value(field) == entry and saved_text(tab) == first
   tab.press("ctrl+z")
   tab.press("tab")
-  expect tab.value(field) == shown and saved(tab) == first
+  expect tab.value(field) == shown and saved_text(tab) == first
   tab.press_in(field, "ctrl+shift+z")
-  expect saved(tab) == second
+  expect saved_text(tab) == second
 
   // Nothing is left behind to be saved as the focus moves on.
   for _ in 0..2 { tab.press("ctrl+z") }
   tab.press("tab")
   expect tab.value("Hand time at Washer") == "4.0"
   for _ in 0..2 { tab.click("Redo") }
-  expect saved(tab) == second and tab.is_disabled("Redo")
+  expect saved_text(tab) == second and tab.is_disabled("Redo")
 }
 
 test "typing that was refused is still unsaved, and typing that's brought back can be saved" {
@@ -147,15 +119,15 @@ test "typing that was refused is still unsaved, and typing that's brought back c
   )
   tab = open_study(triangle_study(), screen: "After")
   add_a_job_and_then_a_time(tab)
-  kept = saved(tab)
+  kept = saved_text(tab)
   enter(tab, field, refused)
   tab.press("ctrl+z")
-  expect tab.value(field) == shown and saved(tab) == kept
+  expect tab.value(field) == shown and saved_text(tab) == kept
   tab.type(field, "9")
   for key in ["ctrl+z", each("ctrl+shift+z", "ctrl+y"), "enter"] { tab.press(key) }
-  expect tab.value(field) == "9" and saved(tab) != kept
+  expect tab.value(field) == "9" and saved_text(tab) != kept
   tab.click("Undo")
-  expect saved(tab) == kept
+  expect saved_text(tab) == kept
 }
 
 test "taking back typing leaves whole a name that's longer than its field takes" {
@@ -176,7 +148,7 @@ test "Ctrl+Z doesn't bring back what another tab has replaced" {
   theirs = json.encode(Study { ..triangle_study(), before: with_times(triangle(), 3, 80, 30) })
   tab.store(:unsent, "study", theirs)
   for key in ["ctrl+z", "tab"] { tab.press(key) }
-  expect tab.value("Hand time at Gauge") == "8.0" and saved(tab) == theirs
+  expect tab.value("Hand time at Gauge") == "8.0" and saved_text(tab) == theirs
 }
 
 test "Ctrl+Z straight after marking a job takes back the mark, and leaves the job" {

@@ -1,7 +1,10 @@
 import json
 import random
 import test_tabs { css, open_blank_tab, open_tab, wait }
-import ../helpers { enter, open_example, open_study, place_of, showing, study_of, triangle_study }
+import ../helpers {
+  enter, go_to_sheet, open_example, open_file, open_study, place_of, reset_to_before,
+  save_elsewhere, showing, study_of, triangle_study,
+}
 import ../rules/fixtures { closer_twins, twins }
 import ../rules/study { Study }
 
@@ -33,9 +36,9 @@ test "a time that's corrected after a reload isn't taken for a proposal" {
   tab = open_study(study_of(twins()))
   expect showing(tab) == "Before"
   enter(tab, "Running time at A", "50")
-  tab.click("Sheet")
+  sheet = go_to_sheet(tab)
   expect tab.texts(css(".half .cycle-line")) == ["Cycle 56.0 s", "Cycle 56.0 s"]
-  expect tab.texts(css(".changes li")).is_empty()
+  expect sheet.changes().is_empty()
   tab.click("After")
   tab.press_in("B on the floor", "left")
   tab.reload()
@@ -53,7 +56,7 @@ test "however a study arrives, it opens in After just if it has a proposal" {
   match each(Arrival.reload, Arrival.older_version, Arrival.file, Arrival.after_a_crash) {
     :reload => {
       tab.click(each("Before", "After", "Sheet"))
-      tab.store(:unsent, "study", json.encode(arriving))
+      save_elsewhere(tab, arriving)
       tab.reload()
     }
     :older_version => {
@@ -62,12 +65,11 @@ test "however a study arrives, it opens in After just if it has a proposal" {
       tab.reload()
     }
     :file => {
-      tab.add_file("Twins.json", "application/json", json.encode(arriving).bytes)
-      tab.type(css("input[type=file]"), "Twins.json")
+      open_file(tab, "Twins.json", json.encode(arriving).bytes)
       tab.click("Replace")
     }
     // What a crash took comes back a moment after the page opens, as another tab's write would.
-    :after_a_crash => tab.store(:unsent, "study", json.encode(arriving))
+    :after_a_crash => save_elsewhere(tab, arriving)
   }
 
   expect showing(tab) == expected
@@ -105,8 +107,7 @@ test "Reset to Before asks first, and can be undone" {
   expect place_of(tab, "B") == "translate(300 40)" and tab.is_disabled("Undo")
   tab.reload()
   expect place_of(tab, "B") == "translate(300 40)"
-  tab.click("Reset to Before")
-  tab.click("Reset")
+  reset_to_before(tab)
   expect place_of(tab, "B") == "translate(400 40)" and showing(tab) == "After"
   tab.click("Undo")
   expect place_of(tab, "B") == "translate(300 40)"

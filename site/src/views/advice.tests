@@ -1,5 +1,5 @@
 import test_tabs { BrowserTab, css, wait }
-import ../helpers { enter, figures, open_study, place_of, study_of, triangle_study }
+import ../helpers { enter, figures, go_to_sheet, open_study, place_of, study_of, triangle_study }
 import ../rules/fixtures { sampled_cell, triangle, wall }
 import ../rules/piece { Piece }
 import ../rules/plan { Gait }
@@ -69,8 +69,8 @@ test "moving an obstacle out of the way raises output as promised" {
   // The way round is 80 cm along the wall's end, and twice the diagonal of 160 by 50.
   expect tab.count(css(".places .pays")) > 0 and tab.count(css(".places .idles")) == 0
   tab.click("Move it to walk 0.2 s less")
-  tab.click("Sheet")
-  expect tab.texts(css(".findings li"))[1] == "Output rises by 0.7%"
+  sheet = go_to_sheet(tab)
+  expect sheet.output() == "Output rises by 0.7%"
 }
 
 fn advice_once_settled(tab: BrowserTab) -> (Int, Int, List<Text>) {

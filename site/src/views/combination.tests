@@ -1,5 +1,5 @@
 import test_tabs { BoundingBox, BrowserTab, css }
-import ../helpers { enter, open_example, open_study, triangle_study }
+import ../helpers { enter, open_example, open_study, rows, triangle_study }
 import ../rules/fixtures { triangle, with_times }
 import ../rules/study { Study }
 

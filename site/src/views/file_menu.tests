@@ -1,19 +1,16 @@
 import json
-import test_tabs { css, open_tab }
-import ../helpers { enter, figures, open_example, open_study, triangle_study, verdict }
+import test_tabs { css }
+import ../helpers {
+  enter, figures, open_example, open_file, open_study, pass_on_as_a_file, saved_text,
+  triangle_study, verdict,
+}
 
 with test_tabs
 
-const chooser = "input[type=file]"
-
 test "a study that's downloaded opens in another member's browser" {
   tab = open_study(triangle_study(), screen: "After")
-  tab.click("Download")
-  file = tab.downloads()[0]
-  other = open_tab("/", browser: "other")
-  other.add_file(file.name, "application/json", file.body)
-  other.type(css(chooser), "Triangle.json")
-  expect figures(other) == ["27.0 s", "133.3", "17"]
+  expect figures(pass_on_as_a_file(tab)) == ["27.0 s", "133.3", "17"]
+  expect tab.downloads()[0].name == "Triangle.json"
 }
 
 test "a file that breaks a rule is refused" {
@@ -25,12 +22,7 @@ test "a file that breaks a rule is refused" {
     (`{`, `[`),
   )
   tab = open_study(triangle_study(), screen: "After")
-  tab.add_file(
-    "bad.json",
-    "application/json",
-    json.encode(triangle_study()).replace(good, bad).bytes,
-  )
-  tab.type(css(chooser), "bad.json")
+  open_file(tab, "bad.json", json.encode(triangle_study()).replace(good, bad).bytes)
   expect tab.is_visible("bad.json isn't a study that this page can open.")
   expect figures(tab)[0] == "27.0 s"
 }
@@ -69,9 +61,8 @@ const old_file = `{"title":"Old","before":{"width":500,"depth":500,"pieces":[{"i
 
 test "a file that an earlier version wrote opens, and is saved and downloaded in the same form" {
   tab = open_example()
-  tab.add_file("Old.json", "application/json", old_file.bytes)
-  tab.type(css(chooser), "Old.json")
+  open_file(tab, "Old.json", old_file.bytes)
   expect figures(tab)[..2] == ["46.0 s", "47.3 s"]
   tab.click("Download")
-  expect tab.downloads()[0].text() == old_file and tab.stored(:unsent, "study") == old_file
+  expect tab.downloads()[0].text() == old_file and saved_text(tab) == old_file
 }

@@ -1,6 +1,6 @@
 import test_tabs { BrowserTab, css, open_tab }
 import ../helpers {
-  add, attributes, enter, figures, open_example, open_study, place_of, start_empty_floor,
+  add_named, attributes, enter, figures, open_example, open_study, place_of, start_empty_floor,
   triangle_study, verdict,
 }
 
@@ -183,8 +183,8 @@ test "a loop has footprints up to 300 steps, and none beyond" {
   tab = open_example()
   start_empty_floor(tab, "30")
   enter(tab, "Step length, m", "0.2")
-  add(tab, "Before", "Grinder", "Near", ["1.6", "1.2", "0", "0"])
-  add(tab, "Before", "Grinder", "Far", ["1.6", "1.2", "24", "19.8"])
+  add_named(tab, "Before", "Grinder", "Near", ["1.6", "1.2", "0", "0"])
+  add_named(tab, "Before", "Grinder", "Far", ["1.6", "1.2", "24", "19.8"])
   tab.type("Operator stands", "Above")
   expect figures(tab) == ["72.0 s", "50.0", "300"] and tab.count(css(".footprint")) == 300
   enter(tab, "Top edge, m", "20")

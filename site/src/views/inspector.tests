@@ -1,9 +1,9 @@
 import json
 import random
-import test_tabs { BrowserTab, css, role }
+import test_tabs { BrowserTab, css }
 import ../helpers {
-  enter, figures, listed, open_example, open_study, output, place_of, study_of, tab_to,
-  triangle_study, verdict,
+  add_piece, enter, figures, go_to_sheet, open_example, open_study, place_of, reset_to_before,
+  saved_text, study_of, tab_to, triangle_study, verdict,
 }
 import ../rules/fixtures { triangle, wall }
 import ../rules/layout { Layout }
@@ -22,10 +22,7 @@ fn size_of(tab: BrowserTab, name: Str) -> (Int?, Int?) {
 test "a cell is built up from an empty floor" {
   tab = open_study(Study.empty())
   expect verdict(tab)[1] == "Add a grinder, a washer or a gauge to start the loop."
-  for kind in ["Grinder", "Grinder", "Obstacle", "Washer"] {
-    tab.click("Add")
-    tab.click(role(:menuitem, kind))
-  }
+  for kind in ["Grinder", "Grinder", "Obstacle", "Washer"] { add_piece(tab, kind) }
 
   enter(tab, "Name", "洗浄機")
   expect tab.texts(css(".station .name")) == ["1 Grinder", "2 Grinder 2", "3 洗浄機"]
@@ -57,8 +54,7 @@ test "a machine that's enlarged or moved is kept on the floor, and off its neigh
   tab.click("Select Grinder")
   enter(tab, "Width, m", "5")
   expect tab.is_visible("Grinder would overlap Washer.") and tab.value("Width, m") == "1.00"
-  tab.click("Reset to Before")
-  tab.click("Reset")
+  reset_to_before(tab)
   expect place_of(tab, "Gauge") == "translate(550 530)"
 }
 
@@ -141,7 +137,7 @@ test "a mistyped size is refused, and doesn't move its piece from the wall" {
   expect tab.is_visible("Washer would be off the floor.") and tab.is_disabled("Undo")
   expect (tab.value("Width, m"), tab.value("Left edge, m")) == ("1.20", "8.50")
   enter(tab, "Width, m", "1.2")
-  expect output(tab) == "Output rises by 5.6%"
+  expect go_to_sheet(tab).output() == "Output rises by 5.6%"
 }
 
 test "a size that just reaches the wall is taken" {
@@ -182,7 +178,7 @@ fn any_crowded_floor(edit rng: random.Rng) -> Layout {
 }
 
 fn saved_wall(tab: BrowserTab) -> Piece {
-  study = json.decode<Study>(tab.stored(:unsent, "study") else panic("it was stored"))
+  study = json.decode<Study>(saved_text(tab) else panic("it was stored"))
   study.layout(:after).find(9) else panic("nothing was removed")
 }
 
@@ -237,5 +233,7 @@ test "an operator who changes sides stands at the middle of the new one" {
   tab.click("Select Gauge")
   tab.type("Operator stands", "To the right")
   expect tab.value("From its top, m") == "0.40" and figures(tab)[0] == "58.2 s"
-  expect listed(tab).has("Gauge: new standing spot") and output(tab) == "Output rises by 7.8%"
+  sheet = go_to_sheet(tab)
+  expect sheet.changes().has("Gauge: new standing spot")
+    and sheet.output() == "Output rises by 7.8%"
 }

@@ -1,6 +1,9 @@
 import json
-import test_tabs { BrowserTab, css, open_tab }
-import ../helpers { add_job, enter, figures, open_example, open_study, showing, study_of }
+import test_tabs { BrowserTab, css }
+import ../helpers {
+  add_job, enter, figures, go_to_sheet, open_example, open_study, pass_on_as_a_file, showing,
+  study_of,
+}
 import ../rules/fixtures { sampled_cell, small_cell, wall }
 import ../rules/study { Study }
 
@@ -92,19 +95,15 @@ test "a job and its mark can be undone, and outlast a reload and a download" {
   expect tab.is_checked("Job only")
   tab.reload()
   expect figures(tab) == marked
-  tab.click("Download")
-  file = tab.downloads()[0]
-  other = open_tab("/", browser: "other")
-  other.add_file(file.name, "application/json", file.body)
-  other.type(css("input[type=file]"), file.name)
+  other = pass_on_as_a_file(tab)
   expect figures(other) == marked
-  other.click("Sheet")
-  expect other.texts(css(".findings li")) == [
+  sheet = go_to_sheet(other)
+  expect sheet.findings() == [
     "6 steps saved each cycle",
     "Output rises by 19.7%",
     "The operator and Bore grinder now both set the pace",
   ]
-  expect other.texts(css(".changes li")).has("Gauge: job “Occasional job” added, now job only")
+  expect sheet.changes().has("Gauge: job “Occasional job” added, now job only")
 }
 
 test "a study from before there were jobs still opens" {

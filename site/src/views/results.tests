@@ -1,5 +1,7 @@
 import test_tabs { css }
-import ../helpers { attributes, enter, figures, open_study, study_of, triangle_study, verdict }
+import ../helpers {
+  attributes, enter, figures, go_to_sheet, open_study, study_of, triangle_study, verdict,
+}
 import ../rules/fixtures { triangle, wall }
 import ../rules/layout { Layout }
 import ../rules/piece { Piece }
@@ -79,9 +81,8 @@ test "a gap of 71 cm on a slant is refused for its true reason" {
 
 test "a slanted gap that's 60 cm across is walked through" {
   tab = open_study(slanted_gap(60), screen: "After")
-  tab.click("Sheet")
-  expect tab.texts(css("tbody span")).chunks(4).map(row => row.join(" | "))[1]
-    == "Length of the loop | 10.0 m | 10.0 m | no change"
+  sheet = go_to_sheet(tab)
+  expect sheet.measures()[1] == "Length of the loop | 10.0 m | 10.0 m | no change"
 }
 
 test "both bars are drawn to the longer cycle" {

@@ -1,7 +1,8 @@
 import random
-import test_tabs { BrowserTab, css, role }
+import test_tabs { css, role }
 import ../helpers {
-  add_job, attributes, enter, figures, open_example, open_study, study_of, triangle_study, verdict,
+  add_job, add_piece, attributes, enter, figures, go_to_sheet, open_example, open_study, study_of,
+  triangle_study, verdict,
 }
 import ../rules/fixtures {
   closer_twins, sampled_cell, small_cell, three_jobs, triangle, twins, wall, with_times,
@@ -18,10 +19,10 @@ test "the sheet shows the steps saved, and who now sets the pace" {
   after.put(Piece { ..after.pieces[2], y: 330 })
   tab = open_study(Study { ..triangle_study(), after })
   enter(tab, "Shift, minutes", "450")
-  tab.click("Sheet")
-  expect tab.texts(css(".findings li"))
+  sheet = go_to_sheet(tab)
+  expect sheet.findings()
     == ["4 steps saved each cycle", "Output rises by 8.0%", "Grinder now sets the pace"]
-  expect tab.texts(css("tbody span")).chunks(4).map(row => row.join(" | ")) == [
+  expect sheet.measures() == [
     "Steps a cycle | 17 | 13 | −4",
     "Length of the loop | 12.0 m | 9.1 m | −2.9 m",
     "Hand work | 15.0 s | 15.0 s | no change",
@@ -33,7 +34,7 @@ test "the sheet shows the steps saved, and who now sets the pace" {
     "Walked in a shift | 12,000.0 m | 9,849.6 m | −2,150.4 m",
   ]
   expect tab.texts(css("tbody .worse")) == ["+0.9 s"]
-  expect tab.texts(css(".changes li")) == ["Gauge: moved 2.0 m"]
+  expect sheet.changes() == ["Gauge: moved 2.0 m"]
   expect tab.texts(css(".half .total"))
     == ["The operator sets the pace 27.0 s", "Grinder sets the pace 25.0 s"]
   expect tab.texts(css(".half .cycle-line")) == ["Cycle 27.0 s", "Cycle 25.0 s"]
@@ -51,18 +52,17 @@ test "a proposal that adds steps can still raise output" {
   after.reorder(3, 2)
   tab = open_study(Study { ..triangle_study(), before, after })
   enter(tab, "Step length, m", "0.59")
-  tab.click("Sheet")
-  expect tab.texts(css(".findings li"))
+  sheet = go_to_sheet(tab)
+  expect sheet.findings()
     == ["1 step added each cycle", "Output rises by 47.1%", "The operator now sets the pace"]
-  expect tab.texts(css(".changes li")) == [
+  expect sheet.changes() == [
     "Washer: running time 36.0 s → 10.0 s",
     "Wall: added",
     "New order: Grinder → Gauge → Washer",
   ]
 
   // A shift has time for 1,014.7 cycles, and a part that isn't finished doesn't count.
-  expect tab.texts(css("tbody span")).chunks(4).map(row => row.join(" | "))[7]
-    == "Parts a shift | 690 | 1,014 | +324"
+  expect sheet.measures()[7] == "Parts a shift | 690 | 1,014 | +324"
   expect tab.count(css(".is-before .pace-tag")) == 1 and tab.count(css(".is-after .pace-tag")) == 0
   expect tab.has_text(css(".basis"), "walking 100 cm a second in steps of 59 cm")
 }
@@ -73,8 +73,8 @@ test "twin grinders are both named, in the editor and on the sheet" {
     "A and B set the pace",
     "The operator waits at A for 28.0 s. Less walking won't raise output until its hand or running time is cut. The same goes for B.",
   ]
-  tab.click("Sheet")
-  expect tab.texts(css(".findings li"))[2] == "A and B now set the pace"
+  sheet = go_to_sheet(tab)
+  expect sheet.findings()[2] == "A and B now set the pace"
   expect tab.texts(css(".half .total")) == ["A sets the pace 46.0 s", "A and B set the pace 46.0 s"]
 }
 
@@ -90,8 +90,8 @@ test "the sheet says whether a tie still sets the pace, or now does" {
   )
   tab = open_study(study_of(twins(), after: after))
   expect figures(tab)[0] == cycle and tab.texts(css(".time-bar li.wait"))[1] == waiting
-  tab.click("Sheet")
-  expect tab.texts(css(".findings li"))[2] == finding
+  sheet = go_to_sheet(tab)
+  expect sheet.findings()[2] == finding
 }
 
 test "the advice names both of the twins that less walking would leave setting the pace" {
@@ -102,8 +102,8 @@ test "the advice names both of the twins that less walking would leave setting t
 
 test "the sheet says so when nothing has changed" {
   tab = open_study(triangle_study(), screen: "After")
-  tab.click("Sheet")
-  expect tab.texts(css(".findings li"))[0] == "No steps saved"
+  sheet = go_to_sheet(tab)
+  expect sheet.findings()[0] == "No steps saved"
   expect tab.has_text(css(".notes"), "Nothing yet.")
 }
 
@@ -122,8 +122,8 @@ test "a distance that's past the end of a side is taken as the end, and no more"
     enter(tab, "From its left, m", distance)
   }
 
-  tab.click("Sheet")
-  expect tab.texts(css(".changes li")).is_empty()
+  sheet = go_to_sheet(tab)
+  expect sheet.changes().is_empty()
   tab.click("After")
   enter(tab, "Width, m", "3")
   expect tab.attribute(css(".spot", text: "3"), "transform") == "translate(650 500)"
@@ -134,14 +134,13 @@ test "a forgotten machine that's added to both layouts is no change" {
   tab.press_in("Gauge on the floor", "left")
   for screen in ["Before", "After"] {
     tab.click(screen)
-    tab.click("Add")
-    tab.click(role(:menuitem, "Grinder"))
+    add_piece(tab, "Grinder")
     enter(tab, "Running time at Grinder 2", "90")
   }
 
-  tab.click("Sheet")
-  expect tab.texts(css(".changes li")) == ["Gauge: moved 0.1 m"]
-  expect tab.texts(css(".findings li"))[2] == "Grinder 2 still sets the pace"
+  sheet = go_to_sheet(tab)
+  expect sheet.changes() == ["Gauge: moved 0.1 m"]
+  expect sheet.findings()[2] == "Grinder 2 still sets the pace"
 }
 
 // All that the page says or draws about how the layouts differ.
@@ -166,16 +165,10 @@ test "a proposal reads the same whether its pieces were copied or entered again"
   expect differences(before, entered) == differences(before, copied)
 }
 
-// Before's verdict on the takt time, and After's.
-fn takt_verdicts(tab: BrowserTab) -> List<Text> {
-  tab.click("Sheet")
-  [".is-before", ".is-after"].map(half => tab.texts(css("{half} p.takt")).join(" | "))
-}
-
 test "the sheet says by how much each layout misses the takt time, in print too" {
   set_time_limit(120s)
   tab = open_example()
-  expect takt_verdicts(tab)
+  expect go_to_sheet(tab).takt_verdicts()
     == ["Misses the takt time of 50.0 s by 7.0 s", "Misses the takt time of 50.0 s by 4.0 s"]
   tab.set_printing(true)
   expect tab.texts(css(".half p.takt")).size == 2
@@ -188,14 +181,15 @@ test "a job can make the sheet miss a takt time that its charted cycle is inside
   tab.click(role(:menuitem, "The example, as a U-shaped cell"))
   add_job(tab, "Bore grinder")
   enter(tab, "Job's running time, s", "60")
-  expect takt_verdicts(tab)[1] == "Misses the takt time of 50.0 s by 2.0 s"
+  expect go_to_sheet(tab).takt_verdicts()[1] == "Misses the takt time of 50.0 s by 2.0 s"
   expect tab.texts(css(".is-after .cycle-line")) == ["Cycle 46.0 s"]
   tab.click("After")
   enter(tab, "Once in, cycles", "15")
-  expect figures(tab)[1] == "50.0 s" and takt_verdicts(tab)[1] == "Meets the takt time of 50.0 s"
+  expect figures(tab)[1] == "50.0 s"
+    and go_to_sheet(tab).takt_verdicts()[1] == "Meets the takt time of 50.0 s"
   tab.click("After")
   enter(tab, "Takt time, s", "")
-  expect takt_verdicts(tab) == ["", ""]
+  expect go_to_sheet(tab).takt_verdicts() == ["", ""]
 }
 
 // The first three chart a cycle of 46 s, and average 46.0, 49.6 and 52.1 s. The last has no loop.
@@ -215,7 +209,7 @@ test "the sheet and the editor both judge each layout by its own average" {
   // The chart has no line for a takt time as far off as the last.
   takt: Int? = each(none, 459, 460, 496, 520, 36_000)
   tab = open_study(Study { title: "Any", before: before.0, after: after.0, takt })
-  on_the_sheet = takt_verdicts(tab)
+  on_the_sheet = go_to_sheet(tab).takt_verdicts()
   for i, (screen, average) in [("Before", before.1), ("After", after.1)] {
     tab.click(screen)
     expect on_the_sheet[i] == tab.texts(css("p.takt")).join(" | ")
