@@ -1,6 +1,7 @@
 // Every field that refuses an entry says what it takes, and takes what it says.
-import test_tabs { css }
-import ./helpers { add_job, enter, figures, open_study, saved_text, triangle_study }
+import test_tabs { css, role }
+import ./helpers { add_job, enter, figures, open_study, saved_text, study_of, triangle_study }
+import ./rules/fixtures { sampled_cell }
 import ./typed_fields { Limits, number_fields }
 
 with test_tabs
@@ -53,4 +54,26 @@ test "full-width digits are taken" {
   add_job(tab, "Gauge")
   enter(tab, "Hand time at Gauge", "５．５")
   expect figures(tab)[0] == "26.5 s"
+}
+
+test "a time that makes no sense isn't kept" {
+  set_time_limit(120s)
+  tab = open_study(triangle_study(), screen: "After")
+  enter(tab, "Hand time at Washer", each("", "0", "-3", "soon", "3600.1", "1.25"))
+  tab.click("Select Gauge")
+  expect figures(tab)[0] == "27.0 s" and tab.value("Hand time at Washer") == "4.0"
+}
+
+test "a time that isn't a number is refused with what the field takes" {
+  tab = open_study(triangle_study(), screen: "After")
+  enter(tab, "Hand time at Washer", "abc")
+  expect tab.has_text(role(:alert), "Hand time at Washer: Enter from 0.1 to 3600 seconds.")
+}
+
+test "an N that's refused leaves the job as it was, and the field says what it takes" {
+  tab = open_study(study_of(sampled_cell()))
+  tab.click("Select Gauge")
+  enter(tab, "Once in, cycles", each("1", "1001", "2.5"))
+  expect tab.screen().contains("Once in, cycles: Enter from 2 to 1000 cycles. Use a whole number.")
+  expect figures(tab)[1] == "49.6 s"
 }

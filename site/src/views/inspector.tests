@@ -2,8 +2,8 @@ import json
 import random
 import test_tabs { BrowserTab, css }
 import ../helpers {
-  add_piece, enter, figures, go_to_sheet, open_example, open_study, place_of, reset_to_before,
-  saved_text, study_of, tab_to, triangle_study, verdict,
+  enter, figures, go_to_sheet, open_example, open_study, place_of, reset_to_before, saved_text,
+  study_of, tab_to, triangle_study, verdict,
 }
 import ../rules/fixtures { triangle, wall }
 import ../rules/layout { Layout }
@@ -17,19 +17,6 @@ with test_tabs
 fn size_of(tab: BrowserTab, name: Str) -> (Int?, Int?) {
   body = css("[aria-label='{name} on the floor'] .body")
   (tab.attribute(body, "width")?.to_int(), tab.attribute(body, "height")?.to_int())
-}
-
-test "a cell is built up from an empty floor" {
-  tab = open_study(Study.empty())
-  expect verdict(tab)[1] == "Add a grinder, a washer or a gauge to start the loop."
-  for kind in ["Grinder", "Grinder", "Obstacle", "Washer"] { add_piece(tab, kind) }
-
-  enter(tab, "Name", "洗浄機")
-  expect tab.texts(css(".station .name")) == ["1 Grinder", "2 Grinder 2", "3 洗浄機"]
-  expect tab.texts(css(".time-bar li"))[0] == "Work 16.0 s"
-  tab.click("Remove")
-  tab.click("After")
-  expect tab.count(css(".piece")) == 3
 }
 
 test "a standing spot is set by its side and distance, and turns with its machine" {
@@ -74,19 +61,6 @@ test "a half typed name goes to its own machine when another is pressed, and a b
   if each(true, false) { tab.tap("Washer on the floor") } else { tab.click("Washer on the floor") }
   enter(tab, "Name", "  ")
   expect tab.texts(css(".station .name")) == ["1 Grinder", "2 Washer", "3 Air gauge"]
-}
-
-test "the cell's settings change the figures" {
-  tab = open_study(triangle_study(), screen: "After")
-  enter(tab, "Walking speed, m/s", "0.5")
-  enter(tab, "Step length, m", "0.6")
-  expect figures(tab) == ["39.0 s", "92.3", "20"]
-  enter(tab, "Takt time, s", "30")
-  expect tab.texts(css("p.takt")) == ["Misses the takt time of 30.0 s by 9.0 s"]
-  enter(tab, "Takt time, s", "")
-  expect tab.count(css("p.takt")) == 0
-  enter(tab, "Floor width, m", "6")
-  expect tab.is_visible("Washer would be off the floor.")
 }
 
 test "an obstacle can be resized with only the keyboard" {

@@ -1,11 +1,9 @@
-import json
 import test_tabs { BrowserTab, css }
 import ../helpers {
   add_job, enter, figures, go_to_sheet, open_example, open_study, pass_on_as_a_file, showing,
   study_of,
 }
 import ../rules/fixtures { sampled_cell, small_cell, wall }
-import ../rules/study { Study }
 
 with test_tabs
 
@@ -72,14 +70,6 @@ test "a job belongs to its layout, and stays with a station that's moved or turn
   expect tab.value("Once in, cycles") == "10" and figures(tab)[1] == "46.5 s"
 }
 
-test "an N that's refused leaves the job as it was, and the field says what it takes" {
-  tab = open_study(study_of(sampled_cell()))
-  tab.click("Select Gauge")
-  enter(tab, "Once in, cycles", each("1", "1001", "2.5"))
-  expect tab.screen().contains("Once in, cycles: Enter from 2 to 1000 cycles. Use a whole number.")
-  expect figures(tab)[1] == "49.6 s"
-}
-
 test "a job and its mark can be undone, and outlast a reload and a download" {
   tab = open_example()
   add_timed_job(tab, "Gauge", "7", "0", "5")
@@ -104,23 +94,4 @@ test "a job and its mark can be undone, and outlast a reload and a download" {
     "The operator and Bore grinder now both set the pace",
   ]
   expect sheet.changes().has("Gauge: job “Occasional job” added, now job only")
-}
-
-test "a study from before there were jobs still opens" {
-  piece = `{"id":1,"kind":"grinder","name":"A","x":100,"y":40,"width":180,"depth":130,"job":{"stand":{"side":"south","along":90},"hand":60,"run":400}}`
-  tab = open_example()
-  tab.store(
-    :unsent,
-    "study",
-    `{"title":"Old","before":{"width":500,"depth":500,"pieces":[` + piece + "]}}",
-  )
-  tab.reload()
-  expect figures(tab) == ["46.0 s", "78.3", "0"]
-}
-
-test "a saved job whose numbers are out of range is refused" {
-  saved = json.encode(study_of(sampled_cell()))
-  (good, bad) = each((`"once_in":5`, `"once_in":1`), (`"hand":400`, `"hand":36001`))
-  expect json.try_decode<Study>(saved) is not none
-  expect json.try_decode<Study>(saved.replace(good, bad)) is none
 }

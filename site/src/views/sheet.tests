@@ -1,7 +1,6 @@
-import random
 import test_tabs { css, role }
 import ../helpers {
-  add_job, add_piece, attributes, enter, figures, go_to_sheet, open_example, open_study, study_of,
+  add_job, attributes, enter, figures, go_to_sheet, open_example, open_study, study_of,
   triangle_study, verdict,
 }
 import ../rules/fixtures {
@@ -9,7 +8,6 @@ import ../rules/fixtures {
 }
 import ../rules/layout { Layout }
 import ../rules/piece { Piece }
-import ../rules/random_cells { any_cell, any_proposal }
 import ../rules/study { Study }
 
 with test_tabs
@@ -127,42 +125,6 @@ test "a distance that's past the end of a side is taken as the end, and no more"
   tab.click("After")
   enter(tab, "Width, m", "3")
   expect tab.attribute(css(".spot", text: "3"), "transform") == "translate(650 500)"
-}
-
-test "a forgotten machine that's added to both layouts is no change" {
-  tab = open_study(triangle_study(), screen: "After")
-  tab.press_in("Gauge on the floor", "left")
-  for screen in ["Before", "After"] {
-    tab.click(screen)
-    add_piece(tab, "Grinder")
-    enter(tab, "Running time at Grinder 2", "90")
-  }
-
-  sheet = go_to_sheet(tab)
-  expect sheet.changes() == ["Gauge: moved 0.1 m"]
-  expect sheet.findings()[2] == "Grinder 2 still sets the pace"
-}
-
-// All that the page says or draws about how the layouts differ.
-fn differences(before: Layout, after: Layout) -> (Int, Int, List<Text>) {
-  tab = open_study(study_of(before, after: after))
-  on_the_floor = tab.count(css(".old-place"))
-  tab.click("Sheet")
-  found = (on_the_floor, tab.count(css(".old-place")), tab.texts(css(".findings li, .changes li")))
-
-  // It would redraw its sheet for the next study.
-  tab.close()
-  found
-}
-
-test "a proposal reads the same whether its pieces were copied or entered again" (seed: u32) {
-  set_time_limit(300s)
-  var rng = random.new(seed)
-  before = any_cell(edit rng)
-  copied = any_proposal(edit rng, before)
-  var entered = Layout(copied.width, copied.depth)
-  for it in copied.pieces { entered.put(Piece { ..it, id: it.id + 100 * rng.below(2) }) }
-  expect differences(before, entered) == differences(before, copied)
 }
 
 test "the sheet says by how much each layout misses the takt time, in print too" {

@@ -22,20 +22,6 @@ test "machines that tie for the pace are all named and tagged" {
   expect tab.count(css(".pace-tag")) == 2 and verdict(tab)[1].ends_with("The same goes for Gauge.")
 }
 
-test "a time that makes no sense isn't kept" {
-  set_time_limit(120s)
-  tab = open_study(triangle_study(), screen: "After")
-  enter(tab, "Hand time at Washer", each("", "0", "-3", "soon", "3600.1", "1.25"))
-  tab.click("Select Gauge")
-  expect figures(tab)[0] == "27.0 s" and tab.value("Hand time at Washer") == "4.0"
-}
-
-test "a time that isn't a number is refused with what the field takes" {
-  tab = open_study(triangle_study(), screen: "After")
-  enter(tab, "Hand time at Washer", "abc")
-  expect tab.has_text(role(:alert), "Hand time at Washer: Enter from 0.1 to 3600 seconds.")
-}
-
 test "a time that's left half entered goes to the layout that it was typed in" {
   tab = open_study(triangle_study(), screen: "After")
   tab.type("Hand time at Washer", "9")

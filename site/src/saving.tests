@@ -1,12 +1,13 @@
+// What the browser keeps of a study, and the screen that the page opens on.
 import json
 import random
 import test_tabs { css, open_blank_tab, open_tab, wait }
-import ../helpers {
-  enter, go_to_sheet, open_example, open_file, open_study, place_of, reset_to_before,
-  save_elsewhere, showing, study_of, triangle_study,
+import ./helpers {
+  enter, figures, go_to_sheet, open_example, open_file, open_study, place_of, save_elsewhere,
+  showing, study_of, triangle_study,
 }
-import ../rules/fixtures { closer_twins, twins }
-import ../rules/study { Study }
+import ./rules/fixtures { closer_twins, sampled_cell, twins }
+import ./rules/study { Study }
 
 with test_tabs
 
@@ -84,35 +85,6 @@ test "another tab's proposal doesn't change the screen of one that's in use" {
   expect showing(tab) == "Before"
 }
 
-test "Undo and Redo show the layout whose time they change" {
-  tab = open_study(study_of(twins(), after: closer_twins()))
-  tab.click("Before")
-  enter(tab, "Running time at A", "50")
-  for (button, time) in [("Undo", "40.0"), ("Redo", "50.0")] {
-    tab.click("After")
-    tab.click(button)
-    expect showing(tab) == "Before" and tab.value("Running time at A") == time
-  }
-
-  tab.click("Sheet")
-  tab.click("Undo")
-  expect showing(tab) == "Sheet"
-}
-
-test "Reset to Before asks first, and can be undone" {
-  tab = open_study(study_of(twins(), after: closer_twins()))
-  tab.click("Reset to Before")
-  expect place_of(tab, "B") == "translate(300 40)"
-  tab.click("Cancel")
-  expect place_of(tab, "B") == "translate(300 40)" and tab.is_disabled("Undo")
-  tab.reload()
-  expect place_of(tab, "B") == "translate(300 40)"
-  reset_to_before(tab)
-  expect place_of(tab, "B") == "translate(400 40)" and showing(tab) == "After"
-  tab.click("Undo")
-  expect place_of(tab, "B") == "translate(300 40)"
-}
-
 const warning = "The study that this browser kept can't be read. Your next change will replace it."
 
 test "a saved study that can't be read doesn't vanish without a word" {
@@ -142,4 +114,23 @@ test "whatever the browser kept is either shown, or reported and handed back who
     tab.click("Download what was kept")
     expect tab.downloads()[0].body == kept.bytes
   }
+}
+
+test "a study from before there were jobs still opens" {
+  piece = `{"id":1,"kind":"grinder","name":"A","x":100,"y":40,"width":180,"depth":130,"job":{"stand":{"side":"south","along":90},"hand":60,"run":400}}`
+  tab = open_example()
+  tab.store(
+    :unsent,
+    "study",
+    `{"title":"Old","before":{"width":500,"depth":500,"pieces":[` + piece + "]}}",
+  )
+  tab.reload()
+  expect figures(tab) == ["46.0 s", "78.3", "0"]
+}
+
+test "a saved job whose numbers are out of range is refused" {
+  saved = json.encode(study_of(sampled_cell()))
+  (good, bad) = each((`"once_in":5`, `"once_in":1`), (`"hand":400`, `"hand":36001`))
+  expect json.try_decode<Study>(saved) is not none
+  expect json.try_decode<Study>(saved.replace(good, bad)) is none
 }

@@ -1,6 +1,13 @@
-// Pieces of one kind and name that were added to each layout of the opening example by hand.
+// How the page pairs the pieces that were added to each layout by hand.
+import random
 import test_tabs { BrowserTab, css }
-import ./helpers { add_named, enter, go_to_sheet, open_example, saved_text, washer_moved }
+import ./helpers {
+  add_named, add_piece, enter, go_to_sheet, open_example, open_study, saved_text, study_of,
+  triangle_study, washer_moved,
+}
+import ./rules/layout { Layout }
+import ./rules/piece { Piece }
+import ./rules/random_cells { any_cell, any_proposal }
 
 with test_tabs
 
@@ -76,4 +83,40 @@ test "drums with one name are paired by place, then by being the last, and other
   sheet = go_to_sheet(tab)
   expect sheet.changes() == [washer_moved, "Drum: moved 1.9 m", "Oil drum: moved 0.3 m"]
   expect sheet.output() == "Output rises by 5.2%"
+}
+
+test "a forgotten machine that's added to both layouts is no change" {
+  tab = open_study(triangle_study(), screen: "After")
+  tab.press_in("Gauge on the floor", "left")
+  for screen in ["Before", "After"] {
+    tab.click(screen)
+    add_piece(tab, "Grinder")
+    enter(tab, "Running time at Grinder 2", "90")
+  }
+
+  sheet = go_to_sheet(tab)
+  expect sheet.changes() == ["Gauge: moved 0.1 m"]
+  expect sheet.findings()[2] == "Grinder 2 still sets the pace"
+}
+
+// All that the page says or draws about how the layouts differ.
+fn differences(before: Layout, after: Layout) -> (Int, Int, List<Text>) {
+  tab = open_study(study_of(before, after: after))
+  on_the_floor = tab.count(css(".old-place"))
+  tab.click("Sheet")
+  found = (on_the_floor, tab.count(css(".old-place")), tab.texts(css(".findings li, .changes li")))
+
+  // It would redraw its sheet for the next study.
+  tab.close()
+  found
+}
+
+test "a proposal reads the same whether its pieces were copied or entered again" (seed: u32) {
+  set_time_limit(300s)
+  var rng = random.new(seed)
+  before = any_cell(edit rng)
+  copied = any_proposal(edit rng, before)
+  var entered = Layout(copied.width, copied.depth)
+  for it in copied.pieces { entered.put(Piece { ..it, id: it.id + 100 * rng.below(2) }) }
+  expect differences(before, entered) == differences(before, copied)
 }
