@@ -105,7 +105,7 @@ view Chart() {
     <header class="row"><h2>"One cycle, station by station"</h2><CombinationKey/></header>
     if workspace.outcome is :planned(found) {
       <CombinationChart
-        plan={found}
+        lap={found.ordinary}
         span={workspace.time_span}
         takt={workspace.study.takt}
         now={player.time}

@@ -28,17 +28,18 @@ pub fn Comparison.measures(self, shift: ShiftMinutes) -> List<Measure> {
   (was, now) = (@before.average, @after.average)
   var rows: List<Measure> = [
     Measure("Steps a cycle", was.steps, now.steps, whole),
-    length_measure("Length of the loop", @before.distance, @after.distance),
+    length_measure("Length of the loop", @before.ordinary.distance, @after.ordinary.distance),
   ]
   if @before.has_side_trips() or @after.has_side_trips() {
     rows.push(length_measure("Average loop", was.distance, now.distance))
   }
 
+  (old_cycle, new_cycle) = (@before.ordinary.cycle, @after.ordinary.cycle)
   rows.append([
-    Measure("Hand work", @before.cycle.work, @after.cycle.work, seconds),
-    Measure("Walking", @before.cycle.walking, @after.cycle.walking, seconds),
-    Measure("Waiting", @before.cycle.waiting, @after.cycle.waiting, seconds),
-    Measure("Cycle", @before.cycle.time, @after.cycle.time, seconds),
+    Measure("Hand work", old_cycle.work, new_cycle.work, seconds),
+    Measure("Walking", old_cycle.walking, new_cycle.walking, seconds),
+    Measure("Waiting", old_cycle.waiting, new_cycle.waiting, seconds),
+    Measure("Cycle", old_cycle.time, new_cycle.time, seconds),
   ])
   if @before.has_jobs() or @after.has_jobs() {
     rows.push(Measure("Average cycle", was.time, now.time, seconds))
@@ -83,7 +84,7 @@ pub fn Comparison.output_finding(self) -> Text {
     return "Output {if now.time < was.time { "rises" } else { "falls" }} by {percent}%"
   }
 
-  if @after.cycle.waiting > @before.cycle.waiting {
+  if @after.ordinary.cycle.waiting > @before.ordinary.cycle.waiting {
     "No more output, only more waiting"
   } else {
     "Output is unchanged"
@@ -92,16 +93,19 @@ pub fn Comparison.output_finding(self) -> Text {
 
 // A machine that has dropped out of a tie leaves the others "still" setting the pace.
 pub fn Comparison.pace_finding(self) -> Text {
-  spec set_it_before = machines_needing(@before, @before.cycle.time)
-  spec is_still = is_operator_busy(@before.cycle) == is_operator_busy(@after.cycle)
-    and every now in machines_needing(@after, @after.cycle.time) {
-      any was in set_it_before { was.id == now.id }
+  spec was = @before.ordinary
+  spec now = @after.ordinary
+  spec set_it_before = machines_needing(was, was.cycle.time)
+  spec is_still = is_operator_busy(was.cycle) == is_operator_busy(now.cycle)
+    and every machine in machines_needing(now, now.cycle.time) {
+      any it in set_it_before { it.id == machine.id }
     }
 
-  claim wording.names_who_sets_the_pace(result, @after, if is_still { "still " } else { "now " })
+  claim wording.names_who_sets_the_pace(result, now, if is_still { "still " } else { "now " })
 
-  earlier = @before.pace_setters()
-  is_same = @before.cycle.has_no_wait() == @after.cycle.has_no_wait()
-    and @after.pace_setters().all(now => earlier.any(was => was.id == now.id))
-  wording.pace_headline(@after, adverb: if is_same { "still " } else { "now " })
+  (before, after) = (@before.ordinary, @after.ordinary)
+  earlier = before.pace_setters()
+  is_same = before.cycle.has_no_wait() == after.cycle.has_no_wait()
+    and after.pace_setters().all(machine => earlier.any(it => it.id == machine.id))
+  wording.pace_headline(after, adverb: if is_same { "still " } else { "now " })
 }

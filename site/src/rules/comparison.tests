@@ -59,9 +59,9 @@ test "a change in output that's too small to show isn't called 0.0%" {
 // Those whose own work fills the cycle. This doesn't look at the plan's `pace` or `slowest`.
 fn busy_throughout(floor: Layout, plan: Plan) -> List<Text> {
   stations = stations_of(floor)
-  machines = stations.filter(it => it.tending.hand + it.tending.run == plan.cycle.time)
+  machines = stations.filter(it => it.tending.hand + it.tending.run == plan.ordinary.cycle.time)
   var names = machines.map(it => "{it.piece.name}")
-  if stations.sum(it => it.tending.hand) + plan.cycle.walking == plan.cycle.time {
+  if stations.sum(it => it.tending.hand) + plan.ordinary.cycle.walking == plan.ordinary.cycle.time {
     names.insert(0, "The operator")
   }
 
@@ -82,13 +82,16 @@ test "the findings are true of any cell and any proposal" (seed: u32) {
   }
 
   // Output is in parts an hour.
-  (output_before, output_after) = (36_000.0 / F64(was.cycle.time), 36_000.0 / F64(now.cycle.time))
+  (output_before, output_after) =
+    (36_000.0 / F64(was.ordinary.cycle.time), 36_000.0 / F64(now.ordinary.cycle.time))
   rise = (output_after - output_before) / output_before * 100.0
   match sheet.output_finding().replace("%", "").words().list() {
     ["Output", "rises", "by", size] => expect ((size.to_float() else -1.0) - rise).abs() < 0.0501
     ["Output", "falls", "by", size] => expect ((size.to_float() else -1.0) + rise).abs() < 0.0501
-    ["Output", "is", "unchanged"] => expect rise == 0.0 and now.cycle.waiting <= was.cycle.waiting
-    ["No", "more", ..] => expect rise == 0.0 and now.cycle.waiting > was.cycle.waiting
+    ["Output", "is", "unchanged"] =>
+      expect rise == 0.0 and now.ordinary.cycle.waiting <= was.ordinary.cycle.waiting
+    ["No", "more", ..] =>
+      expect rise == 0.0 and now.ordinary.cycle.waiting > was.ordinary.cycle.waiting
     else => expect 0.0 < rise.abs() < 0.1
   }
 
@@ -111,7 +114,7 @@ test "speeding up all who are said to set the pace raises output" (seed: u32) {
   var rng = random.new(seed)
   (gait, floor) = (any_gait(edit rng), any_cell(edit rng))
   plan = Plan.of(floor, gait)
-  named = named_in(pace_headline(plan))
+  named = named_in(pace_headline(plan.ordinary))
   var quicker = copy floor
   for it in stations_of(floor) {
     hand_cut = if named.has("The operator") { 1 } else { 0 }
@@ -119,7 +122,7 @@ test "speeding up all who are said to set the pace raises output" (seed: u32) {
     quicker = with_times(quicker, it.piece.id, it.tending.hand - hand_cut, it.tending.run - run_cut)
   }
 
-  expect Plan.of(quicker, gait).cycle.time < plan.cycle.time
+  expect Plan.of(quicker, gait).ordinary.cycle.time < plan.ordinary.cycle.time
 }
 
 test "the advice names just those who would set the pace with no walking" (seed: u32) {

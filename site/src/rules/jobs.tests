@@ -12,13 +12,13 @@ import ./wording
 // The first job's long cycle and loss, and the average cycle.
 fn cost(floor: Layout) -> (Int, Int, Int) {
   plan = Plan.of(floor, Gait {})
-  (plan.long_cycles[0].cycle.time, plan.long_cycles[0].loss, plan.average.time)
+  (plan.long_cycles[0].lap.cycle.time, plan.long_cycles[0].loss, plan.average.time)
 }
 
 test "nothing is caught up at the machine that sets the pace" {
   floor = with_job(small_cell(), 2, dressing(250, 20))
   expect cost(floor) == (710, 250, 473)
-  expect Plan.of(floor, Gait {}).cycle == Plan.of(small_cell(), Gait {}).cycle
+  expect Plan.of(floor, Gait {}).ordinary.cycle == Plan.of(small_cell(), Gait {}).ordinary.cycle
 }
 
 test "what's caught up is the least of the two waits and the spare time" {
@@ -49,9 +49,13 @@ test "jobs may take up every cycle, and no more" {
 
 test "a job-only station is visited only in its own long cycle" {
   plan = Plan.of(sampled_cell(), Gait {})
-  expect plan.legs.map(it => it.station.piece.name) == ["A", "B"]
-  expect (plan.distance, plan.cycle.work, plan.cycle.waiting, plan.cycle.time)
-    == (600, 120, 280, 460)
+  expect plan.ordinary.legs.map(it => it.station.piece.name) == ["A", "B"]
+  expect (
+    plan.ordinary.distance,
+    plan.ordinary.cycle.work,
+    plan.ordinary.cycle.waiting,
+    plan.ordinary.cycle.time,
+  ) == (600, 120, 280, 460)
   expect cost(sampled_cell()) == (640, 180, 496)
   expect plan.average == Average { time: 496, distance: 720, walking: 72, steps: 10 }
   expect cost(nearer_gauge()) == (610, 150, 490)
@@ -168,7 +172,7 @@ test "the graph goes through the present average, and no layout beats its ceilin
   (gait, cell) = (any_gait(edit rng), any_cell(edit rng))
   var floor = with_any_jobs(edit rng, cell, 4)
   plan = Plan.of(floor, gait)
-  expect average_with(plan, plan.cycle.walking) == plan.average.time
+  expect average_with(plan, plan.ordinary.cycle.walking) == plan.average.time
   for _ in 0..6 {
     moved = floor.pieces[rng.below(floor.pieces.size)]
     floor.put(Piece { ..moved, x: rng.below(900), y: rng.below(600) }) catch _ { continue }

@@ -1,7 +1,7 @@
 // Where the operator is along the loop.
 import ./geometry { Point }
 import ./layout { Layout }
-import ./plan { Gait, Leg, Plan }
+import ./plan { Gait, Lap, Leg, Plan }
 import ./promises { is_plan_for }
 
 part proofs/motion
@@ -78,24 +78,24 @@ spec fn join_up(legs: [Leg]) -> Bool {
 
 pub proof fn a_plans_legs_join_up(plan: Plan, layout: Layout, gait: Gait) {
   require is_plan_for(plan, layout, gait)
-  claim join_up(plan.legs)
+  claim join_up(plan.ordinary.legs)
 }
 
 // One for each step that's counted, spread evenly round the loop.
 pub fn footprints(plan: Plan) -> List<Pose> {
   claim result.size == plan.steps
   claim every pose in result {
-    if join_up(plan.legs) {
-      any leg in plan.legs { is_on(pose, leg.route) }
+    if join_up(plan.ordinary.legs) {
+      any leg in plan.ordinary.legs { is_on(pose, leg.route) }
     }
   } by {
-    is_on_some_leg(pose, plan.legs)
+    is_on_some_leg(pose, plan.ordinary.legs)
   }
 
-  route = plan.legs.flat_map(leg => leg.route)
+  route = plan.ordinary.legs.flat_map(leg => leg.route)
   List.filled_by(
     plan.steps,
-    i => pose_along(route, (F64(i) + 0.5) * F64(plan.distance) / F64(plan.steps)),
+    i => pose_along(route, (F64(i) + 0.5) * F64(plan.ordinary.distance) / F64(plan.steps)),
   )
 }
 
@@ -104,19 +104,19 @@ pub type Activity = wait | work | walk
 // `station` is the name of the one that the operator is at, or is walking to.
 pub data Operator { pose: Pose, activity: Activity, station: Text }
 
-spec fn is_during(plan: Plan, index: Int, time: F64) -> Bool {
-  visit = plan.cycle.visits.get(index) else return false
-  (index == 0 or F64(plan.cycle.visits[index - 1].ends) <= time) and time < F64(visit.ends)
+spec fn is_during(lap: Lap, index: Int, time: F64) -> Bool {
+  visit = lap.cycle.visits.get(index) else return false
+  (index == 0 or F64(lap.cycle.visits[index - 1].ends) <= time) and time < F64(visit.ends)
 }
 
 // The operator is where the chart says: at that station's spot, or on the route from it.
-spec fn is_as_charted(operator: Operator, plan: Plan, index: Int, time: F64) -> Bool {
+spec fn is_as_charted(operator: Operator, lap: Lap, index: Int, time: F64) -> Bool {
   opaque
 
-  visit = plan.cycle.visits.get(index) else return false
-  leg = plan.legs.get(index) else return false
+  visit = lap.cycle.visits.get(index) else return false
+  leg = lap.legs.get(index) else return false
   is_at_spot = is_at(operator.pose, leg.station.spot())
-  is_during(plan, index, time) and match operator.activity {
+  is_during(lap, index, time) and match operator.activity {
     :wait => time < F64(visit.starts) and is_at_spot
     :work => F64(visit.starts) <= time < F64(visit.leaves) and is_at_spot
     :walk => F64(visit.leaves) <= time and is_on(operator.pose, leg.route)
@@ -124,21 +124,21 @@ spec fn is_as_charted(operator: Operator, plan: Plan, index: Int, time: F64) -> 
 }
 
 // `time` is in tenths of a second from the start of the cycle.
-pub fn operator_at(plan: Plan, time: F64) -> Operator {
-  require 0.0 <= time < F64(plan.cycle.time)
+pub fn operator_at(lap: Lap, time: F64) -> Operator {
+  require 0.0 <= time < F64(lap.cycle.time)
 
-  claim any i in 0..plan.legs.size { is_as_charted(result, plan, i, time) }
+  claim any i in 0..lap.legs.size { is_as_charted(result, lap, i, time) }
 
   index =
-    plan.cycle.visits.find_where(it => time < F64(it.ends)) else panic("the visits fill the cycle")
-  operator_during(plan, index, time)
+    lap.cycle.visits.find_where(it => time < F64(it.ends)) else panic("the visits fill the cycle")
+  operator_during(lap, index, time)
 }
 
-fn operator_during(plan: Plan, index: Size, time: F64) -> Operator {
-  proved require is_during(plan, index, time)
-  claim index < plan.legs.size and is_as_charted(result, plan, index, time)
+fn operator_during(lap: Lap, index: Size, time: F64) -> Operator {
+  proved require is_during(lap, index, time)
+  claim index < lap.legs.size and is_as_charted(result, lap, index, time)
 
-  (visit, leg) = (plan.cycle.visits[index], plan.legs[index])
+  (visit, leg) = (lap.cycle.visits[index], lap.legs[index])
   if time < F64(visit.leaves) {
     return Operator {
       pose: pose_at(leg.station.spot(), leg.station.piece.center()),
@@ -148,7 +148,7 @@ fn operator_during(plan: Plan, index: Size, time: F64) -> Operator {
   }
 
   share = (time - F64(visit.leaves)) / (F64(visit.ends) - F64(visit.leaves))
-  next = plan.legs[(index + 1) % plan.legs.size].station
+  next = lap.legs[(index + 1) % lap.legs.size].station
   Operator {
     pose: pose_along(leg.route, share * F64(leg.length)),
     activity: :walk,
@@ -157,9 +157,9 @@ fn operator_during(plan: Plan, index: Size, time: F64) -> Operator {
 }
 
 // How much of its run a station's machine has done, from 0 to 1, or none if it has stopped.
-pub fn progress_at(plan: Plan, index: Size, time: F64) -> F64? {
-  since = time - F64(plan.cycle.visits[index].leaves)
-  elapsed = if since < 0.0 { since + F64(plan.cycle.time) } else { since }
-  run = F64(plan.legs[index].station.tending.run)
+pub fn progress_at(lap: Lap, index: Size, time: F64) -> F64? {
+  since = time - F64(lap.cycle.visits[index].leaves)
+  elapsed = if since < 0.0 { since + F64(lap.cycle.time) } else { since }
+  run = F64(lap.legs[index].station.tending.run)
   if elapsed < run { elapsed / run } else { none }
 }

@@ -33,22 +33,22 @@ test "no footprint comes near a piece" (seed: u32) {
 test "the operator walks from spot to spot without a jump, and clear of every piece" (seed: u32) {
   var rng = random.new(seed)
   (gait, floor) = (any_gait(edit rng), any_cell(edit rng))
-  plan = Plan.of(floor, gait)
-  for i, visit in plan.cycle.visits {
-    var last = operator_at(plan, F64(visit.starts))
-    expect last.activity == :work and last.station == plan.legs[i].station.piece.name
+  lap = Plan.of(floor, gait).ordinary
+  for i, visit in lap.cycle.visits {
+    var last = operator_at(lap, F64(visit.starts))
+    expect last.activity == :work and last.station == lap.legs[i].station.piece.name
     if visit.ends == visit.leaves { continue }
 
     // A leg's length is rounded to the centimetre.
-    stride = F64(plan.legs[i].length) / 16.0 + 0.5
+    stride = F64(lap.legs[i].length) / 16.0 + 0.5
     for part in 0..16 {
-      now = operator_at(plan, F64(visit.leaves) + F64((visit.ends - visit.leaves) * part) / 16.0)
+      now = operator_at(lap, F64(visit.leaves) + F64((visit.ends - visit.leaves) * part) / 16.0)
       expect now.activity == :walk and is_clear(floor, now.pose)
       expect gap(last.pose, now.pose) <= stride
       last = now
     }
 
-    arrived = operator_at(plan, F64(visit.ends % plan.cycle.time))
+    arrived = operator_at(lap, F64(visit.ends % lap.cycle.time))
     expect gap(last.pose, arrived.pose) <= stride and arrived.station == last.station
   }
 }
@@ -56,15 +56,15 @@ test "the operator walks from spot to spot without a jump, and clear of every pi
 test "the operator waits only for a running machine, and works only at a stopped one" (seed: u32) {
   var rng = random.new(seed)
   (gait, floor) = (any_gait(edit rng), any_cell(edit rng))
-  plan = Plan.of(floor, gait)
-  for i, visit in plan.cycle.visits {
+  lap = Plan.of(floor, gait).ordinary
+  for i, visit in lap.cycle.visits {
     for time in [F64(visit.starts), F64(visit.leaves) - 0.5] {
-      expect operator_at(plan, time).activity == :work and progress_at(plan, i, time) is none
+      expect operator_at(lap, time).activity == :work and progress_at(lap, i, time) is none
     }
 
     if visit.arrives == visit.starts { continue }
     for time in [F64(visit.arrives), F64(visit.starts) - 0.5] {
-      expect operator_at(plan, time).activity == :wait and progress_at(plan, i, time) is not none
+      expect operator_at(lap, time).activity == :wait and progress_at(lap, i, time) is not none
     }
   }
 }

@@ -3,7 +3,7 @@
 import json { Json }
 import ./cycle { Cycle, Stop, Tenths }
 import ./geometry { Point }
-import ./jobs { LongCycle, span_of }
+import ./jobs { LongCycle, timing_of }
 import ./layout { Layout }
 import ./piece { Piece, Tending, is_spot }
 import ./promises {
@@ -26,20 +26,16 @@ pub data Station { piece: Piece, tending: Tending, number: Int, is_due: Bool = f
 // A station, and the walk from it to the next. `length` is in centimetres.
 pub data Leg { station: Station, route: List<Point>, length: Size }
 
+// One time round some stations. `legs` and `cycle.visits` are in the same order, and `distance` is
+// in centimetres.
+pub data Lap { legs: List<Leg>, cycle: Cycle, distance: Size }
+
 // A cycle with its share of each job's loss, and of each side trip. `walking` is the time that
 // `distance` takes.
 pub data Average { time: Int, distance: Size, walking: Int, steps: Int }
 
-// The first four are of the ordinary cycle, which has no jobs. `legs` and `cycle.visits` are in the
-// same order. `distance` is in centimetres.
-pub data Plan {
-  legs: List<Leg>,
-  cycle: Cycle,
-  distance: Size,
-  steps: Int,
-  long_cycles: List<LongCycle>,
-  average: Average,
-}
+// The `ordinary` lap has no jobs, and `steps` are the steps in it.
+pub data Plan { ordinary: Lap, steps: Int, long_cycles: List<LongCycle>, average: Average }
 
 pub type Problem =
   | no_stations
@@ -102,27 +98,21 @@ pub fn Plan.of(layout: Layout, gait: Gait) -> Plan fails Problem {
   if jobs.come_too_often(stations) { fail Problem.too_often }
   ordinary = Lap.of(space, regular, gait, [])
   long_cycles = long_cycles_of(space, stations, gait, ordinary)
-  Lap { legs, cycle, distance } = take ordinary
-  walked = jobs.average_loop(distance, long_cycles)
+  walked = jobs.average_loop(ordinary.distance, long_cycles)
   average = Average {
-    time: jobs.average_time(cycle, long_cycles),
+    time: jobs.average_time(ordinary.cycle, long_cycles),
     distance: walked,
     walking: gait.time_for(walked),
     steps: gait.steps_in(walked),
   }
 
-  Plan { legs, cycle, distance, steps: gait.steps_in(distance), long_cycles, average }
+  steps = gait.steps_in(ordinary.distance)
+  Plan { ordinary, steps, long_cycles, average }
 }
-
-// One time round some stations.
-data Lap { legs: List<Leg>, cycle: Cycle, distance: Size }
 
 fn Lap.of(space: Space, stations: [Station], gait: Gait, known: [Leg]) -> Lap fails Problem {
   proved require not stations.is_empty() and can_be_reused(space, known)
-  claim if succeeds {
-    keeps_the_rules(result.legs, result.cycle, result.distance, space, stations, gait)
-  }
-
+  claim if succeeds { keeps_the_rules(result, space, stations, gait) }
   claim if succeeds { can_be_reused(space, result.legs) }
   claim if fails Problem(problem) { is_blocked(problem, space, stations) }
 
@@ -148,10 +138,9 @@ fn long_cycles_of(space: Space, stations: [Station], gait: Gait, ordinary: Lap) 
   var found = List<LongCycle>()
   for station in stations {
     job = station.tending.job else continue
-    Lap { legs, cycle, distance } =
-      Lap.of(space, visited_for(stations, station), gait, ordinary.legs)
-    loss = jobs.loss_at(station, job, span_of(ordinary.cycle), span_of(cycle))
-    found.push(LongCycle { station, job, legs, cycle, distance, loss })
+    lap = Lap.of(space, visited_for(stations, station), gait, ordinary.legs)
+    loss = jobs.loss_at(station, job, timing_of(ordinary.cycle), timing_of(lap.cycle))
+    found.push(LongCycle { station, job, lap, loss })
   }
 
   found
@@ -199,7 +188,7 @@ pub fn Plan.has_jobs(self) -> Bool { not @long_cycles.is_empty() }
 pub fn Plan.has_side_trips(self) -> Bool { @long_cycles.any(it => it.job.is_job_only) }
 
 // They're in the order of work.
-pub fn Plan.machines_that_need(self, time: Int) -> List<Piece> {
+pub fn Lap.machines_that_need(self, time: Int) -> List<Piece> {
   claim result == machines_needing(self, time)
 
   @legs
@@ -208,7 +197,7 @@ pub fn Plan.machines_that_need(self, time: Int) -> List<Piece> {
 }
 
 // Every machine that needs the whole cycle. There are none if the operator alone sets the pace.
-pub fn Plan.pace_setters(self) -> List<Piece> {
+pub fn Lap.pace_setters(self) -> List<Piece> {
   claim every leg in @legs {
     if needs(leg.station) == @cycle.time { result.has(leg.station.piece) }
   }

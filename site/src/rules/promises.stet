@@ -5,39 +5,32 @@ import ./geometry { Rect, crosses }
 import ./jobs { LongCycle }
 import ./layout { Layout }
 import ./piece { Piece }
-import ./plan { Gait, Leg, Plan, Problem, Station, stations_of }
+import ./plan { Gait, Lap, Leg, Plan, Problem, Station, stations_of }
 import ./route { Space, is_cut_off, is_free, is_route, length_of }
 
 // All that's promised of a layout's plan.
 pub spec fn is_plan_for(plan: Plan, layout: Layout, gait: Gait) -> Bool {
   stations = stations_of(layout)
   regular = ordinary_stations(stations)
-  keeps_the_rules(plan.legs, plan.cycle, plan.distance, layout.space(), regular, gait)
-    and is_nearest(plan.steps, plan.distance, gait.step_length)
+  keeps_the_rules(plan.ordinary, layout.space(), regular, gait)
+    and is_nearest(plan.steps, plan.ordinary.distance, gait.step_length)
     and not come_too_often(stations)
     and plan.long_cycles.map(it => it.station) == stations.filter(it => it.tending.job is not none)
     and (every long in plan.long_cycles {
-      is_long_cycle_for(long, plan.cycle, layout.space(), stations, gait)
+      is_long_cycle_for(long, plan.ordinary.cycle, layout.space(), stations, gait)
     })
     and is_averaged(plan, gait)
-    and plan.average.time >= plan.cycle.time
+    and plan.average.time >= plan.ordinary.cycle.time
 }
 
 // The rules of any one cycle, ordinary or long, which visits these stations.
-pub spec fn keeps_the_rules(
-  legs: [Leg],
-  cycle: Cycle,
-  distance: Int,
-  space: Space,
-  stations: [Station],
-  gait: Gait,
-) -> Bool {
-  is_loop(space, legs, stations)
-    and counts_its_loop(legs, cycle, distance, gait)
-    and outlasts_every_machine(cycle, stations)
-    and adds_up(cycle, stations)
-    and names_the_pace(cycle, stations)
-    and is_charted(cycle, stations)
+pub spec fn keeps_the_rules(lap: Lap, space: Space, stations: [Station], gait: Gait) -> Bool {
+  is_loop(space, lap.legs, stations)
+    and counts_its_loop(lap, gait)
+    and outlasts_every_machine(lap.cycle, stations)
+    and adds_up(lap.cycle, stations)
+    and names_the_pace(lap.cycle, stations)
+    and is_charted(lap.cycle, stations)
 }
 
 spec fn is_passed_by(station: Station) -> Bool {
@@ -65,26 +58,25 @@ pub spec fn is_long_cycle_for(
   visited = long_stations(stations, long.station)
   long.station.tending.job == long.job
     and visited.has(Station { ..long.station, is_due: true })
-    and keeps_the_rules(long.legs, long.cycle, long.distance, space, visited, gait)
-    and long.loss == max(0, long.cycle.time - ordinary.time - caught_up(long, ordinary))
+    and keeps_the_rules(long.lap, space, visited, gait)
+    and long.loss == max(0, long.lap.cycle.time - ordinary.time - caught_up(long, ordinary))
 }
 
 spec fn caught_up(long: LongCycle, ordinary: Cycle) -> Int {
   own = long.station.tending
   spare = if is_passed_by(long.station) { 0 } else { ordinary.time - (own.hand + own.run) }
-  min(ordinary.waiting, min(long.cycle.waiting, (long.job.once_in - 1) * spare))
+  min(ordinary.waiting, min(long.lap.cycle.waiting, (long.job.once_in - 1) * spare))
 }
 
 // Each loss, and each side trip's extra length, is divided by its N. Only the totals are rounded.
 spec fn is_averaged(plan: Plan, gait: Gait) -> Bool {
+  Lap { cycle, distance, .. } = plan.ordinary
   losses = plan.long_cycles.map(it => Fraction { top: it.loss, bottom: it.job.once_in })
-  extras = plan.long_cycles.map(it => Fraction {
-    top: it.distance - plan.distance,
-    bottom: it.job.once_in,
-  })
+  extras =
+    plan.long_cycles.map(it => Fraction { top: it.lap.distance - distance, bottom: it.job.once_in })
 
-  is_nearest(plan.average.time - plan.cycle.time, top_of(losses), bottom_of(losses))
-    and is_nearest(plan.average.distance - plan.distance, top_of(extras), bottom_of(extras))
+  is_nearest(plan.average.time - cycle.time, top_of(losses), bottom_of(losses))
+    and is_nearest(plan.average.distance - distance, top_of(extras), bottom_of(extras))
     and is_nearest(plan.average.walking, plan.average.distance * 10, gait.speed)
     and is_nearest(plan.average.steps, plan.average.distance, gait.step_length)
 }
@@ -157,7 +149,8 @@ pub spec fn can_be_reused(space: Space, legs: [Leg]) -> Bool {
 }
 
 // The distance and the walking are those of the loop that's drawn.
-spec fn counts_its_loop(legs: [Leg], cycle: Cycle, distance: Int, gait: Gait) -> Bool {
+spec fn counts_its_loop(lap: Lap, gait: Gait) -> Bool {
+  Lap { legs, cycle, distance } = lap
   are_measured(legs)
     and distance == legs.sum(leg => leg.length)
     and is_nearest(cycle.walking, distance * 10, gait.speed)
@@ -190,8 +183,8 @@ pub spec fn needs(station: Station) -> Int { hand_at(station) + run_at(station) 
 pub spec fn is_operator_busy(cycle: Cycle) -> Bool { cycle.work + cycle.walking == cycle.time }
 
 // The machines that need just this long, in the order of work.
-pub spec fn machines_needing(plan: Plan, time: Int) -> [Piece] {
-  plan.legs.filter(leg => needs(leg.station) == time).map(leg => leg.station.piece)
+pub spec fn machines_needing(lap: Lap, time: Int) -> [Piece] {
+  lap.legs.filter(leg => needs(leg.station) == time).map(leg => leg.station.piece)
 }
 
 // The cycle is never shorter than any machine's hand time plus its running time.
@@ -239,8 +232,9 @@ pub proof fn no_jobs_change_nothing(plan: Plan, layout: Layout, gait: Gait) {
   require every it in stations_of(layout) { it.tending.job is none }
   claim plan.long_cycles.is_empty()
     and ordinary_stations(stations_of(layout)) == stations_of(layout)
-  claim plan.average.time == plan.cycle.time and plan.average.distance == plan.distance
-  claim plan.average.walking == plan.cycle.walking and plan.average.steps == plan.steps
+  claim plan.average.time == plan.ordinary.cycle.time
+    and plan.average.distance == plan.ordinary.distance
+  claim plan.average.walking == plan.ordinary.cycle.walking and plan.average.steps == plan.steps
 }
 
 // A loss never promises too much: N ordinary cycles and the loss are time enough for all that the
@@ -250,10 +244,11 @@ pub proof fn a_loss_leaves_time_enough(plan: Plan, layout: Layout, gait: Gait, i
 
   spec long = plan.long_cycles[index]
   spec own = long.station.tending
+  spec usual = plan.ordinary.cycle
   spec laps = long.job.once_in
-  spec allowed = laps * plan.cycle.time + long.loss
+  spec allowed = laps * usual.time + long.loss
   claim allowed
-    >= (laps - 1) * (plan.cycle.work + plan.cycle.walking) + long.cycle.work + long.cycle.walking
+    >= (laps - 1) * (usual.work + usual.walking) + long.lap.cycle.work + long.lap.cycle.walking
   claim long.job.is_job_only
     or allowed >= laps * (own.hand + own.run) + long.job.hand + long.job.run
 }
@@ -262,7 +257,7 @@ pub proof fn a_loss_leaves_time_enough(plan: Plan, layout: Layout, gait: Gait, i
 // within 30 cm of a piece, or of the floor's edge.
 pub proof fn routes_keep_clear(plan: Plan, layout: Layout, gait: Gait, leg: Leg, index: Size) {
   require is_plan_for(plan, layout, gait) and index < layout.pieces.size
-  require plan.legs.has(leg) or any long in plan.long_cycles { long.legs.has(leg) }
+  require plan.ordinary.legs.has(leg) or any long in plan.long_cycles { long.lap.legs.has(leg) }
 
   spec points = leg.route
   spec it = layout.pieces[index]

@@ -24,12 +24,13 @@ test "the sheet bears out each dot, once the piece has been moved there" (seed: 
     moved.put(dot.placed)
     after = Plan.of(moved, gait)
     finding = Comparison { before, after }.output_finding()
-    expect after.distance < before.distance
-    expect dots[0].time <= after.cycle.time
+    expect after.ordinary.distance < before.ordinary.distance
+    expect dots[0].time <= after.ordinary.cycle.time
     if dot.raises_output(before) {
-      expect finding.starts_with("Output rises") and before.cycle.pace == :operator
+      expect finding.starts_with("Output rises") and before.ordinary.cycle.pace == :operator
     } else {
-      expect finding == "No more output, only more waiting" and before.cycle.pace != :operator
+      expect finding == "No more output, only more waiting"
+        and before.ordinary.cycle.pace != :operator
     }
   }
 }

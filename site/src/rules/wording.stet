@@ -2,7 +2,7 @@
 import ./jobs
 import ./layout { Refusal, max_pieces }
 import ./piece { Piece }
-import ./plan { Plan, Problem }
+import ./plan { Lap, Plan, Problem }
 import ./promises { is_operator_busy, machines_needing }
 import ./study { Takt }
 
@@ -28,23 +28,23 @@ pub fn signed(change: Int, size: Str) -> Text {
 }
 
 // The sentence names everyone whose own work fills the cycle, and nobody else.
-pub spec fn names_who_sets_the_pace(sentence: Str, plan: Plan, adverb: Str) -> Bool {
-  machines = machines_needing(plan, plan.cycle.time).map(it => "{it.name}")
-  match if is_operator_busy(plan.cycle) { ["The operator"] + machines } else { machines } {
+pub spec fn names_who_sets_the_pace(sentence: Str, lap: Lap, adverb: Str) -> Bool {
+  machines = machines_needing(lap, lap.cycle.time).map(it => "{it.name}")
+  match if is_operator_busy(lap.cycle) { ["The operator"] + machines } else { machines } {
     [] => false
     [one] => sentence == "{one} {adverb}sets the pace"
-    [one, other] if is_operator_busy(plan.cycle) =>
+    [one, other] if is_operator_busy(lap.cycle) =>
       sentence == "{one} and {other} {adverb}both set the pace"
     all => sentence
       == "{all[..all.size - 1].join(", ")} and {all[all.size - 1]} {adverb}set the pace"
   }
 }
 
-pub fn pace_headline(plan: Plan, adverb: Str = "") -> Text {
-  claim names_who_sets_the_pace(result, plan, adverb)
+pub fn pace_headline(lap: Lap, adverb: Str = "") -> Text {
+  claim names_who_sets_the_pace(result, lap, adverb)
 
-  machines = names_of(plan.pace_setters())
-  if not plan.cycle.has_no_wait() { return set_the_pace(machines, adverb) }
+  machines = names_of(lap.pace_setters())
+  if not lap.cycle.has_no_wait() { return set_the_pace(machines, adverb) }
   if machines is [one] { return "The operator and {one} {adverb}both set the pace" }
   set_the_pace(["The operator"] + machines, adverb)
 }
@@ -64,7 +64,7 @@ fn listed(names: [Text]) -> Text {
 }
 
 pub fn pace_advice(plan: Plan) -> Text {
-  cycle = plan.cycle
+  cycle = plan.ordinary.cycle
 
   // Less walking that can't shorten the ordinary cycle may still cut what the jobs lose.
   cut = plan.average.time - jobs.least_average(plan)
@@ -72,7 +72,7 @@ pub fn pace_advice(plan: Plan) -> Text {
     return "Less walking could still cut up to {seconds(cut)} from the average cycle."
   }
 
-  slowest = names_of(plan.machines_that_need(cycle.machine_limit))
+  slowest = names_of(plan.ordinary.machines_that_need(cycle.machine_limit))
 
   // Speeding up one machine gains nothing while another is just as slow.
   (place, subject, ties): (Text, Text, Text) = if slowest.size > 1 {

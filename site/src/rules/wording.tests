@@ -14,7 +14,7 @@ test metres {
 test "the advice names every machine that ties, in a dead heat too" {
   // Each needs the 27 s that the operator does.
   floor = with_times(with_times(with_times(triangle(), 1, 50, 220), 2, 40, 230), 3, 60, 210)
-  expect pace_headline(Plan.of(floor, Gait {}))
+  expect pace_headline(Plan.of(floor, Gait {}).ordinary)
     == "The operator, Grinder, Washer and Gauge set the pace"
   expect pace_advice(Plan.of(floor, Gait {}))
     == "Grinder stops just as the operator returns. Any less walking would turn into waiting. The same goes for Washer and Gauge."

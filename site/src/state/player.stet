@@ -9,7 +9,7 @@ var clock: F64? = none
 
 // A move can shorten the cycle to less than the clock reads, which then starts over.
 pub live time: F64? = if @clock is some(now) and workspace.outcome is :planned(found) {
-  if now < F64(found.cycle.time) { now } else { 0.0 }
+  if now < F64(found.ordinary.cycle.time) { now } else { 0.0 }
 } else {
   none
 }

@@ -71,7 +71,7 @@ pub live can_redo = @history.can_redo()
 // Both layouts are charted to one scale, so that a shorter cycle looks shorter.
 pub live time_span = scales.time_span(max(cycle_time(@before), cycle_time(@after)), @study.takt)
 
-fn cycle_time(of: Outcome) -> Int { of.plan()?.cycle.time else 0 }
+fn cycle_time(of: Outcome) -> Int { of.plan()?.ordinary.cycle.time else 0 }
 
 // Until there's a proposal, today's cell may still be being entered.
 fn first_screen(of: Study) -> Screen {

@@ -1,6 +1,6 @@
 // The standard work combination chart, which has a row for each station and time running across.
 import ../rules/cycle { Visit }
-import ../rules/plan { Plan }
+import ../rules/plan { Lap }
 import ../rules/scales
 import ../rules/wording { seconds, tenths }
 
@@ -8,23 +8,23 @@ import ../rules/wording { seconds, tenths }
 const row_size = 22
 
 // `span` is the time that fills the width.
-pub view CombinationChart(plan: Plan, span: Int, takt: Int?, now: F64? = none) {
-  count = plan.legs.size
-  is_takt_first = takt is some(due) and due < plan.cycle.time
+pub view CombinationChart(lap: Lap, span: Int, takt: Int?, now: F64? = none) {
+  count = lap.legs.size
+  is_takt_first = takt is some(due) and due < lap.cycle.time
 
   <div class="combination" style.--row="{row_size}px">
     <ol>
-      for i, leg in plan.legs key i { <li>"{leg.station.number} {leg.station.piece.name}"</li> }
+      for i, leg in lap.legs key i { <li>"{leg.station.number} {leg.station.piece.name}"</li> }
     </ol>
-    <svg height={count * row_size} role="img" aria-label={summary(plan)}>
+    <svg height={count * row_size} role="img" aria-label={summary(lap)}>
       <Axis span={span}/>
       <g class="rows">
-        for i, visit in plan.cycle.visits key i {
+        for i, visit in lap.cycle.visits key i {
           <g transform="translate(0 {i * row_size + row_size / 2})">
             <Running
               from={visit.leaves}
-              run={plan.legs[i].station.tending.run}
-              cycle_time={plan.cycle.time}
+              run={lap.legs[i].station.tending.run}
+              cycle_time={lap.cycle.time}
               span={span}
             />
             <OperatorLines
@@ -47,7 +47,7 @@ pub view CombinationChart(plan: Plan, span: Int, takt: Int?, now: F64? = none) {
       <Marker
         class="cycle-line"
         label="Cycle"
-        time={plan.cycle.time}
+        time={lap.cycle.time}
         span={span}
         is_raised={is_takt_first}
       />
@@ -81,11 +81,11 @@ fn across(time: Int, span: Int) -> Text {
   "{(F64(time) * 100.0 / F64(span)).to_fixed(2).without_trailing_zeros()}%"
 }
 
-fn summary(plan: Plan) -> Text {
+fn summary(lap: Lap) -> Text {
   List
-    .filled_by(plan.legs.size, i => {
-      Visit { arrives, starts, leaves, ends } = plan.cycle.visits[i]
-      name = plan.legs[i].station.piece.name
+    .filled_by(lap.legs.size, i => {
+      Visit { arrives, starts, leaves, ends } = lap.cycle.visits[i]
+      name = lap.legs[i].station.piece.name
       "{name}: wait {seconds(starts - arrives)}, work {seconds(leaves - starts)}, walk {seconds(ends - leaves)}."
     })
     .join(" ")

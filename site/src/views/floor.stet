@@ -41,11 +41,11 @@ pub view Floor() {
     if workspace.outcome is :planned(found) {
       <BetterPlaces plan={found}/>
       <WalkingLoop plan={found}/>
-      <PaceTags plan={found}/>
+      <PaceTags lap={found.ordinary}/>
     }
     <Spots/>
     if workspace.outcome is :planned(found) and player.time is some(time) {
-      <Scene plan={found} time={time}/>
+      <Scene lap={found.ordinary} time={time}/>
     }
     if dragging.refused is some(area) { <Refused area={area}/> }
   </svg>

@@ -6,7 +6,7 @@ import ../rules/layout { Layout }
 import ../rules/marks
 import ../rules/motion
 import ../rules/piece { Kind, Piece }
-import ../rules/plan { Plan, Station, stations_of }
+import ../rules/plan { Lap, Plan, Station, stations_of }
 
 // Any more would be a smear, and slow to draw.
 const max_footprints = 300
@@ -74,8 +74,8 @@ pub view OldPlaces(before: Layout, now: Layout) {
   }
 }
 
-pub view PaceTags(plan: Plan) {
-  for machine in plan.pace_setters() {
+pub view PaceTags(lap: Lap) {
+  for machine in lap.pace_setters() {
     <g
       class="pace-tag"
       transform="translate({machine.center().x} {machine.y + 6})"
@@ -124,7 +124,7 @@ pub view WalkingLoop(plan: Plan) {
     }
   </g>
   <g class="walking-loop" aria-hidden="true">
-    for i, leg in plan.legs key i { <polyline points={points_text(leg.route)}/> }
+    for i, leg in plan.ordinary.legs key i { <polyline points={points_text(leg.route)}/> }
     if plan.steps <= max_footprints {
       for i, pose in motion.footprints(plan) key i {
         side = if i % 2 == 0 { 1 } else { -1 }

@@ -13,7 +13,7 @@ pub view JobList(long_cycles: [LongCycle]) {
     job: it.job.name,
     station: "{it.station.number} {it.station.piece.name}",
     once_in: whole(it.job.once_in),
-    long_cycle: seconds(it.cycle.time),
+    long_cycle: seconds(it.lap.cycle.time),
     loss: seconds(it.loss),
   })
 

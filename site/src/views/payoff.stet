@@ -13,7 +13,9 @@ const samples = 32
 data Graph { plan: Plan, span: Int, least: Int }
 
 // The least walking that leaves no time to wait.
-fn Graph.knee(self) -> Int { max(0, @plan.cycle.machine_limit - @plan.cycle.work) }
+fn Graph.knee(self) -> Int {
+  max(0, @plan.ordinary.cycle.machine_limit - @plan.ordinary.cycle.work)
+}
 
 fn Graph.x(self, walking: Int) -> F64 { F64(walking) * width / F64(@span) }
 
@@ -28,9 +30,9 @@ fn Graph.curve(self, from: Int, to: Int) -> Text {
 }
 
 pub view Payoff(plan: Plan, baseline: Plan?) {
-  cycle = plan.cycle
-  farthest =
-    max(max(cycle.walking, baseline?.cycle.walking else 0), cycle.machine_limit - cycle.work)
+  cycle = plan.ordinary.cycle
+  old_walking = baseline?.ordinary.cycle.walking
+  farthest = max(max(cycle.walking, old_walking else 0), cycle.machine_limit - cycle.work)
   graph = Graph { plan, span: (farthest / 100 + 2) * 100, least: least_average(plan) }
   knee = graph.x(graph.knee())
   most = tenths(hourly_output(graph.least))
@@ -55,10 +57,10 @@ pub view Payoff(plan: Plan, baseline: Plan?) {
       <text class="ceiling" y="-12">"No layout beats {most} parts an hour"</text>
       <Axis graph={graph}/>
       // If the times have been changed, Before may not be on this curve.
-      if baseline is some(was)
-          and was.cycle.walking != cycle.walking
-          and was.average.time == average_with(plan, was.cycle.walking) {
-        <Dot class="was" graph={graph} walking={was.cycle.walking} label="Before" drop={36}/>
+      if old_walking is some(walking)
+          and walking != cycle.walking
+          and baseline?.average.time == average_with(plan, walking) {
+        <Dot class="was" graph={graph} walking={walking} label="Before" drop={36}/>
       }
       <Dot class="now" graph={graph} walking={cycle.walking} label="Now" drop={18}/>
     </svg>

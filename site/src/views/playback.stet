@@ -1,7 +1,7 @@
 // The operator and the machines in motion, and the controls for them.
 import icons { Icon }
 import ../rules/motion { Activity, Operator }
-import ../rules/plan { Plan }
+import ../rules/plan { Lap }
 import ../rules/wording { seconds }
 import ../state/player
 
@@ -11,13 +11,13 @@ table caption(activity: Activity) -> Str {
   :walk => "Walking to"
 }
 
-// These stay when there's no plan, or the floor would jump in the middle of a drag.
-pub view PlayerControls(plan: Plan?) {
-  last = (plan?.cycle.time else 1) - 1
+// These stay when there's no loop, or the floor would jump in the middle of a drag.
+pub view PlayerControls(lap: Lap?) {
+  last = (lap?.cycle.time else 1) - 1
   now = (player.time else 0.0).floor().to_int_clamped(0, last)
 
   <div class="player">
-    <button disabled={plan is none} on.click={player.toggle()}>
+    <button disabled={lap is none} on.click={player.toggle()}>
       if player.is_playing {
         <Icon name={icons.pause}/>"Pause"
       } else {
@@ -33,12 +33,12 @@ pub view PlayerControls(plan: Plan?) {
       aria-valuetext={seconds(now)}
       min="0"
       max={last}
-      disabled={plan is none}
+      disabled={lap is none}
       value={now}
       on.input={player.pause_at(value)}
     />
     <p class="caption">
-      if player.time is some(time) and plan is some(found) {
+      if player.time is some(time) and lap is some(found) {
         operator = motion.operator_at(found, time)
         "{seconds(now)} · {caption(operator.activity)} {operator.station}"
       } else {
@@ -49,10 +49,10 @@ pub view PlayerControls(plan: Plan?) {
 }
 
 // This is drawn over the floor.
-pub view Scene(plan: Plan, time: F64) {
+pub view Scene(lap: Lap, time: F64) {
   <g class="scene" aria-hidden="true">
-    for i, leg in plan.legs key i {
-      done = motion.progress_at(plan, i, time) else continue
+    for i, leg in lap.legs key i {
+      done = motion.progress_at(lap, i, time) else continue
       machine = leg.station.piece
       length = F64(machine.width) * 0.8
       <g
@@ -63,7 +63,7 @@ pub view Scene(plan: Plan, time: F64) {
         <rect class="done" width={length * done} height="7" rx="3"/>
       </g>
     }
-    <Person operator={motion.operator_at(plan, time)}/>
+    <Person operator={motion.operator_at(lap, time)}/>
   </g>
 }
 

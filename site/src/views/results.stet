@@ -1,6 +1,7 @@
 // What the layout on the floor comes to, beside what it was before.
 import icons { Icon }
 import ../rules/comparison { Measure }
+import ../rules/cycle { Cycle }
 import ../rules/plan { Plan, hourly_output }
 import ../rules/wording { seconds, tenths }
 import ../state/workspace
@@ -34,26 +35,28 @@ pub view Results() {
 }
 
 view Verdict(plan: Plan) {
-  is_operator = plan.cycle.pace == :operator
+  is_operator = plan.ordinary.cycle.pace == :operator
 
   <section class="verdict" class.work={is_operator} class.wait={not is_operator}>
     <h2 aria-live="polite">
       <Icon name={if is_operator { icons.footprints } else { icons.hourglass }}/>
-      {wording.pace_headline(plan)}
+      {wording.pace_headline(plan.ordinary)}
     </h2>
     <p>{wording.pace_advice(plan)}</p>
   </section>
 }
 
 view Figures(plan: Plan, baseline: Plan?) {
+  cycle = plan.ordinary.cycle
+  old_cycle: read Cycle? = baseline?.ordinary.cycle
   time = plan.average.time
   old_time = baseline?.average.time
   has_jobs = plan.has_jobs() or (baseline?.has_jobs() else false)
-  scale = max(plan.cycle.time, baseline?.cycle.time else 0)
+  scale = max(cycle.time, old_cycle?.time else 0)
 
   <section class="panel stack">
     <dl class="figures" class.paired={has_jobs}>
-      <Figure label="Cycle" now={plan.cycle.time} was={baseline?.cycle.time} format={seconds}/>
+      <Figure label="Cycle" now={cycle.time} was={old_cycle?.time} format={seconds}/>
       if has_jobs {
         <Figure label="Average cycle" now={time} was={old_time} format={seconds}/>
       }
@@ -71,10 +74,10 @@ view Figures(plan: Plan, baseline: Plan?) {
         format={wording.whole}
       />
     </dl>
-    if baseline is some(before) {
-      <TimeBar label="Before" cycle={before.cycle} scale={scale}/>
+    if old_cycle is some(before) {
+      <TimeBar label="Before" cycle={before} scale={scale}/>
     }
-    <TimeBar label={workspace.version.label} cycle={plan.cycle} scale={scale}/>
+    <TimeBar label={workspace.version.label} cycle={cycle} scale={scale}/>
     <TaktVerdict plan={plan}/>
   </section>
 }

@@ -56,11 +56,15 @@ view Half(version: Version, outcome: Outcome) {
     match outcome {
       :planned(found) => {
         <TimeBar
-          label={wording.pace_headline(found)}
-          cycle={found.cycle}
+          label={wording.pace_headline(found.ordinary)}
+          cycle={found.ordinary.cycle}
           scale={workspace.time_span}
         />
-        <CombinationChart plan={found} span={workspace.time_span} takt={workspace.study.takt}/>
+        <CombinationChart
+          lap={found.ordinary}
+          span={workspace.time_span}
+          takt={workspace.study.takt}
+        />
         <TaktVerdict plan={found}/>
         if found.has_jobs() { <JobList long_cycles={found.long_cycles}/> }
       }
@@ -88,7 +92,7 @@ view Drawing(version: Version, outcome: Outcome) {
     for it in layout.pieces { <PieceShape shown={it} zoom={zoom}/> }
     if outcome is :planned(found) {
       <WalkingLoop plan={found}/>
-      <PaceTags plan={found}/>
+      <PaceTags lap={found.ordinary}/>
     }
     <Leaders layout={layout} places={places}/>
     for i, station in stations_of(layout) key i {

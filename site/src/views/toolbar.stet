@@ -27,7 +27,7 @@ pub view Toolbar() {
         <Icon name={icons.history}/>
       </button>
     }
-    <PlayerControls plan={workspace.outcome.plan()}/>
+    <PlayerControls lap={workspace.outcome.plan()?.ordinary}/>
   </div>
 }
 
