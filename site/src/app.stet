@@ -6,7 +6,11 @@ import widgets/toasts
 import widgets/tooltips
 import ./rules/plan { stations_of }
 import ./state/commands
+import ./state/history
+import ./state/outcomes
 import ./state/player
+import ./state/screens
+import ./state/selection
 import ./state/workspace
 import ./views/advice { Advice }
 import ./views/combination { CombinationChart, CombinationKey, MissingChart }
@@ -49,7 +53,7 @@ view TopBar() {
     <tabs.Tabs
       id="screens"
       aria-label="Screens"
-      items={workspace.Screen.all}
+      items={screens.Screen.all}
       selected={workspace.screen}
       on.select={workspace.show(value)}
     >
@@ -61,7 +65,7 @@ view TopBar() {
         class="ghost icon"
         aria-label="Undo"
         data-tip="Undo"
-        disabled={not workspace.can_undo}
+        disabled={not history.can_undo}
         on.click={workspace.undo()}
       >
         <Icon name={icons.undo_2}/>
@@ -70,7 +74,7 @@ view TopBar() {
         class="ghost icon"
         aria-label="Redo"
         data-tip="Redo"
-        disabled={not workspace.can_redo}
+        disabled={not history.can_redo}
         on.click={workspace.redo()}
       >
         <Icon name={icons.redo_2}/>
@@ -90,7 +94,7 @@ view Editor() {
     <Results/>
     <div class="inputs" tabindex="-1">
       <Stations/>
-      if workspace.selected is some(selected) {
+      if selection.piece is some(selected) {
         <Inspector key={selected.id} shown={selected}/>
         <JobFields key={selected.id} shown={selected}/>
       }
@@ -103,10 +107,10 @@ view Editor() {
 view Chart() {
   <section class="panel chart">
     <header class="row"><h2>"One cycle, station by station"</h2><CombinationKey/></header>
-    if workspace.outcome is :planned(found) {
+    if outcomes.current is :planned(found) {
       <CombinationChart
         lap={found.ordinary}
-        span={workspace.time_span}
+        span={outcomes.time_span}
         takt={workspace.study.takt}
         now={player.time}
       />

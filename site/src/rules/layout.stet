@@ -160,6 +160,16 @@ pub fn Layout.moved(self, moving: Piece, corner: Point) -> Piece {
   Piece { ..moving, x, y }
 }
 
+// Gives a piece a quarter turn. One by a wall may have to slide back from it, and this returns how
+// far it has slid.
+pub fn Layout.turn(edit self, turning: Piece) -> Int fails Refusal {
+  turned = @moved(turning.turned(), Point { x: turning.x, y: turning.y })
+  @put(turned)
+
+  // A turn lengthens it in just one direction.
+  (turning.x - turned.x) + (turning.y - turned.y)
+}
+
 // Gives each piece that's paired with one in `other` the id that it has there, so that the two
 // layouts can be compared.
 pub fn Layout.matched_to(self, other: Layout) -> Layout {

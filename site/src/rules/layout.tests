@@ -36,6 +36,17 @@ test "a piece that's put before itself stays where it is" {
   expect layout == three_racks()
 }
 
+test "a turn slides a piece back from the wall, and one that's refused changes nothing" {
+  var layout = three_racks()
+  expect layout.turn(rack(1, 100)) == 0
+  layout.put(Piece { ..rack(3, 300), y: 230 })
+  expect layout.turn(layout.pieces[2]) == 30 and layout.pieces[2].y == 200
+  layout.put(Piece { ..rack(1, 200), y: 60 })
+  unturned = copy layout
+  expect layout.turn(rack(2, 200)) fails Refusal.overlaps("Rack 2", "Rack 1")
+  expect layout == unturned
+}
+
 test "a full floor takes no more pieces" {
   var layout = Layout(3000, 300)
   for id in 0..40 { layout.put(Piece { ..rack(id, id * 50), width: 50 }) }

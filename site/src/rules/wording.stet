@@ -1,4 +1,4 @@
-// How figures and findings are put into words.
+// How figures, findings and refusals are put into words.
 import ./jobs
 import ./layout { Refusal, max_pieces }
 import ./piece { Piece }
@@ -120,4 +120,21 @@ pub fn refusal_text(refusal: Refusal) -> Text {
     :too_many => "A floor can have up to {max_pieces} things on it."
     :no_room => "There's no room for that. Move something, or make the floor larger."
   }
+}
+
+pub fn slide_text(name: Str, centimetres: Int) -> Text {
+  "{name} slid {whole(centimetres)} cm to stay on the floor."
+}
+
+// These four are the answers to "Copy to After".
+pub fn copied_text(name: Str) -> Text { "Copied {name} to After." }
+
+pub const nothing_to_copy = "After already has that."
+
+pub fn misfit_text(refusal: Refusal) -> Text {
+  "That doesn't fit in After. {refusal_text(refusal)}"
+}
+
+pub fn namesake_text(name: Str) -> Text {
+  "It isn't clear which {name} is which. Give them different names, in Before and in After."
 }

@@ -2,6 +2,8 @@
 import widgets/shortcuts { Command }
 import ../rules/piece { grid }
 import ./dragging
+import ./edits
+import ./selection
 import ./workspace
 
 pub type Action = undo | redo | let_go | nudge(dx: Int, dy: Int) | turn | remove
@@ -22,14 +24,13 @@ pub const on_the_floor: List<Command<Action>> = [
 ]
 
 pub fn run(chosen: Action) {
-  match (chosen, workspace.selected?.id) {
+  match (chosen, selection.piece?.id) {
     (:undo, _) => if dragging.is_active { dragging.cancel() } else { workspace.undo() }
     (:redo, _) => workspace.redo()
-    (:let_go, _) => if dragging.is_active { dragging.cancel() } else { workspace.select(none) }
+    (:let_go, _) => if dragging.is_active { dragging.cancel() } else { selection.select(none) }
     (_, none) => {}
-    (:nudge(dx, dy), some(id)) =>
-      workspace.change_piece(id, it => dragging.shifted(it, :body, dx, dy))
-    (:turn, some(id)) => workspace.turn(id)
-    (:remove, some(id)) => workspace.change_layout(it => it.remove(id))
+    (:nudge(dx, dy), some(id)) => edits.change_piece(id, it => dragging.shifted(it, :body, dx, dy))
+    (:turn, some(id)) => edits.turn(id)
+    (:remove, some(id)) => edits.change_layout(it => it.remove(id))
   }
 }

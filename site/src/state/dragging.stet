@@ -2,6 +2,7 @@
 import page
 import ../rules/geometry { Point, Rect }
 import ../rules/piece { Piece, snap }
+import ./selection
 import ./workspace
 
 pub type Grip = body | spot
@@ -74,7 +75,7 @@ action select(id: Int) {
 
   Window.focus("floor")
   await next_draw()
-  workspace.select(id)
+  selection.select(id)
 }
 
 // A piece that's dragged onto another waits at the last place where it fitted.

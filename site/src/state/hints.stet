@@ -1,6 +1,8 @@
 // Surveys the floor for the selected piece, a little each frame so that dragging stays smooth.
 import ../rules/piece { Piece }
 import ../rules/survey { Trial }
+import ./outcomes
+import ./selection
 import ./workspace
 
 // The work of a trial goes roughly by the cube of the number of pieces.
@@ -9,13 +11,13 @@ const work_per_frame = 30_000
 var trials = List<Trial>()
 pub var is_searching = false
 
-pub live better: List<Trial> = if workspace.outcome is :planned(found) {
+pub live better: List<Trial> = if outcomes.current is :planned(found) {
   survey.better_than(found, @trials)
 } else {
   []
 }
 
-live selected_id = workspace.selected?.id
+live selected_id = selection.piece?.id
 
 // All that the survey depends on. That leaves out where the selected piece is now, so one survey
 // serves for a whole drag.
@@ -34,7 +36,7 @@ task search {
   restart on @selected_id, @question
 
   @trials = []
-  moving = workspace.selected else return
+  moving = selection.piece else return
   (floor, gait) = (workspace.layout, workspace.study.gait)
   @is_searching = true
   for batch in survey.places(floor, moving)

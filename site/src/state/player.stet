@@ -1,4 +1,5 @@
 // Plays the cycle over and over.
+import ./outcomes
 import ./workspace
 
 pub var is_playing = false
@@ -8,7 +9,7 @@ pub var speed = 5
 var clock: F64? = none
 
 // A move can shorten the cycle to less than the clock reads, which then starts over.
-pub live time: F64? = if @clock is some(now) and workspace.outcome is :planned(found) {
+pub live time: F64? = if @clock is some(now) and outcomes.current is :planned(found) {
   if now < F64(found.ordinary.cycle.time) { now } else { 0.0 }
 } else {
   none

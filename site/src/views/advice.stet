@@ -3,7 +3,10 @@ import ../rules/plan { Plan }
 import ../rules/study { Version }
 import ../rules/survey { Trial }
 import ../rules/wording { seconds }
+import ../state/edits
 import ../state/hints
+import ../state/outcomes
+import ../state/selection
 import ../state/workspace
 
 // These are drawn on the floor. The more walking a place saves, the larger its dot is.
@@ -28,11 +31,11 @@ pub view BetterPlaces(plan: Plan) {
 // The line under the floor.
 pub view Advice() {
   <div class="advice">
-    if workspace.selected is none or workspace.outcome is :stuck(_) {
+    if selection.piece is none or outcomes.current is :stuck(_) {
       <p>{instructions(workspace.version, workspace.study.after is not none)}</p>
     } else if hints.is_searching {
       <p>"Trying it all over the floor…"</p>
-    } else if hints.better.first() is some(best) and workspace.outcome is :planned(found) {
+    } else if hints.better.first() is some(best) and outcomes.current is :planned(found) {
       <Suggestion best={best} plan={found}/>
     } else {
       <p>"No better place was found for it, facing this way."</p>
@@ -49,7 +52,7 @@ table instructions(version: Version, has_proposal: Bool) -> Str {
 view Suggestion(best: Trial, plan: Plan) {
   <p>"Centered on a dot:"</p>
   <ul class="key"><li class="pays">"More output"</li><li class="idles">"Only less walking"</li></ul>
-  <button class="small" on.click={workspace.change_layout(it => it.put(best.placed))}>
+  <button class="small" on.click={edits.change_layout(it => it.put(best.placed))}>
     if best.walking < plan.average.walking {
       "Move it to walk {seconds(plan.average.walking - best.walking)} less"
     } else {

@@ -8,6 +8,8 @@ import widgets/menus
 import widgets/toasts
 import ../rules/example
 import ../rules/study { Study }
+import ../state/edits
+import ../state/keeping
 import ../state/workspace
 
 // The largest study is a small part of this.
@@ -40,7 +42,7 @@ pub view UnreadableStudy() {
     <button
       class="end"
       on.click={
-        if workspace.kept_text() is some(text) {
+        if keeping.kept_text() is some(text) {
           Files.download(File([text], "Unreadable study.json"))
         }
       }
@@ -76,5 +78,5 @@ action switch_to(new: Study) {
     if not await dialog.confirm("Replace this study?", detail: detail, accept: "Replace") { return }
   }
 
-  workspace.replace_study(new)
+  edits.replace_study(new)
 }

@@ -5,7 +5,9 @@ import ../rules/marks
 import ../rules/plan { stations_of }
 import ../state/commands
 import ../state/dragging
+import ../state/outcomes
 import ../state/player
+import ../state/selection
 import ../state/workspace
 import ./advice { BetterPlaces }
 import ./floor_parts {
@@ -33,18 +35,18 @@ pub view Floor() {
     on.pointercancel={dragging.cancel()}
     on.touchmove={if dragging.is_holding { event.prevent_default() }}
   >
-    <g role="presentation" on.click={workspace.select(none)}>
+    <g role="presentation" on.click={selection.select(none)}>
       <Grid layout={layout}/>
     </g>
     <OldPlaces before={workspace.study.before} now={layout}/>
     <Pieces/>
-    if workspace.outcome is :planned(found) {
+    if outcomes.current is :planned(found) {
       <BetterPlaces plan={found}/>
       <WalkingLoop plan={found}/>
       <PaceTags lap={found.ordinary}/>
     }
     <Spots/>
-    if workspace.outcome is :planned(found) and player.time is some(time) {
+    if outcomes.current is :planned(found) and player.time is some(time) {
       <Scene lap={found.ordinary} time={time}/>
     }
     if dragging.refused is some(area) { <Refused area={area}/> }
@@ -59,7 +61,7 @@ view Pieces() {
   fn press(id: Int, event: KeyEvent) {
     chosen = @listener.press(event, commands.on_the_floor) else return
     event.stop_propagation()
-    workspace.select(id)
+    selection.select(id)
     commands.run(chosen)
   }
 
@@ -74,11 +76,11 @@ view Pieces() {
         aria-label="{it.name} on the floor"
         data-tip={it.name}
         data-tip-side={if it.tending?.stand.side == :north { "bottom" } else { "top" }}
-        aria-pressed={it.id == workspace.selected?.id}
-        on.click={workspace.select(it.id)}
+        aria-pressed={it.id == selection.piece?.id}
+        on.click={selection.select(it.id)}
         on.keydown={press(it.id, event)}
-        on.keydown.enter={workspace.select(it.id)}
-        on.keydown.space.prevent={workspace.select(it.id)}
+        on.keydown.enter={selection.select(it.id)}
+        on.keydown.space.prevent={selection.select(it.id)}
         on.pointerdown={dragging.begin(it.id, :body, event)}
         on.pointermove={}
       />
@@ -98,7 +100,7 @@ view Spots() {
         place={places[i]}
         zoom={@zoom}
         class="movable"
-        class.blocked={workspace.outcome is :stuck(problem) and problem.is_about(station)}
+        class.blocked={outcomes.current is :stuck(problem) and problem.is_about(station)}
         on.pointerdown={dragging.begin(station.piece.id, :spot, event)}
         on.pointermove={}
       />

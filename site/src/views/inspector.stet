@@ -3,6 +3,7 @@ import icons { Icon }
 import ../rules/geometry { Point }
 import ../rules/piece { Piece, Side, Stand, max_name_length }
 import ../state/commands
+import ../state/edits
 import ../state/workspace
 import ./entry { Entry, LabeledEntry }
 
@@ -27,7 +28,7 @@ pub view Inspector(shown: Piece) {
         label="Name"
         takes="Enter 1 to {max_name_length} characters."
         value={shown.name}
-        on.change={workspace.change_piece(shown.id, it => Piece { ..it, name: value })}
+        on.change={edits.change_piece(shown.id, it => Piece { ..it, name: value })}
       />
     </label>
     <LabeledEntry
@@ -35,21 +36,21 @@ pub view Inspector(shown: Piece) {
       takes={size_rule}
       inputmode="decimal"
       value={SizeMetres.units(shown.width)}
-      on.change={workspace.change_piece(shown.id, it => Piece { ..it, width: value.units })}
+      on.change={edits.change_piece(shown.id, it => Piece { ..it, width: value.units })}
     />
     <LabeledEntry
       label="Depth, m"
       takes={size_rule}
       inputmode="decimal"
       value={SizeMetres.units(shown.depth)}
-      on.change={workspace.change_piece(shown.id, it => Piece { ..it, depth: value.units })}
+      on.change={edits.change_piece(shown.id, it => Piece { ..it, depth: value.units })}
     />
     <PlaceFields shown={shown}/>
     if shown.tending is some(tending) { <StandFields shown={shown} stand={tending.stand}/> }
     <button on.click={commands.run(:turn)}><Icon name={icons.rotate_cw}/>"Turn"</button>
     <button on.click={commands.run(:remove)}><Icon name={icons.trash_2}/>"Remove"</button>
     if workspace.version == :before and workspace.study.after is not none {
-      <button class="whole" on.click={workspace.copy_to_after(shown.id)}>
+      <button class="whole" on.click={edits.copy_to_after(shown.id)}>
         <Icon name={icons.copy_plus}/>"Copy to After"
       </button>
     }
@@ -79,7 +80,7 @@ view StandFields(shown: Piece, stand: Stand) {
     "Operator stands"
     <select
       value={stand.side}
-      on.change={workspace.change_piece(shown.id, it => it.with_stand(Stand {
+      on.change={edits.change_piece(shown.id, it => it.with_stand(Stand {
         side: value,
         along: it.side_length(value) / 2,
       }))}
@@ -92,7 +93,7 @@ view StandFields(shown: Piece, stand: Stand) {
     takes={offset_rule}
     inputmode="decimal"
     value={OffsetMetres.units(shown.within_side(stand).along)}
-    on.change={workspace.change_piece(shown.id, it => it.with_stand(Stand {
+    on.change={edits.change_piece(shown.id, it => it.with_stand(Stand {
       ..stand,
       along: value.units,
     }))}
@@ -101,5 +102,5 @@ view StandFields(shown: Piece, stand: Stand) {
 
 // An edge that's typed past a wall stops at it, as a drag does.
 fn move(id: Int, corner: fn(Piece) -> Point) {
-  workspace.change_piece(id, it => workspace.layout.moved(it, corner(it)))
+  edits.change_piece(id, it => workspace.layout.moved(it, corner(it)))
 }

@@ -1,7 +1,7 @@
 // The selected station's occasional job.
 import icons { Icon }
 import ../rules/piece { Job, Piece, Tending, max_name_length }
-import ../state/workspace
+import ../state/edits
 import ./entry { Entry, LabeledEntry }
 
 type JobSeconds = Decimal(1) where 0.0 <= it <= 3600.0
@@ -68,7 +68,7 @@ view Fields(id: Int, job: Job) {
     />
     "Job only"
   </label>
-  <button class="whole" on.click={workspace.change_tending(id, it => Tending { ..it, job: none })}>
+  <button class="whole" on.click={edits.change_tending(id, it => Tending { ..it, job: none })}>
     <Icon name={icons.x}/>"Remove the job"
   </button>
 }
@@ -77,11 +77,11 @@ action add(id: Int) {
   restart if running
 
   new = Job { name: "Occasional job", once_in: 10 }
-  workspace.change_tending(id, it => Tending { ..it, job: new })
+  edits.change_tending(id, it => Tending { ..it, job: new })
   await next_draw()
   Window.focus("job-name")
 }
 
 fn change(id: Int, changed: fn(Job) -> Job) {
-  workspace.change_tending(id, it => Tending { ..it, job: it.job.map(changed) })
+  edits.change_tending(id, it => Tending { ..it, job: it.job.map(changed) })
 }

@@ -4,6 +4,7 @@ import ../rules/comparison { Measure }
 import ../rules/cycle { Cycle }
 import ../rules/plan { Plan, hourly_output }
 import ../rules/wording { seconds, tenths }
+import ../state/outcomes
 import ../state/workspace
 import ./job_list { JobList }
 import ./payoff { Payoff }
@@ -11,9 +12,9 @@ import ./time_bar { TimeBar }
 
 pub view Results() {
   <aside class="results" aria-label="Results">
-    match workspace.outcome {
+    match outcomes.current {
       :planned(found) => {
-        baseline = if workspace.version == :after { workspace.before.plan() } else { none }
+        baseline = if workspace.version == :after { outcomes.before.plan() } else { none }
         <Verdict plan={found}/>
         <Figures plan={found} baseline={baseline}/>
         if found.has_jobs() {

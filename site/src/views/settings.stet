@@ -1,4 +1,5 @@
 // What's true of the whole cell.
+import ../state/edits
 import ../state/workspace
 import ./entry { LabeledEntry }
 import ./text_field { TextField }
@@ -27,7 +28,7 @@ pub view Settings() {
       <TextField
         maxlength="80"
         value={study.title}
-        on.change={workspace.change(it => it.title = value)}
+        on.change={edits.change_settings(it => it.title = value)}
       />
     </label>
     <LabeledEntry
@@ -35,35 +36,35 @@ pub view Settings() {
       takes={floor_rule}
       inputmode="decimal"
       value={FloorMetres.units(layout.width)}
-      on.change={workspace.change_layout(it => it.resize(value.units, layout.depth))}
+      on.change={edits.change_layout(it => it.resize(value.units, layout.depth))}
     />
     <LabeledEntry
       label="Floor depth, m"
       takes={floor_rule}
       inputmode="decimal"
       value={FloorMetres.units(layout.depth)}
-      on.change={workspace.change_layout(it => it.resize(layout.width, value.units))}
+      on.change={edits.change_layout(it => it.resize(layout.width, value.units))}
     />
     <LabeledEntry
       label="Walking speed, m/s"
       takes={speed_rule}
       inputmode="decimal"
       value={SpeedEntry.units(study.gait.speed)}
-      on.change={workspace.change(it => it.gait.speed = value.units)}
+      on.change={edits.change_settings(it => it.gait.speed = value.units)}
     />
     <LabeledEntry
       label="Step length, m"
       takes={step_rule}
       inputmode="decimal"
       value={StepMetres.units(study.gait.step_length)}
-      on.change={workspace.change(it => it.gait.step_length = value.units)}
+      on.change={edits.change_settings(it => it.gait.step_length = value.units)}
     />
     <LabeledEntry
       label="Shift, minutes"
       takes={shift_rule}
       inputmode="numeric"
       value={ShiftEntry(study.shift_minutes)}
-      on.change={workspace.change(it => it.shift_minutes = value)}
+      on.change={edits.change_settings(it => it.shift_minutes = value)}
     />
     <LabeledEntry
       label="Takt time, s"
@@ -72,7 +73,7 @@ pub view Settings() {
       inputmode="decimal"
       placeholder="None"
       value={study.takt.map(takt => TaktSeconds.units(takt))}
-      on.change={workspace.change(it => it.takt = value?.units)}
+      on.change={edits.change_settings(it => it.takt = value?.units)}
     />
   </section>
 }

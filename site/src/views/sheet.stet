@@ -7,6 +7,7 @@ import ../rules/marks
 import ../rules/plan { Outcome, stations_of }
 import ../rules/study { Version }
 import ../rules/wording
+import ../state/outcomes
 import ../state/workspace
 import ./combination { CombinationChart, CombinationKey }
 import ./floor_parts {
@@ -18,7 +19,7 @@ import ./time_bar { TimeBar }
 
 live proposal = workspace.study.layout(:after).matched_to(workspace.study.before)
 
-live compared: Comparison? = match (workspace.before, Outcome.of(@proposal, workspace.study.gait)) {
+live compared: Comparison? = match (outcomes.before, Outcome.of(@proposal, workspace.study.gait)) {
   (:planned(before), :planned(after)) => Comparison { before, after }
   else => none
 }
@@ -40,8 +41,8 @@ pub view Sheet() {
     } else {
       <p class="alert warning">"The layouts can be compared once both have a loop."</p>
     }
-    <Half version={:before} outcome={workspace.before}/>
-    <Half version={:after} outcome={workspace.after}/>
+    <Half version={:before} outcome={outcomes.before}/>
+    <Half version={:after} outcome={outcomes.after}/>
     if @compared is some(it) {
       <Measures rows={it.measures(workspace.study.shift_minutes)}/>
     }
@@ -58,11 +59,11 @@ view Half(version: Version, outcome: Outcome) {
         <TimeBar
           label={wording.pace_headline(found.ordinary)}
           cycle={found.ordinary.cycle}
-          scale={workspace.time_span}
+          scale={outcomes.time_span}
         />
         <CombinationChart
           lap={found.ordinary}
-          span={workspace.time_span}
+          span={outcomes.time_span}
           takt={workspace.study.takt}
         />
         <TaktVerdict plan={found}/>
@@ -121,7 +122,7 @@ view Measures(rows: List<Measure>) {
 view Notes() {
   current = workspace.study
   lines = changes.between(current.before, @proposal)
-  plans = [workspace.before.plan(), workspace.after.plan()].filter_map(it => it)
+  plans = [outcomes.before.plan(), outcomes.after.plan()].filter_map(it => it)
 
   <section class="notes">
     <h3>"What changed"</h3>

@@ -3,6 +3,8 @@ import extra/sortable { Sortable }
 import ../rules/piece { Tending }
 import ../rules/plan { Station, stations_of }
 import ../rules/wording { whole }
+import ../state/edits
+import ../state/selection
 import ../state/workspace
 import ./entry { Entry }
 
@@ -30,7 +32,7 @@ pub view Stations() {
       name={station => station.piece.name}
       label="Order of work"
       by_handle_only
-      on.move={workspace.change_layout(it => it.reorder(value.id, value.before))}
+      on.move={edits.change_layout(it => it.reorder(value.id, value.before))}
     >
       view row(station) {
         <StationRow station={station}/>
@@ -46,8 +48,8 @@ view StationRow(station: Station) {
     <button
       class="plain name"
       aria-label="Select {name}"
-      aria-pressed={id == workspace.selected?.id}
-      on.click={workspace.select(id)}
+      aria-pressed={id == selection.piece?.id}
+      on.click={selection.select(id)}
     >
       <b>"{station.number} "</b>
       <span>{name}</span>
@@ -57,14 +59,14 @@ view StationRow(station: Station) {
       takes={hand_rule}
       inputmode="decimal"
       value={HandSeconds.units(station.tending.hand)}
-      on.change={workspace.change_tending(id, it => Tending { ..it, hand: value.units })}
+      on.change={edits.change_tending(id, it => Tending { ..it, hand: value.units })}
     />
     <Entry
       label="Running time at {name}"
       takes={run_rule}
       inputmode="decimal"
       value={RunSeconds.units(station.tending.run)}
-      on.change={workspace.change_tending(id, it => Tending { ..it, run: value.units })}
+      on.change={edits.change_tending(id, it => Tending { ..it, run: value.units })}
     />
     if station.tending.job is some(job) {
       <small class="job muted">

@@ -4,6 +4,9 @@ import widgets/dialog
 import widgets/menus
 import ../rules/adding
 import ../rules/piece { Kind }
+import ../state/edits
+import ../state/outcomes
+import ../state/selection
 import ../state/workspace
 import ./floor_parts { KindIcon }
 import ./playback { PlayerControls }
@@ -27,14 +30,14 @@ pub view Toolbar() {
         <Icon name={icons.history}/>
       </button>
     }
-    <PlayerControls lap={workspace.outcome.plan()?.ordinary}/>
+    <PlayerControls lap={outcomes.current.plan()?.ordinary}/>
   </div>
 }
 
 fn add(kind: Kind) {
   id = adding.unused_id(workspace.study)
-  workspace.change_layout(it => adding.add(edit it, id, kind))
-  workspace.select(id)
+  edits.change_layout(it => adding.add(edit it, id, kind))
+  selection.select(id)
 }
 
 // Undo brings the proposal back, but only until the page is closed, so it's worth asking.
@@ -43,6 +46,6 @@ action reset() {
 
   detail = "After will be the same as Before again, and every change that you made in it will go."
   if await dialog.confirm("Drop this proposal?", detail: detail, accept: "Reset") {
-    workspace.reset_proposal()
+    edits.reset_proposal()
   }
 }
