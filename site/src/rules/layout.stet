@@ -4,13 +4,14 @@ import ./geometry { Point, Rect }
 import ./pairing { are_paired }
 import ./piece { Piece, clearance, max_length }
 import ./route { Space }
+import ./within { Within }
 
 part proofs/layout
 
 // With many more, routing would no longer keep up with a drag.
 pub const max_pieces = 40
 
-pub type FloorLength = Int where 200 <= it <= max_length
+pub type FloorLength = Within<200, max_length>
 
 pub type Refusal =
   | off_the_floor(name: Text)

@@ -1,25 +1,26 @@
 // One thing on the floor: a station that the operator tends, or an obstacle to walk round.
 import json { Json }
 import ./geometry { Point, Rect }
+import ./within { Within }
 
 // The middle of the operator's body keeps this far from everything, so an aisle needs twice as
 // much.
 pub const clearance = 30
 pub const grid = 10
 pub const max_length = 3000
+pub const max_time = 36_000
 pub const max_name_length = 40
 
 // Lengths are in centimetres, and times in tenths of a second.
-pub type Offset = Int where 0 <= it <= max_length
-pub type Length = Int where grid <= it <= max_length
-pub type HandTime = Int where 1 <= it <= 36_000
-pub type RunTime = Int where 0 <= it <= 36_000
-pub type JobTime = Int where 0 <= it <= 36_000
+pub type Offset = Within<0, max_length>
+pub type Length = Within<grid, max_length>
+pub type HandTime = Within<1, max_time>
+pub type RunTime = Within<0, max_time>
+pub type JobTime = Within<0, max_time>
 
-pub type OnceIn = Int where 2 <= it <= 1000
+pub type OnceIn = Within<2, 1000>
 
-pub type Name = Text
-  where not it.is_blank() and it.char_count() <= max_name_length, "Enter 1 to 40 characters."
+pub type Name = Text where not it.is_blank() and it.char_count() <= max_name_length
 
 pub type Side = north | east | south | west
 

@@ -12,10 +12,11 @@ import ./promises {
   long_stations, machines_needing, needs,
 }
 import ./route { Space }
+import ./within { Within }
 
 // In centimetres a second, and centimetres.
-pub type Speed = Int where 10 <= it <= 300
-pub type StepLength = Int where 20 <= it <= 150
+pub type Speed = Within<10, 300>
+pub type StepLength = Within<20, 150>
 
 pub data Gait { speed: Speed = 100, step_length: StepLength = 70 }
 pub Gait is Json

@@ -1,10 +1,12 @@
 // All that a circle saves: the cell as it is today, their proposal, and what the two share.
 import json { Json }
 import ./layout { Layout }
+import ./piece { max_time }
 import ./plan { Gait }
+import ./within { Within }
 
-pub type ShiftMinutes = Int where 1 <= it <= 1440
-pub type Takt = Int where 1 <= it <= 36_000
+pub type ShiftMinutes = Within<1, 1440>
+pub type Takt = Within<1, max_time>
 
 pub table Version | label: Str {
   before          | "Before"

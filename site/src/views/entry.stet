@@ -2,25 +2,42 @@
 // reading and the refusing, but outside a form, Stet says no more than "This isn't valid."
 import notices { Notices }
 import widgets/toasts
+import ../rules/piece { max_name_length }
 import ./text_field { TextField }
 
 // A notice tells which field it's about only by starting with its label.
 var takes_by_label = Map<Text, Text>()
 
-pub view Entry(label: Str, takes: Str, is_optional: Bool = false, ...TextField) {
-  <TextField
-    aria-label={label}
-    on.focus={@takes_by_label[label] = takes}
-    on.change={
-      // Stet puts the old value back in a field that's left blank, with no notice.
-      if value.is_blank() and not is_optional { toasts.show("{label}: {takes}") }
-    }
-    ...
-  />
+// If it `is_bare`, its label isn't drawn.
+pub view Entry(
+  label: Str,
+  takes: Str,
+  is_optional: Bool = false,
+  is_bare: Bool = false,
+  ...TextField,
+) {
+  <Labeled label={if is_bare { none } else { label }}>
+    <TextField
+      aria-label={label}
+      on.focus={@takes_by_label[label] = takes}
+      on.change={
+        // Stet puts the old value back in a field that's left blank, with no notice.
+        if value.is_blank() and not is_optional { toasts.show("{label}: {takes}") }
+      }
+      ...
+    />
+  </Labeled>
 }
 
-pub view LabeledEntry(label: Str, takes: Str, is_optional: Bool = false, ...Entry) {
-  <label>{label}<Entry label={label} takes={takes} is_optional={is_optional} .../></label>
+view Labeled(label: Str?, children: view()) {
+  if label is some(text) { <label>{text}children()</label> } else { children() }
+}
+
+pub view NameEntry(label: Str, ...Entry) {
+  <label class="whole">
+    {label}
+    <Entry label={label} takes="Enter 1 to {max_name_length} characters." is_bare .../>
+  </label>
 }
 
 // A notice that this doesn't draw is shown in the usual way.

@@ -1,17 +1,12 @@
 // The selected piece's name, size, place and standing spot.
 import icons { Icon }
 import ../rules/geometry { Point }
-import ../rules/piece { Piece, Side, Stand, max_name_length }
+import ../rules/piece { Piece, Side, Stand }
 import ../state/commands
 import ../state/edits
 import ../state/workspace
-import ./entry { Entry, LabeledEntry }
-
-type SizeMetres = Decimal(2) where 0.1 <= it <= 30.0
-const size_rule = "Enter from 0.1 to 30 metres. Use up to two decimal places."
-
-type OffsetMetres = Decimal(2) where 0.0 <= it <= 30.0
-const offset_rule = "Enter from 0 to 30 metres. Use up to two decimal places."
+import ./entry { NameEntry }
+import ./number_entry { MetresEntry }
 
 table side_label(side: Side) -> Str {
   :north => "Above"
@@ -22,28 +17,20 @@ table side_label(side: Side) -> Str {
 
 pub view Inspector(shown: Piece) {
   <section class="panel fields" aria-label="Selected">
-    <label class="whole">
-      "Name"
-      <Entry
-        label="Name"
-        takes="Enter 1 to {max_name_length} characters."
-        value={shown.name}
-        on.change={edits.change_piece(shown.id, it => Piece { ..it, name: value })}
-      />
-    </label>
-    <LabeledEntry
-      label="Width, m"
-      takes={size_rule}
-      inputmode="decimal"
-      value={SizeMetres.units(shown.width)}
-      on.change={edits.change_piece(shown.id, it => Piece { ..it, width: value.units })}
+    <NameEntry
+      label="Name"
+      value={shown.name}
+      on.change={edits.change_piece(shown.id, it => Piece { ..it, name: value })}
     />
-    <LabeledEntry
+    <MetresEntry
+      label="Width, m"
+      amount={shown.width}
+      on.entry={edits.change_piece(shown.id, it => Piece { ..it, width: value })}
+    />
+    <MetresEntry
       label="Depth, m"
-      takes={size_rule}
-      inputmode="decimal"
-      value={SizeMetres.units(shown.depth)}
-      on.change={edits.change_piece(shown.id, it => Piece { ..it, depth: value.units })}
+      amount={shown.depth}
+      on.entry={edits.change_piece(shown.id, it => Piece { ..it, depth: value })}
     />
     <PlaceFields shown={shown}/>
     if shown.tending is some(tending) { <StandFields shown={shown} stand={tending.stand}/> }
@@ -59,19 +46,15 @@ pub view Inspector(shown: Piece) {
 
 // The arrow keys stop at whatever is in the way, so these are the keyboard's way past it.
 view PlaceFields(shown: Piece) {
-  <LabeledEntry
+  <MetresEntry
     label="Left edge, m"
-    takes={offset_rule}
-    inputmode="decimal"
-    value={OffsetMetres.units(shown.x)}
-    on.change={move(shown.id, it => Point { x: value.units, y: it.y })}
+    amount={shown.x}
+    on.entry={move(shown.id, it => Point { x: value, y: it.y })}
   />
-  <LabeledEntry
+  <MetresEntry
     label="Top edge, m"
-    takes={offset_rule}
-    inputmode="decimal"
-    value={OffsetMetres.units(shown.y)}
-    on.change={move(shown.id, it => Point { x: it.x, y: value.units })}
+    amount={shown.y}
+    on.entry={move(shown.id, it => Point { x: it.x, y: value })}
   />
 }
 
@@ -88,15 +71,10 @@ view StandFields(shown: Piece, stand: Stand) {
       for side in Side.all { <option value={side.name}>{side_label(side)}</option> }
     </select>
   </label>
-  <LabeledEntry
+  <MetresEntry
     label={if stand.side is :north | :south { "From its left, m" } else { "From its top, m" }}
-    takes={offset_rule}
-    inputmode="decimal"
-    value={OffsetMetres.units(shown.within_side(stand).along)}
-    on.change={edits.change_piece(shown.id, it => it.with_stand(Stand {
-      ..stand,
-      along: value.units,
-    }))}
+    amount={shown.within_side(stand).along}
+    on.entry={edits.change_piece(shown.id, it => it.with_stand(Stand { ..stand, along: value }))}
   />
 }
 

@@ -1,14 +1,9 @@
 // The selected station's occasional job.
 import icons { Icon }
-import ../rules/piece { Job, Piece, Tending, max_name_length }
+import ../rules/piece { Job, Piece, Tending }
 import ../state/edits
-import ./entry { Entry, LabeledEntry }
-
-type JobSeconds = Decimal(1) where 0.0 <= it <= 3600.0
-const time_rule = "Enter from 0 to 3600 seconds. Use up to one decimal place."
-
-type CyclesEntry = Int where 2 <= it <= 1000
-const cycles_rule = "Enter from 2 to 1000 cycles. Use a whole number."
+import ./entry { NameEntry }
+import ./number_entry { SecondsEntry, WholeEntry }
 
 pub view JobFields(shown: Piece) {
   own = shown.tending else return
@@ -25,39 +20,30 @@ pub view JobFields(shown: Piece) {
 }
 
 view Fields(id: Int, job: Job) {
-  <label class="whole">
-    "Job name"
-    <Entry
-      id="job-name"
-      label="Job name"
-      takes="Enter 1 to {max_name_length} characters."
-      value={job.name}
-      on.change={change(id, it => Job { ..it, name: value })}
-    />
-  </label>
-  <LabeledEntry
+  <NameEntry
+    id="job-name"
+    label="Job name"
+    value={job.name}
+    on.change={change(id, it => Job { ..it, name: value })}
+  />
+  <SecondsEntry
     label="Job's hand time, s"
-    takes={time_rule}
-    inputmode="decimal"
-    value={JobSeconds.units(job.hand)}
-    on.change={change(id, it => Job { ..it, hand: value.units })}
+    amount={job.hand}
+    on.entry={change(id, it => Job { ..it, hand: value })}
   />
   <div class.unused={job.is_job_only}>
-    <LabeledEntry
+    <SecondsEntry
       label="Job's running time, s"
-      takes={time_rule}
-      inputmode="decimal"
-      value={JobSeconds.units(job.run)}
-      on.change={change(id, it => Job { ..it, run: value.units })}
+      amount={job.run}
+      on.entry={change(id, it => Job { ..it, run: value })}
     />
     if job.is_job_only { <small class="muted">"Unused"</small> }
   </div>
-  <LabeledEntry
+  <WholeEntry
     label="Once in, cycles"
-    takes={cycles_rule}
-    inputmode="numeric"
-    value={CyclesEntry(job.once_in)}
-    on.change={change(id, it => Job { ..it, once_in: value })}
+    unit="cycles"
+    amount={job.once_in}
+    on.entry={change(id, it => Job { ..it, once_in: value })}
   />
   <label class="mark">
     <input

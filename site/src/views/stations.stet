@@ -6,13 +6,7 @@ import ../rules/wording { whole }
 import ../state/edits
 import ../state/selection
 import ../state/workspace
-import ./entry { Entry }
-
-type HandSeconds = Decimal(1) where 0.1 <= it <= 3600.0
-const hand_rule = "Enter from 0.1 to 3600 seconds. Use up to one decimal place."
-
-type RunSeconds = Decimal(1) where 0.0 <= it <= 3600.0
-const run_rule = "Enter from 0 to 3600 seconds. Use up to one decimal place."
+import ./number_entry { SecondsEntry }
 
 pub view Stations() {
   live stations = stations_of(workspace.layout)
@@ -54,19 +48,17 @@ view StationRow(station: Station) {
       <b>"{station.number} "</b>
       <span>{name}</span>
     </button>
-    <Entry
+    <SecondsEntry
       label="Hand time at {name}"
-      takes={hand_rule}
-      inputmode="decimal"
-      value={HandSeconds.units(station.tending.hand)}
-      on.change={edits.change_tending(id, it => Tending { ..it, hand: value.units })}
+      is_bare
+      amount={station.tending.hand}
+      on.entry={edits.change_tending(id, it => Tending { ..it, hand: value })}
     />
-    <Entry
+    <SecondsEntry
       label="Running time at {name}"
-      takes={run_rule}
-      inputmode="decimal"
-      value={RunSeconds.units(station.tending.run)}
-      on.change={edits.change_tending(id, it => Tending { ..it, run: value.units })}
+      is_bare
+      amount={station.tending.run}
+      on.entry={edits.change_tending(id, it => Tending { ..it, run: value })}
     />
     if station.tending.job is some(job) {
       <small class="job muted">
