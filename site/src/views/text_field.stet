@@ -5,38 +5,53 @@ import page
 import widgets/shortcuts
 import ../state/commands
 
+// What the person has done to a field since it showed `saved`.
+type Typing =
+  | untouched(saved: Text)
+  | under_way(saved: Text, typed: Text)
+  // They've pressed Enter or left, so `typed` has been saved, unless the field has refused it.
+  | entered(saved: Text, typed: Text)
+
+fn Typing.saved(self) -> Text {
+  match self {
+    :untouched(saved) | :under_way(saved, _) | :entered(saved, _) => saved
+  }
+}
+
+// The field has the focus, and shows `shown`. If that isn't what was typed, the page has put
+// another value there since.
+fn Typing.is_unsaved(self, shown: Str) -> Bool {
+  match self {
+    :untouched(_) => false
+    :under_way(saved, typed) => shown == typed and typed != saved
+    :entered(saved, typed) =>
+      shown == typed and typed != saved and page.exists("input:focus:invalid")
+  }
+}
+
 pub view TextField(...input) {
-  // What it showed before the typing began, and after the latest edit.
-  var saved = ""
-  var typed = ""
-  var is_entered = false
+  var typing = Typing.untouched("")
+
+  // What Ctrl+Z took out of the field, until the person types again or leaves.
   var taken_back: Text? = none
 
-  // The page may have put another value in the field since. Text that's entered, but can't be read,
-  // stays there unsaved.
-  fn is_unsaved(shown: Str) -> Bool {
-    shown == @typed and shown != @saved and (not @is_entered or page.exists("input:focus:invalid"))
-  }
-
-  // An edit that isn't typed, such as an autofill, may come with no `beforeinput`. So this is also
-  // called when the field gets the focus, and after each key.
-  fn note(shown: Str) {
-    if not is_unsaved(shown) { (@saved, @typed) = (shown, shown) }
+  // This has to run before each edit. One that isn't typed, such as an autofill, may come with no
+  // `beforeinput`, so it also runs when the field gets the focus, and after each key.
+  fn start_afresh_if_saved(shown: Str) {
+    if not @typing.is_unsaved(shown) { @typing = :untouched(shown) }
   }
 
   // With an `on.input`, Stet would put the saved value back at every key.
-  fn follow(field: HTMLInputElement) {
-    field.on_input(_ => { (@typed, @is_entered) = (field.value, false) })
+  fn listen_for_edits(field: HTMLInputElement) {
+    field.on_input(_ => { @typing = :under_way(@typing.saved(), field.value) })
   }
 
-  fn take_back(shown: Str) {
-    retype(@saved)
+  // These two return false if there's no typing to replay.
+  fn take_back(shown: Str) -> Bool {
+    if not @typing.is_unsaved(shown) { return false }
+    retype(@typing.saved())
     @taken_back = shown
-  }
-
-  fn undo(shown: Str) {
-    @taken_back = none
-    if is_unsaved(shown) { take_back(shown) } else { commands.run(:undo) }
+    true
   }
 
   fn bring_back() -> Bool {
@@ -45,11 +60,22 @@ pub view TextField(...input) {
     true
   }
 
+  fn undo(shown: Str) {
+    @taken_back = none
+    if not take_back(shown) { commands.run(:undo) }
+  }
+
+  fn redo(shown: Str) {
+    if not bring_back() and not @typing.is_unsaved(shown) { commands.run(:redo) }
+  }
+
   <input
+    on.mount={listen_for_edits(element)}
+    on.focus={start_afresh_if_saved(value)}
     on.keydown={
       match shortcuts.keys_of(event) else "" {
         "mod+z" => undo(value)
-        "mod+shift+z" => if not bring_back() and not is_unsaved(value) { commands.run(:redo) }
+        "mod+shift+z" => redo(value)
         "mod+y" => if not bring_back() { return }
         else => return
       }
@@ -60,16 +86,14 @@ pub view TextField(...input) {
       // The browser's menus have an Undo and a Redo too.
       if event.input_type.starts_with("history") {
         event.prevent_default()
-        if event.input_type == "historyUndo" and is_unsaved(value) { take_back(value) }
+        if event.input_type == "historyUndo" { _ = take_back(value) }
       } else {
         @taken_back = none
-        note(value)
+        start_afresh_if_saved(value)
       }
     }
-    on.focus={note(value)}
-    on.keyup={note(value)}
-    on.mount={follow(element)}
-    on.change={@is_entered = true}
+    on.keyup={start_afresh_if_saved(value)}
+    on.change={if @typing is :under_way(saved, typed) { @typing = :entered(saved, typed) }}
     on.blur={@taken_back = none}
     ...
   />
