@@ -5,6 +5,7 @@ import ./promises { is_operator_busy, machines_needing }
 import ./study { ShiftMinutes }
 import ./wording { metres, seconds, signed, tenths, whole }
 
+// A machine is the same in both plans if it has the same id, as after `Layout.matched_to`.
 pub data Comparison { before: Plan, after: Plan }
 
 // One row of the sheet's table. `gain` is positive if the change is for the better.

@@ -3,8 +3,16 @@ import ../rules/plan { Outcome }
 import ../rules/scales
 import ./workspace
 
-pub live before = Outcome.of(workspace.study.before, workspace.study.gait)
-pub live after = Outcome.of(workspace.study.layout(:after), workspace.study.gait)
+// After, with Before's id on each piece that's paired. All that compares the two layouts goes by
+// those ids, including who "still" sets the pace, so this is the After that's planned.
+pub live paired_after = workspace.study.layout(:after).matched_to(workspace.study.before)
+
+// With these apart from the rest of the study, a change to one layout doesn't plan the other again.
+live today = workspace.study.before
+live gait = workspace.study.gait
+
+pub live before = Outcome.of(@today, @gait)
+pub live after = Outcome.of(@paired_after, @gait)
 
 // That of the layout that's being worked on.
 pub live current = if workspace.version == :before { @before } else { @after }

@@ -1,5 +1,5 @@
 /* The drawing has to fill this element exactly, since a pointer's place is worked out from its width. */
-svg {
+.floor {
   display: block;
   width: min(100%, max(54vh, 22rem) * var(--shape));
   margin-inline: auto;

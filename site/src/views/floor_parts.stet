@@ -3,10 +3,9 @@
 import icons { Icon }
 import ../rules/geometry { Point }
 import ../rules/layout { Layout }
-import ../rules/marks
 import ../rules/motion
 import ../rules/piece { Kind, Piece }
-import ../rules/plan { Lap, Plan, Station, stations_of }
+import ../rules/plan { Lap, Plan, Station }
 
 // Any more would be a smear, and slow to draw.
 const max_footprints = 300
@@ -58,12 +57,11 @@ pub view PieceShape(shown: Piece, zoom: F64, ...g) {
   </g>
 }
 
-// The outline of each piece that's no longer where it was, with a line to where it went.
-pub view OldPlaces(before: Layout, now: Layout) {
-  matched = now.matched_to(before)
-
+// The outline of each piece that's no longer where it was, with a line to where it went. Pieces
+// that are paired have one id in both layouts.
+pub view OldPlaces(before: Layout, after: Layout) {
   for was in before.pieces {
-    current = matched.find(was.id)
+    current = after.find(was.id)
     if current?.footprint() == was.footprint() { continue }
     <g class="old-place kind-{was.kind.name}" aria-hidden="true">
       <rect x={was.x} y={was.y} width={was.width} height={was.depth} rx="7"/>
@@ -87,32 +85,27 @@ pub view PaceTags(lap: Lap) {
   }
 }
 
-// This includes its border, and a little room outside that.
-const number_radius = 20.0
+// The room that a station's number needs, which includes its border and a little outside that.
+pub fn number_radius(zoom: F64) -> Int { (20.0 * zoom).round().to_int() else panic("it's finite") }
 
-pub fn number_places(layout: Layout, zoom: F64) -> List<Point> {
-  marks.number_places(layout, (number_radius * zoom).round().to_int() else panic("it's finite"))
-}
+// A line to the spot from its number, if that has stepped aside.
+pub view Leader(station: Station, place: Point) {
+  at = station.spot()
 
-// A line to its spot from each number that has stepped aside.
-pub view Leaders(layout: Layout, places: [Point]) {
-  for i, station in stations_of(layout) key station.piece.id {
-    (at, place) = (station.spot(), places[i])
-    if place != at {
-      <line class="leader" x1={at.x} y1={at.y} x2={place.x} y2={place.y}/>
-    }
+  if place != at {
+    <line class="leader" x1={at.x} y1={at.y} x2={place.x} y2={place.y}/>
   }
 }
 
-// Where the operator stands, with the station's place in the order, which is drawn at `place`.
-pub view Spot(station: Station, number: Int, place: Point, zoom: F64, ...g) {
+// Where the operator stands, with the station's number, which is drawn at `place`.
+pub view Spot(station: Station, place: Point, zoom: F64, ...g) {
   at = station.spot()
 
   <g class="spot" transform="translate({at.x} {at.y})" ...>
     <circle class="reach" r="28"/>
     <g transform="translate({place.x - at.x} {place.y - at.y}) scale({zoom})">
       <circle r="17"/>
-      <text>{number}</text>
+      <text>{station.number}</text>
     </g>
   </g>
 }

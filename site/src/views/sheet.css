@@ -30,7 +30,7 @@ hgroup p { color: var(--muted-foreground); font-size: 0.8rem; letter-spacing: 0.
 
 section { display: grid; gap: 0.6rem }
 h3 { padding-bottom: 0.25rem; border-bottom: 2px solid var(--foreground); font-size: 1rem }
-.half > svg { width: 100%; max-height: 28rem; overflow: visible }
+.floor { width: 100%; max-height: 28rem; overflow: visible }
 
 .measures :global(:is(td, th)) { height: auto; padding: 0.3rem 0.5rem }
 .changes li { margin: 0 0 0.15rem }

@@ -3,23 +3,18 @@ import icons { Icon }
 import extra/data_table
 import ../rules/changes
 import ../rules/comparison { Comparison, Measure }
-import ../rules/marks
-import ../rules/plan { Outcome, stations_of }
+import ../rules/plan { Outcome }
 import ../rules/study { Version }
 import ../rules/wording
 import ../state/outcomes
 import ../state/workspace
 import ./combination { CombinationChart, CombinationKey }
-import ./floor_parts {
-  Grid, Leaders, OldPlaces, PaceTags, PieceShape, Spot, WalkingLoop, number_places,
-}
+import ./floor_plan { FloorPlan }
 import ./job_list { JobList }
 import ./results { TaktVerdict }
 import ./time_bar { TimeBar }
 
-live proposal = workspace.study.layout(:after).matched_to(workspace.study.before)
-
-live compared: Comparison? = match (outcomes.before, Outcome.of(@proposal, workspace.study.gait)) {
+live compared: Comparison? = match (outcomes.before, outcomes.after) {
   (:planned(before), :planned(after)) => Comparison { before, after }
   else => none
 }
@@ -53,7 +48,7 @@ pub view Sheet() {
 view Half(version: Version, outcome: Outcome) {
   <section class="half is-{version.name}">
     <h3>{version.label}</h3>
-    <Drawing version={version} outcome={outcome}/>
+    <Drawing version={version}/>
     match outcome {
       :planned(found) => {
         <TimeBar
@@ -75,31 +70,17 @@ view Half(version: Version, outcome: Outcome) {
 }
 
 // Both floors are drawn to one scale.
-view Drawing(version: Version, outcome: Outcome) {
+view Drawing(version: Version) {
   (before, after) = (workspace.study.before, workspace.study.layout(:after))
-  (width, depth) = (max(before.width, after.width), max(before.depth, after.depth))
-  zoom = marks.magnification(width, depth)
-  layout = workspace.study.layout(version)
-  places = number_places(layout, zoom)
 
-  <svg
-    viewBox="0 0 {width} {depth}"
-    style.--zoom={zoom}
+  <FloorPlan
+    version={version}
+    width={max(before.width, after.width)}
+    depth={max(before.depth, after.depth)}
+    class="floor"
     role="img"
     aria-label="Floor plan, {version.label}"
-  >
-    <Grid layout={layout}/>
-    <OldPlaces before={before} now={layout}/>
-    for it in layout.pieces { <PieceShape shown={it} zoom={zoom}/> }
-    if outcome is :planned(found) {
-      <WalkingLoop plan={found}/>
-      <PaceTags lap={found.ordinary}/>
-    }
-    <Leaders layout={layout} places={places}/>
-    for i, station in stations_of(layout) key i {
-      <Spot station={station} number={i + 1} place={places[i]} zoom={zoom}/>
-    }
-  </svg>
+  />
 }
 
 view Measures(rows: List<Measure>) {
@@ -121,7 +102,7 @@ view Measures(rows: List<Measure>) {
 
 view Notes() {
   current = workspace.study
-  lines = changes.between(current.before, @proposal)
+  lines = changes.between(current.before, outcomes.paired_after)
   plans = [outcomes.before.plan(), outcomes.after.plan()].filter_map(it => it)
 
   <section class="notes">
