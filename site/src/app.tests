@@ -1,5 +1,5 @@
 import test_tabs { css }
-import ./helpers { open_example }
+import ./helpers { enter, figures, go_to_sheet, open_example, reset_to_before, verdict }
 import ./rules/example
 
 with test_tabs
@@ -9,6 +9,22 @@ test "the page opens with the example cell and its loop" {
   expect tab.count(css(".piece")) == 10
   expect tab.texts(css(".spot")) == ["1", "2", "3", "4", "5", "6", "7"]
   expect tab.count(css(".walking-loop polyline")) == 7
+}
+
+test "the steps under “Try it” in README.md give the figures that it says" {
+  tab = open_example()
+  reset_to_before(tab)
+  expect figures(tab) == ["57.0 s", "63.2", "36"]
+  tab.click("Washer on the floor")
+  enter(tab, "Left edge, m", "4")
+  enter(tab, "Top edge, m", "3")
+  tab.type("Operator stands", "To the right")
+  expect figures(tab) == ["54.0 s", "66.7", "31"]
+  expect go_to_sheet(tab).findings()
+    == ["5 steps saved each cycle", "Output rises by 5.6%", "The operator still sets the pace"]
+  tab.click("New")
+  tab.click("The example, as a U-shaped cell")
+  expect figures(tab)[0] == "46.0 s" and verdict(tab)[0] == "Bore grinder sets the pace"
 }
 
 test "the editor and the sheet fit a phone and a tablet" {
