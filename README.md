@@ -47,7 +47,7 @@ These are proved too.
 - **Dots.** A piece that's put on a dot fits, and leaves a loop with the average walking that was promised. The average cycle is then shorter exactly if the dot said "More output", and is never longer.
 - **Marks on the floor.** The stations' numbers are placed clear of each other and of the middle of every piece, and one that has room stays at its spot. There's a footprint for each step of the ordinary loop, and each is on a route. In playback, the operator is at the spot or on the route that the timetable gives.
 
-The proofs say that an answer is right, and don't rule out an error that stops the page from giving one, though the route search is proved to end. They assume only the claims of Stet's own library. Clearance and times are exact, but lengths along a route are worked out in floating point, in the claims too.
+The proofs say that an answer is right, and don't rule out an error that stops the page from giving one, though the route search is proved to end. They assume the claims of Stet's own library, and that the generic views in number_entry.stet, which the prover can't read, break no rule. Clearance and times are exact, but lengths along a route are worked out in floating point, in the claims too.
 
 ## What's only tested
 
